@@ -1,0 +1,3 @@
+# catalog
+
+A library for C that compiles translators' PO files into binary catalogs. SPEC.md describes it.

@@ -1,0 +1,3 @@
+// Compiles a translator's PO file into a binary catalog, and reads binary catalogs back.
+
+must not panic
