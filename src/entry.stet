@@ -1,0 +1,20 @@
+// A message with its translations, and the key that a program looks it up by.
+
+// Text is in the catalog's own character set, so it's held as bytes.
+pub data Entry {
+  // A missing context and an empty one are different.
+  context: List<u8>? = none,
+  // The original message. The catalog's header is the entry with an empty id and no context.
+  id: List<u8>,
+  plural_id: List<u8>? = none,
+  // One translation, or one for each plural form.
+  translations: List<List<u8>>,
+}
+
+// gettext puts this byte between a context and its message.
+pub const context_end: u8 = 4
+
+// Returns the bytes that gettext searches a catalog for.
+pub fn Entry.key(self) -> List<u8> {
+  if @context is some(context) { context + [context_end] + @id } else { @id }
+}

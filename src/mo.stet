@@ -1,0 +1,126 @@
+// Writes and reads GNU gettext's MO format.
+//
+// A file has seven 32-bit words, a table of originals, a table of translations, and then the
+// strings. Each table has a size and an offset for every string, and a zero byte follows each
+// string. No hash table is written, so gettext finds a key by binary search.
+
+import ./entry { Entry, context_end }
+
+const magic: u32 = 0x950412de
+const header_size = 28
+const slot_size = 8
+const max_file_size = 0xffff_ffff  // Offsets have 32 bits.
+
+// The catalog would be over 4 GiB, which the format can't address.
+pub data TooLarge {}
+
+// Why a binary catalog can't be read.
+pub type Unreadable = not_a_catalog | unsupported_revision | damaged
+
+Unreadable is Shown {
+  fn text(self) -> Text {
+    match self {
+      :not_a_catalog => "this isn't a binary catalog"
+      :unsupported_revision =>
+        "this catalog has system-dependent strings, or is of a later revision"
+      :damaged => "this catalog is cut short or damaged"
+    }
+  }
+}
+
+// Returns a little-endian catalog of the entries, in the order given. gettext needs them to be
+// sorted by key.
+pub fn encode(entries: [Entry]) -> List<u8> fails TooLarge {
+  encode_strings(entries.map(original_string) + entries.map(translation_string))
+}
+
+// Returns the entries of a catalog of either byte order.
+pub fn decode(file: [u8]) -> List<Entry> fails Unreadable {
+  strings = decode_strings(file)
+  count = strings.size / 2
+  List.filled_by(count, at => entry_of(strings[at], strings[count + at]))
+}
+
+fn original_string(entry: Entry) -> List<u8> {
+  if entry.plural_id is some(plural_id) { entry.key() + [0] + plural_id } else { entry.key() }
+}
+
+fn translation_string(entry: Entry) -> List<u8> { entry.translations.join([0]) }
+
+fn entry_of(original: [u8], translation: [u8]) -> Entry {
+  (key, plural_id) = original.cut(0)
+  translations = translation.split(0).map(form => copy form)
+  (first, second) = key.cut(context_end)
+  if second is some(id) {
+    Entry { context: first, id, plural_id, translations }
+  } else {
+    Entry { id: first, plural_id, translations }
+  }
+}
+
+// `strings` has all the originals, and then all the translations.
+fn encode_strings(strings: [List<u8>]) -> List<u8> fails TooLarge {
+  count = strings.size / 2
+  tables_end = header_size + slot_size * strings.size
+  if tables_end > max_file_size { fail TooLarge {} }
+
+  var file = List.filled(tables_end, u8(0))
+  file.store_le32(0, magic)
+  file.store_le32(8, u32(count))
+  file.store_le32(12, header_size)
+  file.store_le32(16, u32(header_size + slot_size * count))
+  file.store_le32(24, u32(tables_end))  // This is where a hash table would be.
+  for at, string in strings {
+    if file.size + string.size >= max_file_size { fail TooLarge {} }
+    slot = header_size + slot_size * at
+    file.store_le32(slot, u32(string.size))
+    file.store_le32(slot + 4, u32(file.size))
+    file.extend(string)
+    file.push(0)
+  }
+
+  file
+}
+
+// Returns all the originals, and then all the translations.
+fn decode_strings(file: [u8]) -> List<[u8]> fails Unreadable {
+  if file.le32(0) != magic and file.be32(0) != magic { fail :not_a_catalog }
+  if file.size < header_size { fail :damaged }
+
+  // Revision 0.1 can keep more strings in other tables, which would be lost without a word.
+  revision = word_at(file, 4)
+  if revision > 1 or (revision == 1 and word_at(file, 36) > 0) { fail :unsupported_revision }
+
+  count = word_at(file, 8)
+  originals = word_at(file, 12)
+  translations = word_at(file, 16)
+  var strings = List<[u8]>(), total_size = 0
+  for at in 0..2 * count {
+    slot = if at < count {
+      originals + slot_size * at
+    } else {
+      translations + slot_size * (at - count)
+    }
+
+    string = string_at(file, slot)
+
+    // Strings that overlap could make a small file fill the caller's memory.
+    total_size += string.size
+    if total_size > file.size { fail :damaged }
+    strings.push(string)
+  }
+
+  strings
+}
+
+fn string_at(file: [u8], slot: Size) -> [u8] fails Unreadable {
+  start = word_at(file, slot + 4)
+  end = start + word_at(file, slot)
+  if file.get(end) != 0 { fail :damaged }
+  file[start..end]
+}
+
+fn word_at(file: [u8], at: Int) -> Int fails Unreadable {
+  word = if file.le32(0) == magic { file.le32(at) } else { file.be32(at) }
+  Int(word else fail :damaged)
+}
