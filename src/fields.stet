@@ -1,0 +1,217 @@
+// Splits a PO file into fields, each of which is a keyword with its strings. A fault never reaches
+// past the end of its line, so the rest of the file is read as usual.
+
+import ./entry { context_end }
+import ./flags { Flags }
+
+pub table SyntaxFault | message: Str {
+  unclosed_string     | "a string has no closing quote"
+  unopened_string     | "a string has no opening quote"
+  text_after_string   | `text follows a string's closing quote (write \" for a quote inside it)`
+  bad_escape          | `a string has an unknown escape (write \\ for a backslash)`
+  reserved_byte       | "a string has byte 0 or 4, which catalogs use as separators"
+  missing_string      | "a keyword has no string after it"
+  unknown_keyword     | "a keyword isn't msgctxt, msgid, msgid_plural, msgstr or msgstr[N]"
+  stray_line          | "a line isn't a comment, a keyword or a string"
+}
+
+pub data Fault { line: Size, kind: SyntaxFault }
+
+pub type Keyword =
+  | context
+  | id
+  | plural_id
+  | translation
+  | form(Int)
+  | misspelled
+  // Strings with no keyword, which a blank line or a comment parts from the field before them.
+  | continuation
+
+// What lies between a field and the one before it.
+pub data Gap {
+  has_blank: Bool = false,
+  has_comment: Bool = false,
+  // The first line that's neither blank nor a comment, and has no quotes.
+  stray_line: Size? = none,
+  flags: Flags = Flags {},
+}
+
+pub fn Gap.is_break(self) -> Bool { @has_blank or @has_comment }
+
+pub data Field {
+  keyword: Keyword,
+  line: Size,
+  gap: Gap,
+  // The strings that could be read, joined and with their escapes decoded. It's none if there
+  // aren't any.
+  text: List<u8>? = none,
+  fault: Fault? = none,
+}
+
+pub data Scan { fields: List<Field> = [], stray_lines: List<Size> = [] }
+
+const byte_order_mark: [u8] = [0xef, 0xbb, 0xbf]
+const keyword_bytes = ascii_set_where(c => c is 'a'..='z' | '0'..='9' | '_' | '[' | ']')
+const string_stops = ascii_set(`"\`)
+
+pub fn scan(po: [u8]) -> Scan {
+  var scanner = Scanner {}
+  for index, line in (po.strip_prefix(byte_order_mark) else po).lines() {
+    scanner.read_line(line.trim(), index + 1)
+  }
+
+  scanner.found
+}
+
+type Scanner { found: Scan = Scan {}, gap: Gap = Gap {} }
+
+fn Scanner.read_line(edit self, line: [u8], number: Size) {
+  if line.is_empty() {
+    // Flags that end in a stray line belonged to an entry that has been wrecked.
+    if @gap.stray_line is not none { @gap = Gap { has_comment: true } }
+    @gap.has_blank = true
+    return
+  }
+
+  var rest = line, follows_string = false
+  while not rest.is_empty() {
+    if rest[0] == '#' { return @read_comment(rest) }
+
+    if rest[0] == '"' {
+      (text, size) = read_string(rest) catch kind { return @add_fault(kind, number) }
+      @add_text(text, number)
+      follows_string = true
+      rest = rest[size..].trim_start()
+    } else if read_keyword(rest) is some((keyword, size)) {
+      @begin_field(keyword, number)
+      follows_string = false
+      rest = rest[size..].trim_start()
+    } else if rest.size < line.size {
+      return @add_fault(if follows_string { :text_after_string } else { :unopened_string }, number)
+    } else {
+      return @read_unknown_line(line, number)
+    }
+  }
+}
+
+fn Scanner.read_comment(edit self, comment: [u8]) {
+  @gap.has_comment = true
+  if comment.strip_prefix("#,") is some(list) { @gap.flags.add(list) }
+
+  // An obsolete entry is all comments, and the flags above it are its own.
+  if comment.strip_prefix("#~") is some(rest) and rest.trim_start().starts_with("msgstr") {
+    @gap.flags = Flags {}
+  }
+}
+
+// Its quotes tell what the line was meant to be, and so which entry it spoils.
+fn Scanner.read_unknown_line(edit self, line: [u8], number: Size) {
+  quotes = line.count(byte => byte == '"') - line.find_all_bytes(`\"`).size
+  if quotes == 0 {
+    @found.stray_lines.push(number)
+    if @gap.stray_line is none { @gap.stray_line = number }
+
+    // It may be a comment that has lost its #.
+    if line.contains("fuzzy") { @gap.flags.is_fuzzy = true }
+  } else if quotes % 2 == 1 {
+    @add_fault(:unopened_string, number)
+  } else {
+    @begin_field(:misspelled, number)
+    @add_fault(:unknown_keyword, number)
+  }
+}
+
+fn Scanner.begin_field(edit self, keyword: Keyword, line: Size) {
+  @found.fields.push(Field { keyword, line, gap: replace(edit @gap, Gap {}) })
+}
+
+// Makes sure that the last field is the one that a string on this line belongs to.
+fn Scanner.continue_field(edit self, line: Size) {
+  claim @found.fields.size > 0
+
+  if @found.fields.is_empty() or @gap != Gap {} { @begin_field(:continuation, line) }
+}
+
+fn Scanner.add_text(edit self, take text: List<u8>, line: Size) {
+  @continue_field(line)
+  edit field = @found.fields[@found.fields.size - 1]
+  if edit field.text is some(so_far) { so_far.extend(text) } else { field.text = text }
+}
+
+fn Scanner.add_fault(edit self, kind: SyntaxFault, line: Size) {
+  @continue_field(line)
+  edit field = @found.fields[@found.fields.size - 1]
+  if field.fault is none { field.fault = Fault { line, kind } }
+}
+
+// Returns the keyword that `text` starts with, and its size.
+fn read_keyword(text: [u8]) -> (Keyword, Size)? {
+  claim if result is some((_, size)) { 0 < size <= text.size }
+
+  word = text[..text.skip(0, keyword_bytes)]
+  keyword: Keyword = match word {
+    "msgctxt" => :context
+    "msgid" => :id
+    "msgid_plural" => :plural_id
+    "msgstr" => :translation
+    else => :form(try (try (try word.strip_prefix("msgstr[")).strip_suffix("]")).parse_digits(10))
+  }
+
+  (keyword, word.size)
+}
+
+// Decodes the quoted string that `text` starts with, and returns it with its size in `text`.
+fn read_string(text: [u8]) -> (List<u8>, Size) fails SyntaxFault {
+  require text.size > 0
+
+  claim if succeeds { 0 < result.1 <= text.size }
+
+  var decoded = List<u8>(), at = 1
+  loop {
+    run = text[at..].find_in(string_stops) else fail :unclosed_string
+    decoded.extend(text[at..at + run])
+    at += run + 1
+    if text[at - 1] == '"' { break }
+
+    (byte, size) = read_escape(text[at..])
+    decoded.push(byte)
+    at += size
+  }
+
+  if decoded.has(0) or decoded.has(context_end) { fail :reserved_byte }
+  (decoded, at)
+}
+
+const octal_digits = ascii_set("01234567")
+const hex_digits = ascii_set("0123456789abcdefABCDEF")
+
+// Returns the byte that an escape stands for, and the escape's size. `text` follows the backslash.
+fn read_escape(text: [u8]) -> (u8, Size) fails SyntaxFault {
+  claim if succeeds { result.1 <= text.size }
+
+  letter = text.first() else fail :unclosed_string
+  match letter {
+    '"' | '\\' | '\'' | '?' => (letter, 1)
+    'a' => (7, 1)
+    'b' => (8, 1)
+    't' => (9, 1)
+    'n' => (10, 1)
+    'v' => (11, 1)
+    'f' => (12, 1)
+    'r' => (13, 1)
+    'x' => {
+      end = text.skip(1, hex_digits)
+      (byte_of(text[1..end], 16), end)
+    }
+    else => {
+      end = text.first_items(3).skip(0, octal_digits)
+      (byte_of(text[..end], 8), end)
+    }
+  }
+}
+
+fn byte_of(digits: [u8], radix: Int) -> u8 fails SyntaxFault {
+  require 2 <= radix <= 36
+
+  u8.of(digits.parse_digits(radix) else fail :bad_escape) else fail :bad_escape
+}

@@ -1,0 +1,78 @@
+fn text_of(po: Str) -> Text {
+  [field] = scan(po).fields else panic("there should be one field")
+  (field.text else panic("the field should have text")).utf8_lossy()
+}
+
+fn fault_of(po: Str) -> SyntaxFault? {
+  scan(po).fields.filter_map(field => field.fault?.kind).first()
+}
+
+fn is_fuzzy(comments: Str) -> Bool { scan("{comments}\nmsgid \"a\"").fields[0].gap.flags.is_fuzzy }
+
+test text_of {
+  `msgid "plain"`                         => "plain"
+  "msgid \"\"\n\"one \"\n  \"two\""       => "one two"
+  "msgid\n\"one \" \"two\" # comment"     => "one two"
+  "\u{feff}msgid \"one \"\r\n\"two\"\r\n" => "one two"
+  `msgid "# \"q\" \\ \' \?"`              => `# "q" \ ' ?`
+  `msgid "\a\b\t\n\v\f\r"`                => "\u{7}\u{8}\t\n\u{b}\u{c}\r"
+  `msgid "\1012\x42-\303\251\45"`         => "A2B-é%"
+}
+
+test fault_of {
+  `msgid "fine\\"`       => none
+  `msgid "open`          => :unclosed_string
+  `msgid "open\"`        => :unclosed_string
+  `msgid "open\`         => :unclosed_string
+  "msgid \"\"\nshut\""   => :unopened_string
+  `msgid bare`           => :unopened_string
+  `msgid "say "hi" now"` => :text_after_string
+  `msgid "C:\path"`      => :bad_escape
+  `msgid "\x"`           => :bad_escape
+  `msgid "\x100"`        => :bad_escape
+  `msgid "\400"`         => :bad_escape
+  `msgid "a\0b"`         => :reserved_byte
+  "msgid \"a\u{4}b\""    => :reserved_byte
+  `msgd "a"`             => :unknown_keyword
+  `msgstr[-1] "a"`       => :unknown_keyword
+}
+
+test is_fuzzy {
+  "#, fuzzy"                                  => true
+  "#,c-format,fuzzy\r"                        => true
+  "#, fuzzy\n#, c-format\n#| msgid \"old\"\n" => true
+  ", fuzzy"                                   => true
+  "# fuzzy"                                   => false
+  "#, not-fuzzy"                              => false
+  "#, fuzzy\n#~ msgid \"a\"\n#~ msgstr \"b\"" => false
+  "#, fuzzy\nwreckage\n"                      => false
+}
+
+test "each keyword begins a field, which knows its line" {
+  found = scan("""
+    # A comment
+    msgctxt "c" msgid "a"
+    msgid_plural "b"
+    <<<<<<< HEAD
+    msgstr[12] "x"
+
+    "y"
+    msgstr "z"
+    """)
+
+  expect found.stray_lines == [4]
+  expect found.fields.map(field => (field.keyword, field.line)) == [
+    (:context, 2),
+    (:id, 2),
+    (:plural_id, 3),
+    (:form(12), 5),
+    (:continuation, 7),
+    (:translation, 8),
+  ]
+}
+
+test "a field keeps its first fault, and the strings that could be read" {
+  field = scan("msgstr \"a\"\n\"b\n\"\\q\"\n\"c\"").fields[0]
+  expect field.fault == Fault { line: 2, kind: :unclosed_string }
+  expect field.text == "ac".bytes
+}
