@@ -13,6 +13,11 @@ pub table SyntaxFault | message: Str {
   missing_string      | "a keyword has no string after it"
   unknown_keyword     | "a keyword isn't msgctxt, msgid, msgid_plural, msgstr or msgstr[N]"
   stray_line          | "a line isn't a comment, a keyword or a string"
+  missing_id          | "there's no msgid before this line"
+  missing_translation | "this entry has no msgstr"
+  needs_index         | "a message with a msgid_plural needs msgstr[0], msgstr[1] and so on"
+  needs_plural        | "msgstr[N] is only for a message with a msgid_plural"
+  wrong_index         | "plural forms have to be numbered in order, from 0"
 }
 
 pub data Fault { line: Size, kind: SyntaxFault }

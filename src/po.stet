@@ -1,0 +1,187 @@
+// Groups a PO file's fields into entries. An entry with a fault is still returned, so that it can
+// be reported, and the next one is read as if it weren't there.
+
+import ./entry { Entry }
+import ./fields { Fault, Field, Keyword, SyntaxFault }
+import ./flags { Flags }
+
+pub data Translation { line: Size, text: List<u8> }
+
+// An entry as the translator wrote it. If it has a fault, it holds the parts that could be read.
+pub data Draft {
+  // The line of its msgid, or its first line if it has none.
+  line: Size,
+  flags: Flags = Flags {},
+  context: List<u8>? = none,
+  id: List<u8> = [],
+  plural_id: List<u8>? = none,
+  translations: List<Translation> = [],
+  fault: Fault? = none,
+}
+
+pub fn Draft.entry(self) -> Entry {
+  translations = @translations.map(translation => translation.text)
+  Entry { context: @context, id: @id, plural_id: @plural_id, translations }
+}
+
+pub data Document { drafts: List<Draft>, stray_lines: List<Size> }
+
+pub fn parse(po: [u8]) -> Document {
+  scan = fields.scan(po)
+  var drafts = List<Draft>(), rest = scan.fields[..]
+  while not rest.is_empty() {
+    size = entry_size(rest)
+    var draft = draft_of(rest[..size])
+
+    // A stray msgid or msgctxt between an entry and its flags mustn't clear its need for review.
+    if drafts.last() is some(last) and last.translations.is_empty() and not rest[0].gap.is_break() {
+      if last.flags.is_fuzzy { draft.flags.is_fuzzy = true }
+    }
+
+    drafts.push(draft)
+    rest = rest[size..]
+  }
+
+  Document { drafts, stray_lines: scan.stray_lines }
+}
+
+// How much of an entry has been read. `forms` holds the index of the last one.
+type Stage = opening | id | plural_id | translation | forms(Int)
+
+fn Stage.is_translated(self) -> Bool { self is :translation | :forms(_) }
+
+fn Stage.after(self, keyword: Keyword) -> Stage {
+  match keyword {
+    :id => :id
+    :plural_id => :plural_id
+    :translation => :translation
+    :form(index) => :forms(index)
+    :context | :misspelled | :continuation => self
+  }
+}
+
+// Whether a field belongs to the next entry, and not to one that has reached this stage.
+fn Stage.ends_before(self, field: Field) -> Bool {
+  if field.gap.has_blank and field.gap.has_comment { return true }
+
+  match field.keyword {
+    :context => true
+    :id => self is not :opening
+    :plural_id => self is not :opening | :id
+    :translation | :misspelled => @is_translated()
+    :form(_) => self is :translation
+    :continuation => false
+  }
+}
+
+// Returns what's wrong with a keyword's place in its entry.
+fn Stage.misplacement(self, keyword: Keyword) -> SyntaxFault? {
+  match (self, keyword) {
+    (:opening, :plural_id | :translation | :form(_)) => :missing_id
+    (:plural_id, :translation) => :needs_index
+    (:id, :form(_)) => :needs_plural
+    (:plural_id, :form(index)) if index != 0 => :wrong_index
+    (:forms(last), :form(index)) if index <= last or index - 1 != last => :wrong_index
+    else => none
+  }
+}
+
+// Returns what's wrong with a field that's read at this stage.
+fn Stage.fault_in(self, field: Field, is_first: Bool) -> Fault? {
+  if not is_first and field.gap.stray_line is some(line) {
+    return Fault { line, kind: :stray_line }
+  }
+
+  kind = if is_first and field.keyword is :continuation {
+    some(SyntaxFault.missing_id)
+  } else {
+    @misplacement(field.keyword)
+  }
+
+  if field.fault is some(fault) and (kind is none or fault.line == field.line) { return fault }
+  if kind is none and field.text is none {
+    return Fault { line: field.line, kind: :missing_string }
+  }
+
+  Fault { line: field.line, kind: try kind }
+}
+
+// Returns how many of the fields make up the first entry.
+//
+// gettext allows blank lines anywhere, so they don't end an entry while all is well. When something
+// is wrong, they and comments are the best sign of where the translator meant it to end.
+fn entry_size(all: [Field]) -> Size {
+  require all.size > 0
+
+  claim 0 < result <= all.size
+
+  var stage = Stage.opening, is_faulty = false
+
+  // A break at which the entry was whole, and after which it may have taken another's fields.
+  var whole_size: Size? = none
+  for at, field in all {
+    invariant if whole_size is some(size) { 0 < size <= all.size }
+
+    if at > 0 and stage.ends_before(field) {
+      is_headless = field.keyword is :plural_id | :translation | :form(_)
+      return if is_headless and not field.gap.is_break() { whole_size else at } else { at }
+    }
+
+    if at > 0 and field.gap.is_break() {
+      if is_faulty and field.gap.has_blank { return at }
+      if not is_faulty and stage.is_translated() { whole_size = at }
+    }
+
+    // The next plural form can't be another entry's.
+    if field.keyword is :form(_) and stage.misplacement(field.keyword) is none { whole_size = none }
+
+    if stage.fault_in(field, at == 0) is not none {
+      if whole_size is some(size) { return size }
+      is_faulty = true
+    }
+
+    stage = stage.after(field.keyword)
+  }
+
+  all.size
+}
+
+fn draft_of(entry_fields: [Field]) -> Draft {
+  require entry_fields.size > 0
+
+  var draft = Draft { line: entry_fields[0].line }, stage = Stage.opening
+  for at, field in entry_fields {
+    draft.flags.merge(field.gap.flags)
+    if draft.fault is none { draft.fault = stage.fault_in(field, at == 0) }
+    stage = stage.after(field.keyword)
+    draft.add(field, stage)
+  }
+
+  if draft.fault is none and not stage.is_translated() {
+    draft.fault = Fault { line: draft.line, kind: :missing_translation }
+  }
+
+  draft
+}
+
+// `stage` includes the field, and so says which part a continuation belongs to.
+fn Draft.add(edit self, field: Field, stage: Stage) {
+  if field.keyword is :id { @line = field.line }
+  if field.keyword is :translation | :form(_) {
+    @translations.push(Translation { line: field.line, text: [] })
+  }
+
+  some(text) = field.text else return
+  match stage {
+    :opening => append(edit @context, text)
+    :id => @id.extend(text)
+    :plural_id => append(edit @plural_id, text)
+    :translation | :forms(_) => if edit @translations.last() is some(last) {
+      last.text.extend(text)
+    }
+  }
+}
+
+fn append(edit part: List<u8>?, text: [u8]) {
+  if edit part is some(so_far) { so_far.extend(text) } else { part = text }
+}
