@@ -1,0 +1,32 @@
+// Chooses the entries of a catalog, and puts them in the order that gettext searches.
+
+import ./advice { Advice, left_out }
+import ./entry { Entry }
+import ./po { Draft }
+import ./review
+
+pub data Selection { entries: List<Entry>, advice: List<Advice> }
+
+// Of the accepted entries that have the same key, the first is kept.
+pub fn select(drafts: [Draft]) -> Selection {
+  var entries = List<Entry>(), advice = List<Advice>(), kept_lines = Map<List<u8>, Size>()
+  for draft in drafts {
+    match review.verdict(draft) {
+      :untranslated => {}
+      :refused(reason) => advice.push(reason)
+      :accepted => {
+        entry = draft.entry()
+        key = entry.key()
+        if kept_lines.get(key) is some(line) {
+          advice.push(left_out(draft.line, :duplicate(line)))
+        } else {
+          kept_lines[key] = draft.line
+          entries.push(entry)
+        }
+      }
+    }
+  }
+
+  entries.sort_by(entry => entry.key())
+  Selection { entries, advice }
+}
