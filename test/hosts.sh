@@ -1,0 +1,43 @@
+#!/bin/sh
+# Builds the library for C, and tests it through its caller. It runs in the package's folder.
+set -eu
+
+work=$(mktemp -d)
+trap 'rm -rf "$work"' EXIT
+
+stet build --lib c catalog.stet -o "$work/lib"
+build() {
+  cc -O2 -Wall -Wextra -Werror -iquote "$work/lib" "hosts/c/$1.c" "$work/lib/libcatalog.a" -pthread -o "$work/$1"
+}
+build pocat
+build test_gettext
+pocat=$work/pocat
+
+# The example gets its advice, and the C library finds what was kept.
+mkdir -p "$work/pl/LC_MESSAGES"
+demo=$work/pl/LC_MESSAGES/demo.mo
+"$pocat" compile examples/pl.po "$demo" 2> "$work/advice"
+diff - "$work/advice" <<'END'
+examples/pl.po:13: left out: a string has no closing quote
+examples/pl.po:20: left out: the translation is marked fuzzy, so it needs review
+END
+"$work/test_gettext" "$work"
+
+# What's read back compiles to the same catalog.
+"$pocat" list "$demo" > "$work/again.po"
+"$pocat" compile "$work/again.po" "$work/again.mo"
+cmp "$demo" "$work/again.mo"
+
+expect_failure() {
+  expected=$1
+  shift
+  status=0
+  "$pocat" "$@" 2> "$work/error" || status=$?
+  test "$status" = 1
+  grep -qF "$expected" "$work/error"
+}
+head -c 100 "$demo" > "$work/short.mo"
+expect_failure "cut short" list "$work/short.mo"
+expect_failure "isn't a binary catalog" list examples/pl.po
+expect_failure "missing.po" compile "$work/missing.po" "$work/missing.mo"
+test ! -e "$work/missing.mo"
