@@ -1,0 +1,184 @@
+// Works out which arguments C's printf reads for a format, and as what types.
+
+// The size of an integer, by the letters that ask for it.
+pub table Length | letters: Str {
+  char           | "hh"
+  short          | "h"
+  int            | ""
+  long           | "l"
+  long_long      | "ll"
+  intmax         | "j"
+  size           | "z"
+  ptrdiff        | "t"
+}
+
+pub type ArgumentType =
+  | signed(Length)
+  | unsigned(Length)
+  | double
+  | long_double
+  | char
+  | wide_char
+  | string
+  | wide_string
+  | pointer
+  // A * reads an int too, but any other int in its place could ask for gigabytes of padding.
+  | star
+
+ArgumentType is Shown {
+  fn text(self) -> Text {
+    match self {
+      :signed(length) => "a signed number (%{length.letters}d)"
+      :unsigned(length) => "an unsigned number (%{length.letters}u)"
+      :double => "a fraction (%f)"
+      :long_double => "a long fraction (%Lf)"
+      :char => "a character (%c)"
+      :wide_char => "a wide character (%lc)"
+      :string => "a string (%s)"
+      :wide_string => "a wide string (%ls)"
+      :pointer => "a pointer (%p)"
+      :star => "a width or precision (*)"
+    }
+  }
+}
+
+// How much of an argument is read. A string that's shown with a precision needn't end in a zero
+// byte.
+pub type Extent = whole | at_most(Int) | given_by(Int)
+
+// One read of an argument. They're numbered from 1, as in %1$s.
+pub data Read { argument: Int, as_type: ArgumentType, extent: Extent = :whole }
+
+pub table FormatFault | message: Str {
+  malformed           | "a % that doesn't begin a placeholder (a percent sign is %%)"
+  mixed_numbering     | "both numbered and unnumbered placeholders"
+  bad_number          | "a placeholder with a number that's out of range"
+  too_wide            | "a width or precision over {max_padding}"
+  writes_memory       | "%n, which writes to the program's memory"
+  system_macro        | "a macro such as <PRIu64>, which isn't supported"
+}
+
+// Returns the reads in the order that the format has them.
+pub fn reads(format: [u8]) -> List<Read> fails FormatFault {
+  var found = List<Read>(), reader = Reader { rest: format }
+  while reader.rest.find('%') is some(at) {
+    reader.rest = reader.rest[at + 1..]
+
+    // glibc's %m shows errno, and takes no argument.
+    if not reader.eat("%") and not reader.eat("m") { reader.read_placeholder(edit found) }
+  }
+
+  found
+}
+
+type Reader { rest: [u8], is_numbered: Bool? = none }
+
+const digits = ascii_set("0123456789")
+const flag_bytes = ascii_set("-+ #0'I")
+const max_c_int = 0x7fff_ffff
+
+// C only promises that a conversion can make this many characters. Far more would exhaust the
+// program's memory.
+const max_padding = 4095
+
+// Reads what follows a %, which is [N$] [flags] [width] [.precision] [length] conversion.
+fn Reader.read_placeholder(edit self, edit found: List<Read>) fails FormatFault {
+  claim @rest.size <= old @rest.size
+
+  position = @read_position()
+  @rest = @rest[@rest.skip(0, flag_bytes)..]
+  check_padding(@read_amount(edit found))
+  precision = if @eat(".") { @read_amount(edit found) } else { Extent.whole }
+  as_type = @read_conversion()
+
+  // A precision cuts a string short, but pads a number.
+  is_string = as_type is :string | :wide_string
+  if not is_string { check_padding(precision) }
+  extent = if is_string { precision } else { Extent.whole }
+  found.push(Read { argument: @argument_at(position, found.size), as_type, extent })
+}
+
+fn check_padding(amount: Extent) fails FormatFault {
+  if amount is :at_most(size) and size > max_padding { fail :too_wide }
+}
+
+fn Reader.eat(edit self, text: [u8]) -> Bool {
+  @rest = @rest.strip_prefix(text) else return false
+  true
+}
+
+// Reads N$, if that's next.
+fn Reader.read_position(edit self) -> Int? fails FormatFault {
+  end = @rest.skip(0, digits)
+  if end == 0 or @rest.get(end) != '$' { return none }
+
+  position = c_int(@rest[..end])
+  if position == 0 { fail :bad_number }
+  @rest = @rest[end + 1..]
+  position
+}
+
+// Reads a width or a precision. One with no digits is 0.
+fn Reader.read_amount(edit self, edit found: List<Read>) -> Extent fails FormatFault {
+  if @eat("*") {
+    position = @read_position()
+    argument = @argument_at(position, found.size)
+    found.push(Read { argument, as_type: :star })
+    return :given_by(argument)
+  }
+
+  end = @rest.skip(0, digits)
+  amount = if end == 0 { 0 } else { c_int(@rest[..end]) }
+  @rest = @rest[end..]
+  :at_most(amount)
+}
+
+fn c_int(number: [u8]) -> Int fails FormatFault {
+  number.parse_digits_max(10, max_c_int) else fail :bad_number
+}
+
+// A read with no position takes the argument after those of the reads before it.
+fn Reader.argument_at(edit self, position: Int?, reads_before: Size) -> Int fails FormatFault {
+  is_numbered = position is not none
+  if @is_numbered == (not is_numbered) { fail :mixed_numbering }
+  @is_numbered = is_numbered
+  position else (reads_before + 1)
+}
+
+const length_bytes = ascii_set("hlLqjzZt")
+
+fn Reader.read_conversion(edit self) -> ArgumentType fails FormatFault {
+  if @rest.starts_with("<PRI") { fail :system_macro }
+
+  end = @rest.skip(0, length_bytes)
+  letters = @rest[..end]
+  conversion = @rest.get(end) else fail :malformed
+  @rest = @rest[end + 1..]
+  if conversion == 'n' { fail :writes_memory }
+  type_for(letters, conversion) else fail :malformed
+}
+
+// A pair that C leaves undefined, such as %hs, has no type.
+fn type_for(letters: [u8], conversion: u8) -> ArgumentType? {
+  match (letters, conversion) {
+    (_, 'd' | 'i') => :signed(try length_for(letters))
+    (_, 'u' | 'o' | 'x' | 'X') => :unsigned(try length_for(letters))
+    ("" | "l", 'f' | 'F' | 'e' | 'E' | 'g' | 'G' | 'a' | 'A') => :double
+    ("L", 'f' | 'F' | 'e' | 'E' | 'g' | 'G' | 'a' | 'A') => :long_double
+    ("", 'c') => :char
+    ("l", 'c') | ("", 'C') => :wide_char
+    ("", 's') => :string
+    ("l", 's') | ("", 'S') => :wide_string
+    ("", 'p') => :pointer
+    else => none
+  }
+}
+
+fn length_for(letters: [u8]) -> Length? {
+  match letters {
+    // glibc has these older spellings.
+    "q" | "L" => :long_long
+    "Z" => :size
+    else => Length.all.first_where(length => length.letters.bytes == letters)
+  }
+}

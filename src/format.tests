@@ -1,0 +1,64 @@
+fn shown(found: Read) -> Text {
+  as_type = match found.as_type {
+    :signed(length) => length.name
+    :unsigned(length) => "u{length.name}"
+    else => "{found.as_type}".cut('(').1 else panic("each type's text has its placeholder")
+  }
+
+  extent = match found.extent {
+    :whole => ""
+    :at_most(size) => "<={size}"
+    :given_by(argument) => "<=#{argument}"
+  }
+
+  "{found.argument}:{as_type.trim_suffix(")")}{extent}"
+}
+
+fn summary(format: Str) -> Text {
+  found = reads(format) catch fault { return fault.name }
+  found.map(shown).join(" ")
+}
+
+test summary {
+  "no placeholders"           => ""
+  "100%% sure: %m, %%d"       => ""
+  "%%%d"                      => "1:int"
+  "%s has %-+ #0'I12.3d"      => "1:%s 2:int"
+  "%2$s, %1$05d, %2$s"        => "2:%s 1:int 2:%s"
+  "%i %o %x %X %u"            => "1:int 2:uint 3:uint 4:uint 5:uint"
+  "%hhd %hd %ld %lld %qd %Ld" => "1:char 2:short 3:long 4:long_long 5:long_long 6:long_long"
+  "%ju %zu %Zu %td"           => "1:uintmax 2:usize 3:usize 4:ptrdiff"
+  "%f %lE %g %A %Lf"          => "1:%f 2:%f 3:%f 4:%f 5:%Lf"
+  "%c %lc %C %ls %S %p"       => "1:%c 2:%lc 3:%lc 4:%ls 5:%ls 6:%p"
+  "100% sure"                 => "1:%s"
+
+  // A star's argument comes before the value's.
+  "%*.*f"                     => "1:* 2:* 3:%f"
+  "%3$*1$.*2$s"               => "1:* 2:* 3:%s<=#2"
+  "%.*s %.4s %.s %4s"         => "1:* 2:%s<=#1 3:%s<=4 4:%s<=0 5:%s"
+
+  "100%"                      => "malformed"
+  "%1$"                       => "malformed"
+  "%y"                        => "malformed"
+  "%5%"                       => "malformed"
+  "%hs"                       => "malformed"
+  "%llf"                      => "malformed"
+  "%lll d"                    => "malformed"
+  "%$s"                       => "malformed"
+  "%*5d"                      => "malformed"
+  "%é"                        => "malformed"
+  "%1$s %d"                   => "mixed_numbering"
+  "%s %2$d"                   => "mixed_numbering"
+  "%1$*d"                     => "mixed_numbering"
+  "%*1$d"                     => "mixed_numbering"
+  "%0$s"                      => "bad_number"
+  "%4095.4095d %.2147483647s" => "1:int 2:%s<=2147483647"
+  "%4096s"                    => "too_wide"
+  "%.4096f"                   => "too_wide"
+  "%2147483648d"              => "bad_number"
+  "%.99999999999999999999f"   => "bad_number"
+  "%4294967297$s"             => "bad_number"
+  "%n"                        => "writes_memory"
+  "%1$hhn"                    => "writes_memory"
+  "%5<PRIu64>"                => "system_macro"
+}
