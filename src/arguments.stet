@@ -1,0 +1,79 @@
+// Compares what a translation reads with what the program passes, which is all that the original
+// message reads.
+
+import ./format { ArgumentType, Extent, Read }
+
+// Each case holds the number of the argument.
+pub type Mismatch =
+  | not_passed(Int)
+  | wrong_type(WrongType)
+  | reads_too_far(Int)
+  // printf can't find a later argument without this one's type, and a hardened one aborts.
+  | skipped(Int)
+  // The originals don't agree on its type.
+  | ambiguous(Int)
+
+pub data WrongType { argument: Int, passed: ArgumentType, read_as: ArgumentType }
+
+Mismatch is Shown {
+  fn text(self) -> Text {
+    match self {
+      :not_passed(argument) =>
+        "the translation reads argument {argument}, which the original doesn't have"
+      :wrong_type(wrong) => "the translation reads argument {wrong.argument} as {wrong.read_as}, but it's {wrong.passed}"
+      :reads_too_far(argument) => "the translation needs the original's precision on argument {argument}, or it may read past the string's end"
+      :skipped(argument) => "the translation skips argument {argument}, but reads a later one"
+      :ambiguous(argument) => "the original reads argument {argument} as two different types"
+    }
+  }
+}
+
+// What the program passes. For each argument, it has the original's furthest read.
+pub type Arguments { by_number: Map<Int, Read> }
+
+pub fn passed_for(original: [Read]) -> Arguments fails Mismatch {
+  var by_number = Map<Int, Read>()
+  for each in original {
+    if by_number.get(each.argument) is some(earlier) {
+      if earlier.as_type != each.as_type { fail :ambiguous(each.argument) }
+      if not is_within(earlier.extent, each.extent) { continue }
+    }
+
+    by_number[each.argument] = each
+  }
+
+  Arguments { by_number }
+}
+
+// Returns why printf could crash on a translation, or none if it's safe.
+pub fn Arguments.mismatch(self, translation: [Read]) -> Mismatch? {
+  for each in translation {
+    argument = each.argument
+    passed = @by_number.get(argument) else return :not_passed(argument)
+    if passed.as_type != each.as_type {
+      return :wrong_type(WrongType { argument, passed: passed.as_type, read_as: each.as_type })
+    }
+
+    if not is_within(each.extent, passed.extent) { return :reads_too_far(argument) }
+  }
+
+  used = Set.of(translation.map(each => each.argument))
+  for each in translation {
+    if each.argument > 1 and not used.has(each.argument - 1) { return :skipped(each.argument - 1) }
+  }
+
+  none
+}
+
+// Whether a safe translation shows the last argument, and so all of them.
+pub fn Arguments.are_all_shown(self, translation: [Read]) -> Bool {
+  @by_number.is_empty() or translation.any(each => each.argument >= @by_number.size)
+}
+
+fn is_within(inner: Extent, outer: Extent) -> Bool {
+  match outer {
+    :whole => true
+    :at_most(limit) => inner is :at_most(size) and size <= limit
+    :given_by(_) => inner == outer or inner == :at_most(0)
+  }
+}
