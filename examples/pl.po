@@ -31,3 +31,7 @@ msgstr[2] "%d plików"
 msgid "Page %d of %s"
 msgstr "%2$s, "
 "strona %1$d"
+
+#, c-format
+msgid "Copied %d bytes to %s"
+msgstr "Do %s skopiowano %d bajtów"

@@ -1,6 +1,8 @@
 // What the translator is told.
 
+import ./arguments { Mismatch }
 import ./fields { SyntaxFault }
+import ./format { FormatFault }
 
 pub type Problem =
   | syntax(SyntaxFault)
@@ -9,6 +11,13 @@ pub type Problem =
   | empty_form
   // The entry on the given line has the same context and message, and was kept.
   | duplicate(Size)
+  | bad_original(FormatFault)
+  | bad_translation(FormatFault)
+  | mismatch(Mismatch)
+  // The translation is safe, but never shows the last argument.
+  | unused_argument
+  // The message has placeholders that aren't printf's.
+  | unchecked
 
 Problem is Shown {
   fn text(self) -> Text {
@@ -17,6 +26,12 @@ Problem is Shown {
       :needs_review => "the translation is marked fuzzy, so it needs review"
       :empty_form => "this plural form is empty, though others are translated"
       :duplicate(line) => "the same message and context are translated on line {line}"
+      :bad_original(fault) =>
+        "the translation can't be checked, since the original has {fault.message}"
+      :bad_translation(fault) => "the translation has {fault.message}"
+      :mismatch(mismatch) => mismatch.text()
+      :unused_argument => "the translation doesn't show all of the original's arguments"
+      :unchecked => "this message's placeholders aren't printf's, so check them by hand"
     }
   }
 }
@@ -35,4 +50,8 @@ pub data Advice {
 
 pub fn left_out(line: Size, problem: Problem) -> Advice {
   Advice { line, severity: :left_out, problem, message: problem.text() }
+}
+
+pub fn warning(line: Size, problem: Problem) -> Advice {
+  Advice { line, severity: :warning, problem, message: problem.text() }
 }

@@ -24,6 +24,9 @@ pub fn Draft.entry(self) -> Entry {
   Entry { context: @context, id: @id, plural_id: @plural_id, translations }
 }
 
+// gettext looks for a catalog's header under the empty key.
+pub fn Draft.has_empty_key(self) -> Bool { @context is none and @id.is_empty() }
+
 pub data Document { drafts: List<Draft>, stray_lines: List<Size> }
 
 pub fn parse(po: [u8]) -> Document {

@@ -14,7 +14,7 @@ pub fn select(drafts: [Draft]) -> Selection {
     match review.verdict(draft) {
       :untranslated => {}
       :refused(reason) => advice.push(reason)
-      :accepted => {
+      :accepted(warnings) => {
         entry = draft.entry()
         key = entry.key()
         if kept_lines.get(key) is some(line) {
@@ -22,6 +22,7 @@ pub fn select(drafts: [Draft]) -> Selection {
         } else {
           kept_lines[key] = draft.line
           entries.push(entry)
+          advice.extend(warnings)
         }
       }
     }

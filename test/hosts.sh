@@ -20,6 +20,7 @@ demo=$work/pl/LC_MESSAGES/demo.mo
 diff - "$work/advice" <<'END'
 examples/pl.po:13: left out: a string has no closing quote
 examples/pl.po:20: left out: the translation is marked fuzzy, so it needs review
+examples/pl.po:37: left out: the translation reads argument 1 as a string (%s), but it's a signed number (%d)
 END
 "$work/test_gettext" "$work"
 

@@ -37,5 +37,7 @@ int main(int count, char **args) {
   char line[100];
   snprintf(line, sizeof line, gettext("Page %d of %s"), 7, "Lalka");
   expect(line, "Lalka, strona 7");
+  snprintf(line, sizeof line, gettext("Copied %d bytes to %s"), 512, "disk");
+  expect(line, "Copied 512 bytes to disk");
   return 0;
 }
