@@ -4,6 +4,7 @@ must not panic
 
 import ./src/advice { Advice, left_out }
 import ./src/entry { Entry }
+import ./src/header
 import ./src/mo
 import ./src/po
 import ./src/selection
@@ -16,17 +17,19 @@ pub data Compiled {
 }
 
 // Compiles the contents of a PO file. A faulty entry is left out with advice, and doesn't fail the
-// call.
+// call. The catalog always has a header.
 export fn compile(source: [u8]) -> Compiled fails mo.TooLarge {
-  document = po.parse(source)
-  selected = selection.select(document.drafts)
+  var document = po.parse(source)
+  head = header.take_from(edit document.drafts)
+  selected = selection.select(document.drafts, head.conventions)
 
   // A stray line inside an entry is also that entry's fault, and is only reported once.
   var advice = document.stray_lines.map(line => left_out(line, :syntax(:stray_line)))
+  advice.extend(head.advice)
   advice.extend(selected.advice)
   advice.sort_by_int(item => item.line)
   advice.dedup()
-  Compiled { binary: mo.encode(selected.entries), advice }
+  Compiled { binary: mo.encode([head.entry()] + selected.entries), advice }
 }
 
 // Returns the entries of a binary catalog, in the order that it has them.

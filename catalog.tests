@@ -1,4 +1,4 @@
-import ./src/advice { Problem }
+import ./src/advice { Problem, Severity }
 
 fn shown(entry: Entry) -> Text {
   context = entry.context.map(text => "{text.utf8_lossy()}|") else ""
@@ -7,14 +7,26 @@ fn shown(entry: Entry) -> Text {
 }
 
 // What a PO file compiles to, after a trip through the binary catalog.
-data Outcome { kept: List<Text>, left_out: List<(Size, Problem)> }
+data Outcome {
+  header: Text,
+  kept: List<Text>,
+  left_out: List<(Size, Problem)>,
+  warnings: List<(Size, Problem)>,
+}
 
 fn outcome(source: Str) -> Outcome {
   compiled = compile(source)
+  entries = read_entries(compiled.binary)
   Outcome {
-    kept: read_entries(compiled.binary).map(shown),
-    left_out: compiled.advice.map(item => (item.line, item.problem)),
+    header: entries[0].translations[0].utf8_lossy(),
+    kept: entries[1..].map(shown),
+    left_out: problems(compiled.advice, :left_out),
+    warnings: problems(compiled.advice, :warning),
   }
+}
+
+fn problems(advice: [Advice], severity: Severity) -> List<(Size, Problem)> {
+  advice.filter(item => item.severity == severity).map(item => (item.line, item.problem))
 }
 
 test "entries are sorted by their bytes, and contexts stay separate" {
@@ -104,4 +116,68 @@ test "faults are reported once each, in order of line" {
 
 test "any bytes compile to a catalog that can be read" (source: List<u8>) {
   expect read_entries(compile(source).binary) succeeds
+}
+
+const utf8_line = "Content-Type: text/plain; charset=UTF-8\n"
+
+// Each line of the header goes on a line of its own, from line 3.
+fn with_header(lines: [Str], entries: Str) -> Outcome {
+  strings = lines.map(line => "\"{line}\\n\"\n").join("")
+  outcome("msgid \"\"\nmsgstr \"\"\n{strings}\n{entries}")
+}
+
+const latin_1_entry = "msgid \"a\"\nmsgstr \"\\344\"\n"
+
+const three_forms =
+  "msgid \"a\" msgid_plural \"as\" msgstr[0] \"A\" msgstr[1] \"B\" msgstr[2] \"C\""
+
+test "a file with no header gets one" {
+  expect outcome("")
+    == Outcome { header: utf8_line, kept: [], left_out: [], warnings: [(1, :no_charset)] }
+}
+
+test "a good header is kept as it is, even if it's fuzzy" {
+  found = outcome(
+    `#, fuzzy` + "\n" + `msgid "" msgstr "Language: de\nContent-Type: text/plain; charset=utf-8\n"`
+  )
+  expect found.header == "Language: de\nContent-Type: text/plain; charset=utf-8\n"
+  expect found.warnings == [(2, :header_needs_review)] and found.left_out == []
+}
+
+test "a faulty line in the header costs neither its other lines nor the entries" {
+  lines = [`Last-Translator: Jan \q`, "charset=ISO-8859-1", "nplurals=3; plural=n%3;"]
+  found = with_header(lines, "{three_forms}\nmsgid \"b\" msgstr \"\\344\"")
+  expect found.header == "charset=ISO-8859-1\nnplurals=3; plural=n%3;\n"
+  expect found.kept == ["a=A/B/C", "b=\u{fffd}"]
+  expect found.left_out == [(3, :syntax(:bad_escape))] and found.warnings == []
+  expect outcome("msgid \"\"\nmsgstr \"open\n\"charset=KOI8-R\"").header == "charset=KOI8-R"
+}
+
+test "text has to be UTF-8 unless the header names another charset" {
+  found = with_header(["charset=UTF-8", `Last-Translator: J\366rg`], latin_1_entry)
+  expect found.header == "charset=UTF-8\n" and found.kept == []
+  expect found.left_out == [(2, :not_utf8), (7, :not_utf8)]
+  expect outcome(`msgctxt "\344" msgid "a" msgstr "A"`).left_out == [(1, :not_utf8)]
+}
+
+test "a charset that could hide a placeholder is replaced" {
+  charset = each("UTF-7", "SHIFT_JIS", "UTF-16", "CHARSET", "ISO-8859-1//UTF-7", "")
+  found = with_header(["charset={charset}", "Language: ja"], `msgid "a" msgstr "+ACU-s"`)
+  expect found.header == "{utf8_line}Language: ja\n" and found.kept == ["a=+ACU-s"]
+  expect found.left_out == [(2, :unsupported_charset)] and found.warnings == [(2, :no_charset)]
+}
+
+test "a plural rule that could crash the program is left out, and the entries stay" {
+  rule = each("Plural-Forms: nplurals=3; plural=3/n;", "X-Note: plural=n%0")
+  found = with_header(["charset=UTF-8", rule], three_forms)
+  expect found.header == "charset=UTF-8\n" and found.kept == ["a=A/B/C"]
+  expect found.left_out == [(2, :bad_plural_rule)] and found.warnings == [(6, :form_count(2))]
+}
+
+test "nothing else can pass for the header" {
+  entry = each(`msgid "" msgstr "plural=n/0"`, `msgid "" msgid_plural "s" msgstr[0] "plural=n/0"`)
+  found = with_header(["charset=UTF-8"], "{entry}\nmsgctxt \"c\" msgid \"\" msgstr \"C\"")
+  expect found.header == "charset=UTF-8\n" and found.kept == ["c|=C"]
+  expect found.left_out == [(5, :empty_id)]
+  expect outcome("msgid \"\"\n\"lost\nmsgstr \"Language: de\"").header == utf8_line
 }

@@ -18,6 +18,16 @@ pub type Problem =
   | unused_argument
   // The message has placeholders that aren't printf's.
   | unchecked
+  | not_utf8
+  // The entry doesn't have this many plural forms, as the header says it should.
+  | form_count(Int)
+  // An entry other than the header has an empty msgid and no context.
+  | empty_id
+  | header_needs_review
+  | no_charset
+  // For these two, it's one line of the header that's left out.
+  | unsupported_charset
+  | bad_plural_rule
 
 Problem is Shown {
   fn text(self) -> Text {
@@ -32,6 +42,15 @@ Problem is Shown {
       :mismatch(mismatch) => mismatch.text()
       :unused_argument => "the translation doesn't show all of the original's arguments"
       :unchecked => "this message's placeholders aren't printf's, so check them by hand"
+      :not_utf8 => "this text isn't valid UTF-8"
+      :form_count(count) => "the number of plural forms should be {count}, or the header's Plural-Forms is wrong or missing"
+      :empty_id => "only the header may have an empty msgid"
+      :header_needs_review =>
+        "the header is marked fuzzy, but is kept since the other entries need it"
+      :no_charset => "no header names a usable charset, so UTF-8 is assumed"
+      :unsupported_charset =>
+        "the header names a charset that can't be used (convert the file to UTF-8)"
+      :bad_plural_rule => "the header's plural rule is malformed or could divide by zero"
     }
   }
 }

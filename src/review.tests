@@ -27,7 +27,8 @@ fn judged(flags: Str, original: Str, translation: Str) -> Text {
     source += "msgstr \"{translation}\"\n"
   }
 
-  match verdict(po.parse(source).drafts[0]) {
+  conventions = Conventions { plural_count: translation.count("|") + 1 }
+  match verdict(po.parse(source).drafts[0], conventions) {
     :accepted(warnings) => "kept {warnings.map(shown).join(" ")}".trim()
     :untranslated => "untranslated"
     :refused(reason) => "left out {shown(reason)}"

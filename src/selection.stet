@@ -2,16 +2,17 @@
 
 import ./advice { Advice, left_out }
 import ./entry { Entry }
+import ./header { Conventions }
 import ./po { Draft }
 import ./review
 
 pub data Selection { entries: List<Entry>, advice: List<Advice> }
 
 // Of the accepted entries that have the same key, the first is kept.
-pub fn select(drafts: [Draft]) -> Selection {
+pub fn select(drafts: [Draft], conventions: Conventions) -> Selection {
   var entries = List<Entry>(), advice = List<Advice>(), kept_lines = Map<List<u8>, Size>()
   for draft in drafts {
-    match review.verdict(draft) {
+    match review.verdict(draft, conventions) {
       :untranslated => {}
       :refused(reason) => advice.push(reason)
       :accepted(warnings) => {

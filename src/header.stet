@@ -1,0 +1,99 @@
+// The header entry, which tells gettext the character set and the plural rule of all the others.
+// They depend on it, so it's mended and never left out.
+
+import ./advice { Advice, left_out, warning }
+import ./entry { Entry }
+import ./plural_rule
+import ./po { Draft }
+
+pub data Header { text: List<u8>, conventions: Conventions, advice: List<Advice> }
+
+// What the header asks of the other entries. The defaults are for a file with no header.
+pub data Conventions { is_utf8: Bool = true, plural_count: Int = 2 }
+
+pub fn Header.entry(self) -> Entry { Entry { id: [], translations: [@text] } }
+
+// Removes the first header from the drafts, and mends it. If there's none, it makes one.
+pub fn take_from(edit drafts: List<Draft>) -> Header {
+  at = drafts.find_where(is_header) else return mend([], 1)
+  draft = drafts.remove(at)
+  var header = mend(draft.translations[0].text, draft.translations[0].line)
+  if draft.flags.is_fuzzy {
+    header.advice.push(warning(draft.line, :header_needs_review))
+  }
+
+  if draft.fault is some(fault) {
+    header.advice.push(left_out(fault.line, :syntax(fault.kind)))
+  }
+
+  header
+}
+
+// A fault in one of its msgstr's lines leaves the others to use. After an earlier fault, the msgid
+// may only seem to be empty.
+fn is_header(draft: Draft) -> Bool {
+  [translation] = draft.translations else return false
+  if draft.fault is some(fault) and not draft.line < translation.line <= fault.line { return false }
+  draft.has_empty_key() and draft.plural_id is none
+}
+
+const utf8_line = "Content-Type: text/plain; charset=UTF-8\n"
+
+// gettext searches the whole header for "charset=" and "plural=", whatever a line's name is.
+fn mend(original: [u8], line_number: Size) -> Header {
+  lines = original.split_inclusive('\n')
+  charset = lines.filter_map(charset_in).first_where(is_supported) else copy "utf-8".bytes
+  is_utf8 = charset == "utf-8"
+
+  var text = List<u8>(), advice = List<Advice>()
+  for line in lines {
+    if charset_in(line) is some(name) and name != charset {
+      advice.push(left_out(line_number, :unsupported_charset))
+    } else if value_after(line, "plural=", ascii_set(";\n")) is some(rule)
+        and not plural_rule.is_safe(rule) {
+      advice.push(left_out(line_number, :bad_plural_rule))
+    } else if is_utf8 and line.utf8() is none {
+      advice.push(left_out(line_number, :not_utf8))
+    } else {
+      text.extend(line)
+    }
+  }
+
+  if not text.contains("charset=") {
+    advice.push(warning(line_number, :no_charset))
+    text = concat([utf8_line, text])
+  }
+
+  plural_count = plural_count_in(text) else Conventions {}.plural_count
+  Header { text, conventions: Conventions { is_utf8, plural_count }, advice }
+}
+
+fn value_after(text: [u8], name: [u8], ends: AsciiSet) -> [u8]? {
+  from text
+
+  (try text.cut_bytes(name).1).cut_in(ends).0
+}
+
+fn charset_in(line: [u8]) -> List<u8>? {
+  (try value_after(line, "charset=", ascii_set(" \t\n"))).lower_ascii()
+}
+
+fn plural_count_in(text: [u8]) -> Int? {
+  if not text.contains("plural=") { return none }
+  (try value_after(text, "nplurals=", ascii_set(";\n"))).trim().parse_digits(10)
+}
+
+// In these, a byte under 128 is always that ASCII character, and no other bytes become one. In
+// Shift_JIS half of a character can be a backslash, and UTF-7 can hide a % until gettext converts
+// it.
+const supported_charsets = """
+  utf-8 koi8-r koi8-u koi8-t euc-jp euc-kr euc-tw gb2312 tis-620 cp866 cp874
+  iso-8859-1 iso-8859-2 iso-8859-3 iso-8859-4 iso-8859-5 iso-8859-6 iso-8859-7 iso-8859-8
+  iso-8859-9 iso-8859-10 iso-8859-11 iso-8859-13 iso-8859-14 iso-8859-15 iso-8859-16
+  cp1250 cp1251 cp1252 cp1253 cp1254 cp1255 cp1256 cp1257 windows-1250 windows-1251
+  windows-1252 windows-1253 windows-1254 windows-1255 windows-1256 windows-1257
+  """
+
+fn is_supported(charset: List<u8>) -> Bool {
+  supported_charsets.words().any(name => name.bytes == charset)
+}
