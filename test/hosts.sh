@@ -11,6 +11,7 @@ build() {
 }
 build pocat
 build test_gettext
+build test_printf
 pocat=$work/pocat
 
 # The example gets its advice, and the C library finds what was kept.
@@ -23,6 +24,8 @@ examples/pl.po:20: left out: the translation is marked fuzzy, so it needs review
 examples/pl.po:37: left out: the translation reads argument 1 as a string (%s), but it's a signed number (%d)
 END
 "$work/test_gettext" "$work"
+
+"$work/test_printf"
 
 # What's read back compiles to the same catalog.
 "$pocat" list "$demo" > "$work/again.po"
