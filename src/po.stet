@@ -71,7 +71,8 @@ fn Stage.ends_before(self, field: Field) -> Bool {
     :context => true
     :id => self is not :opening
     :plural_id => self is not :opening | :id
-    :translation | :misspelled => @is_translated()
+    :translation => @is_translated()
+    :misspelled => @is_translated() or (self is not :opening and field.gap.is_break())
     :form(_) => self is :translation
     :continuation => false
   }

@@ -47,6 +47,7 @@ test summary {
   "msgid 'a';msgid_plural 'b';msgstr[0] 'A';;msgstr[0] 'B'" => "a/b=A 5:missing_id"
   "#, fuzzy;msgid 'a';;msgid 'b';msgstr 'B'" => "2:missing_translation b=B"
   "#, fuzzy;msgid 'a';# note;msgid 'b';msgstr 'B'" => "2:missing_translation b=B"
+  "msgid 'a';# note;msgdi 'b';msgstr 'B'"    => "1:missing_translation 3:unknown_keyword"
 
   // With nothing between them, the flag may have been meant for either.
   "#, fuzzy;msgid 'a';msgid 'b';msgstr 'B'"  => "2:missing_translation b=B?"

@@ -1,0 +1,109 @@
+// Compares the library with a plain model, on whole files that are written from generated entries.
+
+import ../catalog
+import ../src/entry { Entry }
+
+// There are few of each, so that entries often collide.
+table Context | text: Str {
+  menu        | "menu"
+  empty       | ""
+  a           | "a"
+}
+
+table Id   | text: Str {
+  a        | "a"
+  ab       | "ab"
+  accented | "é"
+  menu     | "menu"
+}
+
+// The original always has a string and then a number.
+table Form  | text: Str    | is_safe: Bool {
+  in_order  | "%s, %d"     | true
+  reordered | "%2$d, %1$s" | true
+  shortened | "%s"         | true
+  swapped   | "%d, %s"     | false
+  skipping  | "%2$d"       | false
+  extended  | "%s %d %s"   | false
+}
+
+type Flaw = fuzzy | untranslated | unclosed | misspelled | no_translation
+
+data Written {
+  context: Context?,
+  id: Id,
+  first: Form,
+  second: Form?,
+  flaw: Flaw?,
+  is_wrapped: Bool,
+}
+
+fn Written.original(self) -> Text { "{@id.text} %s %d" }
+
+fn Written.forms(self) -> List<Form> {
+  if @second is some(second) { [@first, second] } else { [@first] }
+}
+
+fn Written.field(self, keyword: Str, text: Str) -> Text {
+  if not @is_wrapped { return "{keyword} \"{text}\"\n" }
+  "{keyword} \"\"\r\n" + text.char_list().map(char => "\"{char}\"\r\n").join("")
+}
+
+fn Written.source(self) -> Text {
+  var source = if @flaw == :fuzzy { "#, fuzzy, c-format\n" } else { "#, c-format\n" }
+  if @context is some(context) { source += @field("msgctxt", context.text) }
+  source += @field(if @flaw == :misspelled { "msgdi" } else { "msgid" }, @original())
+  if @second is not none { source += @field("msgid_plural", "many %s %d") }
+  if @flaw == :no_translation { return source }
+
+  for index, form in @forms() {
+    keyword = if @second is none { "msgstr" } else { "msgstr[{index}]" }
+    source += @field(keyword, if @flaw == :untranslated { "" } else { form.text })
+  }
+
+  if @flaw == :unclosed { source + "\"more\n" } else { source }
+}
+
+fn Written.entry(self) -> Entry {
+  Entry {
+    context: @context.map(context => copy context.text.bytes),
+    id: @original().bytes,
+    plural_id: @second.map(_ => copy "many %s %d".bytes),
+    translations: @forms().map(form => copy form.text.bytes),
+  }
+}
+
+fn Written.sort_key(self) -> Text {
+  if @context is some(context) { "{context.text}\u{4}{@original()}" } else { @original() }
+}
+
+test "a file compiles to its good entries, with advice on each of the others" (
+  file: List<Written>,
+  is_spaced: Bool,
+) {
+  var source = "", kept = List<Written>(), refused_lines = List<(Int, Int)>()
+  for written in file {
+    first_line = source.count("\n") + 1
+    source += written.source()
+    last_line = source.count("\n")
+    if is_spaced { source += "\n" }
+
+    is_good = written.flaw is none and written.forms().all(form => form.is_safe)
+    if is_good
+        and not kept.any(other => other.context == written.context and other.id == written.id) {
+      kept.push(written)
+    } else if written.flaw != :untranslated {
+      refused_lines.push((first_line, last_line))
+    }
+  }
+
+  compiled = catalog.compile(source)
+  expected = kept.sorted_by(written => written.sort_key()).map(written => written.entry())
+  expect catalog.read_entries(compiled.binary)[1..] == expected
+
+  refusals = compiled.advice.filter(item => item.severity == :left_out)
+  expect refusals.size == refused_lines.size
+  for at, (first_line, last_line) in refused_lines {
+    expect first_line <= refusals[at].line <= last_line
+  }
+}
