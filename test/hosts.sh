@@ -12,6 +12,7 @@ build() {
 build pocat
 build test_gettext
 build test_printf
+build test_sizes
 pocat=$work/pocat
 
 # The example gets its advice, and the C library finds what was kept.
@@ -26,6 +27,7 @@ END
 "$work/test_gettext" "$work"
 
 "$work/test_printf"
+timeout 120 "$work/test_sizes"
 
 # What's read back compiles to the same catalog.
 "$pocat" list "$demo" > "$work/again.po"

@@ -1,0 +1,70 @@
+// Runs a catalog far larger than any real one, and files that are built to be slow. test/hosts.sh
+// gives it a time limit that a quadratic step would overrun.
+#include <stdio.h>
+#include <stdlib.h>
+#include <time.h>
+
+#include "catalog.h"
+
+enum { REPEATS = 300000 };
+
+// A file is `start`, then `first` many times, then `middle`, then `second` many times, then `end`.
+// A repeated part can show its number, as %d.
+typedef struct {
+  const char *name, *start, *first, *middle, *second, *end;
+  size_t kept, left_out;
+} Case;
+
+static const Case cases[] = {
+  {"ordinary entries", "", "#: a.c:1\n#, c-format\nmsgid \"%%s has %%d of %d\"\nmsgstr \"%%2$d bei %%1$s\"\n\n",
+   "", "", "", REPEATS, 0},
+  {"duplicates", "", "msgid \"a\"\nmsgstr \"%d\"\n", "", "", "", 1, REPEATS - 1},
+  {"one long string", "msgid \"a\"\nmsgstr \"\"\n", "\"\\\"line\\n\"\n", "", "\n\"more\"\n", "", 1, 0},
+  {"one long line", "", "msgid \"%d\" msgstr \"\\101\" ", "", "", "", REPEATS, 0},
+  {"placeholders", "msgid \"", "%%s", "\"\nmsgstr \"", "%%%d$s", "\"", 1, 0},
+  {"placeholders and plural forms", "msgid \"a\"\nmsgid_plural \"", "%%s", "\"\nmsgstr[0] \"a\"\n",
+   "msgstr[%d] \"%%s\"\n", "", 1, 0},
+  {"faulty paragraphs", "msgid \"a\"\nmsgstr \"b\"\n", "\n\"fine\"\n", "", "\n\"unclosed\n", "", 1, REPEATS},
+  {"header lines", "msgid \"\"\nmsgstr \"\"\n", "\"charset=%d\\n\"\n", "", "\"plural=n/0\\n\"\n", "", 0, 2},
+};
+
+static void fail(const Case *test, const char *what) {
+  fprintf(stderr, "%s: %s\n", test->name, what);
+  exit(1);
+}
+
+static void run(const Case *test) {
+  char *source;
+  size_t size;
+  FILE *file = open_memstream(&source, &size);
+  fputs(test->start, file);
+  for (int i = 1; i <= REPEATS; i++) fprintf(file, test->first, i);
+  fputs(test->middle, file);
+  for (int i = 1; i <= REPEATS; i++) fprintf(file, test->second, i);
+  fputs(test->end, file);
+  fclose(file);
+
+  clock_t start = clock();
+  catalog_CompiledOrTooLarge compiled = catalog_compile((catalog_Bytes){(uint8_t *)source, size});
+  if (compiled.kind != catalog_CompiledOrTooLarge_ok) fail(test, "not compiled");
+  catalog_U8List binary = compiled.ok.binary;
+  catalog_EntryListOrUnreadable entries = catalog_read_entries((catalog_Bytes){binary.data, binary.size});
+  if (entries.kind != catalog_EntryListOrUnreadable_ok) fail(test, "not read back");
+  printf("%s: %zu KB in %ld ms\n", test->name, size / 1000, (long)((clock() - start) * 1000 / CLOCKS_PER_SEC));
+
+  size_t left_out = 0;
+  for (size_t i = 0; i < compiled.ok.advice.size; i++) {
+    left_out += compiled.ok.advice.data[i].severity == catalog_Severity_left_out;
+  }
+  if (entries.ok.size != test->kept + 1) fail(test, "wrong number of entries");
+  if (left_out != test->left_out) fail(test, "wrong amount of advice");
+
+  catalog_drop_EntryList(&entries.ok);
+  catalog_drop_Compiled(&compiled.ok);
+  free(source);
+}
+
+int main(void) {
+  for (size_t i = 0; i < sizeof cases / sizeof *cases; i++) run(&cases[i]);
+  return 0;
+}
