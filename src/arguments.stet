@@ -28,12 +28,47 @@ Mismatch is Shown {
   }
 }
 
+// The harm that must never happen: printf, given the original's arguments, reads one that isn't
+// there, reads one as another type, reads further into a string, or has to step over one whose type
+// it doesn't know.
+pub spec fn is_safe(original: [Read], translation: [Read]) -> Bool {
+  every each in translation {
+    (any given in original {
+      given.argument == each.argument and reaches(given.extent, each.extent)
+    })
+      and (every given in original {
+        given.argument != each.argument or given.as_type == each.as_type
+      })
+      and (each.argument <= 1 or any before in translation { before.argument == each.argument - 1 })
+  }
+}
+
+spec fn reaches(given: Extent, wanted: Extent) -> Bool {
+  given is :whole
+    or given == wanted
+    or (given is :at_most(limit) and wanted is :at_most(size) and size <= limit)
+}
+
 // What the program passes. For each argument, it has the original's furthest read.
 pub type Arguments { by_number: Map<Int, Read> }
 
+pub spec fn Arguments.are_for(self, original: [Read]) -> Bool {
+  (every number, passed in @by_number { passed.argument == number and original.has(passed) })
+    and every given in original { @by_number.get(given.argument)?.as_type == given.as_type }
+}
+
 pub fn passed_for(original: [Read]) -> Arguments fails Mismatch {
+  claim if succeeds { result.are_for(original) }
+  claim fails == any one in original {
+    any other in original {
+      one.argument == other.argument and one.as_type != other.as_type
+    }
+  }
+
   var by_number = Map<Int, Read>()
-  for each in original {
+  for at, each in original {
+    invariant Arguments { by_number }.are_for(original[..at])
+
     if by_number.get(each.argument) is some(earlier) {
       if earlier.as_type != each.as_type { fail :ambiguous(each.argument) }
       if not is_within(earlier.extent, each.extent) { continue }
@@ -47,6 +82,20 @@ pub fn passed_for(original: [Read]) -> Arguments fails Mismatch {
 
 // Returns why printf could crash on a translation, or none if it's safe.
 pub fn Arguments.mismatch(self, translation: [Read]) -> Mismatch? {
+  claim every original: List<Read> {
+    if @are_for(original) and result is none { is_safe(original, translation) }
+  }
+
+  // Reordering, repeating and leaving off the last arguments are all allowed.
+  claim if every each in translation {
+    @by_number.get(each.argument) is some(passed)
+      and passed.as_type == each.as_type
+      and reaches(passed.extent, each.extent)
+      and (each.argument <= 1 or any before in translation { before.argument == each.argument - 1 })
+  } {
+    result is none
+  }
+
   for each in translation {
     argument = each.argument
     passed = @by_number.get(argument) else return :not_passed(argument)
@@ -74,6 +123,6 @@ fn is_within(inner: Extent, outer: Extent) -> Bool {
   match outer {
     :whole => true
     :at_most(limit) => inner is :at_most(size) and size <= limit
-    :given_by(_) => inner == outer or inner == :at_most(0)
+    :given_by(_) => inner == outer
   }
 }

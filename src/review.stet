@@ -9,7 +9,34 @@ import ./po { Draft }
 // An entry that's accepted may have warnings.
 pub type Verdict = accepted(List<Advice>) | untranslated | refused(Advice)
 
+// What users rely on, of any entry that reaches them.
+pub spec fn is_fit_to_show(draft: Draft) -> Bool {
+  draft.fault is none
+    and not draft.flags.is_fuzzy
+    and draft.translations.size > 0
+    and (every form in draft.translations { form.text.size > 0 })
+    and cannot_crash(draft)
+}
+
+// Only a `no-c-format` flag, or an unflagged original that printf can't read, lets an entry off.
+spec fn cannot_crash(draft: Draft) -> Bool {
+  if draft.flags.is_no_c_format and not draft.flags.is_c_format { return true }
+  if format.reads(draft.id) returns singular
+      and format.reads(draft.plural_id else []) returns plural {
+    every form in draft.translations {
+      format.reads(form.text) returns reads and arguments.is_safe(singular + plural, reads)
+    }
+  } else {
+    not draft.flags.is_c_format
+  }
+}
+
 pub fn verdict(draft: Draft, conventions: Conventions) -> Verdict {
+  claim if result is :accepted(_) { is_fit_to_show(draft) and not draft.has_empty_key() }
+  claim (result is :untranslated)
+    == (draft.fault is none and every form in draft.translations { form.text.size == 0 })
+  claim if result is :refused(reason) { reason.severity == :left_out }
+
   if draft.fault is some(fault) { return :refused(left_out(fault.line, :syntax(fault.kind))) }
   if draft.translations.all(form => form.text.is_empty()) { return :untranslated }
   if draft.flags.is_fuzzy { return :refused(left_out(draft.line, :needs_review)) }
@@ -43,6 +70,8 @@ fn line_not_utf8(draft: Draft) -> Size? {
 
 // Returns the warnings, or fails with the reason to leave the entry out.
 fn check_placeholders(draft: Draft) -> List<Advice> fails Advice {
+  claim if succeeds { cannot_crash(draft) }
+
   var warnings = List<Advice>()
   if draft.flags.is_other_format { warnings.push(warning(draft.line, :unchecked)) }
   if draft.flags.is_no_c_format and not draft.flags.is_c_format { return warnings }
@@ -76,6 +105,5 @@ fn check_placeholders(draft: Draft) -> List<Advice> fails Advice {
 
 // The program passes the same arguments whichever form is chosen, and the singular often has fewer.
 fn original_reads(draft: Draft) -> List<Read> fails FormatFault {
-  singular = format.reads(draft.id)
-  if draft.plural_id is some(plural_id) { singular + format.reads(plural_id) } else { singular }
+  format.reads(draft.id) + format.reads(draft.plural_id else [])
 }
