@@ -8,10 +8,64 @@ import ./review
 
 pub data Selection { entries: List<Entry>, advice: List<Advice> }
 
-// Of the accepted entries that have the same key, the first is kept.
+pub spec fn is_from_a_fit_draft(entry: Entry, drafts: [Draft]) -> Bool {
+  any draft in drafts {
+    review.is_fit_to_show(draft) and not draft.has_empty_key() and entry == draft.entry()
+  }
+}
+
+// A draft's fate doesn't depend on any other's faults. If it's accepted, it's kept, unless another
+// translation of its message was. If it's left out, there's advice that says so.
+pub spec fn is_accounted_for(
+  draft: Draft,
+  conventions: Conventions,
+  entries: [Entry],
+  advice: [Advice],
+) -> Bool {
+  match review.verdict(draft, conventions) {
+    :accepted(_) => entries.has(draft.entry())
+      or ((any entry in entries { entry.key() == draft.entry().key() })
+        and any item in advice { item.line == draft.line and item.problem is :duplicate(_) })
+    :refused(reason) => advice.has(reason)
+    :untranslated => true
+  }
+}
+
 pub fn select(drafts: [Draft], conventions: Conventions) -> Selection {
+  claim every entry in result.entries { is_from_a_fit_draft(entry, drafts) }
+  claim every draft in drafts {
+    is_accounted_for(draft, conventions, result.entries, result.advice)
+  }
+
+  claim every at in 1..result.entries.size {
+    result.entries[at - 1].key() < result.entries[at].key()
+  }
+
+  var selection = choose(drafts, conventions)
+  selection.entries.sort_by(entry => entry.key())
+  selection
+}
+
+// Of the accepted entries that have the same key, the first is kept.
+fn choose(drafts: [Draft], conventions: Conventions) -> Selection {
+  claim every entry in result.entries { is_from_a_fit_draft(entry, drafts) }
+  claim every draft in drafts {
+    is_accounted_for(draft, conventions, result.entries, result.advice)
+  }
+
+  claim result.entries.all_distinct(entry => entry.key())
+
   var entries = List<Entry>(), advice = List<Advice>(), kept_lines = Map<List<u8>, Size>()
-  for draft in drafts {
+  for at, draft in drafts {
+    invariant every entry in entries { is_from_a_fit_draft(entry, drafts) }
+    invariant every entry in entries { kept_lines.has(entry.key()) }
+    invariant every key, _ in kept_lines {
+      any entry in entries { entry.key() == key }
+    }
+
+    invariant entries.all_distinct(entry => entry.key())
+    invariant every done in drafts[..at] { is_accounted_for(done, conventions, entries, advice) }
+
     match review.verdict(draft, conventions) {
       :untranslated => {}
       :refused(reason) => advice.push(reason)
@@ -29,6 +83,5 @@ pub fn select(drafts: [Draft], conventions: Conventions) -> Selection {
     }
   }
 
-  entries.sort_by(entry => entry.key())
   Selection { entries, advice }
 }
