@@ -18,3 +18,20 @@ pub const context_end: u8 = 4
 pub fn Entry.key(self) -> List<u8> {
   if @context is some(context) { context + [context_end] + @id } else { @id }
 }
+
+// Text with neither of the bytes that a catalog uses as separators.
+pub spec fn is_plain(text: [u8]) -> Bool { not text.has(0) and not text.has(context_end) }
+
+// Whether a catalog can hold the entry without confusing its parts.
+pub spec fn Entry.is_storable(self) -> Bool {
+  is_plain(@context else [])
+    and is_plain(@id)
+    and @translations.size > 0
+    and every form in @translations { is_plain(form) }
+}
+
+pub proof fn contexts_stay_separate(one: Entry, other: Entry) {
+  require one.is_storable(), other.is_storable()
+
+  claim (one.key() == other.key()) == (one.context == other.context and one.id == other.id)
+}

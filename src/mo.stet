@@ -49,7 +49,7 @@ fn translation_string(entry: Entry) -> List<u8> { entry.translations.join([0]) }
 
 fn entry_of(original: [u8], translation: [u8]) -> Entry {
   (key, plural_id) = original.cut(0)
-  translations = translation.split(0).map(form => copy form)
+  translations = forms_in(translation)
   (first, second) = key.cut(context_end)
   if second is some(id) {
     Entry { context: first, id, plural_id, translations }
@@ -58,8 +58,19 @@ fn entry_of(original: [u8], translation: [u8]) -> Entry {
   }
 }
 
+fn forms_in(translation: [u8]) -> List<List<u8>> {
+  claim result == translation.parts(0)
+
+  translation.split(0).list().map(form => copy form)
+}
+
 // `strings` has all the originals, and then all the translations.
 fn encode_strings(strings: [List<u8>]) -> List<u8> fails TooLarge {
+  require strings.size % 2 == 0
+
+  claim if succeeds { holds(result, strings) }
+  claim fails == (header_size + strings.sum(string => slot_size + string.size + 1) > max_file_size)
+
   count = strings.size / 2
   tables_end = header_size + slot_size * strings.size
   if tables_end > max_file_size { fail TooLarge {} }
@@ -71,6 +82,13 @@ fn encode_strings(strings: [List<u8>]) -> List<u8> fails TooLarge {
   file.store_le32(16, u32(header_size + slot_size * count))
   file.store_le32(24, u32(tables_end))  // This is where a hash table would be.
   for at, string in strings {
+    invariant has_header(file, count)
+    invariant file.size == tables_end + strings[..at].sum(done => done.size + 1)
+      and file.size <= max_file_size
+    invariant every done in 0..at {
+      has_string(file, header_size + slot_size * done, strings[done], tables_end)
+    }
+
     if file.size + string.size >= max_file_size { fail TooLarge {} }
     slot = header_size + slot_size * at
     file.store_le32(slot, u32(string.size))
@@ -84,6 +102,14 @@ fn encode_strings(strings: [List<u8>]) -> List<u8> fails TooLarge {
 
 // Returns all the originals, and then all the translations.
 fn decode_strings(file: [u8]) -> List<[u8]> fails Unreadable {
+  claim every written: List<List<u8>> {
+    if holds(file, written) {
+      succeeds
+        and result.size == written.size
+        and every at in 0..written.size { result[at] == written[at] }
+    }
+  }
+
   if file.le32(0) != magic and file.be32(0) != magic { fail :not_a_catalog }
   if file.size < header_size { fail :damaged }
 
@@ -96,6 +122,14 @@ fn decode_strings(file: [u8]) -> List<[u8]> fails Unreadable {
   translations = word_at(file, 16)
   var strings = List<[u8]>(), total_size = 0
   for at in 0..2 * count {
+    invariant strings.size == at and total_size <= file.size
+    invariant every written: List<List<u8>> {
+      if holds(file, written) {
+        total_size == written[..at].sum(done => done.size)
+          and every done in 0..at { strings[done] == written[done] }
+      }
+    }
+
     slot = if at < count {
       originals + slot_size * at
     } else {
@@ -123,4 +157,89 @@ fn string_at(file: [u8], slot: Size) -> [u8] fails Unreadable {
 fn word_at(file: [u8], at: Int) -> Int fails Unreadable {
   word = if file.le32(0) == magic { file.le32(at) } else { file.be32(at) }
   Int(word else fail :damaged)
+}
+
+// The layout that's written, for the proofs.
+spec fn holds(file: [u8], strings: [List<u8>]) -> Bool {
+  strings.size % 2 == 0
+    and has_header(file, strings.size / 2)
+    and strings.sum(string => string.size) <= file.size
+    and every at in 0..strings.size {
+      has_string(
+        file,
+        header_size + slot_size * at,
+        strings[at],
+        header_size + slot_size * strings.size,
+      )
+    }
+}
+
+spec fn has_header(file: [u8], count: Int) -> Bool {
+  file.size >= header_size + 2 * slot_size * count
+    and file.le32(0) == magic
+    and file.le32(4) == 0
+    and (file.le32(8) is some(word) and word == count)
+    and file.le32(12) == header_size
+    and (file.le32(16) is some(offset) and offset == header_size + slot_size * count)
+}
+
+spec fn has_string(file: [u8], slot: Int, string: [u8], tables_end: Int) -> Bool {
+  file.le32(slot) is some(size)
+    and size == string.size
+    and file.le32(slot + 4) is some(start)
+    and tables_end <= start
+    and start + size < file.size
+    and file[start..start + size] == string
+    and file[start + size] == 0
+}
+
+pub proof fn reads_back(entries: [Entry]) {
+  claim if encode(entries) returns file {
+    decode(file).size == entries.size and every at in 0..entries.size {
+      not entries[at].is_storable() or decode(file)[at] == entries[at]
+    }
+  }
+
+  prove every entry in entries {
+    if entry.is_storable()
+        and original_string(entry) returns original
+        and translation_string(entry) returns translation {
+      entry_of(original, translation) == entry
+    }
+  } by {
+    entry_reads_back(entry)
+  }
+}
+
+proof fn entry_reads_back(entry: Entry) {
+  require entry.is_storable()
+
+  claim entry_of(original_string(entry), translation_string(entry)) == entry
+
+  forms_read_back(entry.translations)
+  prove not entry.key().has(0)
+  prove original_string(entry).cut(0).0 == entry.key()
+  prove original_string(entry).cut(0).1 == entry.plural_id
+  prove if entry.context is some(context) {
+    entry.key().cut(context_end).0 == context and entry.key().cut(context_end).1 == entry.id
+  }
+
+  prove entry_of(original_string(entry), translation_string(entry)).translations
+    == entry.translations
+  prove entry_of(original_string(entry), translation_string(entry)).id == entry.id
+  prove entry_of(original_string(entry), translation_string(entry)).context == entry.context
+  prove entry_of(original_string(entry), translation_string(entry)).plural_id == entry.plural_id
+}
+
+proof fn forms_read_back(forms: [List<u8>]) {
+  require forms.size > 0, every form in forms { not form.has(0) }
+
+  claim forms.join([0]).parts(0) == forms
+
+  if forms.size > 1 {
+    forms_read_back(forms[..forms.size - 1])
+    parts_join(forms[..forms.size - 1].join([0]), 0, forms[forms.size - 1])
+  } else {
+    parts_one(forms[0], 0)
+  }
 }
