@@ -7,7 +7,7 @@ import ./src/entry { Entry }
 import ./src/header
 import ./src/mo
 import ./src/po
-import ./src/selection
+import ./src/selection { Selection }
 
 pub data Compiled {
   // The contents of a .mo file.
@@ -19,21 +19,65 @@ pub data Compiled {
 // Compiles the contents of a PO file. A faulty entry is left out with advice, and doesn't fail the
 // call. The catalog always has a header.
 export fn compile(source: [u8]) -> Compiled fails mo.TooLarge {
-  var document = po.parse(source)
-  head = header.take_from(edit document.drafts)
-  selected = selection.select(document.drafts, head.conventions)
+  claim terminates
+  claim if succeeds {
+    is_faithful(source, read_entries(result.binary)[1..], result.advice)
+  }
+
+  Selection { entries, advice } = contents_for(source)
+  binary = mo.encode(entries)
+  proof mo.reads_back(entries)
+  prove mo.decode(binary).size == entries.size
+  prove every at in 1..entries.size { mo.decode(binary)[at] == entries[at] }
+  prove mo.decode(binary)[1..] == entries[1..]
+  Compiled { binary, advice }
+}
+
+// Returns the entries of a binary catalog, in the order that it has them.
+export fn read_entries(binary: [u8]) -> List<Entry> fails mo.Unreadable {
+  claim terminates
+
+  mo.decode(binary)
+}
+
+// Returns a sentence that says why a binary catalog couldn't be read.
+export fn explain(reason: mo.Unreadable) -> Text { reason.text() }
+
+fn contents_for(source: [u8]) -> Selection {
+  claim result.entries.size > 0 and is_faithful(source, result.entries[1..], result.advice)
+  claim every at in 1..result.entries.size { result.entries[at].is_storable() }
+
+  po.Document { drafts, stray_lines } = po.parse(source)
+  spec all_drafts = drafts
+  (head, others) = header.separate(drafts)
+  selected = selection.select(others, head.conventions)
 
   // A stray line inside an entry is also that entry's fault, and is only reported once.
-  var advice = document.stray_lines.map(line => left_out(line, :syntax(:stray_line)))
+  var advice = stray_lines.map(line => left_out(line, :syntax(:stray_line)))
   advice.extend(head.advice)
   advice.extend(selected.advice)
   advice.sort_by_int(item => item.line)
   advice.dedup()
-  Compiled { binary: mo.encode([head.entry()] + selected.entries), advice }
+  prove every item in selected.advice { advice.has(item) }
+  prove every draft in others {
+    selection.is_accounted_for(draft, head.conventions, selected.entries, advice)
+  }
+
+  prove every entry in selected.entries { selection.is_from_a_fit_draft(entry, all_drafts) }
+  prove every entry in selected.entries { entry.is_storable() }
+  spec kept = selected.entries
+  entries = [head.entry()] + selected.entries
+  prove entries[1..] == kept
+  Selection { entries, advice }
 }
 
-// Returns the entries of a binary catalog, in the order that it has them.
-export fn read_entries(binary: [u8]) -> List<Entry> fails mo.Unreadable { mo.decode(binary) }
-
-// Returns a sentence that says why a binary catalog couldn't be read.
-export fn explain(reason: mo.Unreadable) -> Text { reason.text() }
+// What holds of the entries that follow a catalog's header.
+spec fn is_faithful(source: [u8], entries: [Entry], advice: [Advice]) -> Bool {
+  drafts = po.parse(source).drafts
+  conventions = header.separate(drafts).0.conventions
+  (every entry in entries { selection.is_from_a_fit_draft(entry, drafts) })
+    and (every at in 1..entries.size { entries[at - 1].key() < entries[at].key() })
+    and every draft in drafts {
+      draft.has_empty_key() or selection.is_accounted_for(draft, conventions, entries, advice)
+    }
+}

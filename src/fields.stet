@@ -1,7 +1,7 @@
 // Splits a PO file into fields, each of which is a keyword with its strings. A fault never reaches
 // past the end of its line, so the rest of the file is read as usual.
 
-import ./entry { context_end }
+import ./entry { context_end, is_plain }
 import ./flags { Flags }
 
 pub table SyntaxFault | message: Str {
@@ -59,7 +59,13 @@ const byte_order_mark: [u8] = [0xef, 0xbb, 0xbf]
 const keyword_bytes = ascii_set_where(c => c is 'a'..='z' | '0'..='9' | '_' | '[' | ']')
 const string_stops = ascii_set(`"\`)
 
+pub spec fn are_plain(all: [Field]) -> Bool {
+  every field in all { is_plain(field.text else []) }
+}
+
 pub fn scan(po: [u8]) -> Scan {
+  claim are_plain(result.fields)
+
   var scanner = Scanner {}
   for index, line in (po.strip_prefix(byte_order_mark) else po).lines() {
     scanner.read_line(line.trim(), index + 1)
@@ -69,6 +75,7 @@ pub fn scan(po: [u8]) -> Scan {
 }
 
 type Scanner { found: Scan = Scan {}, gap: Gap = Gap {} }
+  claim are_plain(@found.fields)
 
 fn Scanner.read_line(edit self, line: [u8], number: Size) {
   if line.is_empty() {
@@ -138,6 +145,8 @@ fn Scanner.continue_field(edit self, line: Size) {
 }
 
 fn Scanner.add_text(edit self, take text: List<u8>, line: Size) {
+  proved require is_plain(text)
+
   @continue_field(line)
   edit field = @found.fields[@found.fields.size - 1]
   if edit field.text is some(so_far) { so_far.extend(text) } else { field.text = text }
@@ -169,7 +178,7 @@ fn read_keyword(text: [u8]) -> (Keyword, Size)? {
 fn read_string(text: [u8]) -> (List<u8>, Size) fails SyntaxFault {
   require text.size > 0
 
-  claim if succeeds { 0 < result.1 <= text.size }
+  claim if succeeds { 0 < result.1 <= text.size and is_plain(result.0) }
 
   var decoded = List<u8>(), at = 1
   loop {

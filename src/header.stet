@@ -13,10 +13,14 @@ pub data Conventions { is_utf8: Bool = true, plural_count: Int = 2 }
 
 pub fn Header.entry(self) -> Entry { Entry { id: [], translations: [@text] } }
 
-// Removes the first header from the drafts, and mends it. If there's none, it makes one.
-pub fn take_from(edit drafts: List<Draft>) -> Header {
-  at = drafts.find_where(is_header) else return mend([], 1)
-  draft = drafts.remove(at)
+// Returns the first header, mended, and all the other drafts. If there's no header, it makes one.
+pub fn separate(take drafts: List<Draft>) -> (Header, List<Draft>) {
+  claim every draft in result.1 { drafts.has(draft) }
+  claim every draft in drafts { draft.has_empty_key() or result.1.has(draft) }
+
+  at = drafts.find_where(is_header) else return (mend([], 1), drafts)
+  var others = drafts
+  draft = others.remove(at)
   var header = mend(draft.translations[0].text, draft.translations[0].line)
   if draft.flags.is_fuzzy {
     header.advice.push(warning(draft.line, :header_needs_review))
@@ -26,7 +30,7 @@ pub fn take_from(edit drafts: List<Draft>) -> Header {
     header.advice.push(left_out(fault.line, :syntax(fault.kind)))
   }
 
-  header
+  (header, others)
 }
 
 // A fault in one of its msgstr's lines leaves the others to use. After an earlier fault, the msgid

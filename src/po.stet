@@ -1,7 +1,7 @@
 // Groups a PO file's fields into entries. An entry with a fault is still returned, so that it can
 // be reported, and the next one is read as if it weren't there.
 
-import ./entry { Entry }
+import ./entry { Entry, is_plain }
 import ./fields { Fault, Field, Keyword, SyntaxFault }
 import ./flags { Flags }
 
@@ -27,12 +27,23 @@ pub fn Draft.entry(self) -> Entry {
 // gettext looks for a catalog's header under the empty key.
 pub fn Draft.has_empty_key(self) -> Bool { @context is none and @id.is_empty() }
 
+// None of the parts that make up its key or its translations has a separator in it.
+pub spec fn Draft.is_plain(self) -> Bool {
+  is_plain(@context else [])
+    and is_plain(@id)
+    and every form in @translations { is_plain(form.text) }
+}
+
 pub data Document { drafts: List<Draft>, stray_lines: List<Size> }
 
 pub fn parse(po: [u8]) -> Document {
+  claim every draft in result.drafts { draft.is_plain() }
+
   scan = fields.scan(po)
   var drafts = List<Draft>(), rest = scan.fields[..]
   while not rest.is_empty() {
+    invariant fields.are_plain(rest) and every done in drafts { done.is_plain() }
+
     size = entry_size(rest)
     var draft = draft_of(rest[..size])
 
@@ -153,6 +164,8 @@ fn entry_size(all: [Field]) -> Size {
 fn draft_of(entry_fields: [Field]) -> Draft {
   require entry_fields.size > 0
 
+  claim if fields.are_plain(entry_fields) { result.is_plain() }
+
   var draft = Draft { line: entry_fields[0].line }, stage = Stage.opening
   for at, field in entry_fields {
     draft.flags.merge(field.gap.flags)
@@ -170,6 +183,8 @@ fn draft_of(entry_fields: [Field]) -> Draft {
 
 // `stage` includes the field, and so says which part a continuation belongs to.
 fn Draft.add(edit self, field: Field, stage: Stage) {
+  claim if (old self).is_plain() and is_plain(field.text else []) { @is_plain() }
+
   if field.keyword is :id { @line = field.line }
   if field.keyword is :translation | :form(_) {
     @translations.push(Translation { line: field.line, text: [] })
