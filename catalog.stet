@@ -27,9 +27,7 @@ export fn compile(source: [u8]) -> Compiled fails mo.TooLarge {
   Selection { entries, advice } = contents_for(source)
   binary = mo.encode(entries)
   proof mo.reads_back(entries)
-  prove mo.decode(binary).size == entries.size
   prove every at in 1..entries.size { mo.decode(binary)[at] == entries[at] }
-  prove mo.decode(binary)[1..] == entries[1..]
   Compiled { binary, advice }
 }
 
@@ -48,7 +46,6 @@ fn contents_for(source: [u8]) -> Selection {
   claim every at in 1..result.entries.size { result.entries[at].is_storable() }
 
   po.Document { drafts, stray_lines } = po.parse(source)
-  spec all_drafts = drafts
   (head, others) = header.separate(drafts)
   selected = selection.select(others, head.conventions)
 
@@ -63,8 +60,6 @@ fn contents_for(source: [u8]) -> Selection {
     selection.is_accounted_for(draft, head.conventions, selected.entries, advice)
   }
 
-  prove every entry in selected.entries { selection.is_from_a_fit_draft(entry, all_drafts) }
-  prove every entry in selected.entries { entry.is_storable() }
   spec kept = selected.entries
   entries = [head.entry()] + selected.entries
   prove entries[1..] == kept

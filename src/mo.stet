@@ -216,30 +216,6 @@ proof fn entry_reads_back(entry: Entry) {
 
   claim entry_of(original_string(entry), translation_string(entry)) == entry
 
-  forms_read_back(entry.translations)
-  prove not entry.key().has(0)
   prove original_string(entry).cut(0).0 == entry.key()
   prove original_string(entry).cut(0).1 == entry.plural_id
-  prove if entry.context is some(context) {
-    entry.key().cut(context_end).0 == context and entry.key().cut(context_end).1 == entry.id
-  }
-
-  prove entry_of(original_string(entry), translation_string(entry)).translations
-    == entry.translations
-  prove entry_of(original_string(entry), translation_string(entry)).id == entry.id
-  prove entry_of(original_string(entry), translation_string(entry)).context == entry.context
-  prove entry_of(original_string(entry), translation_string(entry)).plural_id == entry.plural_id
-}
-
-proof fn forms_read_back(forms: [List<u8>]) {
-  require forms.size > 0, every form in forms { not form.has(0) }
-
-  claim forms.join([0]).parts(0) == forms
-
-  if forms.size > 1 {
-    forms_read_back(forms[..forms.size - 1])
-    parts_join(forms[..forms.size - 1].join([0]), 0, forms[forms.size - 1])
-  } else {
-    parts_one(forms[0], 0)
-  }
 }

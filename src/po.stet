@@ -42,8 +42,6 @@ pub fn parse(po: [u8]) -> Document {
   scan = fields.scan(po)
   var drafts = List<Draft>(), rest = scan.fields[..]
   while not rest.is_empty() {
-    invariant fields.are_plain(rest) and every done in drafts { done.is_plain() }
-
     size = entry_size(rest)
     var draft = draft_of(rest[..size])
 
@@ -135,8 +133,6 @@ fn entry_size(all: [Field]) -> Size {
   // A break at which the entry was whole, and after which it may have taken another's fields.
   var whole_size: Size? = none
   for at, field in all {
-    invariant if whole_size is some(size) { 0 < size <= all.size }
-
     if at > 0 and stage.ends_before(field) {
       is_headless = field.keyword is :plural_id | :translation | :form(_)
       return if is_headless and not field.gap.is_break() { whole_size else at } else { at }

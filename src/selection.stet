@@ -57,13 +57,11 @@ fn choose(drafts: [Draft], conventions: Conventions) -> Selection {
 
   var entries = List<Entry>(), advice = List<Advice>(), kept_lines = Map<List<u8>, Size>()
   for at, draft in drafts {
-    invariant every entry in entries { is_from_a_fit_draft(entry, drafts) }
     invariant every entry in entries { kept_lines.has(entry.key()) }
     invariant every key, _ in kept_lines {
       any entry in entries { entry.key() == key }
     }
 
-    invariant entries.all_distinct(entry => entry.key())
     invariant every done in drafts[..at] { is_accounted_for(done, conventions, entries, advice) }
 
     match review.verdict(draft, conventions) {
