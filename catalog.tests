@@ -157,7 +157,14 @@ test "text has to be UTF-8 unless the header names another charset" {
   found = with_header(["charset=UTF-8", `Last-Translator: J\366rg`], latin_1_entry)
   expect found.header == "charset=UTF-8\n" and found.kept == []
   expect found.left_out == [(2, :not_utf8), (7, :not_utf8)]
-  expect outcome(`msgctxt "\344" msgid "a" msgstr "A"`).left_out == [(1, :not_utf8)]
+
+  entry = each(
+    `msgctxt "\344" msgid "a" msgstr "A"`,
+    `msgid "\344" msgstr "A"`,
+    `msgid "a" msgid_plural "\344" msgstr[0] "A"`,
+  )
+
+  expect outcome(entry).left_out == [(1, :not_utf8)]
 }
 
 test "a charset that could hide a placeholder is replaced" {
@@ -180,4 +187,16 @@ test "nothing else can pass for the header" {
   expect found.header == "charset=UTF-8\n" and found.kept == ["c|=C"]
   expect found.left_out == [(5, :empty_id)]
   expect outcome("msgid \"\"\n\"lost\nmsgstr \"Language: de\"").header == utf8_line
+}
+
+fn message_for(original: Str, translation: Str) -> Text {
+  advice = compile("\nmsgid \"{original}\" msgstr \"{translation}\"").advice
+  advice.filter(item => item.line == 2).map(item => item.message).join("; ")
+}
+
+test message_for {
+  "%zu", "%s"     => "the translation reads argument 1 as a string (%s), but it's an unsigned number (%zu)"
+  "%s %s", "%2$s" => "the translation skips argument 1, but reads a later one"
+  "%.4s", "%s"    => "the translation needs the original's precision on argument 1, or it may read past the string's end"
+  "%d", "%5000d"  => "the translation has a width or precision over 4095"
 }

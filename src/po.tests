@@ -48,6 +48,8 @@ test summary {
   "#, fuzzy;msgid 'a';;msgid 'b';msgstr 'B'" => "2:missing_translation b=B"
   "#, fuzzy;msgid 'a';# note;msgid 'b';msgstr 'B'" => "2:missing_translation b=B"
   "msgid 'a';# note;msgdi 'b';msgstr 'B'"    => "1:missing_translation 3:unknown_keyword"
+  "msgctxt 'c;;msgid 'b';msgstr 'B'"         => "1:unclosed_string b=B"
+  "'x';;msgid 'b';msgstr 'B'"                => "1:missing_id b=B"
 
   // With nothing between them, the flag may have been meant for either.
   "#, fuzzy;msgid 'a';msgid 'b';msgstr 'B'"  => "2:missing_translation b=B?"
