@@ -3,9 +3,15 @@
 ## Open questions about the spec
 - **Which messages are formats?** The spec says to compare each translation, but only the program
   knows what it passes to printf. The safer reading is taken: a message is compared even without a
-  `c-format` flag, unless it's flagged `no-c-format`, or has no flag and printf couldn't read it.
-- **Which placeholders?** C's printf. Other languages' (`{name}`, `%1`) aren't understood.
+  `c-format` flag. So "99% of" needs a `no-c-format` flag, since printf would read `% o` in it. An
+  unflagged original that printf couldn't read, such as `%Y-%m-%d`, is kept with a warning.
+- **Which placeholders?** C's printf, as glibc has it. An entry that's flagged for another language,
+  as with `python-format`, is treated like an unflagged one, and warned of if it's kept. Its own
+  placeholders (`{name}`, `%(name)s`, `%1`) aren't compared. Should such entries be left out instead?
 - **Which binary format?** GNU's MO, so that gettext can load it.
+- **Does the desktop use macros such as `%<PRIu64>`?** They need MO's system-dependent strings, which
+  aren't supported. Such an entry is left out with advice if it's flagged `c-format`, and a binary
+  catalog that has any is refused.
 
 ## Rules that must always hold
 1. No translation makes the program read an argument as the wrong type, or read one that it wasn't
@@ -16,3 +22,41 @@
 5. If my translation is left out, I'm told why, and on which line.
 6. A binary catalog reads back as exactly the entries that went in.
 7. No file, however damaged, crashes or hangs the build tool.
+
+## Other rules
+Placeholders
+- Signedness and size are part of a type, so `%d`, `%u`, `%hd`, `%ld` and `%c` all differ. A `*` only
+  matches a `*`.
+- `%n`, a stray `%`, and a width or a number's precision over 4095 leave a translation out. In an
+  original that's flagged `c-format`, they leave its entry out.
+- Every plural form is compared with the two originals together. If those disagree on an argument's
+  type, the entry is left out. "One file" needn't show the count.
+
+Entries
+- An entry gets advice on its first fault only. One with no translation gets none, and nor does an
+  obsolete one (`#~`).
+- One bad or empty plural form leaves out the whole entry. The wrong number of forms is only a
+  warning, since the header may be at fault.
+- Of several translations of one message and context, the first good one is kept.
+- An empty context is different from none.
+- A string can't have byte 0 or 4, and can't go on to the next line by a backslash.
+- Blank lines and comments are allowed inside an entry, but a blank line and a comment together end
+  it. After a fault, so does a blank line alone. As in gettext, a lone msgctxt or line of flags belongs
+  to the entry after it.
+- A line that has no quotes, and isn't a comment, is reported. It only spoils an entry that it's in
+  the middle of.
+- If a fuzzy entry has no msgstr, and another follows with no blank line or comment, that one counts
+  as fuzzy too, since the flag may be its own.
+
+The header
+- Every catalog has one, as its first entry. It's kept even if it's fuzzy, and only its faulty lines
+  are left out. Advice on its charset or its plural rule points to its msgstr.
+- Text has to be valid UTF-8, unless the header names an ISO-8859, KOI8, EUC, Windows-125x or similar
+  charset (src/header.stet lists them), whose bytes are kept as they are. Any other name, or none, is
+  replaced by UTF-8.
+- A plural rule is left out if it's malformed, is over 1000 bytes, or divides by anything but a
+  nonzero number. gettext then uses English's rule.
+
+Binary catalogs
+- They're written little-endian with no hash table, and read in either byte order.
+- One whose strings overlap, so that they add up to more than the file, is refused as damaged.
