@@ -1,17 +1,7 @@
 # Notes
 
 ## Open questions about the spec
-- **Which messages are formats?** The spec says to compare each translation, but only the program
-  knows what it passes to printf. The safer reading is taken: a message is compared even without a
-  `c-format` flag. So "99% of" needs a `no-c-format` flag, since printf would read `% o` in it. An
-  unflagged original that printf couldn't read, such as `%Y-%m-%d`, is kept with a warning.
-- **Which placeholders?** C's printf, as glibc has it. An entry that's flagged for another language,
-  as with `python-format`, is treated like an unflagged one, and warned of if it's kept. Its own
-  placeholders (`{name}`, `%(name)s`, `%1`) aren't compared. Should such entries be left out instead?
-- **Which binary format?** GNU's MO, so that gettext can load it.
-- **Does the desktop use macros such as `%<PRIu64>`?** They need MO's system-dependent strings, which
-  aren't supported. Such an entry is left out with advice if it's flagged `c-format`, and a binary
-  catalog that has any is refused.
+None.
 
 ## Rules that must always hold
 1. No translation makes the program read an argument as the wrong type, or read one that it wasn't
@@ -25,6 +15,14 @@
 
 ## Other rules
 Placeholders
+- A message is compared even if it has no `c-format` flag. So "99% of" needs a `no-c-format` flag,
+  since printf would read `% o` in it. An unflagged original that printf couldn't read, such as
+  `%Y-%m-%d`, is kept with a warning.
+- Placeholders are C's printf's, as glibc has them. Other languages' (`{name}`, `%(name)s`, `%1`)
+  aren't compared. An entry that's flagged for one, as with `python-format`, is treated like an
+  unflagged one, and gets a warning if it's kept.
+- Macros such as `%<PRIu64>` aren't supported. An entry that has one is left out with advice if it's
+  flagged `c-format`, and a binary catalog with MO's system-dependent strings is refused.
 - Signedness and size are part of a type, so `%d`, `%u`, `%hd`, `%ld` and `%c` all differ. A `*` only
   matches a `*`.
 - `%n`, a stray `%`, and a width or a number's precision over 4095 leave a translation out. In an
@@ -58,5 +56,5 @@ The header
   nonzero number. gettext then uses English's rule.
 
 Binary catalogs
-- They're written little-endian with no hash table, and read in either byte order.
+- They're in GNU's MO format, written little-endian with no hash table, and read in either byte order.
 - One whose strings overlap, so that they add up to more than the file, is refused as damaged.
