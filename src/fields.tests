@@ -35,6 +35,10 @@ test fault_of {
   "msgid \"a\u{4}b\""    => :reserved_byte
   `msgd "a"`             => :unknown_keyword
   `msgstr[-1] "a"`       => :unknown_keyword
+  `msgstr[] "a"`         => :unknown_keyword
+  `msgstr[1 2] "a"`      => :unknown_keyword
+  `msgstr[1]x "a"`       => :unknown_keyword
+  `msgstr [x] "a"`       => :unopened_string
 }
 
 test is_fuzzy {
@@ -69,6 +73,13 @@ test "each keyword begins a field, which knows its line" {
     (:continuation, 7),
     (:translation, 8),
   ]
+}
+
+test "spaces and tabs can go between any two parts of a field" {
+  spaces = ["", " ", "\t", " \t "]
+  var line = ""
+  for part in ["msgstr", "[", "12", "]", `"x"`] { line += part + each(spaces) }
+  expect scan(line) == scan(`msgstr[12] "x"`)
 }
 
 test "a field keeps its first fault, and the strings that could be read" {
