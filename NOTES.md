@@ -37,6 +37,7 @@ Entries
   warning, since the header may be at fault.
 - Of several translations of one message and context, the first good one is kept.
 - An empty context is different from none.
+- Spaces and tabs can go before or inside the brackets of `msgstr[N]`.
 - A string can't have byte 0 or 4, and can't go on to the next line by a backslash.
 - Blank lines and comments are allowed inside an entry, but a blank line and a comment together end
   it. After a fault, so does a blank line alone. As in gettext, a lone msgctxt or line of flags belongs

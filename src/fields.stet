@@ -162,16 +162,41 @@ fn Scanner.add_fault(edit self, kind: SyntaxFault, line: Size) {
 fn read_keyword(text: [u8]) -> (Keyword, Size)? {
   claim if result is some((_, size)) { 0 < size <= text.size }
 
+  if read_form_keyword(text) is some((index, size)) { return (:form(index), size) }
+
   word = text[..text.skip(0, keyword_bytes)]
   keyword: Keyword = match word {
     "msgctxt" => :context
     "msgid" => :id
     "msgid_plural" => :plural_id
     "msgstr" => :translation
-    else => :form(try (try (try word.strip_prefix("msgstr[")).strip_suffix("]")).parse_digits(10))
+    else => return none
   }
 
   (keyword, word.size)
+}
+
+const spaces = ascii_set(" \t")
+const decimal_digits = ascii_set("0123456789")
+
+// Returns the N of the msgstr[N] that `text` starts with, and that keyword's size.
+fn read_form_keyword(text: [u8]) -> (Int, Size)? {
+  claim if result is some((_, size)) { 0 < size <= text.size }
+
+  after_name = try text.strip_prefix("msgstr")
+  inside = try skip_spaces(after_name).strip_prefix("[")
+  number = skip_spaces(inside)
+  digits = number.skip(0, decimal_digits)
+  rest = try skip_spaces(number[digits..]).strip_prefix("]")
+  if rest.skip(0, keyword_bytes) > 0 { return none }
+
+  (try number[..digits].parse_digits(10), text.size - rest.size)
+}
+
+fn skip_spaces(text: [u8]) -> [u8] {
+  claim result.size <= text.size
+
+  text[text.skip(0, spaces)..]
 }
 
 // Decodes the quoted string that `text` starts with, and returns it with its size in `text`.
