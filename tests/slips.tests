@@ -41,3 +41,20 @@ test "spaces in a form's keyword aren't a slip" {
   expect with_forms(`msgstr [1] "%d pliki"`, `msgstr[ 2 ] "%d plików"`)
     == ["Jeden plik/%d pliki/%d plików", "Zapisz"]
 }
+
+const good_second = `msgstr[1] "%d pliki"`
+const good_third = `msgstr[2] "%d plików"`
+
+test "a slip in a later form's keyword leaves out the whole entry" {
+  keyword = each("msgsrt[1]", "msgstr[1", "msgstr1]", "msgstr[]", "msgstr")
+  expect with_forms("{keyword} \"%d pliki\"", good_third) == ["Zapisz", "left_out 8"]
+  expect with_forms(good_second, "{keyword} \"%d plików\"") == ["Zapisz", "left_out 9"]
+  expect with_forms(good_second, `msgstr[2 "%d plików"`) == ["Zapisz", "left_out 9"]
+}
+
+const open = "msgid \"Open\"\nmsgstr \"Otwórz\"\n"
+
+test "a misspelled msgid doesn't cost the entry before it" {
+  expect outcome("{open}mgsid \"Quit\"\nmsgstr \"Zakończ\"\n\n{save}")
+    == ["Otwórz", "Zapisz", "left_out 6"]
+}
