@@ -58,3 +58,91 @@ test "a misspelled msgid doesn't cost the entry before it" {
   expect outcome("{open}mgsid \"Quit\"\nmsgstr \"Zakończ\"\n\n{save}")
     == ["Otwórz", "Zapisz", "left_out 6"]
 }
+
+// Every way to drop, change or add one character, or to cut the text short.
+fn typos_in(text: Str) -> List<Text> {
+  chars = text.char_list().map(char => "{char}")
+  var typos = List<Text>()
+  for at in 0..chars.size {
+    (before, after) = (chars[..at].join(""), chars[at + 1..].join(""))
+    for typed in ["", "x", "0", "7", " ", "[", "]", "\"", "\\"] {
+      typos.push("{before}{typed}{after}")
+      typos.push("{before}{typed}{chars[at]}{after}")
+    }
+
+    if at > 0 { typos.push(before) }
+  }
+
+  typos
+}
+
+test "no typo in a later form's keyword lets part of its entry through" {
+  at = each(1, 2)
+  between = each("\n\n", "\n#: save.c:1\n")
+  for typo in typos_in("msgstr[{at}]") {
+    var forms = [`msgstr[0] "A"`, `msgstr[1] "B"`, `msgstr[2] "C"`].map(line => "{line}")
+    forms[at] = forms[at].replace("msgstr[{at}]", typo)
+    found = outcome("msgid \"A\"\nmsgid_plural \"As\"\n{forms.join("\n")}{between}{save}")
+    expect found == ["A/B/C", "Zapisz"] or found == ["Zapisz", "left_out {6 + at}"]
+  }
+}
+
+// The lines that can follow a translation, with what the ticket's rule asks about each.
+table Line     | text: Str              | is_break: Bool | begins_entry: Bool | opens: Bool {
+  blank        | ""                     | true           | false              | false
+  comment      | "# note"               | true           | false              | false
+  context      | `msgctxt "x"`          | false          | true               | true
+  id           | `msgid "x"`            | false          | true               | true
+  open_id      | `msgid "x`             | false          | true               | true
+  plural_id    | `msgid_plural "x"`     | false          | false              | true
+  translation  | `msgstr "x"`           | false          | false              | true
+  first_form   | `msgstr[0] "x"`        | false          | false              | true
+  later_form   | `msgstr[5] "x"`        | false          | false              | false
+  misspelled   | `msgsrt "x"`           | false          | false              | false
+  named_marker | `>>>>>>> Revert "Fix"` | false          | true               | false
+}
+
+// Whether the first of these lines, coming straight after a translation, belongs to its entry.
+fn is_slip(lines: [Line]) -> Bool {
+  if lines[0].is_break or lines[0].begins_entry { return false }
+  for line in lines[1..] {
+    if line.is_break { return true }
+    if line.opens { return false }
+  }
+
+  true
+}
+
+test "the lines after a translation cost its entry just when the first is a slip" {
+  (entry, translation) = each(
+    ("msgid \"A\"\nmsgstr \"a\"\n\"b\"", "ab"),
+    ("msgid \"A\" msgid_plural \"As\"\nmsgstr[0] \"a\" msgstr[1] \"b\"\nmsgstr[2] \"c\"", "a/b/c"),
+  )
+
+  for first in Line.all {
+    for second in Line.all {
+      for third in Line.all {
+        lines = [first, second, third]
+        found = outcome("{entry}\n{lines.map(line => line.text).join("\n")}\n\n#: save.c:1\n{save}")
+        expect found.has("Zapisz")
+
+        // A plural entry's form that's out of order is its own, whatever follows.
+        is_own_form = translation != "ab" and first is :first_form | :later_form
+        if is_slip(lines) or is_own_form {
+          expect found[0] == "Zapisz" and found.has("left_out 7")
+        } else {
+          expect found[0] == translation
+        }
+      }
+    }
+  }
+}
+
+test "a slip costs the header only that line" {
+  slip = each(`Language: "pl"`, `msgstr "x"`, `msgstr[1] "x"`, `msgid_plural "x"`)
+  with_slip = header_lines.replace("Plural", "\"\n{slip}\n\"Plural")
+  compiled = catalog.compile("{with_slip}\n\n{save}")
+  expect catalog.read_entries(compiled.binary).map(entry => entry.translations[0].utf8_lossy())
+    == [header, "Zapisz"]
+  expect compiled.advice.map(item => item.line) == [3]
+}
