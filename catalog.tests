@@ -151,6 +151,7 @@ test "a faulty line in the header costs neither its other lines nor the entries"
   expect found.kept == ["a=A/B/C", "b=\u{fffd}"]
   expect found.left_out == [(3, :syntax(:bad_escape))] and found.warnings == []
   expect outcome("msgid \"\"\nmsgstr \"open\n\"charset=KOI8-R\"").header == "charset=KOI8-R"
+  expect outcome("msgid \"\" msgstr \"charset=KOI8-R\"\nmsgsrt \"x\"").header == "charset=KOI8-R"
 }
 
 test "text has to be UTF-8 unless the header names another charset" {

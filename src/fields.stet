@@ -32,6 +32,11 @@ pub type Keyword =
   // Strings with no keyword, which a blank line or a comment parts from the field before them.
   | continuation
 
+// Whether only an entry's first fields, up to its first translation, have this keyword.
+fn Keyword.opens_entry(self) -> Bool {
+  self is :context | :id | :plural_id | :translation | :form(0)
+}
+
 // What lies between a field and the one before it.
 pub data Gap {
   has_blank: Bool = false,
@@ -50,8 +55,13 @@ pub data Field {
   // The strings that could be read, joined and with their escapes decoded. It's none if there
   // aren't any.
   text: List<u8>? = none,
+  // How much of `text` is on the field's first line.
+  first_line_size: Size = 0,
   fault: Fault? = none,
-}
+  // It comes straight after another field, and nothing suggests that it begins an entry. If that
+  // field is a translation, it belongs to the same entry, whatever its keyword is.
+  is_attached: Bool = false,
+} where @first_line_size <= (@text else []).size
 
 pub data Scan { fields: List<Field> = [], stray_lines: List<Size> = [] }
 
@@ -74,10 +84,22 @@ pub fn scan(po: [u8]) -> Scan {
   scanner.found
 }
 
-type Scanner { found: Scan = Scan {}, gap: Gap = Gap {} }
-  claim are_plain(@found.fields)
+type Scanner {
+  found: Scan = Scan {},
+  gap: Gap = Gap {},
+  // No blank line, line of comment or merge marker has come since the last field began.
+  follows_field: Bool = false,
+  // The fields from here on have no blank line, comment or entry's opening keyword after them yet.
+  first_unsettled: Size = 0,
+}
+  claim are_plain(@found.fields) and @first_unsettled <= @found.fields.size
 
 fn Scanner.read_line(edit self, line: [u8], number: Size) {
+  if line.is_empty() or line[0] == '#' {
+    @follows_field = false
+    @first_unsettled = @found.fields.size
+  }
+
   if line.is_empty() {
     // Flags that end in a stray line belonged to an entry that has been wrecked.
     if @gap.stray_line is not none { @gap = Gap { has_comment: true } }
@@ -116,8 +138,14 @@ fn Scanner.read_comment(edit self, comment: [u8]) {
   }
 }
 
+fn is_merge_marker(line: [u8]) -> Bool {
+  line.starts_with("<<<<<<<") or line.starts_with("=======") or line.starts_with(">>>>>>>")
+}
+
 // Its quotes tell what the line was meant to be, and so which entry it spoils.
 fn Scanner.read_unknown_line(edit self, line: [u8], number: Size) {
+  if is_merge_marker(line) { @follows_field = false }
+
   quotes = line.count(byte => byte == '"') - line.find_all_bytes(`\"`).size
   if quotes == 0 {
     @found.stray_lines.push(number)
@@ -134,7 +162,24 @@ fn Scanner.read_unknown_line(edit self, line: [u8], number: Size) {
 }
 
 fn Scanner.begin_field(edit self, keyword: Keyword, line: Size) {
-  @found.fields.push(Field { keyword, line, gap: replace(edit @gap, Gap {}) })
+  var is_attached = @follows_field and keyword is not :context | :id
+  if keyword.opens_entry() {
+    // What it follows may be what's left of its own msgid, and not the end of a translation.
+    if @gap.stray_line is not none or @found.fields.last()?.keyword == :continuation {
+      is_attached = false
+    }
+
+    @detach_unsettled()
+  }
+
+  @found.fields.push(Field { keyword, line, gap: replace(edit @gap, Gap {}), is_attached })
+  @follows_field = true
+}
+
+// A keyword that opens an entry has come, so the lines just before it may be that entry's too.
+fn Scanner.detach_unsettled(edit self) {
+  for at in @first_unsettled..@found.fields.size { @found.fields[at].is_attached = false }
+  @first_unsettled = @found.fields.size
 }
 
 // Makes sure that the last field is the one that a string on this line belongs to.
@@ -150,6 +195,7 @@ fn Scanner.add_text(edit self, take text: List<u8>, line: Size) {
   @continue_field(line)
   edit field = @found.fields[@found.fields.size - 1]
   if edit field.text is some(so_far) { so_far.extend(text) } else { field.text = text }
+  if line == field.line { field.first_line_size = (field.text else []).size }
 }
 
 fn Scanner.add_fault(edit self, kind: SyntaxFault, line: Size) {

@@ -37,7 +37,10 @@ pub fn separate(take drafts: List<Draft>) -> (Header, List<Draft>) {
 // may only seem to be empty.
 fn is_header(draft: Draft) -> Bool {
   [translation] = draft.translations else return false
-  if draft.fault is some(fault) and not draft.line < translation.line <= fault.line { return false }
+  if draft.fault is some(fault) and (fault.line <= draft.line or fault.line < translation.line) {
+    return false
+  }
+
   draft.has_empty_key() and draft.plural_id is none
 }
 

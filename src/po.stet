@@ -75,6 +75,7 @@ fn Stage.after(self, keyword: Keyword) -> Stage {
 // Whether a field belongs to the next entry, and not to one that has reached this stage.
 fn Stage.ends_before(self, field: Field) -> Bool {
   if field.gap.has_blank and field.gap.has_comment { return true }
+  if @is_translated() and field.is_attached { return false }
 
   match field.keyword {
     :context => true
@@ -91,8 +92,9 @@ fn Stage.ends_before(self, field: Field) -> Bool {
 fn Stage.misplacement(self, keyword: Keyword) -> SyntaxFault? {
   match (self, keyword) {
     (:opening, :plural_id | :translation | :form(_)) => :missing_id
-    (:plural_id, :translation) => :needs_index
-    (:id, :form(_)) => :needs_plural
+    (:translation | :forms(_), :plural_id) | (:translation, :translation) => :missing_id
+    (:plural_id | :forms(_), :translation) => :needs_index
+    (:id | :translation, :form(_)) => :needs_plural
     (:plural_id, :form(index)) if index != 0 => :wrong_index
     (:forms(last), :form(index)) if index <= last or index - 1 != last => :wrong_index
     else => none
@@ -147,7 +149,8 @@ fn entry_size(all: [Field]) -> Size {
     if field.keyword is :form(_) and stage.misplacement(field.keyword) is none { whole_size = none }
 
     if stage.fault_in(field, at == 0) is not none {
-      if whole_size is some(size) { return size }
+      if whole_size is some(size) and not field.is_attached { return size }
+      whole_size = none
       is_faulty = true
     }
 
@@ -166,8 +169,15 @@ fn draft_of(entry_fields: [Field]) -> Draft {
   for at, field in entry_fields {
     draft.flags.merge(field.gap.flags)
     if draft.fault is none { draft.fault = stage.fault_in(field, at == 0) }
-    stage = stage.after(field.keyword)
-    draft.add(field, stage)
+
+    // A keyword that's out of place after a translation costs only its own line, for the header's
+    // sake.
+    if stage.is_translated() and stage.misplacement(field.keyword) is not none {
+      if field.text is some(text) { draft.add_text(text[field.first_line_size..], stage) }
+    } else {
+      stage = stage.after(field.keyword)
+      draft.add(field, stage)
+    }
   }
 
   if draft.fault is none and not stage.is_translated() {
@@ -186,7 +196,12 @@ fn Draft.add(edit self, field: Field, stage: Stage) {
     @translations.push(Translation { line: field.line, text: [] })
   }
 
-  some(text) = field.text else return
+  if field.text is some(text) { @add_text(text, stage) }
+}
+
+fn Draft.add_text(edit self, text: [u8], stage: Stage) {
+  claim if (old self).is_plain() and is_plain(text) { @is_plain() }
+
   match stage {
     :opening => append(edit @context, text)
     :id => @id.extend(text)

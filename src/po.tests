@@ -36,6 +36,16 @@ test summary {
   "msgid 'a';msgid_plural 'b';msgstr[0] 'A';;msgstr[1] 'B" => "5:unclosed_string"
   "msgid 'a';<<<<<<<;msgstr 'A';=======;msgstr 'B';>>>>>>>" => "2:stray_line 5:missing_id"
 
+  // A faulty line straight after a translation is that entry's, unless it may begin the next.
+  "msgid 'a';msgstr 'A';msgstr[1] 'B';msgsrt 'C'" => "3:needs_plural"
+  "msgid 'a';msgstr 'A' # note;msgsrt 'B'"   => "3:unknown_keyword"
+  "msgid 'a' msgstr 'A' msgstr 'B'"          => "1:missing_id"
+  "msgid 'a';msgstr 'A';;'b';msgsrt 'B'"     => "5:unknown_keyword"
+  "msgid 'a';msgstr 'A';msgsrt 'B';# note;msgid 'b';msgstr 'B'" => "3:unknown_keyword b=B"
+  "msgid 'a';msgstr 'A';# note;msgsrt 'B'"   => "a=A 4:unknown_keyword"
+  "msgid 'a';msgstr 'A';msgid b;msgstr 'B'"  => "a=A 3:unopened_string"
+  "msgid 'a';msgstr 'A';mgsid b;msgstr 'B'"  => "a=A 4:missing_id"
+
   // An entry whose context is damaged mustn't pass for one that has none.
   "msgctx 'c';msgid 'a';msgstr 'A'"          => "1:unknown_keyword"
   "msgctxt 'c;msgid 'a';msgstr 'A'"          => "1:unclosed_string"
@@ -82,7 +92,16 @@ test "a faulty entry leaves its neighbors alone, with or without blank lines" {
   (after, after_shown) =
     each(("msgid 'b';msgstr 'B'", "b=B"), ("#, fuzzy;msgctxt 'c';msgid 'b';msgstr 'B'", "c|b=B?"))
 
-  found = summary("{before}{between}{each(faulty_entries)}{between}{after}")
+  middle = each(faulty_entries)
+  found = summary("{before}{between}{middle}{between}{after}")
+
+  // With nothing before it and a comment after it, a lone msgstr is a slip in the first entry.
+  if between == ";" and middle == "msgstr 'X'" and after.starts_with("#") {
+    slip = if before_shown == "a=A" { "3:missing_id" } else { "4:needs_index" }
+    expect found == "{slip} {after_shown}"
+    return
+  }
+
   [first, faulty, last] = found.split(' ').list() else panic("{found}")
   expect first == before_shown and faulty.contains(":") and last == after_shown
 }

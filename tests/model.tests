@@ -27,7 +27,7 @@ table Form  | text: Str    | is_safe: Bool {
   extended  | "%s %d %s"   | false
 }
 
-type Flaw = fuzzy | untranslated | unclosed | misspelled | no_translation
+type Flaw = fuzzy | untranslated | unclosed | misspelled | no_translation | misspelled_at_end
 
 data Written {
   context: Context?,
@@ -61,7 +61,9 @@ fn Written.source(self) -> Text {
     source += @field(keyword, if @flaw == :untranslated { "" } else { form.text })
   }
 
-  if @flaw == :unclosed { source + "\"more\n" } else { source }
+  if @flaw == :unclosed { source += "\"more\n" }
+  if @flaw == :misspelled_at_end { source += @field("msgsrt[2]", "more") }
+  source
 }
 
 fn Written.entry(self) -> Entry {
