@@ -146,3 +146,23 @@ test "a slip costs the header only that line" {
     == [header, "Zapisz"]
   expect compiled.advice.map(item => item.line) == [3]
 }
+
+const unfinished = """
+  msgid "Delete the file? This cannot be undone."
+  msgstr ""
+  "Usunąć plik? "
+  """
+
+test "a last line with no quotes leaves out the whole entry" {
+  line_7 = each("Nie można tego cofnąć.", "„Nie można tego cofnąć.”", `Tego "nie" cofniesz.`)
+  expect outcome("{unfinished}\n{line_7}\n\n{save}") == ["Zapisz", "left_out 7"]
+  expect outcome("{unfinished}\n{line_7}{each("", "\n")}") == ["left_out 7"]
+}
+
+test "a merge marker doesn't cost the entry before it" {
+  expect outcome("{open}<<<<<<< HEAD\n\n{save}") == ["Otwórz", "Zapisz", "left_out 6"]
+}
+
+test "a line with no quotes after the header costs only itself" {
+  expect outcome_from_line_3("Language: pl\n\n{save}") == ["Zapisz", "left_out 3"]
+}
