@@ -27,7 +27,14 @@ table Form  | text: Str    | is_safe: Bool {
   extended  | "%s %d %s"   | false
 }
 
-type Flaw = fuzzy | untranslated | unclosed | misspelled | no_translation | misspelled_at_end
+type Flaw =
+  | fuzzy
+  | untranslated
+  | unclosed
+  | misspelled
+  | no_translation
+  | misspelled_at_end
+  | unquoted
 
 data Written {
   context: Context?,
@@ -62,6 +69,7 @@ fn Written.source(self) -> Text {
   }
 
   if @flaw == :unclosed { source += "\"more\n" }
+  if @flaw == :unquoted { source += "more\n" }
   if @flaw == :misspelled_at_end { source += @field("msgsrt[2]", "more") }
   source
 }

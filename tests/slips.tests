@@ -87,8 +87,30 @@ test "no typo in a later form's keyword lets part of its entry through" {
   }
 }
 
+test "whatever is wrong with a line of a translation, none of its entry gets through" {
+  lines: List<Text> = each(
+    [`msgid "A"`, `msgstr ""`, `"a"`, `"b"`],
+    [`msgid "A" msgid_plural "As"`, `msgstr[0] "a"`, `"b"`, `msgstr[1] "c"`, `msgstr[2] "d"`],
+  )
+
+  after = each("", "\n\n{save}", "\n#: save.c:1\n{save}")
+  kept = outcome(after)
+  for at in 1..lines.size {
+    for damaged in typos_in(lines[at]) + typos_in(lines[at].replace("\"", "")) {
+      var changed = copy lines
+      changed[at] = damaged
+      found = outcome("{changed.join("\n")}{after}")
+
+      // Some typos only change the words, and leave a valid entry.
+      if found.any(item => item.starts_with("left_out")) {
+        expect found == kept + ["left_out {4 + at}"]
+      }
+    }
+  }
+}
+
 // The lines that can follow a translation, with what the ticket's rule asks about each.
-table Line     | text: Str              | is_break: Bool | begins_entry: Bool | opens: Bool {
+table Line     | text: Str              | is_break: Bool | is_exception: Bool | opens: Bool {
   blank        | ""                     | true           | false              | false
   comment      | "# note"               | true           | false              | false
   context      | `msgctxt "x"`          | false          | true               | true
@@ -99,12 +121,14 @@ table Line     | text: Str              | is_break: Bool | begins_entry: Bool | 
   first_form   | `msgstr[0] "x"`        | false          | false              | true
   later_form   | `msgstr[5] "x"`        | false          | false              | false
   misspelled   | `msgsrt "x"`           | false          | false              | false
+  unquoted     | "x"                    | false          | false              | false
+  marker       | "======="              | false          | true               | false
   named_marker | `>>>>>>> Revert "Fix"` | false          | true               | false
 }
 
 // Whether the first of these lines, coming straight after a translation, belongs to its entry.
 fn is_slip(lines: [Line]) -> Bool {
-  if lines[0].is_break or lines[0].begins_entry { return false }
+  if lines[0].is_break or lines[0].is_exception { return false }
   for line in lines[1..] {
     if line.is_break { return true }
     if line.opens { return false }
@@ -127,7 +151,8 @@ test "the lines after a translation cost its entry just when the first is a slip
         expect found.has("Zapisz")
 
         // A plural entry's form that's out of order is its own, whatever follows.
-        is_own_form = translation != "ab" and first is :first_form | :later_form
+        next = lines.first_where(line => line is not :unquoted | :marker)
+        is_own_form = translation != "ab" and next is some(:first_form | :later_form)
         if is_slip(lines) or is_own_form {
           expect found[0] == "Zapisz" and found.has("left_out 7")
         } else {
@@ -139,7 +164,7 @@ test "the lines after a translation cost its entry just when the first is a slip
 }
 
 test "a slip costs the header only that line" {
-  slip = each(`Language: "pl"`, `msgstr "x"`, `msgstr[1] "x"`, `msgid_plural "x"`)
+  slip = each("Language: pl", `Language: "pl"`, `msgstr "x"`, `msgstr[1] "x"`, `msgid_plural "x"`)
   with_slip = header_lines.replace("Plural", "\"\n{slip}\n\"Plural")
   compiled = catalog.compile("{with_slip}\n\n{save}")
   expect catalog.read_entries(compiled.binary).map(entry => entry.translations[0].utf8_lossy())
