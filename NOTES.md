@@ -12,6 +12,7 @@ None.
 5. If my translation is left out, I'm told why, and on which line.
 6. A binary catalog reads back as exactly the entries that went in.
 7. No file, however damaged, crashes or hangs the build tool.
+8. When a faulty line belongs to my entry, none of that entry reaches users.
 
 ## Other rules
 Placeholders
@@ -42,8 +43,10 @@ Entries
 - Blank lines and comments are allowed inside an entry, but a blank line and a comment together end
   it. After a fault, so does a blank line alone. As in gettext, a lone msgctxt or line of flags belongs
   to the entry after it.
-- A line that has no quotes, and isn't a comment, is reported. It only spoils an entry that it's in
-  the middle of.
+- Every line that has no quotes, and isn't a comment, is reported. It spoils an entry that it's in the
+  middle of, or that it belongs to by README.md's rule for faulty lines.
+- For that rule, a comment at the end of a line doesn't part it from the next, and a merge marker can
+  be indented.
 - If a fuzzy entry has no msgstr, and another follows with no blank line or comment, that one counts
   as fuzzy too, since the flag may be its own.
 

@@ -66,7 +66,30 @@ entries (22 MB) take under a second and about 220 MB.
 | `%.4s` | `%s` | Left out: it may read past the string's end |
 
 Only printf's placeholders are understood, and a message flagged `no-c-format` isn't compared.
-NOTES.md has the finer rules and the open questions.
+NOTES.md has the finer rules.
+
+## Which entry a faulty line belongs to
+A faulty line that comes straight after a line of an entry's translation, with no blank line or
+comment between, belongs to that entry. The entry is left out whole, with advice on its first faulty
+line and no warnings. The header is kept, less its faulty lines. There are two exceptions:
+
+- A line that may begin the next entry. Either its keyword is msgctxt or msgid, or a msgctxt, msgid,
+  msgid_plural, unnumbered msgstr or msgstr[0] follows it before any blank line or comment.
+- A merge marker, which begins with seven `<`, `=` or `>`.
+
+**The rule's limit.** The text can't always show which entry a line was meant for, so the rule can be
+wrong either way. The faulty line gets advice in both cases.
+
+- A cut-off translation can still be kept. That happens if a blank line, a comment or a merge marker
+  comes before the faulty line, or if the line looks like part of the next entry. It does so when that
+  entry follows with no blank line or comment, or when a later form has lost its number. An
+  unnumbered msgstr after strings that a blank line or comment parts from their keyword is also taken
+  for what's left of another entry.
+- A good entry can be left out, if what's left of another comes straight after it, such as a lone
+  msgstr, or a misspelled msgctxt with a comment below it. In that last case, the entry below the
+  comment is read as having no context.
+
+So put a blank line between entries, and none inside them, as gettext's tools do.
 
 ## What's proved
 These hold for every input. The first three are about the entries that are read back from the
@@ -85,8 +108,9 @@ compiled bytes, apart from the header, and they start from what the parsers foun
 - Compiling and reading always end, and never panic, so long as memory lasts.
 
 ## What's only tested
-- **Parsing PO text:** where an entry ends, recovery after a fault, flags, escapes and line numbers.
-  Tests use tables of cases, jumbles of lines, and a plain model of whole files.
+- **Parsing PO text:** where an entry ends, which entry a faulty line belongs to, recovery after a
+  fault, flags, escapes and line numbers. Tests use tables of cases, every small typo in a
+  translation, jumbles of lines, and a plain model of whole files.
 - **Finding the placeholders** in a string, and that a good translation is accepted. 200,000 random
   pairs of formats are checked against glibc's own parser.
 - **The header:** mending it, its charset and its plural rule.

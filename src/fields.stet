@@ -61,6 +61,9 @@ pub data Field {
   // It comes straight after another field, and nothing suggests that it begins an entry. If that
   // field is a translation, it belongs to the same entry, whatever its keyword is.
   is_attached: Bool = false,
+  // The first faulty line that's attached to this field in the same way, and has no keyword. If it
+  // has no quotes either, it's a stray line, and isn't the field's `fault`.
+  slip_line: Size? = none,
 } where @first_line_size <= (@text else []).size
 
 pub data Scan { fields: List<Field> = [], stray_lines: List<Size> = [] }
@@ -149,6 +152,7 @@ fn Scanner.read_unknown_line(edit self, line: [u8], number: Size) {
   quotes = line.count(byte => byte == '"') - line.find_all_bytes(`\"`).size
   if quotes == 0 {
     @found.stray_lines.push(number)
+    @note_slip(number)
     if @gap.stray_line is none { @gap.stray_line = number }
 
     // It may be a comment that has lost its #.
@@ -178,7 +182,11 @@ fn Scanner.begin_field(edit self, keyword: Keyword, line: Size) {
 
 // A keyword that opens an entry has come, so the lines just before it may be that entry's too.
 fn Scanner.detach_unsettled(edit self) {
-  for at in @first_unsettled..@found.fields.size { @found.fields[at].is_attached = false }
+  for at in @first_unsettled..@found.fields.size {
+    @found.fields[at].is_attached = false
+    @found.fields[at].slip_line = none
+  }
+
   @first_unsettled = @found.fields.size
 }
 
@@ -202,6 +210,13 @@ fn Scanner.add_fault(edit self, kind: SyntaxFault, line: Size) {
   @continue_field(line)
   edit field = @found.fields[@found.fields.size - 1]
   if field.fault is none { field.fault = Fault { line, kind } }
+  @note_slip(line)
+}
+
+fn Scanner.note_slip(edit self, line: Size) {
+  if @follows_field and edit @found.fields.last() is some(field) {
+    if field.line < line and field.slip_line is none { field.slip_line = line }
+  }
 }
 
 // Returns the keyword that `text` starts with, and its size.

@@ -148,11 +148,14 @@ fn entry_size(all: [Field]) -> Size {
     // The next plural form can't be another entry's.
     if field.keyword is :form(_) and stage.misplacement(field.keyword) is none { whole_size = none }
 
-    if stage.fault_in(field, at == 0) is not none {
-      if whole_size is some(size) and not field.is_attached { return size }
-      whole_size = none
+    if stage.fault_in(field, at == 0) is some(fault) {
+      is_slip = field.is_attached or fault.line == field.slip_line
+      if whole_size is some(size) and not is_slip { return size }
       is_faulty = true
     }
+
+    // A slip belongs to the translation before it, which then can't be cut back to a whole entry.
+    if is_faulty or field.slip_line is not none { whole_size = none }
 
     stage = stage.after(field.keyword)
   }
@@ -177,6 +180,10 @@ fn draft_of(entry_fields: [Field]) -> Draft {
     } else {
       stage = stage.after(field.keyword)
       draft.add(field, stage)
+    }
+
+    if draft.fault is none and stage.is_translated() and field.slip_line is some(line) {
+      draft.fault = Fault { line, kind: :stray_line }
     }
   }
 

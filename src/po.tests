@@ -42,6 +42,14 @@ test summary {
   "msgid 'a' msgstr 'A' msgstr 'B'"          => "1:missing_id"
   "msgid 'a';msgstr 'A';;'b';msgsrt 'B'"     => "5:unknown_keyword"
   "msgid 'a';msgstr 'A';msgsrt 'B';# note;msgid 'b';msgstr 'B'" => "3:unknown_keyword b=B"
+  "msgid 'a';msgstr 'A';;'b';c"              => "5:stray_line"
+  "msgid 'a';msgstr 'A';;'b';'c"             => "5:unclosed_string"
+  "msgid 'a';msgstr 'A';b;msgsrt 'C'"        => "3:stray_line"
+  "msgid 'a';msgstr 'A';, fuzzy;# note;msgid 'b';msgstr 'B'" => "3:stray_line b=B?"
+  "msgid 'a';msgstr 'A';, fuzzy;msgid 'b';msgstr 'B'" => "a=A b=B?"
+  "msgid 'a';msgstr 'A';;'b;'c"              => "a=A 4:unclosed_string"
+  "msgid 'a';msgstr 'A';=======;b"           => "a=A"
+  "msgid 'a';msgstr 'A';======"              => "3:stray_line"
   "msgid 'a';msgstr 'A';# note;msgsrt 'B'"   => "a=A 4:unknown_keyword"
   "msgid 'a';msgstr 'A';msgid b;msgstr 'B'"  => "a=A 3:unopened_string"
   "msgid 'a';msgstr 'A';mgsid b;msgstr 'B'"  => "a=A 4:missing_id"
