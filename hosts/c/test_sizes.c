@@ -25,6 +25,9 @@ static const Case cases[] = {
   {"placeholders and plural forms", "msgid \"a\"\nmsgid_plural \"", "%%s", "\"\nmsgstr[0] \"a\"\n",
    "msgstr[%d] \"%%s\"\n", "", 1, 0},
   {"faulty paragraphs", "msgid \"a\"\nmsgstr \"b\"\n", "\n\"fine\"\n", "", "\n\"unclosed\n", "", 1, REPEATS},
+  {"slips", "msgid \"a\"\nmsgstr \"b\"\n", "msgsrt[%d] \"c\"\n", "", "\"unclosed\n", "", 0, 1},
+  {"slips that a far msgid excuses", "", "msgstr[1] \"a\"\nmsgsrt \"b\"\n", "", "",
+   "msgstr[1] \"a\"\nmsgid \"c\"\nmsgstr \"d\"\n", 1, REPEATS + 1},
   {"header lines", "msgid \"\"\nmsgstr \"\"\n", "\"charset=%d\\n\"\n", "", "\"plural=n/0\\n\"\n", "", 0, 2},
 };
 
