@@ -50,6 +50,7 @@ test is_fuzzy {
   "#, not-fuzzy"                              => false
   "#, fuzzy\n#~ msgid \"a\"\n#~ msgstr \"b\"" => false
   "#, fuzzy\nwreckage\n"                      => false
+  "wreckage\n#, fuzzy\n"                      => true
 }
 
 test "each keyword begins a field, which knows its line" {

@@ -69,6 +69,9 @@ test summary {
   "msgctxt 'c;;msgid 'b';msgstr 'B'"         => "1:unclosed_string b=B"
   "'x';;msgid 'b';msgstr 'B'"                => "1:missing_id b=B"
 
+  // A fault above an entry's flags doesn't clear them.
+  "msgid 'a';msgstr 'A;#, fuzzy;'c;msgid 'b';msgstr 'B'" => "2:unclosed_string 4:unclosed_string"
+
   // With nothing between them, the flag may have been meant for either.
   "#, fuzzy;msgid 'a';msgid 'b';msgstr 'B'"  => "2:missing_translation b=B?"
 }
