@@ -141,3 +141,28 @@ test "any jumble of lines leaves its neighbors alone" (pieces: List<Piece>) {
   found = summary("msgid 'a';msgstr 'A';;#: x.c:1;{jumble};;#: b.c:1;msgid 'b';msgstr 'B'")
   expect found.starts_with("a=A ") and (found.ends_with(" b=B") or found.ends_with(next))
 }
+
+test "whatever comes before its fuzzy flag, an entry never passes for reviewed" {
+  start = each("", "msgid 'a';msgstr 'A';", "msgid 'a';msgid_plural 'p';msgstr[0] 'A';")
+  below =
+    each("", ";", "# note;;", "c;", "msgctxt 'c';", "msgctxt 'c;", "msgctx 'c';", "'c;", "c';")
+  pieces: List<Piece> = [
+    :context,
+    :id,
+    :translation,
+    :form(false),
+    :form(true),
+    :string,
+    :unclosed,
+    :stray,
+    :fuzzy,
+  ]
+
+  lines = ["", ";", "msgsrt 'x';"].map(line => "{line}") + pieces.map(piece => "{line_of(piece)};")
+  for first in lines {
+    for second in lines {
+      expect not summary("{start}{first}{second}#, fuzzy;{below}msgid 'b';msgstr 'B'")
+        .ends_with("=B")
+    }
+  }
+}
