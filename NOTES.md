@@ -49,6 +49,10 @@ Entries
   be indented.
 - If a fuzzy entry has no msgstr, and another follows with no blank line or comment, that one counts
   as fuzzy too, since the flag may be its own.
+- A fuzzy flag ends a faulty translation if strings with no keyword come next, since they may be what's
+  left of the next entry's msgctxt.
+- A flag is dropped if a line with no quotes and then a blank line follow it, since its entry has been
+  wrecked. A fuzzy flag below that line is kept.
 
 The header
 - Every catalog has one, as its first entry. It's kept even if it's fuzzy, and only its faulty lines

@@ -90,6 +90,8 @@ pub fn scan(po: [u8]) -> Scan {
 type Scanner {
   found: Scan = Scan {},
   gap: Gap = Gap {},
+  // The gap's flags that came after its last stray line, if it has one.
+  flags_after_stray: Flags = Flags {},
   // No blank line, line of comment or merge marker has come since the last field began.
   follows_field: Bool = false,
   // The fields from here on have no blank line, comment or entry's opening keyword after them yet.
@@ -105,7 +107,10 @@ fn Scanner.read_line(edit self, line: [u8], number: Size) {
 
   if line.is_empty() {
     // Flags that end in a stray line belonged to an entry that has been wrecked.
-    if @gap.stray_line is not none { @gap = Gap { has_comment: true } }
+    if @gap.stray_line is not none {
+      @gap = Gap { has_comment: true, flags: Flags { is_fuzzy: @flags_after_stray.is_fuzzy } }
+    }
+
     @gap.has_blank = true
     return
   }
@@ -133,11 +138,15 @@ fn Scanner.read_line(edit self, line: [u8], number: Size) {
 
 fn Scanner.read_comment(edit self, comment: [u8]) {
   @gap.has_comment = true
-  if comment.strip_prefix("#,") is some(list) { @gap.flags.add(list) }
+  if comment.strip_prefix("#,") is some(list) {
+    @gap.flags.add(list)
+    if @gap.stray_line is not none { @flags_after_stray.add(list) }
+  }
 
   // An obsolete entry is all comments, and the flags above it are its own.
   if comment.strip_prefix("#~") is some(rest) and rest.trim_start().starts_with("msgstr") {
     @gap.flags = Flags {}
+    @flags_after_stray = Flags {}
   }
 }
 
@@ -154,6 +163,7 @@ fn Scanner.read_unknown_line(edit self, line: [u8], number: Size) {
     @found.stray_lines.push(number)
     @note_slip(number)
     if @gap.stray_line is none { @gap.stray_line = number }
+    @flags_after_stray = Flags {}
 
     // It may be a comment that has lost its #.
     if line.contains("fuzzy") { @gap.flags.is_fuzzy = true }

@@ -51,6 +51,8 @@ test is_fuzzy {
   "#, fuzzy\n#~ msgid \"a\"\n#~ msgstr \"b\"" => false
   "#, fuzzy\nwreckage\n"                      => false
   "wreckage\n#, fuzzy\n"                      => true
+  "wreckage\n#, fuzzy\nwreckage\n"            => false
+  "wreckage\n#, fuzzy\n#~ msgstr \"b\"\n"     => false
 }
 
 test "each keyword begins a field, which knows its line" {

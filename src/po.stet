@@ -142,6 +142,11 @@ fn entry_size(all: [Field]) -> Size {
 
     if at > 0 and field.gap.is_break() {
       if is_faulty and field.gap.has_blank { return at }
+
+      // These strings may be what's left of a msgctxt, and the flag that of its entry.
+      is_flagged_anew = field.keyword is :continuation and field.gap.flags.is_fuzzy
+      if is_faulty and stage.is_translated() and is_flagged_anew { return at }
+
       if not is_faulty and stage.is_translated() { whole_size = at }
     }
 
