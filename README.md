@@ -80,11 +80,11 @@ line and no warnings. The header is kept, less its faulty lines. There are two e
 **The rule's limit.** The text can't always show which entry a line was meant for, so the rule can be
 wrong either way. The faulty line gets advice in both cases.
 
-- A cut-off translation can still be kept. That happens if a blank line, a comment or a merge marker
-  comes before the faulty line, or if the line looks like part of the next entry. It does so when that
-  entry follows with no blank line or comment, or when a later form has lost its number. An
-  unnumbered msgstr after strings that a blank line or comment parts from their keyword is also taken
-  for what's left of another entry.
+- A cut-off translation can still be kept, if:
+  - a blank line, a comment or a merge marker comes before the faulty line;
+  - the next entry follows with no blank line or comment, or a later form has also lost its number;
+  - the faulty line is a msgid_plural, unnumbered msgstr or msgstr[0] under strings that a blank line
+    or comment parts from their keyword. Those strings are taken for another entry's msgid.
 - A good entry can be left out, if what's left of another comes straight after it, such as a lone
   msgstr, or a misspelled msgctxt with a comment below it. In that last case, the entry below the
   comment is read as having no context.
