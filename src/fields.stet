@@ -52,7 +52,7 @@ pub data Field {
   keyword: Keyword,
   line: Size,
   gap: Gap,
-  // The strings that could be read, joined and with their escapes decoded. It's none if there
+  // The strings that had no fault, joined and with their escapes decoded. It's none if there
   // aren't any.
   text: List<u8>? = none,
   // How much of `text` is on the field's first line.
@@ -115,21 +115,19 @@ fn Scanner.read_line(edit self, line: [u8], number: Size) {
     return
   }
 
-  var rest = line, follows_string = false
+  var rest = line
   while not rest.is_empty() {
     if rest[0] == '#' { return @read_comment(rest) }
 
     if rest[0] == '"' {
-      (text, size) = read_string(rest) catch kind { return @add_fault(kind, number) }
+      (text, size) = read_strings(rest) catch kind { return @add_fault(kind, number) }
       @add_text(text, number)
-      follows_string = true
-      rest = rest[size..].trim_start()
+      rest = rest[size..]
     } else if read_keyword(rest) is some((keyword, size)) {
       @begin_field(keyword, number)
-      follows_string = false
       rest = rest[size..].trim_start()
     } else if rest.size < line.size {
-      return @add_fault(if follows_string { :text_after_string } else { :unopened_string }, number)
+      return @add_fault(:unopened_string, number)
     } else {
       return @read_unknown_line(line, number)
     }
@@ -268,6 +266,28 @@ fn skip_spaces(text: [u8]) -> [u8] {
   claim result.size <= text.size
 
   text[text.skip(0, spaces)..]
+}
+
+// Joins the strings that `text` starts with, and returns them with their size in `text`. It gives
+// all or nothing, since what comes before a misplaced quote is only part of what was meant.
+fn read_strings(text: [u8]) -> (List<u8>, Size) fails SyntaxFault {
+  require text.size > 0
+
+  claim if succeeds { 0 < result.1 <= text.size and is_plain(result.0) }
+
+  (first, first_size) = read_string(text)
+  var joined = first, rest = text[first_size..].trim_start()
+  while rest.first() == '"' {
+    (next, size) = read_string(rest)
+    joined.extend(next)
+    rest = rest[size..].trim_start()
+  }
+
+  if not rest.is_empty() and rest[0] != '#' and read_keyword(rest) is none {
+    fail :text_after_string
+  }
+
+  (joined, text.size - rest.size)
 }
 
 // Decodes the quoted string that `text` starts with, and returns it with its size in `text`.

@@ -1,6 +1,7 @@
 // A slip is a faulty line that comes straight after a line of an entry's translation.
 
 import ../catalog
+import ./helpers { typos_in }
 
 const header = "Content-Type: text/plain; charset=UTF-8\nPlural-Forms: nplurals=3; plural=n%3;\n"
 
@@ -57,23 +58,6 @@ const open = "msgid \"Open\"\nmsgstr \"Otwórz\"\n"
 test "a misspelled msgid doesn't cost the entry before it" {
   expect outcome("{open}mgsid \"Quit\"\nmsgstr \"Zakończ\"\n\n{save}")
     == ["Otwórz", "Zapisz", "left_out 6"]
-}
-
-// Every way to drop, change or add one character, or to cut the text short.
-fn typos_in(text: Str) -> List<Text> {
-  chars = text.char_list().map(char => "{char}")
-  var typos = List<Text>()
-  for at in 0..chars.size {
-    (before, after) = (chars[..at].join(""), chars[at + 1..].join(""))
-    for typed in ["", "x", "0", "7", " ", "[", "]", "\"", "\\"] {
-      typos.push("{before}{typed}{after}")
-      typos.push("{before}{typed}{chars[at]}{after}")
-    }
-
-    if at > 0 { typos.push(before) }
-  }
-
-  typos
 }
 
 test "no typo in a later form's keyword lets part of its entry through" {

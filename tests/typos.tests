@@ -1,0 +1,67 @@
+// Makes every small typo in the lines that aren't a translation's. slips.tests does those.
+
+import ../catalog
+import ../src/entry { Entry }
+import ./helpers { typos_in }
+
+// What a PO file compiles to. `left_out` has the lines that the advice names.
+data Outcome { header: Text, kept: List<Text>, left_out: List<Size> }
+
+fn shown(entry: Entry) -> Text {
+  context = entry.context.map(text => "{text.utf8_lossy()}|") else ""
+  plural_id = entry.plural_id.map(text => "/{text.utf8_lossy()}") else ""
+  forms = entry.translations.map(form => form.utf8_lossy()).join("/")
+  "{context}{entry.id.utf8_lossy()}{plural_id}={forms}"
+}
+
+fn outcome(source: Str) -> Outcome {
+  compiled = catalog.compile(source)
+  entries = catalog.read_entries(compiled.binary)
+  Outcome {
+    header: entries[0].translations[0].utf8_lossy(),
+    kept: entries[1..].map(shown).sorted(),
+    left_out: compiled.advice.filter(item => item.severity == :left_out).map(item => item.line),
+  }
+}
+
+fn with_line(lines: [Text], at: Size, line: Str) -> Text {
+  (lines[..at] + ["{line}"] + lines[at + 1..]).join("\n")
+}
+
+// Whether the text is one whole string. The tests decide that for themselves, so that a fault which
+// the parser misses can't pass for a change of words.
+fn is_string(text: Str) -> Bool {
+  var inside: Text = text.trim().strip_prefix("\"")?.strip_suffix("\"") else return false
+  for letter in `\"?abfnrtv1234567`.chars { inside = inside.replace("\\{letter}", "") }
+  not inside.has('"') and not inside.has('\\')
+}
+
+const header_fields: List<Text> = [
+  "Language: pl",
+  "Content-Type: text/plain; charset=ISO-8859-2",
+  "Plural-Forms: nplurals=3; plural=n==1 ? 0 : n%10<5 ? 1 : 2;",
+]
+
+const header_lines: List<Text> =
+  [`msgid ""`, `msgstr ""`].map(line => "{line}") + header_fields.map(field => "\"{field}\\n\"")
+
+// The second is only kept if the header's charset is.
+const after_header = `msgid "Save" msgstr "Zapisz" msgid "Open" msgstr "Otw\363rz"`
+const kept_after_header: List<Text> = ["Open=Otw\u{fffd}rz", "Save=Zapisz"]
+
+test "a typo in a string of the header costs that whole line, and no other" {
+  at = each(0..header_fields.size)
+  between = each("\n\n", "\n#: save.c:1\n")
+  others = (header_fields[..at] + header_fields[at + 1..]).map(field => "{field}\n").join("")
+  for typo in typos_in(header_lines[at + 2]) {
+    found = outcome("{with_line(header_lines, at + 2, typo)}{between}{after_header}")
+    if is_string(typo) {
+      expect found.kept.has("Save=Zapisz")
+    } else if others.contains("charset=") {
+      expect found == Outcome { header: others, kept: kept_after_header, left_out: [at + 3] }
+    } else {
+      header = "Content-Type: text/plain; charset=UTF-8\n{others}"
+      expect found == Outcome { header, kept: ["Save=Zapisz"], left_out: [at + 3, 7] }
+    }
+  }
+}
