@@ -57,6 +57,8 @@ Entries
 The header
 - Every catalog has one, as its first entry. It's kept even if it's fuzzy, and only its faulty lines
   are left out. Advice on its charset or its plural rule points to its msgstr.
+- If a file has no other header, a faulty first entry is taken for it, so long as it has the usual
+  `Content-Type: text/plain; charset=`. So a typo in its msgid or msgstr costs only that line.
 - Text has to be valid UTF-8, unless the header names an ISO-8859, KOI8, EUC, Windows-125x or similar
   charset (src/header.stet lists them), whose bytes are kept as they are. Any other name, or none, is
   replaced by UTF-8.

@@ -4,7 +4,7 @@
 import ./advice { Advice, left_out, warning }
 import ./entry { Entry }
 import ./plural_rule
-import ./po { Draft }
+import ./po { Draft, Translation }
 
 pub data Header { text: List<u8>, conventions: Conventions, advice: List<Advice> }
 
@@ -18,10 +18,12 @@ pub fn separate(take drafts: List<Draft>) -> (Header, List<Draft>) {
   claim every draft in result.1 { drafts.has(draft) }
   claim every draft in drafts { draft.has_empty_key() or result.1.has(draft) }
 
-  at = drafts.find_where(is_header) else return (mend([], 1), drafts)
+  found = drafts.find_where(is_header) else drafts.first_items(1).find_where(is_damaged_header)
+  at = found else return (mend([], 1), drafts)
   var others = drafts
   draft = others.remove(at)
-  var header = mend(draft.translations[0].text, draft.translations[0].line)
+  body = body_of(draft)
+  var header = mend(body.text, body.line)
   if draft.flags.is_fuzzy {
     header.advice.push(warning(draft.line, :header_needs_review))
   }
@@ -42,6 +44,16 @@ fn is_header(draft: Draft) -> Bool {
   }
 
   draft.has_empty_key() and draft.plural_id is none
+}
+
+// A typo in the header's msgid or msgstr mustn't cost every entry its charset and plural rule.
+fn is_damaged_header(draft: Draft) -> Bool {
+  draft.fault is not none and body_of(draft).text.contains("Content-Type: text/plain; charset=")
+}
+
+// If its msgstr was lost, its strings were read as more of its msgid.
+fn body_of(draft: Draft) -> Translation {
+  draft.translations.first() else Translation { line: draft.line, text: draft.id }
 }
 
 const utf8_line = "Content-Type: text/plain; charset=UTF-8\n"

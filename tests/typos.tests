@@ -65,3 +65,37 @@ test "a typo in a string of the header costs that whole line, and no other" {
     }
   }
 }
+
+// The text of a line that's still valid with this keyword, or none if it's faulty. A keyword needs
+// no string on its own line if the next line has one.
+fn text_of(line: Str, keyword: Str, is_continued: Bool) -> Text? {
+  rest = (try line.trim().strip_prefix(keyword)).trim()
+  if rest.is_empty() and is_continued { return "" }
+  if is_string(rest) { rest[1..rest.size - 1] } else { none }
+}
+
+test "a typo in the header's msgid or msgstr costs neither its strings nor the entries" {
+  (at, keyword) = each((0, "msgid"), (1, "msgstr"))
+  above = each("# Polish", "#, fuzzy")
+  between = each("\n\n", "\n#: save.c:1\n")
+  header = header_fields.map(field => "{field}\n").join("")
+  for typo in typos_in(header_lines[at]) {
+    found = outcome("{above}\n{with_line(header_lines, at, typo)}{between}{after_header}")
+
+    // A msgid that's cut short is a stray line, and the msgstr is then reported for having none.
+    is_stray = at == 0 and typo.size < keyword.size
+    left_out: List<Size> = if is_stray { [2, 3] } else { [at + 2] }
+    match text_of(typo, keyword, is_continued: at == 1) {
+      none => expect found == Outcome { header, kept: kept_after_header, left_out }
+      some("") => expect found == Outcome { header, kept: kept_after_header, left_out: [] }
+      some(_) => expect found.kept.has("Save=Zapisz")
+    }
+  }
+}
+
+test "only a file's first entry can pass for a damaged header, and only if it has no other" {
+  damaged = `msgdi "x"` + "\n" + `msgstr "Content-Type: text/plain; charset=KOI8-R"`
+  expect outcome(damaged).header == "Content-Type: text/plain; charset=KOI8-R"
+  expect outcome("{damaged}\n\nmsgid \"\" msgstr \"charset=UTF-8\"").header == "charset=UTF-8"
+  expect outcome("{after_header}\n\n{damaged}").header == outcome("").header
+}
