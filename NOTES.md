@@ -45,7 +45,9 @@ Entries
   to the entry after it.
 - Every line that has no quotes, and isn't a comment, is reported. It spoils an entry that it's in the
   middle of, or that it belongs to by README.md's rule for faulty lines.
-- For that rule, a comment at the end of a line doesn't part it from the next, and a merge marker can
+- A line that looks like a msgctxt or msgid with one typo in its keyword, or cut short there, counts as
+  a misspelled keyword, whatever its quotes. So it spoils an entry that comes straight after it.
+- For README.md's rule, a comment at the end of a line doesn't part it from the next, and a merge marker can
   be indented.
 - If a fuzzy entry has no msgstr, and another follows with no blank line or comment, that one counts
   as fuzzy too, since the flag may be its own.

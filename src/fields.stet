@@ -120,7 +120,14 @@ fn Scanner.read_line(edit self, line: [u8], number: Size) {
     if rest[0] == '#' { return @read_comment(rest) }
 
     if rest[0] == '"' {
-      (text, size) = read_strings(rest) catch kind { return @add_fault(kind, number) }
+      (text, size) = read_strings(rest) catch kind {
+        if rest.size == line.size and @is_damaged_opening(line) {
+          @begin_field(:misspelled, number)
+        }
+
+        return @add_fault(kind, number)
+      }
+
       @add_text(text, number)
       rest = rest[size..]
     } else if read_keyword(rest) is some((keyword, size)) {
@@ -152,12 +159,36 @@ fn is_merge_marker(line: [u8]) -> Bool {
   line.starts_with("<<<<<<<") or line.starts_with("=======") or line.starts_with(">>>>>>>")
 }
 
+// Whether a faulty line is a msgctxt or a msgid with one typo in its keyword, or cut short there.
+// Its quotes alone would give it to the entry above or to none, and its own would lose its context.
+fn Scanner.is_damaged_opening(self, line: [u8]) -> Bool {
+  // Straight after a field, "msg" could just as well be the start of a msgstr.
+  if "msgctxt".bytes.starts_with(line) { return line.size > "msg".size or not @follows_field }
+
+  (word, rest) = line.cut_in(spaces)
+  quote_count(rest else []) == (if word.has('"') { 2 } else { 0 })
+    and (resembles(word, "msgctxt") or resembles(word, "msgid"))
+}
+
+fn resembles(word: [u8], keyword: [u8]) -> Bool {
+  matching = word.common_prefix(keyword).size + word.common_suffix(keyword).size
+  matching + 1 >= max(word.size, keyword.size)
+}
+
+fn quote_count(text: [u8]) -> Int {
+  text.count(byte => byte == '"') - text.find_all_bytes(`\"`).size
+}
+
 // Its quotes tell what the line was meant to be, and so which entry it spoils.
 fn Scanner.read_unknown_line(edit self, line: [u8], number: Size) {
   if is_merge_marker(line) { @follows_field = false }
 
-  quotes = line.count(byte => byte == '"') - line.find_all_bytes(`\"`).size
-  if quotes == 0 {
+  quotes = quote_count(line)
+  if @is_damaged_opening(line) {
+    if quotes == 0 { @found.stray_lines.push(number) }
+    @begin_field(:misspelled, number)
+    @add_fault(if quotes == 0 { :stray_line } else { :unknown_keyword }, number)
+  } else if quotes == 0 {
     @found.stray_lines.push(number)
     @note_slip(number)
     if @gap.stray_line is none { @gap.stray_line = number }

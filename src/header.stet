@@ -28,8 +28,9 @@ pub fn separate(take drafts: List<Draft>) -> (Header, List<Draft>) {
     header.advice.push(warning(draft.line, :header_needs_review))
   }
 
+  // This goes first, so that it's next to any other report of the same stray line.
   if draft.fault is some(fault) {
-    header.advice.push(left_out(fault.line, :syntax(fault.kind)))
+    header.advice.insert(0, left_out(fault.line, :syntax(fault.kind)))
   }
 
   (header, others)

@@ -58,6 +58,11 @@ test summary {
   "msgctx 'c';msgid 'a';msgstr 'A'"          => "1:unknown_keyword"
   "msgctxt 'c;msgid 'a';msgstr 'A'"          => "1:unclosed_string"
   "#, fuzzy;msgctxt 'c;# note;msgid 'a';msgstr 'A'" => "2:unclosed_string"
+  "msgctx c;msgid 'a';msgstr 'A'"            => "1:stray_line"
+  "msgid 'a';msgstr 'A';'msgctxt 'c';msgid 'b';msgstr 'B'" => "a=A 3:text_after_string"
+
+  // A translation that only speaks of a keyword isn't taken for one.
+  "msgid 'a';msgstr 'A';'msgid is empty;msgid 'b';msgstr 'B'" => "3:unclosed_string b=B"
 
   // Nor may the remains of one entry be added to another.
   "msgid 'a';msgstr 'A';;'b';msgstr 'B'"     => "a=A 4:missing_id"

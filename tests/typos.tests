@@ -81,12 +81,8 @@ test "a typo in the header's msgid or msgstr costs neither its strings nor the e
   header = header_fields.map(field => "{field}\n").join("")
   for typo in typos_in(header_lines[at]) {
     found = outcome("{above}\n{with_line(header_lines, at, typo)}{between}{after_header}")
-
-    // A msgid that's cut short is a stray line, and the msgstr is then reported for having none.
-    is_stray = at == 0 and typo.size < keyword.size
-    left_out: List<Size> = if is_stray { [2, 3] } else { [at + 2] }
     match text_of(typo, keyword, is_continued: at == 1) {
-      none => expect found == Outcome { header, kept: kept_after_header, left_out }
+      none => expect found == Outcome { header, kept: kept_after_header, left_out: [at + 2] }
       some("") => expect found == Outcome { header, kept: kept_after_header, left_out: [] }
       some(_) => expect found.kept.has("Save=Zapisz")
     }
@@ -98,4 +94,74 @@ test "only a file's first entry can pass for a damaged header, and only if it ha
   expect outcome(damaged).header == "Content-Type: text/plain; charset=KOI8-R"
   expect outcome("{damaged}\n\nmsgid \"\" msgstr \"charset=UTF-8\"").header == "charset=UTF-8"
   expect outcome("{after_header}\n\n{damaged}").header == outcome("").header
+}
+
+// A line of an entry's context or original. `part` is the keyword of the field that it's in.
+data Line { part: Text, text: Text, has_keyword: Bool = true }
+
+fn Line.keyword(self) -> Text {
+  if @has_keyword { @part } else { "" }
+}
+
+// The texts are in capitals, so that no backslash makes an escape of them.
+fn lines_of(part: Str, text: Str, is_wrapped: Bool) -> List<Line> {
+  if not is_wrapped { return [Line { part, text }] }
+  [Line { part, text: "" }, Line { part, text, has_keyword: false }]
+}
+
+fn part_of(lines: [Line], part: Str) -> List<u8>? {
+  texts = lines.filter(line => line.part == part).map(line => line.text)
+  if texts.is_empty() { none } else { texts.join("").into_bytes() }
+}
+
+// Compiles an entry between two good ones, and numbers the lines from 0 at its first.
+fn among_neighbors(entry: Str, between: Str) -> Outcome {
+  above = "msgid \"a\"\nmsgstr \"above\"{between}"
+  found = outcome("{above}{entry}{between}msgid \"b\"\nmsgstr \"below\"")
+  Outcome { ..found, left_out: found.left_out.map(line => line - above.count("\n") - 1) }
+}
+
+const neighbors: List<Text> = ["a=above", "b=below"]
+const word_ends = ascii_set(` "\`)
+const separators: List<Text> = ["\n\n", "\n\n#: open.c:1\n", "\n#: open.c:1\n", "\n"]
+
+test "a typo in a context or an original costs its entry, and no other" {
+  (has_context, is_plural, is_wrapped) = (each(true, false), each(false, true), each(false, true))
+  between = each(separators)
+  var lines = lines_of("msgid", "OPEN", is_wrapped)
+  if has_context { lines = lines_of("msgctxt", "MENU", is_wrapped) + lines }
+  if is_plural { lines += lines_of("msgid_plural", "ALL", is_wrapped) }
+  translation: Text = if is_plural { "msgstr[0] \"X\"\nmsgstr[1] \"X\"" } else { `msgstr "X"` }
+  source = lines.map(line => "{line.keyword()} \"{line.text}\"") + [translation]
+
+  for at, line in lines {
+    is_continued = lines.get(at + 1)?.part == line.part
+    for typo in typos_in(source[at].trim()) {
+      found = among_neighbors(with_line(source, at, typo), between)
+      if text_of(typo, line.keyword(), is_continued) is some(text) {
+        var reworded = copy lines
+        reworded[at].text = text
+        entry = Entry {
+          context: part_of(reworded, "msgctxt"),
+          id: part_of(reworded, "msgid") else panic("every entry has a msgid"),
+          plural_id: part_of(reworded, "msgid_plural"),
+          translations: List.filled(1 + Int(is_plural), copy "X".bytes),
+        }
+
+        expect (typo, found.kept, found.left_out)
+          == (typo, ([shown(entry)] + neighbors).sorted(), [])
+      } else if between == "\n" and at == 0 and "msg".starts_with(typo) {
+        // This could be the start of a msgstr in the entry above. README.md gives it as a limit.
+        expect found.left_out[0] == at and found.kept.has("b=below")
+        expect found.kept.has("a=above") == (not is_wrapped)
+        expect found.kept.any(entry => entry.starts_with("OPEN")) == has_context
+      } else if line.keyword() == "msgid_plural" and typo.cut_in(word_ends).0 == "msgid" {
+        // This reads as two entries, each with a fault. The first has no msgstr.
+        expect (typo, found.kept, found.left_out.size) == (typo, neighbors, 2)
+        expect lines[found.left_out[0]].keyword() == "msgid"
+      } else {
+        expect (typo, found.kept, found.left_out) == (typo, neighbors, [at])
+      }
+    }
+  }
 }
