@@ -53,6 +53,8 @@ Entries
   as fuzzy too, since the flag may be its own.
 - A fuzzy flag ends a faulty translation if strings with no keyword come next, since they may be what's
   left of the next entry's msgctxt.
+- Flags follow `#,` or `#!`, as in gettext. A line of flags with a quote before its `#`, or in place of
+  it, counts as a line with no quotes. Any such line that has the word "fuzzy" acts as that flag.
 - A flag is dropped if a line with no quotes and then a blank line follow it, since its entry has been
   wrecked. A fuzzy flag below that line is kept.
 

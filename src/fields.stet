@@ -121,10 +121,7 @@ fn Scanner.read_line(edit self, line: [u8], number: Size) {
 
     if rest[0] == '"' {
       (text, size) = read_strings(rest) catch kind {
-        if rest.size == line.size and @is_damaged_opening(line) {
-          @begin_field(:misspelled, number)
-        }
-
+        if rest.size == line.size { return @read_faulty_line(line, kind, number) }
         return @add_fault(kind, number)
       }
 
@@ -143,7 +140,9 @@ fn Scanner.read_line(edit self, line: [u8], number: Size) {
 
 fn Scanner.read_comment(edit self, comment: [u8]) {
   @gap.has_comment = true
-  if comment.strip_prefix("#,") is some(list) {
+
+  // gettext still reads flags after #!, which is their older mark.
+  if (comment.strip_prefix("#,") else comment.strip_prefix("#!")) is some(list) {
     @gap.flags.add(list)
     if @gap.stray_line is not none { @flags_after_stray.add(list) }
   }
@@ -179,29 +178,45 @@ fn quote_count(text: [u8]) -> Int {
   text.count(byte => byte == '"') - text.find_all_bytes(`\"`).size
 }
 
+// Whether a faulty line is a line of flags, with a quote before its # or in place of it.
+fn is_damaged_flags(line: [u8]) -> Bool {
+  list = line.strip_prefix(`"#,`) else line.strip_prefix(`",`) else return false
+  var flags = Flags {}
+  flags.add(list)
+  flags != Flags {} and list.split(',').all(flag => not flag.trim().has(' '))
+}
+
+// Reads a line that begins with a faulty string.
+fn Scanner.read_faulty_line(edit self, line: [u8], kind: SyntaxFault, number: Size) {
+  if is_damaged_flags(line) { return @read_stray_line(line, number) }
+  if @is_damaged_opening(line) { @begin_field(:misspelled, number) }
+  @add_fault(kind, number)
+}
+
 // Its quotes tell what the line was meant to be, and so which entry it spoils.
 fn Scanner.read_unknown_line(edit self, line: [u8], number: Size) {
   if is_merge_marker(line) { @follows_field = false }
 
   quotes = quote_count(line)
-  if @is_damaged_opening(line) {
+  if @is_damaged_opening(line) or (quotes > 0 and quotes % 2 == 0) {
     if quotes == 0 { @found.stray_lines.push(number) }
     @begin_field(:misspelled, number)
     @add_fault(if quotes == 0 { :stray_line } else { :unknown_keyword }, number)
   } else if quotes == 0 {
-    @found.stray_lines.push(number)
-    @note_slip(number)
-    if @gap.stray_line is none { @gap.stray_line = number }
-    @flags_after_stray = Flags {}
-
-    // It may be a comment that has lost its #.
-    if line.contains("fuzzy") { @gap.flags.is_fuzzy = true }
-  } else if quotes % 2 == 1 {
-    @add_fault(:unopened_string, number)
+    @read_stray_line(line, number)
   } else {
-    @begin_field(:misspelled, number)
-    @add_fault(:unknown_keyword, number)
+    @add_fault(:unopened_string, number)
   }
+}
+
+fn Scanner.read_stray_line(edit self, line: [u8], number: Size) {
+  @found.stray_lines.push(number)
+  @note_slip(number)
+  if @gap.stray_line is none { @gap.stray_line = number }
+  @flags_after_stray = Flags {}
+
+  // It may be a comment that has lost its #.
+  if line.contains("fuzzy") { @gap.flags.is_fuzzy = true }
 }
 
 fn Scanner.begin_field(edit self, keyword: Keyword, line: Size) {

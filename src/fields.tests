@@ -45,6 +45,10 @@ test is_fuzzy {
   "#, fuzzy"                                  => true
   "#,c-format,fuzzy\r"                        => true
   "#, fuzzy\n#, c-format\n#| msgid \"old\"\n" => true
+  "#! fuzzy"                                  => true
+  "#, c-format\u{c}fuzzy\u{b}no-wrap"         => true
+  `"#, fuzzy, c-format`                       => true
+  `", fuzzy matching is off`                  => false
   ", fuzzy"                                   => true
   "# fuzzy"                                   => false
   "#, not-fuzzy"                              => false

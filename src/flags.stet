@@ -11,7 +11,7 @@ pub data Flags {
   is_other_format: Bool = false,
 }
 
-const separators = ascii_set(", \t")
+const separators = ascii_set(", \t\r\u{b}\u{c}")
 
 pub fn Flags.add(edit self, list: [u8]) {
   for flag in list.split_in(separators) {

@@ -165,3 +165,42 @@ test "a typo in a context or an original costs its entry, and no other" {
     }
   }
 }
+
+// Whether the line is still a comment, and still lists the flag.
+fn has_flag(line: Str, flag: Str) -> Bool {
+  list = line.trim().strip_prefix("#,") else return false
+  list.replace(",", " ").words().has(flag)
+}
+
+test "a faulty line of flags neither passes a fuzzy entry for reviewed, nor costs another" {
+  line = each("#, fuzzy", "#, fuzzy, c-format", "#, no-wrap, fuzzy")
+  below = each("", "msgctxt \"MENU\"\n", "#| msgid \"OLD\"\n")
+  between = each(separators)
+  for typo in typos_in(line) {
+    found = among_neighbors("{typo}\n{below}msgid \"OPEN\"\nmsgstr \"X\"", between)
+    if not typo.trim().starts_with("#") {
+      // With nothing above it and a comment below, it's a slip in the entry above.
+      is_slip = between == "\n" and below.starts_with("#")
+      expect (typo, found.kept) == (typo, copy neighbors[Int(is_slip)..])
+      expect found.left_out[0] == 0
+    } else if has_flag(typo, "fuzzy") {
+      expect (typo, found.kept, found.left_out) == (typo, neighbors, [1 + below.count("\n")])
+    } else {
+      // As in gettext, it's a valid comment that means nothing.
+      expect (typo, found.kept.size, found.left_out) == (typo, 3, [])
+    }
+  }
+}
+
+test "no typo in a line of flags lets an unsafe translation off" {
+  line = each("#, c-format", "#, no-c-format", "#, no-wrap, c-format")
+  between = each(separators)
+  for typo in typos_in(line) {
+    found = among_neighbors("{typo}\nmsgid \"%d\"\nmsgstr \"%s\"", between)
+    if has_flag(typo, "no-c-format") {
+      expect (typo, found.kept.size, found.left_out) == (typo, 3, [])
+    } else {
+      expect (typo, found.kept) == (typo, neighbors) and not found.left_out.is_empty()
+    }
+  }
+}
