@@ -55,6 +55,7 @@ fn contents_for(source: [u8]) -> Selection {
   advice.extend(selected.advice)
   advice.sort_by_int(item => item.line)
   advice.dedup()
+  prove every item in head.advice { advice.has(item) }
   prove every item in selected.advice { advice.has(item) }
   prove every draft in others {
     selection.is_accounted_for(draft, head.conventions, selected.entries, advice)

@@ -16,7 +16,12 @@ pub fn Header.entry(self) -> Entry { Entry { id: [], translations: [@text] } }
 // Returns the first header, mended, and all the other drafts. If there's no header, it makes one.
 pub fn separate(take drafts: List<Draft>) -> (Header, List<Draft>) {
   claim every draft in result.1 { drafts.has(draft) }
-  claim every draft in drafts { draft.has_empty_key() or result.1.has(draft) }
+  claim every draft in drafts {
+    draft.has_empty_key()
+      or result.1.has(draft)
+      or (draft.fault is some(fault)
+        and result.0.advice.has(left_out(fault.line, :syntax(fault.kind))))
+  }
 
   found = drafts.find_where(is_header) else drafts.first_items(1).find_where(is_damaged_header)
   at = found else return (mend([], 1), drafts)
