@@ -1,5 +1,7 @@
 // Works out which arguments C's printf reads for a format, and as what types.
 
+import ./printf
+
 // The size of an integer, by the letters that ask for it.
 pub table Length | letters: Str {
   char           | "hh"
@@ -60,8 +62,19 @@ pub table FormatFault | message: Str {
 
 // Returns the reads in the order that the format has them.
 pub fn reads(format: [u8]) -> List<Read> fails FormatFault {
+  claim if succeeds { printf.reads(format) == result } else { printf.reads(format) is none }
+
   var found = List<Read>(), reader = Reader { rest: format }
   while reader.rest.find('%') is some(at) {
+    invariant every is_numbered: Bool {
+      printf.reads_after([], format, is_numbered)
+        == if reader.allows(is_numbered) {
+          printf.reads_after(found, reader.rest, is_numbered)
+        } else {
+          none
+        }
+    }
+
     reader.rest = reader.rest[at + 1..]
 
     // glibc's %m shows errno, and takes no argument.
@@ -72,6 +85,9 @@ pub fn reads(format: [u8]) -> List<Read> fails FormatFault {
 }
 
 type Reader { rest: [u8], is_numbered: Bool? = none }
+
+// Whether the placeholders so far fit a format that's numbered, or one that isn't.
+spec fn Reader.allows(self, is_numbered: Bool) -> Bool { @is_numbered != (not is_numbered) }
 
 const digits = ascii_set("0123456789")
 const flag_bytes = ascii_set("-+ #0'I")
@@ -84,6 +100,14 @@ const max_padding = 4095
 // Reads what follows a %, which is [N$] [flags] [width] [.precision] [length] conversion.
 fn Reader.read_placeholder(edit self, edit found: List<Read>) fails FormatFault {
   claim @rest.size <= old @rest.size
+  claim every is_numbered: Bool {
+    expected = printf.placeholder(old found, old @rest, is_numbered)
+    if succeeds and @allows(is_numbered) {
+      (old self).allows(is_numbered) and expected == (found, @rest)
+    } else {
+      not (old self).allows(is_numbered) or expected is none
+    }
+  }
 
   position = @read_position()
   @rest = @rest[@rest.skip(0, flag_bytes)..]
@@ -109,6 +133,12 @@ fn Reader.eat(edit self, text: [u8]) -> Bool {
 
 // Reads N$, if that's next.
 fn Reader.read_position(edit self) -> Int? fails FormatFault {
+  claim if succeeds {
+    printf.position(old @rest) == (result, @rest) and 1 <= (result else 1) <= max_c_int
+  } else {
+    printf.position(old @rest).0 is some(number) and (number == 0 or number > max_c_int)
+  }
+
   end = @rest.skip(0, digits)
   if end == 0 or @rest.get(end) != '$' { return none }
 
@@ -120,6 +150,15 @@ fn Reader.read_position(edit self) -> Int? fails FormatFault {
 
 // Reads a width or a precision. One with no digits is 0.
 fn Reader.read_amount(edit self, edit found: List<Read>) -> Extent fails FormatFault {
+  claim every is_numbered: Bool {
+    expected = printf.amount(old found, old @rest, is_numbered)
+    if succeeds and @allows(is_numbered) {
+      (old self).allows(is_numbered) and expected == (result, found, @rest)
+    } else {
+      not (old self).allows(is_numbered) or expected is none
+    }
+  }
+
   if @eat("*") {
     position = @read_position()
     argument = @argument_at(position, found.size)
@@ -148,6 +187,10 @@ fn Reader.argument_at(edit self, position: Int?, reads_before: Size) -> Int fail
 const length_bytes = ascii_set("hlLqjzZt")
 
 fn Reader.read_conversion(edit self) -> ArgumentType fails FormatFault {
+  spec expected = printf.conversion(old @rest)
+
+  claim if succeeds { expected == (result, @rest) } else { expected is none }
+
   if @rest.starts_with("<PRI") { fail :system_macro }
 
   end = @rest.skip(0, length_bytes)

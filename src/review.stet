@@ -5,6 +5,7 @@ import ./arguments
 import ./format { FormatFault, Read }
 import ./header { Conventions }
 import ./po { Draft }
+import ./printf
 
 // An entry that's accepted may have warnings.
 pub type Verdict = accepted(List<Advice>) | untranslated | refused(Advice)
@@ -21,10 +22,10 @@ pub spec fn is_fit_to_show(draft: Draft) -> Bool {
 // Only a `no-c-format` flag, or an unflagged original that printf can't read, lets an entry off.
 spec fn cannot_crash(draft: Draft) -> Bool {
   if draft.flags.is_no_c_format and not draft.flags.is_c_format { return true }
-  if format.reads(draft.id) returns singular
-      and format.reads(draft.plural_id else []) returns plural {
+  if printf.reads(draft.id) is some(singular)
+      and printf.reads(draft.plural_id else []) is some(plural) {
     every form in draft.translations {
-      format.reads(form.text) returns reads and arguments.is_safe(singular + plural, reads)
+      printf.reads(form.text) is some(reads) and arguments.is_safe(singular + plural, reads)
     }
   } else {
     not draft.flags.is_c_format

@@ -1,0 +1,119 @@
+// What printf reads for a format, as printf(3) and NOTES.md give it. Only claims use this, and
+// format.stet is proved to agree with it. The two share nothing but types, so that one slip can't
+// change both.
+
+import ./format { ArgumentType, Extent, Length, Read }
+
+// Returns none if the format isn't valid. Either all of its arguments are numbered, or none is.
+pub spec fn reads(text: [u8]) -> [Read]? {
+  reads_after([], text, true) else reads_after([], text, false)
+}
+
+// Returns `before`, followed by what the rest of a format reads.
+pub spec fn reads_after(before: [Read], text: [u8], is_numbered: Bool) -> [Read]? {
+  decreases text.size
+
+  at = text.find('%') else return before
+  next = text[at + 1..]
+  if next is ['%' | 'm', ..] { return reads_after(before, next[1..], is_numbered) }
+
+  (found, rest) = try placeholder(before, next, is_numbered)
+  reads_after(found, rest, is_numbered)
+}
+
+const digits = ascii_set("0123456789")
+const flags = ascii_set("#0- +'I")
+const int_max = 2_147_483_647
+const widest = 4095
+
+// Each of these takes one part from the start of `text`, and returns the text after it last.
+
+pub spec fn placeholder(before: [Read], text: [u8], is_numbered: Bool) -> ([Read], [u8])? {
+  claim if result is some((_, rest)) { rest.size <= text.size }
+
+  (given, at_flags) = position(text)
+  (width, with_width, at_point) = try amount(before, at_flags.trim_start_chars(flags), is_numbered)
+  (limit, found, at_conversion) = try precision(with_width, at_point, is_numbered)
+  (as_type, rest) = try conversion(at_conversion)
+  argument = try argument_for(given, found, is_numbered)
+  if width is :at_most(size) and size > widest { return none }
+  if as_type is :string | :wide_string {
+    return (found + [Read { argument, as_type, extent: limit }], rest)
+  }
+
+  if limit is :at_most(size) and size > widest { return none }
+  (found + [Read { argument, as_type, extent: :whole }], rest)
+}
+
+pub spec fn position(text: [u8]) -> (Int?, [u8]) {
+  claim result.1.size <= text.size
+
+  end = text.skip(0, digits)
+  if 0 < end < text.size and text[end] == '$' {
+    (value_of_digits(text[..end], 10), text[end + 1..])
+  } else {
+    (none, text)
+  }
+}
+
+pub spec fn precision(before: [Read], text: [u8], is_numbered: Bool) -> (Extent, [Read], [u8])? {
+  if text is ['.', ..] { amount(before, text[1..], is_numbered) } else { (:whole, before, text) }
+}
+
+pub spec fn amount(before: [Read], text: [u8], is_numbered: Bool) -> (Extent, [Read], [u8])? {
+  claim if result is some((_, _, rest)) { rest.size <= text.size }
+
+  if text is ['*', ..] {
+    (given, rest) = position(text[1..])
+    argument = try argument_for(given, before, is_numbered)
+    return (:given_by(argument), before + [Read { argument, as_type: :star, extent: :whole }], rest)
+  }
+
+  end = text.skip(0, digits)
+  size = value_of_digits(text[..end], 10)
+  if size <= int_max { (:at_most(size), before, text[end..]) } else { none }
+}
+
+pub spec fn argument_for(given: Int?, before: [Read], is_numbered: Bool) -> Int? {
+  match given {
+    some(number) => if is_numbered and 1 <= number <= int_max { number } else { none }
+    // No format that fits in memory reaches this limit, but a Read's number has to fit an Int.
+    none => if not is_numbered and before.size < 1 << 62 { before.size + 1 } else { none }
+  }
+}
+
+pub spec fn conversion(text: [u8]) -> (ArgumentType, [u8])? {
+  claim if result is some((_, rest)) { rest.size <= text.size }
+
+  match text {
+    ['c', ..] => (:char, text[1..])
+    ['C', ..] => (:wide_char, text[1..])
+    ['l', 'c', ..] => (:wide_char, text[2..])
+    ['s', ..] => (:string, text[1..])
+    ['S', ..] => (:wide_string, text[1..])
+    ['l', 's', ..] => (:wide_string, text[2..])
+    ['p', ..] => (:pointer, text[1..])
+    [letter, ..] if is_fraction(letter) => (:double, text[1..])
+    ['l', letter, ..] if is_fraction(letter) => (:double, text[2..])
+    ['L', letter, ..] if is_fraction(letter) => (:long_double, text[2..])
+    ['h', 'h', ..] => integer(:char, text[2..])
+    ['h', ..] => integer(:short, text[1..])
+    ['l', 'l', ..] => integer(:long_long, text[2..])
+    ['l', ..] => integer(:long, text[1..])
+    ['q' | 'L', ..] => integer(:long_long, text[1..])
+    ['j', ..] => integer(:intmax, text[1..])
+    ['z' | 'Z', ..] => integer(:size, text[1..])
+    ['t', ..] => integer(:ptrdiff, text[1..])
+    else => integer(:int, text)
+  }
+}
+
+spec fn is_fraction(letter: u8) -> Bool { letter is 'a' | 'A' | 'e'..='g' | 'E'..='G' }
+
+spec fn integer(length: Length, text: [u8]) -> (ArgumentType, [u8])? {
+  match text {
+    ['d' | 'i', ..] => (:signed(length), text[1..])
+    ['o' | 'u' | 'x' | 'X', ..] => (:unsigned(length), text[1..])
+    else => none
+  }
+}
