@@ -49,41 +49,77 @@ spec fn reaches(given: Extent, wanted: Extent) -> Bool {
     or (given is :at_most(limit) and wanted is :at_most(size) and size <= limit)
 }
 
-// What the program passes. For each argument, it has the original's furthest read.
-pub type Arguments { by_number: Map<Int, Read> }
+// Whether no argument is read as two types.
+pub spec fn is_consistent(reads: [Read]) -> Bool {
+  every one in reads {
+    every other in reads {
+      one.argument != other.argument or one.as_type == other.as_type
+    }
+  }
+}
+
+// is_safe isn't too strict: the original's own placeholders pass, in any order and any number of
+// times.
+pub proof fn reordering_is_safe(original: [Read], translation: [Read]) {
+  require is_consistent(original)
+  require every each in original {
+    each.argument <= 1 or any before in original { before.argument == each.argument - 1 }
+  }
+
+  require every each in original { translation.has(each) }
+  require every each in translation { original.has(each) }
+
+  claim is_safe(original, translation)
+}
+
+// What the program passes.
+pub type Arguments {
+  // For each argument, the original's furthest read.
+  by_number: Map<Int, Read>,
+  // The reads whose precision is a *. They may go further than that, or less far.
+  starred: Set<Read>,
+}
 
 pub spec fn Arguments.are_for(self, original: [Read]) -> Bool {
   (every number, passed in @by_number { passed.argument == number and original.has(passed) })
-    and every given in original { @by_number.get(given.argument)?.as_type == given.as_type }
+    and (every given in @starred { original.has(given) })
+    and every given in original {
+      @by_number.get(given.argument) is some(passed)
+        and passed.as_type == given.as_type
+        and if given.extent is :given_by(_) {
+          @starred.has(given)
+        } else {
+          reaches(passed.extent, given.extent)
+        }
+    }
 }
 
 pub fn passed_for(original: [Read]) -> Arguments fails Mismatch {
   claim if succeeds { result.are_for(original) }
-  claim fails == any one in original {
-    any other in original {
-      one.argument == other.argument and one.as_type != other.as_type
-    }
-  }
+  claim succeeds == is_consistent(original)
 
-  var by_number = Map<Int, Read>()
+  var by_number = Map<Int, Read>(), starred = Set<Read>()
   for at, each in original {
-    invariant Arguments { by_number }.are_for(original[..at])
+    invariant Arguments { by_number, starred }.are_for(original[..at])
 
+    if each.extent is :given_by(_) { starred.add(each) }
     if by_number.get(each.argument) is some(earlier) {
       if earlier.as_type != each.as_type { fail :ambiguous(each.argument) }
-      if not is_within(earlier.extent, each.extent) { continue }
+      if earlier.extent is not :given_by(_) and not is_within(earlier.extent, each.extent) {
+        continue
+      }
     }
 
     by_number[each.argument] = each
   }
 
-  Arguments { by_number }
+  Arguments { by_number, starred }
 }
 
 // Returns why printf could crash on a translation, or none if it's safe.
 pub fn Arguments.mismatch(self, translation: [Read]) -> Mismatch? {
   claim every original: List<Read> {
-    if @are_for(original) and result is none { is_safe(original, translation) }
+    if @are_for(original) { (result is none) == is_safe(original, translation) }
   }
 
   // Reordering, repeating and leaving off the last arguments are all allowed.
@@ -103,7 +139,9 @@ pub fn Arguments.mismatch(self, translation: [Read]) -> Mismatch? {
       return :wrong_type(WrongType { argument, passed: passed.as_type, read_as: each.as_type })
     }
 
-    if not is_within(each.extent, passed.extent) { return :reads_too_far(argument) }
+    if not is_within(each.extent, passed.extent) and not @starred.has(each) {
+      return :reads_too_far(argument)
+    }
   }
 
   used = Set.of(translation.map(each => each.argument))

@@ -22,21 +22,72 @@ pub spec fn is_fit_to_show(draft: Draft) -> Bool {
 // Only a `no-c-format` flag, or an unflagged original that printf can't read, lets an entry off.
 spec fn cannot_crash(draft: Draft) -> Bool {
   if draft.flags.is_no_c_format and not draft.flags.is_c_format { return true }
-  if printf.reads(draft.id) is some(singular)
-      and printf.reads(draft.plural_id else []) is some(plural) {
-    every form in draft.translations {
-      printf.reads(form.text) is some(reads) and arguments.is_safe(singular + plural, reads)
-    }
-  } else {
-    not draft.flags.is_c_format
+  passed = passed_to(draft) else return not draft.flags.is_c_format
+  every form in draft.translations {
+    printf.reads(form.text) is some(reads) and arguments.is_safe(passed, reads)
   }
 }
 
+// An entry that has to be accepted.
+pub spec fn is_good(draft: Draft, conventions: Conventions) -> Bool {
+  is_fit_to_show(draft)
+    and not draft.has_empty_key()
+    and (not conventions.is_utf8 or is_all_utf8(draft))
+    and originals_agree(draft)
+}
+
+spec fn is_all_utf8(draft: Draft) -> Bool {
+  is_utf8(draft.context else [])
+    and is_utf8(draft.id)
+    and is_utf8(draft.plural_id else [])
+    and every form in draft.translations { is_utf8(form.text) }
+}
+
+spec fn originals_agree(draft: Draft) -> Bool {
+  if draft.flags.is_no_c_format and not draft.flags.is_c_format { return true }
+  arguments.is_consistent(passed_to(draft) else [])
+}
+
+// Whether the advice gives a true reason to leave the entry out, and the line that it's true of.
+spec fn explains(reason: Advice, draft: Draft) -> Bool {
+  line = reason.line
+  match reason.problem {
+    :syntax(kind) => draft.fault is some(fault) and fault.line == line and fault.kind == kind
+    :needs_review => line == draft.line and draft.flags.is_fuzzy
+    :empty_id => line == draft.line and draft.has_empty_key()
+    :empty_form => any form in draft.translations { form.line == line and form.text.size == 0 }
+    :not_utf8 => not is_all_utf8(draft)
+      and (line == draft.line
+        or any form in draft.translations { form.line == line and not is_utf8(form.text) })
+    :bad_original(_) => line == draft.line and passed_to(draft) is none
+    :bad_translation(_) => any form in draft.translations {
+      form.line == line and printf.reads(form.text) is none
+    }
+    :mismatch(_) => passed_to(draft) is some(passed)
+      and ((line == draft.line and not arguments.is_consistent(passed))
+        or any form in draft.translations {
+          form.line == line
+            and printf.reads(form.text) is some(reads)
+            and not arguments.is_safe(passed, reads)
+        })
+    else => false
+  }
+}
+
+// What the two originals read, or none if either isn't a valid format.
+spec fn passed_to(draft: Draft) -> [Read]? {
+  (try printf.reads(draft.id)) + (try printf.reads(draft.plural_id else []))
+}
+
 pub fn verdict(draft: Draft, conventions: Conventions) -> Verdict {
-  claim if result is :accepted(_) { is_fit_to_show(draft) and not draft.has_empty_key() }
+  claim (result is :accepted(_)) == is_good(draft, conventions)
+  claim if result is :accepted(warnings) {
+    every item in warnings { item.severity == :warning }
+  }
+
   claim (result is :untranslated)
     == (draft.fault is none and every form in draft.translations { form.text.size == 0 })
-  claim if result is :refused(reason) { reason.severity == :left_out }
+  claim if result is :refused(reason) { reason.severity == :left_out and explains(reason, draft) }
 
   if draft.fault is some(fault) { return :refused(left_out(fault.line, :syntax(fault.kind))) }
   if draft.translations.all(form => form.text.is_empty()) { return :untranslated }
@@ -71,7 +122,12 @@ fn line_not_utf8(draft: Draft) -> Size? {
 
 // Returns the warnings, or fails with the reason to leave the entry out.
 fn check_placeholders(draft: Draft) -> List<Advice> fails Advice {
-  claim if succeeds { cannot_crash(draft) }
+  claim succeeds == (cannot_crash(draft) and originals_agree(draft))
+  claim if succeeds {
+    every item in result { item.severity == :warning }
+  }
+
+  claim if fails reason { reason.severity == :left_out and explains(reason, draft) }
 
   var warnings = List<Advice>()
   if draft.flags.is_other_format { warnings.push(warning(draft.line, :unchecked)) }
