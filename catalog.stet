@@ -20,6 +20,7 @@ pub data Compiled {
 // call. The catalog always has a header.
 export fn compile(source: [u8]) -> Compiled fails mo.TooLarge {
   claim terminates
+  claim fails == mo.is_too_large(contents_for(source).entries)
   claim if succeeds {
     is_faithful(source, read_entries(result.binary)[1..], result.advice)
   }
@@ -46,8 +47,16 @@ fn contents_for(source: [u8]) -> Selection {
   claim every at in 1..result.entries.size { result.entries[at].is_storable() }
 
   po.Document { drafts, stray_lines } = po.parse(source)
+  spec all = drafts
   (head, others) = header.separate(drafts)
   selected = selection.select(others, head.conventions)
+  prove every at, draft in all {
+    if others == all.without(at) and (draft.has_empty_key() or draft.fault is not none) {
+      selection.has_each_first_good(selected.entries, all, head.conventions)
+    }
+  } by {
+    selection.bad_draft_costs_nothing(selected.entries, all, at, head.conventions)
+  }
 
   // A stray line inside an entry is also that entry's fault, and is only reported once.
   var advice = stray_lines.map(line => left_out(line, :syntax(:stray_line)))
@@ -71,8 +80,10 @@ fn contents_for(source: [u8]) -> Selection {
 spec fn is_faithful(source: [u8], entries: [Entry], advice: [Advice]) -> Bool {
   drafts = po.parse(source).drafts
   conventions = header.separate(drafts).0.conventions
-  (every entry in entries { selection.is_from_a_fit_draft(entry, drafts) })
+  (every entry in entries { selection.is_from_a_good_draft(entry, drafts, conventions) })
+    and selection.has_each_first_good(entries, drafts, conventions)
     and (every at in 1..entries.size { entries[at - 1].key() < entries[at].key() })
+    and (every at in 1..advice.size { advice[at - 1].line <= advice[at].line })
     and every draft in drafts {
       draft.has_empty_key() or selection.is_accounted_for(draft, conventions, entries, advice)
     }

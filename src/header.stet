@@ -16,6 +16,10 @@ pub fn Header.entry(self) -> Entry { Entry { id: [], translations: [@text] } }
 // Returns the first header, mended, and all the other drafts. If there's no header, it makes one.
 pub fn separate(take drafts: List<Draft>) -> (Header, List<Draft>) {
   claim every draft in result.1 { drafts.has(draft) }
+  claim result.1 == drafts or any at, draft in drafts {
+    result.1 == drafts.without(at) and (draft.has_empty_key() or draft.fault is not none)
+  }
+
   claim every draft in drafts {
     draft.has_empty_key()
       or result.1.has(draft)

@@ -31,7 +31,14 @@ Unreadable is Shown {
 // Returns a little-endian catalog of the entries, in the order given. gettext needs them to be
 // sorted by key.
 pub fn encode(entries: [Entry]) -> List<u8> fails TooLarge {
+  claim fails == is_too_large(entries)
+
   encode_strings(entries.map(original_string) + entries.map(translation_string))
+}
+
+pub spec fn is_too_large(entries: [Entry]) -> Bool {
+  strings = entries.map(original_string) + entries.map(translation_string)
+  header_size + strings.sum(string => slot_size + string.size + 1) >= 1 << 32
 }
 
 // Returns the entries of a catalog of either byte order.

@@ -8,9 +8,49 @@ import ./review
 
 pub data Selection { entries: List<Entry>, advice: List<Advice> }
 
-pub spec fn is_from_a_fit_draft(entry: Entry, drafts: [Draft]) -> Bool {
+pub spec fn is_from_a_good_draft(entry: Entry, drafts: [Draft], conventions: Conventions) -> Bool {
   any draft in drafts {
-    review.is_fit_to_show(draft) and not draft.has_empty_key() and entry == draft.entry()
+    review.is_good(draft, conventions) and entry == draft.entry()
+  }
+}
+
+// Whether a draft is good, and no good one before it has the same key.
+pub spec fn is_first_good(drafts: [Draft], at: Int, conventions: Conventions) -> Bool {
+  0 <= at < drafts.size and review.is_good(drafts[at], conventions) and every before in 0..at {
+    not review.is_good(drafts[before], conventions)
+      or drafts[before].entry().key() != drafts[at].entry().key()
+  }
+}
+
+pub spec fn has_each_first_good(
+  entries: [Entry],
+  drafts: [Draft],
+  conventions: Conventions,
+) -> Bool {
+  every at, draft in drafts {
+    if is_first_good(drafts, at, conventions) { entries.has(draft.entry()) }
+  }
+}
+
+// A draft that isn't good, such as the header, makes no difference to which ones are kept.
+pub proof fn bad_draft_costs_nothing(
+  entries: [Entry],
+  drafts: [Draft],
+  bad: Int,
+  conventions: Conventions,
+) {
+  require 0 <= bad < drafts.size, not review.is_good(drafts[bad], conventions)
+  require has_each_first_good(entries, drafts.without(bad), conventions)
+
+  claim has_each_first_good(entries, drafts, conventions)
+
+  others = drafts.without(bad)
+  prove every at, draft in drafts {
+    if is_first_good(drafts, at, conventions) { entries.has(draft.entry()) }
+  } by {
+    moved = if at < bad { at } else { at - 1 }
+    prove others[moved] == draft
+    prove is_first_good(others, moved, conventions)
   }
 }
 
@@ -32,7 +72,8 @@ pub spec fn is_accounted_for(
 }
 
 pub fn select(drafts: [Draft], conventions: Conventions) -> Selection {
-  claim every entry in result.entries { is_from_a_fit_draft(entry, drafts) }
+  claim every entry in result.entries { is_from_a_good_draft(entry, drafts, conventions) }
+  claim has_each_first_good(result.entries, drafts, conventions)
   claim every draft in drafts {
     is_accounted_for(draft, conventions, result.entries, result.advice)
   }
@@ -48,7 +89,8 @@ pub fn select(drafts: [Draft], conventions: Conventions) -> Selection {
 
 // Of the accepted entries that have the same key, the first is kept.
 fn choose(drafts: [Draft], conventions: Conventions) -> Selection {
-  claim every entry in result.entries { is_from_a_fit_draft(entry, drafts) }
+  claim every entry in result.entries { is_from_a_good_draft(entry, drafts, conventions) }
+  claim has_each_first_good(result.entries, drafts, conventions)
   claim every draft in drafts {
     is_accounted_for(draft, conventions, result.entries, result.advice)
   }
@@ -60,6 +102,11 @@ fn choose(drafts: [Draft], conventions: Conventions) -> Selection {
     invariant every entry in entries { kept_lines.has(entry.key()) }
     invariant every key, _ in kept_lines {
       any entry in entries { entry.key() == key }
+    }
+
+    invariant every entry in entries { is_from_a_good_draft(entry, drafts[..at], conventions) }
+    invariant every done in 0..at {
+      if is_first_good(drafts, done, conventions) { entries.has(drafts[done].entry()) }
     }
 
     invariant every done in drafts[..at] { is_accounted_for(done, conventions, entries, advice) }
