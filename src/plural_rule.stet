@@ -1,6 +1,8 @@
 // Checks the C expression that chooses a plural form. gettext evaluates it inside the program,
 // where a division by zero raises SIGFPE.
 
+import ./plural_grammar { after, is_acceptable, is_expression, is_harmless, past }
+
 // gettext evaluates a rule by recursion, and Python's refuses a catalog whose rule is longer than
 // this. Real ones are under 300 bytes.
 const max_rule_size = 1000
@@ -10,11 +12,20 @@ const blanks = ascii_set(" \t")
 
 // Whether a rule is well formed, and divides only by numbers other than zero.
 pub fn is_safe(rule: [u8]) -> Bool {
+  claim result == is_acceptable(rule)
+
   if rule.size > max_rule_size { return false }
 
   // `unclosed` has each ( that awaits its ), and each ? that awaits its :.
   var rest = rule.trim_start_chars(blanks), wants_operand = true, unclosed = List<u8>()
+  proof blanks_are_ignored(rule)
   while not rest.is_empty() {
+    invariant rest.size <= rule.size and rest == rule[rule.size - rest.size..]
+    invariant rest is not [' ' | '\t', ..]
+    invariant every at in 0..rule.size - rest.size { is_harmless(rule[at..]) }
+    invariant is_expression(rule)
+      == closes(after(if wants_operand { :expression } else { :tail }, rest), unclosed)
+
     symbol = rest[0]
     var size = 1
     if wants_operand {
@@ -41,10 +52,36 @@ pub fn is_safe(rule: [u8]) -> Bool {
       }
     }
 
+    proof blanks_are_ignored(rest[size..])
     rest = rest[size..].trim_start_chars(blanks)
   }
 
   not wants_operand and unclosed.is_empty()
+}
+
+// Whether the text closes each of these, from last to first, and has nothing left over.
+spec fn closes(text: [u8]?, unclosed: [u8]) -> Bool {
+  decreases unclosed.size
+
+  claim if text is none { not result }
+
+  last = unclosed.last() else return text is some([])
+  outer = unclosed[..unclosed.size - 1]
+  match last {
+    '(' => past(')', text) is some(rest) and closes(after(:tail, rest), outer)
+    '?' => past(':', text) is some(rest) and closes(after(:expression, rest), outer)
+    else => false
+  }
+}
+
+proof fn blanks_are_ignored(text: [u8]) {
+  claim after(:expression, text.trim_start_chars(blanks)) == after(:expression, text)
+  claim after(:tail, text.trim_start_chars(blanks)) == after(:tail, text)
+
+  if text is [' ' | '\t', ..] {
+    blanks_are_ignored(text[1..])
+    prove text[1..].trim_start_chars(blanks) == text.trim_start_chars(blanks)
+  }
 }
 
 fn operator_size(text: [u8]) -> Size? {
