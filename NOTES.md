@@ -65,7 +65,7 @@ The header
   `Content-Type: text/plain; charset=`. So a typo in its msgid or msgstr costs only that line.
 - Text has to be valid UTF-8, unless the header names an ISO-8859, KOI8, EUC, Windows-125x or similar
   charset (src/header.stet lists them), whose bytes are kept as they are. Any other name, or none, is
-  replaced by UTF-8.
+  replaced by UTF-8. A charset is kept even if a bad plural rule shares its line.
 - A plural rule is left out if it's malformed, is over 1000 bytes, or divides by anything but a
   nonzero number. gettext then uses English's rule.
 

@@ -21,6 +21,7 @@ pub data Compiled {
 export fn compile(source: [u8]) -> Compiled fails mo.TooLarge {
   claim terminates
   claim fails == mo.is_too_large(contents_for(source).entries)
+  claim if succeeds { is_sound_header(source, read_entries(result.binary)[0]) }
   claim if succeeds {
     is_faithful(source, read_entries(result.binary)[1..], result.advice)
   }
@@ -28,7 +29,7 @@ export fn compile(source: [u8]) -> Compiled fails mo.TooLarge {
   Selection { entries, advice } = contents_for(source)
   binary = mo.encode(entries)
   proof mo.reads_back(entries)
-  prove every at in 1..entries.size { mo.decode(binary)[at] == entries[at] }
+  prove every at in 0..entries.size { mo.decode(binary)[at] == entries[at] }
   Compiled { binary, advice }
 }
 
@@ -44,7 +45,8 @@ export fn explain(reason: mo.Unreadable) -> Text { reason.text() }
 
 fn contents_for(source: [u8]) -> Selection {
   claim result.entries.size > 0 and is_faithful(source, result.entries[1..], result.advice)
-  claim every at in 1..result.entries.size { result.entries[at].is_storable() }
+  claim result.entries.size > 0 and is_sound_header(source, result.entries[0])
+  claim every at in 0..result.entries.size { result.entries[at].is_storable() }
 
   po.Document { drafts, stray_lines } = po.parse(source)
   spec all = drafts
@@ -74,6 +76,15 @@ fn contents_for(source: [u8]) -> Selection {
   entries = [head.entry()] + selected.entries
   prove entries[1..] == kept
   Selection { entries, advice }
+}
+
+// What holds of a catalog's first entry.
+spec fn is_sound_header(source: [u8], entry: Entry) -> Bool {
+  head = header.separate(po.parse(source).drafts).0
+  head.is_sound()
+    and entry.context is none
+    and entry.id.size == 0
+    and entry.translations == [head.text]
 }
 
 // What holds of the entries that follow a catalog's header.

@@ -182,6 +182,13 @@ test "a plural rule that could crash the program is left out, and the entries st
   expect found.left_out == [(2, :bad_plural_rule)] and found.warnings == [(6, :form_count(2))]
 }
 
+test "a charset is kept when the plural rule on its line isn't" {
+  found = with_header(["charset=ISO-8859-1 plural=n/0"], latin_1_entry)
+  expect found.header == "Content-Type: text/plain; charset=ISO-8859-1\n"
+  expect found.kept == ["a=\u{fffd}"]
+  expect found.left_out == [(2, :bad_plural_rule)] and found.warnings == []
+}
+
 test "nothing else can pass for the header" {
   entry = each(`msgid "" msgstr "plural=n/0"`, `msgid "" msgid_plural "s" msgstr[0] "plural=n/0"`)
   found = with_header(["charset=UTF-8"], "{entry}\nmsgctxt \"c\" msgid \"\" msgstr \"C\"")

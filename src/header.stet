@@ -1,8 +1,11 @@
 // The header entry, which tells gettext the character set and the plural rule of all the others.
 // They depend on it, so it's mended and never left out.
 
-import ./advice { Advice, left_out, warning }
-import ./entry { Entry }
+part header_lemmas
+
+import ./advice { Advice, Problem, left_out, warning }
+import ./entry { Entry, is_plain }
+import ./plural_grammar
 import ./plural_rule
 import ./po { Draft, Translation }
 
@@ -13,8 +16,46 @@ pub data Conventions { is_utf8: Bool = true, plural_count: Int = 2 }
 
 pub fn Header.entry(self) -> Entry { Entry { id: [], translations: [@text] } }
 
+// What gettext takes for a setting. It searches the whole header, whatever a line's name is.
+spec fn setting(text: [u8], name: [u8], ends: AsciiSet) -> [u8]? {
+  rest = text[(try text.find_bytes(name)) + name.size..]
+  rest[..rest.find_in_or_end(ends)]
+}
+
+const word_ends = ascii_set(" \t\n")
+const rule_ends = ascii_set(";\n")
+
+spec fn charset_of(text: [u8]) -> [u8]? { (try setting(text, "charset=", word_ends)).lower_ascii() }
+
+spec fn has_no_bad_rule(text: [u8]) -> Bool {
+  if setting(text, "plural=", rule_ends) is some(rule) {
+    plural_grammar.is_acceptable(rule)
+  } else {
+    true
+  }
+}
+
+// What programs rely on. The header names a usable charset, which is the one that the entries were
+// held to, and its plural rule can't crash them.
+pub spec fn Header.is_sound(self) -> Bool {
+  charset_of(@text) is some(charset)
+    and supported_charsets.has(charset)
+    and @conventions.is_utf8 == (charset == "utf-8")
+    and (not @conventions.is_utf8 or is_utf8(@text))
+    and has_no_bad_rule(@text)
+}
+
+// Whether these lines may be in a header that has this charset.
+spec fn suits(lines: [u8], charset: [u8]) -> Bool {
+  (charset_of(lines) else charset) == charset
+    and (charset != "utf-8" or is_utf8(lines))
+    and has_no_bad_rule(lines)
+}
+
 // Returns the first header, mended, and all the other drafts. If there's no header, it makes one.
 pub fn separate(take drafts: List<Draft>) -> (Header, List<Draft>) {
+  claim result.0.is_sound()
+  claim if every draft in drafts { draft.is_plain() } { is_plain(result.0.text) }
   claim every draft in result.1 { drafts.has(draft) }
   claim result.1 == drafts or any at, draft in drafts {
     result.1 == drafts.without(at) and (draft.has_empty_key() or draft.fault is not none)
@@ -66,39 +107,71 @@ fn body_of(draft: Draft) -> Translation {
   draft.translations.first() else Translation { line: draft.line, text: draft.id }
 }
 
-const utf8_line = "Content-Type: text/plain; charset=UTF-8\n"
-
-// gettext searches the whole header for "charset=" and "plural=", whatever a line's name is.
 fn mend(original: [u8], line_number: Size) -> Header {
+  claim result.is_sound()
+  claim if is_plain(original) { is_plain(result.text) }
+
   lines = original.split_inclusive('\n')
   charset = lines.filter_map(charset_in).first_where(is_supported) else copy "utf-8".bytes
   is_utf8 = charset == "utf-8"
+  prove supported_charsets.has(charset)
+  prove every at in 0..lines.size - 1 { ends_a_line(lines[at]) }
+  prove if is_plain(original) {
+    every line in lines { is_plain(line) }
+  }
 
   var text = List<u8>(), advice = List<Advice>()
-  for line in lines {
-    if charset_in(line) is some(name) and name != charset {
-      advice.push(left_out(line_number, :unsupported_charset))
-    } else if value_after(line, "plural=", ascii_set(";\n")) is some(rule)
-        and not plural_rule.is_safe(rule) {
-      advice.push(left_out(line_number, :bad_plural_rule))
-    } else if is_utf8 and line.utf8() is none {
-      advice.push(left_out(line_number, :not_utf8))
+  for at, line in lines {
+    invariant at == lines.size or ends_a_line(text)
+    invariant suits(text, charset)
+    invariant if is_plain(original) { is_plain(text) }
+
+    if problem_in(line, charset) is some(problem) {
+      advice.push(left_out(line_number, problem))
     } else {
+      proof joined_lines_suit(text, line, charset)
       text.extend(line)
     }
   }
 
+  // The charset stands even if its line was left out for another fault, since the entries are in
+  // it.
   if not text.contains("charset=") {
-    advice.push(warning(line_number, :no_charset))
-    text = concat([utf8_line, text])
+    if is_utf8 { advice.push(warning(line_number, :no_charset)) }
+    line = content_type(charset)
+    proof joined_lines_suit(line, text, charset)
+    text = line + text
   }
 
   plural_count = plural_count_in(text) else Conventions {}.plural_count
   Header { text, conventions: Conventions { is_utf8, plural_count }, advice }
 }
 
+fn problem_in(line: [u8], charset: [u8]) -> Problem? {
+  claim (result is none) == suits(line, charset)
+
+  if charset_in(line) is some(name) and name != charset { return :unsupported_charset }
+  if value_after(line, "plural=", ascii_set(";\n")) is some(rule)
+      and not plural_rule.is_safe(rule) {
+    return :bad_plural_rule
+  }
+
+  if charset == "utf-8" and line.utf8() is none { :not_utf8 } else { none }
+}
+
+fn content_type(charset: [u8]) -> List<u8> {
+  proved require supported_charsets.has(charset)
+
+  claim charset_of(result) == charset
+  claim suits(result, charset) and ends_a_line(result) and is_plain(result)
+
+  concat(["Content-Type: text/plain; charset=", charset.upper_ascii(), "\n"])
+}
+
 fn value_after(text: [u8], name: [u8], ends: AsciiSet) -> [u8]? {
   from text
+
+  claim result == setting(text, name, ends)
 
   (try text.cut_bytes(name).1).cut_in(ends).0
 }
@@ -115,7 +188,7 @@ fn plural_count_in(text: [u8]) -> Int? {
 // In these, a byte under 128 is always that ASCII character, and no other bytes become one. In
 // Shift_JIS half of a character can be a backslash, and UTF-7 can hide a % until gettext converts
 // it.
-const supported_charsets = """
+const charset_names = """
   utf-8 koi8-r koi8-u koi8-t euc-jp euc-kr euc-tw gb2312 tis-620 cp866 cp874
   iso-8859-1 iso-8859-2 iso-8859-3 iso-8859-4 iso-8859-5 iso-8859-6 iso-8859-7 iso-8859-8
   iso-8859-9 iso-8859-10 iso-8859-11 iso-8859-13 iso-8859-14 iso-8859-15 iso-8859-16
@@ -123,6 +196,6 @@ const supported_charsets = """
   windows-1252 windows-1253 windows-1254 windows-1255 windows-1256 windows-1257
   """
 
-fn is_supported(charset: List<u8>) -> Bool {
-  supported_charsets.words().any(name => name.bytes == charset)
-}
+const supported_charsets: List<List<u8>> = charset_names.words().map(name => copy name.bytes)
+
+fn is_supported(charset: List<u8>) -> Bool { supported_charsets.has(charset) }
