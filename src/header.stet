@@ -52,9 +52,33 @@ spec fn suits(lines: [u8], charset: [u8]) -> Bool {
     and has_no_bad_rule(lines)
 }
 
+// What the translator relies on. The header has the first usable charset that the original names,
+// and all the lines that suit it.
+spec fn Header.keeps_good_lines(self, lines: [[u8]]) -> Bool {
+  charset = usable_charset(lines)
+  charset_of(@text) == charset and @text.ends_with(good_lines(lines, charset))
+}
+
+spec fn usable_charset(lines: [[u8]]) -> [u8] {
+  line = lines.first() else return "utf-8"
+  if charset_of(line) is some(name) and supported_charsets.has(name) { return name }
+  usable_charset(lines[1..])
+}
+
+spec fn good_lines(lines: [[u8]], charset: [u8]) -> [u8] {
+  lines.flat_map(line => if suits(line, charset) { line } else { [] })
+}
+
 // Returns the first header, mended, and all the other drafts. If there's no header, it makes one.
 pub fn separate(take drafts: List<Draft>) -> (Header, List<Draft>) {
   claim result.0.is_sound()
+  claim if drafts.first_where(draft => draft.has_empty_key()) is some(draft)
+      and draft.fault is none
+      and draft.plural_id is none
+      and draft.translations is [body] {
+    result.0.keeps_good_lines(body.text.split_inclusive('\n'))
+  }
+
   claim if every draft in drafts { draft.is_plain() } { is_plain(result.0.text) }
   claim every draft in result.1 { drafts.has(draft) }
   claim result.1 == drafts or any at, draft in drafts {
@@ -108,13 +132,12 @@ fn body_of(draft: Draft) -> Translation {
 }
 
 fn mend(original: [u8], line_number: Size) -> Header {
-  claim result.is_sound()
+  claim result.is_sound() and result.keeps_good_lines(original.split_inclusive('\n'))
   claim if is_plain(original) { is_plain(result.text) }
 
   lines = original.split_inclusive('\n')
-  charset = lines.filter_map(charset_in).first_where(is_supported) else copy "utf-8".bytes
+  charset = charset_for(lines)
   is_utf8 = charset == "utf-8"
-  prove supported_charsets.has(charset)
   prove every at in 0..lines.size - 1 { ends_a_line(lines[at]) }
   prove if is_plain(original) {
     every line in lines { is_plain(line) }
@@ -123,7 +146,7 @@ fn mend(original: [u8], line_number: Size) -> Header {
   var text = List<u8>(), advice = List<Advice>()
   for at, line in lines {
     invariant at == lines.size or ends_a_line(text)
-    invariant suits(text, charset)
+    invariant suits(text, charset) and text == good_lines(lines[..at], charset)
     invariant if is_plain(original) { is_plain(text) }
 
     if problem_in(line, charset) is some(problem) {
@@ -145,6 +168,18 @@ fn mend(original: [u8], line_number: Size) -> Header {
 
   plural_count = plural_count_in(text) else Conventions {}.plural_count
   Header { text, conventions: Conventions { is_utf8, plural_count }, advice }
+}
+
+fn charset_for(lines: [[u8]]) -> List<u8> {
+  claim result == usable_charset(lines) and supported_charsets.has(result)
+
+  for at, line in lines {
+    invariant usable_charset(lines[at..]) == usable_charset(lines)
+
+    if charset_in(line) is some(name) and supported_charsets.has(name) { return name }
+  }
+
+  "utf-8".bytes
 }
 
 fn problem_in(line: [u8], charset: [u8]) -> Problem? {
@@ -197,5 +232,3 @@ const charset_names = """
   """
 
 const supported_charsets: List<List<u8>> = charset_names.words().map(name => copy name.bytes)
-
-fn is_supported(charset: List<u8>) -> Bool { supported_charsets.has(charset) }
