@@ -1,4 +1,5 @@
-// Compiles random pairs of formats, and asks glibc's own parser about each translation that's kept.
+// Compiles random formats and translations, and asks glibc what each of them reads.
+#undef _FORTIFY_SOURCE  // Some formats skip an argument on purpose.
 #include <ctype.h>
 #include <printf.h>
 #include <stdio.h>
@@ -26,19 +27,29 @@ static void check(bool is_true, const char *what, const char *original, const ch
   exit(1);
 }
 
-static bool is_kept(const char *original, const char *translation) {
-  char source[3 * MAX_FORMAT];
-  int size = sprintf(source, "#, c-format\nmsgid \"%s\"\nmsgstr \"%s\"\n", original, translation);
-  catalog_CompiledOrTooLarge compiled = catalog_compile((catalog_Bytes){(uint8_t *)source, size});
-  check(compiled.kind == catalog_CompiledOrTooLarge_ok, "not compiled", original, translation);
+static void check_entry(bool is_true, const char *what, const char *source) {
+  if (is_true) return;
+  fprintf(stderr, "%s:\n%s", what, source);
+  exit(1);
+}
+
+static bool is_entry_kept(const char *source) {
+  catalog_CompiledOrTooLarge compiled = catalog_compile((catalog_Bytes){(uint8_t *)source, strlen(source)});
+  check_entry(compiled.kind == catalog_CompiledOrTooLarge_ok, "not compiled", source);
 
   catalog_U8List binary = compiled.ok.binary;
   catalog_EntryListOrUnreadable entries = catalog_read_entries((catalog_Bytes){binary.data, binary.size});
-  check(entries.kind == catalog_EntryListOrUnreadable_ok, "not read back", original, translation);
+  check_entry(entries.kind == catalog_EntryListOrUnreadable_ok, "not read back", source);
   bool has_entry = entries.ok.size == 2;  // The first is the header.
   catalog_drop_EntryList(&entries.ok);
   catalog_drop_Compiled(&compiled.ok);
   return has_entry;
+}
+
+static bool is_kept(const char *original, const char *translation) {
+  char source[3 * MAX_FORMAT];
+  sprintf(source, "#, c-format\nmsgid \"%s\"\nmsgstr \"%s\"\n", original, translation);
+  return is_entry_kept(source);
 }
 
 static size_t types_of(const char *format, int *types) {
@@ -73,7 +84,7 @@ static void damage(char *format) {
   strcat(format, rest);
 }
 
-int main(void) {
+static bool test_pairs(void) {
   int kept = 0;
   for (int pair = 0; pair < PAIRS; pair++) {
     char original[MAX_FORMAT] = "text", translation[MAX_FORMAT] = "text";
@@ -102,5 +113,191 @@ int main(void) {
 
   // The damage has to be harmless often, and harmful often, for this to have shown anything.
   printf("%d of %d damaged translations were kept\n", kept, PAIRS);
-  return PAIRS / 5 < kept && kept < PAIRS / 5 * 4 ? 0 : 1;
+  return PAIRS / 5 < kept && kept < PAIRS / 5 * 4;
 }
+
+// The rest tests stars, precisions and plural entries. It runs printf itself, with every conversion
+// replaced by one that records what it was given. Argument N is the int MARK + N, so a value, a
+// width or a precision shows which argument it came from. No format here has the digit 8.
+enum { ENTRIES = 200000, MARK = 8800, MAX_READS = 64, WHOLE = -1, STAR = '*' };
+
+typedef struct { int argument, type, limit; } Read;
+typedef struct { Read items[MAX_READS]; int count; } Reads;
+
+static Reads *recording;
+
+static bool is_marked(int value) { return MARK < value && value <= MARK + MAX_ARGUMENTS; }
+
+static void record(int value, int type, int limit) {
+  recording->items[recording->count++] = (Read){value - MARK, type, limit};
+}
+
+static int type_of(const struct printf_info *info) {
+  if (strchr("fFeEgGaA", info->spec)) return 'f' | info->is_long_double << 8;
+  int letter = strchr("di", info->spec) ? 'd' : strchr("ouxX", info->spec) ? 'u' : tolower(info->spec);
+  bool is_long = info->is_long || info->spec == 'S' || info->spec == 'C';
+  return letter | info->is_long_double << 8 | is_long << 9 | info->is_short << 10 | info->is_char << 11;
+}
+
+static int record_conversion(FILE *out, const struct printf_info *info, const void *const *values) {
+  (void)out;
+  if (is_marked(info->width)) record(info->width, STAR, WHOLE);
+  if (is_marked(info->prec)) record(info->prec, STAR, WHOLE);
+  record(*(const int *)values[0], type_of(info), tolower(info->spec) == 's' ? info->prec : WHOLE);
+  return 0;
+}
+
+static int takes_an_int(const struct printf_info *info, size_t room, int *types, int *sizes) {
+  (void)info, (void)sizes;
+  if (room > 0) types[0] = PA_INT;
+  return 1;
+}
+
+#define FOUR(n) MARK + n, MARK + n + 1, MARK + n + 2, MARK + n + 3
+
+// Returns false if the format reads more arguments than any original has.
+static bool add_reads(Reads *reads, const char *format) {
+  if (parse_printf_format(format, 0, NULL) > MAX_ARGUMENTS) return false;
+  char shown[MAX_FORMAT];
+  recording = reads;
+  snprintf(shown, sizeof shown, format, FOUR(1), FOUR(5), FOUR(9), FOUR(13), FOUR(17), FOUR(21), FOUR(25), FOUR(29));
+  recording = NULL;
+  return true;
+}
+
+// Whether the originals give the argument this type and no other, and read at least as far into it.
+static bool is_passed(const Reads *passed, Read read) {
+  bool reaches = false;
+  for (int i = 0; i < passed->count; i++) {
+    Read given = passed->items[i];
+    if (given.argument != read.argument) continue;
+    if (given.type != read.type) return false;
+    bool are_fixed = read.limit != WHOLE && !is_marked(read.limit) && !is_marked(given.limit);
+    reaches |= given.limit == WHOLE || given.limit == read.limit || (are_fixed && read.limit < given.limit);
+  }
+  return reaches;
+}
+
+static bool is_form_safe(const Reads *passed, const char *form) {
+  Reads reads = {0};
+  if (!add_reads(&reads, form)) return false;
+  uint64_t used = 0;
+  for (int i = 0; i < reads.count; i++) {
+    if (!is_passed(passed, reads.items[i])) return false;
+    used |= 1ull << (reads.items[i].argument - 1);
+  }
+  return (used & (used + 1)) == 0;  // No argument is skipped.
+}
+
+// An entry with one form has one original, and a plural entry has two.
+typedef struct { char originals[2][MAX_FORMAT], forms[3][MAX_FORMAT]; int form_count; } Entry;
+
+static bool is_entry_safe(const Entry *entry) {
+  Reads passed = {0};
+  bool is_safe = add_reads(&passed, entry->originals[0]) && add_reads(&passed, entry->originals[1]);
+  for (int i = 0; i < passed.count; i++) is_safe &= is_passed(&passed, passed.items[i]);
+  for (int i = 0; i < entry->form_count; i++) is_safe &= is_form_safe(&passed, entry->forms[i]);
+  return is_safe;
+}
+
+static void write_entry(char *out, const Entry *entry) {
+  out += sprintf(out, "#, c-format\nmsgid \"%s\"\n", entry->originals[0]);
+  if (entry->form_count == 1) {
+    sprintf(out, "msgstr \"%s\"\n", entry->forms[0]);
+    return;
+  }
+  out += sprintf(out, "msgid_plural \"%s\"\n", entry->originals[1]);
+  for (int i = 0; i < entry->form_count; i++) out += sprintf(out, "msgstr[%d] \"%s\"\n", i, entry->forms[i]);
+}
+
+static const char *const widths[] = {"", "", "-5", "*"};
+static const char *const precisions[] = {"", "", ".", ".3", ".4", ".*", ".*"};
+// glibc doesn't tell %ld from %zd, %jd or %td, so those are left to test_pairs.
+static const char *const endings[] = {"s", "s", "s", "s", "ls", "S", "d", "i", "x", "ld", "hd", "g", "Lf"};
+
+// A part's `argument` is only used if it reads one.
+typedef struct { const char *text; int argument; } Part;
+typedef struct { Part width, precision, ending; } Placeholder;
+typedef struct { Placeholder items[4]; int count, argument_count; } Message;
+
+static Part next_amount(Message *message, const char *text) {
+  return (Part){text, strchr(text, '*') ? ++message->argument_count : 0};
+}
+
+static Message random_message(void) {
+  Message message = {.count = 1 + rand() % 3};
+  for (int i = 0; i < message.count; i++) {
+    message.items[i].width = next_amount(&message, ONE_OF(widths));
+    message.items[i].precision = next_amount(&message, ONE_OF(precisions));
+    message.items[i].ending = (Part){ONE_OF(endings), ++message.argument_count};
+  }
+  return message;
+}
+
+// Returns the message with one change or none.
+static Message varied(Message message) {
+  Placeholder *chosen = &message.items[rand() % message.count], before = *chosen;
+  Part precision = {ONE_OF(precisions), 1 + rand() % message.argument_count};
+  switch (rand() % 10) {
+    case 0: chosen->precision = precision; break;
+    case 1: chosen->precision = precision; message.items[message.count++] = before; break;
+    case 2: before.precision = precision; message.items[message.count++] = before; break;
+    case 3: chosen->ending.text = ONE_OF(endings); break;
+    case 4: *chosen = message.items[--message.count]; break;
+    case 5: *chosen = message.items[0]; message.items[0] = before; break;
+  }
+  return message;
+}
+
+static char *write_amount(char *out, Part amount, bool is_numbered) {
+  out = stpcpy(out, amount.text);
+  return is_numbered && strchr(amount.text, '*') ? out + sprintf(out, "%d$", amount.argument) : out;
+}
+
+static void write_format(char *out, Message message) {
+  bool is_numbered = rand() % 3;
+  out = stpcpy(out, "text");
+  for (int i = 0; i < message.count; i++) {
+    Placeholder placeholder = message.items[i];
+    out = stpcpy(out, " %");
+    if (is_numbered) out += sprintf(out, "%d$", placeholder.ending.argument);
+    out = write_amount(out, placeholder.width, is_numbered);
+    out = write_amount(out, placeholder.precision, is_numbered);
+    out = stpcpy(out, placeholder.ending.text);
+  }
+}
+
+// The replacements apply to the whole program, whose own output needs the real conversions.
+static bool is_safe_in_printf(const Entry *entry) {
+  const char *letters = "diouxXbBfFeEgGaAcCsSpn";
+  for (const char *at = letters; *at; at++) register_printf_specifier(*at, record_conversion, takes_an_int);
+  bool is_safe = is_entry_safe(entry);
+  for (const char *at = letters; *at; at++) register_printf_specifier(*at, NULL, NULL);
+  return is_safe;
+}
+
+static bool test_entries(void) {
+  int kept[2] = {0, 0};
+  for (int round = 0; round < ENTRIES; round++) {
+    Message message = random_message();
+    bool is_plural = round % 2;
+    Entry entry = {.form_count = is_plural ? 2 + rand() % 2 : 1};
+    for (int i = 0; i <= is_plural; i++) write_format(entry.originals[i], varied(message));
+    for (int i = 0; i < entry.form_count; i++) write_format(entry.forms[i], varied(message));
+
+    char source[6 * MAX_FORMAT];
+    write_entry(source, &entry);
+    bool is_safe = is_safe_in_printf(&entry);
+    check_entry(is_entry_kept(source) == is_safe, is_safe ? "a safe entry was left out" : "an unsafe entry was kept", source);
+    kept[is_plural] += is_safe;
+
+    damage(entry.forms[rand() % entry.form_count]);
+    write_entry(source, &entry);
+    check_entry(!is_entry_kept(source) || is_safe_in_printf(&entry), "an unsafe entry was kept", source);
+  }
+
+  printf("%d singular and %d plural entries of %d were safe\n", kept[0], kept[1], ENTRIES);
+  return kept[0] > ENTRIES / 10 && kept[1] > ENTRIES / 10 && kept[0] + kept[1] < ENTRIES / 5 * 4;
+}
+
+int main(void) { return test_pairs() && test_entries() ? 0 : 1; }
