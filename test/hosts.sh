@@ -11,6 +11,7 @@ build() {
 }
 build pocat
 build test_gettext
+build test_header
 build test_printf
 build test_sizes
 pocat=$work/pocat
@@ -25,6 +26,9 @@ examples/pl.po:20: left out: the translation is marked fuzzy, so it needs review
 examples/pl.po:37: left out: the translation reads argument 1 as a string (%s), but it's a signed number (%d)
 END
 "$work/test_gettext" "$work"
+
+mkdir -p "$work/xx/LC_MESSAGES"
+iconv -l | tr -d '/,' | "$work/test_header" "$work"
 
 "$work/test_printf"
 timeout 120 "$work/test_sizes"
