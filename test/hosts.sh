@@ -12,6 +12,7 @@ build() {
 build pocat
 build test_gettext
 build test_header
+build test_lookup
 build test_printf
 build test_sizes
 pocat=$work/pocat
@@ -29,6 +30,7 @@ END
 
 mkdir -p "$work/xx/LC_MESSAGES"
 iconv -l | tr -d '/,' | "$work/test_header" "$work"
+"$work/test_lookup" "$work"
 
 "$work/test_printf"
 timeout 120 "$work/test_sizes"
