@@ -172,9 +172,20 @@ fn draft_of(entry_fields: [Field]) -> Draft {
   require entry_fields.size > 0
 
   claim if fields.are_plain(entry_fields) { result.is_plain() }
+  claim if any field in entry_fields { field.fault is not none } { result.fault is not none }
+  claim result.flags.is_fuzzy == any field in entry_fields { field.gap.flags.is_fuzzy }
+  claim result.flags.is_no_c_format == any field in entry_fields { field.gap.flags.is_no_c_format }
+  claim if result.fault is none and entry_fields[0].keyword is :context {
+    result.context is not none
+  }
 
   var draft = Draft { line: entry_fields[0].line }, stage = Stage.opening
   for at, field in entry_fields {
+    invariant if at == 0 { stage is :opening }
+    invariant if at > 0 and draft.fault is none and entry_fields[0].keyword is :context {
+      draft.context is not none
+    }
+
     draft.flags.merge(field.gap.flags)
     if draft.fault is none { draft.fault = stage.fault_in(field, at == 0) }
 
