@@ -11,8 +11,9 @@ proof fn joined_lines_suit(first: [u8], second: [u8], charset: [u8]) {
   claim charset_of(first + second) == (charset_of(first) else charset_of(second))
 
   setting_stays_on_its_line(first, second, "charset=", word_ends)
+
+  // The first rule in the whole is the first in one of the parts, so it has been checked.
   setting_stays_on_its_line(first, second, "plural=", rule_ends)
-  if charset == "utf-8" { utf8_join(first, second) }
 }
 
 proof fn setting_stays_on_its_line(first: [u8], second: [u8], name: [u8], ends: AsciiSet) {

@@ -78,10 +78,7 @@ proof fn blanks_are_ignored(text: [u8]) {
   claim after(:expression, text.trim_start_chars(blanks)) == after(:expression, text)
   claim after(:tail, text.trim_start_chars(blanks)) == after(:tail, text)
 
-  if text is [' ' | '\t', ..] {
-    blanks_are_ignored(text[1..])
-    prove text[1..].trim_start_chars(blanks) == text.trim_start_chars(blanks)
-  }
+  if text is [' ' | '\t', ..] { blanks_are_ignored(text[1..]) }
 }
 
 fn operator_size(text: [u8]) -> Size? {

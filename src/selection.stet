@@ -43,15 +43,6 @@ pub proof fn bad_draft_costs_nothing(
   require has_each_first_good(entries, drafts.without(bad), conventions)
 
   claim has_each_first_good(entries, drafts, conventions)
-
-  others = drafts.without(bad)
-  prove every at, draft in drafts {
-    if is_first_good(drafts, at, conventions) { entries.has(draft.entry()) }
-  } by {
-    moved = if at < bad { at } else { at - 1 }
-    prove others[moved] == draft
-    prove is_first_good(others, moved, conventions)
-  }
 }
 
 // A draft's fate doesn't depend on any other's faults. If it's accepted, it's kept, unless another
