@@ -114,6 +114,11 @@ test "faults are reported once each, in order of line" {
     == [(2, :syntax(:unclosed_string)), (4, :syntax(:stray_line)), (9, :syntax(:stray_line))]
 }
 
+test "a keyword that's cut short is reported, even after another fault in its entry" {
+  expect outcome("msgid \"a\"\nmsgstr \"A\nmsgct").left_out
+    == [(2, :syntax(:unclosed_string)), (3, :syntax(:stray_line))]
+}
+
 test "any bytes compile to a catalog that can be read" (source: List<u8>) {
   expect read_entries(compile(source).binary) succeeds
 }
@@ -195,6 +200,37 @@ test "nothing else can pass for the header" {
   expect found.header == "charset=UTF-8\n" and found.kept == ["c|=C"]
   expect found.left_out == [(5, :empty_id)]
   expect outcome("msgid \"\"\n\"lost\nmsgstr \"Language: de\"").header == utf8_line
+}
+
+test "in a file with no header, an entry whose msgid only seems empty isn't taken for one" {
+  entry =
+    each("msgid \"lost\nmsgstr \"A\"", `msgstr "A"`, `msgid "" msgid_plural "s" msgstr[0] "A"`)
+  found = outcome(entry)
+  expect found.header == utf8_line and found.kept == [] and found.left_out.size == 1
+}
+
+test "a header that's both faulty and fuzzy gets advice on each" {
+  found = outcome("#, fuzzy\nmsgid \"\"\nmsgstr \"charset=UTF-8\"\n\"open")
+  expect found.left_out == [(4, :syntax(:unclosed_string))]
+  expect found.warnings == [(2, :header_needs_review)]
+}
+
+// How many forms an entry with three is told that it should have, or none if it isn't warned.
+fn forms_wanted(plural_forms: Str) -> Int? {
+  found = with_header(["charset=UTF-8", plural_forms], three_forms)
+  expect found.kept == ["a=A/B/C"]
+  if found.warnings is [(6, :form_count(count))] { count } else { none }
+}
+
+test forms_wanted {
+  "nplurals=3; plural=n%3;"  => none
+  "nplurals= 3 ; plural=n%3" => none
+  "nplurals=1; plural=0;"    => 1
+  "nplurals=4; plural=n%4;"  => 4
+
+  // gettext uses English's rule unless it finds both parts.
+  "nplurals=3;"              => 2
+  "plural=n%3;"              => 2
 }
 
 fn message_for(original: Str, translation: Str) -> Text {

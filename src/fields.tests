@@ -25,6 +25,8 @@ test fault_of {
   `msgid "open\"`        => :unclosed_string
   `msgid "open\`         => :unclosed_string
   "msgid \"\"\nshut\""   => :unopened_string
+  `say \"hi"`            => :unopened_string
+  `", and`               => :unclosed_string
   `msgid bare`           => :unopened_string
   `msgid "say "hi" now"` => :text_after_string
   `msgid "C:\path"`      => :bad_escape
