@@ -1,7 +1,13 @@
 # Notes
 
 ## Open questions about the spec
-None.
+1. Should a wide percent sign (`％` or `﹪`) leave a translation out? In a locale whose charset lacks it,
+   such as ASCII, glibc's gettext turns it into `%`, so `％s` then reads an argument, against rule 1.
+   A UTF-8 locale is safe. It's kept today, since Chinese and Japanese translations rely on it.
+2. Should `%1$Ld` and `%1$qd` be left out? They count as `%lld` today, as printf(3) has it. But when
+   they're numbered, glibc 2.36 reads an int, and so shows only a large number's low 32 bits.
+3. Should a misspelled flag, such as `#, fuzy` or `# , fuzzy`, count as fuzzy or get advice? Today it's
+   a comment that means nothing, as in gettext, so its translation reaches users.
 
 ## Rules that must always hold
 1. No translation makes the program read an argument as the wrong type, or read one that it wasn't

@@ -88,34 +88,59 @@ wrong either way. The faulty line gets advice in both cases.
 - A good entry can be left out, if what's left of another comes straight after it, such as a lone
   msgstr, or a misspelled msgctxt with a comment below it. In that last case, the entry below the
   comment is read as having no context.
+- An entry can lose its context or its fuzzy flag, if:
+  - a faulty line and then a blank one come just above its msgid;
+  - a blank line and a comment part its msgctxt from its msgid;
+  - its msgctxt is damaged past recognition, as when it's cut to `msg` straight after a translation.
 
 So put a blank line between entries, and none inside them, as gettext's tools do.
 
 ## What's proved
-These hold for every input. The first three are about the entries that are read back from the
-compiled bytes, apart from the header, and they start from what the parsers found.
+These hold for every input. Those about entries and the header are about what's read back from the
+compiled bytes. **They start from the entries that the PO parser found,** and finding those is only
+tested.
 
-- Each comes from an entry that has no syntax fault, isn't fuzzy and has no empty form. None of its
-  forms reads an argument that the original doesn't, reads one as another type, reads further into a
-  string, or skips one. The only entries that aren't compared are those flagged `no-c-format`, and
-  those with no `c-format` flag whose original isn't a valid format.
-- They're sorted by key, with no key twice. Two entries have the same key only if they have the same
+An entry is *good* if it has a context or a message, has no syntax fault, isn't fuzzy, has no empty
+form, is valid UTF-8 where the header says so, and is safe for printf. It's safe if its originals agree
+on each argument's type, and each form is a valid format that doesn't read an argument that the
+originals don't, read one as another type, read further into a string, or skip one. Two kinds of entry
+needn't be safe: those flagged only `no-c-format`, and those with no `c-format` flag whose original
+isn't a valid format. That includes an original with `%n`, a macro or a width over 4095.
+
+- **Only good entries are in the catalog,** apart from the header.
+- **The first good entry for each context and message is in the catalog.** A later one that differs
+  is reported as a duplicate.
+- **Any other entry gets advice,** with a kind of problem that's true of it and the line that the parser
+  gave, unless it has no translation. This leaves out entries with neither context nor message. The
+  advice is in order of line.
+- Entries are sorted by key, with no key twice. Two have the same key only if they have the same
   context and message.
-- Each entry whose key isn't empty is judged on its own, given the header. If it's accepted, it's in
-  the catalog, or is reported as a duplicate of one that is. If it's refused, there's advice. Only
-  one with no translation is left out in silence.
+- **The first entry is a header.** It names a charset from the list in src/header.stet, and is valid
+  UTF-8 if it says so. The plural rule that gettext finds in it, if any, is well formed, has at most
+  1000 bytes, and divides only by numbers from 1 to 2^32 - 1.
+- If the file's header has no syntax fault, its first usable charset is kept. So is each line, unless
+  it names another charset, has a bad plural rule, or should be UTF-8 and isn't.
 - An entry reads back as it was written, if it has a translation and no byte 0 or 4.
-- Compiling and reading always end, and never panic, so long as memory lasts.
+- Compiling only fails if the catalog would reach 4 GiB. Compiling and reading always end, and never
+  panic, so long as memory lasts.
+
+What a format reads is defined by src/printf.stet, and a plural rule by src/plural_grammar.stet. The
+code is proved to agree with both, and doesn't call them. No rule rests on a check at run time.
 
 ## What's only tested
 - **Parsing PO text:** where an entry ends, which entry a faulty line belongs to, recovery after a
-  fault, flags, escapes and line numbers. Tests use tables of cases, every small typo in a
-  translation, jumbles of lines, and a plain model of whole files.
-- **Finding the placeholders** in a string, and that a good translation is accepted. 200,000 random
-  pairs of formats are checked against glibc's own parser.
-- **The header:** mending it, its charset and its plural rule.
-- **That the bytes are what gettext expects.** They're compared with msgfmt's, and looked up through
-  glibc's gettext.
+  fault, flags, escapes and line numbers. Tests use tables of cases, jumbles of lines, a plain model of
+  whole files, and every small typo in a translation, a msgctxt, a msgid, a msgid_plural, a line of
+  flags and the header. Once lines are grouped into an entry, it's proved to keep their faults, its
+  fuzzy flag and the fact that it has a context.
+- **That src/printf.stet is glibc's printf.** 200,000 random pairs of formats are checked against its
+  parser. 200,000 random entries, with stars, precisions and plural forms, are run through printf, and
+  have to be kept just if what it reads is safe. NOTES.md has two known differences.
+- **That the grammar of plural rules is gettext's,** on 4,000 random rules, and that no charset on the
+  list can hide a `%`, by iconv.
+- **Warnings,** the details and wording of advice, advice on the header, and finding a damaged header.
+- **That the bytes are what gettext expects.** They're compared with msgfmt's, and glibc's gettext looks
+  up every short message in every short context. Reading other tools' catalogs is only tested too.
 - **Speed,** on large and deliberately slow files.
 
-test/hosts.sh runs the tests in hosts/c/, which need a C compiler and glibc.
+test/hosts.sh runs the tests in hosts/c/, which need a C compiler, and glibc with its iconv.
