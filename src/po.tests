@@ -77,6 +77,11 @@ test summary {
   // A fault above an entry's flags doesn't clear them.
   "msgid 'a';msgstr 'A;#, fuzzy;'c;msgid 'b';msgstr 'B'" => "2:unclosed_string 4:unclosed_string"
 
+  // Nor does a fault in the previous original, which comes between the flags and their entry.
+  "#, fuzzy;#| msgid;'a';msgctxt 'c';msgid 'b';msgstr 'B'" => "3:missing_id c|b=B?"
+  "#, fuzzy;#| msgctxt;'c';#| msgid 'a';msgctxt 'c';msgid 'b';msgstr 'B'" => "3:missing_id c|b=B?"
+  "#, fuzzy;msgid '';#| 'a';msgid 'b';msgstr 'B'" => "2:missing_translation b=B?"
+
   // With nothing between them, the flag may have been meant for either.
   "#, fuzzy;msgid 'a';msgid 'b';msgstr 'B'"  => "2:missing_translation b=B?"
 }
