@@ -56,9 +56,9 @@ Entries
 - For README.md's rule, a comment at the end of a line doesn't part it from the next, and a merge marker can
   be indented.
 - If a fuzzy entry has no msgstr, and another follows with no blank line or comment, that one counts
-  as fuzzy too, since the flag may be its own.
-- A fuzzy flag ends a faulty translation if strings with no keyword come next, since they may be what's
-  left of the next entry's msgctxt.
+  as fuzzy too, since the flag may be its own. Comments don't count there if one is a `#|`.
+- A fuzzy flag ends a translation if strings with no keyword come next, and either the translation is
+  faulty or an entry follows them in that way. They may be what's left of its msgctxt or its `#|`.
 - Flags follow `#,` or `#!`, as in gettext. A line of flags with a quote before its `#`, or in place of
   it, counts as a line with no quotes. Any such line that has the word "fuzzy" acts as that flag.
 - A flag is dropped if a line with no quotes and then a blank line follow it, since its entry has been

@@ -41,12 +41,17 @@ fn Keyword.opens_entry(self) -> Bool {
 pub data Gap {
   has_blank: Bool = false,
   has_comment: Bool = false,
+  // One comment is a `#|`, which gettext puts between a fuzzy flag and its entry.
+  has_previous: Bool = false,
   // The first line that's neither blank nor a comment, and has no quotes.
   stray_line: Size? = none,
   flags: Flags = Flags {},
 }
 
 pub fn Gap.is_break(self) -> Bool { @has_blank or @has_comment }
+
+// Whether a fuzzy flag above this gap is unlikely to be meant for an entry below it.
+pub fn Gap.stops_flags(self) -> Bool { @has_blank or (@has_comment and not @has_previous) }
 
 pub data Field {
   keyword: Keyword,
@@ -140,6 +145,7 @@ fn Scanner.read_line(edit self, line: [u8], number: Size) {
 
 fn Scanner.read_comment(edit self, comment: [u8]) {
   @gap.has_comment = true
+  if comment.starts_with("#|") { @gap.has_previous = true }
 
   // gettext still reads flags after #!, which is their older mark.
   if (comment.strip_prefix("#,") else comment.strip_prefix("#!")) is some(list) {

@@ -46,8 +46,8 @@ pub fn parse(po: [u8]) -> Document {
     var draft = draft_of(rest[..size])
 
     // A stray msgid or msgctxt between an entry and its flags mustn't clear its need for review.
-    if drafts.last() is some(last) and last.translations.is_empty() and not rest[0].gap.is_break() {
-      if last.flags.is_fuzzy { draft.flags.is_fuzzy = true }
+    if drafts.last() is some(last) and last.translations.is_empty() {
+      if last.flags.is_fuzzy and not rest[0].gap.stops_flags() { draft.flags.is_fuzzy = true }
     }
 
     drafts.push(draft)
@@ -143,9 +143,10 @@ fn entry_size(all: [Field]) -> Size {
     if at > 0 and field.gap.is_break() {
       if is_faulty and field.gap.has_blank { return at }
 
-      // These strings may be what's left of a msgctxt, and the flag that of its entry.
-      is_flagged_anew = field.keyword is :continuation and field.gap.flags.is_fuzzy
-      if is_faulty and stage.is_translated() and is_flagged_anew { return at }
+      // These strings may be what's left of a msgctxt or a `#|`, and the flag that of its entry.
+      if stage.is_translated() and field.keyword is :continuation and field.gap.flags.is_fuzzy {
+        if is_faulty or (all.get(at + 1) is some(next) and is_reached_by_flags(next)) { return at }
+      }
 
       if not is_faulty and stage.is_translated() { whole_size = at }
     }
@@ -166,6 +167,11 @@ fn entry_size(all: [Field]) -> Size {
   }
 
   all.size
+}
+
+// Whether a field opens an entry that the flags above the last field may be meant for.
+fn is_reached_by_flags(field: Field) -> Bool {
+  field.keyword is :context | :id and not field.gap.stops_flags()
 }
 
 fn draft_of(entry_fields: [Field]) -> Draft {
