@@ -58,6 +58,7 @@ test summary {
   "msgctx 'c';msgid 'a';msgstr 'A'"          => "1:unknown_keyword"
   "msgctxt 'c;msgid 'a';msgstr 'A'"          => "1:unclosed_string"
   "#, fuzzy;msgctxt 'c;# note;msgid 'a';msgstr 'A'" => "2:unclosed_string"
+  "msgctxt 'c';msgid 'a';msgid 'a';msgstr 'A'" => "2:missing_translation 3:repeated_id"
   "msgctx c;msgid 'a';msgstr 'A'"            => "1:stray_line"
   "msgid 'a';msgstr 'A';'msgctxt 'c';msgid 'b';msgstr 'B'" => "a=A 3:text_after_string"
 
