@@ -38,3 +38,25 @@ test "no slip in a previous original passes a fuzzy entry for reviewed, or costs
     }
   }
 }
+
+// A field's lines, with its text on the first or on one of its own.
+fn lines_of(keyword: Str, text: Str, is_wrapped: Bool) -> List<Text> {
+  if is_wrapped { ["{keyword} \"\"", "\"{text}\""] } else { ["{keyword} \"{text}\""] }
+}
+
+test "a line or a field that's doubled never takes an entry out of its context" {
+  keywords: List<Text> =
+    each(["msgctxt", "msgid", "msgstr"], ["msgctxt", "msgid", "msgid_plural", "msgstr[0]"])
+
+  is_wrapped = each(false, true)
+  between = each(separators)
+  lines = keywords.flat_map(keyword => lines_of(keyword, "b", is_wrapped))
+  field_size = lines.size / keywords.size
+  for at in 0..lines.size {
+    for end in [at + 1, (at + 1).round_up(field_size)] {
+      entry = lines[..end] + lines[at..]
+      found = kept(above + between + entry + between + below)
+      expect (entry, found.filter(other => other.context is none)) == (entry, kept(above + below))
+    }
+  }
+}
