@@ -57,6 +57,8 @@ Entries
   be indented.
 - If a fuzzy entry has no msgstr, and another follows with no blank line or comment, that one counts
   as fuzzy too, since the flag may be its own. Comments don't count there if one is a `#|`.
+- If an entry has a msgctxt and no msgstr, and the same msgid follows in that way with no msgctxt, both
+  are left out. An empty msgid counts as the same as any.
 - A fuzzy flag ends a translation if strings with no keyword come next, and either the translation is
   faulty or an entry follows them in that way. They may be what's left of its msgctxt or its `#|`.
 - Flags follow `#,` or `#!`, as in gettext. A line of flags with a quote before its `#`, or in place of

@@ -18,6 +18,7 @@ pub table SyntaxFault | message: Str {
   needs_index         | "a message with a msgid_plural needs msgstr[0], msgstr[1] and so on"
   needs_plural        | "msgstr[N] is only for a message with a msgid_plural"
   wrong_index         | "plural forms have to be numbered in order, from 0"
+  repeated_id         | "this entry already has a msgid"
 }
 
 pub data Fault { line: Size, kind: SyntaxFault }

@@ -44,10 +44,8 @@ pub fn parse(po: [u8]) -> Document {
   while not rest.is_empty() {
     size = entry_size(rest)
     var draft = draft_of(rest[..size])
-
-    // A stray msgid or msgctxt between an entry and its flags mustn't clear its need for review.
     if drafts.last() is some(last) and last.translations.is_empty() {
-      if last.flags.is_fuzzy and not rest[0].gap.stops_flags() { draft.flags.is_fuzzy = true }
+      if not rest[0].gap.stops_flags() { draft.follow(last) }
     }
 
     drafts.push(draft)
@@ -55,6 +53,17 @@ pub fn parse(po: [u8]) -> Document {
   }
 
   Document { drafts, stray_lines: scan.stray_lines }
+}
+
+// Takes account of an unfinished entry just above this one, which may be this one's own start.
+fn Draft.follow(edit self, start: Draft) {
+  if start.flags.is_fuzzy { @flags.is_fuzzy = true }
+
+  // The first line of a wrapped msgid is empty.
+  is_repeat = start.id == @id or start.id.is_empty()
+  if is_repeat and start.context is not none and @context is none and @fault is none {
+    @fault = Fault { line: @line, kind: :repeated_id }
+  }
 }
 
 // How much of an entry has been read. `forms` holds the index of the last one.
