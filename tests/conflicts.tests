@@ -20,3 +20,18 @@ test "a commit's title in a merge marker doesn't cost the entry below" {
   expect kept("<<<<<<< HEAD;#: a.c:1;=======;#: a.c:2;>>>>>>> 1f2e ({title});msgid 'a';msgstr 'A'")
     == ["a=A"]
 }
+
+test "a marker's label changes neither the catalog nor the advice" {
+  marker = each("<<<<<<<", "|||||||", "=======", ">>>>>>>")
+  lines = [`msgid "a"`, `msgstr "A"`, "", "# note", `msgctxt "c"`, `msgid "b"`, `msgstr "B"`, `"b"`]
+  words = ["", "HEAD", `"`, `"x"`, "fuzzy", "#, fuzzy", `msgid "x"`, `\`]
+  for at in 0..=lines.size {
+    (before, after) = (lines[..at].join("\n"), lines[at..].join("\n"))
+    bare = catalog.compile("{before}\n{marker}\n{after}")
+    for first in words {
+      for second in words {
+        expect catalog.compile("{before}\n{marker} {first} {second}\n{after}") == bare
+      }
+    }
+  }
+}
