@@ -54,7 +54,7 @@ Entries
 - A line that looks like a msgctxt or msgid with one typo in its keyword, or cut short there, counts as
   a misspelled keyword, whatever its quotes. So it spoils an entry that comes straight after it.
 - For README.md's rule, a comment at the end of a line doesn't part it from the next, and a merge marker can
-  be indented.
+  be indented. A marker's label is ignored.
 - If a fuzzy entry has no msgstr, and another follows with no blank line or comment, that one counts
   as fuzzy too, since the flag may be its own. Comments don't count there if one is a `#|`.
 - If an entry has a msgctxt and no msgstr, and the same msgid follows in that way with no msgctxt, both

@@ -72,6 +72,9 @@ pub data Field {
   slip_line: Size? = none,
 } where @first_line_size <= (@text else []).size
 
+// The lines that git puts around and between the sides of a merge conflict.
+type MarkerKind = start | base | divider | end
+
 pub data Scan { fields: List<Field> = [], stray_lines: List<Size> = [] }
 
 const byte_order_mark: [u8] = [0xef, 0xbb, 0xbf]
@@ -161,8 +164,21 @@ fn Scanner.read_comment(edit self, comment: [u8]) {
   }
 }
 
-fn is_merge_marker(line: [u8]) -> Bool {
-  line.starts_with("<<<<<<<") or line.starts_with("=======") or line.starts_with(">>>>>>>")
+fn marker_kind(line: [u8]) -> MarkerKind? {
+  match line.first_items(7) {
+    "<<<<<<<" => :start
+    "|||||||" => :base
+    "=======" => :divider
+    ">>>>>>>" => :end
+    else => none
+  }
+}
+
+// A marker's label isn't read, since it can be any commit's title.
+fn Scanner.read_marker(edit self, kind: MarkerKind, line: Size) {
+  // README.md's rule for faulty lines makes no exception for the base's marker.
+  if kind is not :base { @follows_field = false }
+  @note_stray_line(line)
 }
 
 // Whether a faulty line is a msgctxt or a msgid with one typo in its keyword, or cut short there.
@@ -202,7 +218,7 @@ fn Scanner.read_faulty_line(edit self, line: [u8], kind: SyntaxFault, number: Si
 
 // Its quotes tell what the line was meant to be, and so which entry it spoils.
 fn Scanner.read_unknown_line(edit self, line: [u8], number: Size) {
-  if is_merge_marker(line) { @follows_field = false }
+  if marker_kind(line) is some(kind) { return @read_marker(kind, number) }
 
   quotes = quote_count(line)
   if @is_damaged_opening(line) or (quotes > 0 and quotes % 2 == 0) {
@@ -217,13 +233,17 @@ fn Scanner.read_unknown_line(edit self, line: [u8], number: Size) {
 }
 
 fn Scanner.read_stray_line(edit self, line: [u8], number: Size) {
-  @found.stray_lines.push(number)
-  @note_slip(number)
-  if @gap.stray_line is none { @gap.stray_line = number }
-  @flags_after_stray = Flags {}
+  @note_stray_line(number)
 
   // It may be a comment that has lost its #.
   if line.contains("fuzzy") { @gap.flags.is_fuzzy = true }
+}
+
+fn Scanner.note_stray_line(edit self, line: Size) {
+  @found.stray_lines.push(line)
+  @note_slip(line)
+  if @gap.stray_line is none { @gap.stray_line = line }
+  @flags_after_stray = Flags {}
 }
 
 fn Scanner.begin_field(edit self, keyword: Keyword, line: Size) {

@@ -135,7 +135,7 @@ test "the lines after a translation cost its entry just when the first is a slip
         expect found.has("Zapisz")
 
         // A plural entry's form that's out of order is its own, whatever follows.
-        next = lines.first_where(line => line is not :unquoted | :marker)
+        next = lines.first_where(line => line is not :unquoted | :marker | :named_marker)
         is_own_form = translation != "ab" and next is some(:first_form | :later_form)
         if is_slip(lines) or is_own_form {
           expect found[0] == "Zapisz" and found.has("left_out 7")
