@@ -35,3 +35,10 @@ test "a marker's label changes neither the catalog nor the advice" {
     }
   }
 }
+
+const sides = "<<<<<<<;msgid 'a';msgstr 'A';=======;msgid 'b';msgstr 'B';>>>>>>>"
+
+test "the lines around a conflict belong to both of its sides" {
+  expect kept(sides) == ["a=A", "b=B"]
+  expect kept(each("#, fuzzy;{sides}", "msgctxt 'c';{sides}", "{sides};'more'")) == []
+}
