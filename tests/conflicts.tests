@@ -42,3 +42,75 @@ test "the lines around a conflict belong to both of its sides" {
   expect kept(sides) == ["a=A", "b=B"]
   expect kept(each("#, fuzzy;{sides}", "msgctxt 'c';{sides}", "{sides};'more'")) == []
 }
+
+// There are few of each part, so that two versions often begin or end alike.
+table Flag   | lines: Str {
+  plain      | ""
+  fuzzy      | "#, fuzzy;"
+  not_printf | "#, no-c-format;"
+}
+
+table Context | lines: Str {
+  missing     | ""
+  short       | "msgctxt 'c';"
+  wrapped     | "msgctxt '';'c';"
+}
+
+table Body | lines: Str {
+  short    | "msgstr 'A';"
+  wrapped  | "msgstr 'A';'B';"
+  unsafe   | "msgstr '%s';"
+  plural   | "msgid_plural 'p';msgstr[0] 'A';msgstr[1] 'B';"
+}
+
+data Written { flag: Flag, context: Context, body: Body }
+
+// One version of a file, whose messages have its name in them.
+fn lines_of(name: Str, entries: [Written]) -> List<Text> {
+  var text = "msgid 'x';msgstr 'above';;"
+  for at, entry in entries {
+    text += "{entry.flag.lines}{entry.context.lines}msgid '{name}{at}';{entry.body.lines};"
+  }
+
+  "{text}#: y.c:1;msgid 'y';msgstr 'below'".split(';').map(line => "{line}")
+}
+
+type Version = List<Written> where it.size <= 2
+
+test "a conflict keeps the entries around it, and none that no version has" (
+  ours: Version,
+  base: Version?,
+  theirs: Version,
+  has_same_messages: Bool,
+) {
+  var versions: List<List<Text>> = [lines_of("a", ours)], markers: List<Text> = ["<<<<<<<"]
+  if base is some(entries) {
+    versions.push(lines_of("a", entries))
+    markers.push("|||||||")
+  }
+
+  versions.push(lines_of(if has_same_messages { "a" } else { "b" }, theirs))
+  markers.push("=======")
+  allowed = versions.flat_map(lines => kept(lines.join(";")))
+
+  // Any of the lines that they all begin or end with can be outside the markers.
+  first = versions[0]
+  room = versions.map(lines => lines.size).min() else panic("there are at least two")
+  for head in 3..=room {
+    for tail in 3..=room - head {
+      (before, after) = (first.first_items(head), first.last_items(tail))
+      if versions.any(lines => lines[..head] != before or lines.last_items(tail) != after) { break }
+
+      var source = before.join(";")
+      for at, lines in versions {
+        source += ";{markers[at]}"
+        for line in lines[head..lines.size - tail] { source += ";{line}" }
+      }
+
+      source += ";>>>>>>>;{after.join(";")}"
+      found = kept(source)
+      expect (source, found.filter(entry => not allowed.has(entry))) == (source, [])
+      expect (source, found.has("x=above"), found.has("y=below")) == (source, true, true)
+    }
+  }
+}
