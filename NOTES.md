@@ -55,6 +55,9 @@ Entries
   a misspelled keyword, whatever its quotes. So it spoils an entry that comes straight after it.
 - For README.md's rule, a comment at the end of a line doesn't part it from the next, and a merge marker can
   be indented. A marker's label is ignored.
+- Each side of a merge conflict is read, and its whole entries can be kept. Flags just above a conflict
+  apply to every side. An entry that a conflict parts from its msgctxt, or from the end of its
+  translation, is left out, with advice on the marker's line.
 - If a fuzzy entry has no msgstr, and another follows with no blank line or comment, that one counts
   as fuzzy too, since the flag may be its own. Comments don't count there if one is a `#|`.
 - If an entry has a msgctxt and no msgstr, and the same msgid follows in that way with no msgctxt, both

@@ -73,9 +73,18 @@ pub data Field {
 } where @first_line_size <= (@text else []).size
 
 // The lines that git puts around and between the sides of a merge conflict.
-type MarkerKind = start | base | divider | end
+pub type MarkerKind = start | base | divider | end
 
-pub data Scan { fields: List<Field> = [], stray_lines: List<Size> = [] }
+pub data Marker {
+  kind: MarkerKind,
+  line: Size,
+  // How many fields begin above it.
+  next_field: Size,
+  // The flags between the last of those and the marker.
+  flags: Flags,
+}
+
+pub data Scan { fields: List<Field> = [], stray_lines: List<Size> = [], markers: List<Marker> = [] }
 
 const byte_order_mark: [u8] = [0xef, 0xbb, 0xbf]
 const keyword_bytes = ascii_set_where(c => c is 'a'..='z' | '0'..='9' | '_' | '[' | ']')
@@ -178,6 +187,7 @@ fn marker_kind(line: [u8]) -> MarkerKind? {
 fn Scanner.read_marker(edit self, kind: MarkerKind, line: Size) {
   // README.md's rule for faulty lines makes no exception for the base's marker.
   if kind is not :base { @follows_field = false }
+  @found.markers.push(Marker { kind, line, next_field: @found.fields.size, flags: @gap.flags })
   @note_stray_line(line)
 }
 

@@ -1,6 +1,7 @@
 // Groups a PO file's fields into entries. An entry with a fault is still returned, so that it can
 // be reported, and the next one is read as if it weren't there.
 
+import ./conflicts
 import ./entry { Entry, is_plain }
 import ./fields { Fault, Field, Keyword, SyntaxFault }
 import ./flags { Flags }
@@ -39,7 +40,8 @@ pub data Document { drafts: List<Draft>, stray_lines: List<Size> }
 pub fn parse(po: [u8]) -> Document {
   claim every draft in result.drafts { draft.is_plain() }
 
-  scan = fields.scan(po)
+  var scan = fields.scan(po)
+  conflicts.mark_cuts(edit scan.fields, scan.markers)
   var drafts = List<Draft>(), rest = scan.fields[..]
   while not rest.is_empty() {
     size = entry_size(rest)

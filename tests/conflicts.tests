@@ -41,6 +41,7 @@ const sides = "<<<<<<<;msgid 'a';msgstr 'A';=======;msgid 'b';msgstr 'B';>>>>>>>
 test "the lines around a conflict belong to both of its sides" {
   expect kept(sides) == ["a=A", "b=B"]
   expect kept(each("#, fuzzy;{sides}", "msgctxt 'c';{sides}", "{sides};'more'")) == []
+  expect kept("msgctxt '';{sides.replace("msgid", "'c';msgid")}") == []
 }
 
 // There are few of each part, so that two versions often begin or end alike.

@@ -28,6 +28,7 @@ static const Case cases[] = {
   {"slips", "msgid \"a\"\nmsgstr \"b\"\n", "msgsrt[%d] \"c\"\n", "", "\"unclosed\n", "", 0, 1},
   {"slips that a far msgid excuses", "", "msgstr[1] \"a\"\nmsgsrt \"b\"\n", "", "",
    "msgstr[1] \"a\"\nmsgid \"c\"\nmsgstr \"d\"\n", 1, REPEATS + 1},
+  {"sides of a conflict", "<<<<<<<\n", "=======\n\"a\"\n", "", "", ">>>>>>>\n", 0, REPEATS + 3},
   {"header lines", "msgid \"\"\nmsgstr \"\"\n", "\"charset=%d\\n\"\n", "", "\"plural=n/0\\n\"\n", "", 0, 2},
 };
 
