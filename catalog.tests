@@ -159,6 +159,18 @@ test "a faulty line in the header costs neither its other lines nor the entries"
   expect outcome("msgid \"\" msgstr \"charset=KOI8-R\"\nmsgsrt \"x\"").header == "charset=KOI8-R"
 }
 
+test "a fault in the second half of a plural rule costs the first half too" {
+  found = outcome("""
+    msgid ""
+    msgstr "charset=UTF-8\\n"
+    "Plural-Forms: nplurals=3; plural=n%10==1 "
+    "&& n%100!=11 ? 0 : n != 0 ? 1 : 2;\\n
+    """)
+
+  expect found.header == "charset=UTF-8\n"
+  expect found.left_out == [(4, :syntax(:unclosed_string))]
+}
+
 test "text has to be UTF-8 unless the header names another charset" {
   found = with_header(["charset=UTF-8", `Last-Translator: J\366rg`], latin_1_entry)
   expect found.header == "charset=UTF-8\n" and found.kept == []
