@@ -66,6 +66,23 @@ test "a typo in a string of the header costs that whole line, and no other" {
   }
 }
 
+test "a typo in any string of a wrapped plural rule costs the whole rule, and no other line" {
+  (language, charset) = (header_fields[0], header_fields[1])
+  pieces = ["Plural-Forms: nplurals=3; plural=n%10==1 ", "&& n!=11 ", "? 0 : n ", `? 1 : 2;\n`]
+  at = each(0..pieces.size)
+  strings = pieces.map(piece => "\"{piece}\"")
+  cut = each(2..=4)
+  for typo in typos_in(strings[at]) + typos_in(pieces[at]) {
+    if is_string(typo) { continue }
+
+    lines = header_lines[..cut] + [with_line(strings, at, typo)] + header_lines[cut..4]
+    found = outcome("{lines.join("\n")}\n\n{after_header}")
+    expect (typo, found.header.contains("plural=")) == (typo, false)
+    expect found.header.contains("{language}\n") and found.header.contains("{charset}\n")
+    expect (typo, found.kept, found.left_out) == (typo, kept_after_header, [cut + at + 1])
+  }
+}
+
 // The text of a line that's still valid with this keyword, or none if it's faulty. A keyword needs
 // no string on its own line if the next line has one.
 fn text_of(line: Str, keyword: Str, is_continued: Bool) -> Text? {
