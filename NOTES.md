@@ -78,7 +78,7 @@ The header
   charset (src/header.stet lists them), whose bytes are kept as they are. Any other name, or none, is
   replaced by UTF-8. A charset is kept even if a bad plural rule shares its line.
 - A plural rule is left out if it's malformed, is over 1000 bytes, or divides by anything but a
-  nonzero number. gettext then uses English's rule.
+  nonzero number. So is one that runs into a faulty line. gettext then uses English's rule.
 
 Binary catalogs
 - They're in GNU's MO format, written little-endian with no hash table, and read in either byte order.

@@ -63,6 +63,8 @@ pub data Field {
   text: List<u8>? = none,
   // How much of `text` is on the field's first line.
   first_line_size: Size = 0,
+  // The places in `text` where a faulty line's words are missing.
+  holes: List<Size> = [],
   fault: Fault? = none,
   // It comes straight after another field, and nothing suggests that it begins an entry. If that
   // field is a translation, it belongs to the same entry, whatever its keyword is.
@@ -71,6 +73,8 @@ pub data Field {
   // has no quotes either, it's a stray line, and isn't the field's `fault`.
   slip_line: Size? = none,
 } where @first_line_size <= (@text else []).size
+
+fn Field.note_hole(edit self) { @holes.push((@text else []).size) }
 
 // The lines that git puts around and between the sides of a merge conflict.
 pub type MarkerKind = start | base | divider | end
@@ -244,6 +248,7 @@ fn Scanner.read_unknown_line(edit self, line: [u8], number: Size) {
 
 fn Scanner.read_stray_line(edit self, line: [u8], number: Size) {
   @note_stray_line(number)
+  if not @gap.has_blank and edit @found.fields.last() is some(field) { field.note_hole() }
 
   // It may be a comment that has lost its #.
   if line.contains("fuzzy") { @gap.flags.is_fuzzy = true }
@@ -301,6 +306,7 @@ fn Scanner.add_fault(edit self, kind: SyntaxFault, line: Size) {
   @continue_field(line)
   edit field = @found.fields[@found.fields.size - 1]
   if field.fault is none { field.fault = Fault { line, kind } }
+  field.note_hole()
   @note_slip(line)
 }
 

@@ -97,7 +97,8 @@ pub fn separate(take drafts: List<Draft>) -> (Header, List<Draft>) {
   var others = drafts
   draft = others.remove(at)
   body = body_of(draft)
-  var header = mend(body.text, body.line)
+  text = if draft.fault is none { body.text } else { without_cut_rules(body) }
+  var header = mend(text, body.line)
   if draft.flags.is_fuzzy {
     header.advice.push(warning(draft.line, :header_needs_review))
   }
@@ -129,6 +130,28 @@ fn is_damaged_header(draft: Draft) -> Bool {
 // If its msgstr was lost, its strings were read as more of its msgid.
 fn body_of(draft: Draft) -> Translation {
   draft.translations.first() else Translation { line: draft.line, text: draft.id }
+}
+
+// Leaves out the start of a plural rule that runs into a faulty line. What's left of a rule is
+// often valid, and would choose the wrong forms.
+fn without_cut_rules(body: Translation) -> List<u8> {
+  claim if is_plain(body.text) { is_plain(result) }
+
+  holes = Set.of(body.holes)
+  var text = List<u8>(), line = List<u8>()
+  for at, byte in body.text {
+    line.push(byte)
+    if byte == '\n' or holes.has(at + 1) {
+      if not ends_inside_rule(line) { text.extend(line) }
+      line.clear()
+    }
+  }
+
+  text + line
+}
+
+fn ends_inside_rule(line: [u8]) -> Bool {
+  line.cut_bytes("plural=").1 is some(rule) and not rule.has(';') and not rule.has('\n')
 }
 
 fn mend(original: [u8], line_number: Size) -> Header {

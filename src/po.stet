@@ -6,7 +6,8 @@ import ./entry { Entry, is_plain }
 import ./fields { Fault, Field, Keyword, SyntaxFault }
 import ./flags { Flags }
 
-pub data Translation { line: Size, text: List<u8> }
+// `holes` has the places in the text where a faulty line's words are missing.
+pub data Translation { line: Size, text: List<u8>, holes: List<Int> = [] }
 
 // An entry as the translator wrote it. If it has a fault, it holds the parts that could be read.
 pub data Draft {
@@ -234,6 +235,10 @@ fn Draft.add(edit self, field: Field, stage: Stage) {
   if field.keyword is :id { @line = field.line }
   if field.keyword is :translation | :form(_) {
     @translations.push(Translation { line: field.line, text: [] })
+  }
+
+  if edit @translations.last() is some(last) {
+    for hole in field.holes { last.holes.push(last.text.size + hole) }
   }
 
   if field.text is some(text) { @add_text(text, stage) }
