@@ -116,6 +116,25 @@ static bool test_pairs(void) {
   return PAIRS / 5 < kept && kept < PAIRS / 5 * 4;
 }
 
+// printf reads these too, though no translation may have one.
+static const char *const hazards[] = {"n", "hhn", "ln", "4096d", "5000s", ".9999f"};
+
+// If printf can read an original, a missing flag lets no unsafe translation off.
+static void test_unflagged(void) {
+  for (int pair = 0; pair < PAIRS / 10; pair++) {
+    char original[MAX_FORMAT] = "text", translation[MAX_FORMAT], source[3 * MAX_FORMAT];
+    for (int count = 1 + rand() % 3; count > 0; count--) {
+      sprintf(original + strlen(original), " %%%s", rand() % 3 ? ONE_OF(conversions) : ONE_OF(hazards));
+    }
+    damage(strcpy(translation, original));
+
+    sprintf(source, "msgid \"%s\"\nmsgstr \"%s\"\n", original, translation);
+    bool was_kept = is_entry_kept(source);
+    check(!was_kept || is_safe(original, translation), "an unsafe translation was kept", original, translation);
+    check(was_kept == is_kept(original, translation), "the flag made a difference", original, translation);
+  }
+}
+
 // The rest tests stars, precisions and plural entries. It runs printf itself, with every conversion
 // replaced by one that records what it was given. Argument N is the int MARK + N, so a value, a
 // width or a precision shows which argument it came from. No format here has the digit 8.
@@ -300,4 +319,7 @@ static bool test_entries(void) {
   return kept[0] > ENTRIES / 10 && kept[1] > ENTRIES / 10 && kept[0] + kept[1] < ENTRIES / 5 * 4;
 }
 
-int main(void) { return test_pairs() && test_entries() ? 0 : 1; }
+int main(void) {
+  test_unflagged();
+  return test_pairs() && test_entries() ? 0 : 1;
+}
