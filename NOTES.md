@@ -33,7 +33,8 @@ Placeholders
 - Signedness and size are part of a type, so `%d`, `%u`, `%hd`, `%ld` and `%c` all differ. A `*` only
   matches a `*`.
 - `%n`, a stray `%`, and a width or a number's precision over 4095 leave a translation out. In an
-  original that's flagged `c-format`, they leave its entry out.
+  original, they leave its entry out if it's flagged `c-format`, or has no format flag and printf could
+  read it.
 - Every plural form is compared with the two originals together. If those disagree on an argument's
   type, the entry is left out. "One file" needn't show the count.
 

@@ -76,18 +76,20 @@ pub proof fn reordering_is_safe(original: [Read], translation: [Read]) {
 pub type Arguments {
   // For each argument, the original's furthest read.
   by_number: Map<Int, Read>,
-  // The reads whose precision is a *. They may go further than that, or less far.
-  starred: Set<Read>,
+  // Each argument with a precision that's a *. It may go further than that read, or less far.
+  starred: Set<(Int, Extent)>,
 }
 
 pub spec fn Arguments.are_for(self, original: [Read]) -> Bool {
   (every number, passed in @by_number { passed.argument == number and original.has(passed) })
-    and (every given in @starred { original.has(given) })
+    and (every pair in @starred {
+      any given in original { pair == (given.argument, given.extent) }
+    })
     and every given in original {
       @by_number.get(given.argument) is some(passed)
         and passed.as_type == given.as_type
         and if given.extent is :given_by(_) {
-          @starred.has(given)
+          @starred.has((given.argument, given.extent))
         } else {
           reaches(passed.extent, given.extent)
         }
@@ -98,11 +100,11 @@ pub fn passed_for(original: [Read]) -> Arguments fails Mismatch {
   claim if succeeds { result.are_for(original) }
   claim succeeds == is_consistent(original)
 
-  var by_number = Map<Int, Read>(), starred = Set<Read>()
+  var by_number = Map<Int, Read>(), starred = Set<(Int, Extent)>()
   for at, each in original {
     invariant Arguments { by_number, starred }.are_for(original[..at])
 
-    if each.extent is :given_by(_) { starred.add(each) }
+    if each.extent is :given_by(_) { starred.add((each.argument, each.extent)) }
     if by_number.get(each.argument) is some(earlier) {
       if earlier.as_type != each.as_type { fail :ambiguous(each.argument) }
       if earlier.extent is not :given_by(_) and not is_within(earlier.extent, each.extent) {
@@ -139,7 +141,7 @@ pub fn Arguments.mismatch(self, translation: [Read]) -> Mismatch? {
       return :wrong_type(WrongType { argument, passed: passed.as_type, read_as: each.as_type })
     }
 
-    if not is_within(each.extent, passed.extent) and not @starred.has(each) {
+    if not is_within(each.extent, passed.extent) and not @starred.has((argument, each.extent)) {
       return :reads_too_far(argument)
     }
   }

@@ -26,6 +26,7 @@ pub type ArgumentType =
   | pointer
   // A * reads an int too, but any other int in its place could ask for gigabytes of padding.
   | star
+  | counter
 
 ArgumentType is Shown {
   fn text(self) -> Text {
@@ -40,6 +41,7 @@ ArgumentType is Shown {
       :wide_string => "a wide string (%ls)"
       :pointer => "a pointer (%p)"
       :star => "a width or precision (*)"
+      :counter => "a place to store a count (%n)"
     }
   }
 }
@@ -49,7 +51,13 @@ ArgumentType is Shown {
 pub type Extent = whole | at_most(Int) | given_by(Int)
 
 // One read of an argument. They're numbered from 1, as in %1$s.
-pub data Read { argument: Int, as_type: ArgumentType, extent: Extent = :whole }
+pub data Read {
+  argument: Int,
+  as_type: ArgumentType,
+  extent: Extent = :whole,
+  // Why its placeholder isn't allowed, though printf understands it.
+  hazard: FormatFault? = none,
+}
 
 pub table FormatFault | message: Str {
   malformed           | "a % that doesn't begin a placeholder (a percent sign is %%)"
@@ -63,6 +71,27 @@ pub table FormatFault | message: Str {
 // Returns the reads in the order that the format has them.
 pub fn reads(format: [u8]) -> List<Read> fails FormatFault {
   claim if succeeds { printf.reads(format) == result } else { printf.reads(format) is none }
+
+  found = all_reads(format)
+  for each in found {
+    if each.hazard is some(hazard) { fail hazard }
+  }
+
+  found
+}
+
+// Whether printf understands the text, even if it has a placeholder that isn't allowed.
+pub fn is_format(text: [u8]) -> Bool {
+  claim result == (printf.all_reads(text) is not none)
+
+  _ = all_reads(text) catch _ { return false }
+  true
+}
+
+fn all_reads(format: [u8]) -> List<Read> fails FormatFault {
+  spec expected = printf.all_reads(format)
+
+  claim if succeeds { expected == result } else { expected is none }
 
   var found = List<Read>(), reader = Reader { rest: format }
   while reader.rest.find('%') is some(at) {
@@ -111,20 +140,20 @@ fn Reader.read_placeholder(edit self, edit found: List<Read>) fails FormatFault 
 
   position = @read_position()
   @rest = @rest[@rest.skip(0, flag_bytes)..]
-  check_padding(@read_amount(edit found))
+  width = @read_amount(edit found)
   precision = if @eat(".") { @read_amount(edit found) } else { Extent.whole }
   as_type = @read_conversion()
 
   // A precision cuts a string short, but pads a number.
   is_string = as_type is :string | :wide_string
-  if not is_string { check_padding(precision) }
   extent = if is_string { precision } else { Extent.whole }
-  found.push(Read { argument: @argument_at(position, found.size), as_type, extent })
+  var hazard: FormatFault? = none
+  if is_too_wide(width) or (not is_string and is_too_wide(precision)) { hazard = :too_wide }
+  if as_type is :counter { hazard = :writes_memory }
+  found.push(Read { argument: @argument_at(position, found.size), as_type, extent, hazard })
 }
 
-fn check_padding(amount: Extent) fails FormatFault {
-  if amount is :at_most(size) and size > max_padding { fail :too_wide }
-}
+fn is_too_wide(amount: Extent) -> Bool { amount is :at_most(size) and size > max_padding }
 
 fn Reader.eat(edit self, text: [u8]) -> Bool {
   @rest = @rest.strip_prefix(text) else return false
@@ -197,7 +226,6 @@ fn Reader.read_conversion(edit self) -> ArgumentType fails FormatFault {
   letters = @rest[..end]
   conversion = @rest.get(end) else fail :malformed
   @rest = @rest[end + 1..]
-  if conversion == 'n' { fail :writes_memory }
   type_for(letters, conversion) else fail :malformed
 }
 
@@ -213,6 +241,7 @@ fn type_for(letters: [u8], conversion: u8) -> ArgumentType? {
     ("", 's') => :string
     ("l", 's') | ("", 'S') => :wide_string
     ("", 'p') => :pointer
+    (_, 'n') if length_for(letters) is not none => :counter
     else => none
   }
 }

@@ -2,10 +2,17 @@
 // format.stet is proved to agree with it. The two share nothing but types, so that one slip can't
 // change both.
 
-import ./format { ArgumentType, Extent, Length, Read }
+import ./format { ArgumentType, Extent, FormatFault, Length, Read }
 
-// Returns none if the format isn't valid. Either all of its arguments are numbered, or none is.
+// Returns none if the format isn't valid, or has a placeholder that isn't allowed.
 pub spec fn reads(text: [u8]) -> [Read]? {
+  found = try all_reads(text)
+  if any each in found { each.hazard is not none } { none } else { found }
+}
+
+// Returns none if printf doesn't understand the format. Either all of its arguments are numbered,
+// or none is.
+pub spec fn all_reads(text: [u8]) -> [Read]? {
   reads_after([], text, true) else reads_after([], text, false)
 }
 
@@ -36,13 +43,18 @@ pub spec fn placeholder(before: [Read], text: [u8], is_numbered: Bool) -> ([Read
   (limit, found, at_conversion) = try precision(with_width, at_point, is_numbered)
   (as_type, rest) = try conversion(at_conversion)
   argument = try argument_for(given, found, is_numbered)
-  if width is :at_most(size) and size > widest { return none }
-  if as_type is :string | :wide_string {
-    return (found + [Read { argument, as_type, extent: limit }], rest)
-  }
+  extent = if as_type is :string | :wide_string { limit } else { Extent.whole }
+  (found + [Read { argument, as_type, extent, hazard: hazard(as_type, width, limit) }], rest)
+}
 
-  if limit is :at_most(size) and size > widest { return none }
-  (found + [Read { argument, as_type, extent: :whole }], rest)
+spec fn hazard(as_type: ArgumentType, width: Extent, limit: Extent) -> FormatFault? {
+  match (as_type, width, limit) {
+    (:counter, _, _) => :writes_memory
+    (_, :at_most(size), _) if size > widest => :too_wide
+    (:string | :wide_string, _, _) => none
+    (_, _, :at_most(size)) if size > widest => :too_wide
+    else => none
+  }
 }
 
 pub spec fn position(text: [u8]) -> (Int?, [u8]) {
@@ -114,6 +126,7 @@ spec fn integer(length: Length, text: [u8]) -> (ArgumentType, [u8])? {
   match text {
     ['d' | 'i', ..] => (:signed(length), text[1..])
     ['o' | 'u' | 'x' | 'X', ..] => (:unsigned(length), text[1..])
+    ['n', ..] => (:counter, text[1..])
     else => none
   }
 }

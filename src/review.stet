@@ -19,13 +19,21 @@ pub spec fn is_fit_to_show(draft: Draft) -> Bool {
     and cannot_crash(draft)
 }
 
-// Only a `no-c-format` flag, or an unflagged original that printf can't read, lets an entry off.
+// Only a `no-c-format` flag, or an original that isn't meant for printf, lets an entry off.
 spec fn cannot_crash(draft: Draft) -> Bool {
   if draft.flags.is_no_c_format and not draft.flags.is_c_format { return true }
-  passed = passed_to(draft) else return not draft.flags.is_c_format
+  passed = passed_to(draft) else return is_not_for_printf(draft)
   every form in draft.translations {
     printf.reads(form.text) is some(reads) and arguments.is_safe(passed, reads)
   }
+}
+
+// This is asked of an entry whose originals aren't both valid formats.
+spec fn is_not_for_printf(draft: Draft) -> Bool {
+  not draft.flags.is_c_format
+    and (draft.flags.is_other_format
+      or printf.all_reads(draft.id) is none
+      or printf.all_reads(draft.plural_id else []) is none)
 }
 
 // An entry that has to be accepted.
@@ -134,9 +142,9 @@ fn check_placeholders(draft: Draft) -> List<Advice> fails Advice {
   if draft.flags.is_no_c_format and not draft.flags.is_c_format { return warnings }
 
   original = original_reads(draft) catch fault {
-    if draft.flags.is_c_format { fail left_out(draft.line, :bad_original(fault)) }
+    if is_for_printf(draft) { fail left_out(draft.line, :bad_original(fault)) }
 
-    // With no flag, it's something like "100%" or a format for strftime, and isn't for printf.
+    // It's something like "100%", a format for strftime, or Qt's "%n files".
     return [warning(draft.line, :unchecked)]
   }
 
@@ -158,6 +166,12 @@ fn check_placeholders(draft: Draft) -> List<Advice> fails Advice {
 
   if not are_all_shown { warnings.push(warning(draft.line, :unused_argument)) }
   warnings
+}
+
+fn is_for_printf(draft: Draft) -> Bool {
+  if draft.flags.is_c_format { return true }
+  if draft.flags.is_other_format { return false }
+  format.is_format(draft.id) and format.is_format(draft.plural_id else [])
 }
 
 // The program passes the same arguments whichever form is chosen, and the singular often has fewer.
