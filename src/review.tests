@@ -41,6 +41,7 @@ test judged {
   "c-format", "%s has %d", "%d hat %s"                       => "left out 3:wrong_type"
   "c-format", "%d%%", "%d %"                                 => "left out 3:malformed"
   "c-format", "%d", "%d%n"                                   => "left out 3:writes_memory"
+  "c-format", "%lld", "%1$Ld"                                => "left out 3:numbered_quad"
   "c-format", "%y", "%y"                                     => "left out 2:original malformed"
   "c-format", "%<PRIu64>", "%<PRIu64>"                       => "left out 2:original system_macro"
 
