@@ -135,6 +135,27 @@ static void test_unflagged(void) {
   }
 }
 
+static const char *const lengths[] = {"", "hh", "h", "l", "ll", "L", "q", "j", "z", "Z", "t"};
+enum { SPELLINGS = 2 * COUNT(lengths) };
+
+// Writes one spelling of an integer's placeholder, and what printf shows for it.
+static void spell(int spelling, char letter, char *format, char *shown) {
+  sprintf(format, "%%%s%s%c", spelling % 2 ? "1$" : "", lengths[spelling / 2], letter);
+  sprintf(shown, format, 0x1122334455667788);
+}
+
+// Tries every two spellings. A translation that's kept has to show the same number.
+static void test_lengths(void) {
+  for (const char *letter = "diouxX"; *letter; letter++) {
+    for (int pair = 0; pair < SPELLINGS * SPELLINGS; pair++) {
+      char original[MAX_FORMAT], translation[MAX_FORMAT], expected[MAX_FORMAT], shown[MAX_FORMAT];
+      spell(pair / SPELLINGS, *letter, original, expected);
+      spell(pair % SPELLINGS, *letter, translation, shown);
+      check(!is_kept(original, translation) || !strcmp(shown, expected), "a wrong number was shown", original, translation);
+    }
+  }
+}
+
 // The rest tests stars, precisions and plural entries. It runs printf itself, with every conversion
 // replaced by one that records what it was given. Argument N is the int MARK + N, so a value, a
 // width or a precision shows which argument it came from. No format here has the digit 8.
@@ -321,5 +342,6 @@ static bool test_entries(void) {
 
 int main(void) {
   test_unflagged();
+  test_lengths();
   return test_pairs() && test_entries() ? 0 : 1;
 }
