@@ -4,9 +4,7 @@
 1. Should a wide percent sign (`％` or `﹪`) leave a translation out? In a locale whose charset lacks it,
    such as ASCII, glibc's gettext turns it into `%`, so `％s` then reads an argument, against rule 1.
    A UTF-8 locale is safe. It's kept today, since Chinese and Japanese translations rely on it.
-2. Should `%1$Ld` and `%1$qd` be left out? They count as `%lld` today, as printf(3) has it. But when
-   they're numbered, glibc 2.36 reads an int, and so shows only a large number's low 32 bits.
-3. Should a misspelled flag, such as `#, fuzy` or `# , fuzzy`, count as fuzzy or get advice? Today it's
+2. Should a misspelled flag, such as `#, fuzy` or `# , fuzzy`, count as fuzzy or get advice? Today it's
    a comment that means nothing, as in gettext, so its translation reaches users.
 
 ## Rules that must always hold
@@ -35,6 +33,7 @@ Placeholders
 - `%n`, a stray `%`, and a width or a number's precision over 4095 leave a translation out. In an
   original, they leave its entry out if it's flagged `c-format`, or has no format flag and printf could
   read it.
+- `%Ld` and `%qd` count as `%lld`. If they're numbered, glibc reads an int, so they're treated as `%n` is.
 - Every plural form is compared with the two originals together. If those disagree on an argument's
   type, the entry is left out. "One file" needn't show the count.
 

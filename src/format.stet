@@ -66,6 +66,7 @@ pub table FormatFault | message: Str {
   too_wide            | "a width or precision over {max_padding}"
   writes_memory       | "%n, which writes to the program's memory"
   system_macro        | "a macro such as <PRIu64>, which isn't supported"
+  numbered_quad       | "a numbered %Ld or %qd, which glibc reads as an int (write ll for L or q)"
 }
 
 // Returns the reads in the order that the format has them.
@@ -142,6 +143,7 @@ fn Reader.read_placeholder(edit self, edit found: List<Read>) fails FormatFault 
   @rest = @rest[@rest.skip(0, flag_bytes)..]
   width = @read_amount(edit found)
   precision = if @eat(".") { @read_amount(edit found) } else { Extent.whole }
+  is_quad = @rest is ['L' | 'q', ..]
   as_type = @read_conversion()
 
   // A precision cuts a string short, but pads a number.
@@ -150,6 +152,10 @@ fn Reader.read_placeholder(edit self, edit found: List<Read>) fails FormatFault 
   var hazard: FormatFault? = none
   if is_too_wide(width) or (not is_string and is_too_wide(precision)) { hazard = :too_wide }
   if as_type is :counter { hazard = :writes_memory }
+  if is_quad and position is not none and as_type is :signed(_) | :unsigned(_) {
+    hazard = :numbered_quad
+  }
+
   found.push(Read { argument: @argument_at(position, found.size), as_type, extent, hazard })
 }
 

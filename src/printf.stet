@@ -44,10 +44,17 @@ pub spec fn placeholder(before: [Read], text: [u8], is_numbered: Bool) -> ([Read
   (as_type, rest) = try conversion(at_conversion)
   argument = try argument_for(given, found, is_numbered)
   extent = if as_type is :string | :wide_string { limit } else { Extent.whole }
-  (found + [Read { argument, as_type, extent, hazard: hazard(as_type, width, limit) }], rest)
+  is_quad = at_conversion is ['L' | 'q', 'd' | 'i' | 'o' | 'u' | 'x' | 'X', ..]
+  hazard = if is_numbered and is_quad {
+    some(FormatFault.numbered_quad)
+  } else {
+    hazard_in(as_type, width, limit)
+  }
+
+  (found + [Read { argument, as_type, extent, hazard }], rest)
 }
 
-spec fn hazard(as_type: ArgumentType, width: Extent, limit: Extent) -> FormatFault? {
+spec fn hazard_in(as_type: ArgumentType, width: Extent, limit: Extent) -> FormatFault? {
   match (as_type, width, limit) {
     (:counter, _, _) => :writes_memory
     (_, :at_most(size), _) if size > widest => :too_wide
