@@ -192,6 +192,19 @@ test "a charset that could hide a placeholder is replaced" {
   expect found.left_out == [(2, :unsupported_charset)] and found.warnings == [(2, :no_charset)]
 }
 
+fn is_kept(translation: Str) -> Bool {
+  not outcome("msgid \"%d%% of %s\" msgstr \"{translation}\"").kept.is_empty()
+}
+
+// gettext turns a wide percent sign into % if the user's locale doesn't have it.
+test is_kept {
+  "％s"            => false
+  "%d％ %s"        => false
+  "%d％"           => true
+  "%d％完了（%s）" => true
+  "%d％ (%s)"      => true
+}
+
 test "a plural rule that could crash the program is left out, and the entries stay" {
   rule = each("Plural-Forms: nplurals=3; plural=3/n;", "X-Note: plural=n%0")
   found = with_header(["charset=UTF-8", rule], three_forms)
