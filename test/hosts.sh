@@ -12,6 +12,7 @@ build() {
 build pocat
 build test_gettext
 build test_header
+build test_locale
 build test_lookup
 build test_printf
 build test_sizes
@@ -32,6 +33,7 @@ mkdir -p "$work/xx/LC_MESSAGES"
 iconv -l | tr -d '/,' | "$work/test_header" "$work"
 "$work/test_lookup" "$work"
 
+"$work/test_locale"
 "$work/test_printf"
 timeout 120 "$work/test_sizes"
 
