@@ -1,10 +1,7 @@
 # Notes
 
 ## Open questions about the spec
-1. Should a wide percent sign (`％` or `﹪`) leave a translation out? In a locale whose charset lacks it,
-   such as ASCII, glibc's gettext turns it into `%`, so `％s` then reads an argument, against rule 1.
-   A UTF-8 locale is safe. It's kept today, since Chinese and Japanese translations rely on it.
-2. Should a misspelled flag, such as `#, fuzy` or `# , fuzzy`, count as fuzzy or get advice? Today it's
+1. Should a misspelled flag, such as `#, fuzy` or `# , fuzzy`, count as fuzzy or get advice? Today it's
    a comment that means nothing, as in gettext, so its translation reaches users.
 
 ## Rules that must always hold
@@ -34,6 +31,9 @@ Placeholders
   original, they leave its entry out if it's flagged `c-format`, or has no format flag and printf could
   read it.
 - `%Ld` and `%qd` count as `%lld`. If they're numbered, glibc reads an int, so they're treated as `%n` is.
+- gettext turns `％` and `﹪` into `%` in a locale that lacks them. So after any spaces or digits, one
+  has to be followed by CJK text, common punctuation or nothing. In an EUC or GB2312 file, any such
+  sign leaves a translation out.
 - Every plural form is compared with the two originals together. If those disagree on an argument's
   type, the entry is left out. "One file" needn't show the count.
 

@@ -205,6 +205,13 @@ test is_kept {
   "%d％ (%s)"      => true
 }
 
+test "in EUC, the bytes of a wide percent sign only count if they're one character" {
+  entries = `msgid "a" msgstr "\243\245s" msgid "b" msgstr "\260\243\245\241s"`
+  found = with_header([each("charset=GB2312", "charset=EUC-KR")], entries)
+  expect found.kept.map(entry => entry[0]) == ['b'] and found.left_out == [(5, :wide_percent)]
+  expect with_header(["charset=ISO-8859-2"], entries).left_out == []
+}
+
 test "a plural rule that could crash the program is left out, and the entries stay" {
   rule = each("Plural-Forms: nplurals=3; plural=3/n;", "X-Note: plural=n%0")
   found = with_header(["charset=UTF-8", rule], three_forms)

@@ -28,6 +28,8 @@ pub type Problem =
   // For these two, it's one line of the header that's left out.
   | unsupported_charset
   | bad_plural_rule
+  // The translation has a ％ that could become a placeholder in some locales.
+  | wide_percent
 
 Problem is Shown {
   fn text(self) -> Text {
@@ -51,6 +53,8 @@ Problem is Shown {
       :unsupported_charset =>
         "the header names a charset that can't be used (convert the file to UTF-8)"
       :bad_plural_rule => "the header's plural rule is malformed or could divide by zero"
+      :wide_percent =>
+        "the translation has a wide percent sign that some locales could turn into a placeholder"
     }
   }
 }

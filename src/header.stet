@@ -12,7 +12,9 @@ import ./po { Draft, Translation }
 pub data Header { text: List<u8>, conventions: Conventions, advice: List<Advice> }
 
 // What the header asks of the other entries. The defaults are for a file with no header.
-pub data Conventions { is_utf8: Bool = true, plural_count: Int = 2 }
+pub data Conventions { charset: List<u8> = "utf-8".bytes, plural_count: Int = 2 }
+
+pub fn Conventions.is_utf8(self) -> Bool { @charset == "utf-8" }
 
 pub fn Header.entry(self) -> Entry { Entry { id: [], translations: [@text] } }
 
@@ -40,8 +42,8 @@ spec fn has_no_bad_rule(text: [u8]) -> Bool {
 pub spec fn Header.is_sound(self) -> Bool {
   charset_of(@text) is some(charset)
     and supported_charsets.has(charset)
-    and @conventions.is_utf8 == (charset == "utf-8")
-    and (not @conventions.is_utf8 or is_utf8(@text))
+    and @conventions.charset == charset
+    and (not @conventions.is_utf8() or is_utf8(@text))
     and has_no_bad_rule(@text)
 }
 
@@ -160,7 +162,6 @@ fn mend(original: [u8], line_number: Size) -> Header {
 
   lines = original.split_inclusive('\n')
   charset = charset_for(lines)
-  is_utf8 = charset == "utf-8"
   prove every at in 0..lines.size - 1 { ends_a_line(lines[at]) }
   prove if is_plain(original) {
     every line in lines { is_plain(line) }
@@ -183,14 +184,14 @@ fn mend(original: [u8], line_number: Size) -> Header {
   // The charset stands even if its line was left out for another fault, since the entries are in
   // it.
   if not text.contains("charset=") {
-    if is_utf8 { advice.push(warning(line_number, :no_charset)) }
+    if charset == "utf-8" { advice.push(warning(line_number, :no_charset)) }
     line = content_type(charset)
     proof joined_lines_suit(line, text, charset)
     text = line + text
   }
 
   plural_count = plural_count_in(text) else Conventions {}.plural_count
-  Header { text, conventions: Conventions { is_utf8, plural_count }, advice }
+  Header { text, conventions: Conventions { charset, plural_count }, advice }
 }
 
 fn charset_for(lines: [[u8]]) -> List<u8> {

@@ -6,6 +6,7 @@ import ./format { FormatFault, Read }
 import ./header { Conventions }
 import ./po { Draft }
 import ./printf
+import ./wide_percent
 
 // An entry that's accepted may have warnings.
 pub type Verdict = accepted(List<Advice>) | untranslated | refused(Advice)
@@ -40,8 +41,16 @@ spec fn is_not_for_printf(draft: Draft) -> Bool {
 pub spec fn is_good(draft: Draft, conventions: Conventions) -> Bool {
   is_fit_to_show(draft)
     and not draft.has_empty_key()
-    and (not conventions.is_utf8 or is_all_utf8(draft))
+    and (not conventions.is_utf8() or is_all_utf8(draft))
     and originals_agree(draft)
+    and hides_no_placeholder(draft, conventions)
+}
+
+spec fn hides_no_placeholder(draft: Draft, conventions: Conventions) -> Bool {
+  if draft.flags.is_no_c_format and not draft.flags.is_c_format { return true }
+  passed_to(draft) is none or every form in draft.translations {
+    not wide_percent.is_unsafe(form.text, conventions.charset)
+  }
 }
 
 spec fn is_all_utf8(draft: Draft) -> Bool {
@@ -57,7 +66,7 @@ spec fn originals_agree(draft: Draft) -> Bool {
 }
 
 // Whether the advice gives a true reason to leave the entry out, and the line that it's true of.
-spec fn explains(reason: Advice, draft: Draft) -> Bool {
+spec fn explains(reason: Advice, draft: Draft, conventions: Conventions) -> Bool {
   line = reason.line
   match reason.problem {
     :syntax(kind) => draft.fault is some(fault) and fault.line == line and fault.kind == kind
@@ -70,6 +79,9 @@ spec fn explains(reason: Advice, draft: Draft) -> Bool {
     :bad_original(_) => line == draft.line and passed_to(draft) is none
     :bad_translation(_) => any form in draft.translations {
       form.line == line and printf.reads(form.text) is none
+    }
+    :wide_percent => any form in draft.translations {
+      form.line == line and wide_percent.is_unsafe(form.text, conventions.charset)
     }
     :mismatch(_) => passed_to(draft) is some(passed)
       and ((line == draft.line and not arguments.is_consistent(passed))
@@ -95,7 +107,9 @@ pub fn verdict(draft: Draft, conventions: Conventions) -> Verdict {
 
   claim (result is :untranslated)
     == (draft.fault is none and every form in draft.translations { form.text.size == 0 })
-  claim if result is :refused(reason) { reason.severity == :left_out and explains(reason, draft) }
+  claim if result is :refused(reason) {
+    reason.severity == :left_out and explains(reason, draft, conventions)
+  }
 
   if draft.fault is some(fault) { return :refused(left_out(fault.line, :syntax(fault.kind))) }
   if draft.translations.all(form => form.text.is_empty()) { return :untranslated }
@@ -107,11 +121,11 @@ pub fn verdict(draft: Draft, conventions: Conventions) -> Verdict {
     return :refused(left_out(form.line, :empty_form))
   }
 
-  if conventions.is_utf8 and line_not_utf8(draft) is some(line) {
+  if conventions.is_utf8() and line_not_utf8(draft) is some(line) {
     return :refused(left_out(line, :not_utf8))
   }
 
-  var warnings = check_placeholders(draft) catch reason { return :refused(reason) }
+  var warnings = check_placeholders(draft, conventions) catch reason { return :refused(reason) }
 
   // gettext shows the first form in place of a missing one, and the fault may be the header's.
   if draft.plural_id is not none and draft.translations.size != conventions.plural_count {
@@ -129,13 +143,16 @@ fn line_not_utf8(draft: Draft) -> Size? {
 }
 
 // Returns the warnings, or fails with the reason to leave the entry out.
-fn check_placeholders(draft: Draft) -> List<Advice> fails Advice {
-  claim succeeds == (cannot_crash(draft) and originals_agree(draft))
+fn check_placeholders(draft: Draft, conventions: Conventions) -> List<Advice> fails Advice {
+  claim succeeds
+    == (cannot_crash(draft) and originals_agree(draft) and hides_no_placeholder(draft, conventions))
   claim if succeeds {
     every item in result { item.severity == :warning }
   }
 
-  claim if fails reason { reason.severity == :left_out and explains(reason, draft) }
+  claim if fails reason {
+    reason.severity == :left_out and explains(reason, draft, conventions)
+  }
 
   var warnings = List<Advice>()
   if draft.flags.is_other_format { warnings.push(warning(draft.line, :unchecked)) }
@@ -159,6 +176,9 @@ fn check_placeholders(draft: Draft) -> List<Advice> fails Advice {
     }
 
     if passed.mismatch(reads) is some(mismatch) { fail left_out(form.line, :mismatch(mismatch)) }
+    if wide_percent.is_unsafe(form.text, conventions.charset) {
+      fail left_out(form.line, :wide_percent)
+    }
 
     // A form such as "one file" needn't show the count, so long as another does.
     if passed.are_all_shown(reads) { are_all_shown = true }
