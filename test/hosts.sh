@@ -55,3 +55,8 @@ expect_failure "cut short" list "$work/short.mo"
 expect_failure "isn't a binary catalog" list examples/pl.po
 expect_failure "missing.po" compile "$work/missing.po" "$work/missing.mo"
 test ! -e "$work/missing.mo"
+
+# Swapped arguments mustn't cost a translator their work.
+cp examples/pl.po "$work/pl.po"
+expect_failure "won't be replaced" compile "$demo" "$work/pl.po"
+cmp examples/pl.po "$work/pl.po"
