@@ -60,3 +60,21 @@ test ! -e "$work/missing.mo"
 cp examples/pl.po "$work/pl.po"
 expect_failure "won't be replaced" compile "$demo" "$work/pl.po"
 cmp examples/pl.po "$work/pl.po"
+
+# Nor is anything else replaced, such as a pipe or a device, unless it's a catalog or an empty file.
+mkfifo "$work/pipe"
+mkdir "$work/folder"
+ln -s /dev/null "$work/device"
+echo a > "$work/tiny"
+for name in pipe folder device tiny; do
+  before=$(ls -ldi "$work/$name"*)
+  expect_failure "won't be replaced" compile examples/pl.po "$work/$name"
+  test "$(ls -ldi "$work/$name"*)" = "$before"
+done
+
+: > "$work/empty.mo"
+cp src/samples/big.mo "$work/big.mo"
+for name in empty short big; do
+  "$pocat" compile "$work/again.po" "$work/$name.mo"
+  cmp "$demo" "$work/$name.mo"
+done
