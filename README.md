@@ -19,7 +19,7 @@ The example has three mistakes, and the rest of it is compiled:
     examples/pl.po:37: left out: the translation reads argument 1 as a string (%s), but it's a signed number (%d)
 
 pocat exits with 0 if it wrote a catalog, even with advice. It exits with 1 if it couldn't read or
-write a file, and with 2 for bad arguments.
+write a file, and with 2 for bad arguments. It won't replace anything but a catalog or an empty file.
 
 ## Call it from C
 

@@ -7,6 +7,7 @@
 #include <stdio.h>
 #include <stdlib.h>
 #include <string.h>
+#include <sys/stat.h>
 
 #include "catalog.h"
 
@@ -32,6 +33,24 @@ static catalog_Bytes read_file(const char *path) {
   return (catalog_Bytes){data, size};
 }
 
+// Any bytes compile, so swapped arguments would otherwise put an empty catalog in a PO file's place.
+static bool is_replaceable(const char *path) {
+  struct stat status;
+  if (stat(path, &status)) {
+    if (errno != ENOENT) fail(path, strerror(errno));
+    return true;
+  }
+  if (!S_ISREG(status.st_mode)) return false;
+  if (status.st_size == 0) return true;
+
+  catalog_Bytes binary = read_file(path);
+  catalog_EntryListOrUnreadable result = catalog_read_entries(binary);
+  free((void *)binary.data);
+  if (result.kind == catalog_EntryListOrUnreadable_failed) return result.failed != catalog_Unreadable_not_a_catalog;
+  catalog_drop_EntryList(&result.ok);
+  return true;
+}
+
 // Running programs map their catalogs into memory, so a file is replaced and never rewritten.
 static void replace_file(const char *path, catalog_U8List bytes) {
   char *draft = malloc(strlen(path) + sizeof ".new");
@@ -49,6 +68,8 @@ static void replace_file(const char *path, catalog_U8List bytes) {
 }
 
 static void compile(const char *source_path, const char *binary_path) {
+  if (!is_replaceable(binary_path)) fail(binary_path, "this isn't a binary catalog, so it won't be replaced");
+
   catalog_Bytes source = read_file(source_path);
   catalog_CompiledOrTooLarge result = catalog_compile(source);
   free((void *)source.data);
