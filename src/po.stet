@@ -22,6 +22,11 @@ pub data Draft {
 }
 
 pub fn Draft.entry(self) -> Entry {
+  // The claims on a catalog use this function, so these tie what ships to what was reviewed.
+  claim result.context == @context and result.id == @id and result.plural_id == @plural_id
+  claim result.translations.size == @translations.size
+    and every at, form in @translations { result.translations[at] == form.text }
+
   translations = @translations.map(translation => translation.text)
   Entry { context: @context, id: @id, plural_id: @plural_id, translations }
 }
