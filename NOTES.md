@@ -3,6 +3,21 @@
 ## Open questions about the spec
 1. Should a misspelled flag, such as `#, fuzy` or `# , fuzzy`, count as fuzzy or get advice? Today it's
    a comment that means nothing, as in gettext, so its translation reaches users.
+2. Which wins when a lone msgctxt or fuzzy flag may belong to the entry below: rules 2 and 3, or rule 4?
+   In the layouts that README.md lists, it's rule 4 today. So that entry is kept with no context or
+   flag, and can displace a valid one that has no context. Leaving it out would sometimes cost a valid
+   entry.
+3. Should an unflagged original that's only partly a format, such as `%d%` or `%s: %#m`, let any
+   translation off? Today it does, with a warning, since it looks like strftime's `%d %B`. If the
+   program does pass it to printf, rule 1 can break. Otherwise every such message needs `no-c-format`.
+4. Should a `no-c-format` flag stop at a blank line? Today, as in gettext, one above a commented-out
+   entry passes to the next, which then isn't compared unless it's flagged `c-format`.
+5. Should a file in an unsupported charset, such as GBK, lose all its text beyond ASCII? Today it's read
+   as UTF-8, which suits a name like `utf8`. But a few GBK words are valid UTF-8, and reach users garbled.
+6. Should a wide percent sign be refused at the end of a translation? It's kept today, as ordinary
+   Japanese. In a locale that lacks the sign, printf reads no argument for it, but returns an error.
+7. Should a `*` that's a precision in the original be refused as a width? It's kept today, though a
+   program that passes a huge precision would then get as much padding.
 
 ## Rules that must always hold
 1. No translation makes the program read an argument as the wrong type, or read one that it wasn't

@@ -51,7 +51,7 @@ int main(void) {
 Each piece of advice has a `line`, a `severity` (`left_out` or `warning`), a `problem` for code to
 test, and a `message`. Strings have a size, and no zero byte after them. Running out of memory aborts
 the process, unless the call is inside `catalog_TRY`. Time and memory grow with the file: 300,000
-entries (22 MB) take under a second and about 220 MB.
+entries (22 MB) take under a second and about 260 MB.
 
 ## Which translations are kept
 
@@ -91,7 +91,10 @@ wrong either way. The faulty line gets advice in both cases.
 - An entry can lose its context or its fuzzy flag, if:
   - a faulty line and then a blank one come just above its msgid;
   - a blank line and a comment part its msgctxt from its msgid;
-  - its msgctxt is damaged past recognition, as when it's cut to `msg` straight after a translation.
+  - its msgctxt is damaged past recognition, as when it's cut to `msg` straight after a translation;
+  - a different msgid comes between its msgctxt and its own;
+  - a `#~ msgstr`, or loose strings or a field and then a comment, come between it and its flags.
+- A line that's commented out, even by `#~`, is simply missing from its entry, with no advice.
 
 So put a blank line between entries, and none inside them, as gettext's tools do.
 
@@ -103,9 +106,12 @@ tested.
 An entry is *good* if it has a context or a message, has no syntax fault, isn't fuzzy, has no empty
 form, is valid UTF-8 where the header says so, and is safe for printf. It's safe if its originals agree
 on each argument's type, and each form is a valid format that doesn't read an argument that the
-originals don't, read one as another type, read further into a string, or skip one. Two kinds of entry
-needn't be safe: those flagged only `no-c-format`, and those with no `c-format` flag whose original
-isn't a valid format. That includes an original with `%n`, a macro or a width over 4095.
+originals don't, read one as another type, read further into a string, or skip one. Each form also has
+to pass the check for wide percent signs, which is itself only tested.
+
+Two kinds of entry needn't be safe: those flagged only `no-c-format`, and those with no `c-format` flag
+that have an original which isn't a format, such as `100%` or `%Y`. With another language's flag, that
+includes an original with a placeholder that isn't allowed, such as Qt's `%n`.
 
 - **Only good entries are in the catalog,** apart from the header.
 - **The first good entry for each context and message is in the catalog.** A later one that differs
@@ -131,14 +137,18 @@ code is proved to agree with both, and doesn't call them. No rule rests on a che
 - **Parsing PO text:** where an entry ends, which entry a faulty line belongs to, recovery after a
   fault, flags, escapes and line numbers. Tests use tables of cases, jumbles of lines, a plain model of
   whole files, and every small typo in a translation, a msgctxt, a msgid, a msgid_plural, a line of
-  flags and the header. Once lines are grouped into an entry, it's proved to keep their faults, its
+  flags, a `#|` line and the header. Others double lines, and compare a merge conflict with the files
+  that it came from. Once lines are grouped into an entry, it's proved to keep their faults, its
   fuzzy flag and the fact that it has a context.
 - **That src/printf.stet is glibc's printf.** 200,000 random pairs of formats are checked against its
   parser. 200,000 random entries, with stars, precisions and plural forms, are run through printf, and
-  have to be kept just if what it reads is safe. NOTES.md has two known differences.
+  have to be kept just if what it reads is safe. So is every spelling of an integer's length.
+- **That a wide percent sign can't become a placeholder.** Characters up to U+1FFFF are tried around
+  one, and converted to ASCII as gettext would.
 - **That the grammar of plural rules is gettext's,** on 4,000 random rules, and that no charset on the
   list can hide a `%`, by iconv.
-- **Warnings,** the details and wording of advice, advice on the header, and finding a damaged header.
+- **Warnings,** the details and wording of advice, advice on the header, finding a damaged header, and
+  leaving out a plural rule that has lost one of its strings.
 - **That the bytes are what gettext expects.** They're compared with msgfmt's, and glibc's gettext looks
   up every short message in every short context. Reading other tools' catalogs is only tested too.
 - **Speed,** on large and deliberately slow files.
