@@ -224,5 +224,4 @@ proof fn entry_reads_back(entry: Entry) {
   claim entry_of(original_string(entry), translation_string(entry)) == entry
 
   prove original_string(entry).cut(0).0 == entry.key()
-  prove original_string(entry).cut(0).1 == entry.plural_id
 }
