@@ -1,23 +1,7 @@
 # Notes
 
 ## Open questions about the spec
-1. Should a misspelled flag, such as `#, fuzy` or `# , fuzzy`, count as fuzzy or get advice? Today it's
-   a comment that means nothing, as in gettext, so its translation reaches users.
-2. Which wins when a lone msgctxt or fuzzy flag may belong to the entry below: rules 2 and 3, or rule 4?
-   In the layouts that README.md lists, it's rule 4 today. So that entry is kept with no context or
-   flag, and can displace a valid one that has no context. Leaving it out would sometimes cost a valid
-   entry.
-3. Should an unflagged original that's only partly a format, such as `%d%` or `%s: %#m`, let any
-   translation off? Today it does, with a warning, since it looks like strftime's `%d %B`. If the
-   program does pass it to printf, rule 1 can break. Otherwise every such message needs `no-c-format`.
-4. Should a `no-c-format` flag stop at a blank line? Today, as in gettext, one above a commented-out
-   entry passes to the next, which then isn't compared unless it's flagged `c-format`.
-5. Should a file in an unsupported charset, such as GBK, lose all its text beyond ASCII? Today it's read
-   as UTF-8, which suits a name like `utf8`. But a few GBK words are valid UTF-8, and reach users garbled.
-6. Should a wide percent sign be refused at the end of a translation? It's kept today, as ordinary
-   Japanese. In a locale that lacks the sign, printf reads no argument for it, but returns an error.
-7. Should a `*` that's a precision in the original be refused as a width? It's kept today, though a
-   program that passes a huge precision would then get as much padding.
+None.
 
 ## Rules that must always hold
 1. No translation makes the program read an argument as the wrong type, or read one that it wasn't
@@ -30,11 +14,13 @@
 7. No file, however damaged, crashes or hangs the build tool.
 8. When a faulty line belongs to my entry, none of that entry reaches users.
 
+README.md gives the limits that the owner has accepted on these.
+
 ## Other rules
 Placeholders
 - A message is compared even if it has no `c-format` flag. So "99% of" needs a `no-c-format` flag,
-  since printf would read `% o` in it. An unflagged original that printf couldn't read, such as
-  `%Y-%m-%d`, is kept with a warning.
+  since printf would read `% o` in it. An unflagged original that printf can't read to its end, such as
+  `%Y-%m-%d` or `%d%`, isn't compared, and is kept with a warning.
 - Placeholders are C's printf's, as glibc has them. Other languages' (`{name}`, `%(name)s`, `%1`)
   aren't compared. An entry that's flagged for one, as with `python-format`, is treated like an
   unflagged one, and gets a warning if it's kept.
@@ -47,8 +33,8 @@ Placeholders
   read it.
 - `%Ld` and `%qd` count as `%lld`. If they're numbered, glibc reads an int, so they're treated as `%n` is.
 - gettext turns `％` and `﹪` into `%` in a locale that lacks them. So after any spaces or digits, one
-  has to be followed by CJK text, common punctuation or nothing. In an EUC or GB2312 file, any such
-  sign leaves a translation out.
+  has to be followed by CJK text or common punctuation, or else end the translation. In an EUC or
+  GB2312 file, any such sign leaves a translation out.
 - Every plural form is compared with the two originals together. If those disagree on an argument's
   type, the entry is left out. "One file" needn't show the count.
 
@@ -63,7 +49,9 @@ Entries
 - A string can't have byte 0 or 4, and can't go on to the next line by a backslash.
 - Blank lines and comments are allowed inside an entry, but a blank line and a comment together end
   it. After a fault, so does a blank line alone. As in gettext, a lone msgctxt or line of flags belongs
-  to the entry after it.
+  to the entry after it. But in the layouts that README.md lists, the entry below a lone msgctxt or
+  fuzzy flag is kept without it.
+- A misspelled flag, such as `#, fuzy` or `# , fuzzy`, means nothing, and gets no advice.
 - Every line that has no quotes, and isn't a comment, is reported. It spoils an entry that it's in the
   middle of, or that it belongs to by README.md's rule for faulty lines.
 - A line that looks like a msgctxt or msgid with one typo in its keyword, or cut short there, counts as

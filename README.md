@@ -68,6 +68,15 @@ entries (22 MB) take under a second and about 260 MB.
 Only printf's placeholders are understood, and a message flagged `no-c-format` isn't compared.
 NOTES.md has the finer rules.
 
+**The limits.** A bad translation can still reach users in these ways:
+
+- A misspelled flag, such as `#, fuzy`, means nothing. So its translation is kept, with no advice.
+- An unflagged original that printf can't read to its end, such as `%d%`, isn't compared, and only gets
+  a warning. So does one that numbers only some of its placeholders. If the program does pass it to
+  printf, a translation can crash it.
+- A wide percent sign (`％`) may end a translation in a UTF-8 file. In a locale that lacks the sign,
+  printf reads no argument for it, but returns an error.
+
 ## Which entry a faulty line belongs to
 A faulty line that comes straight after a line of an entry's translation, with no blank line or
 comment between, belongs to that entry. The entry is left out whole, with advice on its first faulty
@@ -88,7 +97,7 @@ wrong either way. The faulty line gets advice in both cases.
 - A good entry can be left out, if what's left of another comes straight after it, such as a lone
   msgstr, or a misspelled msgctxt with a comment below it. In that last case, the entry below the
   comment is read as having no context.
-- An entry can lose its context or its fuzzy flag, if:
+- An entry can be kept without its context or its fuzzy flag, and may then displace a valid one, if:
   - a faulty line and then a blank one come just above its msgid;
   - a blank line and a comment part its msgctxt from its msgid;
   - its msgctxt is damaged past recognition, as when it's cut to `msg` straight after a translation;

@@ -53,6 +53,8 @@ test is_fuzzy {
   `", fuzzy matching is off`                  => false
   ", fuzzy"                                   => true
   "# fuzzy"                                   => false
+  "#, fuzy"                                   => false
+  "# , fuzzy"                                 => false
   "#, not-fuzzy"                              => false
   "#, fuzzy\n#~ msgid \"a\"\n#~ msgstr \"b\"" => false
   "#, fuzzy\nwreckage\n"                      => false

@@ -36,41 +36,43 @@ fn judged(flags: Str, original: Str, translation: Str) -> Text {
 }
 
 test judged {
-  "c-format", "%s has %d", "%2$d hat %1$s"                   => "kept"
-  "c-format", "%s has %d", "%s"                              => "kept 2:unused_argument"
-  "c-format", "%s has %d", "%d hat %s"                       => "left out 3:wrong_type"
-  "c-format", "%d%%", "%d %"                                 => "left out 3:malformed"
-  "c-format", "%d", "%d%n"                                   => "left out 3:writes_memory"
-  "c-format", "%lld", "%1$Ld"                                => "left out 3:numbered_quad"
-  "c-format", "%y", "%y"                                     => "left out 2:original malformed"
-  "c-format", "%<PRIu64>", "%<PRIu64>"                       => "left out 2:original system_macro"
+  "c-format", "%s has %d", "%2$d hat %1$s"              => "kept"
+  "c-format", "%s has %d", "%s"                         => "kept 2:unused_argument"
+  "c-format", "%s has %d", "%d hat %s"                  => "left out 3:wrong_type"
+  "c-format", "%d%%", "%d %"                            => "left out 3:malformed"
+  "c-format", "%d", "%d%n"                              => "left out 3:writes_memory"
+  "c-format", "%lld", "%1$Ld"                           => "left out 3:numbered_quad"
+  "c-format", "%y", "%y"                                => "left out 2:original malformed"
+  "c-format", "%<PRIu64>", "%<PRIu64>"                  => "left out 2:original system_macro"
 
   // Neither an escape nor a continued string hides a placeholder.
-  "c-format", "%d", `\45s`                                   => "left out 3:wrong_type"
-  "c-format", "%d", "%\"\n\"s"                               => "left out 3:wrong_type"
+  "c-format", "%d", `\45s`                              => "left out 3:wrong_type"
+  "c-format", "%d", "%\"\n\"s"                          => "left out 3:wrong_type"
 
   "c-format", "One file|%d files", "%d plik|%d pliki|%d plików" => "kept"
-  "c-format", "%d file|%d files", "Jeden plik|%d pliki"      => "kept"
-  "c-format", "%d file|%d files", "Plik|Pliki"               => "kept 2:unused_argument"
+  "c-format", "%d file|%d files", "Jeden plik|%d pliki" => "kept"
+  "c-format", "%d file|%d files", "Plik|Pliki"          => "kept 2:unused_argument"
   "c-format", "%d file|%d files", "%d plik|%d pliki|%s plików" => "left out 6:wrong_type"
   "c-format", "%d file in %s|%d files in %s", "Plik w %s|%d w %s" => "left out 4:wrong_type"
   "c-format", "%d file in %s|%d files in %s", "Plik w %2$s|%d w %s" => "left out 4:skipped"
   "c-format", "A file in %s|%d files in %s", "Plik w %s|%d w %s" => "left out 2:ambiguous"
 
   // A missing flag doesn't let a translation off.
-  "", "%d files", "%s plików"                                => "left out 3:wrong_type"
-  "", "Can't read the file", "Nie można odczytać %s"         => "left out 3:not_passed"
-  "no-wrap, no-python-format", "%d files", "%d plików"       => "kept"
-  "", "%Y-%m-%d", "%d.%m.%Y"                                 => "kept 2:unchecked"
+  "", "%d files", "%s plików"                           => "left out 3:wrong_type"
+  "", "Can't read the file", "Nie można odczytać %s"    => "left out 3:not_passed"
+  "no-wrap, no-python-format", "%d files", "%d plików"  => "kept"
+  "", "%Y-%m-%d", "%d.%m.%Y"                            => "kept 2:unchecked"
+  "", "%d%", "%s"                                       => "kept 2:unchecked"
+  "", "%s %2$d", "%d"                                   => "kept 2:unchecked"
   "", "%n is a name, and %Y a year", "%Y to rok, a %n nazwa" => "kept 2:unchecked"
-  "", "%5000d", "%s"                                         => "left out 2:original too_wide"
-  "", "%u: %s failed%n", "%s: %u%n"                          => "left out 2:original writes_memory"
-  "possible-c-format", "%Y", "%Y"                            => "left out 2:original malformed"
+  "", "%5000d", "%s"                                    => "left out 2:original too_wide"
+  "", "%u: %s failed%n", "%s: %u%n"                     => "left out 2:original writes_memory"
+  "possible-c-format", "%Y", "%Y"                       => "left out 2:original malformed"
 
-  "no-c-format", "100% done", "100% sicher"                  => "kept"
-  "no-c-format, c-format", "100% done", "100% sicher"        => "left out 3:wrong_type"
+  "no-c-format", "100% done", "100% sicher"             => "kept"
+  "no-c-format, c-format", "100% done", "100% sicher"   => "left out 3:wrong_type"
 
-  "python-brace-format", `{count} files`, `{count} plików`   => "kept 2:unchecked"
-  "qt-plural-format", "%n files", "%n plików"                => "kept 2:unchecked"
-  "python-format", "%s files", "%d plików"                   => "left out 3:wrong_type"
+  "python-brace-format", `{count} files`, `{count} plików` => "kept 2:unchecked"
+  "qt-plural-format", "%n files", "%n plików"           => "kept 2:unchecked"
+  "python-format", "%s files", "%d plików"              => "left out 3:wrong_type"
 }
