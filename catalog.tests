@@ -1,4 +1,5 @@
 import ./src/advice { Problem, Severity }
+import ./src/arguments { WrongType }
 
 fn shown(entry: Entry) -> Text {
   context = entry.context.map(text => "{text.utf8_lossy()}|") else ""
@@ -14,7 +15,7 @@ data Outcome {
   warnings: List<(Size, Problem)>,
 }
 
-fn outcome(source: Str) -> Outcome {
+fn outcome(source: [u8]) -> Outcome {
   compiled = compile(source)
   entries = read_entries(compiled.binary)
   Outcome {
@@ -275,4 +276,39 @@ test message_for {
   "%s %s", "%2$s" => "the translation skips argument 1, but reads a later one"
   "%.4s", "%s"    => "the translation needs the original's precision on argument 1, or it may read past the string's end"
   "%d", "%5000d"  => "the translation has a width or precision over 4095"
+}
+
+fn from_line_4(lines: [u8], charset: Str = "UTF-8") -> Outcome {
+  head = "msgid \"\"\nmsgstr \"Content-Type: text/plain; charset={charset}\\n\"\n\n"
+  outcome(concat([head, lines]))
+}
+
+fn only_kept(entry: Str) -> Outcome {
+  Outcome { header: utf8_line, kept: [entry], left_out: [], warnings: [] }
+}
+
+fn only_left_out(line: Size, problem: Problem) -> Outcome {
+  Outcome { header: utf8_line, kept: [], left_out: [(line, problem)], warnings: [] }
+}
+
+const string_for_number: Problem =
+  :mismatch(:wrong_type(WrongType { argument: 1, passed: :signed(:int), read_as: :string }))
+
+test "a no-c-format flag that's left above a commented-out entry doesn't let the next one off" {
+  below = """
+    # msgid "100% done"
+    # msgstr "100% gotowe"
+
+    msgid "%d files"
+    msgstr "%s plików"
+    """
+
+  expect from_line_4("#, no-c-format\n{below}") == only_left_out(9, string_for_number)
+  expect from_line_4("#, fuzzy, no-c-format\n{below}") == only_left_out(8, :needs_review)
+}
+
+test "a no-c-format flag passes over a comment, but not over a blank line" {
+  entry = "msgid \"100% done\"\nmsgstr \"100% sicher\""
+  expect from_line_4("#, no-c-format\n# A note.\n{entry}") == only_kept("100% done=100% sicher")
+  expect from_line_4("#, no-c-format\n\n{entry}") == only_left_out(7, string_for_number)
 }
