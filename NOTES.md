@@ -51,6 +51,8 @@ Entries
   it. After a fault, so does a blank line alone. As in gettext, a lone msgctxt or line of flags belongs
   to the entry after it. But in the layouts that README.md lists, the entry below a lone msgctxt or
   fuzzy flag is kept without it.
+- A `no-c-format` flag above an entry counts only if no blank line comes between the two. Other flags
+  pass over blank lines. In a merge conflict, a blank line on another side isn't between them.
 - A misspelled flag, such as `#, fuzy` or `# , fuzzy`, means nothing, and gets no advice.
 - Every line that has no quotes, and isn't a comment, is reported. It spoils an entry that it's in the
   middle of, or that it belongs to by README.md's rule for faulty lines.

@@ -70,6 +70,8 @@ NOTES.md has the finer rules.
 
 **The limits.** A bad translation can still reach users in these ways:
 
+- A `no-c-format` flag stops at a blank line. Where there's none, the text can't show whose flag it is.
+  So one that's left above a commented-out entry still lets the next entry off, with no advice.
 - A misspelled flag, such as `#, fuzy`, means nothing. So its translation is kept, with no advice.
 - An unflagged original that printf can't read to its end, such as `%d%`, isn't compared, and only gets
   a warning. So does one that numbers only some of its placeholders. If the program does pass it to
@@ -146,9 +148,10 @@ code is proved to agree with both, and doesn't call them. No rule rests on a che
 - **Parsing PO text:** where an entry ends, which entry a faulty line belongs to, recovery after a
   fault, flags, escapes and line numbers. Tests use tables of cases, jumbles of lines, a plain model of
   whole files, and every small typo in a translation, a msgctxt, a msgid, a msgid_plural, a line of
-  flags, a `#|` line and the header. Others double lines, and compare a merge conflict with the files
-  that it came from. Once lines are grouped into an entry, it's proved to keep their faults, its
-  fuzzy flag and the fact that it has a context.
+  flags, a `#|` line and the header. Others double lines, compare a merge conflict with the files
+  that it came from, and try every three flags, comments or blank lines above an entry. Once lines are
+  grouped into an entry, it's proved to keep their faults, its fuzzy flag and the fact that it has a
+  context.
 - **That src/printf.stet is glibc's printf.** 200,000 random pairs of formats are checked against its
   parser. 200,000 random entries, with stars, precisions and plural forms, are run through printf, and
   have to be kept just if what it reads is safe. So is every spelling of an integer's length.

@@ -2,6 +2,7 @@
 // only the first side, and those below only the last, so part of an entry could pass for the whole.
 
 import ./fields { Fault, Field, Marker, are_plain }
+import ./flags { Flags }
 
 // Gives a fault or a flag to each field where a conflict parts an entry from the rest of its lines.
 pub fn mark_cuts(edit all: List<Field>, markers: [Marker]) {
@@ -29,9 +30,13 @@ fn mark_lost_start(edit all: List<Field>, start: Marker, cut: Marker, next: Mark
   edit field = all[cut.next_field + opening]
   if has_context and field.keyword is :id { spoil(edit field, cut) }
 
-  // The side above mustn't let this one's translation off.
-  if cut.flags.is_no_c_format { field.gap.flags.is_no_c_format = false }
-  field.gap.flags.merge(start.flags)
+  if cut.blank_line is some(line) and line < field.line {
+    field.gap.flags.merge(Flags { ..start.flags, is_no_c_format: false })
+  } else {
+    // The side above mustn't let this one's translation off.
+    if cut.flags.is_no_c_format { field.gap.flags.is_no_c_format = false }
+    field.gap.flags.merge(start.flags)
+  }
 }
 
 // The side above the cut goes on with whatever is just below the conflict.

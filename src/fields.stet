@@ -86,6 +86,8 @@ pub data Marker {
   next_field: Size,
   // The flags between the last of those and the marker.
   flags: Flags,
+  // The first blank line between this marker and the next.
+  blank_line: Size? = none,
 }
 
 pub data Scan { fields: List<Field> = [], stray_lines: List<Size> = [], markers: List<Marker> = [] }
@@ -127,15 +129,7 @@ fn Scanner.read_line(edit self, line: [u8], number: Size) {
     @first_unsettled = @found.fields.size
   }
 
-  if line.is_empty() {
-    // Flags that end in a stray line belonged to an entry that has been wrecked.
-    if @gap.stray_line is not none {
-      @gap = Gap { has_comment: true, flags: Flags { is_fuzzy: @flags_after_stray.is_fuzzy } }
-    }
-
-    @gap.has_blank = true
-    return
-  }
+  if line.is_empty() { return @read_blank_line(number) }
 
   var rest = line
   while not rest.is_empty() {
@@ -157,6 +151,20 @@ fn Scanner.read_line(edit self, line: [u8], number: Size) {
     } else {
       return @read_unknown_line(line, number)
     }
+  }
+}
+
+fn Scanner.read_blank_line(edit self, line: Size) {
+  // Flags that end in a stray line belonged to an entry that has been wrecked.
+  if @gap.stray_line is not none {
+    @gap = Gap { has_comment: true, flags: Flags { is_fuzzy: @flags_after_stray.is_fuzzy } }
+  }
+
+  // This flag's entry may have been commented out, and it would let the next one off.
+  @gap.flags.is_no_c_format = false
+  @gap.has_blank = true
+  if edit @found.markers.last() is some(marker) and marker.blank_line is none {
+    marker.blank_line = line
   }
 }
 
