@@ -312,3 +312,34 @@ test "a no-c-format flag passes over a comment, but not over a blank line" {
   expect from_line_4("#, no-c-format\n# A note.\n{entry}") == only_kept("100% done=100% sicher")
   expect from_line_4("#, no-c-format\n\n{entry}") == only_left_out(7, string_for_number)
 }
+
+fn chinese_file(directory: [u8], open: [u8]) -> List<u8> {
+  concat([
+    "msgid \"Directory\"\nmsgstr \"",
+    directory,
+    "\"\n\nmsgid \"Open\"\nmsgstr \"",
+    open,
+    "\"\n\nmsgid \"Yes\"\nmsgstr \"Y\"\n",
+  ])
+}
+
+// These are 目录 and 打开. The first is also valid UTF-8, for Ŀ¼.
+const gbk_file = chinese_file([0xc4, 0xbf, 0xc2, 0xbc], [0xb4, 0xf2, 0xbf, 0xaa])
+
+test "a file in GBK keeps only its ASCII entries" {
+  found = from_line_4(gbk_file, each("GBK", "gb18030"))
+  expect found.header == utf8_line and found.kept == ["Yes=Y"]
+  expect found.left_out is [(2, :unsupported_charset), (5, _), (8, _)]
+  expect found.warnings == [(2, :no_charset)]
+}
+
+test "the same bytes are kept as GB2312" {
+  found = from_line_4(gbk_file, "GB2312")
+  expect found.kept.size == 3 and found.left_out == [] and found.warnings == []
+}
+
+test "a typo in the name of a charset costs no entry" {
+  found = from_line_4(chinese_file("目录", "打开"), each("utf8", "CHARSET", "UFT-8"))
+  expect found.header == utf8_line and found.kept == ["Directory=目录", "Open=打开", "Yes=Y"]
+  expect found.left_out == [(2, :unsupported_charset)] and found.warnings == [(2, :no_charset)]
+}
