@@ -26,6 +26,10 @@ export fn compile(source: [u8]) -> Compiled fails mo.TooLarge {
     is_faithful(source, read_entries(result.binary)[1..], result.advice)
   }
 
+  claim if succeeds {
+    has_nothing_garbled(source, read_entries(result.binary)[1..])
+  }
+
   Selection { entries, advice } = contents_for(source)
   binary = mo.encode(entries)
   proof mo.reads_back(entries)
@@ -46,6 +50,7 @@ export fn explain(reason: mo.Unreadable) -> Text { reason.text() }
 fn contents_for(source: [u8]) -> Selection {
   claim result.entries.size > 0 and is_faithful(source, result.entries[1..], result.advice)
   claim result.entries.size > 0 and is_sound_header(source, result.entries[0])
+  claim result.entries.size > 0 and has_nothing_garbled(source, result.entries[1..])
   claim every at in 0..result.entries.size { result.entries[at].is_storable() }
 
   po.Document { drafts, stray_lines } = po.parse(source)
@@ -98,4 +103,9 @@ spec fn is_faithful(source: [u8], entries: [Entry], advice: [Advice]) -> Bool {
     and every draft in drafts {
       draft.has_empty_key() or selection.is_accounted_for(draft, conventions, entries, advice)
     }
+}
+
+// The catalog for a file in a charset such as GBK names UTF-8, and only ASCII is the same in both.
+spec fn has_nothing_garbled(source: [u8], entries: [Entry]) -> Bool {
+  not header.says_to_convert(po.parse(source).drafts) or every entry in entries { entry.is_ascii() }
 }

@@ -30,6 +30,13 @@ pub spec fn Entry.is_storable(self) -> Bool {
     and every form in @translations { is_plain(form) }
 }
 
+pub spec fn Entry.is_ascii(self) -> Bool {
+  (@context else []).is_ascii()
+    and @id.is_ascii()
+    and (@plural_id else []).is_ascii()
+    and every form in @translations { form.is_ascii() }
+}
+
 pub proof fn contexts_stay_separate(one: Entry, other: Entry) {
   require one.is_storable(), other.is_storable()
 

@@ -71,6 +71,24 @@ spec fn good_lines(lines: [[u8]], charset: [u8]) -> [u8] {
   lines.flat_map(line => if suits(line, charset) { line } else { [] })
 }
 
+// Whether the file's header is free of faults, and says that the file needs converting.
+pub spec fn says_to_convert(drafts: [Draft]) -> Bool {
+  drafts.first_where(draft => draft.has_empty_key()) is some(head)
+    and head.fault is none
+    and head.plural_id is none
+    and head.translations is [body]
+    and names_one_to_convert(body.text.split_inclusive('\n'))
+}
+
+spec fn names_one_to_convert(lines: [[u8]]) -> Bool {
+  (any line in lines {
+    charset_of(line) is some(name) and charsets_to_convert.has(name)
+  })
+    and not any line in lines {
+      charset_of(line) is some(name) and supported_charsets.has(name)
+    }
+}
+
 // Returns the first header, mended, and all the other drafts. If there's no header, it makes one.
 pub fn separate(take drafts: List<Draft>) -> (Header, List<Draft>) {
   claim result.0.is_sound()
@@ -256,3 +274,9 @@ const charset_names = """
   """
 
 const supported_charsets: List<List<u8>> = charset_names.words().map(name => copy name.bytes)
+
+// These can't be used, and some of their words would pass for other text in UTF-8. A name that's on
+// neither list may be a typo, which mustn't cost a whole file.
+const names_to_convert = "gbk gb18030 big5 big5-hkscs shift_jis sjis cp932 cp936 cp949 cp950 johab"
+
+const charsets_to_convert: List<List<u8>> = names_to_convert.words().map(name => copy name.bytes)
