@@ -13,6 +13,8 @@ None.
 6. A binary catalog reads back as exactly the entries that went in.
 7. No file, however damaged, crashes or hangs the build tool.
 8. When a faulty line belongs to my entry, none of that entry reaches users.
+9. If my file is in GBK, GB18030, BIG5, BIG5-HKSCS, SHIFT_JIS, SJIS, CP932, CP936, CP949, CP950 or
+   JOHAB, and says so, none of its translations reaches users garbled.
 
 README.md gives the limits that the owner has accepted on these.
 
@@ -82,6 +84,10 @@ The header
 - Text has to be valid UTF-8, unless the header names an ISO-8859, KOI8, EUC, Windows-125x or similar
   charset (src/header.stet lists them), whose bytes are kept as they are. Any other name, or none, is
   replaced by UTF-8. A charset is kept even if a bad plural rule shares its line.
+- If the header names no usable charset, and names one of rule 9's in upper or lower case, an entry
+  with a byte beyond ASCII in its context, originals or forms is left out, with advice to convert the
+  file to UTF-8. It's otherwise treated as invalid UTF-8 is, so a syntax fault or a fuzzy flag is
+  reported first. The header's own lines only have to be valid UTF-8.
 - A plural rule is left out if it's malformed, is over 1000 bytes, or divides by anything but a
   nonzero number. So is one that runs into a faulty line. gettext then uses English's rule.
 

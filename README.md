@@ -72,6 +72,10 @@ NOTES.md has the finer rules.
 
 - A `no-c-format` flag stops at a blank line. Where there's none, the text can't show whose flag it is.
   So one that's left above a commented-out entry still lets the next entry off, with no advice.
+- A file whose header names GBK, BIG5, SHIFT_JIS or another charset in rule 9 of NOTES.md keeps only its
+  ASCII entries. But any other unknown name is read as UTF-8, since a typo in the header mustn't cost
+  a whole file. So is a file whose charset is on a faulty line. If such a file isn't in UTF-8, the few
+  entries that pass for it are shown garbled.
 - A misspelled flag, such as `#, fuzy`, means nothing. So its translation is kept, with no advice.
 - An unflagged original that printf can't read to its end, such as `%d%`, isn't compared, and only gets
   a warning. So does one that numbers only some of its placeholders. If the program does pass it to
@@ -115,10 +119,10 @@ compiled bytes. **They start from the entries that the PO parser found,** and fi
 tested.
 
 An entry is *good* if it has a context or a message, has no syntax fault, isn't fuzzy, has no empty
-form, is valid UTF-8 where the header says so, and is safe for printf. It's safe if its originals agree
-on each argument's type, and each form is a valid format that doesn't read an argument that the
-originals don't, read one as another type, read further into a string, or skip one. Each form also has
-to pass the check for wide percent signs, which is itself only tested.
+form, is valid UTF-8 or all ASCII where the header calls for that, and is safe for printf. It's safe if
+its originals agree on each argument's type, and each form is a valid format that doesn't read an
+argument that the originals don't, read one as another type, read further into a string, or skip one.
+Each form also has to pass the check for wide percent signs, which is itself only tested.
 
 Two kinds of entry needn't be safe: those flagged only `no-c-format`, and those with no `c-format` flag
 that have an original which isn't a format, such as `100%` or `%Y`. With another language's flag, that
@@ -137,6 +141,8 @@ includes an original with a placeholder that isn't allowed, such as Qt's `%n`.
   1000 bytes, and divides only by numbers from 1 to 2^32 - 1.
 - If the file's header has no syntax fault, its first usable charset is kept. So is each line, unless
   it names another charset, has a bad plural rule, or should be UTF-8 and isn't.
+- If that header names no usable charset, and names one such as GBK, **every other entry in the catalog
+  is all ASCII.**
 - An entry reads back as it was written, if it has a translation and no byte 0 or 4.
 - Compiling only fails if the catalog would reach 4 GiB. Compiling and reading always end, and never
   panic, so long as memory lasts.
@@ -159,6 +165,8 @@ code is proved to agree with both, and doesn't call them. No rule rests on a che
   one, and converted to ASCII as gettext would.
 - **That the grammar of plural rules is gettext's,** on 4,000 random rules, and that no charset on the
   list can hide a `%`, by iconv.
+- **Which charsets need converting,** since the claim and the code share one list, and that no other
+  file is held to ASCII.
 - **Warnings,** the details and wording of advice, advice on the header, finding a damaged header, and
   leaving out a plural rule that has lost one of its strings.
 - **That the bytes are what gettext expects.** They're compared with msgfmt's, and glibc's gettext looks

@@ -329,7 +329,8 @@ const gbk_file = chinese_file([0xc4, 0xbf, 0xc2, 0xbc], [0xb4, 0xf2, 0xbf, 0xaa]
 test "a file in GBK keeps only its ASCII entries" {
   found = from_line_4(gbk_file, each("GBK", "gb18030"))
   expect found.header == utf8_line and found.kept == ["Yes=Y"]
-  expect found.left_out is [(2, :unsupported_charset), (5, _), (8, _)]
+  expect found.left_out
+    == [(2, :unsupported_charset), (5, :needs_converting), (8, :needs_converting)]
   expect found.warnings == [(2, :no_charset)]
 }
 

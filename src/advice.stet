@@ -30,6 +30,8 @@ pub type Problem =
   | bad_plural_rule
   // The translation has a ％ that could become a placeholder in some locales.
   | wide_percent
+  // The text isn't ASCII, and the header says that it's in a charset such as GBK.
+  | needs_converting
 
 Problem is Shown {
   fn text(self) -> Text {
@@ -55,6 +57,8 @@ Problem is Shown {
       :bad_plural_rule => "the header's plural rule is malformed or could divide by zero"
       :wide_percent =>
         "the translation has a wide percent sign that some locales could turn into a placeholder"
+      :needs_converting =>
+        "this text is in a charset that can't be used (convert the file to UTF-8)"
     }
   }
 }

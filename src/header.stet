@@ -12,7 +12,12 @@ import ./po { Draft, Translation }
 pub data Header { text: List<u8>, conventions: Conventions, advice: List<Advice> }
 
 // What the header asks of the other entries. The defaults are for a file with no header.
-pub data Conventions { charset: List<u8> = "utf-8".bytes, plural_count: Int = 2 }
+pub data Conventions {
+  charset: List<u8> = "utf-8".bytes,
+  plural_count: Int = 2,
+  // The file is in another charset, such as GBK, so its text beyond ASCII would be garbled.
+  is_ascii_only: Bool = false,
+}
 
 pub fn Conventions.is_utf8(self) -> Bool { @charset == "utf-8" }
 
@@ -81,12 +86,11 @@ pub spec fn says_to_convert(drafts: [Draft]) -> Bool {
 }
 
 spec fn names_one_to_convert(lines: [[u8]]) -> Bool {
-  (any line in lines {
-    charset_of(line) is some(name) and charsets_to_convert.has(name)
-  })
-    and not any line in lines {
-      charset_of(line) is some(name) and supported_charsets.has(name)
-    }
+  names_any(lines, charsets_to_convert) and not names_any(lines, supported_charsets)
+}
+
+spec fn names_any(lines: [[u8]], charsets: [List<u8>]) -> Bool {
+  any line in lines { charset_of(line) is some(name) and charsets.has(name) }
 }
 
 // Returns the first header, mended, and all the other drafts. If there's no header, it makes one.
@@ -99,6 +103,7 @@ pub fn separate(take drafts: List<Draft>) -> (Header, List<Draft>) {
     result.0.keeps_good_lines(body.text.split_inclusive('\n'))
   }
 
+  claim if says_to_convert(drafts) { result.0.conventions.is_ascii_only }
   claim if every draft in drafts { draft.is_plain() } { is_plain(result.0.text) }
   claim every draft in result.1 { drafts.has(draft) }
   claim result.1 == drafts or any at, draft in drafts {
@@ -176,6 +181,7 @@ fn ends_inside_rule(line: [u8]) -> Bool {
 
 fn mend(original: [u8], line_number: Size) -> Header {
   claim result.is_sound() and result.keeps_good_lines(original.split_inclusive('\n'))
+  claim result.conventions.is_ascii_only == names_one_to_convert(original.split_inclusive('\n'))
   claim if is_plain(original) { is_plain(result.text) }
 
   lines = original.split_inclusive('\n')
@@ -209,7 +215,21 @@ fn mend(original: [u8], line_number: Size) -> Header {
   }
 
   plural_count = plural_count_in(text) else Conventions {}.plural_count
-  Header { text, conventions: Conventions { charset, plural_count }, advice }
+  is_ascii_only =
+    has_charset(lines, charsets_to_convert) and not has_charset(lines, supported_charsets)
+  Header { text, conventions: Conventions { charset, plural_count, is_ascii_only }, advice }
+}
+
+fn has_charset(lines: [[u8]], charsets: [List<u8>]) -> Bool {
+  claim result == names_any(lines, charsets)
+
+  for at, line in lines {
+    invariant not names_any(lines[..at], charsets)
+
+    if charset_in(line) is some(name) and charsets.has(name) { return true }
+  }
+
+  false
 }
 
 fn charset_for(lines: [[u8]]) -> List<u8> {

@@ -41,6 +41,7 @@ spec fn is_not_for_printf(draft: Draft) -> Bool {
 pub spec fn is_good(draft: Draft, conventions: Conventions) -> Bool {
   is_fit_to_show(draft)
     and not draft.has_empty_key()
+    and (not conventions.is_ascii_only or draft.entry().is_ascii())
     and (not conventions.is_utf8() or is_all_utf8(draft))
     and originals_agree(draft)
     and hides_no_placeholder(draft, conventions)
@@ -73,6 +74,10 @@ spec fn explains(reason: Advice, draft: Draft, conventions: Conventions) -> Bool
     :needs_review => line == draft.line and draft.flags.is_fuzzy
     :empty_id => line == draft.line and draft.has_empty_key()
     :empty_form => any form in draft.translations { form.line == line and form.text.size == 0 }
+    :needs_converting => conventions.is_ascii_only
+      and not draft.entry().is_ascii()
+      and (line == draft.line
+        or any form in draft.translations { form.line == line and not form.text.is_ascii() })
     :not_utf8 => not is_all_utf8(draft)
       and (line == draft.line
         or any form in draft.translations { form.line == line and not is_utf8(form.text) })
@@ -121,7 +126,11 @@ pub fn verdict(draft: Draft, conventions: Conventions) -> Verdict {
     return :refused(left_out(form.line, :empty_form))
   }
 
-  if conventions.is_utf8() and line_not_utf8(draft) is some(line) {
+  if conventions.is_ascii_only and line_where(draft, text => not text.is_ascii()) is some(line) {
+    return :refused(left_out(line, :needs_converting))
+  }
+
+  if conventions.is_utf8() and line_where(draft, text => text.utf8() is none) is some(line) {
     return :refused(left_out(line, :not_utf8))
   }
 
@@ -135,11 +144,12 @@ pub fn verdict(draft: Draft, conventions: Conventions) -> Verdict {
   :accepted(warnings)
 }
 
-fn line_not_utf8(draft: Draft) -> Size? {
-  if draft.id.utf8() is none { return draft.line }
-  if draft.context is some(context) and context.utf8() is none { return draft.line }
-  if draft.plural_id is some(plural_id) and plural_id.utf8() is none { return draft.line }
-  draft.translations.first_where(form => form.text.utf8() is none)?.line
+// Returns the line to give advice on, if any of an entry's text is bad.
+fn line_where(draft: Draft, is_bad: pure fn([u8]) -> Bool) -> Size? {
+  if is_bad(draft.id) { return draft.line }
+  if draft.context is some(context) and is_bad(context) { return draft.line }
+  if draft.plural_id is some(plural_id) and is_bad(plural_id) { return draft.line }
+  draft.translations.first_where(form => is_bad(form.text))?.line
 }
 
 // Returns the warnings, or fails with the reason to leave the entry out.
