@@ -51,13 +51,7 @@ ArgumentType is Shown {
 pub type Extent = whole | at_most(Int) | given_by(Int)
 
 // One read of an argument. They're numbered from 1, as in %1$s.
-pub data Read {
-  argument: Int,
-  as_type: ArgumentType,
-  extent: Extent = :whole,
-  // Why its placeholder isn't allowed, though printf understands it.
-  hazard: FormatFault? = none,
-}
+pub data Read { argument: Int, as_type: ArgumentType, extent: Extent = :whole }
 
 pub table FormatFault | message: Str {
   malformed           | "a % that doesn't begin a placeholder (a percent sign is %%)"
@@ -73,33 +67,33 @@ pub table FormatFault | message: Str {
 pub fn reads(format: [u8]) -> List<Read> fails FormatFault {
   claim if succeeds { printf.reads(format) == result } else { printf.reads(format) is none }
 
-  found = all_reads(format)
-  for each in found {
-    if each.hazard is some(hazard) { fail hazard }
-  }
-
+  (found, hazard) = parse(format)
+  if hazard is some(fault) { fail fault }
   found
 }
 
 // Whether printf understands the text, even if it has a placeholder that isn't allowed.
 pub fn is_format(text: [u8]) -> Bool {
-  claim result == (printf.all_reads(text) is not none)
+  claim result == (printf.parse(text) is not none)
 
-  _ = all_reads(text) catch _ { return false }
+  _ = parse(text) catch _ { return false }
   true
 }
 
-fn all_reads(format: [u8]) -> List<Read> fails FormatFault {
-  spec expected = printf.all_reads(format)
+// Returns the reads, and the first hazard: a placeholder that printf understands, but isn't
+// allowed.
+fn parse(format: [u8]) -> (List<Read>, FormatFault?) fails FormatFault {
+  spec expected = printf.parse(format)
 
   claim if succeeds { expected == result } else { expected is none }
 
   var found = List<Read>(), reader = Reader { rest: format }
+  var first_hazard: FormatFault? = none
   while reader.rest.find('%') is some(at) {
     invariant every is_numbered: Bool {
-      printf.reads_after([], format, is_numbered)
+      printf.parse_after([], none, format, is_numbered)
         == if reader.allows(is_numbered) {
-          printf.reads_after(found, reader.rest, is_numbered)
+          printf.parse_after(found, first_hazard, reader.rest, is_numbered)
         } else {
           none
         }
@@ -108,10 +102,13 @@ fn all_reads(format: [u8]) -> List<Read> fails FormatFault {
     reader.rest = reader.rest[at + 1..]
 
     // glibc's %m shows errno, and takes no argument.
-    if not reader.eat("%") and not reader.eat("m") { reader.read_placeholder(edit found) }
+    if reader.eat("%") or reader.eat("m") { continue }
+
+    hazard = reader.read_placeholder(edit found)
+    first_hazard = first_hazard else hazard
   }
 
-  found
+  (found, first_hazard)
 }
 
 type Reader { rest: [u8], is_numbered: Bool? = none }
@@ -127,13 +124,14 @@ const max_c_int = 0x7fff_ffff
 // program's memory.
 const max_padding = 4095
 
-// Reads what follows a %, which is [N$] [flags] [width] [.precision] [length] conversion.
-fn Reader.read_placeholder(edit self, edit found: List<Read>) fails FormatFault {
+// Reads what follows a %, which is [N$] [flags] [width] [.precision] [length] conversion. Returns
+// its hazard, if it has one.
+fn Reader.read_placeholder(edit self, edit found: List<Read>) -> FormatFault? fails FormatFault {
   claim @rest.size <= old @rest.size
   claim every is_numbered: Bool {
     expected = printf.placeholder(old found, old @rest, is_numbered)
     if succeeds and @allows(is_numbered) {
-      (old self).allows(is_numbered) and expected == (found, @rest)
+      (old self).allows(is_numbered) and expected == (result, found, @rest)
     } else {
       not (old self).allows(is_numbered) or expected is none
     }
@@ -156,7 +154,8 @@ fn Reader.read_placeholder(edit self, edit found: List<Read>) fails FormatFault 
     hazard = :numbered_quad
   }
 
-  found.push(Read { argument: @argument_at(position, found.size), as_type, extent, hazard })
+  found.push(Read { argument: @argument_at(position, found.size), as_type, extent })
+  hazard
 }
 
 fn is_too_wide(amount: Extent) -> Bool { amount is :at_most(size) and size > max_padding }

@@ -6,26 +6,31 @@ import ./format { ArgumentType, Extent, FormatFault, Length, Read }
 
 // Returns none if the format isn't valid, or has a placeholder that isn't allowed.
 pub spec fn reads(text: [u8]) -> [Read]? {
-  found = try all_reads(text)
-  if any each in found { each.hazard is not none } { none } else { found }
+  (found, hazard) = try parse(text)
+  if hazard is none { found } else { none }
 }
 
-// Returns none if printf doesn't understand the format. Either all of its arguments are numbered,
-// or none is.
-pub spec fn all_reads(text: [u8]) -> [Read]? {
-  reads_after([], text, true) else reads_after([], text, false)
+// Returns the reads, and the fault of the first placeholder that isn't allowed. It's none if printf
+// doesn't understand the format. Either all of its arguments are numbered, or none is.
+pub spec fn parse(text: [u8]) -> ([Read], FormatFault?)? {
+  parse_after([], none, text, true) else parse_after([], none, text, false)
 }
 
-// Returns `before`, followed by what the rest of a format reads.
-pub spec fn reads_after(before: [Read], text: [u8], is_numbered: Bool) -> [Read]? {
+// Goes on with the rest of a format, after a part that had these reads and this hazard.
+pub spec fn parse_after(
+  before: [Read],
+  earlier: FormatFault?,
+  text: [u8],
+  is_numbered: Bool,
+) -> ([Read], FormatFault?)? {
   decreases text.size
 
-  at = text.find('%') else return before
+  at = text.find('%') else return (before, earlier)
   next = text[at + 1..]
-  if next is ['%' | 'm', ..] { return reads_after(before, next[1..], is_numbered) }
+  if next is ['%' | 'm', ..] { return parse_after(before, earlier, next[1..], is_numbered) }
 
-  (found, rest) = try placeholder(before, next, is_numbered)
-  reads_after(found, rest, is_numbered)
+  (hazard, found, rest) = try placeholder(before, next, is_numbered)
+  parse_after(found, earlier else hazard, rest, is_numbered)
 }
 
 const digits = ascii_set("0123456789")
@@ -35,8 +40,12 @@ const widest = 4095
 
 // Each of these takes one part from the start of `text`, and returns the text after it last.
 
-pub spec fn placeholder(before: [Read], text: [u8], is_numbered: Bool) -> ([Read], [u8])? {
-  claim if result is some((_, rest)) { rest.size <= text.size }
+pub spec fn placeholder(
+  before: [Read],
+  text: [u8],
+  is_numbered: Bool,
+) -> (FormatFault?, [Read], [u8])? {
+  claim if result is some((_, _, rest)) { rest.size <= text.size }
 
   (given, at_flags) = position(text)
   (width, with_width, at_point) = try amount(before, at_flags.trim_start_chars(flags), is_numbered)
@@ -51,7 +60,7 @@ pub spec fn placeholder(before: [Read], text: [u8], is_numbered: Bool) -> ([Read
     hazard_in(as_type, width, limit)
   }
 
-  (found + [Read { argument, as_type, extent, hazard }], rest)
+  (hazard, found + [Read { argument, as_type, extent }], rest)
 }
 
 spec fn hazard_in(as_type: ArgumentType, width: Extent, limit: Extent) -> FormatFault? {

@@ -33,8 +33,8 @@ spec fn cannot_crash(draft: Draft) -> Bool {
 spec fn is_not_for_printf(draft: Draft) -> Bool {
   not draft.flags.is_c_format
     and (draft.flags.is_other_format
-      or printf.all_reads(draft.id) is none
-      or printf.all_reads(draft.plural_id else []) is none)
+      or printf.parse(draft.id) is none
+      or printf.parse(draft.plural_id else []) is none)
 }
 
 // An entry that has to be accepted.
