@@ -344,3 +344,19 @@ test "a typo in the name of a charset costs no entry" {
   expect found.header == utf8_line and found.kept == ["Directory=目录", "Open=打开", "Yes=Y"]
   expect found.left_out == [(2, :unsupported_charset)] and found.warnings == [(2, :no_charset)]
 }
+
+test "an original with %#m is compared" {
+  expect from_line_4("msgid \"%s: %#m\"\nmsgstr \"%s: %s\"")
+    == only_left_out(5, :mismatch(:not_passed(2)))
+  expect from_line_4("msgid \"%s: %#m\"\nmsgstr \"%s (%#m)\"") == only_kept("%s: %#m=%s (%#m)")
+}
+
+fn as_c_format(original: Str, translation: Str) -> Outcome {
+  from_line_4("#, c-format\nmsgid \"{original}\"\nmsgstr \"{translation}\"")
+}
+
+test "%m may have a width and a precision, but not a huge width or a *" {
+  expect as_c_format("%s: %-20m", "%s - %.30m") == only_kept("%s: %-20m=%s - %.30m")
+  expect as_c_format("%s: %-20m", "%s - %5000m") == only_left_out(6, :bad_translation(:too_wide))
+  expect as_c_format("%s: %-20m", "%s - %*m").left_out is [(6, :bad_translation(_))]
+}
