@@ -61,6 +61,7 @@ pub table FormatFault | message: Str {
   writes_memory       | "%n, which writes to the program's memory"
   system_macro        | "a macro such as <PRIu64>, which isn't supported"
   numbered_quad       | "a numbered %Ld or %qd, which glibc reads as an int (write ll for L or q)"
+  errno_argument      | "a %m with a * or an argument number, which isn't allowed"
 }
 
 // Returns the reads in the order that the format has them.

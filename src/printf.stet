@@ -27,7 +27,7 @@ pub spec fn parse_after(
 
   at = text.find('%') else return (before, earlier)
   next = text[at + 1..]
-  if next is ['%' | 'm', ..] { return parse_after(before, earlier, next[1..], is_numbered) }
+  if next is ['%', ..] { return parse_after(before, earlier, next[1..], is_numbered) }
 
   (hazard, found, rest) = try placeholder(before, next, is_numbered)
   parse_after(found, earlier else hazard, rest, is_numbered)
@@ -50,6 +50,17 @@ pub spec fn placeholder(
   (given, at_flags) = position(text)
   (width, with_width, at_point) = try amount(before, at_flags.trim_start_chars(flags), is_numbered)
   (limit, found, at_conversion) = try precision(with_width, at_point, is_numbered)
+
+  // glibc's %m shows errno's message as a string, and has no argument of its own.
+  if at_conversion is ['m', ..] {
+    if given is not none and argument_for(given, found, is_numbered) is none { return none }
+    if given is not none or width is :given_by(_) or limit is :given_by(_) {
+      return (FormatFault.errno_argument, found, at_conversion[1..])
+    }
+
+    return (hazard_in(:string, width, limit), before, at_conversion[1..])
+  }
+
   (as_type, rest) = try conversion(at_conversion)
   argument = try argument_for(given, found, is_numbered)
   extent = if as_type is :string | :wide_string { limit } else { Extent.whole }

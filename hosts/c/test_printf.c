@@ -156,6 +156,43 @@ static void test_lengths(void) {
   }
 }
 
+// Tries every spelling of %m that these parts make. It's allowed just if glibc reads no argument for
+// it, doesn't pad it past the limit, and it has no number. A missing flag changes nothing.
+static void test_errno(void) {
+  static const char *const numbers[] = {"", "1$", "2$"};
+  static const char *const flags[] = {"", "#", "-", "0", "+", " ", "'", "I", "-#"};
+  static const char *const amounts[] = {"", "1", "20", "4095", "4096", "*", "*2$"};
+  for (size_t spelling = 0;; spelling++) {
+    size_t rest = spelling;
+    const char *number = numbers[rest % COUNT(numbers)];
+    const char *flag = flags[(rest /= COUNT(numbers)) % COUNT(flags)];
+    const char *width = amounts[(rest /= COUNT(flags)) % COUNT(amounts)];
+    size_t precision = rest / COUNT(amounts);
+    if (precision > COUNT(amounts)) return;
+
+    char placeholder[MAX_FORMAT / 2], format[MAX_FORMAT], source[3 * MAX_FORMAT];
+    const char *limit = precision ? amounts[precision - 1] : "";
+    sprintf(placeholder, "%%%s%s%s%s%sm", number, flag, width, precision ? "." : "", limit);
+    bool is_numbered = strchr(placeholder, '$');
+    bool is_allowed = !is_numbered && parse_printf_format(placeholder, 0, NULL) == 0
+      && snprintf(NULL, 0, placeholder, 0) <= 4095;
+
+    for (int is_string_numbered = 0; is_string_numbered <= 1; is_string_numbered++) {
+      sprintf(format, "%s: %s", is_string_numbered ? "%1$s" : "%s", placeholder);
+      check(is_kept("%s", format) == is_allowed, "a translation's %m was misjudged", "%s", format);
+      check(is_kept(format, "%s") == is_allowed, "an original's %m was misjudged", format, "%s");
+
+      // An unflagged original that's only partly numbered isn't taken for a format.
+      bool has_unnumbered = !is_string_numbered || !strcmp(width, "*") || !strcmp(limit, "*");
+      if (has_unnumbered && strchr(format, '$')) continue;
+      sprintf(source, "msgid \"%s\"\nmsgstr \"%%s %%s\"\n", format);
+      check_entry(!is_entry_kept(source), "an unsafe entry was kept", source);
+      sprintf(source, "msgid \"%s\"\nmsgstr \"%%s\"\n", format);
+      check_entry(is_entry_kept(source) == is_allowed, "the flag made a difference", source);
+    }
+  }
+}
+
 // The rest tests stars, precisions and plural entries. It runs printf itself, with every conversion
 // replaced by one that records what it was given. Argument N is the int MARK + N, so a value, a
 // width or a precision shows which argument it came from. No format here has the digit 8.
@@ -343,5 +380,6 @@ static bool test_entries(void) {
 int main(void) {
   test_unflagged();
   test_lengths();
+  test_errno();
   return test_pairs() && test_entries() ? 0 : 1;
 }
