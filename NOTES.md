@@ -34,6 +34,9 @@ Placeholders
   original, they leave its entry out if it's flagged `c-format`, or has no format flag and printf could
   read it.
 - `%Ld` and `%qd` count as `%lld`. If they're numbered, glibc reads an int, so they're treated as `%n` is.
+- `%m` may have flags, and a width and a precision in digits. It reads no argument, and only its width
+  is limited to 4095. With a `*` or an argument number, it's treated as `%n` is. A space is a flag, so
+  "20% more" is a format, and needs `no-c-format`.
 - gettext turns `％` and `﹪` into `%` in a locale that lacks them. So after any spaces or digits, one
   has to be followed by CJK text or common punctuation, or else end the translation. In an EUC or
   GB2312 file, any such sign leaves a translation out.

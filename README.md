@@ -160,7 +160,8 @@ code is proved to agree with both, and doesn't call them. No rule rests on a che
   context.
 - **That src/printf.stet is glibc's printf.** 200,000 random pairs of formats are checked against its
   parser. 200,000 random entries, with stars, precisions and plural forms, are run through printf, and
-  have to be kept just if what it reads is safe. So is every spelling of an integer's length.
+  have to be kept just if what it reads is safe. So is every spelling of an integer's length, and
+  1,512 spellings of `%m`.
 - **That a wide percent sign can't become a placeholder.** Characters up to U+1FFFF are tried around
   one, and converted to ASCII as gettext would.
 - **That the grammar of plural rules is gettext's,** on 4,000 random rules, and that no charset on the

@@ -358,5 +358,5 @@ fn as_c_format(original: Str, translation: Str) -> Outcome {
 test "%m may have a width and a precision, but not a huge width or a *" {
   expect as_c_format("%s: %-20m", "%s - %.30m") == only_kept("%s: %-20m=%s - %.30m")
   expect as_c_format("%s: %-20m", "%s - %5000m") == only_left_out(6, :bad_translation(:too_wide))
-  expect as_c_format("%s: %-20m", "%s - %*m").left_out is [(6, :bad_translation(_))]
+  expect as_c_format("%s: %-20m", "%s - %*m") == only_left_out(6, :bad_translation(:errno_argument))
 }

@@ -101,9 +101,7 @@ fn parse(format: [u8]) -> (List<Read>, FormatFault?) fails FormatFault {
     }
 
     reader.rest = reader.rest[at + 1..]
-
-    // glibc's %m shows errno, and takes no argument.
-    if reader.eat("%") or reader.eat("m") { continue }
+    if reader.eat("%") { continue }
 
     hazard = reader.read_placeholder(edit found)
     first_hazard = first_hazard else hazard
@@ -142,6 +140,17 @@ fn Reader.read_placeholder(edit self, edit found: List<Read>) -> FormatFault? fa
   @rest = @rest[@rest.skip(0, flag_bytes)..]
   width = @read_amount(edit found)
   precision = if @eat(".") { @read_amount(edit found) } else { Extent.whole }
+
+  // glibc's %m shows errno's message, which a precision only cuts short. It takes no argument.
+  if @eat("m") {
+    if position is not none { @note_numbering(true) }
+    if position is not none or width is :given_by(_) or precision is :given_by(_) {
+      return :errno_argument
+    }
+
+    return if is_too_wide(width) { :too_wide } else { none }
+  }
+
   is_quad = @rest is ['L' | 'q', ..]
   as_type = @read_conversion()
 
@@ -213,10 +222,13 @@ fn c_int(number: [u8]) -> Int fails FormatFault {
 
 // A read with no position takes the argument after those of the reads before it.
 fn Reader.argument_at(edit self, position: Int?, reads_before: Size) -> Int fails FormatFault {
-  is_numbered = position is not none
+  @note_numbering(position is not none)
+  position else (reads_before + 1)
+}
+
+fn Reader.note_numbering(edit self, is_numbered: Bool) fails FormatFault {
   if @is_numbered == (not is_numbered) { fail :mixed_numbering }
   @is_numbered = is_numbered
-  position else (reads_before + 1)
 }
 
 const length_bytes = ascii_set("hlLqjzZt")

@@ -61,4 +61,14 @@ test summary {
   "%n"                        => "writes_memory"
   "%1$hhn"                    => "writes_memory"
   "%5<PRIu64>"                => "system_macro"
+
+  // %m takes no argument, so it goes with either kind of numbering.
+  "%#m %s %-20.5000m %d"      => "1:%s 2:int"
+  "%4095m %1$s"               => "1:%s"
+  "%4096m"                    => "too_wide"
+  "%*m"                       => "errno_argument"
+  "%.*1$m"                    => "errno_argument"
+  "%1$m"                      => "errno_argument"
+  "%s %1$m"                   => "mixed_numbering"
+  "%lm"                       => "malformed"
 }

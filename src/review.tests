@@ -67,6 +67,8 @@ test judged {
   "", "%n is a name, and %Y a year", "%Y to rok, a %n nazwa" => "kept 2:unchecked"
   "", "%5000d", "%s"                                    => "left out 2:original too_wide"
   "", "%u: %s failed%n", "%s: %u%n"                     => "left out 2:original writes_memory"
+  "", "%*m", "%s"                                       => "left out 2:original errno_argument"
+  "", "20% more", "20% szybciej"                        => "left out 3:not_passed"
   "possible-c-format", "%Y", "%Y"                       => "left out 2:original malformed"
 
   "no-c-format", "100% done", "100% sicher"             => "kept"
@@ -74,5 +76,6 @@ test judged {
 
   "python-brace-format", `{count} files`, `{count} plików` => "kept 2:unchecked"
   "qt-plural-format", "%n files", "%n plików"           => "kept 2:unchecked"
+  "python-format", "%*m", "%*m"                         => "kept 2:unchecked"
   "python-format", "%s files", "%d plików"              => "left out 3:wrong_type"
 }
