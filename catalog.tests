@@ -360,3 +360,9 @@ test "%m may have a width and a precision, but not a huge width or a *" {
   expect as_c_format("%s: %-20m", "%s - %5000m") == only_left_out(6, :bad_translation(:too_wide))
   expect as_c_format("%s: %-20m", "%s - %*m") == only_left_out(6, :bad_translation(:errno_argument))
 }
+
+test "a string's precision can't be reused as a width or a number's precision" {
+  found = as_c_format("%.*s: %d", each("%2$*1$.*1$s: %3$d", "%3$.*1$d: %2$.*1$s"))
+  expect found.kept == [] and found.left_out is [(6, :mismatch(_))] and found.warnings == []
+  expect as_c_format("%.*s: %d", "%3$d: %2$.*1$s") == only_kept("%.*s: %d=%3$d: %2$.*1$s")
+}
