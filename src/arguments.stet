@@ -29,8 +29,8 @@ Mismatch is Shown {
 }
 
 // The harm that must never happen: printf, given the original's arguments, reads one that isn't
-// there, reads one as another type, reads further into a string, or has to step over one whose type
-// it doesn't know.
+// there, reads one as another type, reads further into a string, has to step over one whose type it
+// doesn't know, or pads by one that was only meant to cut a string short.
 pub spec fn is_safe(original: [Read], translation: [Read]) -> Bool {
   every each in translation {
     (any given in original {
@@ -40,6 +40,9 @@ pub spec fn is_safe(original: [Read], translation: [Read]) -> Bool {
         given.argument != each.argument or given.as_type == each.as_type
       })
       and (each.argument <= 1 or any before in translation { before.argument == each.argument - 1 })
+      and (each.role is not :padding or any given in original {
+        given.argument == each.argument and given.role is :padding | :char_precision
+      })
   }
 }
 

@@ -50,8 +50,18 @@ ArgumentType is Shown {
 // byte.
 pub type Extent = whole | at_most(Int) | given_by(Int)
 
+// What an argument is used for. All but a value are given by a *.
+pub type Role =
+  | value
+  // A width, or the precision of a number or a pointer.
+  | padding
+  // This may be huge, to mean the whole string.
+  | string_precision
+  // printf ignores this.
+  | char_precision
+
 // One read of an argument. They're numbered from 1, as in %1$s.
-pub data Read { argument: Int, as_type: ArgumentType, extent: Extent = :whole }
+pub data Read { argument: Int, as_type: ArgumentType, extent: Extent = :whole, role: Role = :value }
 
 pub table FormatFault | message: Str {
   malformed           | "a % that doesn't begin a placeholder (a percent sign is %%)"
@@ -138,11 +148,13 @@ fn Reader.read_placeholder(edit self, edit found: List<Read>) -> FormatFault? fa
 
   position = @read_position()
   @rest = @rest[@rest.skip(0, flag_bytes)..]
-  width = @read_amount(edit found)
-  precision = if @eat(".") { @read_amount(edit found) } else { Extent.whole }
+  width = @read_amount(found)
+  add_star(edit found, width, :padding)
+  precision = if @eat(".") { @read_amount(found) } else { Extent.whole }
 
   // glibc's %m shows errno's message, which a precision only cuts short. It takes no argument.
   if @eat("m") {
+    add_star(edit found, precision, :string_precision)
     if position is not none { @note_numbering(true) }
     if position is not none or width is :given_by(_) or precision is :given_by(_) {
       return :errno_argument
@@ -153,6 +165,7 @@ fn Reader.read_placeholder(edit self, edit found: List<Read>) -> FormatFault? fa
 
   is_quad = @rest is ['L' | 'q', ..]
   as_type = @read_conversion()
+  add_star(edit found, precision, precision_role(as_type))
 
   // A precision cuts a string short, but pads a number.
   is_string = as_type is :string | :wide_string
@@ -166,6 +179,16 @@ fn Reader.read_placeholder(edit self, edit found: List<Read>) -> FormatFault? fa
 
   found.push(Read { argument: @argument_at(position, found.size), as_type, extent })
   hazard
+}
+
+fn add_star(edit found: List<Read>, amount: Extent, role: Role) {
+  if amount is :given_by(argument) { found.push(Read { argument, as_type: :star, role }) }
+}
+
+table precision_role(as_type: ArgumentType) -> Role {
+  :string or :wide_string => :string_precision
+  :char or :wide_char     => :char_precision
+  else                    => :padding
 }
 
 fn is_too_wide(amount: Extent) -> Bool { amount is :at_most(size) and size > max_padding }
@@ -193,11 +216,11 @@ fn Reader.read_position(edit self) -> Int? fails FormatFault {
 }
 
 // Reads a width or a precision. One with no digits is 0.
-fn Reader.read_amount(edit self, edit found: List<Read>) -> Extent fails FormatFault {
+fn Reader.read_amount(edit self, before: [Read]) -> Extent fails FormatFault {
   claim every is_numbered: Bool {
-    expected = printf.amount(old found, old @rest, is_numbered)
+    expected = printf.amount(before, old @rest, is_numbered)
     if succeeds and @allows(is_numbered) {
-      (old self).allows(is_numbered) and expected == (result, found, @rest)
+      (old self).allows(is_numbered) and expected == (result, @rest)
     } else {
       not (old self).allows(is_numbered) or expected is none
     }
@@ -205,9 +228,7 @@ fn Reader.read_amount(edit self, edit found: List<Read>) -> Extent fails FormatF
 
   if @eat("*") {
     position = @read_position()
-    argument = @argument_at(position, found.size)
-    found.push(Read { argument, as_type: :star })
-    return :given_by(argument)
+    return :given_by(@argument_at(position, before.size))
   }
 
   end = @rest.skip(0, digits)

@@ -2,7 +2,7 @@
 // format.stet is proved to agree with it. The two share nothing but types, so that one slip can't
 // change both.
 
-import ./format { ArgumentType, Extent, FormatFault, Length, Read }
+import ./format { ArgumentType, Extent, FormatFault, Length, Read, Role }
 
 // Returns none if the format isn't valid, or has a placeholder that isn't allowed.
 pub spec fn reads(text: [u8]) -> [Read]? {
@@ -48,20 +48,23 @@ pub spec fn placeholder(
   claim if result is some((_, _, rest)) { rest.size <= text.size }
 
   (given, at_flags) = position(text)
-  (width, with_width, at_point) = try amount(before, at_flags.trim_start_chars(flags), is_numbered)
-  (limit, found, at_conversion) = try precision(with_width, at_point, is_numbered)
+  (width, at_point) = try amount(before, at_flags.trim_start_chars(flags), is_numbered)
+  with_width = with_star(before, width, :padding)
+  (limit, at_conversion) = try precision(with_width, at_point, is_numbered)
 
   // glibc's %m shows errno's message as a string, and has no argument of its own.
   if at_conversion is ['m', ..] {
-    if given is not none and argument_for(given, found, is_numbered) is none { return none }
+    if given is not none and argument_for(given, before, is_numbered) is none { return none }
     if given is not none or width is :given_by(_) or limit is :given_by(_) {
-      return (FormatFault.errno_argument, found, at_conversion[1..])
+      with_limit = with_star(with_width, limit, :string_precision)
+      return (FormatFault.errno_argument, with_limit, at_conversion[1..])
     }
 
     return (hazard_in(:string, width, limit), before, at_conversion[1..])
   }
 
   (as_type, rest) = try conversion(at_conversion)
+  found = with_star(with_width, limit, precision_role(as_type))
   argument = try argument_for(given, found, is_numbered)
   extent = if as_type is :string | :wide_string { limit } else { Extent.whole }
   is_quad = at_conversion is ['L' | 'q', 'd' | 'i' | 'o' | 'u' | 'x' | 'X', ..]
@@ -72,6 +75,19 @@ pub spec fn placeholder(
   }
 
   (hazard, found + [Read { argument, as_type, extent }], rest)
+}
+
+spec fn with_star(before: [Read], size: Extent, role: Role) -> [Read] {
+  :given_by(argument) = size else return before
+  before + [Read { argument, as_type: :star, role }]
+}
+
+spec fn precision_role(as_type: ArgumentType) -> Role {
+  match as_type {
+    :signed(_) | :unsigned(_) | :double | :long_double | :pointer | :star | :counter => :padding
+    :string | :wide_string => :string_precision
+    :char | :wide_char => :char_precision
+  }
 }
 
 spec fn hazard_in(as_type: ArgumentType, width: Extent, limit: Extent) -> FormatFault? {
@@ -95,22 +111,21 @@ pub spec fn position(text: [u8]) -> (Int?, [u8]) {
   }
 }
 
-pub spec fn precision(before: [Read], text: [u8], is_numbered: Bool) -> (Extent, [Read], [u8])? {
-  if text is ['.', ..] { amount(before, text[1..], is_numbered) } else { (:whole, before, text) }
+pub spec fn precision(before: [Read], text: [u8], is_numbered: Bool) -> (Extent, [u8])? {
+  if text is ['.', ..] { amount(before, text[1..], is_numbered) } else { (:whole, text) }
 }
 
-pub spec fn amount(before: [Read], text: [u8], is_numbered: Bool) -> (Extent, [Read], [u8])? {
-  claim if result is some((_, _, rest)) { rest.size <= text.size }
+pub spec fn amount(before: [Read], text: [u8], is_numbered: Bool) -> (Extent, [u8])? {
+  claim if result is some((_, rest)) { rest.size <= text.size }
 
   if text is ['*', ..] {
     (given, rest) = position(text[1..])
-    argument = try argument_for(given, before, is_numbered)
-    return (:given_by(argument), before + [Read { argument, as_type: :star, extent: :whole }], rest)
+    return (:given_by(try argument_for(given, before, is_numbered)), rest)
   }
 
   end = text.skip(0, digits)
   size = value_of_digits(text[..end], 10)
-  if size <= int_max { (:at_most(size), before, text[end..]) } else { none }
+  if size <= int_max { (:at_most(size), text[end..]) } else { none }
 }
 
 pub spec fn argument_for(given: Int?, before: [Read], is_numbered: Bool) -> Int? {

@@ -193,12 +193,30 @@ static void test_errno(void) {
   }
 }
 
+// The program passes a huge precision to mean the whole string. No kept translation pads by it.
+static void test_huge_precision(void) {
+  enum { HUGE = 100000 };
+  static const char *const uses[] = {"", "*1$", "-*1$", ".*1$", "*1$.*1$"};
+  for (const char *letter = "diouxXcfeEgasp"; *letter; letter++) {
+    for (size_t use = 0; use < COUNT(uses); use++) {
+      char original[MAX_FORMAT], translation[MAX_FORMAT];
+      sprintf(original, "%%.*s %%%c", *letter);
+      sprintf(translation, "%%2$.*1$s %%3$%s%c", uses[use], *letter);
+      int size = strchr("sp", *letter) ? snprintf(NULL, 0, translation, HUGE, "a", "b")
+        : strchr("feEga", *letter) ? snprintf(NULL, 0, translation, HUGE, "a", 0.1)
+        : snprintf(NULL, 0, translation, HUGE, "a", 'b');
+      check(is_kept(original, translation) == (size < 30), "a huge precision was misjudged", original, translation);
+    }
+  }
+}
+
 // The rest tests stars, precisions and plural entries. It runs printf itself, with every conversion
 // replaced by one that records what it was given. Argument N is the int MARK + N, so a value, a
 // width or a precision shows which argument it came from. No format here has the digit 8.
 enum { ENTRIES = 200000, MARK = 8800, MAX_READS = 64, WHOLE = -1, STAR = '*' };
 
-typedef struct { int argument, type, limit; } Read;
+// A star `pads` as a width or a number's precision, and `cuts` as a string's precision.
+typedef struct { int argument, type, limit; bool pads, cuts; } Read;
 typedef struct { Read items[MAX_READS]; int count; } Reads;
 
 static Reads *recording;
@@ -206,7 +224,11 @@ static Reads *recording;
 static bool is_marked(int value) { return MARK < value && value <= MARK + MAX_ARGUMENTS; }
 
 static void record(int value, int type, int limit) {
-  recording->items[recording->count++] = (Read){value - MARK, type, limit};
+  recording->items[recording->count++] = (Read){value - MARK, type, limit, false, false};
+}
+
+static void record_star(int value, bool pads, bool cuts) {
+  if (is_marked(value)) recording->items[recording->count++] = (Read){value - MARK, STAR, WHOLE, pads, cuts};
 }
 
 static int type_of(const struct printf_info *info) {
@@ -218,8 +240,8 @@ static int type_of(const struct printf_info *info) {
 
 static int record_conversion(FILE *out, const struct printf_info *info, const void *const *values) {
   (void)out;
-  if (is_marked(info->width)) record(info->width, STAR, WHOLE);
-  if (is_marked(info->prec)) record(info->prec, STAR, WHOLE);
+  record_star(info->width, true, false);
+  record_star(info->prec, !strchr("sScC", info->spec), tolower(info->spec) == 's');
   record(*(const int *)values[0], type_of(info), tolower(info->spec) == 's' ? info->prec : WHOLE);
   return 0;
 }
@@ -242,17 +264,19 @@ static bool add_reads(Reads *reads, const char *format) {
   return true;
 }
 
-// Whether the originals give the argument this type and no other, and read at least as far into it.
+// Whether the originals give the argument this type and no other, and read at least as far into it. If it
+// pads, they also have to use it for more than cutting strings.
 static bool is_passed(const Reads *passed, Read read) {
-  bool reaches = false;
+  bool reaches = false, only_cuts = true;
   for (int i = 0; i < passed->count; i++) {
     Read given = passed->items[i];
     if (given.argument != read.argument) continue;
     if (given.type != read.type) return false;
     bool are_fixed = read.limit != WHOLE && !is_marked(read.limit) && !is_marked(given.limit);
     reaches |= given.limit == WHOLE || given.limit == read.limit || (are_fixed && read.limit < given.limit);
+    only_cuts &= given.cuts;
   }
-  return reaches;
+  return reaches && !(read.pads && only_cuts);
 }
 
 static bool is_form_safe(const Reads *passed, const char *form) {
@@ -290,7 +314,7 @@ static void write_entry(char *out, const Entry *entry) {
 static const char *const widths[] = {"", "", "-5", "*"};
 static const char *const precisions[] = {"", "", ".", ".3", ".4", ".*", ".*"};
 // glibc doesn't tell %ld from %zd, %jd or %td, so those are left to test_pairs.
-static const char *const endings[] = {"s", "s", "s", "s", "ls", "S", "d", "i", "x", "ld", "hd", "g", "Lf"};
+static const char *const endings[] = {"s", "s", "s", "s", "ls", "S", "d", "i", "x", "ld", "hd", "g", "Lf", "c", "p"};
 
 // A part's `argument` is only used if it reads one.
 typedef struct { const char *text; int argument; } Part;
@@ -322,6 +346,7 @@ static Message varied(Message message) {
     case 3: chosen->ending.text = ONE_OF(endings); break;
     case 4: *chosen = message.items[--message.count]; break;
     case 5: *chosen = message.items[0]; message.items[0] = before; break;
+    case 6: chosen->width = (Part){"*", precision.argument}; break;
   }
   return message;
 }
@@ -381,5 +406,6 @@ int main(void) {
   test_unflagged();
   test_lengths();
   test_errno();
+  test_huge_precision();
   return test_pairs() && test_entries() ? 0 : 1;
 }
