@@ -30,6 +30,9 @@ Placeholders
   flagged `c-format`, and a binary catalog with MO's system-dependent strings is refused.
 - Signedness and size are part of a type, so `%d`, `%u`, `%hd`, `%ld` and `%c` all differ. A `*` only
   matches a `*`.
+- If the originals use a `*` argument only as a string's precision, a translation that uses it as a
+  width or a number's precision is left out. A pointer counts as a number. A character doesn't, since
+  printf ignores its precision.
 - `%n`, a stray `%`, and a width or a number's precision over 4095 leave a translation out. In an
   original, they leave its entry out if it's flagged `c-format`, or has no format flag and printf could
   read it.

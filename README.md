@@ -64,6 +64,7 @@ entries (22 MB) take under a second and about 260 MB.
 | `%s has %d` | `%2$d hat %s` | Left out: only some are numbered |
 | `Failed` | `Fehler: %s` | Left out: there's no such argument |
 | `%.4s` | `%s` | Left out: it may read past the string's end |
+| `%.*s` | `%2$*1$.*1$s` | Left out: the precision may be far too large for a width |
 
 Only printf's placeholders are understood, and a message flagged `no-c-format` isn't compared.
 NOTES.md has the finer rules.
@@ -121,8 +122,9 @@ tested.
 An entry is *good* if it has a context or a message, has no syntax fault, isn't fuzzy, has no empty
 form, is valid UTF-8 or all ASCII where the header calls for that, and is safe for printf. It's safe if
 its originals agree on each argument's type, and each form is a valid format that doesn't read an
-argument that the originals don't, read one as another type, read further into a string, or skip one.
-Each form also has to pass the check for wide percent signs, which is itself only tested.
+argument that the originals don't, read one as another type, read further into a string, skip one, or
+pad by one that's only a string's precision in them. Each form also has to pass the check for wide
+percent signs, which is itself only tested.
 
 Two kinds of entry needn't be safe: those flagged only `no-c-format`, and those with no `c-format` flag
 that have an original which isn't a format, such as `100%` or `%Y`. With another language's flag, that

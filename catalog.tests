@@ -362,7 +362,7 @@ test "%m may have a width and a precision, but not a huge width or a *" {
 }
 
 test "a string's precision can't be reused as a width or a number's precision" {
-  found = as_c_format("%.*s: %d", each("%2$*1$.*1$s: %3$d", "%3$.*1$d: %2$.*1$s"))
-  expect found.kept == [] and found.left_out is [(6, :mismatch(_))] and found.warnings == []
+  translation = each("%2$*1$.*1$s: %3$d", "%3$.*1$d: %2$.*1$s")
+  expect as_c_format("%.*s: %d", translation) == only_left_out(6, :mismatch(:pads_by_precision(1)))
   expect as_c_format("%.*s: %d", "%3$d: %2$.*1$s") == only_kept("%.*s: %d=%3$d: %2$.*1$s")
 }

@@ -12,6 +12,8 @@ pub type Mismatch =
   | skipped(Int)
   // The originals don't agree on its type.
   | ambiguous(Int)
+  // It's only a string's precision in the originals, so it may be huge.
+  | pads_by_precision(Int)
 
 pub data WrongType { argument: Int, passed: ArgumentType, read_as: ArgumentType }
 
@@ -24,6 +26,7 @@ Mismatch is Shown {
       :reads_too_far(argument) => "the translation needs the original's precision on argument {argument}, or it may read past the string's end"
       :skipped(argument) => "the translation skips argument {argument}, but reads a later one"
       :ambiguous(argument) => "the original reads argument {argument} as two different types"
+      :pads_by_precision(argument) => "the translation uses argument {argument} as a width or a number's precision, but it's a string's precision, which may be huge"
     }
   }
 }
@@ -40,11 +43,12 @@ pub spec fn is_safe(original: [Read], translation: [Read]) -> Bool {
         given.argument != each.argument or given.as_type == each.as_type
       })
       and (each.argument <= 1 or any before in translation { before.argument == each.argument - 1 })
-      and (each.role is not :padding or any given in original {
-        given.argument == each.argument and given.role is :padding | :char_precision
-      })
+      and (each.role is not :padding
+        or any given in original { given.argument == each.argument and allows_padding(given) })
   }
 }
+
+spec fn allows_padding(given: Read) -> Bool { given.role is not :value | :string_precision }
 
 spec fn reaches(given: Extent, wanted: Extent) -> Bool {
   given is :whole
@@ -81,6 +85,8 @@ pub type Arguments {
   by_number: Map<Int, Read>,
   // Each argument with a precision that's a *. It may go further than that read, or less far.
   starred: Set<(Int, Extent)>,
+  // Each * that the original uses for more than a string's precision.
+  may_pad: Set<Int>,
 }
 
 pub spec fn Arguments.are_for(self, original: [Read]) -> Bool {
@@ -88,6 +94,10 @@ pub spec fn Arguments.are_for(self, original: [Read]) -> Bool {
     and (every pair in @starred {
       any given in original { pair == (given.argument, given.extent) }
     })
+    and (every number in @may_pad {
+      any given in original { given.argument == number and allows_padding(given) }
+    })
+    and (every given in original { not allows_padding(given) or @may_pad.has(given.argument) })
     and every given in original {
       @by_number.get(given.argument) is some(passed)
         and passed.as_type == given.as_type
@@ -103,11 +113,12 @@ pub fn passed_for(original: [Read]) -> Arguments fails Mismatch {
   claim if succeeds { result.are_for(original) }
   claim succeeds == is_consistent(original)
 
-  var by_number = Map<Int, Read>(), starred = Set<(Int, Extent)>()
+  var by_number = Map<Int, Read>(), starred = Set<(Int, Extent)>(), may_pad = Set<Int>()
   for at, each in original {
-    invariant Arguments { by_number, starred }.are_for(original[..at])
+    invariant Arguments { by_number, starred, may_pad }.are_for(original[..at])
 
     if each.extent is :given_by(_) { starred.add((each.argument, each.extent)) }
+    if each.role is :padding | :char_precision { may_pad.add(each.argument) }
     if by_number.get(each.argument) is some(earlier) {
       if earlier.as_type != each.as_type { fail :ambiguous(each.argument) }
       if earlier.extent is not :given_by(_) and not is_within(earlier.extent, each.extent) {
@@ -118,7 +129,7 @@ pub fn passed_for(original: [Read]) -> Arguments fails Mismatch {
     by_number[each.argument] = each
   }
 
-  Arguments { by_number, starred }
+  Arguments { by_number, starred, may_pad }
 }
 
 // Returns why printf could crash on a translation, or none if it's safe.
@@ -133,6 +144,7 @@ pub fn Arguments.mismatch(self, translation: [Read]) -> Mismatch? {
       and passed.as_type == each.as_type
       and reaches(passed.extent, each.extent)
       and (each.argument <= 1 or any before in translation { before.argument == each.argument - 1 })
+      and (each.role is not :padding or @may_pad.has(each.argument))
   } {
     result is none
   }
@@ -152,6 +164,12 @@ pub fn Arguments.mismatch(self, translation: [Read]) -> Mismatch? {
   used = Set.of(translation.map(each => each.argument))
   for each in translation {
     if each.argument > 1 and not used.has(each.argument - 1) { return :skipped(each.argument - 1) }
+  }
+
+  for each in translation {
+    if each.role is :padding and not @may_pad.has(each.argument) {
+      return :pads_by_precision(each.argument)
+    }
   }
 
   none

@@ -46,4 +46,15 @@ test compared {
   "%.4s", "%s"                             => :reads_too_far(1)
   "%.*s", "%*s"                            => :reads_too_far(2)
   "%*.*s", "%3$*2$.*1$s"                   => :reads_too_far(3)
+
+  "%.*s %d", "%2$.*1$s %3$*1$d"            => :pads_by_precision(1)
+  "%.*ls %f", "%2$.*1$ls %3$.*1$f"         => :pads_by_precision(1)
+  "%.*s %p", "%2$.*1$s %3$.*1$p"           => :pads_by_precision(1)
+  "%*.*s", "%3$*2$.*2$s %3$*1$.*2$s"       => :pads_by_precision(2)
+  "%.*s %s", "%2$.*1$s %3$.*1$s"           => none
+  "%.*s %c", "%2$.*1$s %3$.*1$c"           => none
+  "%2$*1$.*1$s %3$d", "%2$.*1$s %3$*1$d"   => none
+  "%.*f", "%*f"                            => none
+  "%.*c", "%*c"                            => none
+  "%*s", "%.*s"                            => none
 }

@@ -8,6 +8,7 @@ fn shown(item: Advice) -> Text {
     :mismatch(:wrong_type(_)) => "wrong_type"
     :mismatch(:skipped(_)) => "skipped"
     :mismatch(:ambiguous(_)) => "ambiguous"
+    :mismatch(:pads_by_precision(_)) => "pads_by_precision"
     :unused_argument => "unused_argument"
     :unchecked => "unchecked"
     else => item.message
@@ -56,6 +57,8 @@ test judged {
   "c-format", "%d file in %s|%d files in %s", "Plik w %s|%d w %s" => "left out 4:wrong_type"
   "c-format", "%d file in %s|%d files in %s", "Plik w %2$s|%d w %s" => "left out 4:skipped"
   "c-format", "A file in %s|%d files in %s", "Plik w %s|%d w %s" => "left out 2:ambiguous"
+  "c-format", "%.*s|%.*s", "%.*s|%2$*1$.*1$s"           => "left out 5:pads_by_precision"
+  "c-format", "%.*s|%2$*1$.*1$s", "%2$*1$.*1$s|%.*s"    => "kept"
 
   // A missing flag doesn't let a translation off.
   "", "%d files", "%s plików"                           => "left out 3:wrong_type"

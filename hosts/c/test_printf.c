@@ -339,7 +339,7 @@ static Message random_message(void) {
 static Message varied(Message message) {
   Placeholder *chosen = &message.items[rand() % message.count], before = *chosen;
   Part precision = {ONE_OF(precisions), 1 + rand() % message.argument_count};
-  switch (rand() % 10) {
+  switch (rand() % 12) {
     case 0: chosen->precision = precision; break;
     case 1: chosen->precision = precision; message.items[message.count++] = before; break;
     case 2: before.precision = precision; message.items[message.count++] = before; break;

@@ -22,6 +22,7 @@ static const Case cases[] = {
   {"one long string", "msgid \"a\"\nmsgstr \"\"\n", "\"\\\"line\\n\"\n", "", "\n\"more\"\n", "", 1, 0},
   {"one long line", "", "msgid \"%d\" msgstr \"\\101\" ", "", "", "", REPEATS, 0},
   {"placeholders", "msgid \"", "%%s", "\"\nmsgstr \"", "%%%d$s", "\"", 1, 0},
+  {"stars", "msgid \"", "%%*.*s%%#m", "\"\nmsgstr \"", "%%*.*s", "\"", 1, 0},
   {"placeholders and plural forms", "msgid \"a\"\nmsgid_plural \"", "%%s", "\"\nmsgstr[0] \"a\"\n",
    "msgstr[%d] \"%%s\"\n", "", 1, 0},
   {"faulty paragraphs", "msgid \"a\"\nmsgstr \"b\"\n", "\n\"fine\"\n", "", "\n\"unclosed\n", "", 1, REPEATS},
