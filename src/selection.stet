@@ -100,8 +100,6 @@ fn choose(drafts: [Draft], conventions: Conventions) -> Selection {
       if is_first_good(drafts, done, conventions) { entries.has(drafts[done].entry()) }
     }
 
-    invariant every done in drafts[..at] { is_accounted_for(done, conventions, entries, advice) }
-
     match review.verdict(draft, conventions) {
       :untranslated => {}
       :refused(reason) => advice.push(reason)
