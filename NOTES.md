@@ -1,7 +1,10 @@
 # Notes
 
 ## Open questions about the spec
-None.
+1. Should an unflagged original be left out if it isn't a valid format, though glibc's printf does get
+   through it? That's one that's only partly numbered, such as `%s %2$d` or `%s: %1$m`, or has a length
+   that means nothing, such as `%hs` or `%lm`. Today it's treated as `%d%` is: it isn't compared, and
+   gets a warning. So rule 1 can break there.
 
 ## Rules that must always hold
 1. No translation makes the program read an argument as the wrong type, or read one that it wasn't

@@ -72,15 +72,15 @@ NOTES.md has the finer rules.
 **The limits.** A bad translation can still reach users in these ways:
 
 - A `no-c-format` flag stops at a blank line. Where there's none, the text can't show whose flag it is.
-  So one that's left above a commented-out entry still lets the next entry off, with no advice.
+  So one that's left above an entry commented out by `#` still lets the next one off, with no advice.
 - A file whose header names GBK, BIG5, SHIFT_JIS or another charset in rule 9 of NOTES.md keeps only its
   ASCII entries. But any other unknown name is read as UTF-8, since a typo in the header mustn't cost
   a whole file. So is a file whose charset is on a faulty line. If such a file isn't in UTF-8, the few
   entries that pass for it are shown garbled.
 - A misspelled flag, such as `#, fuzy`, means nothing. So its translation is kept, with no advice.
 - An unflagged original that printf can't read to its end, such as `%d%`, isn't compared, and only gets
-  a warning. So does one that numbers only some of its placeholders. If the program does pass it to
-  printf, a translation can crash it.
+  a warning. The same goes for one that's only partly numbered, or has a length that means nothing, as
+  `%lm` does. If the program does pass it to printf, a translation can crash it.
 - A wide percent sign (`％`) may end a translation in a UTF-8 file. In a locale that lacks the sign,
   printf reads no argument for it, but returns an error.
 
