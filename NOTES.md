@@ -5,6 +5,8 @@
    through it? That's one that's only partly numbered, such as `%s %2$d` or `%s: %1$m`, or has a length
    that means nothing, such as `%hs` or `%lm`. Today it's treated as `%d%` is: it isn't compared, and
    gets a warning. So rule 1 can break there.
+2. Does a file say that it's in GBK if that line of its header has a syntax fault? Today the line is
+   left out with advice, and the file is read as UTF-8, so a few entries could be garbled.
 
 ## Rules that must always hold
 1. No translation makes the program read an argument as the wrong type, or read one that it wasn't
@@ -19,7 +21,7 @@
 9. If my file is in GBK, GB18030, BIG5, BIG5-HKSCS, SHIFT_JIS, SJIS, CP932, CP936, CP949, CP950 or
    JOHAB, and says so, none of its translations reaches users garbled.
 
-README.md gives the limits that the owner has accepted on these.
+README.md gives their limits.
 
 ## Other rules
 Placeholders
