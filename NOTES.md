@@ -1,18 +1,18 @@
 # Notes
 
 ## Open questions about the spec
-1. Should an unflagged original be left out if it isn't a valid format, though glibc's printf does get
-   through it? That's one that's only partly numbered, such as `%s %2$d` or `%s: %1$m`, or has a length
-   that means nothing, such as `%hs` or `%lm`. Today it's treated as `%d%` is: it isn't compared, and
-   gets a warning. So rule 1 can break there.
-2. Does a file say that it's in GBK if that line of its header has a syntax fault? Today the line is
-   left out with advice, and the file is read as UTF-8, so a few entries could be garbled.
+1. Should a translation be left out if some machine expands another message to its msgid, and the two
+   aren't given the same arguments? Say that `%lu file` has the plural `%lu files in %s`, or is flagged
+   `no-c-format`, and the program also has `%<PRIu64> file`. Both are kept, as the owner asked, so a
+   call for the second can get a translation that was only checked for the first. Rule 1 can break there,
+   as it does if a program uses the very same msgid in both ways.
 
 ## Rules that must always hold
 1. No translation makes the program read an argument as the wrong type, or read one that it wasn't
-   given.
+   given. One catalog is safe on every machine, whatever sizes its macros have there.
 2. A translation that's marked as needing review never reaches users.
-3. The program finds every translation that was kept, and never gets one from another context.
+3. The program finds a translation for every message that was kept, with macros or without, and never
+   gets one from another context. It promptly gets the original for any other message.
 4. One faulty entry never costs me the valid entries around it.
 5. If my translation is left out, I'm told why, and on which line.
 6. A binary catalog reads back as exactly the entries that went in.
@@ -27,12 +27,18 @@ README.md gives their limits.
 Placeholders
 - A message is compared even if it has no `c-format` flag. So "99% of" needs a `no-c-format` flag,
   since printf would read `% o` in it. An unflagged original that printf can't read to its end, such as
-  `%Y-%m-%d` or `%d%`, isn't compared, and is kept with a warning.
+  `%Y-%m-%d` or `%d%`, isn't compared, and is kept with a warning. So is one that's only partly numbered
+  or otherwise invalid, such as `%s %2$d` or `%hs`, though glibc gets through it.
 - Placeholders are C's printf's, as glibc has them. Other languages' (`{name}`, `%(name)s`, `%1`)
   aren't compared. An entry that's flagged for one, as with `python-format`, is treated like an
   unflagged one, and gets a warning if it's kept.
-- Macros such as `%<PRIu64>` aren't supported. An entry that has one is left out with advice if it's
-  flagged `c-format`, and a binary catalog with MO's system-dependent strings is refused.
+- A macro is `<PRI`, one of `d i o u x X`, a size and `>`. The size is 8, 16, 32 or 64, one of those
+  after `LEAST` or `FAST`, or else `MAX` or `PTR`. It takes the place of an integer's length and
+  conversion. Any other name, or a length before a macro, makes no placeholder.
+- A macro's type is its size and its signedness. It never matches another size or an ordinary
+  placeholder, and advice names it by a macro.
+- Macros count in every entry whose placeholders are compared. In other entries, in contexts and in the
+  header, they're plain text.
 - Signedness and size are part of a type, so `%d`, `%u`, `%hd`, `%ld` and `%c` all differ. A `*` only
   matches a `*`.
 - If the originals use a `*` argument only as a string's precision, a translation that uses it as a
@@ -45,6 +51,8 @@ Placeholders
 - `%m` may have flags, and a width and a precision in digits. It reads no argument, and only its width
   is limited to 4095. With a `*` or an argument number, it's treated as `%n` is. A space is a flag, so
   "20% more" is a format, and needs `no-c-format`.
+- A form whose `%m` has a space among its flags, as in `%d% mehr`, leaves its entry out, unless either
+  original has such a `%m` too. Any other fault in that form is reported first.
 - gettext turns `％` and `﹪` into `%` in a locale that lacks them. So after any spaces or digits, one
   has to be followed by CJK text or common punctuation, or else end the translation. In an EUC or
   GB2312 file, any such sign leaves a translation out.
@@ -56,7 +64,8 @@ Entries
   obsolete one (`#~`).
 - One bad or empty plural form leaves out the whole entry. The wrong number of forms is only a
   warning, since the header may be at fault.
-- Of several translations of one message and context, the first good one is kept.
+- Of several translations of one message and context, the first good one is kept. Messages that are
+  written differently, as with `%<PRIu64>` and `%lu`, aren't duplicates.
 - An empty context is different from none.
 - Spaces and tabs can go before or inside the brackets of `msgstr[N]`.
 - A string can't have byte 0 or 4, and can't go on to the next line by a backslash.
@@ -94,7 +103,8 @@ The header
   `Content-Type: text/plain; charset=`. So a typo in its msgid or msgstr costs only that line.
 - Text has to be valid UTF-8, unless the header names an ISO-8859, KOI8, EUC, Windows-125x or similar
   charset (src/header.stet lists them), whose bytes are kept as they are. Any other name, or none, is
-  replaced by UTF-8. A charset is kept even if a bad plural rule shares its line.
+  replaced by UTF-8. A charset is kept even if a bad plural rule shares its line. One on a line with a
+  syntax fault doesn't count.
 - If the header names no usable charset, and names one of rule 9's in upper or lower case, an entry
   with a byte beyond ASCII in its context, originals or forms is left out, with advice to convert the
   file to UTF-8. It's otherwise treated as invalid UTF-8 is, so a syntax fault or a fuzzy flag is
@@ -103,5 +113,15 @@ The header
   nonzero number. So is one that runs into a faulty line. gettext then uses English's rule.
 
 Binary catalogs
-- They're in GNU's MO format, written little-endian with no hash table, and read in either byte order.
-- One whose strings overlap, so that they add up to more than the file, is refused as damaged.
+- They're in GNU's MO format, written little-endian, and read in either byte order.
+- If no kept entry has a macro, the catalog has revision 0.0 and no hash table. Otherwise it has revision
+  0.1, and each entry with a macro in an original or a form goes in as system-dependent strings. A reader
+  that knows nothing of those still finds all the others.
+- System-dependent entries read back after the others, in the catalog's order, spelled as in a PO file.
+  In our catalogs, they're sorted by that spelling.
+- Revisions 0.0, 0.1 and 1.1 are read. Any other is refused, even 1.0.
+- A system-dependent part has to be a macro or the flag `I`, which reads back as `I`. A catalog with
+  system-dependent strings is refused if it lists any other part, even one that no string uses. We write
+  `I` as plain text.
+- One whose strings overlap, so that they add up to more than the file, is refused as damaged. A
+  system-dependent part counts as the 8 bytes that refer to it.
