@@ -272,10 +272,11 @@ fn message_for(original: Str, translation: Str) -> Text {
 }
 
 test message_for {
-  "%zu", "%s"     => "the translation reads argument 1 as a string (%s), but it's an unsigned number (%zu)"
-  "%s %s", "%2$s" => "the translation skips argument 1, but reads a later one"
-  "%.4s", "%s"    => "the translation needs the original's precision on argument 1, or it may read past the string's end"
-  "%d", "%5000d"  => "the translation has a width or precision over 4095"
+  "%zu", "%s"      => "the translation reads argument 1 as a string (%s), but it's an unsigned number (%zu)"
+  "%s %s", "%2$s"  => "the translation skips argument 1, but reads a later one"
+  "%.4s", "%s"     => "the translation needs the original's precision on argument 1, or it may read past the string's end"
+  "%d", "%d% mehr" => "the translation has % m, which shows an error message (a percent sign is %%)"
+  "%d", "%5000d"   => "the translation has a width or precision over 4095"
 }
 
 fn from_line_4(lines: [u8], charset: Str = "UTF-8") -> Outcome {
@@ -365,4 +366,10 @@ test "a string's precision can't be reused as a width or a number's precision" {
   translation = each("%2$*1$.*1$s: %3$d", "%3$.*1$d: %2$.*1$s")
   expect as_c_format("%.*s: %d", translation) == only_left_out(6, :mismatch(:pads_by_precision(1)))
   expect as_c_format("%.*s: %d", "%3$d: %2$.*1$s") == only_kept("%.*s: %d=%3$d: %2$.*1$s")
+}
+
+test "a forgotten %% before an m leaves a translation out" {
+  expect as_c_format("%d%% more", "%d% mehr") == only_left_out(6, :spaced_errno)
+  expect as_c_format("%d%% more", "%d%% mehr") == only_kept("%d%% more=%d%% mehr")
+  expect from_line_4("msgid \"20% more\"\nmsgstr \"20% mehr\"") == only_kept("20% more=20% mehr")
 }

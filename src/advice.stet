@@ -32,6 +32,8 @@ pub type Problem =
   | wide_percent
   // The text isn't ASCII, and the header says that it's in a charset such as GBK.
   | needs_converting
+  // The translation has a %m with a space among its flags, and no original does.
+  | spaced_errno
 
 Problem is Shown {
   fn text(self) -> Text {
@@ -59,6 +61,8 @@ Problem is Shown {
         "the translation has a wide percent sign that some locales could turn into a placeholder"
       :needs_converting =>
         "this text is in a charset that can't be used (convert the file to UTF-8)"
+      :spaced_errno =>
+        "the translation has % m, which shows an error message (a percent sign is %%)"
     }
   }
 }

@@ -91,6 +91,23 @@ pub fn is_format(text: [u8]) -> Bool {
   true
 }
 
+// Whether a valid format has a %m with a space among its flags, as "%d% mehr" does.
+pub fn has_spaced_errno(format: [u8]) -> Bool {
+  claim result == printf.has_spaced_errno(format)
+
+  var rest = format
+  while rest.find('%') is some(at) {
+    invariant printf.has_spaced_errno(rest) == printf.has_spaced_errno(format)
+
+    rest = rest[at + 1..]
+    end = rest.skip(0, modifiers)
+    if rest.get(end) == 'm' and rest[..end].has(' ') { return true }
+    rest = rest.strip_prefix("%") else rest
+  }
+
+  false
+}
+
 // Returns the reads, and the first hazard: a placeholder that printf understands, but isn't
 // allowed.
 fn parse(format: [u8]) -> (List<Read>, FormatFault?) fails FormatFault {
@@ -128,6 +145,9 @@ spec fn Reader.allows(self, is_numbered: Bool) -> Bool { @is_numbered != (not is
 const digits = ascii_set("0123456789")
 const flag_bytes = ascii_set("-+ #0'I")
 const max_c_int = 0x7fff_ffff
+
+// All that can come between a placeholder's % and its length or conversion.
+const modifiers = ascii_set("-+ #'I0123456789$*.")
 
 // C only promises that a conversion can make this many characters. Far more would exhaust the
 // program's memory.

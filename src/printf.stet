@@ -33,6 +33,20 @@ pub spec fn parse_after(
   parse_after(found, earlier else hazard, rest, is_numbered)
 }
 
+// Whether a format that's allowed has a %m with a space among its flags. In such a format, each %
+// begins a placeholder or a %%, and only a placeholder's flags can have a space.
+pub spec fn has_spaced_errno(text: [u8]) -> Bool {
+  decreases text.size
+
+  at = text.find('%') else return false
+  next = text[at + 1..]
+  if next is ['%', ..] { return has_spaced_errno(next[1..]) }
+
+  end = next.skip(0, before_conversion)
+  (next[..end].has(' ') and next[end..] is ['m', ..]) or has_spaced_errno(next)
+}
+
+const before_conversion = ascii_set("123456789$#0- +'I*.")
 const digits = ascii_set("0123456789")
 const flags = ascii_set("#0- +'I")
 const int_max = 2_147_483_647

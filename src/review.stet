@@ -51,7 +51,14 @@ spec fn hides_no_placeholder(draft: Draft, conventions: Conventions) -> Bool {
   if draft.flags.is_no_c_format and not draft.flags.is_c_format { return true }
   passed_to(draft) is none or every form in draft.translations {
     not wide_percent.is_unsafe(form.text, conventions.charset)
+      and not adds_spaced_errno(draft, form.text)
   }
+}
+
+spec fn adds_spaced_errno(draft: Draft, form: [u8]) -> Bool {
+  printf.has_spaced_errno(form)
+    and not printf.has_spaced_errno(draft.id)
+    and not printf.has_spaced_errno(draft.plural_id else [])
 }
 
 spec fn is_all_utf8(draft: Draft) -> Bool {
@@ -87,6 +94,9 @@ spec fn explains(reason: Advice, draft: Draft, conventions: Conventions) -> Bool
     }
     :wide_percent => any form in draft.translations {
       form.line == line and wide_percent.is_unsafe(form.text, conventions.charset)
+    }
+    :spaced_errno => any form in draft.translations {
+      form.line == line and adds_spaced_errno(draft, form.text)
     }
     :mismatch(_) => passed_to(draft) is some(passed)
       and ((line == draft.line and not arguments.is_consistent(passed))
@@ -179,6 +189,8 @@ fn check_placeholders(draft: Draft, conventions: Conventions) -> List<Advice> fa
     fail left_out(draft.line, :mismatch(mismatch))
   }
 
+  allows_spaced_errno =
+    format.has_spaced_errno(draft.id) or format.has_spaced_errno(draft.plural_id else [])
   var are_all_shown = false
   for form in draft.translations {
     reads = format.reads(form.text) catch fault {
@@ -188,6 +200,10 @@ fn check_placeholders(draft: Draft, conventions: Conventions) -> List<Advice> fa
     if passed.mismatch(reads) is some(mismatch) { fail left_out(form.line, :mismatch(mismatch)) }
     if wide_percent.is_unsafe(form.text, conventions.charset) {
       fail left_out(form.line, :wide_percent)
+    }
+
+    if not allows_spaced_errno and format.has_spaced_errno(form.text) {
+      fail left_out(form.line, :spaced_errno)
     }
 
     // A form such as "one file" needn't show the count, so long as another does.

@@ -11,6 +11,7 @@ fn shown(item: Advice) -> Text {
     :mismatch(:pads_by_precision(_)) => "pads_by_precision"
     :unused_argument => "unused_argument"
     :unchecked => "unchecked"
+    :spaced_errno => "spaced_errno"
     else => item.message
   }
 
@@ -59,6 +60,17 @@ test judged {
   "c-format", "A file in %s|%d files in %s", "Plik w %s|%d w %s" => "left out 2:ambiguous"
   "c-format", "%.*s|%.*s", "%.*s|%2$*1$.*1$s"           => "left out 5:pads_by_precision"
   "c-format", "%.*s|%2$*1$.*1$s", "%2$*1$.*1$s|%.*s"    => "kept"
+
+  // A space in a %m is taken for a forgotten %%, unless an original has one.
+  "", "%d%% more", "%d% mehr"                           => "left out 3:spaced_errno"
+  "c-format", "%m", "%-# 20.5m"                         => "left out 3:spaced_errno"
+  "c-format", "%d", "%d%%% m"                           => "left out 3:spaced_errno"
+  "c-format", "%d", "% d m %-m %% m"                    => "kept"
+  "c-format", "%d", "% m %s"                            => "left out 3:wrong_type"
+  "c-format", "a|%d", "a|%d% mehr"                      => "left out 5:spaced_errno"
+  "c-format", "a|% 5m", "% m|b"                         => "kept"
+  "no-c-format", "a fifth more", "20% mehr"             => "kept"
+  "", "20%", "20% mehr"                                 => "kept 2:unchecked"
 
   // A missing flag doesn't let a translation off.
   "", "%d files", "%s plików"                           => "left out 3:wrong_type"

@@ -157,7 +157,8 @@ static void test_lengths(void) {
 }
 
 // Tries every spelling of %m that these parts make. It's allowed just if glibc reads no argument for
-// it, doesn't pad it past the limit, and it has no number. A missing flag changes nothing.
+// it, doesn't pad it past the limit, and it has no number. A missing flag changes nothing. Only an
+// original can bring in one with a space.
 static void test_errno(void) {
   static const char *const numbers[] = {"", "1$", "2$"};
   static const char *const flags[] = {"", "#", "-", "0", "+", " ", "'", "I", "-#"};
@@ -179,7 +180,8 @@ static void test_errno(void) {
 
     for (int is_string_numbered = 0; is_string_numbered <= 1; is_string_numbered++) {
       sprintf(format, "%s: %s", is_string_numbered ? "%1$s" : "%s", placeholder);
-      check(is_kept("%s", format) == is_allowed, "a translation's %m was misjudged", "%s", format);
+      check(is_kept("%s", format) == (is_allowed && *flag != ' '), "a translation's %m was misjudged", "%s", format);
+      check(is_kept("%s% m", format) == is_allowed, "a translation's %m was misjudged", "%s% m", format);
       check(is_kept(format, "%s") == is_allowed, "an original's %m was misjudged", format, "%s");
 
       // An unflagged original that's only partly numbered isn't taken for a format.
