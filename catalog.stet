@@ -37,7 +37,8 @@ export fn compile(source: [u8]) -> Compiled fails mo.TooLarge {
   Compiled { binary, advice }
 }
 
-// Returns the entries of a binary catalog, in the order that it has them.
+// Returns the entries of a binary catalog, in the order that it has them. The system-dependent ones
+// come last, with their macros spelled as in a PO file.
 export fn read_entries(binary: [u8]) -> List<Entry> fails mo.Unreadable {
   claim terminates
 

@@ -4,7 +4,10 @@
 // strings. Each table has a size and an offset for every string, and a zero byte follows each
 // string. No hash table is written, so gettext finds a key by binary search.
 
+part mo_system
+
 import ./entry { Entry, context_end }
+import ./macros
 
 const magic: u32 = 0x950412de
 const header_size = 28
@@ -15,15 +18,16 @@ const max_file_size = 0xffff_ffff  // Offsets have 32 bits.
 pub data TooLarge {}
 
 // Why a binary catalog can't be read.
-pub type Unreadable = not_a_catalog | unsupported_revision | damaged
+pub type Unreadable = not_a_catalog | unsupported_revision | damaged | unsupported_part
 
 Unreadable is Shown {
   fn text(self) -> Text {
     match self {
       :not_a_catalog => "this isn't a binary catalog"
-      :unsupported_revision =>
-        "this catalog has system-dependent strings, or is of a later revision"
+      :unsupported_revision => "this catalog's revision isn't 0.0, 0.1 or 1.1"
       :damaged => "this catalog is cut short or damaged"
+      :unsupported_part =>
+        "this catalog has a system-dependent part that isn't a known integer macro or the flag I"
     }
   }
 }
@@ -41,11 +45,16 @@ pub spec fn is_too_large(entries: [Entry]) -> Bool {
   header_size + strings.sum(string => slot_size + string.size + 1) >= 1 << 32
 }
 
-// Returns the entries of a catalog of either byte order.
+// Returns the entries of a catalog of either byte order. The system-dependent ones come last.
 pub fn decode(file: [u8]) -> List<Entry> fails Unreadable {
   strings = decode_strings(file)
-  count = strings.size / 2
-  List.filled_by(count, at => entry_of(strings[at], strings[count + at]))
+  system = decode_system_strings(file, file.size - strings.sum(string => string.size))
+  (count, system_count) = (strings.size / 2, system.size / 2)
+  var entries = List.filled_by(count, at => entry_of(strings[at], strings[count + at]))
+  entries.append(
+    List.filled_by(system_count, at => entry_of(system[at], system[system_count + at]))
+  )
+  entries
 }
 
 fn original_string(entry: Entry) -> List<u8> {
@@ -120,9 +129,8 @@ fn decode_strings(file: [u8]) -> List<[u8]> fails Unreadable {
   if file.le32(0) != magic and file.be32(0) != magic { fail :not_a_catalog }
   if file.size < header_size { fail :damaged }
 
-  // Revision 0.1 can keep more strings in other tables, which would be lost without a word.
-  revision = word_at(file, 4)
-  if revision > 1 or (revision == 1 and word_at(file, 36) > 0) { fail :unsupported_revision }
+  // Another revision could keep more strings in other tables, which would be lost without a word.
+  if word_at(file, 4) is not 0 | 1 | 0x1_0001 { fail :unsupported_revision }
 
   count = word_at(file, 8)
   originals = word_at(file, 12)

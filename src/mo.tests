@@ -9,8 +9,8 @@ fn sample() -> List<Entry> {
   ]
 }
 
-fn with_word(at: Size, word: u32) -> List<u8> {
-  var file = copy little_endian
+fn with_word(at: Size, word: u32, original: [u8] = little_endian) -> List<u8> {
+  var file = copy original
   file.store_le32(at, word)
   file
 }
@@ -60,5 +60,53 @@ test "strings that add up to more than the file are refused" {
 }
 
 test "a revision that may hide strings is refused" {
-  expect decode(with_word(4, each(1, 2, 0x10001))) fails :unsupported_revision
+  expect decode(
+    with_word(4, each(2, 0x1_0000, 0x1_0002, 0x2_0000, 0x2_0001))
+  ) fails :unsupported_revision
+}
+
+// GNU msgfmt made these from the entries of `system_sample`, at revision 1.1.
+const system_little: [u8] = embed "samples/system_little.mo"
+const system_big: [u8] = embed "samples/system_big.mo"
+
+fn singular(id: Str, translation: Str) -> Entry {
+  Entry { id: id.bytes, translations: [translation.bytes] }
+}
+
+fn system_sample() -> List<Entry> {
+  [
+    singular("", "Content-Type: text/plain; charset=UTF-8\n"),
+    singular("Quit", "Koniec"),
+    singular("Copied %<PRIu64> bytes to %s", "Do %2$s skopiowano %1$<PRIu64> B"),
+    singular("%d new", "Nowe: %Id"),
+  ]
+}
+
+test "system-dependent entries come last, spelled as in a PO file" {
+  expect decode(each(system_little, system_big)) == system_sample()
+  expect decode(with_word(4, 1, system_little)) == system_sample()
+}
+
+test "a catalog with system-dependent strings that's cut short anywhere is refused" {
+  file = each(system_little, system_big)
+  expect decode(file[..each(4..file.size)]) fails :damaged
+}
+
+test "a system-dependent count, size, offset or part's number that's out of range is refused" {
+  names = word_at(system_little, 32)
+  originals = word_at(system_little, 40)
+  first = word_at(system_little, originals)
+  at = each(32, 40, 44, names, names + 4, originals, first, first + 4, first + 8, first + 16)
+  expect decode(with_word(at, 0xffff_fffe, system_little)) fails :damaged
+  expect decode(with_word(each(28, 36), 0xffff_fffe, system_little)) fails :damaged
+}
+
+test "a part's name and a system-dependent string have to end in a zero byte" {
+  expect decode(with_word(word_at(system_little, 32), each(0, 6), system_little)) fails :damaged
+  expect decode(concat([system_little[..system_little.size - 1], "x"])) fails :damaged
+}
+
+test "any other system-dependent part is refused" {
+  file = system_little.replace("PRIu64", each("PRIu63", "PRIs64", "SCNu64", "PRIuma"))
+  expect decode(file) fails :unsupported_part
 }

@@ -1,0 +1,30 @@
+// The macros of C's <inttypes.h>. Where a program has "%" PRIu64, a PO file has %<PRIu64>.
+
+// The size of an integer, by the end of its macros' names.
+pub table MacroSize | suffix: Str {
+  exact_8           | "8"
+  exact_16          | "16"
+  exact_32          | "32"
+  exact_64          | "64"
+  least_8           | "LEAST8"
+  least_16          | "LEAST16"
+  least_32          | "LEAST32"
+  least_64          | "LEAST64"
+  fast_8            | "FAST8"
+  fast_16           | "FAST16"
+  fast_32           | "FAST32"
+  fast_64           | "FAST64"
+  max               | "MAX"
+  pointer           | "PTR"
+}
+
+pub data Macro { is_signed: Bool, size: MacroSize }
+
+// Returns the macro that has a name such as PRIu64.
+pub fn named(name: [u8]) -> Macro? {
+  ['P', 'R', 'I', letter, ..] = name else return none
+  if letter is not 'd' | 'i' | 'o' | 'u' | 'x' | 'X' { return none }
+
+  size = try MacroSize.all.first_where(each => each.suffix.bytes == name[4..])
+  Macro { is_signed: letter is 'd' | 'i', size }
+}
