@@ -20,7 +20,7 @@ pub data Compiled {
 // call. The catalog always has a header.
 export fn compile(source: [u8]) -> Compiled fails mo.TooLarge {
   claim terminates
-  claim fails == mo.is_too_large(contents_for(source).entries)
+  claim fails == mo.is_too_large(contents_for(source).entries, [])
   claim if succeeds { is_sound_header(source, read_entries(result.binary)[0]) }
   claim if succeeds {
     is_faithful(source, read_entries(result.binary)[1..], result.advice)

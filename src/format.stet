@@ -1,5 +1,6 @@
 // Works out which arguments C's printf reads for a format, and as what types.
 
+import ./macros { Piece, Template }
 import ./printf
 
 // The size of an integer, by the letters that ask for it.
@@ -106,6 +107,25 @@ pub fn has_spaced_errno(format: [u8]) -> Bool {
   }
 
   false
+}
+
+// Cuts the text at each placeholder's macro. From `start` on, it has to be made of valid formats.
+pub fn cut_at_macros(text: [u8], start: Size) -> Template {
+  require start <= text.size
+
+  var pieces = List<Piece>(), piece_start = 0, at = start
+  while text[at..].find('%') is some(distance) {
+    at = text.skip(at + distance + 1, modifiers)
+    if macros.name_at(text[at..]) is some(name) {
+      pieces.push(Piece { text: text[piece_start..at], name })
+      at += name.size + 2
+      piece_start = at
+    } else if text.get(at) == '%' {
+      at += 1
+    }
+  }
+
+  Template { pieces, tail: text[piece_start..] }
 }
 
 // Returns the reads, and the first hazard: a placeholder that printf understands, but isn't

@@ -72,3 +72,17 @@ test summary {
   "%s %1$m"                   => "mixed_numbering"
   "%lm"                       => "malformed"
 }
+
+fn cut(format: Str) -> Text {
+  template = cut_at_macros(format, 0)
+  pieces = template.pieces.flat_map(piece => concat([piece.text, "[", piece.name, "]"]))
+  (pieces + template.tail).utf8_lossy()
+}
+
+test cut {
+  "%<PRIu64>%<PRIXPTR>"             => "%[PRIu64]%[PRIXPTR]"
+  "%3$-+ #0'I*1$.*2$<PRId8> B"      => "%3$-+ #0'I*1$.*2$[PRId8] B"
+  "%%<PRIu8> %%%<PRIu8> %%5<PRIu8>" => "%%<PRIu8> %%%[PRIu8] %%5<PRIu8>"
+  "<PRIu8> %d<PRIu8> %m<PRIu8>"     => "<PRIu8> %d<PRIu8> %m<PRIu8>"
+  "%<PRIu8><PRIu8>"                 => "%[PRIu8]<PRIu8>"
+}

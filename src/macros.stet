@@ -28,3 +28,16 @@ pub fn named(name: [u8]) -> Macro? {
   size = try MacroSize.all.first_where(each => each.suffix.bytes == name[4..])
   Macro { is_signed: letter is 'd' | 'i', size }
 }
+
+// A string that's cut at its macros.
+pub data Template { pieces: List<Piece>, tail: List<u8> }
+
+// Some text, and the name of the macro that follows it.
+pub data Piece { text: List<u8>, name: List<u8> }
+
+// Returns the name of the macro that the text starts with, which is between a < and a >.
+pub fn name_at(text: [u8]) -> [u8]? {
+  rest = try text.strip_prefix("<")
+  name = rest[..try rest.find('>')]
+  if named(name) is none { none } else { name }
+}

@@ -2,12 +2,15 @@
 //
 // A file has seven 32-bit words, a table of originals, a table of translations, and then the
 // strings. Each table has a size and an offset for every string, and a zero byte follows each
-// string. No hash table is written, so gettext finds a key by binary search.
+// string. gettext finds a key by binary search, so a hash table is only written with
+// system-dependent strings, which need one.
 
 part mo_system
 
 import ./entry { Entry, context_end }
-import ./macros
+import ./format
+import ./hash_table
+import ./macros { Template }
 
 const magic: u32 = 0x950412de
 const header_size = 28
@@ -32,17 +35,26 @@ Unreadable is Shown {
   }
 }
 
-// Returns a little-endian catalog of the entries, in the order given. gettext needs them to be
-// sorted by key.
-pub fn encode(entries: [Entry]) -> List<u8> fails TooLarge {
-  claim fails == is_too_large(entries)
+// Returns a little-endian catalog of the entries, in the order given. gettext needs the plain ones
+// to be sorted by key. The others go in as system-dependent strings, and have to be valid formats.
+pub fn encode(plain: [Entry], with_macros: [Entry] = []) -> List<u8> fails TooLarge {
+  claim fails == is_too_large(plain, with_macros)
 
-  encode_strings(entries.map(original_string) + entries.map(translation_string))
+  if with_macros.is_empty() { return encode_strings(strings_of(plain), header_size) }
+
+  var file = encode_strings(strings_of(plain), system_header_size)
+  add_hash_table(edit file, plain.map(entry => hash_table.hash_of(entry.key())), with_macros.size)
+  add_system_strings(edit file, strings_of(with_macros).map(template_of))
+  file
 }
 
-pub spec fn is_too_large(entries: [Entry]) -> Bool {
-  strings = entries.map(original_string) + entries.map(translation_string)
-  header_size + strings.sum(string => slot_size + string.size + 1) >= 1 << 32
+pub spec fn is_too_large(plain: [Entry], with_macros: [Entry]) -> Bool {
+  plain_size = strings_of(plain).sum(string => slot_size + string.size + 1)
+  if with_macros.size == 0 { return header_size + plain_size >= 1 << 32 }
+
+  slot_count = hash_table.size_for(plain.size + with_macros.size) else return true
+  templates = strings_of(with_macros).map(template_of)
+  padded(system_header_size + plain_size) + 4 * slot_count + system_size(templates) >= 1 << 32
 }
 
 // Returns the entries of a catalog of either byte order. The system-dependent ones come last.
@@ -57,11 +69,20 @@ pub fn decode(file: [u8]) -> List<Entry> fails Unreadable {
   entries
 }
 
+fn strings_of(entries: [Entry]) -> List<List<u8>> {
+  entries.map(original_string) + entries.map(translation_string)
+}
+
 fn original_string(entry: Entry) -> List<u8> {
   if entry.plural_id is some(plural_id) { entry.key() + [0] + plural_id } else { entry.key() }
 }
 
 fn translation_string(entry: Entry) -> List<u8> { entry.translations.join([0]) }
+
+// A context is plain text, whatever it has in it.
+fn template_of(string: [u8]) -> Template {
+  format.cut_at_macros(string, string.find(context_end) else 0)
+}
 
 fn entry_of(original: [u8], translation: [u8]) -> Entry {
   (key, plural_id) = original.cut(0)
@@ -80,33 +101,34 @@ fn forms_in(translation: [u8]) -> List<List<u8>> {
   translation.split(0).list().map(form => copy form)
 }
 
-// `strings` has all the originals, and then all the translations.
-fn encode_strings(strings: [List<u8>]) -> List<u8> fails TooLarge {
-  require strings.size % 2 == 0
+// `strings` has all the originals, and then all the translations. `tables` is where the header
+// ends.
+fn encode_strings(strings: [List<u8>], tables: Size) -> List<u8> fails TooLarge {
+  require strings.size % 2 == 0, header_size <= tables <= system_header_size
 
-  claim if succeeds { holds(result, strings) }
-  claim fails == (header_size + strings.sum(string => slot_size + string.size + 1) > max_file_size)
+  claim if succeeds { holds(result, strings, tables) and result.le32(4) == 0 }
+  claim fails == (tables + strings.sum(string => slot_size + string.size + 1) > max_file_size)
 
   count = strings.size / 2
-  tables_end = header_size + slot_size * strings.size
+  tables_end = tables + slot_size * strings.size
   if tables_end > max_file_size { fail TooLarge {} }
 
   var file = List.filled(tables_end, u8(0))
   file.store_le32(0, magic)
   file.store_le32(8, u32(count))
-  file.store_le32(12, header_size)
-  file.store_le32(16, u32(header_size + slot_size * count))
+  file.store_le32(12, u32(tables))
+  file.store_le32(16, u32(tables + slot_size * count))
   file.store_le32(24, u32(tables_end))  // This is where a hash table would be.
   for at, string in strings {
-    invariant has_header(file, count)
+    invariant has_header(file, count, tables) and file.le32(4) == 0
     invariant file.size == tables_end + strings[..at].sum(done => done.size + 1)
       and file.size <= max_file_size
     invariant every done in 0..at {
-      has_string(file, header_size + slot_size * done, strings[done], tables_end)
+      has_string(file, tables + slot_size * done, strings[done], tables_end)
     }
 
     if file.size + string.size >= max_file_size { fail TooLarge {} }
-    slot = header_size + slot_size * at
+    slot = tables + slot_size * at
     file.store_le32(slot, u32(string.size))
     file.store_le32(slot + 4, u32(file.size))
     file.extend(string)
@@ -119,7 +141,7 @@ fn encode_strings(strings: [List<u8>]) -> List<u8> fails TooLarge {
 // Returns all the originals, and then all the translations.
 fn decode_strings(file: [u8]) -> List<[u8]> fails Unreadable {
   claim every written: List<List<u8>> {
-    if holds(file, written) {
+    if (file.le32(4) == 0 or file.le32(4) == 1) and holds(file, written, file.le32(12) else 0) {
       succeeds
         and result.size == written.size
         and every at in 0..written.size { result[at] == written[at] }
@@ -139,7 +161,7 @@ fn decode_strings(file: [u8]) -> List<[u8]> fails Unreadable {
   for at in 0..2 * count {
     invariant strings.size == at and total_size <= file.size
     invariant every written: List<List<u8>> {
-      if holds(file, written) {
+      if holds(file, written, originals) {
         total_size == written[..at].sum(done => done.size)
           and every done in 0..at { strings[done] == written[done] }
       }
@@ -175,27 +197,21 @@ fn word_at(file: [u8], at: Int) -> Int fails Unreadable {
 }
 
 // The layout that's written, for the proofs.
-spec fn holds(file: [u8], strings: [List<u8>]) -> Bool {
+spec fn holds(file: [u8], strings: [List<u8>], tables: Int) -> Bool {
   strings.size % 2 == 0
-    and has_header(file, strings.size / 2)
+    and has_header(file, strings.size / 2, tables)
     and strings.sum(string => string.size) <= file.size
     and every at in 0..strings.size {
-      has_string(
-        file,
-        header_size + slot_size * at,
-        strings[at],
-        header_size + slot_size * strings.size,
-      )
+      has_string(file, tables + slot_size * at, strings[at], tables + slot_size * strings.size)
     }
 }
 
-spec fn has_header(file: [u8], count: Int) -> Bool {
-  file.size >= header_size + 2 * slot_size * count
+spec fn has_header(file: [u8], count: Int, tables: Int) -> Bool {
+  file.size >= tables + 2 * slot_size * count
     and file.le32(0) == magic
-    and file.le32(4) == 0
     and (file.le32(8) is some(word) and word == count)
-    and file.le32(12) == header_size
-    and (file.le32(16) is some(offset) and offset == header_size + slot_size * count)
+    and (file.le32(12) is some(start) and start == tables)
+    and (file.le32(16) is some(offset) and offset == tables + slot_size * count)
 }
 
 spec fn has_string(file: [u8], slot: Int, string: [u8], tables_end: Int) -> Bool {

@@ -36,6 +36,7 @@ test "entries read back as they were written" (messages: List<Message>) {
   })
 
   expect decode(encode(entries)) == entries
+  expect decode(encode(entries[..entries.size / 2], entries[entries.size / 2..])) == entries
 }
 
 test "another kind of file is refused" {
@@ -88,7 +89,8 @@ test "system-dependent entries come last, spelled as in a PO file" {
 }
 
 test "a catalog with system-dependent strings that's cut short anywhere is refused" {
-  file = each(system_little, system_big)
+  ours = encode(system_sample()[..2], system_sample()[2..])
+  file = each(system_little, system_big, ours[..])
   expect decode(file[..each(4..file.size)]) fails :damaged
 }
 
@@ -109,4 +111,24 @@ test "a part's name and a system-dependent string have to end in a zero byte" {
 test "any other system-dependent part is refused" {
   file = system_little.replace("PRIu64", each("PRIu63", "PRIs64", "SCNu64", "PRIuma"))
   expect decode(file) fails :unsupported_part
+}
+
+test "system-dependent strings that add up to more than the file are refused" {
+  var file = encode([], [singular(each("a", "%<PRIu8>").repeat(500), "b")])
+  file.copy_items(word_at(file, 40), word_at(file, 44), 4)
+  expect decode(file) fails :damaged
+}
+
+test "a reader that knows nothing of system-dependent strings finds the other entries" {
+  entries = system_sample()
+  file = encode(entries[..2], entries[2..])
+  expect word_at(file, 4) == 1 and decode(file) == entries
+  expect decode(with_word(4, 0, file)) == entries[..2]
+}
+
+test "tables and descriptors are aligned" {
+  text = "a".repeat(each(0..4))
+  file = encode([singular("a", text)], [singular("%<PRIu8>{text}", "b")])
+  offsets_at = [12, 16, 24, 32, 40, 44, word_at(file, 40), word_at(file, 44)]
+  expect offsets_at.all(at => word_at(file, at) % 4 == 0)
 }

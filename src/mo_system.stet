@@ -14,8 +14,106 @@ const system_count_at = 36
 const system_originals_at = 40
 const system_translations_at = 44
 
+const system_header_size = 48
 const pair_size = 8
 const no_part = 0xffff_ffff  // This marks a descriptor's last pair.
+
+// The table has only the plain keys, with room for gettext to add the others.
+fn add_hash_table(edit file: List<u8>, hashes: [u32], system_count: Size) fails TooLarge {
+  require file.size >= system_header_size
+
+  size = hash_table.size_for(hashes.size + system_count) else fail TooLarge {}
+  file.grow_to(file.size.round_up(4), 0)
+  start = append_words(edit file, hash_table.build(hashes, size))
+  file.store_le32(20, u32(size))
+  file.store_le32(24, start)
+}
+
+// `templates` has all the originals, and then all the translations.
+fn add_system_strings(edit file: List<u8>, templates: [Template]) fails TooLarge {
+  require file.size >= system_header_size
+
+  names = names_in(templates)
+  name_table = append_names(edit file, names)
+  var descriptors = List<u32>()
+  for template in templates {
+    descriptors.push(append_template(edit file, template, names))
+  }
+
+  tables = append_words(edit file, descriptors)
+  count = u32(templates.size / 2)
+  file.store_le32(4, 1)
+  file.store_le32(name_count_at, u32(names.size))
+  file.store_le32(names_at, name_table)
+  file.store_le32(system_count_at, count)
+  file.store_le32(system_originals_at, tables)
+  file.store_le32(system_translations_at, tables + 4 * count)
+}
+
+fn names_in(templates: [Template]) -> List<List<u8>> {
+  var names = List<List<u8>>()
+  for template in templates {
+    for piece in template.pieces { names.push_unique(piece.name) }
+  }
+
+  names
+}
+
+// Returns the offset of the names' table.
+fn append_names(edit file: List<u8>, names: [List<u8>]) -> u32 fails TooLarge {
+  var words = List<u32>()
+  for name in names {
+    start = append_block(edit file, name + [0])
+    words.extend([u32(name.size + 1), start])
+  }
+
+  append_words(edit file, words)
+}
+
+// Returns the offset of the string's descriptor.
+fn append_template(edit file: List<u8>, template: Template, names: [List<u8>]) -> u32
+    fails TooLarge {
+  text = template.pieces.flat_map(piece => piece.text) + template.tail + [0]
+  var words: List<u32> = [append_block(edit file, text)]
+  for piece in template.pieces {
+    number = names.find(piece.name) else panic("each piece's name is listed")
+    words.extend([u32(piece.text.size), u32(number)])
+  }
+
+  words.extend([u32(template.tail.size + 1), no_part])
+  append_words(edit file, words)
+}
+
+fn append_words(edit file: List<u8>, words: [u32]) -> u32 fails TooLarge {
+  start = file.size
+  if start + 4 * words.size > max_file_size { fail TooLarge {} }
+  for word in words { file.put_le32(word) }
+  u32(start)
+}
+
+// Returns the block's offset. It's padded, since gettext reads words in place, and some machines
+// need them to be aligned.
+fn append_block(edit file: List<u8>, block: [u8]) -> u32 fails TooLarge {
+  start = file.size
+  end = start + block.size.round_up(4)
+  if end > max_file_size { fail TooLarge {} }
+  file.extend(block)
+  file.grow_to(end, 0)
+  u32(start)
+}
+
+spec fn padded(size: Int) -> Int { (size + 3) / 4 * 4 }
+
+// How many bytes the strings take, with their names and tables.
+spec fn system_size(templates: [Template]) -> Int {
+  names_in(templates).sum(name => slot_size + padded(name.size + 1))
+    + templates.sum(template => 4 + template_size(template))
+}
+
+spec fn template_size(template: Template) -> Int {
+  text_size = template.pieces.sum(piece => piece.text.size) + template.tail.size + 1
+  padded(text_size) + 4 + pair_size * (template.pieces.size + 1)
+}
 
 // Returns all the originals, and then all the translations, spelled as in a PO file. `room` is how
 // much of the file the other strings have left.
