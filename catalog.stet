@@ -20,7 +20,7 @@ pub data Compiled {
 // call. The catalog always has a header.
 export fn compile(source: [u8]) -> Compiled fails mo.TooLarge {
   claim terminates
-  claim fails == mo.is_too_large(contents_for(source).entries, [])
+  claim fails == mo.is_too_large(contents_for(source).plain, contents_for(source).with_macros)
   claim if succeeds { is_sound_header(source, read_entries(result.binary)[0]) }
   claim if succeeds {
     is_faithful(source, read_entries(result.binary)[1..], result.advice)
@@ -30,9 +30,12 @@ export fn compile(source: [u8]) -> Compiled fails mo.TooLarge {
     has_nothing_garbled(source, read_entries(result.binary)[1..])
   }
 
-  Selection { entries, advice } = contents_for(source)
-  binary = mo.encode(entries)
-  proof mo.reads_back(entries)
+  claim if succeeds { is_in_order(source, read_entries(result.binary)[1..]) }
+
+  Selection { plain, with_macros, advice } = contents_for(source)
+  binary = mo.encode(plain, with_macros)
+  spec entries = plain + with_macros
+  proof mo.reads_back(plain, with_macros)
   prove every at in 0..entries.size { mo.decode(binary)[at] == entries[at] }
   Compiled { binary, advice }
 }
@@ -49,21 +52,23 @@ export fn read_entries(binary: [u8]) -> List<Entry> fails mo.Unreadable {
 export fn explain(reason: mo.Unreadable) -> Text { reason.text() }
 
 fn contents_for(source: [u8]) -> Selection {
-  claim result.entries.size > 0 and is_faithful(source, result.entries[1..], result.advice)
-  claim result.entries.size > 0 and is_sound_header(source, result.entries[0])
-  claim result.entries.size > 0 and has_nothing_garbled(source, result.entries[1..])
-  claim every at in 0..result.entries.size { result.entries[at].is_storable() }
+  claim result.plain.size > 0 and is_faithful(source, result.entries()[1..], result.advice)
+  claim result.plain.size > 0 and is_sound_header(source, result.entries()[0])
+  claim result.plain.size > 0 and has_nothing_garbled(source, result.entries()[1..])
+  claim result.plain.size > 0 and is_in_order(source, result.entries()[1..])
+  claim every entry in result.entries() { entry.is_storable() }
 
   po.Document { drafts, stray_lines } = po.parse(source)
   spec all = drafts
   (head, others) = header.separate(drafts)
   selected = selection.select(others, head.conventions)
+  spec kept = selected.entries()
   prove every at, draft in all {
     if others == all.without(at) and (draft.has_empty_key() or draft.fault is not none) {
-      selection.has_each_first_good(selected.entries, all, head.conventions)
+      selection.has_each_first_good(kept, all, head.conventions)
     }
   } by {
-    selection.bad_draft_costs_nothing(selected.entries, all, at, head.conventions)
+    selection.bad_draft_costs_nothing(kept, all, at, head.conventions)
   }
 
   // A stray line inside an entry is also that entry's fault, and is only reported once.
@@ -75,13 +80,17 @@ fn contents_for(source: [u8]) -> Selection {
   prove every item in head.advice { advice.has(item) }
   prove every item in selected.advice { advice.has(item) }
   prove every draft in others {
-    selection.is_accounted_for(draft, head.conventions, selected.entries, advice)
+    selection.is_accounted_for(draft, head.conventions, kept, advice)
   }
 
-  spec kept = selected.entries
-  entries = [head.entry()] + selected.entries
-  prove entries[1..] == kept
-  Selection { entries, advice }
+  contents = Selection {
+    plain: [head.entry()] + selected.plain,
+    with_macros: selected.with_macros,
+    advice,
+  }
+
+  prove contents.entries()[1..] == kept
+  contents
 }
 
 // What holds of a catalog's first entry.
@@ -99,11 +108,25 @@ spec fn is_faithful(source: [u8], entries: [Entry], advice: [Advice]) -> Bool {
   conventions = header.separate(drafts).0.conventions
   (every entry in entries { selection.is_from_a_good_draft(entry, drafts, conventions) })
     and selection.has_each_first_good(entries, drafts, conventions)
-    and (every at in 1..entries.size { entries[at - 1].key() < entries[at].key() })
+    and entries.all_distinct(entry => entry.key())
     and (every at in 1..advice.size { advice[at - 1].line <= advice[at].line })
     and every draft in drafts {
       draft.has_empty_key() or selection.is_accounted_for(draft, conventions, entries, advice)
     }
+}
+
+// The entries with macros come after the others, and each kind is sorted.
+spec fn is_in_order(source: [u8], entries: [Entry]) -> Bool {
+  any count in 0..=entries.size {
+    is_table(source, entries[..count], false) and is_table(source, entries[count..], true)
+  }
+}
+
+spec fn is_table(source: [u8], entries: [Entry], has_macros: Bool) -> Bool {
+  drafts = po.parse(source).drafts
+  conventions = header.separate(drafts).0.conventions
+  selection.are_sorted(entries)
+    and selection.are_of_one_kind(entries, has_macros, drafts, conventions)
 }
 
 // The catalog for a file in a charset such as GBK names UTF-8, and only ASCII is the same in both.

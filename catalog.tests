@@ -1,5 +1,6 @@
 import ./src/advice { Problem, Severity }
 import ./src/arguments { WrongType }
+import ./src/format { FormatFault }
 
 fn shown(entry: Entry) -> Text {
   context = entry.context.map(text => "{text.utf8_lossy()}|") else ""
@@ -272,16 +273,21 @@ fn message_for(original: Str, translation: Str) -> Text {
 }
 
 test message_for {
-  "%zu", "%s"      => "the translation reads argument 1 as a string (%s), but it's an unsigned number (%zu)"
-  "%s %s", "%2$s"  => "the translation skips argument 1, but reads a later one"
-  "%.4s", "%s"     => "the translation needs the original's precision on argument 1, or it may read past the string's end"
-  "%d", "%d% mehr" => "the translation has % m, which shows an error message (a percent sign is %%)"
-  "%d", "%5000d"   => "the translation has a width or precision over 4095"
+  "%zu", "%s"               => "the translation reads argument 1 as a string (%s), but it's an unsigned number (%zu)"
+  "%s %s", "%2$s"           => "the translation skips argument 1, but reads a later one"
+  "%.4s", "%s"              => "the translation needs the original's precision on argument 1, or it may read past the string's end"
+  "%d", "%d% mehr"          => "the translation has % m, which shows an error message (a percent sign is %%)"
+  "%<PRIx32>", "%<PRIiMAX>" => "the translation reads argument 1 as a signed number (%<PRIdMAX>), but it's an unsigned number (%<PRIu32>)"
+  "%d", "%5000d"            => "the translation has a width or precision over 4095"
+}
+
+fn below_header(lines: [u8], charset: Str = "UTF-8") -> List<u8> {
+  head = "msgid \"\"\nmsgstr \"Content-Type: text/plain; charset={charset}\\n\"\n\n"
+  concat([head, lines])
 }
 
 fn from_line_4(lines: [u8], charset: Str = "UTF-8") -> Outcome {
-  head = "msgid \"\"\nmsgstr \"Content-Type: text/plain; charset={charset}\\n\"\n\n"
-  outcome(concat([head, lines]))
+  outcome(below_header(lines, charset))
 }
 
 fn only_kept(entry: Str) -> Outcome {
@@ -372,4 +378,129 @@ test "a forgotten %% before an m leaves a translation out" {
   expect as_c_format("%d%% more", "%d% mehr") == only_left_out(6, :spaced_errno)
   expect as_c_format("%d%% more", "%d%% mehr") == only_kept("%d%% more=%d%% mehr")
   expect from_line_4("msgid \"20% more\"\nmsgstr \"20% mehr\"") == only_kept("20% more=20% mehr")
+}
+
+// The catalog's revision, and how many ordinary entries it has, counting the header.
+fn layout(lines: Str) -> (u32?, u32?) {
+  binary = compile(below_header(lines)).binary
+  (binary.le32(4), binary.le32(8))
+}
+
+const quit = "msgid \"Quit\"\nmsgstr \"Koniec\""
+
+const copied = """
+  msgid "Copied %<PRIu64> bytes to %s"
+  msgstr "Do %2$s skopiowano %1$<PRIu64> B"
+  """
+
+test "an entry with a macro is kept, and reads back after the others" {
+  lines = "#, c-format\n{copied}\n\n{quit}"
+  found = from_line_4(lines)
+  expect found.kept
+    == ["Quit=Koniec", "Copied %<PRIu64> bytes to %s=Do %2$s skopiowano %1$<PRIu64> B"]
+  expect found.left_out == [] and found.warnings == []
+  expect layout(lines) == (1, 2)
+}
+
+test "a macro in an entry that's left out doesn't change the catalog" {
+  lines = "#, fuzzy, c-format\n{copied}\n\n{quit}"
+  expect compile(below_header(lines)).binary == compile(below_header(quit)).binary
+  expect layout(lines) == (0, 2)
+}
+
+test "a macro only matches one of its own size and signedness" {
+  expect as_c_format("%<PRIu32> items", "%#06<PRIx32>") == only_kept("%<PRIu32> items=%#06<PRIx32>")
+  found = as_c_format("%<PRIu32> items", each("%u", "%<PRId32>", "%<PRIu64>", "%<PRIuLEAST32>"))
+  expect found.left_out is [(6, :mismatch(:wrong_type(_)))]
+  expect found.kept == [] and found.warnings == []
+}
+
+test "a macro that's misspelled, has a length or is too wide leaves a translation out" {
+  (translation, fault) = each(
+    ("%<PRIu33>", FormatFault.system_macro),
+    ("%<PRIu32", FormatFault.system_macro),
+    ("%l<PRIu32>", FormatFault.malformed),
+    ("%5000<PRIu32>", FormatFault.too_wide),
+  )
+
+  expect as_c_format("%<PRIu32> items", translation) == only_left_out(6, :bad_translation(fault))
+}
+
+test "macros count without a c-format flag" {
+  lines = "msgid \"%<PRIdMAX> left\"\nmsgstr \"Jeszcze %<PRIiMAX>\""
+  expect from_line_4(lines) == only_kept("%<PRIdMAX> left=Jeszcze %<PRIiMAX>")
+  expect layout("#, {each("", "python-format", "no-c-format, c-format")}\n{lines}") == (1, 1)
+
+  found = from_line_4("msgid \"%<PRIdMAX> left\"\nmsgstr \"Jeszcze %s\"")
+  expect found.left_out is [(5, :mismatch(:wrong_type(_)))]
+  expect found.kept == [] and found.warnings == []
+}
+
+test "macros are plain text in an entry whose original isn't a format" {
+  id = each("%<PRItime> left", "%<PRIdMAX>%")
+  lines = "msgid \"{id}\"\nmsgstr \"Jeszcze %<PRIiMAX>\""
+  expect from_line_4(lines)
+    == Outcome { ..only_kept("{id}=Jeszcze %<PRIiMAX>"), warnings: [(4, :unchecked)] }
+  expect layout(lines) == (0, 2)
+}
+
+test "macros are plain text under no-c-format, in a context, after %% and in the header" {
+  lines = """
+    #, no-c-format
+    msgid "Type %<PRIu64>"
+    msgstr "Wpisz %<PRIu64>"
+
+    #, c-format
+    msgctxt "%<PRIu8>"
+    msgid "%<PRIu8> as %%<PRIu8>"
+    msgstr "%<PRIu8> jako %%<PRIu8>"
+    """
+
+  found = from_line_4(lines)
+  expect found.kept
+    == ["Type %<PRIu64>=Wpisz %<PRIu64>", "%<PRIu8>|%<PRIu8> as %%<PRIu8>=%<PRIu8> jako %%<PRIu8>"]
+  expect found.left_out == [] and found.warnings == []
+  expect layout(lines) == (1, 2)
+  expect layout(`msgctxt "%<PRIu8>" msgid "%%<PRIu8>" msgstr "<PRIu8>"`) == (0, 2)
+  expect compile(`msgid "" msgstr "Note: %<PRIu8>"`).binary.le32(4) == 0
+}
+
+const blocks = """
+  #, c-format
+  msgctxt "disk"
+  msgid "One block"
+  msgid_plural "%<PRIuMAX> blocks"
+  msgstr[0] "Ein Block"
+  msgstr[1] "%<PRIuMAX> Blöcke"
+  """
+
+test "an entry with macros and one without can be duplicates" {
+  block = "msgctxt \"disk\"\nmsgid \"One block\"\nmsgstr \"Block\""
+  expect from_line_4("{blocks}\n\n{block}") == Outcome {
+    ..only_kept("disk|One block=Ein Block/%<PRIuMAX> Blöcke"),
+    left_out: [(12, :duplicate(6))],
+  }
+
+  expect from_line_4("{block}\n\n{blocks}")
+    == Outcome { ..only_kept("disk|One block=Block"), left_out: [(10, :duplicate(5))] }
+  expect layout("{block}\n\n{blocks}") == (0, 2)
+}
+
+test "messages are told apart and sorted by how they're written" {
+  found = from_line_4("""
+    msgid "%<PRIu64>"
+    msgstr "A %<PRIu64>"
+
+    msgid "%lu"
+    msgstr "B %lu"
+
+    msgid "%<PRIu64>"
+    msgstr "C %<PRIu64>"
+
+    msgid "%<PRIu16>"
+    msgstr "D %<PRIu16>"
+    """)
+
+  expect found.kept == ["%lu=B %lu", "%<PRIu16>=D %<PRIu16>", "%<PRIu64>=A %<PRIu64>"]
+  expect found.left_out == [(10, :duplicate(4))] and found.warnings == []
 }

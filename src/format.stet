@@ -1,6 +1,6 @@
 // Works out which arguments C's printf reads for a format, and as what types.
 
-import ./macros { Piece, Template }
+import ./macros { Macro, Piece, Template }
 import ./printf
 
 // The size of an integer, by the letters that ask for it.
@@ -28,6 +28,8 @@ pub type ArgumentType =
   // A * reads an int too, but any other int in its place could ask for gigabytes of padding.
   | star
   | counter
+  // Machines differ on which ordinary type this is.
+  | macro(Macro)
 
 ArgumentType is Shown {
   fn text(self) -> Text {
@@ -43,6 +45,7 @@ ArgumentType is Shown {
       :pointer => "a pointer (%p)"
       :star => "a width or precision (*)"
       :counter => "a place to store a count (%n)"
+      :macro(macro) => macro.text()
     }
   }
 }
@@ -70,7 +73,7 @@ pub table FormatFault | message: Str {
   bad_number          | "a placeholder with a number that's out of range"
   too_wide            | "a width or precision over {max_padding}"
   writes_memory       | "%n, which writes to the program's memory"
-  system_macro        | "a macro such as <PRIu64>, which isn't supported"
+  system_macro        | "a macro that's unknown or misspelled (a valid one is %<PRIu64>)"
   numbered_quad       | "a numbered %Ld or %qd, which glibc reads as an int (write ll for L or q)"
   errno_argument      | "a %m with a * or an argument number, which isn't allowed"
 }
@@ -173,8 +176,8 @@ const modifiers = ascii_set("-+ #'I0123456789$*.")
 // program's memory.
 const max_padding = 4095
 
-// Reads what follows a %, which is [N$] [flags] [width] [.precision] [length] conversion. Returns
-// its hazard, if it has one.
+// Reads what follows a %, which is [N$] [flags] [width] [.precision] [length] conversion. A macro
+// can stand for the last two. Returns its hazard, if it has one.
 fn Reader.read_placeholder(edit self, edit found: List<Read>) -> FormatFault? fails FormatFault {
   claim @rest.size <= old @rest.size
   claim every is_numbered: Bool {
@@ -299,7 +302,12 @@ fn Reader.read_conversion(edit self) -> ArgumentType fails FormatFault {
 
   claim if succeeds { expected == (result, @rest) } else { expected is none }
 
-  if @rest.starts_with("<PRI") { fail :system_macro }
+  if @rest.starts_with("<PRI") {
+    close = @rest.find('>') else fail :system_macro
+    macro = macros.named(@rest[1..close]) else fail :system_macro
+    @rest = @rest[close + 1..]
+    return :macro(macro)
+  }
 
   end = @rest.skip(0, length_bytes)
   letters = @rest[..end]

@@ -60,7 +60,18 @@ test summary {
   "%4294967297$s"             => "bad_number"
   "%n"                        => "writes_memory"
   "%1$hhn"                    => "writes_memory"
-  "%5<PRIu64>"                => "system_macro"
+
+  "%5<PRIu64> %<PRIi8>"       => "1:%<PRIu64> 2:%<PRId8>"
+  "%2$#0*1$.3<PRIXFAST16>"    => "1:* 2:%<PRIuFAST16>"
+  "%<PRIoPTR>> %%<PRIdMAX>"   => "1:%<PRIuPTR>"
+  "%.4096<PRIu64>"            => "too_wide"
+  "%s %2$<PRIu64>"            => "mixed_numbering"
+  "%<PRI>"                    => "system_macro"
+  "%<PRIu>"                   => "system_macro"
+  "%<PRIn8>"                  => "system_macro"
+  "%<PRIu08>"                 => "system_macro"
+  "%<PRIuFASTMAX>"            => "system_macro"
+  "%<SCNu64>"                 => "malformed"
 
   // %m takes no argument, so it goes with either kind of numbering.
   "%#m %s %-20.5000m %d"      => "1:%s 2:int"

@@ -1,5 +1,7 @@
 // The macros of C's <inttypes.h>. Where a program has "%" PRIu64, a PO file has %<PRIu64>.
 
+import ./printf
+
 // The size of an integer, by the end of its macros' names.
 pub table MacroSize | suffix: Str {
   exact_8           | "8"
@@ -20,8 +22,20 @@ pub table MacroSize | suffix: Str {
 
 pub data Macro { is_signed: Bool, size: MacroSize }
 
+pub Macro is Shown {
+  fn text(self) -> Text {
+    if @is_signed {
+      "a signed number (%<PRId{@size.suffix}>)"
+    } else {
+      "an unsigned number (%<PRIu{@size.suffix}>)"
+    }
+  }
+}
+
 // Returns the macro that has a name such as PRIu64.
 pub fn named(name: [u8]) -> Macro? {
+  claim result == printf.macro(name)
+
   ['P', 'R', 'I', letter, ..] = name else return none
   if letter is not 'd' | 'i' | 'o' | 'u' | 'x' | 'X' { return none }
 

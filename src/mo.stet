@@ -224,8 +224,10 @@ spec fn has_string(file: [u8], slot: Int, string: [u8], tables_end: Int) -> Bool
     and file[start + size] == 0
 }
 
-pub proof fn reads_back(entries: [Entry]) {
-  claim if encode(entries) returns file {
+pub proof fn reads_back(plain: [Entry], with_macros: [Entry]) {
+  spec entries = plain + with_macros
+
+  claim if encode(plain, with_macros) returns file {
     decode(file).size == entries.size and every at in 0..entries.size {
       not entries[at].is_storable() or decode(file)[at] == entries[at]
     }

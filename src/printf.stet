@@ -3,6 +3,7 @@
 // change both.
 
 import ./format { ArgumentType, Extent, FormatFault, Length, Read, Role }
+import ./macros { Macro, MacroSize }
 
 // Returns none if the format isn't valid, or has a placeholder that isn't allowed.
 pub spec fn reads(text: [u8]) -> [Read]? {
@@ -99,6 +100,7 @@ spec fn with_star(before: [Read], size: Extent, role: Role) -> [Read] {
 spec fn precision_role(as_type: ArgumentType) -> Role {
   match as_type {
     :signed(_) | :unsigned(_) | :double | :long_double | :pointer | :star | :counter => :padding
+    :macro(_) => :padding
     :string | :wide_string => :string_precision
     :char | :wide_char => :char_precision
   }
@@ -172,6 +174,10 @@ pub spec fn conversion(text: [u8]) -> (ArgumentType, [u8])? {
     ['j', ..] => integer(:intmax, text[1..])
     ['z' | 'Z', ..] => integer(:size, text[1..])
     ['t', ..] => integer(:ptrdiff, text[1..])
+    ['<', 'P', 'R', 'I', ..] => {
+      close = try text.find('>')
+      (:macro(try macro(text[1..close])), text[close + 1..])
+    }
     else => integer(:int, text)
   }
 }
@@ -183,6 +189,37 @@ spec fn integer(length: Length, text: [u8]) -> (ArgumentType, [u8])? {
     ['d' | 'i', ..] => (:signed(length), text[1..])
     ['o' | 'u' | 'x' | 'X', ..] => (:unsigned(length), text[1..])
     ['n', ..] => (:counter, text[1..])
+    else => none
+  }
+}
+
+pub spec fn macro(name: [u8]) -> Macro? {
+  match name {
+    ['P', 'R', 'I', 'd' | 'i', ..] => Macro { is_signed: true, size: try macro_size(name[4..]) }
+    ['P', 'R', 'I', 'o' | 'u' | 'x' | 'X', ..] => Macro {
+      is_signed: false,
+      size: try macro_size(name[4..]),
+    }
+    else => none
+  }
+}
+
+spec fn macro_size(text: [u8]) -> MacroSize? {
+  match text {
+    "8" => :exact_8
+    "16" => :exact_16
+    "32" => :exact_32
+    "64" => :exact_64
+    "LEAST8" => :least_8
+    "LEAST16" => :least_16
+    "LEAST32" => :least_32
+    "LEAST64" => :least_64
+    "FAST8" => :fast_8
+    "FAST16" => :fast_16
+    "FAST32" => :fast_32
+    "FAST64" => :fast_64
+    "MAX" => :max
+    "PTR" => :pointer
     else => none
   }
 }

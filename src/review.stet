@@ -8,8 +8,9 @@ import ./po { Draft }
 import ./printf
 import ./wide_percent
 
-// An entry that's accepted may have warnings.
-pub type Verdict = accepted(List<Advice>) | untranslated | refused(Advice)
+pub type Verdict = accepted(Acceptance) | untranslated | refused(Advice)
+
+pub data Acceptance { warnings: List<Advice>, has_macros: Bool = false }
 
 // What users rely on, of any entry that reaches them.
 pub spec fn is_fit_to_show(draft: Draft) -> Bool {
@@ -114,10 +115,23 @@ spec fn passed_to(draft: Draft) -> [Read]? {
   (try printf.reads(draft.id)) + (try printf.reads(draft.plural_id else []))
 }
 
+// Whether the entry's placeholders are compared, and an original or a form has a macro.
+pub spec fn has_macros(draft: Draft) -> Bool {
+  if draft.flags.is_no_c_format and not draft.flags.is_c_format { return false }
+  passed = passed_to(draft) else return false
+  reads_a_macro(passed)
+    or any form in draft.translations { reads_a_macro(printf.reads(form.text) else []) }
+}
+
+spec fn reads_a_macro(reads: [Read]) -> Bool {
+  any each in reads { each.as_type is :macro(_) }
+}
+
 pub fn verdict(draft: Draft, conventions: Conventions) -> Verdict {
   claim (result is :accepted(_)) == is_good(draft, conventions)
-  claim if result is :accepted(warnings) {
-    every item in warnings { item.severity == :warning }
+  claim if result is :accepted(accepted) {
+    accepted.has_macros == has_macros(draft)
+      and every item in accepted.warnings { item.severity == :warning }
   }
 
   claim (result is :untranslated)
@@ -144,14 +158,14 @@ pub fn verdict(draft: Draft, conventions: Conventions) -> Verdict {
     return :refused(left_out(line, :not_utf8))
   }
 
-  var warnings = check_placeholders(draft, conventions) catch reason { return :refused(reason) }
+  var accepted = check_placeholders(draft, conventions) catch reason { return :refused(reason) }
 
   // gettext shows the first form in place of a missing one, and the fault may be the header's.
   if draft.plural_id is not none and draft.translations.size != conventions.plural_count {
-    warnings.push(warning(draft.line, :form_count(conventions.plural_count)))
+    accepted.warnings.push(warning(draft.line, :form_count(conventions.plural_count)))
   }
 
-  :accepted(warnings)
+  :accepted(accepted)
 }
 
 // Returns the line to give advice on, if any of an entry's text is bad.
@@ -162,12 +176,13 @@ fn line_where(draft: Draft, is_bad: pure fn([u8]) -> Bool) -> Size? {
   draft.translations.first_where(form => is_bad(form.text))?.line
 }
 
-// Returns the warnings, or fails with the reason to leave the entry out.
-fn check_placeholders(draft: Draft, conventions: Conventions) -> List<Advice> fails Advice {
+// Fails with the reason to leave the entry out.
+fn check_placeholders(draft: Draft, conventions: Conventions) -> Acceptance fails Advice {
   claim succeeds
     == (cannot_crash(draft) and originals_agree(draft) and hides_no_placeholder(draft, conventions))
   claim if succeeds {
-    every item in result { item.severity == :warning }
+    result.has_macros == has_macros(draft)
+      and every item in result.warnings { item.severity == :warning }
   }
 
   claim if fails reason {
@@ -176,13 +191,13 @@ fn check_placeholders(draft: Draft, conventions: Conventions) -> List<Advice> fa
 
   var warnings = List<Advice>()
   if draft.flags.is_other_format { warnings.push(warning(draft.line, :unchecked)) }
-  if draft.flags.is_no_c_format and not draft.flags.is_c_format { return warnings }
+  if draft.flags.is_no_c_format and not draft.flags.is_c_format { return Acceptance { warnings } }
 
   original = original_reads(draft) catch fault {
     if is_for_printf(draft) { fail left_out(draft.line, :bad_original(fault)) }
 
     // It's something like "100%", a format for strftime, or Qt's "%n files".
-    return [warning(draft.line, :unchecked)]
+    return Acceptance { warnings: [warning(draft.line, :unchecked)] }
   }
 
   passed = arguments.passed_for(original) catch mismatch {
@@ -211,7 +226,9 @@ fn check_placeholders(draft: Draft, conventions: Conventions) -> List<Advice> fa
   }
 
   if not are_all_shown { warnings.push(warning(draft.line, :unused_argument)) }
-  warnings
+
+  // A safe form can only have a macro if an original does.
+  Acceptance { warnings, has_macros: original.any(each => each.as_type is :macro(_)) }
 }
 
 fn is_for_printf(draft: Draft) -> Bool {

@@ -31,7 +31,7 @@ fn judged(flags: Str, original: Str, translation: Str) -> Text {
 
   conventions = Conventions { plural_count: translation.count("|") + 1 }
   match verdict(po.parse(source).drafts[0], conventions) {
-    :accepted(warnings) => "kept {warnings.map(shown).join(" ")}".trim()
+    :accepted(accepted) => "kept {accepted.warnings.map(shown).join(" ")}".trim()
     :untranslated => "untranslated"
     :refused(reason) => "left out {shown(reason)}"
   }
@@ -45,7 +45,8 @@ test judged {
   "c-format", "%d", "%d%n"                              => "left out 3:writes_memory"
   "c-format", "%lld", "%1$Ld"                           => "left out 3:numbered_quad"
   "c-format", "%y", "%y"                                => "left out 2:original malformed"
-  "c-format", "%<PRIu64>", "%<PRIu64>"                  => "left out 2:original system_macro"
+  "c-format", "%<PRIu64>", "%<PRIu64>"                  => "kept"
+  "c-format", "%<PRItime>", "%<PRItime>"                => "left out 2:original system_macro"
 
   // Neither an escape nor a continued string hides a placeholder.
   "c-format", "%d", `\45s`                              => "left out 3:wrong_type"

@@ -6,12 +6,35 @@ import ./header { Conventions }
 import ./po { Draft }
 import ./review
 
-pub data Selection { entries: List<Entry>, advice: List<Advice> }
+// A catalog has a table for the entries with macros, and one for the others.
+pub data Selection { plain: List<Entry>, with_macros: List<Entry>, advice: List<Advice> }
+
+pub spec fn Selection.entries(self) -> [Entry] { @plain + @with_macros }
 
 pub spec fn is_from_a_good_draft(entry: Entry, drafts: [Draft], conventions: Conventions) -> Bool {
   any draft in drafts {
     review.is_good(draft, conventions) and entry == draft.entry()
   }
+}
+
+// Whether the entries are from good drafts that all have macros, or that all have none.
+pub spec fn are_of_one_kind(
+  entries: [Entry],
+  has_macros: Bool,
+  drafts: [Draft],
+  conventions: Conventions,
+) -> Bool {
+  every entry in entries {
+    any draft in drafts {
+      review.is_good(draft, conventions)
+        and entry == draft.entry()
+        and review.has_macros(draft) == has_macros
+    }
+  }
+}
+
+pub spec fn are_sorted(entries: [Entry]) -> Bool {
+  every at in 1..entries.size { entries[at - 1].key() < entries[at].key() }
 }
 
 // Whether a draft is good, and no good one before it has the same key.
@@ -63,59 +86,65 @@ pub spec fn is_accounted_for(
 }
 
 pub fn select(drafts: [Draft], conventions: Conventions) -> Selection {
-  claim every entry in result.entries { is_from_a_good_draft(entry, drafts, conventions) }
-  claim has_each_first_good(result.entries, drafts, conventions)
+  claim are_of_one_kind(result.plain, false, drafts, conventions)
+  claim are_of_one_kind(result.with_macros, true, drafts, conventions)
+  claim has_each_first_good(result.entries(), drafts, conventions)
   claim every draft in drafts {
-    is_accounted_for(draft, conventions, result.entries, result.advice)
+    is_accounted_for(draft, conventions, result.entries(), result.advice)
   }
 
-  claim every at in 1..result.entries.size {
-    result.entries[at - 1].key() < result.entries[at].key()
-  }
+  claim result.entries().all_distinct(entry => entry.key())
+  claim are_sorted(result.plain) and are_sorted(result.with_macros)
 
   var selection = choose(drafts, conventions)
-  selection.entries.sort_by(entry => entry.key())
+  selection.plain.sort_by(entry => entry.key())
+  selection.with_macros.sort_by(entry => entry.key())
   selection
 }
 
 // Of the accepted entries that have the same key, the first is kept.
 fn choose(drafts: [Draft], conventions: Conventions) -> Selection {
-  claim every entry in result.entries { is_from_a_good_draft(entry, drafts, conventions) }
-  claim has_each_first_good(result.entries, drafts, conventions)
+  claim are_of_one_kind(result.plain, false, drafts, conventions)
+  claim are_of_one_kind(result.with_macros, true, drafts, conventions)
+  claim has_each_first_good(result.entries(), drafts, conventions)
   claim every draft in drafts {
-    is_accounted_for(draft, conventions, result.entries, result.advice)
+    is_accounted_for(draft, conventions, result.entries(), result.advice)
   }
 
-  claim result.entries.all_distinct(entry => entry.key())
+  claim result.entries().all_distinct(entry => entry.key())
 
-  var entries = List<Entry>(), advice = List<Advice>(), kept_lines = Map<List<u8>, Size>()
+  var plain = List<Entry>(), with_macros = List<Entry>()
+  var advice = List<Advice>(), kept_lines = Map<List<u8>, Size>()
   for at, draft in drafts {
-    invariant every entry in entries { kept_lines.has(entry.key()) }
+    invariant every entry in plain + with_macros { kept_lines.has(entry.key()) }
     invariant every key, _ in kept_lines {
-      any entry in entries { entry.key() == key }
+      any entry in plain + with_macros { entry.key() == key }
     }
 
-    invariant every entry in entries { is_from_a_good_draft(entry, drafts[..at], conventions) }
+    invariant are_of_one_kind(plain, false, drafts, conventions)
+    invariant are_of_one_kind(with_macros, true, drafts, conventions)
     invariant every done in 0..at {
-      if is_first_good(drafts, done, conventions) { entries.has(drafts[done].entry()) }
+      if is_first_good(drafts, done, conventions) {
+        (plain + with_macros).has(drafts[done].entry())
+      }
     }
 
     match review.verdict(draft, conventions) {
       :untranslated => {}
       :refused(reason) => advice.push(reason)
-      :accepted(warnings) => {
+      :accepted(accepted) => {
         entry = draft.entry()
         key = entry.key()
         if kept_lines.get(key) is some(line) {
           advice.push(left_out(draft.line, :duplicate(line)))
         } else {
           kept_lines[key] = draft.line
-          entries.push(entry)
-          advice.extend(warnings)
+          if accepted.has_macros { with_macros.push(entry) } else { plain.push(entry) }
+          advice.extend(accepted.warnings)
         }
       }
     }
   }
 
-  Selection { entries, advice }
+  Selection { plain, with_macros, advice }
 }
