@@ -14,6 +14,7 @@ build test_gettext
 build test_header
 build test_locale
 build test_lookup
+build test_macros
 build test_printf
 build test_sizes
 pocat=$work/pocat
@@ -31,7 +32,8 @@ END
 
 mkdir -p "$work/xx/LC_MESSAGES"
 iconv -l | tr -d '/,' | "$work/test_header" "$work"
-"$work/test_lookup" "$work"
+timeout 120 "$work/test_lookup" "$work"
+timeout 120 "$work/test_macros" "$work"
 
 "$work/test_locale"
 "$work/test_printf"
@@ -53,6 +55,8 @@ expect_failure() {
 head -c 100 "$demo" > "$work/short.mo"
 expect_failure "cut short" list "$work/short.mo"
 expect_failure "isn't a binary catalog" list examples/pl.po
+LC_ALL=C sed s/PRIu64/PRIu63/ src/samples/system_big.mo > "$work/unknown.mo"
+expect_failure "system-dependent part" list "$work/unknown.mo"
 expect_failure "missing.po" compile "$work/missing.po" "$work/missing.mo"
 test ! -e "$work/missing.mo"
 

@@ -17,7 +17,7 @@ table Id   | text: Str {
   menu     | "menu"
 }
 
-// The original always has a string and then a number.
+// The original always has a string and then a number, and a plural may have a macro after them.
 table Form  | text: Str    | is_safe: Bool {
   in_order  | "%s, %d"     | true
   reordered | "%2$d, %1$s" | true
@@ -43,9 +43,16 @@ data Written {
   second: Form?,
   flaw: Flaw?,
   is_wrapped: Bool,
+  is_sized: Bool,
 }
 
 fn Written.original(self) -> Text { "{@id.text} %s %d" }
+
+fn Written.plural(self) -> Text {
+  if @is_sized { "many %s %d %<PRIu64>" } else { "many %s %d" }
+}
+
+fn Written.has_macro(self) -> Bool { @is_sized and @second is not none }
 
 fn Written.forms(self) -> List<Form> {
   if @second is some(second) { [@first, second] } else { [@first] }
@@ -60,7 +67,7 @@ fn Written.source(self) -> Text {
   var source = if @flaw == :fuzzy { "#, fuzzy, c-format\n" } else { "#, c-format\n" }
   if @context is some(context) { source += @field("msgctxt", context.text) }
   source += @field(if @flaw == :misspelled { "msgdi" } else { "msgid" }, @original())
-  if @second is not none { source += @field("msgid_plural", "many %s %d") }
+  if @second is not none { source += @field("msgid_plural", @plural()) }
   if @flaw == :no_translation { return source }
 
   for index, form in @forms() {
@@ -78,7 +85,7 @@ fn Written.entry(self) -> Entry {
   Entry {
     context: @context.map(context => copy context.text.bytes),
     id: @original().bytes,
-    plural_id: @second.map(_ => copy "many %s %d".bytes),
+    plural_id: @second.map(_ => @plural().into_bytes()),
     translations: @forms().map(form => copy form.text.bytes),
   }
 }
@@ -108,7 +115,9 @@ test "a file compiles to its good entries, with advice on each of the others" (
   }
 
   compiled = catalog.compile(source)
-  expected = kept.sorted_by(written => written.sort_key()).map(written => written.entry())
+  expected = kept
+    .sorted_by(written => (written.has_macro(), written.sort_key()))
+    .map(written => written.entry())
   expect catalog.read_entries(compiled.binary)[1..] == expected
 
   refusals = compiled.advice.filter(item => item.severity == :left_out)

@@ -14,7 +14,7 @@ static const char *const words[] = {"", "\003", "\005", "A", "a", "a\003", "a\00
 
 // A context of WORDS stands for none.
 enum { WORDS = sizeof words / sizeof *words, KEYS = WORDS * (WORDS + 1), HEADER = WORDS * WORDS };
-typedef enum { MISSING, FUZZY, SINGULAR, PLURAL, KINDS } Kind;
+typedef enum { MISSING, FUZZY, SINGULAR, PLURAL, WITH_MACRO, KINDS } Kind;
 
 static bool write_catalog(const char *path, const Kind *kinds) {
   char *source;
@@ -25,7 +25,9 @@ static bool write_catalog(const char *path, const Kind *kinds) {
     if (kinds[key] == FUZZY) fputs("#, fuzzy\n", po);
     if (key / WORDS < WORDS) fprintf(po, "msgctxt \"%s\"\n", words[key / WORDS]);
     fprintf(po, "msgid \"%s\"\n", words[key % WORDS]);
-    fprintf(po, kinds[key] == PLURAL ? "msgid_plural \"z\" msgstr[0] \"one\" msgstr[1] \"%d\"\n" : "msgstr \"%d\"\n", key);
+    const char *plural = kinds[key] == PLURAL ? "z" : kinds[key] == WITH_MACRO ? "%<PRIu64>" : NULL;
+    if (plural) fprintf(po, "msgid_plural \"%s\" msgstr[0] \"one\" msgstr[1] \"%d\"\n", plural, key);
+    else fprintf(po, "msgstr \"%d\"\n", key);
   }
   fclose(po);
 
@@ -44,7 +46,7 @@ static bool finds_just_what_was_kept(const char *domain, const Kind *kinds) {
     char wanted[20] = "", expected[20] = "untranslated";
     if (key / WORDS < WORDS) sprintf(wanted, "%s\004", words[key / WORDS]);
     strcat(wanted, words[key % WORDS]);
-    if (kinds[key] == SINGULAR || kinds[key] == PLURAL) sprintf(expected, "%d", key);
+    if (kinds[key] != MISSING && kinds[key] != FUZZY) sprintf(expected, "%d", key);
 
     const char *found = dngettext(domain, wanted, "untranslated", 2);
     if (strcmp(found, expected) != 0) {
@@ -59,9 +61,10 @@ int main(int count, char **args) {
   setenv("LANGUAGE", "xx", 1);
   if (count != 2 || !setlocale(LC_ALL, "C.UTF-8")) return 2;
 
-  for (int round = 0; round < 50; round++) {
+  // Without macros gettext uses binary search, and with them it uses the hash table.
+  for (int round = 0; round < 100; round++) {
     Kind kinds[KEYS];
-    for (int key = 0; key < KEYS; key++) kinds[key] = rand() % KINDS;
+    for (int key = 0; key < KEYS; key++) kinds[key] = rand() % (round < 50 ? WITH_MACRO : KINDS);
 
     char domain[20], path[PATH_MAX];
     sprintf(domain, "lookup%d", round);

@@ -18,6 +18,9 @@ typedef struct {
 static const Case cases[] = {
   {"ordinary entries", "", "#: a.c:1\n#, c-format\nmsgid \"%%s has %%d of %d\"\nmsgstr \"%%2$d bei %%1$s\"\n\n",
    "", "", "", REPEATS, 0},
+  {"entries with macros", "", "msgid \"%%s has %%<PRIu64> of %d\"\nmsgstr \"%%2$<PRIu64> bei %%1$s\"\n\n",
+   "", "msgid \"%d\"\nmsgstr \"a\"\n", "", 2 * REPEATS, 0},
+  {"macros", "msgid \"", "%%<PRIuLEAST16>%%%%<", "\"\nmsgstr \"", "%%%d$<PRIxLEAST16>", "\"", 1, 0},
   {"duplicates", "", "msgid \"a\"\nmsgstr \"%d\"\n", "", "", "", 1, REPEATS - 1},
   {"one long string", "msgid \"a\"\nmsgstr \"\"\n", "\"\\\"line\\n\"\n", "", "\n\"more\"\n", "", 1, 0},
   {"one long line", "", "msgid \"%d\" msgstr \"\\101\" ", "", "", "", REPEATS, 0},
@@ -38,15 +41,32 @@ static void fail(const Case *test, const char *what) {
   exit(1);
 }
 
-static void run(const Case *test) {
-  char *source;
-  size_t size;
-  FILE *file = open_memstream(&source, &size);
+static void write_repeats(FILE *file, const Case *test) {
   fputs(test->start, file);
   for (int i = 1; i <= REPEATS; i++) fprintf(file, test->first, i);
   fputs(test->middle, file);
   for (int i = 1; i <= REPEATS; i++) fprintf(file, test->second, i);
   fputs(test->end, file);
+}
+
+static const Case one_hash = {.name = "keys with one hash", .kept = REPEATS + 1};
+
+// A hash is shifted by 4 bits for each byte, so these pairs all add the same to it.
+static void write_one_hash(FILE *file, const Case *test) {
+  static const char *const pairs[] = {"aq", "ba", "cQ", "dA"};
+  fputs("msgid \"%<PRIu8>\" msgstr \"%<PRIu8>\"\n", file);
+  for (size_t i = 1; i < test->kept; i++) {
+    fputs("msgid \"", file);
+    for (int shift = 0; shift < 20; shift += 2) fputs(pairs[i >> shift & 3], file);
+    fputs("\" msgstr \"a\"\n", file);
+  }
+}
+
+static void run(const Case *test, void write_source(FILE *, const Case *)) {
+  char *source;
+  size_t size;
+  FILE *file = open_memstream(&source, &size);
+  write_source(file, test);
   fclose(file);
 
   clock_t start = clock();
@@ -70,6 +90,7 @@ static void run(const Case *test) {
 }
 
 int main(void) {
-  for (size_t i = 0; i < sizeof cases / sizeof *cases; i++) run(&cases[i]);
+  for (size_t i = 0; i < sizeof cases / sizeof *cases; i++) run(&cases[i], write_repeats);
+  run(&one_hash, write_one_hash);
   return 0;
 }
