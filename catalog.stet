@@ -32,6 +32,14 @@ export fn compile(source: [u8]) -> Compiled fails mo.TooLarge {
 
   claim if succeeds { is_in_order(source, read_entries(result.binary)[1..]) }
 
+  claim if succeeds {
+    mo.can_be_searched(
+      result.binary,
+      contents_for(source).plain,
+      contents_for(source).with_macros.size,
+    )
+  }
+
   Selection { plain, with_macros, advice } = contents_for(source)
   binary = mo.encode(plain, with_macros)
   spec entries = plain + with_macros
@@ -83,6 +91,10 @@ fn contents_for(source: [u8]) -> Selection {
     selection.is_accounted_for(draft, head.conventions, kept, advice)
   }
 
+  spec count = selected.plain.size
+  prove kept[..count] == selected.plain and kept[count..] == selected.with_macros
+  prove is_table(source, kept[..count], false) and is_table(source, kept[count..], true)
+  prove is_in_order(source, kept)
   contents = Selection {
     plain: [head.entry()] + selected.plain,
     with_macros: selected.with_macros,

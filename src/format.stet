@@ -116,8 +116,13 @@ pub fn has_spaced_errno(format: [u8]) -> Bool {
 pub fn cut_at_macros(text: [u8], start: Size) -> Template {
   require start <= text.size
 
+  claim result.spelling() == text and result.has_known_names()
+
   var pieces = List<Piece>(), piece_start = 0, at = start
   while text[at..].find('%') is some(distance) {
+    invariant 0 <= piece_start <= at <= text.size and macros.spelling(pieces) == text[..piece_start]
+    invariant every piece in pieces { macros.is_name(piece.name) }
+
     at = text.skip(at + distance + 1, modifiers)
     if macros.name_at(text[at..]) is some(name) {
       pieces.push(Piece { text: text[piece_start..at], name })

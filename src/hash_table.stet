@@ -16,6 +16,13 @@ pub spec fn suits(size: Int, key_count: Int) -> Bool {
   size >= 3 and size > 2 * key_count and is_prime(size)
 }
 
+// Whether the table leads to each of these keys, and has nothing else.
+pub spec fn has_just(slots: [u32], hashes: [u32]) -> Bool {
+  slots.count(slot => slot != 0) == hashes.size
+    and (every slot in slots { slot <= hashes.size })
+    and every at, hash in hashes { leads_to(slots, hash, at + 1) }
+}
+
 // Whether gettext's search for a hash comes to a slot with this number, with no empty slot before.
 pub spec fn leads_to(slots: [u32], hash: u32, number: Int) -> Bool {
   slots.size >= 3 and any attempt in 0..slots.size {
@@ -90,9 +97,7 @@ pub fn hash_of(key: [u8]) -> u32 {
 pub fn build(hashes: [u32], size: Size) -> List<u32> {
   proved require size < size_limit, suits(size, hashes.size)
 
-  claim result.size == size and result.count(slot => slot != 0) == hashes.size
-  claim every slot in result { slot <= hashes.size }
-  claim every at, hash in hashes { leads_to(result, hash, at + 1) }
+  claim result.size == size and has_just(result, hashes)
 
   // Keys with one hash are easy to write, so each goes on from where the last one stopped.
   var slots = List.filled(size, u32(0)), last_attempts = Map<u32, Size>()

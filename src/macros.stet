@@ -49,8 +49,30 @@ pub data Template { pieces: List<Piece>, tail: List<u8> }
 // Some text, and the name of the macro that follows it.
 pub data Piece { text: List<u8>, name: List<u8> }
 
+pub spec fn Template.spelling(self) -> [u8] { spelling(@pieces) + @tail }
+
+pub spec fn spelling(pieces: [Piece]) -> [u8] {
+  pieces.flat_map(piece => piece.text + bracketed(piece.name))
+}
+
+pub spec fn bracketed(name: [u8]) -> [u8] { ['<'] + name + ['>'] }
+
+pub spec fn Template.has_known_names(self) -> Bool {
+  every piece in @pieces { is_name(piece.name) }
+}
+
+pub spec fn is_name(name: [u8]) -> Bool {
+  opaque
+
+  claim if result { 5 <= name.size <= 11 and not name.has(0) }
+
+  printf.macro(name) is not none
+}
+
 // Returns the name of the macro that the text starts with, which is between a < and a >.
 pub fn name_at(text: [u8]) -> [u8]? {
+  claim if result is some(name) { is_name(name) and bracketed(name).is_prefix_of(text) }
+
   rest = try text.strip_prefix("<")
   name = rest[..try rest.find('>')]
   if named(name) is none { none } else { name }

@@ -5,12 +5,12 @@
 // string. gettext finds a key by binary search, so a hash table is only written with
 // system-dependent strings, which need one.
 
-part mo_system
+part mo_system, mo_lemmas
 
 import ./entry { Entry, context_end }
 import ./format
 import ./hash_table
-import ./macros { Template }
+import ./macros { Piece, Template }
 
 const magic: u32 = 0x950412de
 const header_size = 28
@@ -39,12 +39,21 @@ Unreadable is Shown {
 // to be sorted by key. The others go in as system-dependent strings, and have to be valid formats.
 pub fn encode(plain: [Entry], with_macros: [Entry] = []) -> List<u8> fails TooLarge {
   claim fails == is_too_large(plain, with_macros)
+  claim if succeeds {
+    has_layout(result, strings_of(plain), templates_of(with_macros))
+  }
+
+  claim if succeeds { can_be_searched(result, plain, with_macros.size) }
 
   if with_macros.is_empty() { return encode_strings(strings_of(plain), header_size) }
 
   var file = encode_strings(strings_of(plain), system_header_size)
-  add_hash_table(edit file, plain.map(entry => hash_table.hash_of(entry.key())), with_macros.size)
-  add_system_strings(edit file, strings_of(with_macros).map(template_of))
+  spec with_strings = file
+  add_hash_table(edit file, hashes_of(plain), with_macros.size)
+  spec with_table = file
+  add_system_strings(edit file, templates_of(with_macros))
+  proof strings_stay(with_strings, file, strings_of(plain))
+  proof hash_table_stays(with_table, file, hashes_of(plain), with_macros.size)
   file
 }
 
@@ -53,8 +62,13 @@ pub spec fn is_too_large(plain: [Entry], with_macros: [Entry]) -> Bool {
   if with_macros.size == 0 { return header_size + plain_size >= 1 << 32 }
 
   slot_count = hash_table.size_for(plain.size + with_macros.size) else return true
-  templates = strings_of(with_macros).map(template_of)
+  templates = templates_of(with_macros)
   padded(system_header_size + plain_size) + 4 * slot_count + system_size(templates) >= 1 << 32
+}
+
+// With system-dependent entries, there's a hash table of the plain ones, with room for the rest.
+pub spec fn can_be_searched(file: [u8], plain: [Entry], system_count: Int) -> Bool {
+  system_count == 0 or has_hash_table(file, hashes_of(plain), system_count)
 }
 
 // Returns the entries of a catalog of either byte order. The system-dependent ones come last.
@@ -80,8 +94,17 @@ fn original_string(entry: Entry) -> List<u8> {
 fn translation_string(entry: Entry) -> List<u8> { entry.translations.join([0]) }
 
 // A context is plain text, whatever it has in it.
-fn template_of(string: [u8]) -> Template {
-  format.cut_at_macros(string, string.find(context_end) else 0)
+fn templates_of(entries: [Entry]) -> List<Template> {
+  claim result.size == 2 * entries.size
+  claim every at, template in result {
+    template.has_known_names() and template.spelling() == strings_of(entries)[at]
+  }
+
+  strings_of(entries).map(string => format.cut_at_macros(string, string.find(context_end) else 0))
+}
+
+fn hashes_of(entries: [Entry]) -> List<u32> {
+  entries.map(entry => hash_table.hash_of(entry.key()))
 }
 
 fn entry_of(original: [u8], translation: [u8]) -> Entry {
@@ -140,6 +163,7 @@ fn encode_strings(strings: [List<u8>], tables: Size) -> List<u8> fails TooLarge 
 
 // Returns all the originals, and then all the translations.
 fn decode_strings(file: [u8]) -> List<[u8]> fails Unreadable {
+  claim if succeeds { result.sum(string => string.size) <= file.size }
   claim every written: List<List<u8>> {
     if (file.le32(4) == 0 or file.le32(4) == 1) and holds(file, written, file.le32(12) else 0) {
       succeeds
@@ -160,6 +184,7 @@ fn decode_strings(file: [u8]) -> List<[u8]> fails Unreadable {
   var strings = List<[u8]>(), total_size = 0
   for at in 0..2 * count {
     invariant strings.size == at and total_size <= file.size
+    invariant total_size == strings.sum(done => done.size)
     invariant every written: List<List<u8>> {
       if holds(file, written, originals) {
         total_size == written[..at].sum(done => done.size)
@@ -171,6 +196,10 @@ fn decode_strings(file: [u8]) -> List<[u8]> fails Unreadable {
       originals + slot_size * at
     } else {
       translations + slot_size * (at - count)
+    }
+
+    prove every written: List<List<u8>> {
+      if holds(file, written, originals) { has_string(file, slot, written[at], 0) }
     }
 
     string = string_at(file, slot)
@@ -197,6 +226,16 @@ fn word_at(file: [u8], at: Int) -> Int fails Unreadable {
 }
 
 // The layout that's written, for the proofs.
+spec fn has_layout(file: [u8], strings: [List<u8>], templates: [Template]) -> Bool {
+  if templates.size == 0 {
+    return file.le32(4) == 0 and holds(file, strings, header_size)
+  }
+
+  holds(file, strings, system_header_size)
+    and holds_system(file, templates, names_in(templates))
+    and strings.sum(string => string.size) + templates.sum(stored_size) <= file.size
+}
+
 spec fn holds(file: [u8], strings: [List<u8>], tables: Int) -> Bool {
   strings.size % 2 == 0
     and has_header(file, strings.size / 2, tables)
@@ -207,7 +246,8 @@ spec fn holds(file: [u8], strings: [List<u8>], tables: Int) -> Bool {
 }
 
 spec fn has_header(file: [u8], count: Int, tables: Int) -> Bool {
-  file.size >= tables + 2 * slot_size * count
+  tables >= header_size
+    and file.size >= tables + 2 * slot_size * count
     and file.le32(0) == magic
     and (file.le32(8) is some(word) and word == count)
     and (file.le32(12) is some(start) and start == tables)

@@ -115,18 +115,20 @@ fn choose(drafts: [Draft], conventions: Conventions) -> Selection {
 
   var plain = List<Entry>(), with_macros = List<Entry>()
   var advice = List<Advice>(), kept_lines = Map<List<u8>, Size>()
+  spec var kept = plain + with_macros
   for at, draft in drafts {
-    invariant every entry in plain + with_macros { kept_lines.has(entry.key()) }
+    invariant kept == plain + with_macros and kept.all_distinct(entry => entry.key())
+    invariant every entry in kept { kept_lines.has(entry.key()) }
     invariant every key, _ in kept_lines {
-      any entry in plain + with_macros { entry.key() == key }
+      any entry in kept { entry.key() == key }
     }
 
+    invariant every entry in kept { is_from_a_good_draft(entry, drafts[..at], conventions) }
     invariant are_of_one_kind(plain, false, drafts, conventions)
     invariant are_of_one_kind(with_macros, true, drafts, conventions)
+    invariant every done in 0..at { is_accounted_for(drafts[done], conventions, kept, advice) }
     invariant every done in 0..at {
-      if is_first_good(drafts, done, conventions) {
-        (plain + with_macros).has(drafts[done].entry())
-      }
+      if is_first_good(drafts, done, conventions) { kept.has(drafts[done].entry()) }
     }
 
     match review.verdict(draft, conventions) {
@@ -140,6 +142,9 @@ fn choose(drafts: [Draft], conventions: Conventions) -> Selection {
         } else {
           kept_lines[key] = draft.line
           if accepted.has_macros { with_macros.push(entry) } else { plain.push(entry) }
+          spec added = if accepted.has_macros { kept.size } else { plain.size - 1 }
+          proof insertion_keeps_the_rest(kept, plain + with_macros, added, draft.entry())
+          spec kept = plain + with_macros
           advice.extend(accepted.warnings)
         }
       }
@@ -147,4 +152,14 @@ fn choose(drafts: [Draft], conventions: Conventions) -> Selection {
   }
 
   Selection { plain, with_macros, advice }
+}
+
+proof fn insertion_keeps_the_rest(before: [Entry], after: [Entry], at: Int, added: Entry) {
+  require 0 <= at < after.size, after[at] == added, before == after.without(at)
+  require before.all_distinct(entry => entry.key()),
+    every entry in before { entry.key() != added.key() }
+
+  claim after.all_distinct(entry => entry.key())
+  claim after.has(added) and every entry in before { after.has(entry) }
+  claim every entry in after { entry == added or before.has(entry) }
 }
