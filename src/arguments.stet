@@ -2,6 +2,7 @@
 // message reads.
 
 import ./format { ArgumentType, Extent, Read }
+import ./macros { Macro }
 
 // Each case holds the number of the argument.
 pub type Mismatch =
@@ -77,6 +78,28 @@ pub proof fn reordering_is_safe(original: [Read], translation: [Read]) {
   require every each in translation { original.has(each) }
 
   claim is_safe(original, translation)
+}
+
+// A safe translation is safe on every machine, whichever type each macro stands for there.
+pub proof fn is_safe_everywhere(
+  original: [Read],
+  translation: [Read],
+  machine: Map<Macro, ArgumentType>,
+) {
+  require is_safe(original, translation)
+
+  claim is_safe(
+    original.map(each => expanded(each, machine)),
+    translation.map(each => expanded(each, machine)),
+  )
+}
+
+spec fn expanded(each: Read, machine: Map<Macro, ArgumentType>) -> Read {
+  if each.as_type is :macro(macro) and machine.get(macro) is some(as_type) {
+    Read { ..each, as_type }
+  } else {
+    each
+  }
 }
 
 // What the program passes.

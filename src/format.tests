@@ -97,3 +97,32 @@ test cut {
   "<PRIu8> %d<PRIu8> %m<PRIu8>"     => "<PRIu8> %d<PRIu8> %m<PRIu8>"
   "%<PRIu8><PRIu8>"                 => "%[PRIu8]<PRIu8>"
 }
+
+const fragments: List<Text> = ["", "%", "1$", "*", ".", "0", " ", "l", "d", "m", "<PRIu64>"]
+
+// Every valid format of up to five fragments after a %.
+fn short_formats() -> List<Text> {
+  var formats: List<Text> = ["%"]
+  for _ in 0..5 {
+    formats = Set.of(formats.flat_map(start => fragments.map(next => "{start}{next}"))).keys()
+  }
+
+  formats.filter(format => (parse(format).1 is none) catch _ { false })
+}
+
+test "expanding a format's macros changes their types, and nothing else that it reads" {
+  for format in short_formats() {
+    template = cut_at_macros(format, 0)
+    expect template.pieces.size == reads(format).count(found => found.as_type is :macro(_))
+    for length in Length.all {
+      pieces = template.pieces.flat_map(piece => concat([piece.text, length.letters, "u"]))
+      expected = reads(format).map(found => if found.as_type is :macro(_) {
+        Read { ..found, as_type: :unsigned(length) }
+      } else {
+        found
+      })
+
+      expect reads(pieces + template.tail) == expected
+    }
+  }
+}
