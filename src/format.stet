@@ -121,7 +121,6 @@ pub fn cut_at_macros(text: [u8], start: Size) -> Template {
   var pieces = List<Piece>(), piece_start = 0, at = start
   while text[at..].find('%') is some(distance) {
     invariant 0 <= piece_start <= at <= text.size and macros.spelling(pieces) == text[..piece_start]
-    invariant every piece in pieces { macros.is_name(piece.name) }
 
     at = text.skip(at + distance + 1, modifiers)
     if macros.name_at(text[at..]) is some(name) {

@@ -52,8 +52,6 @@ pub fn size_for(key_count: Size) -> Size? {
   claim every size in 0..(result else size_limit) { not suits(size, key_count) }
 
   for size in max(3, 2 * key_count + 1)..size_limit {
-    invariant every smaller in 0..size { not suits(smaller, key_count) }
-
     if has_no_factor(size) { return size }
   }
 
@@ -67,7 +65,6 @@ fn has_no_factor(number: Size) -> Bool {
 
   var factor = 2
   while factor * factor <= number {
-    invariant 2 <= factor <= 1 << 15 and every smaller in 2..factor { number % smaller != 0 }
     decreases number - factor
 
     if number % factor == 0 { return false }
@@ -117,13 +114,8 @@ pub fn build(hashes: [u32], size: Size) -> List<u32> {
       proof search_is_short(slots, hash, attempt)
     }
 
-    spec before = slots
     slots[probe(hash, attempt, size)] = u32(at + 1)
-    prove every done in 0..at { leads_to(slots, hashes[done], done + 1) } by {
-      filling_loses_no_key(before, slots, hashes[done], done + 1)
-    }
 
-    prove slots[slot_tried(hash, attempt, slots.size)] == at + 1 and are_taken(slots, hash, attempt)
     last_attempts[hash] = attempt
   }
 

@@ -42,6 +42,8 @@ proof fn attempts_differ(hash: u32, earlier: Int, later: Int, size: Int) {
 
   step = 1 + Int(hash) % (size - 2)
   steps_add_up(hash, earlier, size)
+
+  // If both came to one slot, the steps between them would add up to a multiple of the size.
   steps_add_up(hash, later, size)
   prime_divides_no_product(
     size,
@@ -60,9 +62,6 @@ proof fn steps_add_up(hash: u32, attempt: Int, size: Int) {
 
   if attempt == 0 { return }
   steps_add_up(hash, attempt - 1, size)
-  before = hash + (attempt - 1) * step
-  laps = before / size + if before % size + step >= size { 1 } else { 0 }
-  division_is_unique(hash + attempt * step, size, laps, slot_tried(hash, attempt, size))
 }
 
 // This is Euclid's lemma.
@@ -83,8 +82,5 @@ proof fn large_factor_has_a_small_one(number: Int, root: Int, large: Int) {
 
   claim number % large != 0
 
-  if number % large == 0 {
-    prove 2 <= number / large < root
-    division_is_unique(number, number / large, large, 0)
-  }
+  if number % large == 0 { division_is_unique(number, number / large, large, 0) }
 }

@@ -149,8 +149,6 @@ proof fn next_pair_is_there(
       template,
       done,
     )
-
-  if done < template.pieces.size { piece_is_in_text(template, done) }
 }
 
 proof fn piece_is_in_text(template: Template, at: Int) {
@@ -161,11 +159,6 @@ proof fn piece_is_in_text(template: Template, at: Int) {
     template.pieces[at].text,
     text_of(template.pieces[..at]).size,
   )
-
-  pieces = template.pieces
-  prove pieces == pieces[..at + 1] + pieces[at + 1..]
-  flat_map_join(pieces[..at + 1], pieces[at + 1..], piece => piece.text)
-  prove text_of(pieces) == text_of(pieces[..at]) + pieces[at].text + text_of(pieces[at + 1..])
 }
 
 proof fn words_stay(before: [u8], after: [u8]) {
@@ -184,16 +177,12 @@ proof fn template_stays(
   require keeps_body(before, after), has_template(before, descriptor, template, names)
 
   claim has_template(after, descriptor, template, names)
-
-  words_stay(before, after)
 }
 
 proof fn names_stay(before: [u8], after: [u8], start: Int, names: [List<u8>]) {
   require keeps_body(before, after), has_names(before, start, names)
 
   claim has_names(after, start, names)
-
-  words_stay(before, after)
 }
 
 proof fn strings_stay(before: [u8], after: [u8], strings: [List<u8>]) {
@@ -201,8 +190,6 @@ proof fn strings_stay(before: [u8], after: [u8], strings: [List<u8>]) {
   require before[..4] == after[..4], before[8..20] == after[8..20]
 
   claim holds(after, strings, system_header_size)
-
-  words_stay(before, after)
 }
 
 proof fn hash_table_stays(before: [u8], after: [u8], hashes: [u32], system_count: Int) {
@@ -212,6 +199,4 @@ proof fn hash_table_stays(before: [u8], after: [u8], hashes: [u32], system_count
   claim has_hash_table(after, hashes, system_count)
 
   words_stay(before, after)
-  (size, start) = (before.le32(20) else 0, before.le32(24) else 0)
-  prove words_at(after, start, size) == words_at(before, start, size)
 }

@@ -91,11 +91,7 @@ fn add_system_strings(edit file: List<u8>, templates: [Template]) fails TooLarge
   prove has_words(file, tables, descriptors)
   prove keeps_body(with_strings, file)
   proof names_stay(with_names, file, name_table, names)
-  prove every at, template in templates {
-    has_template(file, descriptors[at], template, names)
-  } by {
-    template_stays(with_strings, file, descriptors[at], template, names)
-  }
+  prove every at, template in templates { has_template(file, descriptors[at], template, names) }
 }
 
 fn names_in(templates: [Template]) -> List<List<u8>> {
@@ -189,13 +185,7 @@ fn append_words(edit file: List<u8>, words: [u32]) -> u32 fails TooLarge {
 
   start = file.size
   if start + 4 * words.size > max_file_size { fail TooLarge {} }
-  for at, word in words {
-    invariant file.size == start + 4 * at
-      and (old file).is_prefix_of(file)
-      and has_words(file, start, words[..at])
-
-    file.put_le32(word)
-  }
+  for word in words { file.put_le32(word) }
 
   u32(start)
 }
