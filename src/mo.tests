@@ -108,9 +108,10 @@ test "a part's name and a system-dependent string have to end in a zero byte" {
   expect decode(concat([system_little[..system_little.size - 1], "x"])) fails :damaged
 }
 
-test "any other system-dependent part is refused" {
+test "any other system-dependent part is refused, unless the table of parts is just damaged" {
   file = system_little.replace("PRIu64", each("PRIu63", "PRIs64", "SCNu64", "PRIuma"))
   expect decode(file) fails :unsupported_part
+  expect decode(with_word(28, 0xffff_ffff, file)) fails :damaged
 }
 
 test "system-dependent strings that add up to more than the file are refused" {

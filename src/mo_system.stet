@@ -275,10 +275,12 @@ fn decode_parts(file: [u8]) -> List<List<u8>> fails Unreadable {
     }
   }
 
-  var parts = List<List<u8>>()
+  var parts = List<List<u8>>(), are_known = true
   for at in 0..word_at(file, name_count_at) {
     invariant every names: List<List<u8>> {
-      if file.le32(0) == magic and lists_names(file, names) { are_spellings(parts, names[..at]) }
+      if file.le32(0) == magic and lists_names(file, names) {
+        are_known and are_spellings(parts, names[..at])
+      }
     }
 
     // Unlike an ordinary string's, a name's size counts its zero byte.
@@ -286,9 +288,15 @@ fn decode_parts(file: [u8]) -> List<List<u8>> fails Unreadable {
     start = word_at(file, slot + 4)
     stored = file.slice(start, start + word_at(file, slot)) else fail :damaged
     if stored.last() != 0 { fail :damaged }
-    parts.push(spelling_of(stored.cut(0).0) else fail :unsupported_part)
+    if are_known and spelling_of(stored.cut(0).0) is some(spelling) {
+      parts.push(spelling)
+    } else {
+      are_known = false
+    }
   }
 
+  // This comes last, since a damaged table can seem to have other names.
+  if not are_known { fail :unsupported_part }
   parts
 }
 
