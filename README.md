@@ -51,7 +51,7 @@ int main(void) {
 Each piece of advice has a `line`, a `severity` (`left_out` or `warning`), a `problem` for code to
 test, and a `message`. Strings have a size, and no zero byte after them. Running out of memory aborts
 the process, unless the call is inside `catalog_TRY`. Time and memory grow with the file: 300,000
-entries (22 MB) take under a second and about 260 MB.
+entries (22 MB) take under a second and about 260 MB, or 370 MB if they all have macros.
 
 ## Which translations are kept
 
@@ -65,12 +65,24 @@ entries (22 MB) take under a second and about 260 MB.
 | `Failed` | `Fehler: %s` | Left out: there's no such argument |
 | `%.4s` | `%s` | Left out: it may read past the string's end |
 | `%.*s` | `%2$*1$.*1$s` | Left out: the precision may be far too large for a width |
+| `%<PRIu32>` | `%#06<PRIx32>` | Kept |
+| `%<PRIu64>` | `%lu` | Left out: the wrong type on some machines |
+| `%d%% more` | `%d% mehr` | Left out: `% m` would show an error message |
 
 Only printf's placeholders are understood, and a message flagged `no-c-format` isn't compared.
 NOTES.md has the finer rules.
 
+An entry with a macro such as `%<PRIu64>` goes in as MO's system-dependent strings, which gettext
+expands on loading, so one catalog serves every machine. A reader that knows nothing of those finds
+just the other entries. They read back last, spelled as in a PO file. A catalog has no flags, so
+`pocat list` can't show that a macro was plain text under `no-c-format`.
+
 **The limits.** A bad translation can still reach users in these ways:
 
+- Messages that are written differently aren't duplicates, even if some machine expands them alike, as
+  with `%<PRIu64>` and `%lu`. Both are kept with no advice, and that machine may show either translation.
+  Each is only checked against its own originals. So it may not be safe for the other if it wasn't
+  compared, or if their plurals read different arguments.
 - A `no-c-format` flag stops at a blank line. Where there's none, the text can't show whose flag it is.
   So one that's left above an entry commented out by `#` still lets the next one off, with no advice.
 - A file whose header names GBK, BIG5, SHIFT_JIS or another charset in rule 9 of NOTES.md keeps only its
@@ -123,8 +135,8 @@ An entry is *good* if it has a context or a message, has no syntax fault, isn't 
 form, is valid UTF-8 or all ASCII where the header calls for that, and is safe for printf. It's safe if
 its originals agree on each argument's type, and each form is a valid format that doesn't read an
 argument that the originals don't, read one as another type, read further into a string, skip one, or
-pad by one that's only a string's precision in them. Each form also has to pass the check for wide
-percent signs, which is itself only tested.
+pad by one that's only a string's precision in them. A form can't have a `%m` with a space unless an
+original does. Each form also has to pass the check for wide percent signs, which is itself only tested.
 
 Two kinds of entry needn't be safe: those flagged only `no-c-format`, and those with no `c-format` flag
 that have an original which isn't a format, such as `100%` or `%Y`. With another language's flag, that
@@ -136,8 +148,13 @@ includes an original with a placeholder that isn't allowed, such as Qt's `%n`.
 - **Any other entry gets advice,** with a kind of problem that's true of it and the line that the parser
   gave, unless it has no translation. This leaves out entries with neither context nor message. The
   advice is in order of line.
-- Entries are sorted by key, with no key twice. Two have the same key only if they have the same
-  context and message.
+- The entries that were compared and have a macro come after the others. Each kind is sorted by key,
+  and no key comes twice. Two have the same key only if they have the same context and message.
+- **A form that's safe for its originals stays safe whichever type each macro stands for.** That the
+  catalog has gettext expand just those macros is only tested.
+- A catalog with macros has a hash table that leads to each plain entry. Its size is prime, and it's
+  over half empty even with the other entries added. A search of such a table always ends, and adding
+  a key hides no other. That gettext hashes and searches this way is only tested.
 - **The first entry is a header.** It names a charset from the list in src/header.stet, and is valid
   UTF-8 if it says so. The plural rule that gettext finds in it, if any, is well formed, has at most
   1000 bytes, and divides only by numbers from 1 to 2^32 - 1.
@@ -164,6 +181,8 @@ code is proved to agree with both, and doesn't call them. No rule rests on a che
   parser. 200,000 random entries, with stars, precisions and plural forms, are run through printf, and
   have to be kept just if what it reads is safe. So is every spelling of an integer's length, and
   1,512 spellings of `%m`.
+- **Where macros are expanded.** Each of the 84 goes through glibc's gettext and printf, on the machine
+  that runs the tests. For other machines, every short format is expanded to each length, and read again.
 - **That a wide percent sign can't become a placeholder.** Characters up to U+1FFFF are tried around
   one, and converted to ASCII as gettext would.
 - **That the grammar of plural rules is gettext's,** on 4,000 random rules, and that no charset on the
@@ -172,8 +191,10 @@ code is proved to agree with both, and doesn't call them. No rule rests on a che
   file is held to ASCII.
 - **Warnings,** the details and wording of advice, advice on the header, finding a damaged header, and
   leaving out a plural rule that has lost one of its strings.
-- **That the bytes are what gettext expects.** They're compared with msgfmt's, and glibc's gettext looks
-  up every short message in every short context. Reading other tools' catalogs is only tested too.
-- **Speed,** on large and deliberately slow files.
+- **That the bytes are what gettext expects.** Without macros, they're compared with msgfmt's. With
+  them and without, glibc's gettext looks up every short message in every short context, and it looks up
+  kept and missing messages in hash tables of many sizes. Reading other tools' catalogs is only tested too.
+- **Speed,** on large and deliberately slow files. The format fixes the hash, so gettext itself slows
+  down on messages that were made to share one.
 
 test/hosts.sh runs the tests in hosts/c/, which need a C compiler, and glibc with its iconv.
