@@ -1,11 +1,7 @@
 # Notes
 
 ## Open questions about the spec
-1. Should a translation be left out if some machine expands another message to its msgid, and the two
-   aren't given the same arguments? Say that `%lu file` has the plural `%lu files in %s`, or is flagged
-   `no-c-format`, and the program also has `%<PRIu64> file`. Both are kept, as the owner asked, so a
-   call for the second can get a translation that was only checked for the first. Rule 1 can break there,
-   as it does if a program uses the very same msgid in both ways.
+None.
 
 ## Rules that must always hold
 1. No translation makes the program read an argument as the wrong type, or read one that it wasn't
@@ -20,6 +16,8 @@
 8. When a faulty line belongs to my entry, none of that entry reaches users.
 9. If my file is in GBK, GB18030, BIG5, BIG5-HKSCS, SHIFT_JIS, SJIS, CP932, CP936, CP949, CP950 or
    JOHAB, and says so, none of its translations reaches users garbled.
+10. Each form that I wrote is shown for the counts that I wrote it for.
+11. A form that's filled in is exactly my last one.
 
 README.md gives their limits.
 
@@ -64,8 +62,14 @@ Entries
   obsolete one (`#~`).
 - One bad or empty plural form leaves out the whole entry. The wrong number of forms is only a
   warning, since the header may be at fault.
+- A kept plural entry with fewer forms than the header's `nplurals` has its last form repeated in place
+  of each missing one, and still gets that warning. Extra forms are kept. Nothing is filled in unless
+  the header, less its faulty lines, has both a number and a plural rule.
 - Of several translations of one message and context, the first good one is kept. Messages that are
   written differently, as with `%<PRIu64>` and `%lu`, aren't duplicates.
+- Two messages that some machine expands alike are both kept, and each is only checked against its own
+  originals. A program that gives them different arguments is using one message in two ways, which its
+  programmer has to mend.
 - An empty context is different from none.
 - Spaces and tabs can go before or inside the brackets of `msgstr[N]`.
 - A string can't have byte 0 or 4, and can't go on to the next line by a backslash.
