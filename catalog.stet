@@ -6,6 +6,7 @@ import ./src/advice { Advice, left_out }
 import ./src/entry { Entry }
 import ./src/header
 import ./src/mo
+import ./src/plural_forms
 import ./src/po
 import ./src/selection { Selection }
 
@@ -95,13 +96,14 @@ fn contents_for(source: [u8]) -> Selection {
   prove kept[..count] == selected.plain and kept[count..] == selected.with_macros
   prove is_table(source, kept[..count], false) and is_table(source, kept[count..], true)
   prove is_in_order(source, kept)
-  contents = Selection {
+  var contents = Selection {
     plain: [head.entry()] + selected.plain,
     with_macros: selected.with_macros,
     advice,
   }
 
   prove contents.entries()[1..] == kept
+  if head.conventions.plural_count is some(wanted) { plural_forms.fill(edit contents, wanted) }
   contents
 }
 

@@ -252,8 +252,9 @@ test "a header that's both faulty and fuzzy gets advice on each" {
 // How many forms an entry with three is told that it should have, or none if it isn't warned.
 fn forms_wanted(plural_forms: Str) -> Int? {
   found = with_header(["charset=UTF-8", plural_forms], three_forms)
-  expect found.kept == ["a=A/B/C"]
-  if found.warnings is [(6, :form_count(count))] { count } else { none }
+  wanted = if found.warnings is [(6, :form_count(count))] { count } else { none }
+  expect found.kept == [if wanted == 4 { "a=A/B/C/C" } else { "a=A/B/C" }]
+  wanted
 }
 
 test forms_wanted {
@@ -503,4 +504,102 @@ test "messages are told apart and sorted by how they're written" {
 
   expect found.kept == ["%lu=B %lu", "%<PRIu16>=D %<PRIu16>", "%<PRIu64>=A %<PRIu64>"]
   expect found.left_out == [(10, :duplicate(4))] and found.warnings == []
+}
+
+const polish = `"Plural-Forms: nplurals=3; plural=n==1 ? 0 : n%10>=2 && n%10<=4 && (n%100<10 || n%100>=20) ? 1 : 2;\n"`
+
+fn from_line_5(lines: Str, line_3: Str = polish) -> Outcome {
+  outcome("msgid \"\"\nmsgstr \"Content-Type: text/plain; charset=UTF-8\\n\"\n{line_3}\n\n{lines}")
+}
+
+const two_forms = """
+  #, c-format
+  msgid "One file"
+  msgid_plural "%d files"
+  msgstr[0] "Jeden plik"
+  msgstr[1] "%d pliki"
+  """
+
+const third_form = `msgstr[2] "%d plików"`
+
+test "a missing form is filled in with the last one, and still gets its warning" {
+  found = from_line_5(two_forms)
+  expect found.kept == ["One file=Jeden plik/%d pliki/%d pliki"]
+  expect found.left_out == [] and found.warnings == [(6, :form_count(3))]
+}
+
+test "an entry with all its forms, or more, is kept as it's written" {
+  whole = from_line_5("{two_forms}\n{third_form}")
+  expect whole.kept == ["One file=Jeden plik/%d pliki/%d plików"]
+  expect whole.left_out == [] and whole.warnings == []
+
+  extra = from_line_5("{two_forms}\n{third_form}\nmsgstr[3] \"%d pliku\"")
+  expect extra.kept == ["One file=Jeden plik/%d pliki/%d plików/%d pliku"]
+  expect extra.left_out == [] and extra.warnings == [(6, :form_count(3))]
+}
+
+test "an empty or unsafe form isn't a missing one" {
+  empty = from_line_5("{two_forms}\nmsgstr[2] \"\"")
+  expect empty.kept == [] and empty.left_out == [(10, :empty_form)] and empty.warnings == []
+
+  unsafe = from_line_5(two_forms.replace("%d pliki", "%s pliki"))
+  expect unsafe.kept == [] and unsafe.left_out == [(9, string_for_number)] and unsafe.warnings == []
+}
+
+test "an entry with macros and a context is filled in" {
+  lines = """
+    msgctxt "disk"
+    msgid "One block"
+    msgid_plural "%<PRIu64> blocks"
+    msgstr[0] "A"
+    msgstr[1] "B"
+    msgstr[2] "C %<PRIu64>"
+    """
+
+  found = from_line_5(lines, `"Plural-Forms: nplurals=6; plural=n<5 ? n : 5;\n"`)
+  expect found.kept == ["disk|One block=A/B" + "/C %<PRIu64>".repeat(4)]
+  expect found.left_out == [] and found.warnings == [(6, :form_count(6))]
+}
+
+const one_form = """
+  #, no-c-format
+  msgid "File"
+  msgid_plural "Files"
+  msgstr[0] "Pliki"
+  """
+
+test "an entry that isn't compared is filled in, and one with no plural isn't" {
+  found = from_line_5("{one_form}\n\n{quit}")
+  expect found.kept == ["File=Pliki/Pliki/Pliki", "Quit=Koniec"]
+  expect found.left_out == [] and found.warnings == [(6, :form_count(3))]
+}
+
+test "nothing is filled in if the plural rule is missing or left out" {
+  missing = from_line_5("{one_form}\n\n{quit}", "")
+  expect missing.kept == ["File=Pliki", "Quit=Koniec"]
+  expect missing.left_out == [] and missing.warnings == [(6, :form_count(2))]
+  expect from_line_5("{one_form}\n\n{quit}", `"Plural-Forms: nplurals=3; plural=n/0;\n"`)
+    == Outcome { ..missing, left_out: [(2, :bad_plural_rule)] }
+}
+
+fn filled_under(line_3: Str) -> Text { from_line_5(one_form, line_3).kept.join(" ") }
+
+test filled_under {
+  `"nplurals=2; plural=n!=1;"`                         => "File=Pliki/Pliki"
+  `"nplurals= 3 \nplural=n%3"`                         => "File=Pliki/Pliki/Pliki"
+  `"nplurals=4; plural=n/0;\nnplurals=2; plural=n>1;"` => "File=Pliki/Pliki"
+
+  `"nplurals=3;"`                                      => "File=Pliki"
+  `"plural=n%3;"`                                      => "File=Pliki"
+  `"nplurals=0; plural=0;"`                            => "File=Pliki"
+  `"nplurals=-3; plural=n%3;"`                         => "File=Pliki"
+  `"nplurals=INTEGER; plural=n%3;"`                    => "File=Pliki"
+  `"nplurals=99999999999999999999; plural=n%3;"`       => "File=Pliki"
+  `"nplurals=3;\nplural=n/0;"`                         => "File=Pliki"
+  "\"nplurals=3; plural=n\"\n\"%3;"                    => "File=Pliki"
+}
+
+test "an entry that's filled in isn't displaced by a later one that's whole" {
+  expect from_line_5("{two_forms}\n\n{two_forms.trim_prefix("#, c-format\n")}\n{third_form}")
+    == Outcome { ..from_line_5(two_forms), left_out: [(11, :duplicate(6))] }
 }

@@ -14,7 +14,8 @@ pub data Header { text: List<u8>, conventions: Conventions, advice: List<Advice>
 // What the header asks of the other entries. The defaults are for a file with no header.
 pub data Conventions {
   charset: List<u8> = "utf-8".bytes,
-  plural_count: Int = 2,
+  // It's none unless the header has both a number and a plural rule.
+  plural_count: Int? = none,
   // The file is in another charset, such as GBK, so its text beyond ASCII would be garbled.
   is_ascii_only: Bool = false,
 }
@@ -214,7 +215,7 @@ fn mend(original: [u8], line_number: Size) -> Header {
     text = line + text
   }
 
-  plural_count = plural_count_in(text) else Conventions {}.plural_count
+  plural_count = plural_count_in(text)
   is_ascii_only =
     has_charset(lines, charsets_to_convert) and not has_charset(lines, supported_charsets)
   Header { text, conventions: Conventions { charset, plural_count, is_ascii_only }, advice }

@@ -8,6 +8,9 @@ import ./po { Draft }
 import ./printf
 import ./wide_percent
 
+// gettext uses English's rule if the header has none.
+const english_plural_count = 2
+
 pub type Verdict = accepted(Acceptance) | untranslated | refused(Advice)
 
 pub data Acceptance { warnings: List<Advice>, has_macros: Bool = false }
@@ -160,9 +163,10 @@ pub fn verdict(draft: Draft, conventions: Conventions) -> Verdict {
 
   var accepted = check_placeholders(draft, conventions) catch reason { return :refused(reason) }
 
-  // gettext shows the first form in place of a missing one, and the fault may be the header's.
-  if draft.plural_id is not none and draft.translations.size != conventions.plural_count {
-    accepted.warnings.push(warning(draft.line, :form_count(conventions.plural_count)))
+  // This is only a warning, since the fault may be the header's.
+  plural_count = conventions.plural_count else english_plural_count
+  if draft.plural_id is not none and draft.translations.size != plural_count {
+    accepted.warnings.push(warning(draft.line, :form_count(plural_count)))
   }
 
   :accepted(accepted)

@@ -36,6 +36,8 @@ type Flaw =
   | misspelled_at_end
   | unquoted
 
+type PluralCount = Int where 0 <= it <= 9
+
 data Written {
   context: Context?,
   id: Id,
@@ -81,12 +83,17 @@ fn Written.source(self) -> Text {
   source
 }
 
-fn Written.entry(self) -> Entry {
+fn Written.entry(self, plural_count: PluralCount?) -> Entry {
+  var forms = @forms()
+  if @second is some(last) and plural_count is some(count) {
+    while forms.size < count { forms.push(last) }
+  }
+
   Entry {
     context: @context.map(context => copy context.text.bytes),
     id: @original().bytes,
     plural_id: @second.map(_ => @plural().into_bytes()),
-    translations: @forms().map(form => copy form.text.bytes),
+    translations: forms.map(form => copy form.text.bytes),
   }
 }
 
@@ -97,8 +104,13 @@ fn Written.sort_key(self) -> Text {
 test "a file compiles to its good entries, with advice on each of the others" (
   file: List<Written>,
   is_spaced: Bool,
+  plural_count: PluralCount?,
 ) {
   var source = "", kept = List<Written>(), refused_lines = List<(Int, Int)>()
+  if plural_count is some(count) {
+    source += "msgid \"\"\nmsgstr \"nplurals={count}; plural=n;\"\n\n"
+  }
+
   for written in file {
     first_line = source.count("\n") + 1
     source += written.source()
@@ -117,7 +129,7 @@ test "a file compiles to its good entries, with advice on each of the others" (
   compiled = catalog.compile(source)
   expected = kept
     .sorted_by(written => (written.has_macro(), written.sort_key()))
-    .map(written => written.entry())
+    .map(written => written.entry(plural_count))
   expect catalog.read_entries(compiled.binary)[1..] == expected
 
   refusals = compiled.advice.filter(item => item.severity == :left_out)
