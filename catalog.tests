@@ -603,3 +603,17 @@ test "an entry that's filled in isn't displaced by a later one that's whole" {
   expect from_line_5("{two_forms}\n\n{two_forms.trim_prefix("#, c-format\n")}\n{third_form}")
     == Outcome { ..from_line_5(two_forms), left_out: [(11, :duplicate(6))] }
 }
+
+test "a huge number of forms fills in nothing, and costs no entry" {
+  count = each(33_333_333, 3_333_333_333, Int.max_value())
+  found = from_line_5("{one_form}\n\n{quit}\n\n{blocks}", "\"nplurals={count}; plural=n%3;\"")
+  expect found.kept == ["File=Pliki", "Quit=Koniec", "disk|One block=Ein Block/%<PRIuMAX> Blöcke"]
+  expect found.left_out == []
+  expect found.warnings == [(6, :form_count(count)), (15, :form_count(count))]
+}
+
+test "an entry that's left out takes no room from those that are filled in" {
+  long = one_form.replace("Pliki", "a".repeat(300_000))
+  found = from_line_5("#, fuzzy\n{long}\n\n{one_form}\n\n{long}", `"nplurals=1000; plural=n;"`)
+  expect found.kept == ["File=Pliki" + "/Pliki".repeat(999)]
+}

@@ -15,6 +15,8 @@ typedef struct {
   size_t kept, left_out;
 } Case;
 
+#define HEADER(forms) "msgid \"\" msgstr \"nplurals=" #forms "; plural=n;\"\n"
+
 static const Case cases[] = {
   {"ordinary entries", "", "#: a.c:1\n#, c-format\nmsgid \"%%s has %%d of %d\"\nmsgstr \"%%2$d bei %%1$s\"\n\n",
    "", "", "", REPEATS, 0},
@@ -28,6 +30,12 @@ static const Case cases[] = {
   {"stars", "msgid \"", "%%*.*s%%#m", "\"\nmsgstr \"", "%%*.*s", "\"", 1, 0},
   {"placeholders and plural forms", "msgid \"a\"\nmsgid_plural \"", "%%s", "\"\nmsgstr[0] \"a\"\n",
    "msgstr[%d] \"%%s\"\n", "", 1, 0},
+  {"missing forms", HEADER(6), "msgid \"%d\" msgid_plural \"b\" msgstr[0] \"c\"\n", "", "", "", REPEATS, 0},
+  {"too many missing forms", HEADER(100000), "msgid \"%d\" msgid_plural \"b\" msgstr[0] \"c\"\n", "", "", "",
+   REPEATS, 0},
+  {"too many copies of a long form", HEADER(100000) "msgid \"a\" msgid_plural \"b\" msgstr[0] \"", "word ", "", "",
+   "\"", 1, 0},
+  {"the most copies that fit", HEADER(8134408) "msgid \"a\" msgid_plural \"b\" msgstr[0] \"c\"", "", "", "", "", 1, 0},
   {"faulty paragraphs", "msgid \"a\"\nmsgstr \"b\"\n", "\n\"fine\"\n", "", "\n\"unclosed\n", "", 1, REPEATS},
   {"slips", "msgid \"a\"\nmsgstr \"b\"\n", "msgsrt[%d] \"c\"\n", "", "\"unclosed\n", "", 0, 1},
   {"slips that a far msgid excuses", "", "msgstr[1] \"a\"\nmsgsrt \"b\"\n", "", "",
