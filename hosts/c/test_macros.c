@@ -1,6 +1,6 @@
-// Shows messages with macros as a real program would, through the C library's gettext and printf. Its
-// argument is a folder that has an xx/LC_MESSAGES. A bad hash table makes gettext loop forever, so
-// test/hosts.sh gives it a time limit.
+// Shows messages with macros or missing forms as a real program would, through the C library's gettext
+// and printf. Its argument is a folder that has an xx/LC_MESSAGES. A bad hash table makes gettext loop
+// forever, so test/hosts.sh gives it a time limit.
 #include <inttypes.h>
 #include <libintl.h>
 #include <limits.h>
@@ -78,6 +78,34 @@ static void test_examples(void) {
   expect_shown("=1", gettext("%lu"), 1ul);
 }
 
+#define HEADER(forms) \
+  "msgid \"\"\nmsgstr \"Content-Type: text/plain; charset=UTF-8\\n\"\n\"Plural-Forms: " forms "\\n\"\n\n"
+
+#define TWO_POLISH_FORMS                                                                            \
+  HEADER("nplurals=3; plural=n==1 ? 0 : n%10>=2 && n%10<=4 && (n%100<10 || n%100>=20) ? 1 : 2;")    \
+  "#, c-format\nmsgid \"One file\"\nmsgid_plural \"%d files\"\nmsgstr[0] \"Jeden plik\"\nmsgstr[1] \"%d pliki\"\n"
+
+static void test_missing_forms(void) {
+  use(TWO_POLISH_FORMS);
+  expect_shown("Jeden plik", ngettext("One file", "%d files", 1), 1);
+  expect_shown("2 pliki", ngettext("One file", "%d files", 2), 2);
+  expect_shown("5 pliki", ngettext("One file", "%d files", 5), 5);
+
+  use(TWO_POLISH_FORMS "msgstr[2] \"%d plików\"\n");
+  expect_shown("5 plików", ngettext("One file", "%d files", 5), 5);
+
+  use(HEADER("nplurals=6; plural=n<5 ? n : 5;")
+      "msgctxt \"disk\"\nmsgid \"One block\"\nmsgid_plural \"%<PRIu64> blocks\"\n"
+      "msgstr[0] \"A\"\nmsgstr[1] \"B\"\nmsgstr[2] \"C %<PRIu64>\"\n");
+  expect_shown("A", ngettext("disk\004One block", "%" PRIu64 " blocks", 0), UINT64_C(0));
+  expect_shown("B", ngettext("disk\004One block", "%" PRIu64 " blocks", 1), UINT64_C(1));
+  for (uint64_t count = 2; count <= 100; count++) {
+    char expected[MAX_TEXT];
+    sprintf(expected, "C %" PRIu64, count);
+    expect_shown(expected, ngettext("disk\004One block", "%" PRIu64 " blocks", count), count);
+  }
+}
+
 #define TEST_MACRO(name, type)                                                             \
   use("msgid \"%*<" #name "> %s\" msgstr \"%3$s %2$0*1$<" #name ">%2$<" #name ">\"");      \
   sprintf(expected, "a %030" name "%" name, (type)number, (type)number);                   \
@@ -124,6 +152,7 @@ int main(int count, char **args) {
   folder = args[1];
 
   test_examples();
+  test_missing_forms();
   test_every_macro();
   for (int size = 1; size < 10000; size += 1 + size / 20) {
     test_table("", size);
