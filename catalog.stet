@@ -23,15 +23,16 @@ export fn compile(source: [u8]) -> Compiled fails mo.TooLarge {
   claim terminates
   claim fails == mo.is_too_large(contents_for(source).plain, contents_for(source).with_macros)
   claim if succeeds { is_sound_header(source, read_entries(result.binary)[0]) }
+  claim if succeeds { is_filled_in(source, read_entries(result.binary)) }
   claim if succeeds {
-    is_faithful(source, read_entries(result.binary)[1..], result.advice)
+    is_faithful(source, as_written(source).0.entries()[1..], result.advice)
   }
 
   claim if succeeds {
     has_nothing_garbled(source, read_entries(result.binary)[1..])
   }
 
-  claim if succeeds { is_in_order(source, read_entries(result.binary)[1..]) }
+  claim if succeeds { is_in_order(source, as_written(source).0.entries()[1..]) }
 
   claim if succeeds {
     mo.can_be_searched(
@@ -61,11 +62,28 @@ export fn read_entries(binary: [u8]) -> List<Entry> fails mo.Unreadable {
 export fn explain(reason: mo.Unreadable) -> Text { reason.text() }
 
 fn contents_for(source: [u8]) -> Selection {
-  claim result.plain.size > 0 and is_faithful(source, result.entries()[1..], result.advice)
+  claim is_filled_in(source, result.entries()) and result.advice == as_written(source).0.advice
   claim result.plain.size > 0 and is_sound_header(source, result.entries()[0])
   claim result.plain.size > 0 and has_nothing_garbled(source, result.entries()[1..])
-  claim result.plain.size > 0 and is_in_order(source, result.entries()[1..])
   claim every entry in result.entries() { entry.is_storable() }
+
+  (written, plural_count) = as_written(source)
+  spec before = written.entries()
+  spec usable = plural_forms.usable_count(written, plural_count else 0)
+  var contents = written
+  if plural_count is some(count) { plural_forms.fill(edit contents, count) }
+  proof plural_forms.filling_adds_no_new_text(contents.entries(), before, usable)
+  contents
+}
+
+// Returns what's kept, before any form is filled in, and the header's number of forms.
+fn as_written(source: [u8]) -> (Selection, Int?) {
+  claim result.0.plain.size > 0 and is_faithful(source, result.0.entries()[1..], result.0.advice)
+  claim result.0.plain.size > 0 and is_sound_header(source, result.0.entries()[0])
+  claim result.0.plain.size > 0 and has_nothing_garbled(source, result.0.entries()[1..])
+  claim result.0.plain.size > 0 and is_in_order(source, result.0.entries()[1..])
+  claim every entry in result.0.entries() { entry.is_storable() }
+  claim result.1 == header.separate(po.parse(source).drafts).0.conventions.plural_count
 
   po.Document { drafts, stray_lines } = po.parse(source)
   spec all = drafts
@@ -96,15 +114,14 @@ fn contents_for(source: [u8]) -> Selection {
   prove kept[..count] == selected.plain and kept[count..] == selected.with_macros
   prove is_table(source, kept[..count], false) and is_table(source, kept[count..], true)
   prove is_in_order(source, kept)
-  var contents = Selection {
+  contents = Selection {
     plain: [head.entry()] + selected.plain,
     with_macros: selected.with_macros,
     advice,
   }
 
   prove contents.entries()[1..] == kept
-  if head.conventions.plural_count is some(wanted) { plural_forms.fill(edit contents, wanted) }
-  contents
+  (contents, head.conventions.plural_count)
 }
 
 // What holds of a catalog's first entry.
@@ -113,10 +130,21 @@ spec fn is_sound_header(source: [u8], entry: Entry) -> Bool {
   head.is_sound()
     and entry.context is none
     and entry.id.size == 0
+    and entry.plural_id is none
     and entry.translations == [head.text]
 }
 
-// What holds of the entries that follow a catalog's header.
+// A catalog has the entries that were kept, in their order, and only adds their missing forms.
+spec fn is_filled_in(source: [u8], entries: [Entry]) -> Bool {
+  (written, count) = as_written(source)
+  plural_forms.are_filled(
+    entries,
+    written.entries(),
+    plural_forms.usable_count(written, count else 0),
+  )
+}
+
+// What holds of the entries that follow a catalog's header, as they were written.
 spec fn is_faithful(source: [u8], entries: [Entry], advice: [Advice]) -> Bool {
   drafts = po.parse(source).drafts
   conventions = header.separate(drafts).0.conventions

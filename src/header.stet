@@ -43,14 +43,21 @@ spec fn has_no_bad_rule(text: [u8]) -> Bool {
   }
 }
 
-// What programs rely on. The header names a usable charset, which is the one that the entries were
-// held to, and its plural rule can't crash them.
+// gettext ignores the number unless it also finds a rule.
+spec fn plural_count_of(text: [u8]) -> Int? {
+  if setting(text, "plural=", rule_ends) is none { return none }
+  (try setting(text, "nplurals=", rule_ends)).trim().parse_digits(10)
+}
+
+// What programs rely on. The header names a usable charset, and its plural rule can't crash them.
+// The entries were held to that charset, and to its number of forms.
 pub spec fn Header.is_sound(self) -> Bool {
   charset_of(@text) is some(charset)
     and supported_charsets.has(charset)
     and @conventions.charset == charset
     and (not @conventions.is_utf8() or is_utf8(@text))
     and has_no_bad_rule(@text)
+    and @conventions.plural_count == plural_count_of(@text)
 }
 
 // Whether these lines may be in a header that has this charset.
@@ -279,6 +286,8 @@ fn charset_in(line: [u8]) -> List<u8>? {
 }
 
 fn plural_count_in(text: [u8]) -> Int? {
+  claim result == plural_count_of(text)
+
   if not text.contains("plural=") { return none }
   (try value_after(text, "nplurals=", ascii_set(";\n"))).trim().parse_digits(10)
 }
