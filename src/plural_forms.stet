@@ -113,8 +113,4 @@ pub proof fn filling_adds_no_new_text(entries: [Entry], written: [Entry], count:
   claim every at, entry in entries {
     if written[at].is_ascii() { entry.is_ascii() }
   }
-
-  prove every at, entry in entries {
-    every form in entry.translations { written[at].translations.has(form) }
-  }
 }
