@@ -77,6 +77,12 @@ expands on loading, so one catalog serves every machine. A reader that knows not
 just the other entries. They read back last, spelled as in a PO file. A catalog has no flags, so
 `pocat list` can't show that a macro was plain text under `no-c-format`.
 
+A plural entry with fewer forms than the header's `nplurals` gets a warning, and its last form is
+repeated in place of each missing one. So five files show as "5 pliki", where gettext would fall back on
+"Jeden plik". The copies read back like any other form. Nothing is filled in if the header lacks a usable
+number or a plural rule. Nor is it if `nplurals` is over 6 and the copies would come to more than 256 MiB,
+as NOTES.md counts them, since a typo there could use up the build tool's memory.
+
 **The limits.** A bad translation can still reach users in these ways:
 
 - Messages that are written differently aren't duplicates, even if some machine expands them alike, as
@@ -142,6 +148,8 @@ Two kinds of entry needn't be safe: those flagged only `no-c-format`, and those 
 that have an original which isn't a format, such as `100%` or `%Y`. With another language's flag, that
 includes an original with a placeholder that isn't allowed, such as Qt's `%n`.
 
+An entry counts as being in the catalog even if forms were filled in for it.
+
 - **Only good entries are in the catalog,** apart from the header.
 - **The first good entry for each context and message is in the catalog.** A later one that differs
   is reported as a duplicate.
@@ -162,9 +170,13 @@ includes an original with a placeholder that isn't allowed, such as Qt's `%n`.
   it names another charset, has a bad plural rule, or should be UTF-8 and isn't.
 - If that header names no usable charset, and names one such as GBK, **every other entry in the catalog
   is all ASCII.**
-- An entry reads back as it was written, if it has a translation and no byte 0 or 4.
-- Compiling only fails if the catalog would reach 4 GiB. Compiling and reading always end, and never
-  panic, so long as memory lasts.
+- **Each form that was written keeps its number, and each that's filled in is exactly the last one.**
+  That gettext then shows them for the right counts is only tested.
+- **Every kept plural entry is filled up to the `nplurals` of the catalog's header,** if that has a plural
+  rule, and either the number is at most 6 or the copies fit in 256 MiB. No other form is ever added.
+- Apart from that, an entry reads back as it was written, if it has a translation and no byte 0 or 4.
+- Compiling only fails if the catalog, with its forms filled in, would reach 4 GiB. Compiling and reading
+  always end, and never panic, so long as memory lasts.
 
 What a format reads is defined by src/printf.stet, and a plural rule by src/plural_grammar.stet. The
 code is proved to agree with both, and doesn't call them. No rule rests on a check at run time.
@@ -194,7 +206,7 @@ code is proved to agree with both, and doesn't call them. No rule rests on a che
 - **That the bytes are what gettext expects.** Without macros, they're compared with msgfmt's. With
   them and without, glibc's gettext looks up every short message in every short context, and it looks up
   kept and missing messages in hash tables of many sizes. Reading other tools' catalogs is only tested too.
-- **Speed,** on large and deliberately slow files. The format fixes the hash, so gettext itself slows
-  down on messages that were made to share one.
+- **Speed,** on large and deliberately slow files, and with a huge `nplurals`. The format fixes the hash,
+  so gettext itself slows down on messages that were made to share one.
 
 test/hosts.sh runs the tests in hosts/c/, which need a C compiler, and glibc with its iconv.
