@@ -133,53 +133,68 @@ wrong either way. The faulty line gets advice in both cases.
 So put a blank line between entries, and none inside them, as gettext's tools do.
 
 ## What's proved
-These hold for every input. Those about entries and the header are about what's read back from the
-compiled bytes. **They start from the entries that the PO parser found,** and finding those is only
-tested.
+These hold for every input, and describe the catalog as it reads back from the compiled bytes. They
+share two gaps, both of which are only tested:
+
+- **They start from the entries that the PO parser found,** with the flags, faults and lines that it gave.
+- **They use our own account of printf and gettext.** src/printf.stet defines what a format reads, and
+  src/plural_grammar.stet defines a plural rule. That glibc agrees, and that gettext finds, expands and
+  shows what's in the catalog, isn't proved.
 
 An entry is *good* if it has a context or a message, has no syntax fault, isn't fuzzy, has no empty
-form, is valid UTF-8 or all ASCII where the header calls for that, and is safe for printf. It's safe if
-its originals agree on each argument's type, and each form is a valid format that doesn't read an
-argument that the originals don't, read one as another type, read further into a string, skip one, or
-pad by one that's only a string's precision in them. A form can't have a `%m` with a space unless an
-original does. Each form also has to pass the check for wide percent signs, which is itself only tested.
+form, is valid UTF-8 or all ASCII where the header calls for that, and is safe. It's *safe* if:
 
-Two kinds of entry needn't be safe: those flagged only `no-c-format`, and those with no `c-format` flag
-that have an original which isn't a format, such as `100%` or `%Y`. With another language's flag, that
-includes an original with a placeholder that isn't allowed, such as Qt's `%n`.
+- its own originals agree on each argument's type, and each form is a valid format;
+- no form reads an argument that they don't, reads one as another type, reads further into a string,
+  skips an argument, or pads by one that's only a string's precision in them;
+- no form has a `%m` with a space, unless an original does;
+- each form passes the check for wide percent signs, which is itself only tested.
 
-An entry counts as being in the catalog even if forms were filled in for it.
+Two kinds of entry can be good without being safe:
 
-- **Only good entries are in the catalog,** apart from the header.
-- **The first good entry for each context and message is in the catalog.** A later one that differs
-  is reported as a duplicate.
-- **Any other entry gets advice,** with a kind of problem that's true of it and the line that the parser
-  gave, unless it has no translation. This leaves out entries with neither context nor message. The
-  advice is in order of line.
-- The entries that were compared and have a macro come after the others. Each kind is sorted by key,
-  and no key comes twice. Two have the same key only if they have the same context and message.
-- **A form that's safe for its originals stays safe whichever type each macro stands for.** That the
-  catalog has gettext expand just those macros is only tested.
-- A catalog with macros has a hash table that leads to each plain entry. Its size is prime, and it's
-  over half empty even with the other entries added. A search of such a table always ends, and adding
-  a key hides no other. That gettext hashes and searches this way is only tested.
+- One that's flagged `no-c-format`, and not `c-format`.
+- One with no `c-format` flag, whose original src/printf.stet doesn't take for a format. That covers `100%`
+  and `%Y`, but also `%b` and `%B`, which glibc does read. With another language's flag, it also covers a
+  placeholder that isn't allowed, such as Qt's `%n`.
+
+Entries
+- **Only good entries are in the catalog,** apart from the header. Each reads back as it was written,
+  except that missing forms may be filled in.
+- **The first good entry for each context and message is in the catalog.** A later good one that differs
+  is reported as a duplicate. The one that's kept may not be safe for the duplicate's originals.
+- **An entry that isn't good gets advice,** with its line and a kind of problem that's true of it, unless
+  it has no translation. For one with neither context nor message, that's only tested. Advice is in order
+  of line.
+- Entries whose placeholders were compared and include a macro come after the others. Each kind is
+  sorted by key, and no key comes twice. Two entries share a key only if they share context and message.
+- **A form that's safe for its originals stays safe whichever type each macro stands for.**
+- A catalog with macros has a hash table that leads to each entry without them, and has room for gettext
+  to add the rest. A search of it always ends, and adding a key hides no other.
+
+The header
 - **The first entry is a header.** It names a charset from the list in src/header.stet, and is valid
-  UTF-8 if it says so. The plural rule that gettext finds in it, if any, is well formed, has at most
-  1000 bytes, and divides only by numbers from 1 to 2^32 - 1.
-- If the file's header has no syntax fault, its first usable charset is kept. So is each line, unless
-  it names another charset, has a bad plural rule, or should be UTF-8 and isn't.
+  UTF-8 if it says so. Its plural rule, if any, is well formed, has at most 1000 bytes, and divides only
+  by numbers from 1 to 2^32 - 1.
+- If the file's first header has no syntax fault, its first usable charset is kept. So is each line,
+  unless it names another charset, has a bad plural rule, or should be UTF-8 and isn't.
 - If that header names no usable charset, and names one such as GBK, **every other entry in the catalog
-  is all ASCII.**
+  is all ASCII.** A later header's charset doesn't count.
+
+Plural forms
 - **Each form that was written keeps its number, and each that's filled in is exactly the last one.**
-  That gettext then shows them for the right counts is only tested.
-- **Every kept plural entry is filled up to the `nplurals` of the catalog's header,** if that has a plural
-  rule, and either the number is at most 6 or the copies fit in 256 MiB. No other form is ever added.
-- Apart from that, an entry reads back as it was written, if it has a translation and no byte 0 or 4.
+  Which counts show it depends on the header. If its plural rule was left out, gettext uses English's.
+- **Every kept plural entry is filled up to the `nplurals` of the catalog's header,** so long as all of
+  these hold. No other form is ever added.
+  - The header has a plural rule.
+  - Nothing but spaces comes between the number and a `;` or the line's end. So `nplurals=3, plural=…`
+    fills in nothing, though gettext accepts it.
+  - The number is at most 6, or the copies fit in 256 MiB.
+
+Failure
 - Compiling only fails if the catalog, with its forms filled in, would reach 4 GiB. Compiling and reading
   always end, and never panic, so long as memory lasts.
 
-What a format reads is defined by src/printf.stet, and a plural rule by src/plural_grammar.stet. The
-code is proved to agree with both, and doesn't call them. No rule rests on a check at run time.
+No rule rests on a check at run time. Nothing is proved about pocat, which reads and replaces the files.
 
 ## What's only tested
 - **Parsing PO text:** where an entry ends, which entry a faulty line belongs to, recovery after a
@@ -192,7 +207,7 @@ code is proved to agree with both, and doesn't call them. No rule rests on a che
 - **That src/printf.stet is glibc's printf.** 200,000 random pairs of formats are checked against its
   parser. 200,000 random entries, with stars, precisions and plural forms, are run through printf, and
   have to be kept just if what it reads is safe. So is every spelling of an integer's length, and
-  1,512 spellings of `%m`.
+  1,512 spellings of `%m`. It's known to lack glibc's `%b` and `%B`.
 - **Where macros are expanded.** Each of the 84 goes through glibc's gettext and printf, on the machine
   that runs the tests. For other machines, every short format is expanded to each length, and read again.
 - **That a wide percent sign can't become a placeholder.** Characters up to U+1FFFF are tried around
