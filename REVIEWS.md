@@ -97,3 +97,117 @@ Already given in README.md or NOTES.md:
 - A good entry is left out if a lone msgstr comes straight after it.
 - With `nplurals=3333333333`, 5 shows "Jeden plik", with a warning.
 - `%d％` loses its sign when it's converted to ASCII.
+
+## 2027-01-08, of 5689f5b
+This is a second review of the same code, so the bugs above still stand. I looked where the first didn't:
+text that resembles a comment, one merge conflict inside another, the older charsets, and what printf
+does after a wide percent sign. I showed translations through glibc's gettext and printf. These found no
+bug:
+
+- 1,050 files that msgmerge and msgcat made from 150 installed catalogs, with fuzzy and obsolete entries,
+  and in several layouts. They differed from msgfmt's catalogs only by entries left out with advice.
+- A million files of three entries, where the middle one's lines were lost, swapped, joined, split or
+  mistyped. The harm that I saw there is among the known limits, or is listed for the owner below.
+- A catalog of 2^32 - 1 bytes, which reads back, and one a byte larger, which is refused.
+- `catalog_TRY` under 3,000 memory limits in valgrind, and a null source.
+- 3,136 formats with the flags `I` and `'`, and widths up to 4095, in three locales with their own digits.
+- pocat piped into itself, and with a write that fails.
+
+### Bugs, worst first
+Files have a UTF-8 header unless another is given.
+
+1. **A merge conflict inside another lets a fuzzy translation through, or one from another context.**
+   `git merge-file` made this, from a file whose earlier conflict had been left in it.
+
+       #, fuzzy
+       <<<<<<< ours
+       <<<<<<< ours
+       msgid "Unused"
+       msgstr "Unbenutzt"
+       =======
+       msgid "Spare"
+       msgstr "Übrig"
+       >>>>>>> theirs
+       =======
+       msgid "Free"
+       msgstr "Frei"
+       >>>>>>> theirs
+
+       msgid "Free"
+       msgstr "Kostenlos"
+
+   "Free" should show "Kostenlos", as it does with a single conflict. NOTES.md says that "flags just
+   above a conflict apply to every side". It shows the fuzzy "Frei", and the good entry is left out as
+   a duplicate, against rules 2 and 4. The markers do get advice.
+
+   - It's the same with `msgctxt "disk"` in place of the flag, against rule 3.
+   - Both also happen in a single conflict whose first or last marker has been deleted.
+   - If the inner conflict is on the second side, the first side's translation can be cut off. With
+     `msgstr "Die Datei "` there, and `"nicht löschen"` below the last marker, "Die Datei " is kept.
+     NOTES.md says that it's left out.
+
+2. **An unescaped quote before a `#` drops the rest of its line, with no advice.**
+
+       msgid "Do not delete \"#news\""
+       msgstr ""
+       "Den Kanal "#news" nicht "
+       "entfernen"
+
+   By rule 8, this should be left out, with the advice to write `\"`. That's what happens without the
+   `#`, and msgfmt refuses the file. It's kept, and shows "Den Kanal entfernen", which means the
+   opposite. Likewise `msgstr "Zeilen, die mit "#" beginnen, werden ignoriert"` shows "Zeilen, die mit ",
+   though msgfmt accepts that one. 46 installed translations have a quote before a `#`, so they're one
+   slip away from this.
+
+3. **Text that isn't valid in the header's charset is kept with no advice, and is never shown.** This goes
+   for charsets other than UTF-8.
+
+   | The header's charset | The file is saved as | msgid | msgstr | gettext shows |
+   |-|-|-|-|-|
+   | CP1250 | UTF-8 | Connect | Łącz | Connect |
+   | GB2312 | GBK | Settings | 設定 | Settings |
+   | EUC-KR | CP949 | Shop | 샾 | Shop |
+
+   By rules 3 and 5, the program should find the translation, or the translator should be told why not.
+   NOTES.md says that such bytes "are kept as they are", but gives no such limit to those rules. msgfmt
+   reports "invalid multibyte sequence" on each one's line.
+
+4. **A wide percent sign that passes the check can make printf misread a later argument.**
+
+       msgid "%d%% of %lld"
+       msgstr "%d％ (%Ld)"
+
+   For 5 and 5000000000, this should show that number or be left out, by rule 1. It's kept with no advice,
+   and in de_DE.ISO-8859-1 it shows "5% (705032704)". It's right in UTF-8, and with `%lld`. In that same
+   locale, `%d％ 13800138000，%s` is kept, but printf stops after the `%d` and returns an error. README.md
+   gives that limit only for a sign that ends a translation. Both cases need rare text and a rare locale.
+
+### For the owner to decide
+I saw each of these, and none is in the first review.
+
+Not among README.md's limits:
+
+- **What's left of an entry can change the good one above it,** despite rule 4. If `msgctxt "menu"` loses
+  its keyword, and only a blank line parts it from `msgstr "Koniec"` above, users see "Koniecmenu". There's
+  no advice, and msgfmt accepts it too.
+- **A UTF-8 byte order mark doesn't count against the header's charset.** If an editor resaves an
+  ISO-8859-2 file with one, "plików" shows as "plikĂłw", with no advice.
+- With spaces, as in `nplurals = 2; plural = n>1;`, gettext ignores the rule, so 0 shows the wrong form.
+  There's no advice.
+- A `domain "d"` line, which msgfmt accepts, is a fault. It costs a good entry that comes straight below it.
+- README.md offers `catalog_TRY`, but doesn't say that a result made with a heap has to be freed with that
+  heap. A plain `catalog_drop_Compiled`, as in its example, then dies of SIGSEGV.
+- pocat doesn't keep a catalog's permissions. Under `umask 077`, one that all users could read becomes private.
+- `pocat list` prints "成功了" from msgfmt's BIG5 catalog as `成功\了`, which msgfmt refuses.
+
+Already given in README.md or NOTES.md:
+
+- **A `python-format` entry is held to C's rules.** `%2$d z %1$s` for `%s of %d` is kept with a warning, and
+  Python raises an error on it. A correct `{0}%` for the `python-brace-format` "{0} percent" is left out.
+- **A faulty line and then a blank one end the header,** so a charset and a plural rule below them are lost.
+  An ISO-8859-2 file then loses its entries beyond ASCII, as it does if it says `ISO8859-2`. There's advice.
+- `msgstr "A" #, fuzzy` keeps "A", and leaves out the next entry. A fuzzy flag also costs the next entry if
+  its own was commented out by `#`. With a no-break space before "fuzzy", the flag means nothing.
+- A lone msgctxt passes over a blank line, so the good entry below it is no longer found. There's no advice.
+- An entry with no plural displaces a later one that has all its forms, so 5 shows "Jeden plik".
+- A DOS end-of-file byte (26) on the last line costs the last entry, with advice.
