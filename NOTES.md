@@ -1,10 +1,7 @@
 # Notes
 
 ## Open questions about the spec
-1. Is it right to fill in nothing when a header asks for a huge number of forms? Filling in
-   `nplurals=3333333333` would take over 200 GB for one short entry. Rules 4 and 7 come first, so such a
-   file compiles as it's written, with the usual warnings. The size at which that starts is my choice,
-   and is under "Entries" below. No real language is affected.
+None.
 
 ## Rules that must always hold
 1. No translation makes the program read an argument as the wrong type, or read one that it wasn't
@@ -65,11 +62,10 @@ Entries
   obsolete one (`#~`).
 - One bad or empty plural form leaves out the whole entry. The wrong number of forms is only a
   warning, since the header may be at fault.
-- A kept plural entry with fewer forms than the header's `nplurals` has its last form repeated in place
-  of each missing one, and still gets that warning. Extra forms are kept. Nothing is filled in unless
-  the header, less its faulty lines, has both a number and a plural rule.
-- If `nplurals` is over 6, which no language needs, and the copies for all the kept entries would come to
-  more than 256 MiB, nothing is filled in. A copy counts as its bytes, 32 more, and 32 for each `%`.
+- A kept plural entry is filled up to the header's `nplurals` or 6, whichever is less, by repeating its
+  last form. It still gets that warning, which gives the header's number. Every written form is kept.
+  Nothing is filled in unless the header, less its faulty lines, has both a number below 2^63 and a
+  plural rule.
 - Of several translations of one message and context, the first good one is kept. Messages that are
   written differently, as with `%<PRIu64>` and `%lu`, aren't duplicates.
 - Two messages that some machine expands alike are both kept, and each is only checked against its own
