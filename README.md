@@ -80,8 +80,7 @@ just the other entries. They read back last, spelled as in a PO file. A catalog 
 A plural entry with fewer forms than the header's `nplurals` gets a warning, and its last form is
 repeated in place of each missing one. So five files show as "5 pliki", where gettext would fall back on
 "Jeden plik". The copies read back like any other form. Nothing is filled in if the header lacks a usable
-number or a plural rule. Nor is it if `nplurals` is over 6 and the copies would come to more than 256 MiB,
-as NOTES.md counts them, since a typo there could use up the build tool's memory.
+number or a plural rule. No entry is filled past 6 forms, since no language needs more.
 
 **The limits.** A bad translation can still reach users in these ways:
 
@@ -183,12 +182,12 @@ The header
 Plural forms
 - **Each form that was written keeps its number, and each that's filled in is exactly the last one.**
   Which counts show it depends on the header. If its plural rule was left out, gettext uses English's.
-- **Every kept plural entry is filled up to the `nplurals` of the catalog's header,** so long as all of
-  these hold. No other form is ever added.
+- **Every kept plural entry is filled up to the `nplurals` of the catalog's header, or 6 if that's less,**
+  so long as all of these hold. No other form is ever added.
   - The header has a plural rule.
   - Nothing but spaces comes between the number and a `;` or the line's end. So `nplurals=3, plural=…`
     fills in nothing, though gettext accepts it.
-  - The number is at most 6, or the copies fit in 256 MiB.
+  - The number is below 2^63.
 
 Failure
 - Compiling only fails if the catalog, with its forms filled in, would reach 4 GiB. Compiling and reading

@@ -69,7 +69,7 @@ fn contents_for(source: [u8]) -> Selection {
 
   (written, plural_count) = as_written(source)
   spec before = written.entries()
-  spec usable = plural_forms.usable_count(written, plural_count else 0)
+  spec usable = plural_forms.usable_count(plural_count else 0)
   var contents = written
   if plural_count is some(count) { plural_forms.fill(edit contents, count) }
   proof plural_forms.filling_adds_no_new_text(contents.entries(), before, usable)
@@ -137,11 +137,7 @@ spec fn is_sound_header(source: [u8], entry: Entry) -> Bool {
 // A catalog has the entries that were kept, in their order, and only adds their missing forms.
 spec fn is_filled_in(source: [u8], entries: [Entry]) -> Bool {
   (written, count) = as_written(source)
-  plural_forms.are_filled(
-    entries,
-    written.entries(),
-    plural_forms.usable_count(written, count else 0),
-  )
+  plural_forms.are_filled(entries, written.entries(), plural_forms.usable_count(count else 0))
 }
 
 // What holds of the entries that follow a catalog's header, as they were written.

@@ -604,16 +604,29 @@ test "an entry that's filled in isn't displaced by a later one that's whole" {
     == Outcome { ..from_line_5(two_forms), left_out: [(11, :duplicate(6))] }
 }
 
-test "a huge number of forms fills in nothing, and costs no entry" {
+test "forms are filled in up to six, and the warning gives the header's number" {
+  count = each(6, 7, 8_134_408, 3_333_333_333, Int.max_value())
+  line_3 = `"Plural-Forms: nplurals=N; plural=n==1 ? 0 : n<5 ? 1 : 2;\n"`.replace("N", "{count}")
+  found = from_line_5(two_forms.trim_prefix("#, c-format\n"), line_3)
+  expect found.kept == ["One file=Jeden plik" + "/%d pliki".repeat(5)]
+  expect found.left_out == [] and found.warnings == [(5, :form_count(count))]
+}
+
+test "a huge number of forms costs no entry" {
   count = each(33_333_333, 3_333_333_333, Int.max_value())
   found = from_line_5("{one_form}\n\n{quit}\n\n{blocks}", "\"nplurals={count}; plural=n%3;\"")
-  expect found.kept == ["File=Pliki", "Quit=Koniec", "disk|One block=Ein Block/%<PRIuMAX> Blöcke"]
+  expect found.kept == [
+    "File=Pliki" + "/Pliki".repeat(5),
+    "Quit=Koniec",
+    "disk|One block=Ein Block" + "/%<PRIuMAX> Blöcke".repeat(5),
+  ]
+
   expect found.left_out == []
   expect found.warnings == [(6, :form_count(count)), (15, :form_count(count))]
 }
 
-test "an entry that's left out takes no room from those that are filled in" {
-  long = one_form.replace("Pliki", "a".repeat(300_000))
-  found = from_line_5("#, fuzzy\n{long}\n\n{one_form}\n\n{long}", `"nplurals=1000; plural=n;"`)
-  expect found.kept == ["File=Pliki" + "/Pliki".repeat(999)]
+test "more than six written forms are all kept, and none is added" {
+  forms = List.filled_by(7, index => "msgstr[{index}] \"{index}\"").join("\n")
+  found = from_line_5("msgid \"a\" msgid_plural \"as\"\n{forms}", `"nplurals=9; plural=n;"`)
+  expect found.kept == ["a=0/1/2/3/4/5/6"] and found.warnings == [(5, :form_count(9))]
 }

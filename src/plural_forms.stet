@@ -4,14 +4,9 @@
 import ./entry { Entry }
 import ./selection { Selection }
 
-// No language has more forms than Arabic. A header that asks for more could make a small file fill
-// the caller's memory, so it's only obeyed if the copies fit in `max_cost`.
-const max_real_count = 6
-
-// A copy costs its bytes, and `overhead` for itself and for each % that may begin a macro.
-// Compiling takes about three times that much memory, so this keeps it under 1 GB.
-const max_cost = 256 << 20
-const overhead = 32
+// No language has more forms than Arabic, and a typo in the header mustn't fill the caller's
+// memory.
+const max_count = 6
 
 // Whether `entry` is what was written, with any missing forms up to `count`.
 spec fn is_filled(entry: Entry, written: Entry, count: Int) -> Bool {
@@ -35,59 +30,17 @@ spec fn missing_from(entry: Entry, count: Int) -> Int {
 }
 
 // How many forms the entries are filled up to, if the header asks for `count`.
-pub spec fn usable_count(contents: Selection, count: Int) -> Int {
-  cost = cost_of(contents.plain, count) + cost_of(contents.with_macros, count)
-  if count <= 6 or cost <= 256 * 1024 * 1024 { count } else { 0 }
-}
-
-spec fn cost_of(entries: [Entry], count: Int) -> Int {
-  entries.sum(entry => copies_cost(entry, count))
-}
-
-spec fn copies_cost(entry: Entry, count: Int) -> Int {
-  claim result >= 0
-
-  form = entry.translations.last() else return 0
-  missing_from(entry, count) * (form.size + 32 + 32 * form.count(byte => byte == '%'))
+pub spec fn usable_count(count: Int) -> Int {
+  if count <= 6 { count } else { 6 }
 }
 
 // `count` is how many forms the header asks for.
 pub fn fill(edit contents: Selection, count: Int) {
-  spec usable = usable_count(old contents, count)
+  claim are_filled(contents.plain, old contents.plain, usable_count(count))
+  claim are_filled(contents.with_macros, old contents.with_macros, usable_count(count))
 
-  claim are_filled(contents.plain, old contents.plain, usable)
-  claim are_filled(contents.with_macros, old contents.with_macros, usable)
-
-  if count > max_real_count and not has_room(contents, count) { return }
-
-  fill_each(edit contents.plain, count)
-  fill_each(edit contents.with_macros, count)
-}
-
-fn has_room(contents: Selection, count: Int) -> Bool {
-  room_after(contents.plain, count, max_cost) is some(room)
-    and room_after(contents.with_macros, count, room) is not none
-}
-
-// Returns none if the entries' copies cost more than `room`.
-fn room_after(entries: [Entry], count: Int, room: Size) -> Size? {
-  claim if result is some(rest) {
-    rest == room - cost_of(entries, count)
-  } else {
-    cost_of(entries, count) > room
-  }
-
-  var left = room
-  for at, entry in entries {
-    invariant left == room - cost_of(entries[..at], count)
-
-    form = form_to_repeat(entry, count) else continue
-    copies = count - entry.translations.size
-    cost = try copies.checked_mul(form.size + overhead * (1 + form.count(byte => byte == '%')))
-    left = try Size.of(left - cost)
-  }
-
-  left
+  fill_each(edit contents.plain, min(count, max_count))
+  fill_each(edit contents.with_macros, min(count, max_count))
 }
 
 fn fill_each(edit entries: List<Entry>, count: Int) {

@@ -86,7 +86,7 @@ fn Written.source(self) -> Text {
 fn Written.entry(self, plural_count: PluralCount?) -> Entry {
   var forms = @forms()
   if @second is some(last) and plural_count is some(count) {
-    while forms.size < count { forms.push(last) }
+    while forms.size < count and forms.size < 6 { forms.push(last) }
   }
 
   Entry {

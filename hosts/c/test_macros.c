@@ -94,6 +94,10 @@ static void test_missing_forms(void) {
   use(TWO_POLISH_FORMS "msgstr[2] \"%d plików\"\n");
   expect_shown("5 plików", ngettext("One file", "%d files", 5), 5);
 
+  use(HEADER("nplurals=3333333333; plural=n==1 ? 0 : n<5 ? 1 : 2;")
+      "msgid \"One file\"\nmsgid_plural \"%d files\"\nmsgstr[0] \"Jeden plik\"\nmsgstr[1] \"%d pliki\"\n");
+  expect_shown("5 pliki", ngettext("One file", "%d files", 5), 5);
+
   use(HEADER("nplurals=6; plural=n<5 ? n : 5;")
       "msgctxt \"disk\"\nmsgid \"One block\"\nmsgid_plural \"%<PRIu64> blocks\"\n"
       "msgstr[0] \"A\"\nmsgstr[1] \"B\"\nmsgstr[2] \"C %<PRIu64>\"\n");
