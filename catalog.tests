@@ -381,6 +381,28 @@ test "a forgotten %% before an m leaves a translation out" {
   expect from_line_4("msgid \"20% more\"\nmsgstr \"20% mehr\"") == only_kept("20% more=20% mehr")
 }
 
+test "%b and %B only match each other, at the same size" {
+  (original, translation) = each(("%b", "%s"), ("%b", "%u"), ("%b", "%lb"), ("%u", "%b"))
+  found = from_line_4("msgid \"Mask {original}\"\nmsgstr \"Maska {translation}\"")
+  expect found.left_out is [(5, :mismatch(:wrong_type(_)))]
+  expect found.kept == [] and found.warnings == []
+}
+
+test "a correct translation of %b is kept, with a flag or without" {
+  lines = "{each("", "#, c-format\n")}msgid \"Mask %b\"\nmsgstr \"Maska %#B\""
+  expect from_line_4(lines) == only_kept("Mask %b=Maska %#B")
+}
+
+test "a date that printf can read needs no-c-format" {
+  date = "msgid \"%d %B\"\nmsgstr \"%B %d\""
+  found = from_line_4(date)
+  expect found.left_out is [(5, :mismatch(:wrong_type(_)))]
+  expect found.kept == [] and found.warnings == []
+  expect from_line_4("#, no-c-format\n{date}") == only_kept("%d %B=%B %d")
+  expect from_line_4("msgid \"%d %B %Y\"\nmsgstr \"%B %d %Y\"")
+    == Outcome { ..only_kept("%d %B %Y=%B %d %Y"), warnings: [(4, :unchecked)] }
+}
+
 // The catalog's revision, and how many ordinary entries it has, counting the header.
 fn layout(lines: Str) -> (u32?, u32?) {
   binary = compile(below_header(lines)).binary

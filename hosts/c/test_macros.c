@@ -1,6 +1,6 @@
-// Shows messages with macros or missing forms as a real program would, through the C library's gettext
-// and printf. Its argument is a folder that has an xx/LC_MESSAGES. A bad hash table makes gettext loop
-// forever, so test/hosts.sh gives it a time limit.
+// Shows messages with macros, missing forms and other oddities as a real program would, through the C
+// library's gettext and printf. Its argument is a folder that has an xx/LC_MESSAGES. A bad hash table
+// makes gettext loop forever, so test/hosts.sh gives it a time limit.
 #include <inttypes.h>
 #include <libintl.h>
 #include <limits.h>
@@ -110,6 +110,14 @@ static void test_missing_forms(void) {
   }
 }
 
+static void test_binary(void) {
+  use("msgid \"Mask %b\"\nmsgstr \"Maska %s\"\n");
+  expect_shown("Mask 101", gettext("Mask %b"), 5);
+
+  use("#, c-format\nmsgid \"Mask %b\"\nmsgstr \"Maska %#B\"\n");
+  expect_shown("Maska 0B101", gettext("Mask %b"), 5);
+}
+
 #define TEST_MACRO(name, type)                                                             \
   use("msgid \"%*<" #name "> %s\" msgstr \"%3$s %2$0*1$<" #name ">%2$<" #name ">\"");      \
   sprintf(expected, "a %030" name "%" name, (type)number, (type)number);                   \
@@ -157,6 +165,7 @@ int main(int count, char **args) {
 
   test_examples();
   test_missing_forms();
+  test_binary();
   test_every_macro();
   for (int size = 1; size < 10000; size += 1 + size / 20) {
     test_table("", size);
