@@ -15,7 +15,7 @@ enum { PAIRS = 200000, MAX_ARGUMENTS = 32, MAX_FORMAT = 200, UNREAD = -1 };
 
 static const char *const conversions[] = {
   "d", "5i", "-3u", "#x", "ld", "llu", "hd", "hhx", "zu", "jd", "c", "lc",
-  "s", ".3s", "ls", "S", "p", "f", "'.2g", "Lf", "le", "Id",
+  "s", ".3s", "ls", "S", "p", "f", "'.2g", "Lf", "le", "Id", "b", "#08lB",
 };
 static const char *const fragments[] = {
   "%", "%", "%", "%%", "1$", "2$", "3$", "*", ".", "0", "7", " ", "l", "h", "L", "d", "s", "f", "n", "m", "b",
@@ -135,6 +135,20 @@ static void test_unflagged(void) {
   }
 }
 
+// Asks glibc which bytes are conversions, so that none can be missing from both the library and these
+// tests. An original with one has to be compared, with or without a flag.
+static void test_every_conversion(void) {
+  for (int byte = '!'; byte <= '~'; byte++) {
+    char format[MAX_FORMAT], source[3 * MAX_FORMAT];
+    sprintf(format, "%%%c;", byte);
+    if (byte == '*' || parse_printf_format(format, 0, NULL) == 0) continue;
+
+    check(is_kept(format, format) == (byte != 'n'), "a conversion was misjudged", format, format);
+    sprintf(source, "msgid \"%s\"\nmsgstr \"%%s %%s\"\n", format);
+    check_entry(!is_entry_kept(source), "an unsafe entry was kept", source);
+  }
+}
+
 static const char *const lengths[] = {"", "hh", "h", "l", "ll", "L", "q", "j", "z", "Z", "t"};
 enum { SPELLINGS = 2 * COUNT(lengths) };
 
@@ -146,7 +160,7 @@ static void spell(int spelling, char letter, char *format, char *shown) {
 
 // Tries every two spellings. A translation that's kept has to show the same number.
 static void test_lengths(void) {
-  for (const char *letter = "diouxX"; *letter; letter++) {
+  for (const char *letter = "diouxXbB"; *letter; letter++) {
     for (int pair = 0; pair < SPELLINGS * SPELLINGS; pair++) {
       char original[MAX_FORMAT], translation[MAX_FORMAT], expected[MAX_FORMAT], shown[MAX_FORMAT];
       spell(pair / SPELLINGS, *letter, original, expected);
@@ -199,7 +213,7 @@ static void test_errno(void) {
 static void test_huge_precision(void) {
   enum { HUGE = 100000 };
   static const char *const uses[] = {"", "*1$", "-*1$", ".*1$", "*1$.*1$"};
-  for (const char *letter = "diouxXcfeEgasp"; *letter; letter++) {
+  for (const char *letter = "diouxXbBcfeEgasp"; *letter; letter++) {
     for (size_t use = 0; use < COUNT(uses); use++) {
       char original[MAX_FORMAT], translation[MAX_FORMAT];
       sprintf(original, "%%.*s %%%c", *letter);
@@ -316,7 +330,9 @@ static void write_entry(char *out, const Entry *entry) {
 static const char *const widths[] = {"", "", "-5", "*"};
 static const char *const precisions[] = {"", "", ".", ".3", ".4", ".*", ".*"};
 // glibc doesn't tell %ld from %zd, %jd or %td, so those are left to test_pairs.
-static const char *const endings[] = {"s", "s", "s", "s", "ls", "S", "d", "i", "x", "ld", "hd", "g", "Lf", "c", "p"};
+static const char *const endings[] = {
+  "s", "s", "s", "s", "ls", "S", "d", "i", "x", "ld", "hd", "g", "Lf", "c", "p", "b", "B",
+};
 
 // A part's `argument` is only used if it reads one.
 typedef struct { const char *text; int argument; } Part;
@@ -405,6 +421,7 @@ static bool test_entries(void) {
 }
 
 int main(void) {
+  test_every_conversion();
   test_unflagged();
   test_lengths();
   test_errno();
