@@ -39,6 +39,8 @@ Placeholders
   header, they're plain text.
 - Signedness and size are part of a type, so `%d`, `%u`, `%hd`, `%ld` and `%c` all differ. A `*` only
   matches a `*`.
+- `%b` and `%B` take what `%u` takes in flags, widths and lengths, and match only each other, at the same
+  size. So a date such as `%d %B`, or "50% better", needs `no-c-format`.
 - If the originals use a `*` argument only as a string's precision, a translation that uses it as a
   width or a number's precision is left out. A pointer counts as a number. A character doesn't, since
   printf ignores its precision.

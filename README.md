@@ -67,10 +67,12 @@ entries (22 MB) take under a second and about 260 MB, or 370 MB if they all have
 | `%.*s` | `%2$*1$.*1$s` | Left out: the precision may be far too large for a width |
 | `%<PRIu32>` | `%#06<PRIx32>` | Kept |
 | `%<PRIu64>` | `%lu` | Left out: the wrong type on some machines |
+| `%b` | `%#B` | Kept |
+| `%u` | `%b` | Left out: older systems lack `%b` and `%B`, so they match only each other |
 | `%d%% more` | `%d% mehr` | Left out: `% m` would show an error message |
 
-Only printf's placeholders are understood, and a message flagged `no-c-format` isn't compared.
-NOTES.md has the finer rules.
+Only printf's placeholders are understood, and a message flagged `no-c-format` isn't compared. A date
+such as `%d %B` needs that flag. NOTES.md has the finer rules.
 
 An entry with a macro such as `%<PRIu64>` goes in as MO's system-dependent strings, which gettext
 expands on loading, so one catalog serves every machine. A reader that knows nothing of those finds
@@ -153,8 +155,7 @@ Two kinds of entry can be good without being safe:
 
 - One that's flagged `no-c-format`, and not `c-format`.
 - One with no `c-format` flag, whose original src/printf.stet doesn't take for a format. That covers `100%`
-  and `%Y`, but also `%b` and `%B`, which glibc does read. With another language's flag, it also covers a
-  placeholder that isn't allowed, such as Qt's `%n`.
+  and `%Y`. With another language's flag, it also covers a placeholder that isn't allowed, such as Qt's `%n`.
 
 Entries
 - **Only good entries are in the catalog,** apart from the header. Each reads back as it was written,
@@ -206,7 +207,7 @@ No rule rests on a check at run time. Nothing is proved about pocat, which reads
 - **That src/printf.stet is glibc's printf.** 200,000 random pairs of formats are checked against its
   parser. 200,000 random entries, with stars, precisions and plural forms, are run through printf, and
   have to be kept just if what it reads is safe. So is every spelling of an integer's length, and
-  1,512 spellings of `%m`. It's known to lack glibc's `%b` and `%B`.
+  1,512 spellings of `%m`. Each letter that glibc takes for a conversion has to be one here too.
 - **Where macros are expanded.** Each of the 84 goes through glibc's gettext and printf, on the machine
   that runs the tests. For other machines, every short format is expanded to each length, and read again.
 - **That a wide percent sign can't become a placeholder.** Characters up to U+1FFFF are tried around
@@ -223,4 +224,4 @@ No rule rests on a check at run time. Nothing is proved about pocat, which reads
 - **Speed,** on large and deliberately slow files, and with a huge `nplurals`. The format fixes the hash,
   so gettext itself slows down on messages that were made to share one.
 
-test/hosts.sh runs the tests in hosts/c/, which need a C compiler, and glibc with its iconv.
+test/hosts.sh runs the tests in hosts/c/, which need a C compiler, and glibc 2.35 or later with its iconv.

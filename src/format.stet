@@ -30,6 +30,8 @@ pub type ArgumentType =
   | counter
   // Machines differ on which ordinary type this is.
   | macro(Macro)
+  // Older systems lack %b and %B, so these can't stand in for an unsigned number, or it for them.
+  | binary(Length)
 
 ArgumentType is Shown {
   fn text(self) -> Text {
@@ -46,6 +48,7 @@ ArgumentType is Shown {
       :star => "a width or precision (*)"
       :counter => "a place to store a count (%n)"
       :macro(macro) => macro.text()
+      :binary(length) => "a binary number (%{length.letters}b)"
     }
   }
 }
@@ -220,7 +223,7 @@ fn Reader.read_placeholder(edit self, edit found: List<Read>) -> FormatFault? fa
   var hazard: FormatFault? = none
   if is_too_wide(width) or (not is_string and is_too_wide(precision)) { hazard = :too_wide }
   if as_type is :counter { hazard = :writes_memory }
-  if is_quad and position is not none and as_type is :signed(_) | :unsigned(_) {
+  if is_quad and position is not none and as_type is :signed(_) | :unsigned(_) | :binary(_) {
     hazard = :numbered_quad
   }
 
@@ -325,6 +328,7 @@ fn type_for(letters: [u8], conversion: u8) -> ArgumentType? {
   match (letters, conversion) {
     (_, 'd' | 'i') => :signed(try length_for(letters))
     (_, 'u' | 'o' | 'x' | 'X') => :unsigned(try length_for(letters))
+    (_, 'b' | 'B') => :binary(try length_for(letters))
     ("" | "l", 'f' | 'F' | 'e' | 'E' | 'g' | 'G' | 'a' | 'A') => :double
     ("L", 'f' | 'F' | 'e' | 'E' | 'g' | 'G' | 'a' | 'A') => :long_double
     ("", 'c') => :char

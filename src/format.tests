@@ -30,6 +30,7 @@ test summary {
   "%ju %zu %Zu %td"           => "1:uintmax 2:usize 3:usize 4:ptrdiff"
   "%f %lE %g %A %Lf"          => "1:%f 2:%f 3:%f 4:%f 5:%Lf"
   "%c %lc %C %ls %S %p"       => "1:%c 2:%lc 3:%lc 4:%ls 5:%ls 6:%p"
+  "%b %#08B %'.3hhb %zB %Lb"  => "1:%b 2:%b 3:%hhb 4:%zb 5:%llb"
   "100% sure"                 => "1:%s"
 
   // A star's argument comes before the value's.
@@ -59,6 +60,9 @@ test summary {
   "%.99999999999999999999f"   => "bad_number"
   "%4294967297$s"             => "bad_number"
   "%n"                        => "writes_memory"
+  "%.4096b"                   => "too_wide"
+  "%1$qB"                     => "numbered_quad"
+  "%<PRIb8>"                  => "system_macro"
   "%1$hhn"                    => "writes_memory"
 
   "%5<PRIu64> %<PRIi8>"       => "1:%<PRIu64> 2:%<PRId8>"

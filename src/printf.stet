@@ -82,7 +82,7 @@ pub spec fn placeholder(
   found = with_star(with_width, limit, precision_role(as_type))
   argument = try argument_for(given, found, is_numbered)
   extent = if as_type is :string | :wide_string { limit } else { Extent.whole }
-  is_quad = at_conversion is ['L' | 'q', 'd' | 'i' | 'o' | 'u' | 'x' | 'X', ..]
+  is_quad = at_conversion is ['L' | 'q', 'd' | 'i' | 'o' | 'u' | 'x' | 'X' | 'b' | 'B', ..]
   hazard = if is_numbered and is_quad {
     some(FormatFault.numbered_quad)
   } else {
@@ -100,7 +100,7 @@ spec fn with_star(before: [Read], size: Extent, role: Role) -> [Read] {
 spec fn precision_role(as_type: ArgumentType) -> Role {
   match as_type {
     :signed(_) | :unsigned(_) | :double | :long_double | :pointer | :star | :counter => :padding
-    :macro(_) => :padding
+    :macro(_) | :binary(_) => :padding
     :string | :wide_string => :string_precision
     :char | :wide_char => :char_precision
   }
@@ -188,6 +188,7 @@ spec fn integer(length: Length, text: [u8]) -> (ArgumentType, [u8])? {
   match text {
     ['d' | 'i', ..] => (:signed(length), text[1..])
     ['o' | 'u' | 'x' | 'X', ..] => (:unsigned(length), text[1..])
+    ['b' | 'B', ..] => (:binary(length), text[1..])
     ['n', ..] => (:counter, text[1..])
     else => none
   }
