@@ -82,3 +82,32 @@ for name in empty short big; do
   "$pocat" compile "$work/again.po" "$work/$name.mo"
   cmp "$demo" "$work/$name.mo"
 done
+
+# A file whose name is like the output's is left alone, even if it's the source or a link.
+mkdir "$work/files"
+cp examples/pl.po "$work/files/pl.po"
+cd "$work/files"
+umask 022
+
+# Lists all but the named file, with what each one is and holds.
+others() {
+  ls -A | grep -vxF -- "$1" | while read -r name; do
+    ls -ldi "./$name"
+    cksum < "$name"
+  done
+}
+
+expect_only_output() {
+  before=$(others "$2")
+  "$pocat" compile "$1" "$2" 2> "$work/advice"
+  test "$(others "$2")" = "$before"
+  test "$(stat -c %A "$2")" = -rw-r--r--
+  cmp "$demo" "$2"
+}
+echo notes > q.mo.new
+expect_only_output pl.po q.mo
+cp pl.po pl.new
+expect_only_output pl.new pl
+cp pl.po k.po
+ln -s k.po k.mo.new
+expect_only_output pl.po k.mo
