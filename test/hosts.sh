@@ -17,6 +17,8 @@ build test_lookup
 build test_macros
 build test_printf
 build test_sizes
+cc -O2 -Wall -Wextra -Werror -iquote "$work/lib" hosts/c/pocat.c hosts/c/test_meddler.c "$work/lib/libcatalog.a" \
+  -Wl,--wrap=fopen,--wrap=open -pthread -o "$work/meddled"
 pocat=$work/pocat
 
 # The example gets its advice, and the C library finds what was kept.
@@ -111,3 +113,49 @@ expect_only_output pl.new pl
 cp pl.po k.po
 ln -s k.po k.mo.new
 expect_only_output pl.po k.mo
+
+# The permissions come from the umask, and the output may have the longest name, or be a link.
+(umask 007 && "$pocat" compile "$work/again.po" q.mo)
+test "$(stat -c %A q.mo)" = -rw-rw----
+expect_only_output pl.po "$(printf '%0255d' 0)"
+ln -s "$work/files/q.mo" link.mo
+expect_only_output pl.po link.mo
+
+# Whichever name pocat picks for a file of its own may be taken.
+echo notes > notes
+MEDDLE=link "$work/meddled" compile "$work/again.po" taken.mo
+test "$(cat notes)" = notes
+test ! -L taken.mo
+cmp "$demo" taken.mo
+test "$(ls -lA | grep -c -- '-> notes$')" = 3
+
+# A run that's stopped, or can't write, leaves nothing behind.
+before=$(others stopped.mo)
+status=0
+MEDDLE=stop "$work/meddled" compile "$work/again.po" stopped.mo || status=$?
+test "$status" = 143
+test "$(others stopped.mo)" = "$before"
+
+for run in 1 2 3 4; do
+  seq 20000 | sed "s/.*/msgid \"&\" msgstr \"$run\"/" > "$work/run$run.po"
+  "$pocat" compile "$work/run$run.po" "$work/run$run.mo" 2> "$work/advice"
+done
+before=$(others "")
+for output in q.mo new.mo; do
+  (ulimit -f 8 && expect_failure "$output: File too large" compile "$work/run1.po" "$output")
+done
+expect_failure "No such file" compile pl.po missing/new.mo
+test "$(others "")" = "$before"
+
+# Several runs at once all succeed, and leave the whole catalog of one of them.
+before=$(others shared.mo)
+for round in 1 2 3 4 5 6 7 8 9 10; do
+  runs=
+  for run in 1 2 3 4; do
+    "$pocat" compile "$work/run$run.po" shared.mo 2> "$work/advice" &
+    runs="$runs $!"
+  done
+  for run in $runs; do wait "$run"; done
+  cksum "$work"/run?.mo | grep -q "^$(cksum < shared.mo) "
+done
+test "$(others shared.mo)" = "$before"
