@@ -18,6 +18,7 @@ None.
    JOHAB, and says so, none of its translations reaches users garbled.
 10. Each form that I wrote is shown for the counts that I wrote it for.
 11. A form that's filled in is exactly my last one.
+12. pocat changes no file but the one that I named as its output.
 
 README.md gives their limits.
 
@@ -132,3 +133,7 @@ Binary catalogs
   `I` as plain text.
 - One whose strings overlap, so that they add up to more than the file, is refused as damaged. A
   system-dependent part counts as the 8 bytes that refer to it.
+
+pocat
+- Its output is a new, ordinary file, with the permissions that the umask gives. If that name was a link
+  to a catalog, the link is replaced, and the catalog that it led to stays as it was.

@@ -19,7 +19,9 @@ The example has three mistakes, and the rest of it is compiled:
     examples/pl.po:37: left out: the translation reads argument 1 as a string (%s), but it's a signed number (%d)
 
 pocat exits with 0 if it wrote a catalog, even with advice. It exits with 1 if it couldn't read or
-write a file, and with 2 for bad arguments. It won't replace anything but a catalog or an empty file.
+write a file, and with 2 for bad arguments. It won't replace anything but a catalog or an empty file,
+and changes no file but its output. It writes a new file beside that one and renames it, so only SIGKILL
+or a crash can leave anything behind, as `.pocat-*`.
 
 ## Call it from C
 
@@ -223,5 +225,7 @@ No rule rests on a check at run time. Nothing is proved about pocat, which reads
   kept and missing messages in hash tables of many sizes. Reading other tools' catalogs is only tested too.
 - **Speed,** on large and deliberately slow files, and with a huge `nplurals`. The format fixes the hash,
   so gettext itself slows down on messages that were made to share one.
+- **That pocat changes only its output,** when the names that it picks are taken, when it's stopped or
+  can't write, and when several runs share one output.
 
 test/hosts.sh runs the tests in hosts/c/, which need a C compiler, and glibc 2.35 or later with its iconv.

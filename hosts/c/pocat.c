@@ -3,11 +3,14 @@
 //     pocat compile FILE.po FILE.mo    writes a binary catalog, and prints advice
 //     pocat list FILE.mo               prints a binary catalog's entries as PO text
 #include <errno.h>
+#include <fcntl.h>
 #include <inttypes.h>
+#include <signal.h>
 #include <stdio.h>
 #include <stdlib.h>
 #include <string.h>
 #include <sys/stat.h>
+#include <unistd.h>
 
 #include "catalog.h"
 
@@ -51,20 +54,42 @@ static bool is_replaceable(const char *path) {
   return true;
 }
 
+// Creates a file in the folder of `path`, under a name that nothing else has. The caller frees the name.
+// mkstemp would make it private, where a catalog should get the permissions of any new file.
+static int create_draft(const char *path, char **draft) {
+  const char *slash = strrchr(path, '/');
+  size_t folder_size = slash ? slash + 1 - path : 0;
+  char name[64];
+  *draft = malloc(folder_size + sizeof name);
+  if (!*draft) fail(path, strerror(errno));
+  memcpy(*draft, path, folder_size);
+
+  for (unsigned long attempt = 0;; attempt++) {
+    snprintf(name, sizeof name, ".pocat-%ld-%lu", (long)getpid(), attempt);
+    strcpy(*draft + folder_size, name);
+    int descriptor = open(*draft, O_WRONLY | O_CREAT | O_EXCL, 0666);
+    if (descriptor >= 0) return descriptor;
+    if (errno != EEXIST) fail(path, strerror(errno));
+  }
+}
+
 // Running programs map their catalogs into memory, so a file is replaced and never rewritten.
 static void replace_file(const char *path, catalog_U8List bytes) {
-  char *draft = malloc(strlen(path) + sizeof ".new");
-  if (!draft) fail(path, strerror(errno));
-  sprintf(draft, "%s.new", path);
+  // A signal would leave the draft behind. So it has to wait, and a limit on size only fails the write.
+  sigset_t all, before;
+  sigfillset(&all);
+  sigprocmask(SIG_BLOCK, &all, &before);
+  signal(SIGXFSZ, SIG_IGN);
 
-  FILE *file = fopen(draft, "wb");
-  if (!file) fail(draft, strerror(errno));
-  if (fwrite(bytes.data, 1, bytes.size, file) != bytes.size || fclose(file) || rename(draft, path)) {
+  char *draft;
+  FILE *file = fdopen(create_draft(path, &draft), "wb");
+  if (!file || fwrite(bytes.data, 1, bytes.size, file) != bytes.size || fclose(file) || rename(draft, path)) {
     int error = errno;
     remove(draft);
     fail(path, strerror(error));
   }
   free(draft);
+  sigprocmask(SIG_SETMASK, &before, NULL);
 }
 
 static void compile(const char *source_path, const char *binary_path) {
