@@ -652,3 +652,24 @@ test "more than six written forms are all kept, and none is added" {
   found = from_line_5("msgid \"a\" msgid_plural \"as\"\n{forms}", `"nplurals=9; plural=n;"`)
   expect found.kept == ["a=0/1/2/3/4/5/6"] and found.warnings == [(5, :form_count(9))]
 }
+
+fn with_line_6(line: Str) -> Outcome {
+  from_line_4("""
+    msgid "Do not delete \\"#news\\""
+    msgstr ""
+    {line}
+    "entfernen"
+
+    msgid "Quit"
+    msgstr "Beenden" # checked
+    """)
+}
+
+test "an unescaped quote before a # leaves its entry out" {
+  expect with_line_6(each(`"Den Kanal "#news" nicht "`, `"Zeilen mit " # " am Anfang "`))
+    == Outcome { ..only_kept("Quit=Beenden"), left_out: [(6, :syntax(:text_after_string))] }
+
+  escaped = with_line_6(`"Den Kanal \"#news\" nicht "`)
+  expect escaped.kept == [`Do not delete "#news"=Den Kanal "#news" nicht entfernen`, "Quit=Beenden"]
+  expect escaped.left_out == [] and escaped.warnings == []
+}
