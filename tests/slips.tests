@@ -93,6 +93,25 @@ test "whatever is wrong with a line of a translation, none of its entry gets thr
   }
 }
 
+// Quotes and the spaces between strings aren't shown, and nor are the backslashes of escapes.
+fn words_of(text: Str) -> Text { text.replace("\"", "").replace(" ", "").replace("\\", "") }
+
+test "whatever is pasted between quotes reaches users whole, or gets advice and none of it does" {
+  (before, line) = each(("msgstr ", 5), ("msgstr \"\"\n", 6))
+  pieces = ["", "x", " ", "#", "#,", `"`, `\"`]
+  var texts: List<Text> = [""]
+  for _ in 0..4 {
+    texts = texts.flat_map(start => pieces.map(next => "{start}{next}"))
+  }
+
+  for text in texts {
+    found = outcome("msgid \"A\"\n{before}\"{text}\"\n\"end\"\n\n{save}")
+    if found != ["Zapisz", "left_out {line}"] {
+      expect (text, found.map(form => words_of(form))) == (text, ["{words_of(text)}end", "Zapisz"])
+    }
+  }
+}
+
 // The lines that can follow a translation, with what the ticket's rule asks about each.
 table Line     | text: Str              | is_break: Bool | is_exception: Bool | opens: Bool {
   blank        | ""                     | true           | false              | false
