@@ -77,6 +77,8 @@ Entries
 - An empty context is different from none.
 - Spaces and tabs can go before or inside the brackets of `msgstr[N]`.
 - A string can't have byte 0 or 4, and can't go on to the next line by a backslash.
+- A comment that follows a string on its line can't contain a quote, even an escaped one or after a
+  keyword. Such a line is faulty, and nothing in that comment counts as a flag.
 - Blank lines and comments are allowed inside an entry, but a blank line and a comment together end
   it. After a fault, so does a blank line alone. As in gettext, a lone msgctxt or line of flags belongs
   to the entry after it. But in the layouts that README.md lists, the entry below a lone msgctxt or

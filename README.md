@@ -105,6 +105,10 @@ number or a plural rule. No entry is filled past 6 forms, since no language need
 - A wide percent sign (`％`) may end a translation in a UTF-8 file. In a locale that lacks the sign,
   printf reads no argument for it, but returns an error.
 
+A comment that follows a string on its line can't contain a quote, since `"Den Kanal "#news" nicht "` looks
+just like one. Such a line is faulty, and gets the advice to write `\"`. This also costs an entry with a real
+comment of that shape, such as `msgstr "Beenden" # not "Ende"`, so put that on a line of its own.
+
 ## Which entry a faulty line belongs to
 A faulty line that comes straight after a line of an entry's translation, with no blank line or
 comment between, belongs to that entry. The entry is left out whole, with advice on its first faulty

@@ -384,7 +384,17 @@ fn read_strings(text: [u8]) -> (List<u8>, Size) fails SyntaxFault {
     fail :text_after_string
   }
 
+  // In "a "#b" c", what looks like a comment is the rest of the string.
+  if comment_after_keywords(rest) is some(comment) and comment.has('"') { fail :text_after_string }
+
   (joined, text.size - rest.size)
+}
+
+// Returns the comment that ends a line, if nothing but keywords comes before it in `text`.
+fn comment_after_keywords(text: [u8]) -> [u8]? {
+  var rest = text
+  while read_keyword(rest) is some((_, size)) { rest = rest[size..].trim_start() }
+  rest.strip_prefix("#")
 }
 
 // Decodes the quoted string that `text` starts with, and returns it with its size in `text`.

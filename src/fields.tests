@@ -29,6 +29,12 @@ test fault_of {
   `", and`               => :unclosed_string
   `msgid bare`           => :unopened_string
   `msgid "say "hi" now"` => :text_after_string
+  `msgid "a" # say "hi"` => :text_after_string
+  `msgid "a" # 5\" disk` => :text_after_string
+  `msgid "a "msgstr #1"` => :text_after_string
+  `msgid "a" # it's so`  => none
+  `msgid # say "hi"`     => none
+  `# say "hi"`           => none
   `msgid "C:\path"`      => :bad_escape
   `msgid "\x"`           => :bad_escape
   `msgid "\x100"`        => :bad_escape
