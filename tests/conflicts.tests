@@ -10,10 +10,11 @@ fn shown(entry: Entry) -> Text {
 }
 
 // ; stands for a line break and ' for a quote.
-fn kept(lines: Str) -> List<Text> {
-  compiled = catalog.compile(lines.replace(";", "\n").replace("'", "\""))
-  catalog.read_entries(compiled.binary)[1..].map(shown)
+fn compiled(lines: Str) -> catalog.Compiled {
+  catalog.compile(lines.replace(";", "\n").replace("'", "\""))
 }
+
+fn kept(lines: Str) -> List<Text> { catalog.read_entries(compiled(lines).binary)[1..].map(shown) }
 
 test "a commit's title in a merge marker doesn't cost the entry below" {
   title = each("Revert 'Update'", "Review fuzzy strings")
@@ -42,6 +43,35 @@ test "the lines around a conflict belong to both of its sides" {
   expect kept(sides) == ["a=A", "b=B"]
   expect kept(each("#, fuzzy;{sides}", "msgctxt 'c';{sides}", "{sides};'more'")) == []
   expect kept("msgctxt '';{sides.replace("msgid", "'c';msgid")}") == []
+}
+
+// What's shown begins on line 4.
+fn from_line_4(lines: Str) -> Text { "msgid '';msgstr 'charset=UTF-8';;{lines}" }
+
+const unused =
+  "<<<<<<<;msgid 'Unused';msgstr 'Unbenutzt';=======;msgid 'Spare';msgstr 'Übrig';>>>>>>>"
+
+const unclosed = "<<<<<<<;{unused};=======;msgid 'Free';msgstr 'Frei'"
+const reviewed = "msgid 'Free';msgstr 'Kostenlos'"
+
+test "a flag above a conflict reaches each side of one inside it, and the sides after that" {
+  source = from_line_4("#, fuzzy;{unclosed};>>>>>>>;;{reviewed}")
+  expect kept(source) == ["Free=Kostenlos"]
+
+  advice = compiled(source).advice
+  expect advice.map(item => item.line) == [5, 6, 7, 9, 10, 12, 13, 14, 16]
+  expect advice.filter(item => item.problem is :needs_review).map(item => item.line) == [7, 10, 14]
+}
+
+test "a flag or a context reaches each side of nested conflicts, even without the last marker" {
+  above = each("#, fuzzy", "msgctxt 'disk'")
+  expect kept("{above};{unclosed}{each(";>>>>>>>", "")};;{reviewed}") == ["Free=Kostenlos"]
+}
+
+test "a conflict on the second side doesn't hide that the first is cut off" {
+  inner = "<<<<<<<;msgid 'A';msgstr 'Das ';=======;msgid 'B';msgstr 'Dies ';>>>>>>>"
+  expect kept("<<<<<<<;msgid 'Keep';msgstr 'Die Datei ';=======;{inner};>>>>>>>;'nicht löschen'")
+    == []
 }
 
 // There are few of each part, so that two versions often begin or end alike.
