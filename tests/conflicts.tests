@@ -1,5 +1,7 @@
 // A file that's committed with a merge conflict in it has two versions of some of its lines.
 
+import random
+
 import ../catalog
 import ../src/entry { Entry }
 
@@ -139,6 +141,82 @@ test "a conflict keeps the entries around it, and none that no version has" (
       }
 
       source += ";>>>>>>>;{after.join(";")}"
+      found = kept(source)
+      expect (source, found.filter(entry => not allowed.has(entry))) == (source, [])
+      expect (source, found.has("x=above"), found.has("y=below")) == (source, true, true)
+    }
+  }
+}
+
+// A file that may have conflicts, and the entries of all the versions that went into it.
+data Merged { lines: List<Text>, allowed: List<Text> }
+
+fn random_version(edit rng: random.Rng) -> Merged {
+  entries = List.filled_by(rng.below(3), _ => Written {
+    flag: Flag.all[rng.below(Flag.all.size)],
+    context: Context.all[rng.below(Context.all.size)],
+    body: Body.all[rng.below(Body.all.size)],
+  })
+
+  lines = lines_of("m{rng.below(9)}", entries)
+  Merged { lines, allowed: kept(lines.join(";")) }
+}
+
+// How many lines all the files begin with, before any conflict of their own.
+fn shared_count(files: [List<Text>]) -> Int {
+  var count = 0
+  while files[0].get(count) is some(line)
+      and line != "<<<<<<<"
+      and line != ">>>>>>>"
+      and files.all(lines => lines.get(count) == line) {
+    count += 1
+  }
+
+  count
+}
+
+// Most of the lines that the sides begin or end with are outside the markers.
+fn in_conflict(parts: [Merged], edit rng: random.Rng) -> Merged {
+  starts = parts.map(part => copy part.lines[..part.lines.size - 3])
+  head = max(3, shared_count(starts) - rng.below(4) / 2)
+  tail = max(3, shared_count(parts.map(part => part.lines[head..].reversed())) - rng.below(4) / 2)
+  var lines = copy parts[0].lines[..head]
+  for at, part in parts {
+    lines.push(
+      if at == 0 { "<<<<<<<" } else if at + 1 < parts.size { "|||||||" } else { "=======" }
+    )
+    lines.extend(part.lines[head..part.lines.size - tail])
+  }
+
+  lines.push(">>>>>>>")
+  lines.extend(parts[0].lines.last_items(tail))
+  Merged { lines, allowed: parts.flat_map(part => part.allowed) }
+}
+
+fn random_merge(depth: Int, edit rng: random.Rng) -> Merged {
+  if depth == 0 or rng.below(4) == 0 { return random_version(edit rng) }
+
+  parts = List.filled_by(2 + rng.below(5) / 4, _ => random_merge(depth - 1, edit rng))
+  if rng.below(5) > 0 { return in_conflict(parts, edit rng) }
+
+  Merged {
+    lines: parts.flat_map(part => part.lines),
+    allowed: parts.flat_map(part => part.allowed),
+  }
+}
+
+test "conflicts at any depth keep no entry that no version has, even if a last marker is lost" (
+  seed: u64,
+) {
+  var rng = random.new(seed)
+  for _ in 0..10 {
+    Merged { lines, allowed } = random_merge(1 + rng.below(3), edit rng)
+    var files: List<Text> = [lines.join(";")]
+    for at, line in lines {
+      if line == ">>>>>>>" { files.push((lines[..at] + lines[at + 1..]).join(";")) }
+    }
+
+    for source in files {
       found = kept(source)
       expect (source, found.filter(entry => not allowed.has(entry))) == (source, [])
       expect (source, found.has("x=above"), found.has("y=below")) == (source, true, true)
