@@ -135,6 +135,11 @@ wrong either way. The faulty line gets advice in both cases.
   - its msgctxt is damaged past recognition, as when it's cut to `msg` straight after a translation;
   - a different msgid comes between its msgctxt and its own;
   - a `#~ msgstr`, or loose strings or a field and then a comment, come between it and its flags.
+- The rules for a merge conflict's sides, which are in NOTES.md, hold at any depth, and if its last marker is
+  lost. But then a side's last entry is left out if any translation further down could be the rest of it.
+- If a conflict has lost any other marker, the text can't show its sides, and it's read from top to bottom.
+  So a later side can be kept without the fuzzy flag or the context above the conflict, and an earlier one
+  can be kept cut off. The remaining markers get advice.
 - A line that's commented out, even by `#~`, is simply missing from its entry, with no advice.
 
 So put a blank line between entries, and none inside them, as gettext's tools do.
@@ -206,8 +211,9 @@ No rule rests on a check at run time. Nothing is proved about pocat, which reads
 - **Parsing PO text:** where an entry ends, which entry a faulty line belongs to, recovery after a
   fault, flags, escapes and line numbers. Tests use tables of cases, jumbles of lines, a plain model of
   whole files, and every small typo in a translation, a msgctxt, a msgid, a msgid_plural, a line of
-  flags, a `#|` line and the header. Others double lines, compare a merge conflict with the files
-  that it came from, and try every three flags, comments or blank lines above an entry. Once lines are
+  flags, a `#|` line and the header. Others double lines, compare merge conflicts, nested or with no last
+  marker, with the files that they came from, paste quotes and `#` into a translation,
+  and try every three flags, comments or blank lines above an entry. Once lines are
   grouped into an entry, it's proved to keep their faults, its fuzzy flag and the fact that it has a
   context.
 - **That src/printf.stet is glibc's printf.** 200,000 random pairs of formats are checked against its

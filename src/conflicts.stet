@@ -1,5 +1,6 @@
 // The lines around a merge conflict belong to each of its sides. Read in order, those above reach
 // only the first side, and those below only the last, so part of an entry could pass for the whole.
+// A side can hold conflicts of its own, and those at its start or its end share its surroundings.
 
 import ./fields { Fault, Field, Marker, are_plain }
 import ./flags { Flags }
@@ -8,44 +9,184 @@ import ./flags { Flags }
 pub fn mark_cuts(edit all: List<Field>, markers: [Marker]) {
   claim if are_plain(old all) { are_plain(all) }
 
-  var start: Size? = none
-  for at, marker in markers {
-    if marker.kind is :start { start = at }
-    if marker.kind is :end and start.take() is some(first) {
-      for cut in first + 1..at {
-        mark_lost_start(edit all, markers[first], markers[cut], markers[cut + 1])
-        mark_lost_end(edit all, markers[first], markers[cut], marker)
+  paired = paired_up(markers, all.size)
+  mark_lost_starts(edit all, paired)
+  mark_lost_ends(edit all, paired)
+}
+
+// Leaves out the markers that are in no conflict, and puts each last marker that was lost as far
+// down as it can have been.
+fn paired_up(markers: [Marker], field_count: Size) -> List<Marker> {
+  // `undivided` has the depth of each open conflict that's still waiting for its divider.
+  var paired = List<Marker>(), undivided = List<Int>(), depth = 0
+  for marker in markers {
+    if marker.kind is :start {
+      depth += 1
+      undivided.push(depth)
+    } else if depth == 0 {
+      continue
+    } else if marker.kind is :end {
+      if undivided.last() == depth { _ = undivided.pop() }
+      depth -= 1
+    } else if undivided.last() is some(owner) {
+      // Any conflict inside that one has had its divider, so it must have ended.
+      while depth > owner {
+        paired.push(Marker { ..marker, kind: :end, is_lost: true })
+        depth -= 1
       }
+
+      if marker.kind is :divider { _ = undivided.pop() }
+    }
+
+    paired.push(marker)
+  }
+
+  // A first marker with no divider has no last side to be in doubt about.
+  last = markers.last() else return paired
+  while depth > 0 {
+    is_divided = undivided.last() != depth
+    if not is_divided { _ = undivided.pop() }
+    paired.push(Marker { ..last, kind: :end, next_field: field_count, is_lost: is_divided })
+    depth -= 1
+  }
+
+  paired
+}
+
+// A side of a conflict, seen from above.
+data Start {
+  // The marker above the side, and the first field after that which has a keyword.
+  marker: Marker,
+  opening: Size,
+  // What's just above the conflict.
+  has_context: Bool,
+  flags: Flags,
+}
+
+// Each side begins with whatever was just above its conflict.
+fn mark_lost_starts(edit all: List<Field>, markers: [Marker]) {
+  claim if are_plain(old all) { are_plain(all) }
+
+  var open = List<Start>(), opening: Size = 0
+  for marker in markers {
+    opening = max(opening, marker.next_field)
+    while opening < all.size and all[opening].keyword is :continuation { opening += 1 }
+
+    if marker.kind is :start {
+      has_context = all.get(marker.next_field - 1)?.keyword == :context
+      var start = Start { marker, opening, has_context, flags: marker.flags }
+      if open.last() is some(outer) and outer.opening == opening {
+        start.has_context = outer.has_context
+        start.flags = outer.flags_for(marker.line, marker.flags)
+      }
+
+      open.push(start)
+    } else if open.pop() is some(side) {
+      is_cut_off = side.marker.kind is not :start and side.opening < marker.next_field
+      if is_cut_off and edit all.get(side.opening) is some(field) {
+        if side.has_context and field.keyword is :id { spoil(edit field, side.marker) }
+        field.gap.flags = side.flags_for(field.line, field.gap.flags)
+      }
+
+      if marker.kind is not :end { open.push(Start { ..side, marker, opening }) }
     }
   }
 }
 
-// The side from `cut` to `next` begins with whatever was just above the conflict.
-fn mark_lost_start(edit all: List<Field>, start: Marker, cut: Marker, next: Marker) {
-  claim if are_plain(old all) { are_plain(all) }
-
-  has_context = all.get(start.next_field - 1)?.keyword == :context
-  side = all.slice(cut.next_field, next.next_field) else return
-  opening = side.find_where(field => field.keyword is not :continuation) else return
-  edit field = all[cut.next_field + opening]
-  if has_context and field.keyword is :id { spoil(edit field, cut) }
-
-  if cut.blank_line is some(line) and line < field.line {
-    field.gap.flags.merge(Flags { ..start.flags, is_no_c_format: false })
+// Returns the flags that apply to a line at the start of the side, given those it has in the text.
+fn Start.flags_for(self, line: Size, written: Flags) -> Flags {
+  var flags = written
+  if @marker.blank_line is some(blank_line) and blank_line < line {
+    flags.merge(Flags { ..@flags, is_no_c_format: false })
   } else {
     // The side above mustn't let this one's translation off.
-    if cut.flags.is_no_c_format { field.gap.flags.is_no_c_format = false }
-    field.gap.flags.merge(start.flags)
+    if @marker.flags.is_no_c_format { flags.is_no_c_format = false }
+    flags.merge(@flags)
+  }
+
+  flags
+}
+
+// Which translations some lines could be the rest of: any, or one that stops short of a form.
+data Sequel { follows_any: Bool = false, last_form: Int = 0 }
+
+fn Sequel.merge(edit self, other: Sequel) {
+  @follows_any = @follows_any or other.follows_any
+  @last_form = max(@last_form, other.last_form)
+}
+
+// What could follow a last marker that was just above this field, or between its lines.
+fn sequel_in(field: Field) -> Sequel {
+  is_wrapped = field.first_line_size < (field.text else []).size
+  match field.keyword {
+    :continuation => Sequel { follows_any: true }
+    :translation => Sequel { follows_any: is_wrapped }
+    :form(index) => Sequel { follows_any: is_wrapped, last_form: index }
+    :context | :id | :plural_id | :misspelled => Sequel {}
   }
 }
 
-// The side above the cut goes on with whatever is just below the conflict.
-fn mark_lost_end(edit all: List<Field>, start: Marker, cut: Marker, end: Marker) {
+fn Sequel.follows(self, field: Field) -> Bool {
+  @follows_any or match field.keyword {
+    :form(index) => index < @last_form
+    :continuation => 0 < @last_form
+    :context | :id | :plural_id | :translation | :misspelled => false
+  }
+}
+
+// A side of a conflict, seen from below.
+data End {
+  // The marker below the side.
+  marker: Marker,
+  // What's just below the conflict.
+  below: Sequel,
+  // Whether the conflict may have ended anywhere in its last side.
+  is_in_doubt: Bool,
+  // What's in the conflict, from here down.
+  inside: Sequel = Sequel {},
+}
+
+// Each side goes on with whatever is just below its conflict.
+fn mark_lost_ends(edit all: List<Field>, markers: [Marker]) {
   claim if are_plain(old all) { are_plain(all) }
 
-  goes_on = all.get(end.next_field)?.keyword is some(:continuation | :form(_))
-  if not goes_on or cut.next_field == start.next_field { return }
-  if edit all.get(cut.next_field - 1) is some(field) { spoil(edit field, cut) }
+  var open = List<End>(), unread = all.size
+  for marker in reverse markers {
+    if edit open.last() is some(side) {
+      for field in all.slice(marker.next_field, unread) else [] {
+        side.inside.merge(sequel_in(field))
+      }
+    }
+
+    unread = marker.next_field
+    if marker.kind is :end {
+      follows_any = all.get(marker.next_field)?.keyword is some(:continuation | :form(_))
+      var end = End { marker, below: Sequel { follows_any }, is_in_doubt: marker.is_lost }
+      if open.last() is some(outer) {
+        if outer.marker.next_field == marker.next_field { end.below = outer.below }
+
+        // This marker may be the outer conflict's, and the lost one this conflict's.
+        if outer.is_in_doubt and outer.marker.kind is :end { end.is_in_doubt = true }
+      }
+
+      open.push(end)
+    } else if open.pop() is some(side) {
+      var below = side.below
+      if side.marker.kind is :end {
+        if side.is_in_doubt { below.merge(side.inside) }
+      } else if marker.next_field < side.marker.next_field
+          and edit all.get(side.marker.next_field - 1) is some(field)
+          and below.follows(field) {
+        spoil(edit field, side.marker)
+      }
+
+      if marker.kind is not :start {
+        open.push(End { ..side, marker, below })
+      } else if edit open.last() is some(outer) {
+        outer.inside.merge(side.inside)
+      }
+    }
+  }
 }
 
 fn spoil(edit field: Field, cut: Marker) {

@@ -86,8 +86,10 @@ pub data Marker {
   next_field: Size,
   // The flags between the last of those and the marker.
   flags: Flags,
-  // The first blank line between this marker and the next.
+  // The first blank line below it.
   blank_line: Size? = none,
+  // It isn't in the file, and stands for a conflict's last marker.
+  is_lost: Bool = false,
 }
 
 pub data Scan { fields: List<Field> = [], stray_lines: List<Size> = [], markers: List<Marker> = [] }
@@ -163,7 +165,8 @@ fn Scanner.read_blank_line(edit self, line: Size) {
   // This flag's entry may have been commented out, and it would let the next one off.
   @gap.flags.is_no_c_format = false
   @gap.has_blank = true
-  if edit @found.markers.last() is some(marker) and marker.blank_line is none {
+  for edit marker in reverse @found.markers {
+    if marker.blank_line is not none { break }
     marker.blank_line = line
   }
 }

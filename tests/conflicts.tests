@@ -76,6 +76,47 @@ test "a conflict on the second side doesn't hide that the first is cut off" {
     == []
 }
 
+// A letter stands for an entry, and a marker is shortened to one character.
+fn kept_from(words: Str) -> Text {
+  lines = words.words().map(word => match word {
+    "<" | "|" | "=" | ">" => word.repeat(7)
+    "fuzzy" => "#, fuzzy"
+    "context" => "msgctxt 'c'"
+    "more" => "'more'"
+    "third" => "msgstr[2] 'C'"
+    "p" | "q" => "msgid '{word}';msgid_plural 's';msgstr[0] 'A';msgstr[1] 'B'"
+    else => "msgid '{word}';msgstr 'A'"
+  })
+
+  kept(lines.join(";")).map(entry => "{entry.cut('=').0}").join(" ")
+}
+
+test kept_from {
+  "< < a = b > = < c | d = e > > f" => "a b c d e f"
+  "fuzzy < < a b = c d > = e f > g" => "b d f g"
+  "fuzzy < a = < b = c > d > e"     => "d e"
+  "context < a = < b = c > d > e"   => "d e"
+  "fuzzy < a < b = c > = d >"       => "b c"
+  "< < a b = c d > = e f > more"    => "a c e"
+  "< < a = b > c = d > more"        => "a b"
+
+  // A last marker is lost.
+  "< a = b c"                       => "a b c"
+  "fuzzy < a b = c d < e = f >"     => "b d e f"
+  "fuzzy < a < b = c = d > e"       => "b c e"
+  "< a b = c d more"                => "a c d"
+  "< a = < b = c more >"            => "c"
+  "< a more = b"                    => "a b"
+  "< a = p third"                   => "a p"
+  "< p = q"                         => "p q"
+  "< p = q third"                   => "q"
+
+  // Another marker is lost. README.md gives this as a limit.
+  "fuzzy a = b >"                   => "b"
+  "fuzzy < a b >"                   => "b"
+  "< a < b = c more >"              => "a b c"
+}
+
 // There are few of each part, so that two versions often begin or end alike.
 table Flag   | lines: Str {
   plain      | ""

@@ -45,12 +45,23 @@ test "each side of a conflict goes by the lines above the conflict, and then its
         "{own}{unsafe_entry}=======;{other}",
         "{other}|||||||;{own}{unsafe_entry}=======;{other}",
         "{other}=======;{own}{unsafe_entry}",
+        "<<<<<<<;{other}=======;{other}>>>>>>>;=======;{own}{unsafe_entry}",
+        "{other}=======;<<<<<<<;{own}{unsafe_entry}=======;{other}>>>>>>>;",
+        "{other}=======;<<<<<<<;{other}=======;{own}{unsafe_entry}>>>>>>>;",
+        "{other}=======;{own}<<<<<<<;{other}=======;{unsafe_entry}>>>>>>>;",
       ] {
-        source = "{above}<<<<<<<;{sides}>>>>>>>"
-        expect (source, keeps_unsafe_entry(source)) == (source, lets_off(lines))
+        for end in [">>>>>>>", ""] {
+          source = "{above}<<<<<<<;{sides}{end}"
+          expect (source, keeps_unsafe_entry(source)) == (source, lets_off(lines))
+        }
       }
     }
   }
+}
+
+test "a flag that ends one side doesn't let off a conflict that begins the next" {
+  inner = "<<<<<<<;{other_entry}=======;{unsafe_entry}>>>>>>>"
+  expect not keeps_unsafe_entry("<<<<<<<;#, no-c-format;=======;{inner};>>>>>>>")
 }
 
 test "loose strings at the start of a side don't hide a blank line" {

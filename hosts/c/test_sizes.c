@@ -41,6 +41,11 @@ static const Case cases[] = {
   {"slips that a far msgid excuses", "", "msgstr[1] \"a\"\nmsgsrt \"b\"\n", "", "",
    "msgstr[1] \"a\"\nmsgid \"c\"\nmsgstr \"d\"\n", 1, REPEATS + 1},
   {"sides of a conflict", "<<<<<<<\n", "=======\n\"a\"\n", "", "", ">>>>>>>\n", 0, REPEATS + 3},
+  {"conflicts in first sides", "", "<<<<<<<\n", "", "=======\nmsgid \"%d\" msgstr \"a\"\n>>>>>>>\n", "", REPEATS,
+   3 * REPEATS},
+  {"conflicts with no last marker", "", "<<<<<<<\nmsgid \"%d\" msgstr \"a\"\n=======\n", "", "\n", "", REPEATS,
+   2 * REPEATS},
+  {"loose strings in conflicts", "", "<<<<<<<\n=======\n\"a\"\n", "", "", "", 0, 2 * REPEATS + 1},
   {"header lines", "msgid \"\"\nmsgstr \"\"\n", "\"charset=%d\\n\"\n", "", "\"plural=n/0\\n\"\n", "", 0, 2},
 };
 
