@@ -673,3 +673,55 @@ test "an unescaped quote before a # leaves its entry out" {
   expect escaped.kept == [`Do not delete "#news"=Den Kanal "#news" nicht entfernen`, "Quit=Beenden"]
   expect escaped.left_out == [] and escaped.warnings == []
 }
+
+fn files_twice(above: Str, line_7: Str) -> Outcome {
+  from_line_4("""
+    {above}msgid "One file"
+    msgid_plural "%s files"
+    msgstr[0] "Jeden plik"
+    {line_7}
+
+    msgid "One file"
+    msgid_plural "%d files"
+    msgstr[0] "Jeden plik"
+    msgstr[1] "%d pliki"
+    """)
+}
+
+test "duplicates that would crash each other's programs are both left out" {
+  found = files_twice("", `msgstr[1] "%s pliki"`)
+  expect found.kept == [] and found.warnings == []
+  expect found.left_out.map(((line, _)) => line) == [4, 9]
+}
+
+test "the first duplicate is kept if it's safe for both, and a fuzzy one has no say" {
+  expect files_twice("", `msgstr[1] "Pliki"`) == Outcome {
+    ..only_kept("One file=Jeden plik/Pliki"),
+    left_out: [(9, :duplicate(4))],
+    warnings: [(4, :unused_argument)],
+  }
+
+  expect files_twice("#, fuzzy\n", `msgstr[1] "%s pliki"`)
+    == Outcome { ..only_kept("One file=Jeden plik/%d pliki"), left_out: [(5, :needs_review)] }
+}
+
+test "an entry that isn't compared doesn't displace a safe one" {
+  found = from_line_4("""
+    #, no-c-format
+    msgid "%d files"
+    msgstr "%s pliki"
+
+    #, c-format
+    msgid "%d files"
+    msgstr "%d pliki"
+    """)
+
+  expect found.kept == ["%d files=%d pliki"] and found.warnings == []
+  expect found.left_out.map(((line, _)) => line) == [5]
+}
+
+test "against an entry with no plural, only the first form has to be safe" {
+  lines = "{two_forms.trim_prefix("#, c-format\n")}\n\nmsgid \"One file\"\nmsgstr \"Plik\""
+  expect from_line_4(lines)
+    == Outcome { ..only_kept("One file=Jeden plik/%d pliki"), left_out: [(9, :duplicate(4))] }
+}

@@ -118,6 +118,25 @@ static void test_binary(void) {
   expect_shown("Maska 0B101", gettext("Mask %b"), 5);
 }
 
+#define FILES(placeholder) \
+  "msgid \"One file\" msgid_plural \"" placeholder " files\" msgstr[0] \"Jeden plik\" msgstr[1] \"" placeholder " pliki\"\n"
+
+static void test_duplicates(void) {
+  use(FILES("%s") FILES("%d"));
+  expect_shown("5 files", ngettext("One file", "%d files", 5), 5);
+
+  use("#, no-c-format\nmsgid \"%d files\" msgstr \"%s pliki\"\nmsgid \"%d files\" msgstr \"%d pliki\"\n");
+  expect_shown("5 pliki", gettext("%d files"), 5);
+
+  use(FILES("%d") "msgid \"One file\" msgstr \"Plik\"\n");
+  expect_shown("5 pliki", ngettext("One file", "%d files", 5), 5);
+  expect_shown("Jeden plik", gettext("One file"));
+
+  // The first one's macro would be plain text, which printf doesn't understand.
+  use("#, no-c-format\n" FILES("%<PRIu64> %s") FILES("%<PRIu64> %s"));
+  expect_shown("5 a pliki", ngettext("One file", "%" PRIu64 " %s files", 5), UINT64_C(5), "a");
+}
+
 #define TEST_MACRO(name, type)                                                             \
   use("msgid \"%*<" #name "> %s\" msgstr \"%3$s %2$0*1$<" #name ">%2$<" #name ">\"");      \
   sprintf(expected, "a %030" name "%" name, (type)number, (type)number);                   \
@@ -166,6 +185,7 @@ int main(int count, char **args) {
   test_examples();
   test_missing_forms();
   test_binary();
+  test_duplicates();
   test_every_macro();
   for (int size = 1; size < 10000; size += 1 + size / 20) {
     test_table("", size);
