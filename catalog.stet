@@ -8,6 +8,7 @@ import ./src/header
 import ./src/mo
 import ./src/plural_forms
 import ./src/po
+import ./src/review
 import ./src/selection { Selection }
 
 pub data Compiled {
@@ -32,6 +33,7 @@ export fn compile(source: [u8]) -> Compiled fails mo.TooLarge {
     has_nothing_garbled(source, read_entries(result.binary)[1..])
   }
 
+  claim if succeeds { crashes_no_program(source, read_entries(result.binary)[1..]) }
   claim if succeeds { is_in_order(source, as_written(source).0.entries()[1..]) }
 
   claim if succeeds {
@@ -151,6 +153,19 @@ spec fn is_faithful(source: [u8], entries: [Entry], advice: [Advice]) -> Bool {
     and every draft in drafts {
       draft.has_empty_key() or selection.is_accounted_for(draft, conventions, entries, advice)
     }
+}
+
+// A program may have taken its originals from any good entry, and finds whichever one was kept.
+spec fn crashes_no_program(source: [u8], entries: [Entry]) -> Bool {
+  drafts = po.parse(source).drafts
+  conventions = header.separate(drafts).0.conventions
+  every entry in entries {
+    every draft in drafts {
+      if review.is_good(draft, conventions) and draft.entry().key() == entry.key() {
+        review.cannot_crash_users_of(draft, entry)
+      }
+    }
+  }
 }
 
 // The entries with macros come after the others, and each kind is sorted.

@@ -2,6 +2,7 @@
 
 import ./advice { Advice, left_out, warning }
 import ./arguments
+import ./entry { Entry }
 import ./format { FormatFault, Read }
 import ./header { Conventions }
 import ./po { Draft }
@@ -30,6 +31,17 @@ spec fn cannot_crash(draft: Draft) -> Bool {
   passed = passed_to(draft) else return is_not_for_printf(draft)
   every form in draft.translations {
     printf.reads(form.text) is some(reads) and arguments.is_safe(passed, reads)
+  }
+}
+
+// Whether a program that uses this draft's originals can print each form that it may get from the
+// entry. With no plural it calls gettext, which only returns the first.
+pub spec fn cannot_crash_users_of(draft: Draft, entry: Entry) -> Bool {
+  if draft.flags.is_no_c_format and not draft.flags.is_c_format { return true }
+  passed = passed_to(draft) else return true
+  every at, form in entry.translations {
+    (at > 0 and draft.plural_id is none)
+      or (printf.reads(form) is some(reads) and arguments.is_safe(passed, reads))
   }
 }
 
