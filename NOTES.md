@@ -8,7 +8,8 @@
 
 ## Rules that must always hold
 1. No translation makes the program read an argument as the wrong type, or read one that it wasn't
-   given. One catalog is safe on every machine, whatever sizes its macros have there.
+   given. One catalog is safe on every machine, whatever sizes its macros have there. That holds
+   for a program that uses the originals of any good, compared entry for that context and message.
 2. A translation that's marked as needing review never reaches users.
 3. The program finds a translation for every message that was kept, with macros or without, and never
    gets one from another context. It promptly gets the original for any other message.
@@ -72,8 +73,13 @@ Entries
   last form. It still gets that warning, which gives the header's number. Every written form is kept.
   Nothing is filled in unless the header, less its faulty lines, has both a number below 2^63 and a
   plural rule.
-- Of several translations of one message and context, the first good one is kept. Messages that are
-  written differently, as with `%<PRIu64>` and `%lu`, aren't duplicates.
+- Of the good entries with one context and message, the first is kept whose translation is also safe for the
+  originals of every other one that's compared. If there's none, none is kept. Those after the one that's
+  kept are told that they're duplicates of it, and each of the others is told of one that it isn't safe for.
+  Messages that are written differently, as with `%<PRIu64>` and `%lu`, aren't duplicates.
+- "Safe" there is as for an entry's own originals, so it covers wide percent signs and a `%m` with a space.
+  Against an entry with no plural, only the first form counts. A macro in an entry that isn't compared would
+  reach printf as plain text, so it's never safe for one that is.
 - Two messages that some machine expands alike are both kept, and each is only checked against its own
   originals. A program that gives them different arguments is using one message in two ways, which its
   programmer has to mend.

@@ -76,6 +76,11 @@ entries (22 MB) take under a second and about 260 MB, or 370 MB if they all have
 Only printf's placeholders are understood, and a message flagged `no-c-format` isn't compared. A date
 such as `%d %B` needs that flag. NOTES.md has the finer rules.
 
+Of several good entries with one context and message, the first is kept whose translation is also safe for
+the originals of all the others that are compared, since a program may use any of them. Against an entry
+with no plural, only the first form has to be safe. If no translation is, none is kept. Each entry that's
+left out gets advice with the line of one that it lost to or clashes with.
+
 An entry with a macro such as `%<PRIu64>` goes in as MO's system-dependent strings, which gettext
 expands on loading, so one catalog serves every machine. A reader that knows nothing of those finds
 just the other entries. They read back last, spelled as in a PO file. A catalog has no flags, so
@@ -88,6 +93,8 @@ number or a plural rule. No entry is filled past 6 forms, since no language need
 
 **The limits.** A bad translation can still reach users in these ways:
 
+- An entry that's fuzzy, faulty, untranslated or unsafe by itself has no say in which duplicate is kept. So a
+  program that uses its originals can get another entry's translation, and crash on it.
 - Messages that are written differently aren't duplicates, even if some machine expands them alike, as
   with `%<PRIu64>` and `%lu`. Both are kept with no advice, and that machine may show either translation.
   Each is only checked against its own originals. So it may not be safe for the other if it wasn't
@@ -171,8 +178,11 @@ Two kinds of entry can be good without being safe:
 Entries
 - **Only good entries are in the catalog,** apart from the header. Each reads back as it was written,
   except that missing forms may be filled in.
-- **The first good entry for each context and message is in the catalog.** A later good one that differs
-  is reported as a duplicate. The one that's kept may not be safe for the duplicate's originals.
+- **No translation in the catalog can crash a program that uses the originals of any good, compared entry**
+  with its context and message. That covers each form that the program can get, even one that's filled in.
+- **For each context and message, the catalog has the first good entry that's safe for all those originals,**
+  and no other. Any other good one that differs from it is reported, as a duplicate of a message that was
+  kept, or with the line of an entry that it isn't safe for.
 - **An entry that isn't good gets advice,** with its line and a kind of problem that's true of it, unless
   it has no translation. For one with neither context nor message, that's only tested. Advice is in order
   of line.

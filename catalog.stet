@@ -94,7 +94,7 @@ fn as_written(source: [u8]) -> (Selection, Int?) {
   spec kept = selected.entries()
   prove every at, draft in all {
     if others == all.without(at) and (draft.has_empty_key() or draft.fault is not none) {
-      selection.has_each_first_good(kept, all, head.conventions)
+      selection.has_each_first_eligible(kept, all, head.conventions)
     }
   } by {
     selection.bad_draft_costs_nothing(kept, all, at, head.conventions)
@@ -109,7 +109,7 @@ fn as_written(source: [u8]) -> (Selection, Int?) {
   prove every item in head.advice { advice.has(item) }
   prove every item in selected.advice { advice.has(item) }
   prove every draft in others {
-    selection.is_accounted_for(draft, head.conventions, kept, advice)
+    selection.is_accounted_for(draft, all, head.conventions, kept, advice)
   }
 
   spec count = selected.plain.size
@@ -146,12 +146,15 @@ spec fn is_filled_in(source: [u8], entries: [Entry]) -> Bool {
 spec fn is_faithful(source: [u8], entries: [Entry], advice: [Advice]) -> Bool {
   drafts = po.parse(source).drafts
   conventions = header.separate(drafts).0.conventions
-  (every entry in entries { selection.is_from_a_good_draft(entry, drafts, conventions) })
-    and selection.has_each_first_good(entries, drafts, conventions)
+  (every entry in entries {
+    selection.is_from_an_eligible_draft(entry, drafts, conventions)
+  })
+    and selection.has_each_first_eligible(entries, drafts, conventions)
     and entries.all_distinct(entry => entry.key())
     and (every at in 1..advice.size { advice[at - 1].line <= advice[at].line })
     and every draft in drafts {
-      draft.has_empty_key() or selection.is_accounted_for(draft, conventions, entries, advice)
+      draft.has_empty_key()
+        or selection.is_accounted_for(draft, drafts, conventions, entries, advice)
     }
 }
 

@@ -691,7 +691,7 @@ fn files_twice(above: Str, line_7: Str) -> Outcome {
 test "duplicates that would crash each other's programs are both left out" {
   found = files_twice("", `msgstr[1] "%s pliki"`)
   expect found.kept == [] and found.warnings == []
-  expect found.left_out.map(((line, _)) => line) == [4, 9]
+  expect found.left_out == [(4, :clash(9)), (9, :clash(4))]
 }
 
 test "the first duplicate is kept if it's safe for both, and a fuzzy one has no say" {
@@ -717,7 +717,7 @@ test "an entry that isn't compared doesn't displace a safe one" {
     """)
 
   expect found.kept == ["%d files=%d pliki"] and found.warnings == []
-  expect found.left_out.map(((line, _)) => line) == [5]
+  expect found.left_out == [(5, :clash(9))]
 }
 
 test "against an entry with no plural, only the first form has to be safe" {

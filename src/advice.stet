@@ -34,6 +34,9 @@ pub type Problem =
   | needs_converting
   // The translation has a %m with a space among its flags, and no original does.
   | spaced_errno
+  // The entry on the given line has the same context and message, and this translation isn't safe
+  // for its originals.
+  | clash(Size)
 
 Problem is Shown {
   fn text(self) -> Text {
@@ -63,6 +66,8 @@ Problem is Shown {
         "this text is in a charset that can't be used (convert the file to UTF-8)"
       :spaced_errno =>
         "the translation has % m, which shows an error message (a percent sign is %%)"
+      :clash(line) =>
+        "the translation isn't safe for the placeholders that the same message has on line {line}"
     }
   }
 }

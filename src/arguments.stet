@@ -155,22 +155,57 @@ pub fn passed_for(original: [Read]) -> Arguments fails Mismatch {
   Arguments { by_number, starred, may_pad }
 }
 
+// Whether printf can make this read, so long as no argument before it is skipped.
+spec fn Arguments.allow(self, each: Read) -> Bool {
+  @by_number.get(each.argument) is some(passed)
+    and passed.as_type == each.as_type
+    and @can_reach(each.argument, each.extent)
+    and (each.role is not :padding or @may_pad.has(each.argument))
+}
+
+// Reordering, repeating and leaving off the last arguments are all allowed.
+pub spec fn Arguments.accept(self, translation: [Read]) -> Bool {
+  every each in translation {
+    @allow(each)
+      and (each.argument <= 1 or any before in translation { before.argument == each.argument - 1 })
+  }
+}
+
+fn Arguments.can_reach(self, argument: Int, extent: Extent) -> Bool {
+  passed = @by_number.get(argument) else return false
+  is_within(extent, passed.extent) or @starred.has((argument, extent))
+}
+
+// Returns what two programs both pass.
+pub fn Arguments.shared_with(self, other: Arguments) -> Arguments {
+  claim every translation: List<Read> {
+    result.accept(translation) == (@accept(translation) and other.accept(translation))
+  }
+
+  var by_number = Map<Int, Read>()
+  for number, mine in @by_number {
+    if other.by_number.get(number) is some(theirs) and theirs.as_type == mine.as_type {
+      is_shorter = mine.extent is :given_by(_) or is_within(mine.extent, theirs.extent)
+      by_number[number] = if is_shorter { mine } else { theirs }
+    }
+  }
+
+  var starred = @starred.union(other.starred)
+  starred.retain(
+    ((number, extent)) => @can_reach(number, extent) and other.can_reach(number, extent)
+  )
+  var may_pad = copy @may_pad
+  may_pad.retain(number => other.may_pad.has(number))
+  Arguments { by_number, starred, may_pad }
+}
+
 // Returns why printf could crash on a translation, or none if it's safe.
 pub fn Arguments.mismatch(self, translation: [Read]) -> Mismatch? {
   claim every original: List<Read> {
     if @are_for(original) { (result is none) == is_safe(original, translation) }
   }
 
-  // Reordering, repeating and leaving off the last arguments are all allowed.
-  claim if every each in translation {
-    @by_number.get(each.argument) is some(passed)
-      and passed.as_type == each.as_type
-      and reaches(passed.extent, each.extent)
-      and (each.argument <= 1 or any before in translation { before.argument == each.argument - 1 })
-      and (each.role is not :padding or @may_pad.has(each.argument))
-  } {
-    result is none
-  }
+  claim (result is none) == @accept(translation)
 
   for each in translation {
     argument = each.argument
@@ -179,9 +214,7 @@ pub fn Arguments.mismatch(self, translation: [Read]) -> Mismatch? {
       return :wrong_type(WrongType { argument, passed: passed.as_type, read_as: each.as_type })
     }
 
-    if not is_within(each.extent, passed.extent) and not @starred.has((argument, each.extent)) {
-      return :reads_too_far(argument)
-    }
+    if not @can_reach(argument, each.extent) { return :reads_too_far(argument) }
   }
 
   used = Set.of(translation.map(each => each.argument))
@@ -207,6 +240,8 @@ fn is_within(inner: Extent, outer: Extent) -> Bool {
   match outer {
     :whole => true
     :at_most(limit) => inner is :at_most(size) and size <= limit
-    :given_by(_) => inner == outer
+
+    // A * may be 0.
+    :given_by(_) => false
   }
 }

@@ -15,8 +15,10 @@ pub data Entry {
 pub const context_end: u8 = 4
 
 // Returns the bytes that gettext searches a catalog for.
-pub fn Entry.key(self) -> List<u8> {
-  if @context is some(context) { context + [context_end] + @id } else { @id }
+pub fn Entry.key(self) -> List<u8> { key_of(@context, @id) }
+
+pub fn key_of(context: List<u8>?, id: [u8]) -> List<u8> {
+  if context is some(text) { text + [context_end] + id } else { id }
 }
 
 // Text with neither of the bytes that a catalog uses as separators.

@@ -2,7 +2,7 @@
 // be reported, and the next one is read as if it weren't there.
 
 import ./conflicts
-import ./entry { Entry, is_plain }
+import ./entry { Entry, is_plain, key_of }
 import ./fields { Fault, Field, Keyword, SyntaxFault }
 import ./flags { Flags }
 
@@ -30,6 +30,8 @@ pub fn Draft.entry(self) -> Entry {
   translations = @translations.map(translation => translation.text)
   Entry { context: @context, id: @id, plural_id: @plural_id, translations }
 }
+
+pub fn Draft.key(self) -> List<u8> { key_of(@context, @id) }
 
 // gettext looks for a catalog's header under the empty key.
 pub fn Draft.has_empty_key(self) -> Bool { @context is none and @id.is_empty() }

@@ -1,7 +1,7 @@
 // Decides whether one entry's translation may go into the catalog.
 
-import ./advice { Advice, left_out, warning }
-import ./arguments
+import ./advice { Advice, Problem, left_out, warning }
+import ./arguments { Arguments }
 import ./entry { Entry }
 import ./format { FormatFault, Read }
 import ./header { Conventions }
@@ -87,6 +87,32 @@ spec fn is_all_utf8(draft: Draft) -> Bool {
 spec fn originals_agree(draft: Draft) -> Bool {
   if draft.flags.is_no_c_format and not draft.flags.is_c_format { return true }
   arguments.is_consistent(passed_to(draft) else [])
+}
+
+pub spec fn is_compared(draft: Draft) -> Bool {
+  (draft.flags.is_c_format or not draft.flags.is_no_c_format) and passed_to(draft) is not none
+}
+
+// Whether a draft's translation is also safe for another's originals, if those are compared.
+pub spec fn is_safe_for(draft: Draft, other: Draft, conventions: Conventions) -> Bool {
+  not is_compared(other) or every at, form in draft.translations {
+    (at > 0 and other.plural_id is none)
+      or is_safe_form(form.text, is_compared(draft), other, conventions)
+  }
+}
+
+pub spec fn is_safe_form(
+  form: [u8],
+  expands_macros: Bool,
+  other: Draft,
+  conventions: Conventions,
+) -> Bool {
+  passed_to(other) is some(passed)
+    and printf.reads(form) is some(reads)
+    and arguments.is_safe(passed, reads)
+    and (expands_macros or not reads_a_macro(reads))
+    and not wide_percent.is_unsafe(form, conventions.charset)
+    and not adds_spaced_errno(other, form)
 }
 
 // Whether the advice gives a true reason to leave the entry out, and the line that it's true of.
@@ -220,31 +246,60 @@ fn check_placeholders(draft: Draft, conventions: Conventions) -> Acceptance fail
     fail left_out(draft.line, :mismatch(mismatch))
   }
 
-  allows_spaced_errno =
-    format.has_spaced_errno(draft.id) or format.has_spaced_errno(draft.plural_id else [])
+  originals = Originals { passed, have_spaced_errno: has_spaced_errno(draft) }
   var are_all_shown = false
   for form in draft.translations {
-    reads = format.reads(form.text) catch fault {
-      fail left_out(form.line, :bad_translation(fault))
-    }
-
-    if passed.mismatch(reads) is some(mismatch) { fail left_out(form.line, :mismatch(mismatch)) }
-    if wide_percent.is_unsafe(form.text, conventions.charset) {
-      fail left_out(form.line, :wide_percent)
-    }
-
-    if not allows_spaced_errno and format.has_spaced_errno(form.text) {
-      fail left_out(form.line, :spaced_errno)
+    reads = originals.check(form.text, conventions) catch problem {
+      fail left_out(form.line, problem)
     }
 
     // A form such as "one file" needn't show the count, so long as another does.
-    if passed.are_all_shown(reads) { are_all_shown = true }
+    if originals.passed.are_all_shown(reads) { are_all_shown = true }
   }
 
   if not are_all_shown { warnings.push(warning(draft.line, :unused_argument)) }
 
   // A safe form can only have a macro if an original does.
   Acceptance { warnings, has_macros: original.any(each => each.as_type is :macro(_)) }
+}
+
+// What the originals of a compared entry allow a form to do.
+pub type Originals { passed: Arguments, have_spaced_errno: Bool }
+
+// Returns none if a good entry isn't compared.
+pub fn originals_of(draft: Draft) -> Originals? {
+  if draft.flags.is_no_c_format and not draft.flags.is_c_format { return none }
+
+  passed = arguments.passed_for(original_reads(draft)) catch _ { return none }
+  Originals { passed, have_spaced_errno: has_spaced_errno(draft) }
+}
+
+// Returns what two entries both allow.
+pub fn Originals.shared_with(self, other: Originals) -> Originals {
+  Originals {
+    passed: @passed.shared_with(other.passed),
+    have_spaced_errno: @have_spaced_errno and other.have_spaced_errno,
+  }
+}
+
+// Returns what the form reads, or fails with the reason that it isn't safe.
+fn Originals.check(self, form: [u8], conventions: Conventions) -> List<Read> fails Problem {
+  reads = format.reads(form) catch fault { fail :bad_translation(fault) }
+  if @passed.mismatch(reads) is some(mismatch) { fail :mismatch(mismatch) }
+  if wide_percent.is_unsafe(form, conventions.charset) { fail :wide_percent }
+  if not @have_spaced_errno and format.has_spaced_errno(form) { fail :spaced_errno }
+  reads
+}
+
+// Whether another entry's form is safe. If that entry isn't compared, its macros reach printf as
+// they're written, and printf doesn't understand them.
+pub fn Originals.allow(self, form: [u8], expands_macros: Bool, conventions: Conventions) -> Bool {
+  reads = @check(form, conventions) catch _ { return false }
+  expands_macros or not reads.any(each => each.as_type is :macro(_))
+}
+
+fn has_spaced_errno(draft: Draft) -> Bool {
+  format.has_spaced_errno(draft.id) or format.has_spaced_errno(draft.plural_id else [])
 }
 
 fn is_for_printf(draft: Draft) -> Bool {

@@ -1,6 +1,7 @@
 // Chooses the entries of a catalog, and puts them in the order that gettext searches.
 
 import ./advice { Advice, left_out }
+import ./duplicates { clashes_on, is_eligible, is_first_eligible }
 import ./entry { Entry }
 import ./header { Conventions }
 import ./po { Draft }
@@ -11,13 +12,17 @@ pub data Selection { plain: List<Entry>, with_macros: List<Entry>, advice: List<
 
 pub spec fn Selection.entries(self) -> [Entry] { @plain + @with_macros }
 
-pub spec fn is_from_a_good_draft(entry: Entry, drafts: [Draft], conventions: Conventions) -> Bool {
+pub spec fn is_from_an_eligible_draft(
+  entry: Entry,
+  drafts: [Draft],
+  conventions: Conventions,
+) -> Bool {
   any draft in drafts {
-    review.is_good(draft, conventions) and entry == draft.entry()
+    is_eligible(draft, drafts, conventions) and entry == draft.entry()
   }
 }
 
-// Whether the entries are from good drafts that all have macros, or that all have none.
+// Whether the entries are from eligible drafts that all have macros, or that all have none.
 pub spec fn are_of_one_kind(
   entries: [Entry],
   has_macros: Bool,
@@ -26,7 +31,7 @@ pub spec fn are_of_one_kind(
 ) -> Bool {
   every entry in entries {
     any draft in drafts {
-      review.is_good(draft, conventions)
+      is_eligible(draft, drafts, conventions)
         and entry == draft.entry()
         and review.has_macros(draft) == has_macros
     }
@@ -37,21 +42,13 @@ pub spec fn are_sorted(entries: [Entry]) -> Bool {
   every at in 1..entries.size { entries[at - 1].key() < entries[at].key() }
 }
 
-// Whether a draft is good, and no good one before it has the same key.
-pub spec fn is_first_good(drafts: [Draft], at: Int, conventions: Conventions) -> Bool {
-  0 <= at < drafts.size and review.is_good(drafts[at], conventions) and every before in 0..at {
-    not review.is_good(drafts[before], conventions)
-      or drafts[before].entry().key() != drafts[at].entry().key()
-  }
-}
-
-pub spec fn has_each_first_good(
+pub spec fn has_each_first_eligible(
   entries: [Entry],
   drafts: [Draft],
   conventions: Conventions,
 ) -> Bool {
   every at, draft in drafts {
-    if is_first_good(drafts, at, conventions) { entries.has(draft.entry()) }
+    if is_first_eligible(drafts, at, conventions) { entries.has(draft.entry()) }
   }
 }
 
@@ -63,23 +60,30 @@ pub proof fn bad_draft_costs_nothing(
   conventions: Conventions,
 ) {
   require 0 <= bad < drafts.size, not review.is_good(drafts[bad], conventions)
-  require has_each_first_good(entries, drafts.without(bad), conventions)
+  require has_each_first_eligible(entries, drafts.without(bad), conventions)
 
-  claim has_each_first_good(entries, drafts, conventions)
+  claim has_each_first_eligible(entries, drafts, conventions)
 }
 
 // A draft's fate doesn't depend on any other's faults. If it's accepted, it's kept, unless another
-// translation of its message was. If it's left out, there's advice that says so.
+// translation of its message was, or it clashes with one. If it's left out, there's advice that
+// says so.
 pub spec fn is_accounted_for(
   draft: Draft,
+  drafts: [Draft],
   conventions: Conventions,
   entries: [Entry],
   advice: [Advice],
 ) -> Bool {
   match review.verdict(draft, conventions) {
     :accepted(_) => entries.has(draft.entry())
-      or ((any entry in entries { entry.key() == draft.entry().key() })
+      or ((any entry in entries { entry.key() == draft.key() })
         and any item in advice { item.line == draft.line and item.problem is :duplicate(_) })
+      or any item in advice {
+        item.line == draft.line
+          and item.problem is :clash(line)
+          and clashes_on(line, draft, drafts, conventions)
+      }
     :refused(reason) => advice.has(reason)
     :untranslated => true
   }
@@ -88,9 +92,9 @@ pub spec fn is_accounted_for(
 pub fn select(drafts: [Draft], conventions: Conventions) -> Selection {
   claim are_of_one_kind(result.plain, false, drafts, conventions)
   claim are_of_one_kind(result.with_macros, true, drafts, conventions)
-  claim has_each_first_good(result.entries(), drafts, conventions)
+  claim has_each_first_eligible(result.entries(), drafts, conventions)
   claim every draft in drafts {
-    is_accounted_for(draft, conventions, result.entries(), result.advice)
+    is_accounted_for(draft, drafts, conventions, result.entries(), result.advice)
   }
 
   claim result.entries().all_distinct(entry => entry.key())
@@ -102,51 +106,50 @@ pub fn select(drafts: [Draft], conventions: Conventions) -> Selection {
   selection
 }
 
-// Of the accepted entries that have the same key, the first is kept.
+// Of the eligible entries that have the same key, the first is kept.
 fn choose(drafts: [Draft], conventions: Conventions) -> Selection {
   claim are_of_one_kind(result.plain, false, drafts, conventions)
   claim are_of_one_kind(result.with_macros, true, drafts, conventions)
-  claim has_each_first_good(result.entries(), drafts, conventions)
+  claim has_each_first_eligible(result.entries(), drafts, conventions)
   claim every draft in drafts {
-    is_accounted_for(draft, conventions, result.entries(), result.advice)
+    is_accounted_for(draft, drafts, conventions, result.entries(), result.advice)
   }
 
   claim result.entries().all_distinct(entry => entry.key())
 
-  var plain = List<Entry>(), with_macros = List<Entry>()
-  var advice = List<Advice>(), kept_lines = Map<List<u8>, Size>()
+  losers = duplicates.losers(drafts, conventions)
+  var plain = List<Entry>(), with_macros = List<Entry>(), advice = List<Advice>()
   spec var kept = plain + with_macros
   for at, draft in drafts {
     invariant kept == plain + with_macros and kept.all_distinct(entry => entry.key())
-    invariant every entry in kept { kept_lines.has(entry.key()) }
-    invariant every key, _ in kept_lines {
-      any entry in kept { entry.key() == key }
+    invariant every entry in kept {
+      any done in 0..at {
+        is_first_eligible(drafts, done, conventions) and entry == drafts[done].entry()
+      }
     }
 
-    invariant every entry in kept { is_from_a_good_draft(entry, drafts[..at], conventions) }
     invariant are_of_one_kind(plain, false, drafts, conventions)
     invariant are_of_one_kind(with_macros, true, drafts, conventions)
-    invariant every done in 0..at { is_accounted_for(drafts[done], conventions, kept, advice) }
     invariant every done in 0..at {
-      if is_first_good(drafts, done, conventions) { kept.has(drafts[done].entry()) }
+      is_accounted_for(drafts[done], drafts, conventions, kept, advice)
+    }
+
+    invariant every done in 0..at {
+      if is_first_eligible(drafts, done, conventions) { kept.has(drafts[done].entry()) }
     }
 
     match review.verdict(draft, conventions) {
       :untranslated => {}
       :refused(reason) => advice.push(reason)
-      :accepted(accepted) => {
+      :accepted(accepted) => if losers.get(at) is some(problem) {
+        advice.push(left_out(draft.line, problem))
+      } else {
         entry = draft.entry()
-        key = entry.key()
-        if kept_lines.get(key) is some(line) {
-          advice.push(left_out(draft.line, :duplicate(line)))
-        } else {
-          kept_lines[key] = draft.line
-          if accepted.has_macros { with_macros.push(entry) } else { plain.push(entry) }
-          spec added = if accepted.has_macros { kept.size } else { plain.size - 1 }
-          proof insertion_keeps_the_rest(kept, plain + with_macros, added, draft.entry())
-          spec kept = plain + with_macros
-          advice.extend(accepted.warnings)
-        }
+        if accepted.has_macros { with_macros.push(entry) } else { plain.push(entry) }
+        spec added = if accepted.has_macros { kept.size } else { plain.size - 1 }
+        proof insertion_keeps_the_rest(kept, plain + with_macros, added, draft.entry())
+        spec kept = plain + with_macros
+        advice.extend(accepted.warnings)
       }
     }
   }

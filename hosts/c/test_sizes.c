@@ -24,6 +24,15 @@ static const Case cases[] = {
    "", "msgid \"%d\"\nmsgstr \"a\"\n", "", 2 * REPEATS, 0},
   {"macros", "msgid \"", "%%<PRIuLEAST16>%%%%<", "\"\nmsgstr \"", "%%%d$<PRIxLEAST16>", "\"", 1, 0},
   {"duplicates", "", "msgid \"a\"\nmsgstr \"%d\"\n", "", "", "", 1, REPEATS - 1},
+  {"duplicates that all clash", "", "msgid \"a\" msgid_plural \"%%.%ds\" msgstr[0] \"%%.1s\"\n", "", "",
+   "msgid \"a\" msgid_plural \"%d\" msgstr[0] \"%d\"\n", 0, REPEATS + 1},
+  {"duplicates with many precisions", "",
+   "msgid \"a\" msgid_plural \"%%s\" msgstr[0] \"%%.%d0s\"\n", "",
+   "msgid \"a\" msgid_plural \"%%.%ds\" msgstr[0] \"%%.1s\"\n", "", 1, 2 * REPEATS - 1},
+  {"duplicates of a long translation", "msgid \"%s\" msgstr \"", "%%1$.%ds", "\"\n", "msgid \"%%s\" msgstr \"%d\"\n",
+   "", 1, REPEATS},
+  {"pairs of duplicates", "", "msgid \"%%s %d\" msgstr \"%%s\"\n", "", "msgid \"%%s %d\" msgstr \"%%s\"\n", "", REPEATS,
+   REPEATS},
   {"one long string", "msgid \"a\"\nmsgstr \"\"\n", "\"\\\"line\\n\"\n", "", "\n\"more\"\n", "", 1, 0},
   {"one long line", "", "msgid \"%d\" msgstr \"\\101\" ", "", "", "", REPEATS, 0},
   {"placeholders", "msgid \"", "%%s", "\"\nmsgstr \"", "%%%d$s", "\"", 1, 0},
