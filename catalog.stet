@@ -8,7 +8,6 @@ import ./src/header
 import ./src/mo
 import ./src/plural_forms
 import ./src/po
-import ./src/review
 import ./src/selection { Selection }
 
 pub data Compiled {
@@ -67,6 +66,7 @@ fn contents_for(source: [u8]) -> Selection {
   claim is_filled_in(source, result.entries()) and result.advice == as_written(source).0.advice
   claim result.plain.size > 0 and is_sound_header(source, result.entries()[0])
   claim result.plain.size > 0 and has_nothing_garbled(source, result.entries()[1..])
+  claim result.plain.size > 0 and crashes_no_program(source, result.entries()[1..])
   claim every entry in result.entries() { entry.is_storable() }
 
   (written, plural_count) = as_written(source)
@@ -75,6 +75,15 @@ fn contents_for(source: [u8]) -> Selection {
   var contents = written
   if plural_count is some(count) { plural_forms.fill(edit contents, count) }
   proof plural_forms.filling_adds_no_new_text(contents.entries(), before, usable)
+  spec drafts = po.parse(source).drafts
+  spec conventions = header.separate(drafts).0.conventions
+  proof selection.eligible_entries_crash_no_program(
+    contents.entries()[1..],
+    before[1..],
+    usable,
+    drafts,
+    conventions,
+  )
   contents
 }
 
@@ -92,13 +101,19 @@ fn as_written(source: [u8]) -> (Selection, Int?) {
   (head, others) = header.separate(drafts)
   selected = selection.select(others, head.conventions)
   spec kept = selected.entries()
+  spec are_all_accounted_for = every draft in others {
+    selection.is_accounted_for(draft, all, head.conventions, kept, selected.advice)
+  }
+
   prove every at, draft in all {
     if others == all.without(at) and (draft.has_empty_key() or draft.fault is not none) {
-      selection.has_each_first_eligible(kept, all, head.conventions)
+      selected.is_from(all, head.conventions) and are_all_accounted_for
     }
   } by {
-    selection.bad_draft_costs_nothing(kept, all, at, head.conventions)
+    selection.bad_draft_costs_nothing(selected, all, at, head.conventions)
   }
+
+  prove selected.is_from(all, head.conventions) and are_all_accounted_for
 
   // A stray line inside an entry is also that entry's fault, and is only reported once.
   var advice = stray_lines.map(line => left_out(line, :syntax(:stray_line)))
@@ -110,6 +125,12 @@ fn as_written(source: [u8]) -> (Selection, Int?) {
   prove every item in selected.advice { advice.has(item) }
   prove every draft in others {
     selection.is_accounted_for(draft, all, head.conventions, kept, advice)
+  } by {
+    selection.stays_accounted_for(draft, all, head.conventions, kept, selected.advice, kept, advice)
+  }
+
+  prove every draft in all {
+    draft.has_empty_key() or selection.is_accounted_for(draft, all, head.conventions, kept, advice)
   }
 
   spec count = selected.plain.size
@@ -158,17 +179,10 @@ spec fn is_faithful(source: [u8], entries: [Entry], advice: [Advice]) -> Bool {
     }
 }
 
-// A program may have taken its originals from any good entry, and finds whichever one was kept.
 spec fn crashes_no_program(source: [u8], entries: [Entry]) -> Bool {
   drafts = po.parse(source).drafts
   conventions = header.separate(drafts).0.conventions
-  every entry in entries {
-    every draft in drafts {
-      if review.is_good(draft, conventions) and draft.entry().key() == entry.key() {
-        review.cannot_crash_users_of(draft, entry)
-      }
-    }
-  }
+  selection.crash_no_program(entries, drafts, conventions)
 }
 
 // The entries with macros come after the others, and each kind is sorted.

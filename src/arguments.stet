@@ -156,7 +156,7 @@ pub fn passed_for(original: [Read]) -> Arguments fails Mismatch {
 }
 
 // Whether printf can make this read, so long as no argument before it is skipped.
-spec fn Arguments.allow(self, each: Read) -> Bool {
+pub spec fn Arguments.allow(self, each: Read) -> Bool {
   @by_number.get(each.argument) is some(passed)
     and passed.as_type == each.as_type
     and @can_reach(each.argument, each.extent)
@@ -178,16 +178,20 @@ fn Arguments.can_reach(self, argument: Int, extent: Extent) -> Bool {
 
 // Returns what two programs both pass.
 pub fn Arguments.shared_with(self, other: Arguments) -> Arguments {
-  claim every translation: List<Read> {
-    result.accept(translation) == (@accept(translation) and other.accept(translation))
-  }
+  claim every each: Read { result.allow(each) == (@allow(each) and other.allow(each)) }
 
   var by_number = Map<Int, Read>()
   for number, mine in @by_number {
-    if other.by_number.get(number) is some(theirs) and theirs.as_type == mine.as_type {
-      is_shorter = mine.extent is :given_by(_) or is_within(mine.extent, theirs.extent)
-      by_number[number] = if is_shorter { mine } else { theirs }
+    invariant every done: Int {
+      by_number.get(done)
+        == if _rest.has(done) {
+          none
+        } else {
+          shared_read(@by_number.get(done), other.by_number.get(done))
+        }
     }
+
+    if shared_read(mine, other.by_number.get(number)) is some(shared) { by_number[number] = shared }
   }
 
   var starred = @starred.union(other.starred)
@@ -197,6 +201,23 @@ pub fn Arguments.shared_with(self, other: Arguments) -> Arguments {
   var may_pad = copy @may_pad
   may_pad.retain(number => other.may_pad.has(number))
   Arguments { by_number, starred, may_pad }
+}
+
+// Of two furthest reads of one argument, returns the one that allows less.
+fn shared_read(one: Read?, other: Read?) -> Read? {
+  (first, second) = (try one, try other)
+  if first.as_type != second.as_type { return none }
+  if first.extent is :given_by(_) or is_within(first.extent, second.extent) {
+    first
+  } else {
+    second
+  }
+}
+
+pub proof fn accepting_is_being_safe(passed: Arguments, original: [Read], translation: [Read]) {
+  require passed.are_for(original)
+
+  claim passed.accept(translation) == is_safe(original, translation)
 }
 
 // Returns why printf could crash on a translation, or none if it's safe.

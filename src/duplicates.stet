@@ -4,7 +4,8 @@
 import ./advice { Problem }
 import ./header { Conventions }
 import ./po { Draft }
-import ./review { Originals }
+import ./review
+import ./rivals { Rivals }
 
 // Whether `other` has a say in which translation of the draft's message is kept.
 pub spec fn is_rival(other: Draft, draft: Draft, conventions: Conventions) -> Bool {
@@ -13,6 +14,10 @@ pub spec fn is_rival(other: Draft, draft: Draft, conventions: Conventions) -> Bo
 
 // Whether a draft's translation may be the one that's kept.
 pub spec fn is_eligible(draft: Draft, drafts: [Draft], conventions: Conventions) -> Bool {
+  opaque
+
+  claim if result { review.is_good(draft, conventions) }
+
   review.is_good(draft, conventions) and every other in drafts {
     if is_rival(other, draft, conventions) { review.is_safe_for(draft, other, conventions) }
   }
@@ -31,6 +36,10 @@ pub spec fn clashes_on(
   drafts: [Draft],
   conventions: Conventions,
 ) -> Bool {
+  opaque
+
+  claim if result { not is_eligible(draft, drafts, conventions) }
+
   any other in drafts {
     other.line == line
       and is_rival(other, draft, conventions)
@@ -45,6 +54,8 @@ pub spec fn is_ruling(
   at: Int,
   conventions: Conventions,
 ) -> Bool {
+  opaque
+
   0 <= at < drafts.size and match reason {
     none => is_first_eligible(drafts, at, conventions)
     some(:clash(line)) => clashes_on(line, drafts[at], drafts, conventions)
@@ -57,30 +68,68 @@ pub spec fn is_ruling(
   }
 }
 
+// A draft that isn't good, such as the header, makes no difference to the others.
+pub proof fn bad_draft_has_no_say(drafts: [Draft], bad: Int, conventions: Conventions) {
+  require 0 <= bad < drafts.size, not review.is_good(drafts[bad], conventions)
+
+  claim every draft in drafts {
+    is_eligible(draft, drafts.without(bad), conventions) == is_eligible(draft, drafts, conventions)
+  }
+
+  claim every draft in drafts {
+    every line: Size {
+      if clashes_on(line, draft, drafts.without(bad), conventions) {
+        clashes_on(line, draft, drafts, conventions)
+      }
+    }
+  }
+
+  prove every other in drafts { other == drafts[bad] or drafts.without(bad).has(other) }
+  prove every other in drafts.without(bad) { drafts.has(other) }
+}
+
 // Returns the position of each good draft that has to be left out, with the reason.
 pub fn losers(drafts: [Draft], conventions: Conventions) -> Map<Size, Problem> {
   claim every at, draft in drafts {
     if review.is_good(draft, conventions) { is_ruling(result.get(at), drafts, at, conventions) }
   }
 
-  var groups = Map<List<u8>, List<Size>>()
-  for at, draft in drafts { groups.get_or_insert(draft.key(), []).push(at) }
-
+  groups = groups_of(drafts)
   var found = Map<Size, Problem>()
-  for _, group in groups {
-    if group.size == 1 { continue }
-
-    good = group.filter(at => review.verdict(drafts[at], conventions) is :accepted(_))
-    all = Rivals(drafts, good)
-    plurals = Rivals(drafts, good.filter(at => drafts[at].plural_id is not none))
-    var kept_line: Size? = none
-    for at in good {
-      if kept_line is some(line) {
-        found[at] = :duplicate(line)
-      } else if clash(drafts[at], all, plurals, conventions) is some(line) {
-        found[at] = :clash(line)
+  for key, group in groups {
+    invariant every at, draft in drafts {
+      if _rest.has(draft.key()) {
+        not found.has(at)
       } else {
-        kept_line = drafts[at].line
+        not review.is_good(draft, conventions) or is_ruling(found.get(at), drafts, at, conventions)
+      }
+    }
+
+    prove every at, draft in drafts { group.has(at) == (draft.key() == key) }
+    if group.size == 1 {
+      prove if review.is_good(drafts[group[0]], conventions) {
+        is_first_eligible(drafts, group[0], conventions)
+      } by {
+        review.is_safe_for_itself(drafts[group[0]], conventions)
+      }
+
+      continue
+    }
+
+    good = group.filter(
+      at => drafts.get(at) is some(draft) and review.verdict(draft, conventions) is :accepted(_)
+    )
+    prove are_all_rivals(good, drafts, conventions)
+    prove every at, draft in drafts {
+      good.has(at) == (draft.key() == key and review.is_good(draft, conventions))
+    }
+
+    spec before = found
+    add_losers(edit found, drafts, good, conventions)
+    prove every at, draft in drafts { draft.key() == key or found.get(at) == before.get(at) }
+    prove every at, draft in drafts {
+      if draft.key() == key and review.is_good(draft, conventions) {
+        is_ruling(found.get(at), drafts, at, conventions)
       }
     }
   }
@@ -88,45 +137,126 @@ pub fn losers(drafts: [Draft], conventions: Conventions) -> Map<Size, Problem> {
   found
 }
 
-// Only a program that has a plural can get a form after the first.
-fn clash(draft: Draft, all: Rivals, plurals: Rivals, conventions: Conventions) -> Size? {
+spec fn are_rising(positions: [Size]) -> Bool {
+  every later in 0..positions.size {
+    every earlier in 0..later { positions[earlier] < positions[later] }
+  }
+}
+
+// Returns the positions of the drafts that have each key.
+fn groups_of(drafts: [Draft]) -> Map<List<u8>, List<Size>> {
+  claim every at, draft in drafts { result.get(draft.key()) is some(group) and group.has(at) }
+  claim every key, group in result {
+    are_rising(group) and every at in group { at < drafts.size and drafts[at].key() == key }
+  }
+
+  var groups = Map<List<u8>, List<Size>>()
+  for at, draft in drafts {
+    invariant every done in 0..at {
+      groups.get(drafts[done].key()) is some(group) and group.has(done)
+    }
+
+    invariant every key, group in groups {
+      are_rising(group) and every done in group { done < at and drafts[done].key() == key }
+    }
+
+    groups.get_or_insert(draft.key(), []).push(at)
+  }
+
+  groups
+}
+
+// Whether these are the positions of all the good drafts of one message, in order.
+spec fn are_all_rivals(good: [Size], drafts: [Draft], conventions: Conventions) -> Bool {
+  are_rising(good) and every at in good {
+    at < drafts.size
+      and review.is_good(drafts[at], conventions)
+      and every position, other in drafts {
+        good.has(position) == is_rival(other, drafts[at], conventions)
+      }
+  }
+}
+
+fn add_losers(
+  edit found: Map<Size, Problem>,
+  drafts: [Draft],
+  good: [Size],
+  conventions: Conventions,
+) {
+  proved require are_all_rivals(good, drafts, conventions), every at in good { not found.has(at) }
+
+  claim every at in good { is_ruling(found.get(at), drafts, at, conventions) }
+  claim every at: Size { good.has(at) or found.get(at) == (old found).get(at) }
+
+  spec before = found
+  all = Rivals(drafts, good)
+  plurals =
+    Rivals(drafts, good.filter(at => drafts.get(at) is some(draft) and draft.plural_id is not none))
+  var kept: Size? = none
+  for index, at in good {
+    invariant every done in 0..index {
+      is_ruling(found.get(good[done]), drafts, good[done], conventions)
+    }
+
+    invariant every other: Size {
+      good[..index].has(other) or found.get(other) == before.get(other)
+    }
+
+    invariant if kept is some(first) {
+      good[..index].has(first) and is_first_eligible(drafts, first, conventions)
+    } else {
+      every done in 0..index { not is_eligible(drafts[good[done]], drafts, conventions) }
+    }
+
+    if kept is some(first) {
+      found[at] = :duplicate(drafts[first].line)
+    } else if clash(drafts[at], drafts, all, plurals, conventions) is some(line) {
+      found[at] = :clash(line)
+    } else {
+      kept = at
+    }
+  }
+}
+
+// Returns the line of an entry that the draft isn't safe for. Only a program that has a plural can
+// get a form after the first.
+fn clash(
+  draft: Draft,
+  drafts: [Draft],
+  all: Rivals,
+  plurals: Rivals,
+  conventions: Conventions,
+) -> Size? {
+  proved require review.is_good(draft, conventions), all.are_of(drafts), plurals.are_of(drafts)
+  proved require every at, other in drafts {
+    all.positions.has(at) == (is_rival(other, draft, conventions) and review.is_compared(other))
+      and plurals.positions.has(at) == (all.positions.has(at) and other.plural_id is not none)
+  }
+
+  claim if result is some(line) {
+    clashes_on(line, draft, drafts, conventions)
+  } else {
+    is_eligible(draft, drafts, conventions)
+  }
+
   expands_macros = review.originals_of(draft) is not none
-  for at, form in draft.translations {
-    rivals = if at == 0 { all } else { plurals }
-    if rivals.objection(form.text, expands_macros, conventions) is some(line) { return line }
+  for index, form in draft.translations {
+    invariant every done in 0..index {
+      every at, other in drafts {
+        if all.positions.has(at) and (done == 0 or other.plural_id is not none) {
+          review.is_safe_form(draft.translations[done].text, expands_macros, other, conventions)
+        }
+      }
+    }
+
+    asked = if index == 0 { all } else { plurals }
+    proof asked.judge_as_their_drafts(drafts, form.text, expands_macros, conventions)
+    if asked.objector(form.text, expands_macros, conventions) is some(number) {
+      at = asked.positions[number]
+      prove not review.is_safe_for(draft, drafts[at], conventions)
+      return drafts[at].line
+    }
   }
 
   none
-}
-
-// The entries of one message that are compared. A file may have thousands, so they're paired off as
-// in a knockout tournament, and a form is checked against all of them at once.
-type Rivals {
-  lines: List<Size>,
-  // Each entry's originals. Then come what nodes 0 and 1 both allow, what 2 and 3 do, and so on.
-  nodes: List<Originals>,
-}
-
-fn Rivals.new(drafts: [Draft], positions: [Size]) -> Rivals {
-  var lines = List<Size>(), nodes = List<Originals>()
-  for at in positions {
-    nodes.push(review.originals_of(drafts[at]) else continue)
-    lines.push(drafts[at].line)
-  }
-
-  for pair in 0..lines.size - 1 { nodes.push(nodes[2 * pair].shared_with(nodes[2 * pair + 1])) }
-  Rivals { lines, nodes }
-}
-
-// Returns the line of an entry that the form isn't safe for.
-fn Rivals.objection(self, form: [u8], expands_macros: Bool, conventions: Conventions) -> Size? {
-  if (try @nodes.last()).allow(form, expands_macros, conventions) { return none }
-
-  var at = @nodes.size - 1
-  while at >= @lines.size {
-    first = 2 * (at - @lines.size)
-    at = if @nodes[first].allow(form, expands_macros, conventions) { first + 1 } else { first }
-  }
-
-  @lines[at]
 }

@@ -9,7 +9,7 @@ import ./selection { Selection }
 const max_count = 6
 
 // Whether `entry` is what was written, with any missing forms up to `count`.
-spec fn is_filled(entry: Entry, written: Entry, count: Int) -> Bool {
+pub spec fn is_filled(entry: Entry, written: Entry, count: Int) -> Bool {
   forms = written.translations
   entry.context == written.context
     and entry.id == written.id

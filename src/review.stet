@@ -84,7 +84,7 @@ spec fn is_all_utf8(draft: Draft) -> Bool {
     and every form in draft.translations { is_utf8(form.text) }
 }
 
-spec fn originals_agree(draft: Draft) -> Bool {
+pub spec fn originals_agree(draft: Draft) -> Bool {
   if draft.flags.is_no_c_format and not draft.flags.is_c_format { return true }
   arguments.is_consistent(passed_to(draft) else [])
 }
@@ -95,6 +95,8 @@ pub spec fn is_compared(draft: Draft) -> Bool {
 
 // Whether a draft's translation is also safe for another's originals, if those are compared.
 pub spec fn is_safe_for(draft: Draft, other: Draft, conventions: Conventions) -> Bool {
+  opaque
+
   not is_compared(other) or every at, form in draft.translations {
     (at > 0 and other.plural_id is none)
       or is_safe_form(form.text, is_compared(draft), other, conventions)
@@ -107,12 +109,26 @@ pub spec fn is_safe_form(
   other: Draft,
   conventions: Conventions,
 ) -> Bool {
+  opaque
+
   passed_to(other) is some(passed)
     and printf.reads(form) is some(reads)
     and arguments.is_safe(passed, reads)
     and (expands_macros or not reads_a_macro(reads))
     and not wide_percent.is_unsafe(form, conventions.charset)
     and not adds_spaced_errno(other, form)
+}
+
+pub proof fn safe_means_no_crash(draft: Draft, other: Draft, conventions: Conventions) {
+  require is_safe_for(draft, other, conventions)
+
+  claim cannot_crash_users_of(other, draft.entry())
+}
+
+pub proof fn is_safe_for_itself(draft: Draft, conventions: Conventions) {
+  require is_good(draft, conventions)
+
+  claim is_safe_for(draft, draft, conventions)
 }
 
 // Whether the advice gives a true reason to leave the entry out, and the line that it's true of.
@@ -266,8 +282,73 @@ fn check_placeholders(draft: Draft, conventions: Conventions) -> Acceptance fail
 // What the originals of a compared entry allow a form to do.
 pub type Originals { passed: Arguments, have_spaced_errno: Bool }
 
+pub spec fn Originals.accept(
+  self,
+  form: [u8],
+  expands_macros: Bool,
+  conventions: Conventions,
+) -> Bool {
+  opaque
+
+  printf.reads(form) is some(reads)
+    and @passed.accept(reads)
+    and (expands_macros or not reads_a_macro(reads))
+    and not wide_percent.is_unsafe(form, conventions.charset)
+    and (@have_spaced_errno or not printf.has_spaced_errno(form))
+}
+
+pub spec fn Originals.are_of(self, draft: Draft) -> Bool {
+  opaque
+
+  passed_to(draft) is some(original)
+    and @passed.are_for(original)
+    and @have_spaced_errno
+      == (printf.has_spaced_errno(draft.id) or printf.has_spaced_errno(draft.plural_id else []))
+}
+
+pub proof fn Originals.accept_what_is_safe(
+  self,
+  draft: Draft,
+  form: [u8],
+  expands_macros: Bool,
+  conventions: Conventions,
+) {
+  require @are_of(draft)
+
+  claim @accept(form, expands_macros, conventions)
+    == is_safe_form(form, expands_macros, draft, conventions)
+
+  arguments.accepting_is_being_safe(@passed, passed_to(draft) else [], printf.reads(form) else [])
+}
+
+pub spec fn Originals.are_shared_by(self, one: Originals, other: Originals) -> Bool {
+  opaque
+
+  @have_spaced_errno == (one.have_spaced_errno and other.have_spaced_errno) and every each: Read {
+    @passed.allow(each) == (one.passed.allow(each) and other.passed.allow(each))
+  }
+}
+
+pub proof fn Originals.accept_what_both_do(
+  self,
+  one: Originals,
+  other: Originals,
+  form: [u8],
+  expands_macros: Bool,
+  conventions: Conventions,
+) {
+  require @are_shared_by(one, other)
+
+  claim @accept(form, expands_macros, conventions)
+    == (one.accept(form, expands_macros, conventions)
+      and other.accept(form, expands_macros, conventions))
+}
+
 // Returns none if a good entry isn't compared.
 pub fn originals_of(draft: Draft) -> Originals? {
+  claim if originals_agree(draft) { (result is not none) == is_compared(draft) }
+  claim if result is some(originals) { originals.are_of(draft) }
+
   if draft.flags.is_no_c_format and not draft.flags.is_c_format { return none }
 
   passed = arguments.passed_for(original_reads(draft)) catch _ { return none }
@@ -276,6 +357,8 @@ pub fn originals_of(draft: Draft) -> Originals? {
 
 // Returns what two entries both allow.
 pub fn Originals.shared_with(self, other: Originals) -> Originals {
+  claim result.are_shared_by(self, other)
+
   Originals {
     passed: @passed.shared_with(other.passed),
     have_spaced_errno: @have_spaced_errno and other.have_spaced_errno,
@@ -294,6 +377,8 @@ fn Originals.check(self, form: [u8], conventions: Conventions) -> List<Read> fai
 // Whether another entry's form is safe. If that entry isn't compared, its macros reach printf as
 // they're written, and printf doesn't understand them.
 pub fn Originals.allow(self, form: [u8], expands_macros: Bool, conventions: Conventions) -> Bool {
+  claim result == @accept(form, expands_macros, conventions)
+
   reads = @check(form, conventions) catch _ { return false }
   expands_macros or not reads.any(each => each.as_type is :macro(_))
 }

@@ -4,6 +4,7 @@ import ./advice { Advice, left_out }
 import ./duplicates { clashes_on, is_eligible, is_first_eligible }
 import ./entry { Entry }
 import ./header { Conventions }
+import ./plural_forms
 import ./po { Draft }
 import ./review
 
@@ -52,17 +53,106 @@ pub spec fn has_each_first_eligible(
   }
 }
 
+// What a selection from these drafts has to be, whatever its order.
+pub spec fn Selection.is_from(self, drafts: [Draft], conventions: Conventions) -> Bool {
+  are_of_one_kind(@plain, false, drafts, conventions)
+    and are_of_one_kind(@with_macros, true, drafts, conventions)
+    and has_each_first_eligible(@entries(), drafts, conventions)
+}
+
 // A draft that isn't good, such as the header, makes no difference to which ones are kept.
 pub proof fn bad_draft_costs_nothing(
-  entries: [Entry],
+  selection: Selection,
   drafts: [Draft],
   bad: Int,
   conventions: Conventions,
 ) {
   require 0 <= bad < drafts.size, not review.is_good(drafts[bad], conventions)
-  require has_each_first_eligible(entries, drafts.without(bad), conventions)
+  require selection.is_from(drafts.without(bad), conventions)
 
-  claim has_each_first_eligible(entries, drafts, conventions)
+  claim selection.is_from(drafts, conventions)
+  claim every draft in drafts {
+    if is_accounted_for(
+      draft,
+      drafts.without(bad),
+      conventions,
+      selection.entries(),
+      selection.advice,
+    ) {
+      is_accounted_for(draft, drafts, conventions, selection.entries(), selection.advice)
+    }
+  }
+
+  duplicates.bad_draft_has_no_say(drafts, bad, conventions)
+  prove every draft in drafts.without(bad) { drafts.has(draft) }
+}
+
+// A program may have taken its originals from any good draft, and finds whichever entry was kept.
+pub spec fn crash_no_program(entries: [Entry], drafts: [Draft], conventions: Conventions) -> Bool {
+  every entry in entries {
+    every draft in drafts {
+      if review.is_good(draft, conventions)
+          and draft.context == entry.context
+          and draft.id == entry.id {
+        review.cannot_crash_users_of(draft, entry)
+      }
+    }
+  }
+}
+
+// An eligible draft's translation is safe for its rivals, and so are copies of its last form.
+pub proof fn eligible_entries_crash_no_program(
+  entries: [Entry],
+  written: [Entry],
+  count: Int,
+  drafts: [Draft],
+  conventions: Conventions,
+) {
+  require plural_forms.are_filled(entries, written, count)
+  require every entry in written { is_from_an_eligible_draft(entry, drafts, conventions) }
+
+  claim crash_no_program(entries, drafts, conventions)
+
+  prove every at, entry in entries {
+    every draft in drafts {
+      if review.is_good(draft, conventions)
+          and draft.context == entry.context
+          and draft.id == entry.id {
+        review.cannot_crash_users_of(draft, entry)
+      }
+    }
+  } by {
+    crashes_no_rival(entry, written[at], count, draft, drafts, conventions)
+  }
+}
+
+proof fn crashes_no_rival(
+  entry: Entry,
+  written: Entry,
+  count: Int,
+  rival: Draft,
+  drafts: [Draft],
+  conventions: Conventions,
+) {
+  require is_from_an_eligible_draft(written, drafts, conventions),
+    plural_forms.is_filled(entry, written, count)
+  require drafts.has(rival),
+    review.is_good(rival, conventions),
+    rival.context == entry.context,
+    rival.id == entry.id
+
+  claim review.cannot_crash_users_of(rival, entry)
+
+  prove every draft in drafts {
+    if is_eligible(draft, drafts, conventions) and written == draft.entry() {
+      review.cannot_crash_users_of(rival, written)
+    }
+  } by {
+    prove review.is_safe_for(draft, rival, conventions)
+    review.safe_means_no_crash(draft, rival, conventions)
+  }
+
+  prove review.cannot_crash_users_of(rival, written)
 }
 
 // A draft's fate doesn't depend on any other's faults. If it's accepted, it's kept, unless another
@@ -75,18 +165,45 @@ pub spec fn is_accounted_for(
   entries: [Entry],
   advice: [Advice],
 ) -> Bool {
+  opaque
+
   match review.verdict(draft, conventions) {
     :accepted(_) => entries.has(draft.entry())
-      or ((any entry in entries { entry.key() == draft.key() })
-        and any item in advice { item.line == draft.line and item.problem is :duplicate(_) })
-      or any item in advice {
-        item.line == draft.line
-          and item.problem is :clash(line)
-          and clashes_on(line, draft, drafts, conventions)
-      }
+      or any item in advice { explains_loss(item, draft, drafts, conventions, entries) }
     :refused(reason) => advice.has(reason)
     :untranslated => true
   }
+}
+
+spec fn explains_loss(
+  item: Advice,
+  draft: Draft,
+  drafts: [Draft],
+  conventions: Conventions,
+  entries: [Entry],
+) -> Bool {
+  item.line == draft.line and match item.problem {
+    :duplicate(_) => any entry in entries { entry.key() == draft.key() }
+    :clash(line) => clashes_on(line, draft, drafts, conventions)
+    else => false
+  }
+}
+
+// More entries and more advice leave no draft unaccounted for.
+pub proof fn stays_accounted_for(
+  draft: Draft,
+  drafts: [Draft],
+  conventions: Conventions,
+  entries: [Entry],
+  advice: [Advice],
+  more_entries: [Entry],
+  more_advice: [Advice],
+) {
+  require is_accounted_for(draft, drafts, conventions, entries, advice)
+  require every entry in entries { more_entries.has(entry) }
+  require every item in advice { more_advice.has(item) }
+
+  claim is_accounted_for(draft, drafts, conventions, more_entries, more_advice)
 }
 
 pub fn select(drafts: [Draft], conventions: Conventions) -> Selection {
@@ -101,8 +218,24 @@ pub fn select(drafts: [Draft], conventions: Conventions) -> Selection {
   claim are_sorted(result.plain) and are_sorted(result.with_macros)
 
   var selection = choose(drafts, conventions)
+  spec unsorted = selection.entries()
   selection.plain.sort_by(entry => entry.key())
   selection.with_macros.sort_by(entry => entry.key())
+  prove every entry in unsorted { selection.entries().has(entry) }
+  prove every draft in drafts {
+    is_accounted_for(draft, drafts, conventions, selection.entries(), selection.advice)
+  } by {
+    stays_accounted_for(
+      draft,
+      drafts,
+      conventions,
+      unsorted,
+      selection.advice,
+      selection.entries(),
+      selection.advice,
+    )
+  }
+
   selection
 }
 
@@ -138,11 +271,14 @@ fn choose(drafts: [Draft], conventions: Conventions) -> Selection {
       if is_first_eligible(drafts, done, conventions) { kept.has(drafts[done].entry()) }
     }
 
+    spec kept_before = kept
+    spec advice_before = advice
     match review.verdict(draft, conventions) {
       :untranslated => {}
       :refused(reason) => advice.push(reason)
       :accepted(accepted) => if losers.get(at) is some(problem) {
         advice.push(left_out(draft.line, problem))
+        prove explains_loss(advice[advice.size - 1], draft, drafts, conventions, kept)
       } else {
         entry = draft.entry()
         if accepted.has_macros { with_macros.push(entry) } else { plain.push(entry) }
@@ -151,6 +287,21 @@ fn choose(drafts: [Draft], conventions: Conventions) -> Selection {
         spec kept = plain + with_macros
         advice.extend(accepted.warnings)
       }
+    }
+
+    prove is_accounted_for(draft, drafts, conventions, kept, advice)
+    prove every done in 0..at {
+      is_accounted_for(drafts[done], drafts, conventions, kept, advice)
+    } by {
+      stays_accounted_for(
+        drafts[done],
+        drafts,
+        conventions,
+        kept_before,
+        advice_before,
+        kept,
+        advice,
+      )
     }
   }
 

@@ -1,0 +1,147 @@
+// Checks a form against the originals of several entries. A file may have thousands for one
+// message, so they're paired off as in a knockout tournament, and a form is checked against all at
+// once.
+
+import ./header { Conventions }
+import ./po { Draft }
+import ./review { Originals }
+
+pub type Rivals {
+  // Where the entries are among the file's drafts.
+  pub readonly positions: List<Size>,
+  // Each entry's originals. Then come what nodes 0 and 1 both allow, what 2 and 3 do, and so on.
+  nodes: List<Originals>,
+}
+  claim @nodes.size == max(0, 2 * @positions.size - 1)
+  claim are_paired(@nodes, @positions.size)
+
+spec fn are_paired(nodes: [Originals], count: Int) -> Bool {
+  0 <= count and nodes.size <= 2 * count and every at in count..nodes.size {
+    nodes[at].are_shared_by(nodes[2 * (at - count)], nodes[2 * (at - count) + 1])
+  }
+}
+
+pub spec fn Rivals.are_of(self, drafts: [Draft]) -> Bool {
+  every number, at in @positions { at < drafts.size and @nodes[number].are_of(drafts[at]) }
+}
+
+// Takes the drafts at these positions that are compared.
+pub fn Rivals.new(drafts: [Draft], candidates: [Size]) -> Rivals {
+  proved require every at in candidates { at < drafts.size and review.originals_agree(drafts[at]) }
+
+  claim result.are_of(drafts)
+  claim every at, draft in drafts {
+    result.positions.has(at) == (candidates.has(at) and review.is_compared(draft))
+  }
+
+  var positions = List<Size>(), nodes = List<Originals>()
+  for index, at in candidates {
+    invariant nodes.size == positions.size
+    invariant every number, done in positions {
+      done < drafts.size and nodes[number].are_of(drafts[done])
+    }
+
+    invariant every done, draft in drafts {
+      positions.has(done) == (candidates[..index].has(done) and review.is_compared(draft))
+    }
+
+    nodes.push(review.originals_of(drafts[at]) else continue)
+    positions.push(at)
+  }
+
+  if positions.is_empty() { return Rivals { positions, nodes } }
+
+  spec leaves = nodes
+  for pair in 0..positions.size - 1 {
+    invariant nodes.size == positions.size + pair and nodes[..positions.size] == leaves
+    invariant are_paired(nodes, positions.size)
+
+    nodes.push(nodes[2 * pair].shared_with(nodes[2 * pair + 1]))
+  }
+
+  Rivals { positions, nodes }
+}
+
+pub spec fn Rivals.accepts(
+  self,
+  number: Int,
+  form: [u8],
+  expands_macros: Bool,
+  conventions: Conventions,
+) -> Bool {
+  0 <= number < @nodes.size and @nodes[number].accept(form, expands_macros, conventions)
+}
+
+pub proof fn Rivals.judge_as_their_drafts(
+  self,
+  drafts: [Draft],
+  form: [u8],
+  expands_macros: Bool,
+  conventions: Conventions,
+) {
+  require @are_of(drafts)
+
+  claim every number, at in @positions {
+    @accepts(number, form, expands_macros, conventions)
+      == review.is_safe_form(form, expands_macros, drafts[at], conventions)
+  } by {
+    @nodes[number].accept_what_is_safe(drafts[at], form, expands_macros, conventions)
+  }
+}
+
+// Returns the number of an entry that the form isn't safe for.
+pub fn Rivals.objector(self, form: [u8], expands_macros: Bool, conventions: Conventions) -> Size? {
+  claim if result is some(number) {
+    number < @positions.size and not @accepts(number, form, expands_macros, conventions)
+  } else {
+    every number in 0..@positions.size { @accepts(number, form, expands_macros, conventions) }
+  }
+
+  if (try @nodes.last()).allow(form, expands_macros, conventions) {
+    proof @last_speaks_for_all(0, form, expands_macros, conventions)
+    return none
+  }
+
+  var at = @nodes.size - 1
+  while at >= @positions.size {
+    invariant 0 <= at < @nodes.size and not @accepts(at, form, expands_macros, conventions)
+    decreases at
+
+    first = 2 * (at - @positions.size)
+    proof @nodes[at].accept_what_both_do(
+      @nodes[first],
+      @nodes[first + 1],
+      form,
+      expands_macros,
+      conventions,
+    )
+    at = if @nodes[first].allow(form, expands_macros, conventions) { first + 1 } else { first }
+  }
+
+  at
+}
+
+proof fn Rivals.last_speaks_for_all(
+  self,
+  start: Int,
+  form: [u8],
+  expands_macros: Bool,
+  conventions: Conventions,
+) {
+  require 0 <= start < @nodes.size, @accepts(@nodes.size - 1, form, expands_macros, conventions)
+  decreases @nodes.size - start
+
+  claim every at in start..@nodes.size { @accepts(at, form, expands_macros, conventions) }
+
+  if start == @nodes.size - 1 { return }
+  @last_speaks_for_all(start + 1, form, expands_macros, conventions)
+  pair = start / 2
+  prove @accepts(@positions.size + pair, form, expands_macros, conventions)
+  @nodes[@positions.size + pair].accept_what_both_do(
+    @nodes[2 * pair],
+    @nodes[2 * pair + 1],
+    form,
+    expands_macros,
+    conventions,
+  )
+}
