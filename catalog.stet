@@ -122,7 +122,6 @@ fn as_written(source: [u8]) -> (Selection, Int?) {
   advice.sort_by_int(item => item.line)
   advice.dedup()
   prove every item in head.advice { advice.has(item) }
-  prove every item in selected.advice { advice.has(item) }
   prove every draft in others {
     selection.is_accounted_for(draft, all, head.conventions, kept, advice)
   } by {

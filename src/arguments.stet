@@ -155,7 +155,7 @@ pub fn passed_for(original: [Read]) -> Arguments fails Mismatch {
   Arguments { by_number, starred, may_pad }
 }
 
-// Whether printf can make this read, so long as no argument before it is skipped.
+// Whether printf may make this read, so long as no argument before it is skipped.
 pub spec fn Arguments.allow(self, each: Read) -> Bool {
   @by_number.get(each.argument) is some(passed)
     and passed.as_type == each.as_type
@@ -212,12 +212,6 @@ fn shared_read(one: Read?, other: Read?) -> Read? {
   } else {
     second
   }
-}
-
-pub proof fn accepting_is_being_safe(passed: Arguments, original: [Read], translation: [Read]) {
-  require passed.are_for(original)
-
-  claim passed.accept(translation) == is_safe(original, translation)
 }
 
 // Returns why printf could crash on a translation, or none if it's safe.

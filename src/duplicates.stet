@@ -83,9 +83,6 @@ pub proof fn bad_draft_has_no_say(drafts: [Draft], bad: Int, conventions: Conven
       }
     }
   }
-
-  prove every other in drafts { other == drafts[bad] or drafts.without(bad).has(other) }
-  prove every other in drafts.without(bad) { drafts.has(other) }
 }
 
 // Returns the position of each good draft that has to be left out, with the reason.

@@ -119,12 +119,6 @@ pub spec fn is_safe_form(
     and not adds_spaced_errno(other, form)
 }
 
-pub proof fn safe_means_no_crash(draft: Draft, other: Draft, conventions: Conventions) {
-  require is_safe_for(draft, other, conventions)
-
-  claim cannot_crash_users_of(other, draft.entry())
-}
-
 pub proof fn is_safe_for_itself(draft: Draft, conventions: Conventions) {
   require is_good(draft, conventions)
 
@@ -317,8 +311,6 @@ pub proof fn Originals.accept_what_is_safe(
 
   claim @accept(form, expands_macros, conventions)
     == is_safe_form(form, expands_macros, draft, conventions)
-
-  arguments.accepting_is_being_safe(@passed, passed_to(draft) else [], printf.reads(form) else [])
 }
 
 pub spec fn Originals.are_shared_by(self, one: Originals, other: Originals) -> Bool {

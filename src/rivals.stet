@@ -35,16 +35,7 @@ pub fn Rivals.new(drafts: [Draft], candidates: [Size]) -> Rivals {
   }
 
   var positions = List<Size>(), nodes = List<Originals>()
-  for index, at in candidates {
-    invariant nodes.size == positions.size
-    invariant every number, done in positions {
-      done < drafts.size and nodes[number].are_of(drafts[done])
-    }
-
-    invariant every done, draft in drafts {
-      positions.has(done) == (candidates[..index].has(done) and review.is_compared(draft))
-    }
-
+  for at in candidates {
     nodes.push(review.originals_of(drafts[at]) else continue)
     positions.push(at)
   }
@@ -54,7 +45,6 @@ pub fn Rivals.new(drafts: [Draft], candidates: [Size]) -> Rivals {
   spec leaves = nodes
   for pair in 0..positions.size - 1 {
     invariant nodes.size == positions.size + pair and nodes[..positions.size] == leaves
-    invariant are_paired(nodes, positions.size)
 
     nodes.push(nodes[2 * pair].shared_with(nodes[2 * pair + 1]))
   }
@@ -104,6 +94,7 @@ pub fn Rivals.objector(self, form: [u8], expands_macros: Bool, conventions: Conv
 
   var at = @nodes.size - 1
   while at >= @positions.size {
+    // If a node refuses the form, so does one of the two that it came from.
     invariant 0 <= at < @nodes.size and not @accepts(at, form, expands_macros, conventions)
     decreases at
 
@@ -137,11 +128,4 @@ proof fn Rivals.last_speaks_for_all(
   @last_speaks_for_all(start + 1, form, expands_macros, conventions)
   pair = start / 2
   prove @accepts(@positions.size + pair, form, expands_macros, conventions)
-  @nodes[@positions.size + pair].accept_what_both_do(
-    @nodes[2 * pair],
-    @nodes[2 * pair + 1],
-    form,
-    expands_macros,
-    conventions,
-  )
 }

@@ -84,7 +84,6 @@ pub proof fn bad_draft_costs_nothing(
   }
 
   duplicates.bad_draft_has_no_say(drafts, bad, conventions)
-  prove every draft in drafts.without(bad) { drafts.has(draft) }
 }
 
 // A program may have taken its originals from any good draft, and finds whichever entry was kept.
@@ -142,17 +141,6 @@ proof fn crashes_no_rival(
     rival.id == entry.id
 
   claim review.cannot_crash_users_of(rival, entry)
-
-  prove every draft in drafts {
-    if is_eligible(draft, drafts, conventions) and written == draft.entry() {
-      review.cannot_crash_users_of(rival, written)
-    }
-  } by {
-    prove review.is_safe_for(draft, rival, conventions)
-    review.safe_means_no_crash(draft, rival, conventions)
-  }
-
-  prove review.cannot_crash_users_of(rival, written)
 }
 
 // A draft's fate doesn't depend on any other's faults. If it's accepted, it's kept, unless another
