@@ -8,7 +8,7 @@
 
 ## Rules that must always hold
 1. No translation makes the program read an argument as the wrong type, or read one that it wasn't
-   given. One catalog is safe on every machine, whatever sizes its macros have there. That holds
+   given. One catalog is safe on every machine, whatever sizes its macros have there. This holds
    for a program that uses the originals of any good, compared entry for that context and message.
 2. A translation that's marked as needing review never reaches users.
 3. The program finds a translation for every message that was kept, with macros or without, and never

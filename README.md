@@ -53,7 +53,8 @@ int main(void) {
 Each piece of advice has a `line`, a `severity` (`left_out` or `warning`), a `problem` for code to
 test, and a `message`. Strings have a size, and no zero byte after them. Running out of memory aborts
 the process, unless the call is inside `catalog_TRY`. Time and memory grow with the file: 300,000
-entries (22 MB) take under a second and about 260 MB, or 370 MB if they all have macros.
+entries (22 MB) take under a second and about 260 MB, or 370 MB if they all have macros. If
+they're all duplicates with different placeholders, they take about a second and 600 MB.
 
 ## Which translations are kept
 
@@ -131,13 +132,14 @@ wrong either way. The faulty line gets advice in both cases.
 - A cut-off translation can still be kept, if:
   - a blank line, a comment or a merge marker comes before the faulty line;
   - the next entry follows with no blank line or comment, or a later form has also lost its number;
+  - an unescaped quote comes just before a keyword that begins an entry, as in `"Use "msgid" here"`;
   - the faulty line is a msgid_plural, unnumbered msgstr or msgstr[0] under strings that a blank line
     or comment parts from their keyword. Those strings are taken for another entry's msgid.
 - A good entry can be left out, if what's left of another comes straight after it, such as a lone
   msgstr, or a misspelled msgctxt with a comment below it. In that last case, the entry below the
   comment is read as having no context.
 - An entry can be kept without its context or its fuzzy flag, and may then displace a valid one, if:
-  - a faulty line and then a blank one come just above its msgid;
+  - a faulty line, even a merge marker, and then a blank one come just above its msgid;
   - a blank line and a comment part its msgctxt from its msgid;
   - its msgctxt is damaged past recognition, as when it's cut to `msg` straight after a translation;
   - a different msgid comes between its msgctxt and its own;
@@ -169,7 +171,7 @@ form, is valid UTF-8 or all ASCII where the header calls for that, and is safe. 
 - no form has a `%m` with a space, unless an original does;
 - each form passes the check for wide percent signs, which is itself only tested.
 
-Two kinds of entry can be good without being safe:
+Two kinds of entry aren't *compared*, and can be good without being safe:
 
 - One that's flagged `no-c-format`, and not `c-format`.
 - One with no `c-format` flag, whose original src/printf.stet doesn't take for a format. That covers `100%`
@@ -221,11 +223,10 @@ No rule rests on a check at run time. Nothing is proved about pocat, which reads
 - **Parsing PO text:** where an entry ends, which entry a faulty line belongs to, recovery after a
   fault, flags, escapes and line numbers. Tests use tables of cases, jumbles of lines, a plain model of
   whole files, and every small typo in a translation, a msgctxt, a msgid, a msgid_plural, a line of
-  flags, a `#|` line and the header. Others double lines, compare merge conflicts, nested or with no last
-  marker, with the files that they came from, paste quotes and `#` into a translation,
-  and try every three flags, comments or blank lines above an entry. Once lines are
-  grouped into an entry, it's proved to keep their faults, its fuzzy flag and the fact that it has a
-  context.
+  flags, a `#|` line and the header. Others double lines, paste quotes and `#` into a translation, and try
+  every three flags, comments or blank lines above an entry. Merge conflicts, even nested ones and those
+  with no last marker, are compared with the files that they came from. Once lines are grouped into an
+  entry, it's proved to keep their faults, its fuzzy flag and the fact that it has a context.
 - **That src/printf.stet is glibc's printf.** 200,000 random pairs of formats are checked against its
   parser. 200,000 random entries, with stars, precisions and plural forms, are run through printf, and
   have to be kept just if what it reads is safe. So is every spelling of an integer's length, and
@@ -243,8 +244,8 @@ No rule rests on a check at run time. Nothing is proved about pocat, which reads
 - **That the bytes are what gettext expects.** Without macros, they're compared with msgfmt's. With
   them and without, glibc's gettext looks up every short message in every short context, and it looks up
   kept and missing messages in hash tables of many sizes. Reading other tools' catalogs is only tested too.
-- **Speed,** on large and deliberately slow files, and with a huge `nplurals`. The format fixes the hash,
-  so gettext itself slows down on messages that were made to share one.
+- **Speed,** on large and deliberately slow files, with many duplicates or a huge `nplurals`. The format
+  fixes the hash, so gettext itself slows down on messages that were made to share one.
 - **That pocat changes only its output,** when the names that it picks are taken, when it's stopped or
   can't write, and when several runs share one output.
 
