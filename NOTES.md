@@ -1,11 +1,5 @@
 # Notes
 
-## Open questions about the spec
-1. When a conflict has lost its last marker, is it right to leave out the last entry of its first side
-   whenever a translation further down could be the rest of it? The text can't show whether that entry is
-   whole, so rules 4 and 8 pull apart. I chose never to show a cut-off translation. In a long file, that
-   will usually cost the one entry, until the markers are mended. The details are under "Entries" below.
-
 ## Rules that must always hold
 1. No translation makes the program read an argument as the wrong type, or read one that it wasn't
    given. One catalog is safe on every machine, whatever sizes its macros have there. This holds
@@ -107,7 +101,8 @@ Entries
 - A conflict that has lost its last marker may have ended anywhere below its `=======`, up to the end of the
   file or of the side that it's in. So if a wrapped translation, a loose string or a later plural form there
   could be the rest of an earlier side's last entry, that entry is left out. The same goes for each conflict
-  in its last side, since the lost marker may be that one's.
+  in its last side, since the lost marker may be that one's. Leaving out an entry is better than showing a
+  cut-off one, though in a long file it usually costs that entry, until the markers are mended.
 - If a fuzzy entry has no msgstr, and another follows with no blank line or comment, that one counts
   as fuzzy too, since the flag may be its own. Comments don't count there if one is a `#|`.
 - If an entry has a msgctxt and no msgstr, and the same msgid follows in that way with no msgctxt, both
