@@ -1,12 +1,7 @@
 import ./src/advice { Problem, Severity }
 import ./src/arguments { WrongType }
 import ./src/format { FormatFault }
-
-fn shown(entry: Entry) -> Text {
-  context = entry.context.map(text => "{text.utf8_lossy()}|") else ""
-  forms = entry.translations.map(form => form.utf8_lossy()).join("/")
-  "{context}{entry.id.utf8_lossy()}={forms}"
-}
+import ./tests/helpers { shown }
 
 // What a PO file compiles to, after a trip through the binary catalog.
 data Outcome {
@@ -54,7 +49,7 @@ test "entries are sorted by their bytes, and contexts stay separate" {
     """)
 
   expect found.kept
-    == ["|Open=Auf", "File=Datei/Dateien", "Open=Öffnen", "state|Open=Offen", "État=Zustand"]
+    == ["|Open=Auf", "File/Files=Datei/Dateien", "Open=Öffnen", "state|Open=Offen", "État=Zustand"]
   expect found.left_out == []
 }
 
@@ -155,7 +150,7 @@ test "a faulty line in the header costs neither its other lines nor the entries"
   lines = [`Last-Translator: Jan \q`, "charset=ISO-8859-1", "nplurals=3; plural=n%3;"]
   found = with_header(lines, "{three_forms}\nmsgid \"b\" msgstr \"\\344\"")
   expect found.header == "charset=ISO-8859-1\nnplurals=3; plural=n%3;\n"
-  expect found.kept == ["a=A/B/C", "b=\u{fffd}"]
+  expect found.kept == ["a/as=A/B/C", "b=\u{fffd}"]
   expect found.left_out == [(3, :syntax(:bad_escape))] and found.warnings == []
   expect outcome("msgid \"\"\nmsgstr \"open\n\"charset=KOI8-R\"").header == "charset=KOI8-R"
   expect outcome("msgid \"\" msgstr \"charset=KOI8-R\"\nmsgsrt \"x\"").header == "charset=KOI8-R"
@@ -217,7 +212,7 @@ test "in EUC, the bytes of a wide percent sign only count if they're one charact
 test "a plural rule that could crash the program is left out, and the entries stay" {
   rule = each("Plural-Forms: nplurals=3; plural=3/n;", "X-Note: plural=n%0")
   found = with_header(["charset=UTF-8", rule], three_forms)
-  expect found.header == "charset=UTF-8\n" and found.kept == ["a=A/B/C"]
+  expect found.header == "charset=UTF-8\n" and found.kept == ["a/as=A/B/C"]
   expect found.left_out == [(2, :bad_plural_rule)] and found.warnings == [(6, :form_count(2))]
 }
 
@@ -253,7 +248,7 @@ test "a header that's both faulty and fuzzy gets advice on each" {
 fn forms_wanted(plural_forms: Str) -> Int? {
   found = with_header(["charset=UTF-8", plural_forms], three_forms)
   wanted = if found.warnings is [(6, :form_count(count))] { count } else { none }
-  expect found.kept == [if wanted == 4 { "a=A/B/C/C" } else { "a=A/B/C" }]
+  expect found.kept == [if wanted == 4 { "a/as=A/B/C/C" } else { "a/as=A/B/C" }]
   wanted
 }
 
@@ -500,7 +495,7 @@ const blocks = """
 test "an entry with macros and one without can be duplicates" {
   block = "msgctxt \"disk\"\nmsgid \"One block\"\nmsgstr \"Block\""
   expect from_line_4("{blocks}\n\n{block}") == Outcome {
-    ..only_kept("disk|One block=Ein Block/%<PRIuMAX> Blöcke"),
+    ..only_kept("disk|One block/%<PRIuMAX> blocks=Ein Block/%<PRIuMAX> Blöcke"),
     left_out: [(12, :duplicate(6))],
   }
 
@@ -546,17 +541,17 @@ const third_form = `msgstr[2] "%d plików"`
 
 test "a missing form is filled in with the last one, and still gets its warning" {
   found = from_line_5(two_forms)
-  expect found.kept == ["One file=Jeden plik/%d pliki/%d pliki"]
+  expect found.kept == ["One file/%d files=Jeden plik/%d pliki/%d pliki"]
   expect found.left_out == [] and found.warnings == [(6, :form_count(3))]
 }
 
 test "an entry with all its forms, or more, is kept as it's written" {
   whole = from_line_5("{two_forms}\n{third_form}")
-  expect whole.kept == ["One file=Jeden plik/%d pliki/%d plików"]
+  expect whole.kept == ["One file/%d files=Jeden plik/%d pliki/%d plików"]
   expect whole.left_out == [] and whole.warnings == []
 
   extra = from_line_5("{two_forms}\n{third_form}\nmsgstr[3] \"%d pliku\"")
-  expect extra.kept == ["One file=Jeden plik/%d pliki/%d plików/%d pliku"]
+  expect extra.kept == ["One file/%d files=Jeden plik/%d pliki/%d plików/%d pliku"]
   expect extra.left_out == [] and extra.warnings == [(6, :form_count(3))]
 }
 
@@ -579,7 +574,7 @@ test "an entry with macros and a context is filled in" {
     """
 
   found = from_line_5(lines, `"Plural-Forms: nplurals=6; plural=n<5 ? n : 5;\n"`)
-  expect found.kept == ["disk|One block=A/B" + "/C %<PRIu64>".repeat(4)]
+  expect found.kept == ["disk|One block/%<PRIu64> blocks=A/B" + "/C %<PRIu64>".repeat(4)]
   expect found.left_out == [] and found.warnings == [(6, :form_count(6))]
 }
 
@@ -592,13 +587,13 @@ const one_form = """
 
 test "an entry that isn't compared is filled in, and one with no plural isn't" {
   found = from_line_5("{one_form}\n\n{quit}")
-  expect found.kept == ["File=Pliki/Pliki/Pliki", "Quit=Koniec"]
+  expect found.kept == ["File/Files=Pliki/Pliki/Pliki", "Quit=Koniec"]
   expect found.left_out == [] and found.warnings == [(6, :form_count(3))]
 }
 
 test "nothing is filled in if the plural rule is missing or left out" {
   missing = from_line_5("{one_form}\n\n{quit}", "")
-  expect missing.kept == ["File=Pliki", "Quit=Koniec"]
+  expect missing.kept == ["File/Files=Pliki", "Quit=Koniec"]
   expect missing.left_out == [] and missing.warnings == [(6, :form_count(2))]
   expect from_line_5("{one_form}\n\n{quit}", `"Plural-Forms: nplurals=3; plural=n/0;\n"`)
     == Outcome { ..missing, left_out: [(2, :bad_plural_rule)] }
@@ -607,18 +602,18 @@ test "nothing is filled in if the plural rule is missing or left out" {
 fn filled_under(line_3: Str) -> Text { from_line_5(one_form, line_3).kept.join(" ") }
 
 test filled_under {
-  `"nplurals=2; plural=n!=1;"`                         => "File=Pliki/Pliki"
-  `"nplurals= 3 \nplural=n%3"`                         => "File=Pliki/Pliki/Pliki"
-  `"nplurals=4; plural=n/0;\nnplurals=2; plural=n>1;"` => "File=Pliki/Pliki"
+  `"nplurals=2; plural=n!=1;"`                         => "File/Files=Pliki/Pliki"
+  `"nplurals= 3 \nplural=n%3"`                         => "File/Files=Pliki/Pliki/Pliki"
+  `"nplurals=4; plural=n/0;\nnplurals=2; plural=n>1;"` => "File/Files=Pliki/Pliki"
 
-  `"nplurals=3;"`                                      => "File=Pliki"
-  `"plural=n%3;"`                                      => "File=Pliki"
-  `"nplurals=0; plural=0;"`                            => "File=Pliki"
-  `"nplurals=-3; plural=n%3;"`                         => "File=Pliki"
-  `"nplurals=INTEGER; plural=n%3;"`                    => "File=Pliki"
-  `"nplurals=99999999999999999999; plural=n%3;"`       => "File=Pliki"
-  `"nplurals=3;\nplural=n/0;"`                         => "File=Pliki"
-  "\"nplurals=3; plural=n\"\n\"%3;"                    => "File=Pliki"
+  `"nplurals=3;"`                                      => "File/Files=Pliki"
+  `"plural=n%3;"`                                      => "File/Files=Pliki"
+  `"nplurals=0; plural=0;"`                            => "File/Files=Pliki"
+  `"nplurals=-3; plural=n%3;"`                         => "File/Files=Pliki"
+  `"nplurals=INTEGER; plural=n%3;"`                    => "File/Files=Pliki"
+  `"nplurals=99999999999999999999; plural=n%3;"`       => "File/Files=Pliki"
+  `"nplurals=3;\nplural=n/0;"`                         => "File/Files=Pliki"
+  "\"nplurals=3; plural=n\"\n\"%3;"                    => "File/Files=Pliki"
 }
 
 test "an entry that's filled in isn't displaced by a later one that's whole" {
@@ -630,7 +625,7 @@ test "forms are filled in up to six, and the warning gives the header's number" 
   count = each(6, 7, 8_134_408, 3_333_333_333, Int.max_value())
   line_3 = `"Plural-Forms: nplurals=N; plural=n==1 ? 0 : n<5 ? 1 : 2;\n"`.replace("N", "{count}")
   found = from_line_5(two_forms.trim_prefix("#, c-format\n"), line_3)
-  expect found.kept == ["One file=Jeden plik" + "/%d pliki".repeat(5)]
+  expect found.kept == ["One file/%d files=Jeden plik" + "/%d pliki".repeat(5)]
   expect found.left_out == [] and found.warnings == [(5, :form_count(count))]
 }
 
@@ -638,9 +633,9 @@ test "a huge number of forms costs no entry" {
   count = each(33_333_333, 3_333_333_333, Int.max_value())
   found = from_line_5("{one_form}\n\n{quit}\n\n{blocks}", "\"nplurals={count}; plural=n%3;\"")
   expect found.kept == [
-    "File=Pliki" + "/Pliki".repeat(5),
+    "File/Files=Pliki" + "/Pliki".repeat(5),
     "Quit=Koniec",
-    "disk|One block=Ein Block" + "/%<PRIuMAX> Blöcke".repeat(5),
+    "disk|One block/%<PRIuMAX> blocks=Ein Block" + "/%<PRIuMAX> Blöcke".repeat(5),
   ]
 
   expect found.left_out == []
@@ -650,7 +645,7 @@ test "a huge number of forms costs no entry" {
 test "more than six written forms are all kept, and none is added" {
   forms = List.filled_by(7, index => "msgstr[{index}] \"{index}\"").join("\n")
   found = from_line_5("msgid \"a\" msgid_plural \"as\"\n{forms}", `"nplurals=9; plural=n;"`)
-  expect found.kept == ["a=0/1/2/3/4/5/6"] and found.warnings == [(5, :form_count(9))]
+  expect found.kept == ["a/as=0/1/2/3/4/5/6"] and found.warnings == [(5, :form_count(9))]
 }
 
 fn with_line_6(line: Str) -> Outcome {
@@ -696,13 +691,15 @@ test "duplicates that would crash each other's programs are both left out" {
 
 test "the first duplicate is kept if it's safe for both, and a fuzzy one has no say" {
   expect files_twice("", `msgstr[1] "Pliki"`) == Outcome {
-    ..only_kept("One file=Jeden plik/Pliki"),
+    ..only_kept("One file/%s files=Jeden plik/Pliki"),
     left_out: [(9, :duplicate(4))],
     warnings: [(4, :unused_argument)],
   }
 
-  expect files_twice("#, fuzzy\n", `msgstr[1] "%s pliki"`)
-    == Outcome { ..only_kept("One file=Jeden plik/%d pliki"), left_out: [(5, :needs_review)] }
+  expect files_twice("#, fuzzy\n", `msgstr[1] "%s pliki"`) == Outcome {
+    ..only_kept("One file/%d files=Jeden plik/%d pliki"),
+    left_out: [(5, :needs_review)],
+  }
 }
 
 test "an entry that isn't compared doesn't displace a safe one" {
@@ -722,6 +719,8 @@ test "an entry that isn't compared doesn't displace a safe one" {
 
 test "against an entry with no plural, only the first form has to be safe" {
   lines = "{two_forms.trim_prefix("#, c-format\n")}\n\nmsgid \"One file\"\nmsgstr \"Plik\""
-  expect from_line_4(lines)
-    == Outcome { ..only_kept("One file=Jeden plik/%d pliki"), left_out: [(9, :duplicate(4))] }
+  expect from_line_4(lines) == Outcome {
+    ..only_kept("One file/%d files=Jeden plik/%d pliki"),
+    left_out: [(9, :duplicate(4))],
+  }
 }

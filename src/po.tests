@@ -1,17 +1,12 @@
-fn shown(draft: Draft) -> Text {
+import ../tests/helpers { from_shorthand, shown }
+
+// A draft's fault, or else its entry, with a ? if it's fuzzy.
+fn described(draft: Draft) -> Text {
   if draft.fault is some(fault) { return "{fault.line}:{fault.kind.name}" }
-
-  context = draft.context.map(text => "{text.utf8_lossy()}|") else ""
-  plural_id = draft.plural_id.map(text => "/{text.utf8_lossy()}") else ""
-  forms = draft.translations.map(form => form.text.utf8_lossy()).join("/")
-  mark = if draft.flags.is_fuzzy { "?" } else { "" }
-  "{context}{draft.id.utf8_lossy()}{plural_id}={forms}{mark}"
+  shown(draft.entry()) + if draft.flags.is_fuzzy { "?" } else { "" }
 }
 
-// To keep each case on one line, ; stands for a line break and ' for a quote.
-fn summary(lines: Str) -> Text {
-  parse(lines.replace(";", "\n").replace("'", "\"")).drafts.map(shown).join(" ")
-}
+fn summary(lines: Str) -> Text { parse(from_shorthand(lines)).drafts.map(described).join(" ") }
 
 test summary {
   ""                                         => ""

@@ -2,14 +2,14 @@
 
 import ../catalog
 import ../src/advice { Advice }
+import ./helpers { from_shorthand }
 
 const names = "GBK GB18030 BIG5 BIG5-HKSCS SHIFT_JIS SJIS CP932 CP936 CP949 CP950 JOHAB"
 
-// The header is all on line 1. In `lines`, ; stands for a line break and ' for a quote.
-fn compiled(charsets: [Text], lines: [u8]) -> catalog.Compiled {
+// The header is all on line 1, and `lines` is in shorthand.
+fn compiled(charsets: [Text], lines: Str) -> catalog.Compiled {
   header = charsets.map(name => "Content-Type: text/plain; charset={name}\\n").join("")
-  body = lines.replace(";", "\n").replace("'", "\"")
-  catalog.compile(concat(["msgid \"\" msgstr \"{header}\"\n", body]))
+  catalog.compile("msgid \"\" msgstr \"{header}\"\n{from_shorthand(lines)}")
 }
 
 fn kept_count(result: catalog.Compiled) -> Int { catalog.read_entries(result.binary).size - 1 }

@@ -3,18 +3,9 @@
 import random
 
 import ../catalog
-import ../src/entry { Entry }
+import ./helpers { from_shorthand, shown }
 
-fn shown(entry: Entry) -> Text {
-  context = entry.context.map(text => "{text.utf8_lossy()}|") else ""
-  forms = entry.translations.map(form => form.utf8_lossy()).join("/")
-  "{context}{entry.id.utf8_lossy()}={forms}"
-}
-
-// ; stands for a line break and ' for a quote.
-fn compiled(lines: Str) -> catalog.Compiled {
-  catalog.compile(lines.replace(";", "\n").replace("'", "\""))
-}
+fn compiled(lines: Str) -> catalog.Compiled { catalog.compile(from_shorthand(lines)) }
 
 fn kept(lines: Str) -> List<Text> { catalog.read_entries(compiled(lines).binary)[1..].map(shown) }
 
@@ -76,6 +67,8 @@ test "a conflict on the second side doesn't hide that the first is cut off" {
     == []
 }
 
+const id_ends = ascii_set("/=")
+
 // A letter stands for an entry, and a marker is shortened to one character.
 fn kept_from(words: Str) -> Text {
   lines = words.words().map(word => match word {
@@ -88,7 +81,7 @@ fn kept_from(words: Str) -> Text {
     else => "msgid '{word}';msgstr 'A'"
   })
 
-  kept(lines.join(";")).map(entry => "{entry.cut('=').0}").join(" ")
+  kept(lines.join(";")).map(entry => "{entry.cut_in(id_ends).0}").join(" ")
 }
 
 test kept_from {

@@ -1,6 +1,7 @@
 // A no-c-format flag lets an entry off, so it mustn't reach one that it wasn't meant for.
 
 import ../catalog
+import ./helpers { from_shorthand }
 
 // The lines that can come above an entry.
 table Line  | text: Str {
@@ -23,9 +24,8 @@ fn lets_off(lines: [Line]) -> Bool {
 const unsafe_entry = "msgid '%d';msgstr '%s';"
 const other_entry = "msgid 'a';msgstr 'A';"
 
-// ; stands for a line break and ' for a quote.
 fn keeps_unsafe_entry(lines: Str) -> Bool {
-  compiled = catalog.compile(lines.replace(";", "\n").replace("'", "\""))
+  compiled = catalog.compile(from_shorthand(lines))
   catalog.read_entries(compiled.binary).any(entry => entry.id == "%d")
 }
 

@@ -1,3 +1,7 @@
+// Writes PO text and shows entries, for the other tests.
+
+import ../src/entry { Entry }
+
 // Every way to drop, change or add one character, or to cut the text short.
 pub fn typos_in(text: Str) -> List<Text> {
   chars = text.char_list().map(char => "{char}")
@@ -13,4 +17,15 @@ pub fn typos_in(text: Str) -> List<Text> {
   }
 
   typos
+}
+
+// To keep a case on one line, ; stands for a line break and ' for a quote.
+pub fn from_shorthand(lines: Str) -> Text { lines.replace(";", "\n").replace("'", "\"") }
+
+// An entry on one line, as context|id/plural=form/form.
+pub fn shown(entry: Entry) -> Text {
+  context = entry.context.map(text => "{text.utf8_lossy()}|") else ""
+  plural_id = entry.plural_id.map(text => "/{text.utf8_lossy()}") else ""
+  forms = entry.translations.map(form => form.utf8_lossy()).join("/")
+  "{context}{entry.id.utf8_lossy()}{plural_id}={forms}"
 }

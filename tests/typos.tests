@@ -2,17 +2,10 @@
 
 import ../catalog
 import ../src/entry { Entry }
-import ./helpers { typos_in }
+import ./helpers { shown, typos_in }
 
 // What a PO file compiles to. `left_out` has the lines that the advice names.
 data Outcome { header: Text, kept: List<Text>, left_out: List<Size> }
-
-fn shown(entry: Entry) -> Text {
-  context = entry.context.map(text => "{text.utf8_lossy()}|") else ""
-  plural_id = entry.plural_id.map(text => "/{text.utf8_lossy()}") else ""
-  forms = entry.translations.map(form => form.utf8_lossy()).join("/")
-  "{context}{entry.id.utf8_lossy()}{plural_id}={forms}"
-}
 
 fn outcome(source: Str) -> Outcome {
   compiled = catalog.compile(source)
