@@ -1,30 +1,7 @@
-import ./src/advice { Problem, Severity }
+import ./src/advice { Problem }
 import ./src/arguments { WrongType }
 import ./src/format { FormatFault }
-import ./tests/helpers { shown }
-
-// What a PO file compiles to, after a trip through the binary catalog.
-data Outcome {
-  header: Text,
-  kept: List<Text>,
-  left_out: List<(Size, Problem)>,
-  warnings: List<(Size, Problem)>,
-}
-
-fn outcome(source: [u8]) -> Outcome {
-  compiled = compile(source)
-  entries = read_entries(compiled.binary)
-  Outcome {
-    header: entries[0].translations[0].utf8_lossy(),
-    kept: entries[1..].map(shown),
-    left_out: problems(compiled.advice, :left_out),
-    warnings: problems(compiled.advice, :warning),
-  }
-}
-
-fn problems(advice: [Advice], severity: Severity) -> List<(Size, Problem)> {
-  advice.filter(item => item.severity == severity).map(item => (item.line, item.problem))
-}
+import ./tests/outcomes { Outcome, outcome }
 
 test "entries are sorted by their bytes, and contexts stay separate" {
   found = outcome("""

@@ -3,11 +3,10 @@
 import random
 
 import ../catalog
-import ./helpers { from_shorthand, shown }
+import ./helpers { from_shorthand }
+import ./outcomes { outcome }
 
-fn compiled(lines: Str) -> catalog.Compiled { catalog.compile(from_shorthand(lines)) }
-
-fn kept(lines: Str) -> List<Text> { catalog.read_entries(compiled(lines).binary)[1..].map(shown) }
+fn kept(lines: Str) -> List<Text> { outcome(from_shorthand(lines)).kept }
 
 test "a commit's title in a merge marker doesn't cost the entry below" {
   title = each("Revert 'Update'", "Review fuzzy strings")
@@ -51,7 +50,7 @@ test "a flag above a conflict reaches each side of one inside it, and the sides 
   source = from_line_4("#, fuzzy;{unclosed};>>>>>>>;;{reviewed}")
   expect kept(source) == ["Free=Kostenlos"]
 
-  advice = compiled(source).advice
+  advice = catalog.compile(from_shorthand(source)).advice
   expect advice.map(item => item.line) == [5, 6, 7, 9, 10, 12, 13, 14, 16]
   expect advice.filter(item => item.problem is :needs_review).map(item => item.line) == [7, 10, 14]
 }

@@ -1,7 +1,7 @@
 // A slip is a faulty line that comes straight after a line of an entry's translation.
 
-import ../catalog
 import ./helpers { typos_in }
+import ./outcomes { outcome }
 
 const header = "Content-Type: text/plain; charset=UTF-8\nPlural-Forms: nplurals=3; plural=n%3;\n"
 
@@ -10,29 +10,29 @@ const header_lines = """
   msgstr "Content-Type: text/plain; charset=UTF-8\\nPlural-Forms: nplurals=3; plural=n%3;\\n"
   """
 
-// Returns the entries that follow the header, and then the advice. `lines` begins on line 3.
-fn outcome_from_line_3(lines: Str) -> List<Text> {
-  compiled = catalog.compile("{header_lines}\n{lines}")
-  entries = catalog.read_entries(compiled.binary)
-  expect entries[0].translations == [copy header.bytes]
+// Returns the entries that are kept, and then the advice. `lines` begins on line 3.
+fn summary_after_header(lines: Str) -> List<Text> {
+  found = outcome("{header_lines}\n{lines}")
+  expect found.header == header
 
-  kept = entries[1..].map(entry => entry.translations.map(form => form.utf8_lossy()).join("/"))
-  kept + compiled.advice.map(item => "{item.severity.name} {item.line}")
+  found.kept
+    + found.left_out.map(((line, _)) => "left_out {line}")
+    + found.warnings.map(((line, _)) => "warning {line}")
 }
 
-// `lines` begins on line 4.
-fn outcome(lines: Str) -> List<Text> { outcome_from_line_3("\n{lines}") }
+// The same after a blank line, so `lines` begins on line 4.
+fn summary(lines: Str) -> List<Text> { summary_after_header("\n{lines}") }
 
 const save = "msgid \"Save\"\nmsgstr \"Zapisz\"\n"
 
-fn with_forms(line_8: Str, line_9: Str) -> List<Text> {
-  outcome("""
+fn with_forms(second: Str, third: Str) -> List<Text> {
+  summary("""
     #, c-format
     msgid "%d file"
     msgid_plural "%d files"
     msgstr[0] "Jeden plik"
-    {line_8}
-    {line_9}
+    {second}
+    {third}
 
     {save}
     """)
@@ -40,7 +40,7 @@ fn with_forms(line_8: Str, line_9: Str) -> List<Text> {
 
 test "spaces in a form's keyword aren't a slip" {
   expect with_forms(`msgstr [1] "%d pliki"`, `msgstr[ 2 ] "%d plików"`)
-    == ["Jeden plik/%d pliki/%d plików", "Zapisz"]
+    == ["%d file/%d files=Jeden plik/%d pliki/%d plików", "Save=Zapisz"]
 }
 
 const good_second = `msgstr[1] "%d pliki"`
@@ -48,16 +48,16 @@ const good_third = `msgstr[2] "%d plików"`
 
 test "a slip in a later form's keyword leaves out the whole entry" {
   keyword = each("msgsrt[1]", "msgstr[1", "msgstr1]", "msgstr[]", "msgstr")
-  expect with_forms("{keyword} \"%d pliki\"", good_third) == ["Zapisz", "left_out 8"]
-  expect with_forms(good_second, "{keyword} \"%d plików\"") == ["Zapisz", "left_out 9"]
-  expect with_forms(good_second, `msgstr[2 "%d plików"`) == ["Zapisz", "left_out 9"]
+  expect with_forms("{keyword} \"%d pliki\"", good_third) == ["Save=Zapisz", "left_out 8"]
+  expect with_forms(good_second, "{keyword} \"%d plików\"") == ["Save=Zapisz", "left_out 9"]
+  expect with_forms(good_second, `msgstr[2 "%d plików"`) == ["Save=Zapisz", "left_out 9"]
 }
 
 const open = "msgid \"Open\"\nmsgstr \"Otwórz\"\n"
 
 test "a misspelled msgid doesn't cost the entry before it" {
-  expect outcome("{open}mgsid \"Quit\"\nmsgstr \"Zakończ\"\n\n{save}")
-    == ["Otwórz", "Zapisz", "left_out 6"]
+  expect summary("{open}mgsid \"Quit\"\nmsgstr \"Zakończ\"\n\n{save}")
+    == ["Open=Otwórz", "Save=Zapisz", "left_out 6"]
 }
 
 test "no typo in a later form's keyword lets part of its entry through" {
@@ -66,8 +66,8 @@ test "no typo in a later form's keyword lets part of its entry through" {
   for typo in typos_in("msgstr[{at}]") {
     var forms = [`msgstr[0] "A"`, `msgstr[1] "B"`, `msgstr[2] "C"`].map(line => "{line}")
     forms[at] = forms[at].replace("msgstr[{at}]", typo)
-    found = outcome("msgid \"A\"\nmsgid_plural \"As\"\n{forms.join("\n")}{between}{save}")
-    expect found == ["A/B/C", "Zapisz"] or found == ["Zapisz", "left_out {6 + at}"]
+    found = summary("msgid \"A\"\nmsgid_plural \"As\"\n{forms.join("\n")}{between}{save}")
+    expect found == ["A/As=A/B/C", "Save=Zapisz"] or found == ["Save=Zapisz", "left_out {6 + at}"]
   }
 }
 
@@ -78,12 +78,12 @@ test "whatever is wrong with a line of a translation, none of its entry gets thr
   )
 
   after = each("", "\n\n{save}", "\n#: save.c:1\n{save}")
-  kept = outcome(after)
+  kept = summary(after)
   for at in 1..lines.size {
     for damaged in typos_in(lines[at]) + typos_in(lines[at].replace("\"", "")) {
       var changed = copy lines
       changed[at] = damaged
-      found = outcome("{changed.join("\n")}{after}")
+      found = summary("{changed.join("\n")}{after}")
 
       // Some typos only change the words, and leave a valid entry.
       if found.any(item => item.starts_with("left_out")) {
@@ -105,14 +105,16 @@ test "whatever is pasted between quotes reaches users whole, or gets advice and 
   }
 
   for text in texts {
-    found = outcome("msgid \"A\"\n{before}\"{text}\"\n\"end\"\n\n{save}")
-    if found != ["Zapisz", "left_out {line}"] {
-      expect (text, found.map(form => words_of(form))) == (text, ["{words_of(text)}end", "Zapisz"])
+    found = summary("msgid \"A\"\n{before}\"{text}\"\n\"end\"\n\n{save}")
+    if found != ["Save=Zapisz", "left_out {line}"] {
+      expect (text, found.map(form => words_of(form)))
+        == (text, ["A={words_of(text)}end", "Save=Zapisz"])
     }
   }
 }
 
-// The lines that can follow a translation, with what the ticket's rule asks about each.
+// The lines that can follow a translation, with what README.md's rule for faulty lines asks of
+// each.
 table Line     | text: Str              | is_break: Bool | is_exception: Bool | opens: Bool {
   blank        | ""                     | true           | false              | false
   comment      | "# note"               | true           | false              | false
@@ -141,25 +143,28 @@ fn is_slip(lines: [Line]) -> Bool {
 }
 
 test "the lines after a translation cost its entry just when the first is a slip" {
-  (entry, translation) = each(
-    ("msgid \"A\"\nmsgstr \"a\"\n\"b\"", "ab"),
-    ("msgid \"A\" msgid_plural \"As\"\nmsgstr[0] \"a\" msgstr[1] \"b\"\nmsgstr[2] \"c\"", "a/b/c"),
+  (entry, whole) = each(
+    ("msgid \"A\"\nmsgstr \"a\"\n\"b\"", "A=ab"),
+    (
+      "msgid \"A\" msgid_plural \"As\"\nmsgstr[0] \"a\" msgstr[1] \"b\"\nmsgstr[2] \"c\"",
+      "A/As=a/b/c",
+    ),
   )
 
   for first in Line.all {
     for second in Line.all {
       for third in Line.all {
         lines = [first, second, third]
-        found = outcome("{entry}\n{lines.map(line => line.text).join("\n")}\n\n#: save.c:1\n{save}")
-        expect found.has("Zapisz")
+        found = summary("{entry}\n{lines.map(line => line.text).join("\n")}\n\n#: save.c:1\n{save}")
+        expect found.has("Save=Zapisz")
 
         // A plural entry's form that's out of order is its own, whatever follows.
         next = lines.first_where(line => line is not :unquoted | :marker | :named_marker)
-        is_own_form = translation != "ab" and next is some(:first_form | :later_form)
+        is_own_form = whole != "A=ab" and next is some(:first_form | :later_form)
         if is_slip(lines) or is_own_form {
-          expect found[0] == "Zapisz" and found.has("left_out 7")
+          expect found[0] == "Save=Zapisz" and found.has("left_out 7")
         } else {
-          expect found[0] == translation
+          expect found[0] == whole
         }
       }
     }
@@ -169,10 +174,9 @@ test "the lines after a translation cost its entry just when the first is a slip
 test "a slip costs the header only that line" {
   slip = each("Language: pl", `Language: "pl"`, `msgstr "x"`, `msgstr[1] "x"`, `msgid_plural "x"`)
   with_slip = header_lines.replace("Plural", "\"\n{slip}\n\"Plural")
-  compiled = catalog.compile("{with_slip}\n\n{save}")
-  expect catalog.read_entries(compiled.binary).map(entry => entry.translations[0].utf8_lossy())
-    == [header, "Zapisz"]
-  expect compiled.advice.map(item => item.line) == [3]
+  found = outcome("{with_slip}\n\n{save}")
+  expect found.header == header and found.kept == ["Save=Zapisz"]
+  expect found.left_out_lines() == [3] and found.warnings == []
 }
 
 const unfinished = """
@@ -182,15 +186,15 @@ const unfinished = """
   """
 
 test "a last line with no quotes leaves out the whole entry" {
-  line_7 = each("Nie można tego cofnąć.", "„Nie można tego cofnąć.”", `Tego "nie" cofniesz.`)
-  expect outcome("{unfinished}\n{line_7}\n\n{save}") == ["Zapisz", "left_out 7"]
-  expect outcome("{unfinished}\n{line_7}{each("", "\n")}") == ["left_out 7"]
+  last_line = each("Nie można tego cofnąć.", "„Nie można tego cofnąć.”", `Tego "nie" cofniesz.`)
+  expect summary("{unfinished}\n{last_line}\n\n{save}") == ["Save=Zapisz", "left_out 7"]
+  expect summary("{unfinished}\n{last_line}{each("", "\n")}") == ["left_out 7"]
 }
 
 test "a merge marker doesn't cost the entry before it" {
-  expect outcome("{open}<<<<<<< HEAD\n\n{save}") == ["Otwórz", "Zapisz", "left_out 6"]
+  expect summary("{open}<<<<<<< HEAD\n\n{save}") == ["Open=Otwórz", "Save=Zapisz", "left_out 6"]
 }
 
 test "a line with no quotes after the header costs only itself" {
-  expect outcome_from_line_3("Language: pl\n\n{save}") == ["Zapisz", "left_out 3"]
+  expect summary_after_header("Language: pl\n\n{save}") == ["Save=Zapisz", "left_out 3"]
 }

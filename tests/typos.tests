@@ -1,21 +1,8 @@
 // Makes every small typo in the lines that aren't a translation's. slips.tests does those.
 
-import ../catalog
 import ../src/entry { Entry }
 import ./helpers { shown, typos_in }
-
-// What a PO file compiles to. `left_out` has the lines that the advice names.
-data Outcome { header: Text, kept: List<Text>, left_out: List<Size> }
-
-fn outcome(source: Str) -> Outcome {
-  compiled = catalog.compile(source)
-  entries = catalog.read_entries(compiled.binary)
-  Outcome {
-    header: entries[0].translations[0].utf8_lossy(),
-    kept: entries[1..].map(shown).sorted(),
-    left_out: compiled.advice.filter(item => item.severity == :left_out).map(item => item.line),
-  }
-}
+import ./outcomes { Outcome, outcome }
 
 fn with_line(lines: [Text], at: Size, line: Str) -> Text {
   (lines[..at] + ["{line}"] + lines[at + 1..]).join("\n")
@@ -51,10 +38,12 @@ test "a typo in a string of the header costs that whole line, and no other" {
     if is_string(typo) {
       expect found.kept.has("Save=Zapisz")
     } else if others.contains("charset=") {
-      expect found == Outcome { header: others, kept: kept_after_header, left_out: [at + 3] }
+      expect found.header == others and found.kept == kept_after_header
+      expect found.left_out_lines() == [at + 3]
     } else {
       header = "Content-Type: text/plain; charset=UTF-8\n{others}"
-      expect found == Outcome { header, kept: ["Save=Zapisz"], left_out: [at + 3, 7] }
+      expect found.header == header and found.kept == ["Save=Zapisz"]
+      expect found.left_out_lines() == [at + 3, 7]
     }
   }
 }
@@ -72,7 +61,7 @@ test "a typo in any string of a wrapped plural rule costs the whole rule, and no
     found = outcome("{lines.join("\n")}\n\n{after_header}")
     expect (typo, found.header.contains("plural=")) == (typo, false)
     expect found.header.contains("{language}\n") and found.header.contains("{charset}\n")
-    expect (typo, found.kept, found.left_out) == (typo, kept_after_header, [cut + at + 1])
+    expect (typo, found.kept, found.left_out_lines()) == (typo, kept_after_header, [cut + at + 1])
   }
 }
 
@@ -91,9 +80,10 @@ test "a typo in the header's msgid or msgstr costs neither its strings nor the e
   header = header_fields.map(field => "{field}\n").join("")
   for typo in typos_in(header_lines[at]) {
     found = outcome("{above}\n{with_line(header_lines, at, typo)}{between}{after_header}")
+    parts = (found.header, found.kept, found.left_out_lines())
     match text_of(typo, keyword, is_continued: at == 1) {
-      none => expect found == Outcome { header, kept: kept_after_header, left_out: [at + 2] }
-      some("") => expect found == Outcome { header, kept: kept_after_header, left_out: [] }
+      none => expect parts == (header, kept_after_header, [at + 2])
+      some("") => expect parts == (header, kept_after_header, [])
       some(_) => expect found.kept.has("Save=Zapisz")
     }
   }
@@ -124,11 +114,14 @@ fn part_of(lines: [Line], part: Str) -> List<u8>? {
   if texts.is_empty() { none } else { texts.join("").into_bytes() }
 }
 
-// Compiles an entry between two good ones, and numbers the lines from 0 at its first.
+// Compiles an entry between two good ones. It sorts what's kept, and numbers the lines that are
+// left out from 0 at the entry's first.
 fn among_neighbors(entry: Str, between: Str) -> Outcome {
   above = "msgid \"a\"\nmsgstr \"above\"{between}"
   found = outcome("{above}{entry}{between}msgid \"b\"\nmsgstr \"below\"")
-  Outcome { ..found, left_out: found.left_out.map(line => line - above.count("\n") - 1) }
+  first_line = above.count("\n") + 1
+  left_out = found.left_out.map(((line, problem)) => (Size(line - first_line), problem))
+  Outcome { ..found, kept: found.kept.sorted(), left_out }
 }
 
 const neighbors: List<Text> = ["a=above", "b=below"]
@@ -162,15 +155,15 @@ test "a typo in a context or an original costs its entry, and no other" {
           == (typo, ([shown(entry)] + neighbors).sorted(), [])
       } else if between == "\n" and at == 0 and "msg".starts_with(typo) {
         // This could be the start of a msgstr in the entry above. README.md gives it as a limit.
-        expect found.left_out[0] == at and found.kept.has("b=below")
+        expect found.left_out_lines()[0] == at and found.kept.has("b=below")
         expect found.kept.has("a=above") == (not is_wrapped)
         expect found.kept.any(entry => entry.starts_with("OPEN")) == has_context
       } else if line.keyword() == "msgid_plural" and typo.cut_in(word_ends).0 == "msgid" {
         // This reads as two entries, each with a fault. The first has no msgstr.
         expect (typo, found.kept, found.left_out.size) == (typo, neighbors, 2)
-        expect lines[found.left_out[0]].keyword() == "msgid"
+        expect lines[found.left_out_lines()[0]].keyword() == "msgid"
       } else {
-        expect (typo, found.kept, found.left_out) == (typo, neighbors, [at])
+        expect (typo, found.kept, found.left_out_lines()) == (typo, neighbors, [at])
       }
     }
   }
@@ -192,9 +185,10 @@ test "a faulty line of flags neither passes a fuzzy entry for reviewed, nor cost
       // With nothing above it and a comment below, it's a slip in the entry above.
       is_slip = between == "\n" and below.starts_with("#")
       expect (typo, found.kept) == (typo, copy neighbors[Int(is_slip)..])
-      expect found.left_out[0] == 0
+      expect found.left_out_lines()[0] == 0
     } else if has_flag(typo, "fuzzy") {
-      expect (typo, found.kept, found.left_out) == (typo, neighbors, [1 + below.count("\n")])
+      expect (typo, found.kept, found.left_out_lines())
+        == (typo, neighbors, [1 + below.count("\n")])
     } else {
       // As in gettext, it's a valid comment that means nothing.
       expect (typo, found.kept.size, found.left_out) == (typo, 3, [])
