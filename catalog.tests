@@ -1,7 +1,9 @@
-import ./src/advice { Problem }
-import ./src/arguments { WrongType }
 import ./src/format { FormatFault }
-import ./tests/outcomes { Outcome, outcome }
+import ./tests/helpers { file_with }
+import ./tests/outcomes {
+  Outcome, below_header, below_header_lines, layout, only_kept, only_left_out, outcome,
+  string_for_number, utf8_line,
+}
 
 test "entries are sorted by their bytes, and contexts stay separate" {
   found = outcome("""
@@ -97,14 +99,6 @@ test "any bytes compile to a catalog that can be read" (source: List<u8>) {
   expect read_entries(compile(source).binary) succeeds
 }
 
-const utf8_line = "Content-Type: text/plain; charset=UTF-8\n"
-
-// Each line of the header goes on a line of its own, from line 3.
-fn with_header(lines: [Str], entries: Str) -> Outcome {
-  strings = lines.map(line => "\"{line}\\n\"\n").join("")
-  outcome("msgid \"\"\nmsgstr \"\"\n{strings}\n{entries}")
-}
-
 const latin_1_entry = "msgid \"a\"\nmsgstr \"\\344\"\n"
 
 const three_forms =
@@ -125,7 +119,7 @@ test "a good header is kept as it is, even if it's fuzzy" {
 
 test "a faulty line in the header costs neither its other lines nor the entries" {
   lines = [`Last-Translator: Jan \q`, "charset=ISO-8859-1", "nplurals=3; plural=n%3;"]
-  found = with_header(lines, "{three_forms}\nmsgid \"b\" msgstr \"\\344\"")
+  found = below_header_lines(lines, "{three_forms}\nmsgid \"b\" msgstr \"\\344\"")
   expect found.header == "charset=ISO-8859-1\nnplurals=3; plural=n%3;\n"
   expect found.kept == ["a/as=A/B/C", "b=\u{fffd}"]
   expect found.left_out == [(3, :syntax(:bad_escape))] and found.warnings == []
@@ -146,7 +140,7 @@ test "a fault in the second half of a plural rule costs the first half too" {
 }
 
 test "text has to be UTF-8 unless the header names another charset" {
-  found = with_header(["charset=UTF-8", `Last-Translator: J\366rg`], latin_1_entry)
+  found = below_header_lines(["charset=UTF-8", `Last-Translator: J\366rg`], latin_1_entry)
   expect found.header == "charset=UTF-8\n" and found.kept == []
   expect found.left_out == [(2, :not_utf8), (7, :not_utf8)]
 
@@ -161,7 +155,7 @@ test "text has to be UTF-8 unless the header names another charset" {
 
 test "a charset that could hide a placeholder is replaced" {
   charset = each("UTF-7", "SHIFT_JIS", "UTF-16", "CHARSET", "ISO-8859-1//UTF-7", "")
-  found = with_header(["charset={charset}", "Language: ja"], `msgid "a" msgstr "+ACU-s"`)
+  found = below_header_lines(["charset={charset}", "Language: ja"], `msgid "a" msgstr "+ACU-s"`)
   expect found.header == "{utf8_line}Language: ja\n" and found.kept == ["a=+ACU-s"]
   expect found.left_out == [(2, :unsupported_charset)] and found.warnings == [(2, :no_charset)]
 }
@@ -181,20 +175,20 @@ test is_kept {
 
 test "in EUC, the bytes of a wide percent sign only count if they're one character" {
   entries = `msgid "a" msgstr "\243\245s" msgid "b" msgstr "\260\243\245\241s"`
-  found = with_header([each("charset=GB2312", "charset=EUC-KR")], entries)
+  found = below_header_lines([each("charset=GB2312", "charset=EUC-KR")], entries)
   expect found.kept.map(entry => entry[0]) == ['b'] and found.left_out == [(5, :wide_percent)]
-  expect with_header(["charset=ISO-8859-2"], entries).left_out == []
+  expect below_header_lines(["charset=ISO-8859-2"], entries).left_out == []
 }
 
 test "a plural rule that could crash the program is left out, and the entries stay" {
   rule = each("Plural-Forms: nplurals=3; plural=3/n;", "X-Note: plural=n%0")
-  found = with_header(["charset=UTF-8", rule], three_forms)
+  found = below_header_lines(["charset=UTF-8", rule], three_forms)
   expect found.header == "charset=UTF-8\n" and found.kept == ["a/as=A/B/C"]
   expect found.left_out == [(2, :bad_plural_rule)] and found.warnings == [(6, :form_count(2))]
 }
 
 test "a charset is kept when the plural rule on its line isn't" {
-  found = with_header(["charset=ISO-8859-1 plural=n/0"], latin_1_entry)
+  found = below_header_lines(["charset=ISO-8859-1 plural=n/0"], latin_1_entry)
   expect found.header == "Content-Type: text/plain; charset=ISO-8859-1\n"
   expect found.kept == ["a=\u{fffd}"]
   expect found.left_out == [(2, :bad_plural_rule)] and found.warnings == []
@@ -202,7 +196,7 @@ test "a charset is kept when the plural rule on its line isn't" {
 
 test "nothing else can pass for the header" {
   entry = each(`msgid "" msgstr "plural=n/0"`, `msgid "" msgid_plural "s" msgstr[0] "plural=n/0"`)
-  found = with_header(["charset=UTF-8"], "{entry}\nmsgctxt \"c\" msgid \"\" msgstr \"C\"")
+  found = below_header_lines(["charset=UTF-8"], "{entry}\nmsgctxt \"c\" msgid \"\" msgstr \"C\"")
   expect found.header == "charset=UTF-8\n" and found.kept == ["c|=C"]
   expect found.left_out == [(5, :empty_id)]
   expect outcome("msgid \"\"\n\"lost\nmsgstr \"Language: de\"").header == utf8_line
@@ -223,7 +217,7 @@ test "a header that's both faulty and fuzzy gets advice on each" {
 
 // How many forms an entry with three is told that it should have, or none if it isn't warned.
 fn forms_wanted(plural_forms: Str) -> Int? {
-  found = with_header(["charset=UTF-8", plural_forms], three_forms)
+  found = below_header_lines(["charset=UTF-8", plural_forms], three_forms)
   wanted = if found.warnings is [(6, :form_count(count))] { count } else { none }
   expect found.kept == [if wanted == 4 { "a/as=A/B/C/C" } else { "a/as=A/B/C" }]
   wanted
@@ -254,26 +248,6 @@ test message_for {
   "%d", "%5000d"            => "the translation has a width or precision over 4095"
 }
 
-fn below_header(lines: [u8], charset: Str = "UTF-8") -> List<u8> {
-  head = "msgid \"\"\nmsgstr \"Content-Type: text/plain; charset={charset}\\n\"\n\n"
-  concat([head, lines])
-}
-
-fn from_line_4(lines: [u8], charset: Str = "UTF-8") -> Outcome {
-  outcome(below_header(lines, charset))
-}
-
-fn only_kept(entry: Str) -> Outcome {
-  Outcome { header: utf8_line, kept: [entry], left_out: [], warnings: [] }
-}
-
-fn only_left_out(line: Size, problem: Problem) -> Outcome {
-  Outcome { header: utf8_line, kept: [], left_out: [(line, problem)], warnings: [] }
-}
-
-const string_for_number: Problem =
-  :mismatch(:wrong_type(WrongType { argument: 1, passed: :signed(:int), read_as: :string }))
-
 test "a no-c-format flag that's left above a commented-out entry doesn't let the next one off" {
   below = """
     # msgid "100% done"
@@ -283,14 +257,14 @@ test "a no-c-format flag that's left above a commented-out entry doesn't let the
     msgstr "%s plików"
     """
 
-  expect from_line_4("#, no-c-format\n{below}") == only_left_out(9, string_for_number)
-  expect from_line_4("#, fuzzy, no-c-format\n{below}") == only_left_out(8, :needs_review)
+  expect below_header("#, no-c-format\n{below}") == only_left_out(9, string_for_number)
+  expect below_header("#, fuzzy, no-c-format\n{below}") == only_left_out(8, :needs_review)
 }
 
 test "a no-c-format flag passes over a comment, but not over a blank line" {
   entry = "msgid \"100% done\"\nmsgstr \"100% sicher\""
-  expect from_line_4("#, no-c-format\n# A note.\n{entry}") == only_kept("100% done=100% sicher")
-  expect from_line_4("#, no-c-format\n\n{entry}") == only_left_out(7, string_for_number)
+  expect below_header("#, no-c-format\n# A note.\n{entry}") == only_kept("100% done=100% sicher")
+  expect below_header("#, no-c-format\n\n{entry}") == only_left_out(7, string_for_number)
 }
 
 fn chinese_file(directory: [u8], open: [u8]) -> List<u8> {
@@ -307,7 +281,7 @@ fn chinese_file(directory: [u8], open: [u8]) -> List<u8> {
 const gbk_file = chinese_file([0xc4, 0xbf, 0xc2, 0xbc], [0xb4, 0xf2, 0xbf, 0xaa])
 
 test "a file in GBK keeps only its ASCII entries" {
-  found = from_line_4(gbk_file, each("GBK", "gb18030"))
+  found = below_header(gbk_file, each("GBK", "gb18030"))
   expect found.header == utf8_line and found.kept == ["Yes=Y"]
   expect found.left_out
     == [(2, :unsupported_charset), (5, :needs_converting), (8, :needs_converting)]
@@ -315,24 +289,24 @@ test "a file in GBK keeps only its ASCII entries" {
 }
 
 test "the same bytes are kept as GB2312" {
-  found = from_line_4(gbk_file, "GB2312")
+  found = below_header(gbk_file, "GB2312")
   expect found.kept.size == 3 and found.left_out == [] and found.warnings == []
 }
 
 test "a typo in the name of a charset costs no entry" {
-  found = from_line_4(chinese_file("目录", "打开"), each("utf8", "CHARSET", "UFT-8"))
+  found = below_header(chinese_file("目录", "打开"), each("utf8", "CHARSET", "UFT-8"))
   expect found.header == utf8_line and found.kept == ["Directory=目录", "Open=打开", "Yes=Y"]
   expect found.left_out == [(2, :unsupported_charset)] and found.warnings == [(2, :no_charset)]
 }
 
 test "an original with %#m is compared" {
-  expect from_line_4("msgid \"%s: %#m\"\nmsgstr \"%s: %s\"")
+  expect below_header("msgid \"%s: %#m\"\nmsgstr \"%s: %s\"")
     == only_left_out(5, :mismatch(:not_passed(2)))
-  expect from_line_4("msgid \"%s: %#m\"\nmsgstr \"%s (%#m)\"") == only_kept("%s: %#m=%s (%#m)")
+  expect below_header("msgid \"%s: %#m\"\nmsgstr \"%s (%#m)\"") == only_kept("%s: %#m=%s (%#m)")
 }
 
 fn as_c_format(original: Str, translation: Str) -> Outcome {
-  from_line_4("#, c-format\nmsgid \"{original}\"\nmsgstr \"{translation}\"")
+  below_header("#, c-format\nmsgid \"{original}\"\nmsgstr \"{translation}\"")
 }
 
 test "%m may have a width and a precision, but not a huge width or a *" {
@@ -350,35 +324,29 @@ test "a string's precision can't be reused as a width or a number's precision" {
 test "a forgotten %% before an m leaves a translation out" {
   expect as_c_format("%d%% more", "%d% mehr") == only_left_out(6, :spaced_errno)
   expect as_c_format("%d%% more", "%d%% mehr") == only_kept("%d%% more=%d%% mehr")
-  expect from_line_4("msgid \"20% more\"\nmsgstr \"20% mehr\"") == only_kept("20% more=20% mehr")
+  expect below_header("msgid \"20% more\"\nmsgstr \"20% mehr\"") == only_kept("20% more=20% mehr")
 }
 
 test "%b and %B only match each other, at the same size" {
   (original, translation) = each(("%b", "%s"), ("%b", "%u"), ("%b", "%lb"), ("%u", "%b"))
-  found = from_line_4("msgid \"Mask {original}\"\nmsgstr \"Maska {translation}\"")
+  found = below_header("msgid \"Mask {original}\"\nmsgstr \"Maska {translation}\"")
   expect found.left_out is [(5, :mismatch(:wrong_type(_)))]
   expect found.kept == [] and found.warnings == []
 }
 
 test "a correct translation of %b is kept, with a flag or without" {
   lines = "{each("", "#, c-format\n")}msgid \"Mask %b\"\nmsgstr \"Maska %#B\""
-  expect from_line_4(lines) == only_kept("Mask %b=Maska %#B")
+  expect below_header(lines) == only_kept("Mask %b=Maska %#B")
 }
 
 test "a date that printf can read needs no-c-format" {
   date = "msgid \"%d %B\"\nmsgstr \"%B %d\""
-  found = from_line_4(date)
+  found = below_header(date)
   expect found.left_out is [(5, :mismatch(:wrong_type(_)))]
   expect found.kept == [] and found.warnings == []
-  expect from_line_4("#, no-c-format\n{date}") == only_kept("%d %B=%B %d")
-  expect from_line_4("msgid \"%d %B %Y\"\nmsgstr \"%B %d %Y\"")
+  expect below_header("#, no-c-format\n{date}") == only_kept("%d %B=%B %d")
+  expect below_header("msgid \"%d %B %Y\"\nmsgstr \"%B %d %Y\"")
     == Outcome { ..only_kept("%d %B %Y=%B %d %Y"), warnings: [(4, :unchecked)] }
-}
-
-// The catalog's revision, and how many ordinary entries it has, counting the header.
-fn layout(lines: Str) -> (u32?, u32?) {
-  binary = compile(below_header(lines)).binary
-  (binary.le32(4), binary.le32(8))
 }
 
 const quit = "msgid \"Quit\"\nmsgstr \"Koniec\""
@@ -390,7 +358,7 @@ const copied = """
 
 test "an entry with a macro is kept, and reads back after the others" {
   lines = "#, c-format\n{copied}\n\n{quit}"
-  found = from_line_4(lines)
+  found = below_header(lines)
   expect found.kept
     == ["Quit=Koniec", "Copied %<PRIu64> bytes to %s=Do %2$s skopiowano %1$<PRIu64> B"]
   expect found.left_out == [] and found.warnings == []
@@ -399,7 +367,7 @@ test "an entry with a macro is kept, and reads back after the others" {
 
 test "a macro in an entry that's left out doesn't change the catalog" {
   lines = "#, fuzzy, c-format\n{copied}\n\n{quit}"
-  expect compile(below_header(lines)).binary == compile(below_header(quit)).binary
+  expect compile(file_with(lines)).binary == compile(file_with(quit)).binary
   expect layout(lines) == (0, 2)
 }
 
@@ -423,10 +391,10 @@ test "a macro that's misspelled, has a length or is too wide leaves a translatio
 
 test "macros count without a c-format flag" {
   lines = "msgid \"%<PRIdMAX> left\"\nmsgstr \"Jeszcze %<PRIiMAX>\""
-  expect from_line_4(lines) == only_kept("%<PRIdMAX> left=Jeszcze %<PRIiMAX>")
+  expect below_header(lines) == only_kept("%<PRIdMAX> left=Jeszcze %<PRIiMAX>")
   expect layout("#, {each("", "python-format", "no-c-format, c-format")}\n{lines}") == (1, 1)
 
-  found = from_line_4("msgid \"%<PRIdMAX> left\"\nmsgstr \"Jeszcze %s\"")
+  found = below_header("msgid \"%<PRIdMAX> left\"\nmsgstr \"Jeszcze %s\"")
   expect found.left_out is [(5, :mismatch(:wrong_type(_)))]
   expect found.kept == [] and found.warnings == []
 }
@@ -434,7 +402,7 @@ test "macros count without a c-format flag" {
 test "macros are plain text in an entry whose original isn't a format" {
   id = each("%<PRItime> left", "%<PRIdMAX>%")
   lines = "msgid \"{id}\"\nmsgstr \"Jeszcze %<PRIiMAX>\""
-  expect from_line_4(lines)
+  expect below_header(lines)
     == Outcome { ..only_kept("{id}=Jeszcze %<PRIiMAX>"), warnings: [(4, :unchecked)] }
   expect layout(lines) == (0, 2)
 }
@@ -451,7 +419,7 @@ test "macros are plain text under no-c-format, in a context, after %% and in the
     msgstr "%<PRIu8> jako %%<PRIu8>"
     """
 
-  found = from_line_4(lines)
+  found = below_header(lines)
   expect found.kept
     == ["Type %<PRIu64>=Wpisz %<PRIu64>", "%<PRIu8>|%<PRIu8> as %%<PRIu8>=%<PRIu8> jako %%<PRIu8>"]
   expect found.left_out == [] and found.warnings == []
@@ -471,18 +439,18 @@ const blocks = """
 
 test "an entry with macros and one without can be duplicates" {
   block = "msgctxt \"disk\"\nmsgid \"One block\"\nmsgstr \"Block\""
-  expect from_line_4("{blocks}\n\n{block}") == Outcome {
+  expect below_header("{blocks}\n\n{block}") == Outcome {
     ..only_kept("disk|One block/%<PRIuMAX> blocks=Ein Block/%<PRIuMAX> Blöcke"),
     left_out: [(12, :duplicate(6))],
   }
 
-  expect from_line_4("{block}\n\n{blocks}")
+  expect below_header("{block}\n\n{blocks}")
     == Outcome { ..only_kept("disk|One block=Block"), left_out: [(10, :duplicate(5))] }
   expect layout("{block}\n\n{blocks}") == (0, 2)
 }
 
 test "messages are told apart and sorted by how they're written" {
-  found = from_line_4("""
+  found = below_header("""
     msgid "%<PRIu64>"
     msgstr "A %<PRIu64>"
 
@@ -502,8 +470,9 @@ test "messages are told apart and sorted by how they're written" {
 
 const polish = `"Plural-Forms: nplurals=3; plural=n==1 ? 0 : n%10>=2 && n%10<=4 && (n%100<10 || n%100>=20) ? 1 : 2;\n"`
 
-fn from_line_5(lines: Str, line_3: Str = polish) -> Outcome {
-  outcome("msgid \"\"\nmsgstr \"Content-Type: text/plain; charset=UTF-8\\n\"\n{line_3}\n\n{lines}")
+// `rule` is the header's last string, and `lines` begins on line 5.
+fn below_plural_rule(lines: Str, rule: Str = polish) -> Outcome {
+  outcome("msgid \"\"\nmsgstr \"Content-Type: text/plain; charset=UTF-8\\n\"\n{rule}\n\n{lines}")
 }
 
 const two_forms = """
@@ -517,26 +486,26 @@ const two_forms = """
 const third_form = `msgstr[2] "%d plików"`
 
 test "a missing form is filled in with the last one, and still gets its warning" {
-  found = from_line_5(two_forms)
+  found = below_plural_rule(two_forms)
   expect found.kept == ["One file/%d files=Jeden plik/%d pliki/%d pliki"]
   expect found.left_out == [] and found.warnings == [(6, :form_count(3))]
 }
 
 test "an entry with all its forms, or more, is kept as it's written" {
-  whole = from_line_5("{two_forms}\n{third_form}")
+  whole = below_plural_rule("{two_forms}\n{third_form}")
   expect whole.kept == ["One file/%d files=Jeden plik/%d pliki/%d plików"]
   expect whole.left_out == [] and whole.warnings == []
 
-  extra = from_line_5("{two_forms}\n{third_form}\nmsgstr[3] \"%d pliku\"")
+  extra = below_plural_rule("{two_forms}\n{third_form}\nmsgstr[3] \"%d pliku\"")
   expect extra.kept == ["One file/%d files=Jeden plik/%d pliki/%d plików/%d pliku"]
   expect extra.left_out == [] and extra.warnings == [(6, :form_count(3))]
 }
 
 test "an empty or unsafe form isn't a missing one" {
-  empty = from_line_5("{two_forms}\nmsgstr[2] \"\"")
+  empty = below_plural_rule("{two_forms}\nmsgstr[2] \"\"")
   expect empty.kept == [] and empty.left_out == [(10, :empty_form)] and empty.warnings == []
 
-  unsafe = from_line_5(two_forms.replace("%d pliki", "%s pliki"))
+  unsafe = below_plural_rule(two_forms.replace("%d pliki", "%s pliki"))
   expect unsafe.kept == [] and unsafe.left_out == [(9, string_for_number)] and unsafe.warnings == []
 }
 
@@ -550,7 +519,7 @@ test "an entry with macros and a context is filled in" {
     msgstr[2] "C %<PRIu64>"
     """
 
-  found = from_line_5(lines, `"Plural-Forms: nplurals=6; plural=n<5 ? n : 5;\n"`)
+  found = below_plural_rule(lines, `"Plural-Forms: nplurals=6; plural=n<5 ? n : 5;\n"`)
   expect found.kept == ["disk|One block/%<PRIu64> blocks=A/B" + "/C %<PRIu64>".repeat(4)]
   expect found.left_out == [] and found.warnings == [(6, :form_count(6))]
 }
@@ -563,20 +532,20 @@ const one_form = """
   """
 
 test "an entry that isn't compared is filled in, and one with no plural isn't" {
-  found = from_line_5("{one_form}\n\n{quit}")
+  found = below_plural_rule("{one_form}\n\n{quit}")
   expect found.kept == ["File/Files=Pliki/Pliki/Pliki", "Quit=Koniec"]
   expect found.left_out == [] and found.warnings == [(6, :form_count(3))]
 }
 
 test "nothing is filled in if the plural rule is missing or left out" {
-  missing = from_line_5("{one_form}\n\n{quit}", "")
+  missing = below_plural_rule("{one_form}\n\n{quit}", "")
   expect missing.kept == ["File/Files=Pliki", "Quit=Koniec"]
   expect missing.left_out == [] and missing.warnings == [(6, :form_count(2))]
-  expect from_line_5("{one_form}\n\n{quit}", `"Plural-Forms: nplurals=3; plural=n/0;\n"`)
+  expect below_plural_rule("{one_form}\n\n{quit}", `"Plural-Forms: nplurals=3; plural=n/0;\n"`)
     == Outcome { ..missing, left_out: [(2, :bad_plural_rule)] }
 }
 
-fn filled_under(line_3: Str) -> Text { from_line_5(one_form, line_3).kept.join(" ") }
+fn filled_under(rule: Str) -> Text { below_plural_rule(one_form, rule).kept.join(" ") }
 
 test filled_under {
   `"nplurals=2; plural=n!=1;"`                         => "File/Files=Pliki/Pliki"
@@ -594,21 +563,21 @@ test filled_under {
 }
 
 test "an entry that's filled in isn't displaced by a later one that's whole" {
-  expect from_line_5("{two_forms}\n\n{two_forms.trim_prefix("#, c-format\n")}\n{third_form}")
-    == Outcome { ..from_line_5(two_forms), left_out: [(11, :duplicate(6))] }
+  expect below_plural_rule("{two_forms}\n\n{two_forms.trim_prefix("#, c-format\n")}\n{third_form}")
+    == Outcome { ..below_plural_rule(two_forms), left_out: [(11, :duplicate(6))] }
 }
 
 test "forms are filled in up to six, and the warning gives the header's number" {
   count = each(6, 7, 8_134_408, 3_333_333_333, Int.max_value())
-  line_3 = `"Plural-Forms: nplurals=N; plural=n==1 ? 0 : n<5 ? 1 : 2;\n"`.replace("N", "{count}")
-  found = from_line_5(two_forms.trim_prefix("#, c-format\n"), line_3)
+  rule = `"Plural-Forms: nplurals=N; plural=n==1 ? 0 : n<5 ? 1 : 2;\n"`.replace("N", "{count}")
+  found = below_plural_rule(two_forms.trim_prefix("#, c-format\n"), rule)
   expect found.kept == ["One file/%d files=Jeden plik" + "/%d pliki".repeat(5)]
   expect found.left_out == [] and found.warnings == [(5, :form_count(count))]
 }
 
 test "a huge number of forms costs no entry" {
   count = each(33_333_333, 3_333_333_333, Int.max_value())
-  found = from_line_5("{one_form}\n\n{quit}\n\n{blocks}", "\"nplurals={count}; plural=n%3;\"")
+  found = below_plural_rule("{one_form}\n\n{quit}\n\n{blocks}", "\"nplurals={count}; plural=n%3;\"")
   expect found.kept == [
     "File/Files=Pliki" + "/Pliki".repeat(5),
     "Quit=Koniec",
@@ -621,15 +590,16 @@ test "a huge number of forms costs no entry" {
 
 test "more than six written forms are all kept, and none is added" {
   forms = List.filled_by(7, index => "msgstr[{index}] \"{index}\"").join("\n")
-  found = from_line_5("msgid \"a\" msgid_plural \"as\"\n{forms}", `"nplurals=9; plural=n;"`)
+  found = below_plural_rule("msgid \"a\" msgid_plural \"as\"\n{forms}", `"nplurals=9; plural=n;"`)
   expect found.kept == ["a/as=0/1/2/3/4/5/6"] and found.warnings == [(5, :form_count(9))]
 }
 
-fn with_line_6(line: Str) -> Outcome {
-  from_line_4("""
+// The string is on line 6, in the middle of a translation.
+fn with_middle_string(string: Str) -> Outcome {
+  below_header("""
     msgid "Do not delete \\"#news\\""
     msgstr ""
-    {line}
+    {string}
     "entfernen"
 
     msgid "Quit"
@@ -638,20 +608,21 @@ fn with_line_6(line: Str) -> Outcome {
 }
 
 test "an unescaped quote before a # leaves its entry out" {
-  expect with_line_6(each(`"Den Kanal "#news" nicht "`, `"Zeilen mit " # " am Anfang "`))
+  expect with_middle_string(each(`"Den Kanal "#news" nicht "`, `"Zeilen mit " # " am Anfang "`))
     == Outcome { ..only_kept("Quit=Beenden"), left_out: [(6, :syntax(:text_after_string))] }
 
-  escaped = with_line_6(`"Den Kanal \"#news\" nicht "`)
+  escaped = with_middle_string(`"Den Kanal \"#news\" nicht "`)
   expect escaped.kept == [`Do not delete "#news"=Den Kanal "#news" nicht entfernen`, "Quit=Beenden"]
   expect escaped.left_out == [] and escaped.warnings == []
 }
 
-fn files_twice(above: Str, line_7: Str) -> Outcome {
-  from_line_4("""
+// Two entries for one message. The first has `above` above it, and this second form.
+fn files_twice(above: Str, second_form: Str) -> Outcome {
+  below_header("""
     {above}msgid "One file"
     msgid_plural "%s files"
     msgstr[0] "Jeden plik"
-    {line_7}
+    {second_form}
 
     msgid "One file"
     msgid_plural "%d files"
@@ -680,7 +651,7 @@ test "the first duplicate is kept if it's safe for both, and a fuzzy one has no 
 }
 
 test "an entry that isn't compared doesn't displace a safe one" {
-  found = from_line_4("""
+  found = below_header("""
     #, no-c-format
     msgid "%d files"
     msgstr "%s pliki"
@@ -696,7 +667,7 @@ test "an entry that isn't compared doesn't displace a safe one" {
 
 test "against an entry with no plural, only the first form has to be safe" {
   lines = "{two_forms.trim_prefix("#, c-format\n")}\n\nmsgid \"One file\"\nmsgstr \"Plik\""
-  expect from_line_4(lines) == Outcome {
+  expect below_header(lines) == Outcome {
     ..only_kept("One file/%d files=Jeden plik/%d pliki"),
     left_out: [(9, :duplicate(4))],
   }

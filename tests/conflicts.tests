@@ -3,7 +3,7 @@
 import random
 
 import ../catalog
-import ./helpers { from_shorthand }
+import ./helpers { file_with, from_shorthand }
 import ./outcomes { outcome }
 
 fn kept(lines: Str) -> List<Text> { outcome(from_shorthand(lines)).kept }
@@ -37,9 +37,6 @@ test "the lines around a conflict belong to both of its sides" {
   expect kept("msgctxt '';{sides.replace("msgid", "'c';msgid")}") == []
 }
 
-// What's shown begins on line 4.
-fn from_line_4(lines: Str) -> Text { "msgid '';msgstr 'charset=UTF-8';;{lines}" }
-
 const unused =
   "<<<<<<<;msgid 'Unused';msgstr 'Unbenutzt';=======;msgid 'Spare';msgstr 'Übrig';>>>>>>>"
 
@@ -47,10 +44,10 @@ const unclosed = "<<<<<<<;{unused};=======;msgid 'Free';msgstr 'Frei'"
 const reviewed = "msgid 'Free';msgstr 'Kostenlos'"
 
 test "a flag above a conflict reaches each side of one inside it, and the sides after that" {
-  source = from_line_4("#, fuzzy;{unclosed};>>>>>>>;;{reviewed}")
-  expect kept(source) == ["Free=Kostenlos"]
+  source = file_with(from_shorthand("#, fuzzy;{unclosed};>>>>>>>;;{reviewed}"))
+  expect outcome(source).kept == ["Free=Kostenlos"]
 
-  advice = catalog.compile(from_shorthand(source)).advice
+  advice = catalog.compile(source).advice
   expect advice.map(item => item.line) == [5, 6, 7, 9, 10, 12, 13, 14, 16]
   expect advice.filter(item => item.problem is :needs_review).map(item => item.line) == [7, 10, 14]
 }

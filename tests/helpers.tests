@@ -22,6 +22,12 @@ pub fn typos_in(text: Str) -> List<Text> {
 // To keep a case on one line, ; stands for a line break and ' for a quote.
 pub fn from_shorthand(lines: Str) -> Text { lines.replace(";", "\n").replace("'", "\"") }
 
+// A whole file. Its header and a blank line come first, so `lines` begins on line 4.
+pub fn file_with(lines: [u8], charset: Str = "UTF-8") -> List<u8> {
+  head = "msgid \"\"\nmsgstr \"Content-Type: text/plain; charset={charset}\\n\"\n\n"
+  concat([head, lines])
+}
+
 // An entry on one line, as context|id/plural=form/form.
 pub fn shown(entry: Entry) -> Text {
   context = entry.context.map(text => "{text.utf8_lossy()}|") else ""
