@@ -1,8 +1,8 @@
 import ./src/format { FormatFault }
-import ./tests/helpers { file_with }
+import ./tests/helpers { blocks, file_with, quit, three_forms, two_forms }
 import ./tests/outcomes {
-  Outcome, below_header, below_header_lines, layout, only_kept, only_left_out, outcome,
-  string_for_number, utf8_line,
+  Outcome, as_c_format, below_header, below_header_lines, layout, only_kept, only_left_out, outcome,
+  string_for_number,
 }
 
 test "entries are sorted by their bytes, and contexts stay separate" {
@@ -99,67 +99,6 @@ test "any bytes compile to a catalog that can be read" (source: List<u8>) {
   expect read_entries(compile(source).binary) succeeds
 }
 
-const latin_1_entry = "msgid \"a\"\nmsgstr \"\\344\"\n"
-
-const three_forms =
-  "msgid \"a\" msgid_plural \"as\" msgstr[0] \"A\" msgstr[1] \"B\" msgstr[2] \"C\""
-
-test "a file with no header gets one" {
-  expect outcome("")
-    == Outcome { header: utf8_line, kept: [], left_out: [], warnings: [(1, :no_charset)] }
-}
-
-test "a good header is kept as it is, even if it's fuzzy" {
-  found = outcome(
-    `#, fuzzy` + "\n" + `msgid "" msgstr "Language: de\nContent-Type: text/plain; charset=utf-8\n"`
-  )
-  expect found.header == "Language: de\nContent-Type: text/plain; charset=utf-8\n"
-  expect found.warnings == [(2, :header_needs_review)] and found.left_out == []
-}
-
-test "a faulty line in the header costs neither its other lines nor the entries" {
-  lines = [`Last-Translator: Jan \q`, "charset=ISO-8859-1", "nplurals=3; plural=n%3;"]
-  found = below_header_lines(lines, "{three_forms}\nmsgid \"b\" msgstr \"\\344\"")
-  expect found.header == "charset=ISO-8859-1\nnplurals=3; plural=n%3;\n"
-  expect found.kept == ["a/as=A/B/C", "b=\u{fffd}"]
-  expect found.left_out == [(3, :syntax(:bad_escape))] and found.warnings == []
-  expect outcome("msgid \"\"\nmsgstr \"open\n\"charset=KOI8-R\"").header == "charset=KOI8-R"
-  expect outcome("msgid \"\" msgstr \"charset=KOI8-R\"\nmsgsrt \"x\"").header == "charset=KOI8-R"
-}
-
-test "a fault in the second half of a plural rule costs the first half too" {
-  found = outcome("""
-    msgid ""
-    msgstr "charset=UTF-8\\n"
-    "Plural-Forms: nplurals=3; plural=n%10==1 "
-    "&& n%100!=11 ? 0 : n != 0 ? 1 : 2;\\n
-    """)
-
-  expect found.header == "charset=UTF-8\n"
-  expect found.left_out == [(4, :syntax(:unclosed_string))]
-}
-
-test "text has to be UTF-8 unless the header names another charset" {
-  found = below_header_lines(["charset=UTF-8", `Last-Translator: J\366rg`], latin_1_entry)
-  expect found.header == "charset=UTF-8\n" and found.kept == []
-  expect found.left_out == [(2, :not_utf8), (7, :not_utf8)]
-
-  entry = each(
-    `msgctxt "\344" msgid "a" msgstr "A"`,
-    `msgid "\344" msgstr "A"`,
-    `msgid "a" msgid_plural "\344" msgstr[0] "A"`,
-  )
-
-  expect outcome(entry).left_out == [(1, :not_utf8)]
-}
-
-test "a charset that could hide a placeholder is replaced" {
-  charset = each("UTF-7", "SHIFT_JIS", "UTF-16", "CHARSET", "ISO-8859-1//UTF-7", "")
-  found = below_header_lines(["charset={charset}", "Language: ja"], `msgid "a" msgstr "+ACU-s"`)
-  expect found.header == "{utf8_line}Language: ja\n" and found.kept == ["a=+ACU-s"]
-  expect found.left_out == [(2, :unsupported_charset)] and found.warnings == [(2, :no_charset)]
-}
-
 fn is_kept(translation: Str) -> Bool {
   not outcome("msgid \"%d%% of %s\" msgstr \"{translation}\"").kept.is_empty()
 }
@@ -178,41 +117,6 @@ test "in EUC, the bytes of a wide percent sign only count if they're one charact
   found = below_header_lines([each("charset=GB2312", "charset=EUC-KR")], entries)
   expect found.kept.map(entry => entry[0]) == ['b'] and found.left_out == [(5, :wide_percent)]
   expect below_header_lines(["charset=ISO-8859-2"], entries).left_out == []
-}
-
-test "a plural rule that could crash the program is left out, and the entries stay" {
-  rule = each("Plural-Forms: nplurals=3; plural=3/n;", "X-Note: plural=n%0")
-  found = below_header_lines(["charset=UTF-8", rule], three_forms)
-  expect found.header == "charset=UTF-8\n" and found.kept == ["a/as=A/B/C"]
-  expect found.left_out == [(2, :bad_plural_rule)] and found.warnings == [(6, :form_count(2))]
-}
-
-test "a charset is kept when the plural rule on its line isn't" {
-  found = below_header_lines(["charset=ISO-8859-1 plural=n/0"], latin_1_entry)
-  expect found.header == "Content-Type: text/plain; charset=ISO-8859-1\n"
-  expect found.kept == ["a=\u{fffd}"]
-  expect found.left_out == [(2, :bad_plural_rule)] and found.warnings == []
-}
-
-test "nothing else can pass for the header" {
-  entry = each(`msgid "" msgstr "plural=n/0"`, `msgid "" msgid_plural "s" msgstr[0] "plural=n/0"`)
-  found = below_header_lines(["charset=UTF-8"], "{entry}\nmsgctxt \"c\" msgid \"\" msgstr \"C\"")
-  expect found.header == "charset=UTF-8\n" and found.kept == ["c|=C"]
-  expect found.left_out == [(5, :empty_id)]
-  expect outcome("msgid \"\"\n\"lost\nmsgstr \"Language: de\"").header == utf8_line
-}
-
-test "in a file with no header, an entry whose msgid only seems empty isn't taken for one" {
-  entry =
-    each("msgid \"lost\nmsgstr \"A\"", `msgstr "A"`, `msgid "" msgid_plural "s" msgstr[0] "A"`)
-  found = outcome(entry)
-  expect found.header == utf8_line and found.kept == [] and found.left_out.size == 1
-}
-
-test "a header that's both faulty and fuzzy gets advice on each" {
-  found = outcome("#, fuzzy\nmsgid \"\"\nmsgstr \"charset=UTF-8\"\n\"open")
-  expect found.left_out == [(4, :syntax(:unclosed_string))]
-  expect found.warnings == [(2, :header_needs_review)]
 }
 
 // How many forms an entry with three is told that it should have, or none if it isn't warned.
@@ -267,46 +171,10 @@ test "a no-c-format flag passes over a comment, but not over a blank line" {
   expect below_header("#, no-c-format\n\n{entry}") == only_left_out(7, string_for_number)
 }
 
-fn chinese_file(directory: [u8], open: [u8]) -> List<u8> {
-  concat([
-    "msgid \"Directory\"\nmsgstr \"",
-    directory,
-    "\"\n\nmsgid \"Open\"\nmsgstr \"",
-    open,
-    "\"\n\nmsgid \"Yes\"\nmsgstr \"Y\"\n",
-  ])
-}
-
-// These are 目录 and 打开. The first is also valid UTF-8, for Ŀ¼.
-const gbk_file = chinese_file([0xc4, 0xbf, 0xc2, 0xbc], [0xb4, 0xf2, 0xbf, 0xaa])
-
-test "a file in GBK keeps only its ASCII entries" {
-  found = below_header(gbk_file, each("GBK", "gb18030"))
-  expect found.header == utf8_line and found.kept == ["Yes=Y"]
-  expect found.left_out
-    == [(2, :unsupported_charset), (5, :needs_converting), (8, :needs_converting)]
-  expect found.warnings == [(2, :no_charset)]
-}
-
-test "the same bytes are kept as GB2312" {
-  found = below_header(gbk_file, "GB2312")
-  expect found.kept.size == 3 and found.left_out == [] and found.warnings == []
-}
-
-test "a typo in the name of a charset costs no entry" {
-  found = below_header(chinese_file("目录", "打开"), each("utf8", "CHARSET", "UFT-8"))
-  expect found.header == utf8_line and found.kept == ["Directory=目录", "Open=打开", "Yes=Y"]
-  expect found.left_out == [(2, :unsupported_charset)] and found.warnings == [(2, :no_charset)]
-}
-
 test "an original with %#m is compared" {
   expect below_header("msgid \"%s: %#m\"\nmsgstr \"%s: %s\"")
     == only_left_out(5, :mismatch(:not_passed(2)))
   expect below_header("msgid \"%s: %#m\"\nmsgstr \"%s (%#m)\"") == only_kept("%s: %#m=%s (%#m)")
-}
-
-fn as_c_format(original: Str, translation: Str) -> Outcome {
-  below_header("#, c-format\nmsgid \"{original}\"\nmsgstr \"{translation}\"")
 }
 
 test "%m may have a width and a precision, but not a huge width or a *" {
@@ -348,8 +216,6 @@ test "a date that printf can read needs no-c-format" {
   expect below_header("msgid \"%d %B %Y\"\nmsgstr \"%B %d %Y\"")
     == Outcome { ..only_kept("%d %B %Y=%B %d %Y"), warnings: [(4, :unchecked)] }
 }
-
-const quit = "msgid \"Quit\"\nmsgstr \"Koniec\""
 
 const copied = """
   msgid "Copied %<PRIu64> bytes to %s"
@@ -428,15 +294,6 @@ test "macros are plain text under no-c-format, in a context, after %% and in the
   expect compile(`msgid "" msgstr "Note: %<PRIu8>"`).binary.le32(4) == 0
 }
 
-const blocks = """
-  #, c-format
-  msgctxt "disk"
-  msgid "One block"
-  msgid_plural "%<PRIuMAX> blocks"
-  msgstr[0] "Ein Block"
-  msgstr[1] "%<PRIuMAX> Blöcke"
-  """
-
 test "an entry with macros and one without can be duplicates" {
   block = "msgctxt \"disk\"\nmsgid \"One block\"\nmsgstr \"Block\""
   expect below_header("{blocks}\n\n{block}") == Outcome {
@@ -474,14 +331,6 @@ const polish = `"Plural-Forms: nplurals=3; plural=n==1 ? 0 : n%10>=2 && n%10<=4 
 fn below_plural_rule(lines: Str, rule: Str = polish) -> Outcome {
   outcome("msgid \"\"\nmsgstr \"Content-Type: text/plain; charset=UTF-8\\n\"\n{rule}\n\n{lines}")
 }
-
-const two_forms = """
-  #, c-format
-  msgid "One file"
-  msgid_plural "%d files"
-  msgstr[0] "Jeden plik"
-  msgstr[1] "%d pliki"
-  """
 
 const third_form = `msgstr[2] "%d plików"`
 

@@ -35,3 +35,26 @@ pub fn shown(entry: Entry) -> Text {
   forms = entry.translations.map(form => form.utf8_lossy()).join("/")
   "{context}{entry.id.utf8_lossy()}{plural_id}={forms}"
 }
+
+// These entries are used by the tests of several topics.
+pub const quit = "msgid \"Quit\"\nmsgstr \"Koniec\""
+
+pub const two_forms = """
+  #, c-format
+  msgid "One file"
+  msgid_plural "%d files"
+  msgstr[0] "Jeden plik"
+  msgstr[1] "%d pliki"
+  """
+
+pub const three_forms =
+  "msgid \"a\" msgid_plural \"as\" msgstr[0] \"A\" msgstr[1] \"B\" msgstr[2] \"C\""
+
+pub const blocks = """
+  #, c-format
+  msgctxt "disk"
+  msgid "One block"
+  msgid_plural "%<PRIuMAX> blocks"
+  msgstr[0] "Ein Block"
+  msgstr[1] "%<PRIuMAX> Blöcke"
+  """

@@ -60,3 +60,8 @@ pub fn only_left_out(line: Size, problem: Problem) -> Outcome {
 
 pub const string_for_number: Problem =
   :mismatch(:wrong_type(WrongType { argument: 1, passed: :signed(:int), read_as: :string }))
+
+// The msgid is on line 5, and the msgstr on line 6.
+pub fn as_c_format(original: Str, translation: Str) -> Outcome {
+  below_header("#, c-format\nmsgid \"{original}\"\nmsgstr \"{translation}\"")
+}
