@@ -1,8 +1,116 @@
-// Compares the choice among duplicates with a plain model, which only compiles one entry at a time.
+// Of several entries for one message, the first is kept that's safe for the originals of all.
 
 import random
 
 import ../catalog
+import ./helpers { blocks, two_forms }
+import ./outcomes { Outcome, below_header, layout, only_kept, outcome }
+
+test "of several translations of a message, the first good one is kept" {
+  found = outcome("""
+    #, fuzzy
+    msgid "a"
+    msgstr "first"
+    msgid "a"
+    msgstr "second"
+    msgid "a"
+    msgid_plural "as"
+    msgstr[0] "third"
+    """)
+
+  expect found.kept == ["a=second"]
+  expect found.left_out == [(2, :needs_review), (6, :duplicate(4))]
+}
+
+// Two entries for one message. The first has `above` above it, and this second form.
+fn files_twice(above: Str, second_form: Str) -> Outcome {
+  below_header("""
+    {above}msgid "One file"
+    msgid_plural "%s files"
+    msgstr[0] "Jeden plik"
+    {second_form}
+
+    msgid "One file"
+    msgid_plural "%d files"
+    msgstr[0] "Jeden plik"
+    msgstr[1] "%d pliki"
+    """)
+}
+
+test "duplicates that would crash each other's programs are both left out" {
+  found = files_twice("", `msgstr[1] "%s pliki"`)
+  expect found.kept == [] and found.warnings == []
+  expect found.left_out == [(4, :clash(9)), (9, :clash(4))]
+}
+
+test "the first duplicate is kept if it's safe for both, and a fuzzy one has no say" {
+  expect files_twice("", `msgstr[1] "Pliki"`) == Outcome {
+    ..only_kept("One file/%s files=Jeden plik/Pliki"),
+    left_out: [(9, :duplicate(4))],
+    warnings: [(4, :unused_argument)],
+  }
+
+  expect files_twice("#, fuzzy\n", `msgstr[1] "%s pliki"`) == Outcome {
+    ..only_kept("One file/%d files=Jeden plik/%d pliki"),
+    left_out: [(5, :needs_review)],
+  }
+}
+
+test "an entry that isn't compared doesn't displace a safe one" {
+  found = below_header("""
+    #, no-c-format
+    msgid "%d files"
+    msgstr "%s pliki"
+
+    #, c-format
+    msgid "%d files"
+    msgstr "%d pliki"
+    """)
+
+  expect found.kept == ["%d files=%d pliki"] and found.warnings == []
+  expect found.left_out == [(5, :clash(9))]
+}
+
+test "against an entry with no plural, only the first form has to be safe" {
+  lines = "{two_forms.trim_prefix("#, c-format\n")}\n\nmsgid \"One file\"\nmsgstr \"Plik\""
+  expect below_header(lines) == Outcome {
+    ..only_kept("One file/%d files=Jeden plik/%d pliki"),
+    left_out: [(9, :duplicate(4))],
+  }
+}
+
+test "an entry with macros and one without can be duplicates" {
+  block = "msgctxt \"disk\"\nmsgid \"One block\"\nmsgstr \"Block\""
+  expect below_header("{blocks}\n\n{block}") == Outcome {
+    ..only_kept("disk|One block/%<PRIuMAX> blocks=Ein Block/%<PRIuMAX> Blöcke"),
+    left_out: [(12, :duplicate(6))],
+  }
+
+  expect below_header("{block}\n\n{blocks}")
+    == Outcome { ..only_kept("disk|One block=Block"), left_out: [(10, :duplicate(5))] }
+  expect layout("{block}\n\n{blocks}") == (0, 2)
+}
+
+test "messages are told apart and sorted by how they're written" {
+  found = below_header("""
+    msgid "%<PRIu64>"
+    msgstr "A %<PRIu64>"
+
+    msgid "%lu"
+    msgstr "B %lu"
+
+    msgid "%<PRIu64>"
+    msgstr "C %<PRIu64>"
+
+    msgid "%<PRIu16>"
+    msgstr "D %<PRIu16>"
+    """)
+
+  expect found.kept == ["%lu=B %lu", "%<PRIu16>=D %<PRIu16>", "%<PRIu64>=A %<PRIu64>"]
+  expect found.left_out == [(10, :duplicate(4))] and found.warnings == []
+}
+
+// The rest compares that choice with a plain model, which only compiles one entry at a time.
 
 // These read the first arguments in many ways, so that some are safe for others and some aren't.
 const formats: List<Text> = [
