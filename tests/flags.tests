@@ -2,6 +2,26 @@
 
 import ../catalog
 import ./helpers { from_shorthand }
+import ./outcomes { below_header, only_kept, only_left_out, string_for_number }
+
+test "a no-c-format flag that's left above a commented-out entry doesn't let the next one off" {
+  below = """
+    # msgid "100% done"
+    # msgstr "100% gotowe"
+
+    msgid "%d files"
+    msgstr "%s plików"
+    """
+
+  expect below_header("#, no-c-format\n{below}") == only_left_out(9, string_for_number)
+  expect below_header("#, fuzzy, no-c-format\n{below}") == only_left_out(8, :needs_review)
+}
+
+test "a no-c-format flag passes over a comment, but not over a blank line" {
+  entry = "msgid \"100% done\"\nmsgstr \"100% sicher\""
+  expect below_header("#, no-c-format\n# A note.\n{entry}") == only_kept("100% done=100% sicher")
+  expect below_header("#, no-c-format\n\n{entry}") == only_left_out(7, string_for_number)
+}
 
 // The lines that can come above an entry.
 table Line  | text: Str {

@@ -1,7 +1,7 @@
 // A slip is a faulty line that comes straight after a line of an entry's translation.
 
 import ./helpers { typos_in }
-import ./outcomes { outcome }
+import ./outcomes { Outcome, below_header, only_kept, outcome }
 
 const header = "Content-Type: text/plain; charset=UTF-8\nPlural-Forms: nplurals=3; plural=n%3;\n"
 
@@ -91,6 +91,28 @@ test "whatever is wrong with a line of a translation, none of its entry gets thr
       }
     }
   }
+}
+
+// The string is on line 6, in the middle of a translation.
+fn with_middle_string(string: Str) -> Outcome {
+  below_header("""
+    msgid "Do not delete \\"#news\\""
+    msgstr ""
+    {string}
+    "entfernen"
+
+    msgid "Quit"
+    msgstr "Beenden" # checked
+    """)
+}
+
+test "an unescaped quote before a # leaves its entry out" {
+  expect with_middle_string(each(`"Den Kanal "#news" nicht "`, `"Zeilen mit " # " am Anfang "`))
+    == Outcome { ..only_kept("Quit=Beenden"), left_out: [(6, :syntax(:text_after_string))] }
+
+  escaped = with_middle_string(`"Den Kanal \"#news\" nicht "`)
+  expect escaped.kept == [`Do not delete "#news"=Den Kanal "#news" nicht entfernen`, "Quit=Beenden"]
+  expect escaped.left_out == [] and escaped.warnings == []
 }
 
 // Quotes and the spaces between strings aren't shown, and nor are the backslashes of escapes.
