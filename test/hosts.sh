@@ -7,18 +7,15 @@ trap 'rm -rf "$work"' EXIT
 
 stet build --lib c catalog.stet -o "$work/lib"
 build() {
-  cc -O2 -Wall -Wextra -Werror -iquote "$work/lib" "hosts/c/$1.c" "$work/lib/libcatalog.a" -pthread -o "$work/$1"
+  program=$1
+  shift
+  cc -O2 -Wall -Wextra -Werror -iquote "$work/lib" "$@" "$work/lib/libcatalog.a" -pthread -o "$work/$program"
 }
-build pocat
-build test_gettext
-build test_header
-build test_locale
-build test_lookup
-build test_macros
-build test_printf
-build test_sizes
-cc -O2 -Wall -Wextra -Werror -iquote "$work/lib" hosts/c/pocat.c hosts/c/test_meddler.c "$work/lib/libcatalog.a" \
-  -Wl,--wrap=fopen,--wrap=open -pthread -o "$work/meddled"
+for name in gettext header locale lookup macros printf sizes; do
+  build "test_$name" "hosts/c/test_$name.c" hosts/c/test_support.c
+done
+build pocat hosts/c/pocat.c
+build meddled hosts/c/pocat.c hosts/c/test_meddler.c -Wl,--wrap=fopen,--wrap=open
 pocat=$work/pocat
 
 # The example gets its advice, and the C library finds what was kept.

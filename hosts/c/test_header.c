@@ -3,14 +3,11 @@
 // xx/LC_MESSAGES, and its input has the name of a charset on each line.
 #include <errno.h>
 #include <iconv.h>
-#include <libintl.h>
-#include <limits.h>
-#include <locale.h>
 #include <stdio.h>
 #include <stdlib.h>
 #include <string.h>
 
-#include "catalog.h"
+#include "test_support.h"
 
 // gettext keeps every catalog that it loads mapped, so there can't be many more rules.
 enum { RULES = 4000, MAX_RULE = 500 };
@@ -23,40 +20,29 @@ static void check(bool is_true, const char *what, const char *subject) {
   exit(1);
 }
 
-static catalog_Compiled compile(const char *charset, const char *setting, const char *rule) {
+static catalog_Compiled compile_header(const char *charset, const char *setting, const char *rule) {
   char source[2 * MAX_RULE];
-  int size = sprintf(source,
+  sprintf(source,
     "msgid \"\" msgstr \"charset=%s\\nnplurals=3; %s%s;\\n\"\n"
     "msgid \"a\" msgid_plural \"as\" msgstr[0] \"0\" msgstr[1] \"1\" msgstr[2] \"2\"\n",
     charset, setting, rule);
-  catalog_CompiledOrTooLarge compiled = catalog_compile((catalog_Bytes){(uint8_t *)source, size});
-  check(compiled.kind == catalog_CompiledOrTooLarge_ok, "not compiled", source);
-  return compiled.ok;
+  return compile(source);
 }
 
 static bool is_kept(const char *charset, const char *rule) {
-  catalog_Compiled compiled = compile(charset, "plural=", rule);
+  catalog_Compiled compiled = compile_header(charset, "plural=", rule);
   bool has_advice = compiled.advice.size > 0;
   catalog_drop_Compiled(&compiled);
   return !has_advice;
 }
 
 // Makes gettext use a catalog with this rule, even one that the library would leave out.
-static void load(const char *folder, const char *rule) {
-  catalog_Compiled compiled = compile("UTF-8", "plural#", rule);
+static void use_rule(const char *rule) {
+  catalog_Compiled compiled = compile_header("UTF-8", "plural#", rule);
   uint8_t *mark = compiled.binary.data + compiled.binary.size - 1;
   while (*mark != '#') mark--;
   *mark = '=';
-
-  static int loaded = 0;
-  char domain[20], path[PATH_MAX];
-  sprintf(domain, "rule%d", loaded++);
-  snprintf(path, sizeof path, "%s/xx/LC_MESSAGES/%s.mo", folder, domain);
-  FILE *file = fopen(path, "wb");
-  check(file && fwrite(compiled.binary.data, compiled.binary.size, 1, file) && !fclose(file), "not written", path);
-  catalog_drop_Compiled(&compiled);
-  bindtextdomain(domain, folder);
-  textdomain(domain);
+  install(compiled);
 }
 
 static const char *const operands[] = {"n", "n", "0", "1", "10", "007", "4294967295", "18446744073709551616"};
@@ -76,7 +62,7 @@ static char *write_expression(char *out, int depth) {
   }
 }
 
-static void test_rules(const char *folder) {
+static void test_rules(void) {
   int kept = 0, malformed = 0;
   for (int round = 0; round < RULES; round++) {
     char rule[MAX_RULE], unreached[MAX_RULE + 4];
@@ -86,7 +72,7 @@ static void test_rules(const char *folder) {
 
     // gettext uses English's rule if it can't parse a catalog's, and that never gives form 2.
     sprintf(unreached, "1?2:%s", rule);
-    load(folder, unreached);
+    use_rule(unreached);
     bool is_parsed = *ngettext("a", "as", 1) == '2';
     malformed += !is_parsed;
     if (!is_kept("UTF-8", rule)) {
@@ -96,7 +82,7 @@ static void test_rules(const char *folder) {
 
     // A division by zero would end this program with SIGFPE.
     check(is_parsed, "a malformed rule was kept", rule);
-    load(folder, rule);
+    use_rule(rule);
     for (int count = -1; count <= 11; count++) check(*ngettext("a", "as", count) != 'a', "no form was found", rule);
     kept++;
   }
@@ -145,9 +131,8 @@ static void test_charsets(void) {
 }
 
 int main(int count, char **args) {
-  setenv("LANGUAGE", "xx", 1);
-  if (count != 2 || !setlocale(LC_ALL, "C.UTF-8")) return 2;
-  test_rules(args[1]);
+  start_gettext(count, args);
+  test_rules();
   test_charsets();
   return 0;
 }

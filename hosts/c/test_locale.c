@@ -4,13 +4,13 @@
 #include <locale.h>
 #include <printf.h>
 #include <stdio.h>
-#include <stdlib.h>
 #include <string.h>
 #include <wchar.h>
 
-#include "catalog.h"
+#include "test_support.h"
 
 enum { MAX_TEXT = 100, LAST_CHARACTER = 0x1ffff };
+enum { COUNT_AT = 8 };  // Where a catalog has its number of entries.
 
 #define COUNT(items) (sizeof items / sizeof *items)
 
@@ -27,11 +27,10 @@ static bool convert(iconv_t converter, char *text, char *out) {
 
 static bool is_kept(const char *charset, const char *translation) {
   char source[3 * MAX_TEXT];
-  int size = sprintf(source, "msgid \"\" msgstr \"charset=%s\" msgid \"%%d\" msgstr \"%s\"", charset, translation);
-  catalog_CompiledOrTooLarge compiled = catalog_compile((catalog_Bytes){(uint8_t *)source, size});
-  if (compiled.kind != catalog_CompiledOrTooLarge_ok) exit(1);
-  bool has_entry = compiled.ok.binary.data[8] == 2;  // This counts the header too.
-  catalog_drop_Compiled(&compiled.ok);
+  sprintf(source, "msgid \"\" msgstr \"charset=%s\" msgid \"%%d\" msgstr \"%s\"", charset, translation);
+  catalog_Compiled compiled = compile(source);
+  bool has_entry = compiled.binary.data[COUNT_AT] == 2;  // This counts the header too.
+  catalog_drop_Compiled(&compiled);
   return has_entry;
 }
 

@@ -1,47 +1,10 @@
 // Shows messages with macros, missing forms and other oddities as a real program would, through the C
 // library's gettext and printf. Its argument is a folder that has an xx/LC_MESSAGES. A bad hash table
 // makes gettext loop forever, so test/hosts.sh gives it a time limit.
-#include <inttypes.h>
-#include <libintl.h>
-#include <limits.h>
-#include <locale.h>
-#include <stdarg.h>
 #include <stdio.h>
 #include <stdlib.h>
-#include <string.h>
 
-#include "catalog.h"
-
-enum { MAX_TEXT = 200 };
-
-static const char *folder;
-
-// gettext never loads a catalog twice, so each one gets a domain of its own.
-static void use(const char *source) {
-  static int count;
-  char domain[20], path[PATH_MAX];
-  sprintf(domain, "macros%d", ++count);
-  snprintf(path, sizeof path, "%s/xx/LC_MESSAGES/%s.mo", folder, domain);
-
-  catalog_CompiledOrTooLarge compiled = catalog_compile((catalog_Bytes){(const uint8_t *)source, strlen(source)});
-  if (compiled.kind != catalog_CompiledOrTooLarge_ok) exit(1);
-  FILE *file = fopen(path, "wb");
-  if (!file || !fwrite(compiled.ok.binary.data, compiled.ok.binary.size, 1, file) || fclose(file)) exit(1);
-  catalog_drop_Compiled(&compiled.ok);
-  bindtextdomain(domain, folder);
-  textdomain(domain);
-}
-
-static void expect_shown(const char *expected, const char *format, ...) {
-  char shown[MAX_TEXT];
-  va_list arguments;
-  va_start(arguments, format);
-  vsnprintf(shown, sizeof shown, format, arguments);
-  va_end(arguments);
-  if (strcmp(shown, expected) == 0) return;
-  fprintf(stderr, "%s: expected \"%s\", and found \"%s\"\n", textdomain(NULL), expected, shown);
-  exit(1);
-}
+#include "test_support.h"
 
 static void test_examples(void) {
   use("#, c-format\nmsgid \"Copied %<PRIu64> bytes to %s\"\nmsgstr \"Do %2$s skopiowano %1$<PRIu64> B\"\n\n"
@@ -78,8 +41,7 @@ static void test_examples(void) {
   expect_shown("=1", gettext("%lu"), 1ul);
 }
 
-#define HEADER(forms) \
-  "msgid \"\"\nmsgstr \"Content-Type: text/plain; charset=UTF-8\\n\"\n\"Plural-Forms: " forms "\\n\"\n\n"
+#define HEADER(forms) UTF8_HEADER("Plural-Forms: " forms "\\n")
 
 #define TWO_POLISH_FORMS                                                                            \
   HEADER("nplurals=3; plural=n==1 ? 0 : n%10>=2 && n%10<=4 && (n%100<10 || n%100>=20) ? 1 : 2;")    \
@@ -104,7 +66,7 @@ static void test_missing_forms(void) {
   expect_shown("A", ngettext("disk\004One block", "%" PRIu64 " blocks", 0), UINT64_C(0));
   expect_shown("B", ngettext("disk\004One block", "%" PRIu64 " blocks", 1), UINT64_C(1));
   for (uint64_t count = 2; count <= 100; count++) {
-    char expected[MAX_TEXT];
+    char expected[MAX_SHOWN];
     sprintf(expected, "C %" PRIu64, count);
     expect_shown(expected, ngettext("disk\004One block", "%" PRIu64 " blocks", count), count);
   }
@@ -153,7 +115,7 @@ static void test_duplicates(void) {
 
 static void test_every_macro(void) {
   const uint64_t number = 0x8192a3b4c5d6e7f8;
-  char expected[MAX_TEXT];
+  char expected[MAX_SHOWN];
   TEST_BITS(8) TEST_BITS(16) TEST_BITS(32) TEST_BITS(64) TEST_SIZE(MAX, intmax_t) TEST_SIZE(PTR, intptr_t)
 }
 
@@ -170,7 +132,7 @@ static void test_table(const char *start, int count) {
   free(source);
 
   for (int i = 0; i < count + 100; i++) {
-    char id[MAX_TEXT], number[20];
+    char id[MAX_SHOWN], number[20];
     sprintf(id, "%s%d%s", start, i, i % 3 ? "" : "%" PRIu64);
     sprintf(number, "%d", i);
     expect_shown(i < count && i % 3 < 2 ? number : id, "%s", gettext(id));
@@ -178,10 +140,7 @@ static void test_table(const char *start, int count) {
 }
 
 int main(int count, char **args) {
-  setenv("LANGUAGE", "xx", 1);
-  if (count != 2 || !setlocale(LC_ALL, "C.UTF-8")) return 2;
-  folder = args[1];
-
+  start_gettext(count, args);
   test_examples();
   test_missing_forms();
   test_binary();

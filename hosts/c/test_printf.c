@@ -6,7 +6,7 @@
 #include <stdlib.h>
 #include <string.h>
 
-#include "catalog.h"
+#include "test_support.h"
 
 enum { PAIRS = 200000, MAX_ARGUMENTS = 32, MAX_FORMAT = 200, UNREAD = -1 };
 
@@ -34,15 +34,13 @@ static void check_entry(bool is_true, const char *what, const char *source) {
 }
 
 static bool is_entry_kept(const char *source) {
-  catalog_CompiledOrTooLarge compiled = catalog_compile((catalog_Bytes){(uint8_t *)source, strlen(source)});
-  check_entry(compiled.kind == catalog_CompiledOrTooLarge_ok, "not compiled", source);
-
-  catalog_U8List binary = compiled.ok.binary;
+  catalog_Compiled compiled = compile(source);
+  catalog_U8List binary = compiled.binary;
   catalog_EntryListOrUnreadable entries = catalog_read_entries((catalog_Bytes){binary.data, binary.size});
   check_entry(entries.kind == catalog_EntryListOrUnreadable_ok, "not read back", source);
   bool has_entry = entries.ok.size == 2;  // The first is the header.
   catalog_drop_EntryList(&entries.ok);
-  catalog_drop_Compiled(&compiled.ok);
+  catalog_drop_Compiled(&compiled);
   return has_entry;
 }
 
