@@ -11,7 +11,7 @@ build() {
   shift
   cc -O2 -Wall -Wextra -Werror -iquote "$work/lib" "$@" "$work/lib/libcatalog.a" -pthread -o "$work/$program"
 }
-for name in gettext header locale lookup macros printf sizes; do
+for name in binary_numbers duplicates gettext header locale lookup macros plural_forms printf sizes; do
   build "test_$name" "hosts/c/test_$name.c" hosts/c/test_support.c
 done
 build pocat hosts/c/pocat.c
@@ -31,8 +31,9 @@ END
 
 mkdir -p "$work/xx/LC_MESSAGES"
 iconv -l | tr -d '/,' | "$work/test_header" "$work"
-timeout 120 "$work/test_lookup" "$work"
-timeout 120 "$work/test_macros" "$work"
+for name in binary_numbers duplicates lookup macros plural_forms; do
+  timeout 120 "$work/test_$name" "$work"
+done
 
 "$work/test_locale"
 "$work/test_printf"

@@ -114,7 +114,7 @@ test "an entry that's filled in isn't displaced by a later one that's whole" {
 }
 
 test "forms are filled in up to six, and the warning gives the header's number" {
-  count = each(6, 7, 8_134_408, 3_333_333_333, Int.max_value())
+  count = each(6, 7, 10_000_000, 3_333_333_333, Int.max_value())
   rule = `"Plural-Forms: nplurals=N; plural=n==1 ? 0 : n<5 ? 1 : 2;\n"`.replace("N", "{count}")
   found = below_plural_rule(two_forms.trim_prefix("#, c-format\n"), rule)
   expect found.kept == ["One file/%d files=Jeden plik" + "/%d pliki".repeat(5)]

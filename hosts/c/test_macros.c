@@ -1,6 +1,5 @@
-// Shows messages with macros, missing forms and other oddities as a real program would, through the C
-// library's gettext and printf. Its argument is a folder that has an xx/LC_MESSAGES. A bad hash table
-// makes gettext loop forever, so test/hosts.sh gives it a time limit.
+// Shows messages with macros through gettext and printf. A bad hash table makes gettext loop forever,
+// so test/hosts.sh gives this a time limit.
 #include <stdio.h>
 #include <stdlib.h>
 
@@ -39,64 +38,6 @@ static void test_examples(void) {
   expect_shown("=1", gettext("%" PRIu64), UINT64_C(1));
   expect_shown("=1", gettext("%" PRIuMAX), UINTMAX_C(1));
   expect_shown("=1", gettext("%lu"), 1ul);
-}
-
-#define HEADER(forms) UTF8_HEADER("Plural-Forms: " forms "\\n")
-
-#define TWO_POLISH_FORMS                                                                            \
-  HEADER("nplurals=3; plural=n==1 ? 0 : n%10>=2 && n%10<=4 && (n%100<10 || n%100>=20) ? 1 : 2;")    \
-  "#, c-format\nmsgid \"One file\"\nmsgid_plural \"%d files\"\nmsgstr[0] \"Jeden plik\"\nmsgstr[1] \"%d pliki\"\n"
-
-static void test_missing_forms(void) {
-  use(TWO_POLISH_FORMS);
-  expect_shown("Jeden plik", ngettext("One file", "%d files", 1), 1);
-  expect_shown("2 pliki", ngettext("One file", "%d files", 2), 2);
-  expect_shown("5 pliki", ngettext("One file", "%d files", 5), 5);
-
-  use(TWO_POLISH_FORMS "msgstr[2] \"%d plików\"\n");
-  expect_shown("5 plików", ngettext("One file", "%d files", 5), 5);
-
-  use(HEADER("nplurals=3333333333; plural=n==1 ? 0 : n<5 ? 1 : 2;")
-      "msgid \"One file\"\nmsgid_plural \"%d files\"\nmsgstr[0] \"Jeden plik\"\nmsgstr[1] \"%d pliki\"\n");
-  expect_shown("5 pliki", ngettext("One file", "%d files", 5), 5);
-
-  use(HEADER("nplurals=6; plural=n<5 ? n : 5;")
-      "msgctxt \"disk\"\nmsgid \"One block\"\nmsgid_plural \"%<PRIu64> blocks\"\n"
-      "msgstr[0] \"A\"\nmsgstr[1] \"B\"\nmsgstr[2] \"C %<PRIu64>\"\n");
-  expect_shown("A", ngettext("disk\004One block", "%" PRIu64 " blocks", 0), UINT64_C(0));
-  expect_shown("B", ngettext("disk\004One block", "%" PRIu64 " blocks", 1), UINT64_C(1));
-  for (uint64_t count = 2; count <= 100; count++) {
-    char expected[MAX_SHOWN];
-    sprintf(expected, "C %" PRIu64, count);
-    expect_shown(expected, ngettext("disk\004One block", "%" PRIu64 " blocks", count), count);
-  }
-}
-
-static void test_binary(void) {
-  use("msgid \"Mask %b\"\nmsgstr \"Maska %s\"\n");
-  expect_shown("Mask 101", gettext("Mask %b"), 5);
-
-  use("#, c-format\nmsgid \"Mask %b\"\nmsgstr \"Maska %#B\"\n");
-  expect_shown("Maska 0B101", gettext("Mask %b"), 5);
-}
-
-#define FILES(placeholder) \
-  "msgid \"One file\" msgid_plural \"" placeholder " files\" msgstr[0] \"Jeden plik\" msgstr[1] \"" placeholder " pliki\"\n"
-
-static void test_duplicates(void) {
-  use(FILES("%s") FILES("%d"));
-  expect_shown("5 files", ngettext("One file", "%d files", 5), 5);
-
-  use("#, no-c-format\nmsgid \"%d files\" msgstr \"%s pliki\"\nmsgid \"%d files\" msgstr \"%d pliki\"\n");
-  expect_shown("5 pliki", gettext("%d files"), 5);
-
-  use(FILES("%d") "msgid \"One file\" msgstr \"Plik\"\n");
-  expect_shown("5 pliki", ngettext("One file", "%d files", 5), 5);
-  expect_shown("Jeden plik", gettext("One file"));
-
-  // The first one's macro would be plain text, which printf doesn't understand.
-  use("#, no-c-format\n" FILES("%<PRIu64> %s") FILES("%<PRIu64> %s"));
-  expect_shown("5 a pliki", ngettext("One file", "%" PRIu64 " %s files", 5), UINT64_C(5), "a");
 }
 
 #define TEST_MACRO(name, type)                                                             \
@@ -142,9 +83,6 @@ static void test_table(const char *start, int count) {
 int main(int count, char **args) {
   start_gettext(count, args);
   test_examples();
-  test_missing_forms();
-  test_binary();
-  test_duplicates();
   test_every_macro();
   for (int size = 1; size < 10000; size += 1 + size / 20) {
     test_table("", size);

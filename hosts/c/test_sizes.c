@@ -44,7 +44,7 @@ static const Case cases[] = {
    REPEATS, 0},
   {"too many copies of a long form", HEADER(100000) "msgid \"a\" msgid_plural \"b\" msgstr[0] \"", "word ", "", "",
    "\"", 1, 0},
-  {"millions of missing forms", HEADER(8134408) "msgid \"a\" msgid_plural \"b\" msgstr[0] \"c\"", "", "", "", "", 1, 0},
+  {"millions of missing forms", HEADER(10000000) "msgid \"a\" msgid_plural \"b\" msgstr[0] \"c\"", "", "", "", "", 1, 0},
   {"faulty paragraphs", "msgid \"a\"\nmsgstr \"b\"\n", "\n\"fine\"\n", "", "\n\"unclosed\n", "", 1, REPEATS},
   {"slips", "msgid \"a\"\nmsgstr \"b\"\n", "msgsrt[%d] \"c\"\n", "", "\"unclosed\n", "", 0, 1},
   {"slips that a far msgid excuses", "", "msgstr[1] \"a\"\nmsgsrt \"b\"\n", "", "",
