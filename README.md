@@ -249,4 +249,4 @@ No rule rests on a check at run time. Nothing is proved about pocat, which reads
 - **That pocat changes only its output,** when the names that it picks are taken, when it's stopped or
   can't write, and when several runs share one output.
 
-test/hosts.sh runs the tests in hosts/c/, which need a C compiler, and glibc 2.35 or later with its iconv.
+The scripts in test/ run the tests in hosts/c/, which need a C compiler, and glibc 2.35 or later with its iconv.

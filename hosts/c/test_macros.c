@@ -1,5 +1,5 @@
 // Shows messages with macros through gettext and printf. A bad hash table makes gettext loop forever,
-// so test/hosts.sh gives this a time limit.
+// so test/library.sh gives this a time limit.
 #include <stdio.h>
 #include <stdlib.h>
 

@@ -1,4 +1,4 @@
-// test/hosts.sh links this into a copy of pocat, to get in its way whenever it creates a file. So the
+// test/pocat.sh links this into a copy of pocat, to get in its way whenever it creates a file. So the
 // tests needn't know which names it picks. $MEDDLE says what to do:
 //
 //     link    takes each of the first three names with a link to the file "notes"

@@ -1,4 +1,4 @@
-// Runs a catalog far larger than any real one, and files that are built to be slow. test/hosts.sh
+// Runs a catalog far larger than any real one, and files that are built to be slow. test/library.sh
 // gives it a time limit that a quadratic step would overrun.
 #include <stdio.h>
 #include <stdlib.h>

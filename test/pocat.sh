@@ -1,19 +1,8 @@
 #!/bin/sh
-# Builds the library for C, and tests it through its caller. It runs in the package's folder.
-set -eu
+# Tests what pocat prints, and what it does with files.
+. test/common.sh
 
-work=$(mktemp -d)
-trap 'rm -rf "$work"' EXIT
-
-stet build --lib c catalog.stet -o "$work/lib"
-build() {
-  program=$1
-  shift
-  cc -O2 -Wall -Wextra -Werror -iquote "$work/lib" "$@" "$work/lib/libcatalog.a" -pthread -o "$work/$program"
-}
-for name in binary_numbers duplicates gettext header locale lookup macros plural_forms printf sizes; do
-  build "test_$name" "hosts/c/test_$name.c" hosts/c/test_support.c
-done
+build test_gettext hosts/c/test_gettext.c hosts/c/test_support.c
 build pocat hosts/c/pocat.c
 build meddled hosts/c/pocat.c hosts/c/test_meddler.c -Wl,--wrap=fopen,--wrap=open
 pocat=$work/pocat
@@ -28,16 +17,6 @@ examples/pl.po:20: left out: the translation is marked fuzzy, so it needs review
 examples/pl.po:37: left out: the translation reads argument 1 as a string (%s), but it's a signed number (%d)
 END
 "$work/test_gettext" "$work"
-
-mkdir -p "$work/xx/LC_MESSAGES"
-iconv -l | tr -d '/,' | "$work/test_header" "$work"
-for name in binary_numbers duplicates lookup macros plural_forms; do
-  timeout 120 "$work/test_$name" "$work"
-done
-
-"$work/test_locale"
-"$work/test_printf"
-timeout 120 "$work/test_sizes"
 
 # What's read back compiles to the same catalog.
 "$pocat" list "$demo" > "$work/again.po"
