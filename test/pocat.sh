@@ -23,6 +23,29 @@ END
 "$pocat" compile "$work/again.po" "$work/again.mo"
 cmp "$demo" "$work/again.mo"
 
+# Bad arguments get the usage, and write nothing.
+mkdir "$work/usage"
+cat > "$work/usage/a.po" <<'END'
+msgid ""
+msgstr "Content-Type: text/plain; charset=UTF-8\n"
+
+msgid "Tab"
+msgstr "a\tb \"c\"\n"
+END
+for arguments in "" "list" "compile a.po" "build a.po a.mo"; do
+  status=0
+  (cd "$work/usage" && "$pocat" $arguments) > "$work/output" 2> "$work/error" || status=$?
+  test "$status" = 2
+  test ! -s "$work/output"
+  printf '%s\n' "usage: pocat compile FILE.po FILE.mo" "       pocat list FILE.mo" | diff - "$work/error"
+  test "$(ls -A "$work/usage")" = a.po
+done
+
+# A control character other than a line break is listed in octal.
+"$pocat" compile "$work/usage/a.po" "$work/a.mo"
+"$pocat" list "$work/a.mo" > "$work/output"
+sed 's/\\t/\\011/' "$work/usage/a.po" | diff - "$work/output"
+
 expect_failure() {
   expected=$1
   shift

@@ -4,7 +4,7 @@ import random
 
 import ../catalog
 import ./helpers { file_with, from_shorthand }
-import ./outcomes { outcome }
+import ./outcomes { below_header, outcome }
 
 fn kept(lines: Str) -> List<Text> { outcome(from_shorthand(lines)).kept }
 
@@ -61,6 +61,17 @@ test "a conflict on the second side doesn't hide that the first is cut off" {
   inner = "<<<<<<<;msgid 'A';msgstr 'Das ';=======;msgid 'B';msgstr 'Dies ';>>>>>>>"
   expect kept("<<<<<<<;msgid 'Keep';msgstr 'Die Datei ';=======;{inner};>>>>>>>;'nicht löschen'")
     == []
+}
+
+test "with no last marker, a wrapped translation further down costs the first side's last entry" {
+  conflict = "<<<<<<< ours;msgid 'Open';msgstr 'Otwórz';=======;msgid 'Open';msgstr 'Otwieraj'"
+  wrapped = below_header(from_shorthand("{conflict};;msgid 'Quit';msgstr '';'Koniec'"))
+  expect wrapped.kept == ["Open=Otwieraj", "Quit=Koniec"] and wrapped.warnings == []
+  expect wrapped.left_out == [(4, :syntax(:stray_line)), (7, :syntax(:stray_line))]
+
+  short = below_header(from_shorthand("{conflict};;msgid 'Quit';msgstr 'Koniec'"))
+  expect short.kept == ["Open=Otwórz", "Quit=Koniec"] and short.warnings == []
+  expect short.left_out == wrapped.left_out + [(8, :duplicate(5))]
 }
 
 const id_ends = ascii_set("/=")

@@ -3,7 +3,7 @@
 import random
 
 import ../catalog
-import ./helpers { blocks, two_forms }
+import ./helpers { blocks, file_with, two_forms }
 import ./outcomes { Outcome, below_header, layout, only_kept, outcome }
 
 test "of several translations of a message, the first good one is kept" {
@@ -77,6 +77,82 @@ test "against an entry with no plural, only the first form has to be safe" {
     ..only_kept("One file/%d files=Jeden plik/%d pliki"),
     left_out: [(9, :duplicate(4))],
   }
+}
+
+test "a first form that isn't safe for an entry with no plural leaves its own entry out" {
+  found = below_header("""
+    msgid "One file"
+    msgid_plural "%d files"
+    msgstr[0] "%d plik"
+    msgstr[1] "%d pliki"
+
+    msgid "One file"
+    msgstr "Plik"
+    """)
+
+  expect found == Outcome { ..only_kept("One file=Plik"), left_out: [(4, :clash(9))] }
+}
+
+test "an entry with both flags is compared, so it has a say" {
+  found = below_header("""
+    #, no-c-format
+    msgid "%d files"
+    msgstr "%s pliki"
+
+    #, no-c-format, c-format
+    msgid "%d files"
+    msgstr "%d pliki"
+    """)
+
+  expect found == Outcome { ..only_kept("%d files=%d pliki"), left_out: [(5, :clash(9))] }
+}
+
+test "those before the one that's kept are told of a clash, and those after are its duplicates" {
+  source = file_with("""
+    msgid "Name"
+    msgid_plural "%.8s names"
+    msgstr[0] "A"
+    msgstr[1] "%.8s A"
+
+    msgid "Name"
+    msgid_plural "%.4s names"
+    msgstr[0] "B"
+    msgstr[1] "%.4s B"
+
+    msgid "Name"
+    msgid_plural "%s names"
+    msgstr[0] "C"
+    msgstr[1] "%s C"
+    """)
+
+  expect outcome(source) == Outcome {
+    ..only_kept("Name/%.4s names=B/%.4s B"),
+    left_out: [(4, :clash(9)), (14, :duplicate(9))],
+  }
+
+  expect catalog.compile(source).advice.map(item => item.message) == [
+    "the translation isn't safe for the placeholders that the same message has on line 9",
+    "the same message and context are translated on line 9",
+  ]
+}
+
+test "entries in different contexts never clash" {
+  found = below_header("""
+    msgctxt "disk"
+    msgid "One file"
+    msgid_plural "%s files"
+    msgstr[0] "Jeden plik"
+    msgstr[1] "%s pliki"
+
+    msgid "One file"
+    msgid_plural "%d files"
+    msgstr[0] "Jeden plik"
+    msgstr[1] "%d pliki"
+    """)
+
+  expect found.kept
+    == ["One file/%d files=Jeden plik/%d pliki", "disk|One file/%s files=Jeden plik/%s pliki"]
+  expect found.left_out == [] and found.warnings == []
 }
 
 test "an entry with macros and one without can be duplicates" {

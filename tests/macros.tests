@@ -43,6 +43,11 @@ test "a macro that's misspelled, has a length or is too wide leaves a translatio
   expect as_c_format("%<PRIu32> items", translation) == only_left_out(6, :bad_translation(fault))
 }
 
+test "a macro and a %b can be reordered together" {
+  expect below_header("msgid \"Bits %hhb of %<PRIu8>\"\nmsgstr \"%2$<PRIx8>: %1$08hhB\"")
+    == only_kept("Bits %hhb of %<PRIu8>=%2$<PRIx8>: %1$08hhB")
+}
+
 test "macros count without a c-format flag" {
   lines = "msgid \"%<PRIdMAX> left\"\nmsgstr \"Jeszcze %<PRIiMAX>\""
   expect below_header(lines) == only_kept("%<PRIdMAX> left=Jeszcze %<PRIiMAX>")

@@ -65,6 +65,20 @@ test "a date that printf can read needs no-c-format" {
     == Outcome { ..only_kept("%d %B %Y=%B %d %Y"), warnings: [(4, :unchecked)] }
 }
 
+test "an entry's warnings come in a fixed order" {
+  found = below_header("""
+    #, python-format
+    msgid "%s of %s"
+    msgid_plural "%s of %s"
+    msgstr[0] "%s"
+    """)
+
+  expect found == Outcome {
+    ..only_kept("%s of %s/%s of %s=%s"),
+    warnings: [(5, :unchecked), (5, :unused_argument), (5, :form_count(2))],
+  }
+}
+
 fn is_kept(translation: Str) -> Bool {
   not outcome("msgid \"%d%% of %s\" msgstr \"{translation}\"").kept.is_empty()
 }
