@@ -2,6 +2,7 @@
 // whose originals differ. A program may use any of them, so the translation has to be safe for all.
 
 import ./advice { Problem }
+import ./good_entry
 import ./header { Conventions }
 import ./po { Draft }
 import ./review
@@ -9,17 +10,17 @@ import ./rivals { Rivals }
 
 // Whether `other` has a say in which translation of the draft's message is kept.
 pub spec fn is_rival(other: Draft, draft: Draft, conventions: Conventions) -> Bool {
-  review.is_good(other, conventions) and other.key() == draft.key()
+  good_entry.is_good(other, conventions) and other.key() == draft.key()
 }
 
 // Whether a draft's translation may be the one that's kept.
 pub spec fn is_eligible(draft: Draft, drafts: [Draft], conventions: Conventions) -> Bool {
   opaque
 
-  claim if result { review.is_good(draft, conventions) }
+  claim if result { good_entry.is_good(draft, conventions) }
 
-  review.is_good(draft, conventions) and every other in drafts {
-    if is_rival(other, draft, conventions) { review.is_safe_for(draft, other, conventions) }
+  good_entry.is_good(draft, conventions) and every other in drafts {
+    if is_rival(other, draft, conventions) { good_entry.is_safe_for(draft, other, conventions) }
   }
 }
 
@@ -43,7 +44,7 @@ pub spec fn clashes_on(
   any other in drafts {
     other.line == line
       and is_rival(other, draft, conventions)
-      and not review.is_safe_for(draft, other, conventions)
+      and not good_entry.is_safe_for(draft, other, conventions)
   }
 }
 
@@ -70,7 +71,7 @@ pub spec fn is_ruling(
 
 // A draft that isn't good, such as the header, makes no difference to the others.
 pub proof fn bad_draft_has_no_say(drafts: [Draft], bad: Int, conventions: Conventions) {
-  require 0 <= bad < drafts.size, not review.is_good(drafts[bad], conventions)
+  require 0 <= bad < drafts.size, not good_entry.is_good(drafts[bad], conventions)
 
   claim every draft in drafts {
     is_eligible(draft, drafts.without(bad), conventions) == is_eligible(draft, drafts, conventions)
@@ -88,7 +89,7 @@ pub proof fn bad_draft_has_no_say(drafts: [Draft], bad: Int, conventions: Conven
 // Returns the position of each good draft that has to be left out, with the reason.
 pub fn losers(drafts: [Draft], conventions: Conventions) -> Map<Size, Problem> {
   claim every at, draft in drafts {
-    if review.is_good(draft, conventions) { is_ruling(result.get(at), drafts, at, conventions) }
+    if good_entry.is_good(draft, conventions) { is_ruling(result.get(at), drafts, at, conventions) }
   }
 
   groups = groups_of(drafts)
@@ -98,16 +99,17 @@ pub fn losers(drafts: [Draft], conventions: Conventions) -> Map<Size, Problem> {
       if _rest.has(draft.key()) {
         not found.has(at)
       } else {
-        not review.is_good(draft, conventions) or is_ruling(found.get(at), drafts, at, conventions)
+        not good_entry.is_good(draft, conventions)
+          or is_ruling(found.get(at), drafts, at, conventions)
       }
     }
 
     prove every at, draft in drafts { group.has(at) == (draft.key() == key) }
     if group.size == 1 {
-      prove if review.is_good(drafts[group[0]], conventions) {
+      prove if good_entry.is_good(drafts[group[0]], conventions) {
         is_first_eligible(drafts, group[0], conventions)
       } by {
-        review.is_safe_for_itself(drafts[group[0]], conventions)
+        good_entry.is_safe_for_itself(drafts[group[0]], conventions)
       }
 
       continue
@@ -118,14 +120,14 @@ pub fn losers(drafts: [Draft], conventions: Conventions) -> Map<Size, Problem> {
     )
     prove are_all_rivals(good, drafts, conventions)
     prove every at, draft in drafts {
-      good.has(at) == (draft.key() == key and review.is_good(draft, conventions))
+      good.has(at) == (draft.key() == key and good_entry.is_good(draft, conventions))
     }
 
     spec before = found
     add_losers(edit found, drafts, good, conventions)
     prove every at, draft in drafts { draft.key() == key or found.get(at) == before.get(at) }
     prove every at, draft in drafts {
-      if draft.key() == key and review.is_good(draft, conventions) {
+      if draft.key() == key and good_entry.is_good(draft, conventions) {
         is_ruling(found.get(at), drafts, at, conventions)
       }
     }
@@ -167,7 +169,7 @@ fn groups_of(drafts: [Draft]) -> Map<List<u8>, List<Size>> {
 spec fn are_all_rivals(good: [Size], drafts: [Draft], conventions: Conventions) -> Bool {
   are_rising(good) and every at in good {
     at < drafts.size
-      and review.is_good(drafts[at], conventions)
+      and good_entry.is_good(drafts[at], conventions)
       and every position, other in drafts {
         good.has(position) == is_rival(other, drafts[at], conventions)
       }
@@ -224,9 +226,9 @@ fn clash(
   plurals: Rivals,
   conventions: Conventions,
 ) -> Size? {
-  proved require review.is_good(draft, conventions), all.are_of(drafts), plurals.are_of(drafts)
+  proved require good_entry.is_good(draft, conventions), all.are_of(drafts), plurals.are_of(drafts)
   proved require every at, other in drafts {
-    all.positions.has(at) == (is_rival(other, draft, conventions) and review.is_compared(other))
+    all.positions.has(at) == (is_rival(other, draft, conventions) and good_entry.is_compared(other))
       and plurals.positions.has(at) == (all.positions.has(at) and other.plural_id is not none)
   }
 
@@ -241,7 +243,7 @@ fn clash(
     invariant every done in 0..index {
       every at, other in drafts {
         if all.positions.has(at) and (done == 0 or other.plural_id is not none) {
-          review.is_safe_form(draft.translations[done].text, expands_macros, other, conventions)
+          good_entry.is_safe_form(draft.translations[done].text, expands_macros, other, conventions)
         }
       }
     }
@@ -250,7 +252,7 @@ fn clash(
     proof asked.judge_as_their_drafts(drafts, form.text, expands_macros, conventions)
     if asked.objector(form.text, expands_macros, conventions) is some(number) {
       at = asked.positions[number]
-      prove not review.is_safe_for(draft, drafts[at], conventions)
+      prove not good_entry.is_safe_for(draft, drafts[at], conventions)
       return drafts[at].line
     }
   }

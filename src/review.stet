@@ -2,8 +2,8 @@
 
 import ./advice { Advice, Problem, left_out, warning }
 import ./arguments { Arguments }
-import ./entry { Entry }
 import ./format { FormatFault, Read }
+import ./good_entry
 import ./header { Conventions }
 import ./po { Draft }
 import ./printf
@@ -15,115 +15,6 @@ const english_plural_count = 2
 pub type Verdict = accepted(Acceptance) | untranslated | refused(Advice)
 
 pub data Acceptance { warnings: List<Advice>, has_macros: Bool = false }
-
-// What users rely on, of any entry that reaches them.
-pub spec fn is_fit_to_show(draft: Draft) -> Bool {
-  draft.fault is none
-    and not draft.flags.is_fuzzy
-    and draft.translations.size > 0
-    and (every form in draft.translations { form.text.size > 0 })
-    and cannot_crash(draft)
-}
-
-// Only a `no-c-format` flag, or an original that isn't meant for printf, lets an entry off.
-spec fn cannot_crash(draft: Draft) -> Bool {
-  if draft.flags.is_no_c_format and not draft.flags.is_c_format { return true }
-  passed = passed_to(draft) else return is_not_for_printf(draft)
-  every form in draft.translations {
-    printf.reads(form.text) is some(reads) and arguments.is_safe(passed, reads)
-  }
-}
-
-// Whether a program that uses this draft's originals can print each form that it may get from the
-// entry. With no plural it calls gettext, which only returns the first.
-pub spec fn cannot_crash_users_of(draft: Draft, entry: Entry) -> Bool {
-  if draft.flags.is_no_c_format and not draft.flags.is_c_format { return true }
-  passed = passed_to(draft) else return true
-  every at, form in entry.translations {
-    (at > 0 and draft.plural_id is none)
-      or (printf.reads(form) is some(reads) and arguments.is_safe(passed, reads))
-  }
-}
-
-// This is asked of an entry whose originals aren't both valid formats.
-spec fn is_not_for_printf(draft: Draft) -> Bool {
-  not draft.flags.is_c_format
-    and (draft.flags.is_other_format
-      or printf.parse(draft.id) is none
-      or printf.parse(draft.plural_id else []) is none)
-}
-
-// An entry that has to be accepted.
-pub spec fn is_good(draft: Draft, conventions: Conventions) -> Bool {
-  is_fit_to_show(draft)
-    and not draft.has_empty_key()
-    and (not conventions.is_ascii_only or draft.entry().is_ascii())
-    and (not conventions.is_utf8() or is_all_utf8(draft))
-    and originals_agree(draft)
-    and hides_no_placeholder(draft, conventions)
-}
-
-spec fn hides_no_placeholder(draft: Draft, conventions: Conventions) -> Bool {
-  if draft.flags.is_no_c_format and not draft.flags.is_c_format { return true }
-  passed_to(draft) is none or every form in draft.translations {
-    not wide_percent.is_unsafe(form.text, conventions.charset)
-      and not adds_spaced_errno(draft, form.text)
-  }
-}
-
-spec fn adds_spaced_errno(draft: Draft, form: [u8]) -> Bool {
-  printf.has_spaced_errno(form)
-    and not printf.has_spaced_errno(draft.id)
-    and not printf.has_spaced_errno(draft.plural_id else [])
-}
-
-spec fn is_all_utf8(draft: Draft) -> Bool {
-  is_utf8(draft.context else [])
-    and is_utf8(draft.id)
-    and is_utf8(draft.plural_id else [])
-    and every form in draft.translations { is_utf8(form.text) }
-}
-
-pub spec fn originals_agree(draft: Draft) -> Bool {
-  if draft.flags.is_no_c_format and not draft.flags.is_c_format { return true }
-  arguments.is_consistent(passed_to(draft) else [])
-}
-
-pub spec fn is_compared(draft: Draft) -> Bool {
-  (draft.flags.is_c_format or not draft.flags.is_no_c_format) and passed_to(draft) is not none
-}
-
-// Whether a draft's translation is also safe for another's originals, if those are compared.
-pub spec fn is_safe_for(draft: Draft, other: Draft, conventions: Conventions) -> Bool {
-  opaque
-
-  not is_compared(other) or every at, form in draft.translations {
-    (at > 0 and other.plural_id is none)
-      or is_safe_form(form.text, is_compared(draft), other, conventions)
-  }
-}
-
-pub spec fn is_safe_form(
-  form: [u8],
-  expands_macros: Bool,
-  other: Draft,
-  conventions: Conventions,
-) -> Bool {
-  opaque
-
-  passed_to(other) is some(passed)
-    and printf.reads(form) is some(reads)
-    and arguments.is_safe(passed, reads)
-    and (expands_macros or not reads_a_macro(reads))
-    and not wide_percent.is_unsafe(form, conventions.charset)
-    and not adds_spaced_errno(other, form)
-}
-
-pub proof fn is_safe_for_itself(draft: Draft, conventions: Conventions) {
-  require is_good(draft, conventions)
-
-  claim is_safe_for(draft, draft, conventions)
-}
 
 // Whether the advice gives a true reason to leave the entry out, and the line that it's true of.
 spec fn explains(reason: Advice, draft: Draft, conventions: Conventions) -> Bool {
@@ -137,10 +28,10 @@ spec fn explains(reason: Advice, draft: Draft, conventions: Conventions) -> Bool
       and not draft.entry().is_ascii()
       and (line == draft.line
         or any form in draft.translations { form.line == line and not form.text.is_ascii() })
-    :not_utf8 => not is_all_utf8(draft)
+    :not_utf8 => not good_entry.is_all_utf8(draft)
       and (line == draft.line
         or any form in draft.translations { form.line == line and not is_utf8(form.text) })
-    :bad_original(_) => line == draft.line and passed_to(draft) is none
+    :bad_original(_) => line == draft.line and good_entry.passed_to(draft) is none
     :bad_translation(_) => any form in draft.translations {
       form.line == line and printf.reads(form.text) is none
     }
@@ -148,9 +39,9 @@ spec fn explains(reason: Advice, draft: Draft, conventions: Conventions) -> Bool
       form.line == line and wide_percent.is_unsafe(form.text, conventions.charset)
     }
     :spaced_errno => any form in draft.translations {
-      form.line == line and adds_spaced_errno(draft, form.text)
+      form.line == line and good_entry.adds_spaced_errno(draft, form.text)
     }
-    :mismatch(_) => passed_to(draft) is some(passed)
+    :mismatch(_) => good_entry.passed_to(draft) is some(passed)
       and ((line == draft.line and not arguments.is_consistent(passed))
         or any form in draft.translations {
           form.line == line
@@ -161,27 +52,10 @@ spec fn explains(reason: Advice, draft: Draft, conventions: Conventions) -> Bool
   }
 }
 
-// What the two originals read, or none if either isn't a valid format.
-spec fn passed_to(draft: Draft) -> [Read]? {
-  (try printf.reads(draft.id)) + (try printf.reads(draft.plural_id else []))
-}
-
-// Whether the entry's placeholders are compared, and an original or a form has a macro.
-pub spec fn has_macros(draft: Draft) -> Bool {
-  if draft.flags.is_no_c_format and not draft.flags.is_c_format { return false }
-  passed = passed_to(draft) else return false
-  reads_a_macro(passed)
-    or any form in draft.translations { reads_a_macro(printf.reads(form.text) else []) }
-}
-
-spec fn reads_a_macro(reads: [Read]) -> Bool {
-  any each in reads { each.as_type is :macro(_) }
-}
-
 pub fn verdict(draft: Draft, conventions: Conventions) -> Verdict {
-  claim (result is :accepted(_)) == is_good(draft, conventions)
+  claim (result is :accepted(_)) == good_entry.is_good(draft, conventions)
   claim if result is :accepted(accepted) {
-    accepted.has_macros == has_macros(draft)
+    accepted.has_macros == good_entry.has_macros(draft)
       and every item in accepted.warnings { item.severity == :warning }
   }
 
@@ -231,9 +105,11 @@ fn line_where(draft: Draft, is_bad: pure fn([u8]) -> Bool) -> Size? {
 // Fails with the reason to leave the entry out.
 fn check_placeholders(draft: Draft, conventions: Conventions) -> Acceptance fails Advice {
   claim succeeds
-    == (cannot_crash(draft) and originals_agree(draft) and hides_no_placeholder(draft, conventions))
+    == (good_entry.cannot_crash(draft)
+      and good_entry.originals_agree(draft)
+      and good_entry.hides_no_placeholder(draft, conventions))
   claim if succeeds {
-    result.has_macros == has_macros(draft)
+    result.has_macros == good_entry.has_macros(draft)
       and every item in result.warnings { item.severity == :warning }
   }
 
@@ -286,7 +162,7 @@ pub spec fn Originals.accept(
 
   printf.reads(form) is some(reads)
     and @passed.accept(reads)
-    and (expands_macros or not reads_a_macro(reads))
+    and (expands_macros or not good_entry.reads_a_macro(reads))
     and not wide_percent.is_unsafe(form, conventions.charset)
     and (@have_spaced_errno or not printf.has_spaced_errno(form))
 }
@@ -294,7 +170,7 @@ pub spec fn Originals.accept(
 pub spec fn Originals.are_of(self, draft: Draft) -> Bool {
   opaque
 
-  passed_to(draft) is some(original)
+  good_entry.passed_to(draft) is some(original)
     and @passed.are_for(original)
     and @have_spaced_errno
       == (printf.has_spaced_errno(draft.id) or printf.has_spaced_errno(draft.plural_id else []))
@@ -310,7 +186,7 @@ pub proof fn Originals.accept_what_is_safe(
   require @are_of(draft)
 
   claim @accept(form, expands_macros, conventions)
-    == is_safe_form(form, expands_macros, draft, conventions)
+    == good_entry.is_safe_form(form, expands_macros, draft, conventions)
 }
 
 pub spec fn Originals.are_shared_by(self, one: Originals, other: Originals) -> Bool {
@@ -338,7 +214,10 @@ pub proof fn Originals.accept_what_both_do(
 
 // Returns none if a good entry isn't compared.
 pub fn originals_of(draft: Draft) -> Originals? {
-  claim if originals_agree(draft) { (result is not none) == is_compared(draft) }
+  claim if good_entry.originals_agree(draft) {
+    (result is not none) == good_entry.is_compared(draft)
+  }
+
   claim if result is some(originals) { originals.are_of(draft) }
 
   if draft.flags.is_no_c_format and not draft.flags.is_c_format { return none }

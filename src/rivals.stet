@@ -2,6 +2,7 @@
 // message, so they're paired off as in a knockout tournament, and a form is checked against all at
 // once.
 
+import ./good_entry
 import ./header { Conventions }
 import ./po { Draft }
 import ./review { Originals }
@@ -27,11 +28,13 @@ pub spec fn Rivals.are_of(self, drafts: [Draft]) -> Bool {
 
 // Takes the drafts at these positions that are compared.
 pub fn Rivals.new(drafts: [Draft], candidates: [Size]) -> Rivals {
-  proved require every at in candidates { at < drafts.size and review.originals_agree(drafts[at]) }
+  proved require every at in candidates {
+    at < drafts.size and good_entry.originals_agree(drafts[at])
+  }
 
   claim result.are_of(drafts)
   claim every at, draft in drafts {
-    result.positions.has(at) == (candidates.has(at) and review.is_compared(draft))
+    result.positions.has(at) == (candidates.has(at) and good_entry.is_compared(draft))
   }
 
   var positions = List<Size>(), nodes = List<Originals>()
@@ -73,7 +76,7 @@ pub proof fn Rivals.judge_as_their_drafts(
 
   claim every number, at in @positions {
     @accepts(number, form, expands_macros, conventions)
-      == review.is_safe_form(form, expands_macros, drafts[at], conventions)
+      == good_entry.is_safe_form(form, expands_macros, drafts[at], conventions)
   } by {
     @nodes[number].accept_what_is_safe(drafts[at], form, expands_macros, conventions)
   }

@@ -3,6 +3,7 @@
 import ./advice { Advice, left_out }
 import ./duplicates { clashes_on, is_eligible, is_first_eligible }
 import ./entry { Entry }
+import ./good_entry
 import ./header { Conventions }
 import ./plural_forms
 import ./po { Draft }
@@ -34,7 +35,7 @@ pub spec fn are_of_one_kind(
     any draft in drafts {
       is_eligible(draft, drafts, conventions)
         and entry == draft.entry()
-        and review.has_macros(draft) == has_macros
+        and good_entry.has_macros(draft) == has_macros
     }
   }
 }
@@ -67,7 +68,7 @@ pub proof fn bad_draft_costs_nothing(
   bad: Int,
   conventions: Conventions,
 ) {
-  require 0 <= bad < drafts.size, not review.is_good(drafts[bad], conventions)
+  require 0 <= bad < drafts.size, not good_entry.is_good(drafts[bad], conventions)
   require selection.is_from(drafts.without(bad), conventions)
 
   claim selection.is_from(drafts, conventions)
@@ -90,10 +91,10 @@ pub proof fn bad_draft_costs_nothing(
 pub spec fn crash_no_program(entries: [Entry], drafts: [Draft], conventions: Conventions) -> Bool {
   every entry in entries {
     every draft in drafts {
-      if review.is_good(draft, conventions)
+      if good_entry.is_good(draft, conventions)
           and draft.context == entry.context
           and draft.id == entry.id {
-        review.cannot_crash_users_of(draft, entry)
+        good_entry.cannot_crash_users_of(draft, entry)
       }
     }
   }
@@ -114,10 +115,10 @@ pub proof fn eligible_entries_crash_no_program(
 
   prove every at, entry in entries {
     every draft in drafts {
-      if review.is_good(draft, conventions)
+      if good_entry.is_good(draft, conventions)
           and draft.context == entry.context
           and draft.id == entry.id {
-        review.cannot_crash_users_of(draft, entry)
+        good_entry.cannot_crash_users_of(draft, entry)
       }
     }
   } by {
@@ -136,11 +137,11 @@ proof fn crashes_no_rival(
   require is_from_an_eligible_draft(written, drafts, conventions),
     plural_forms.is_filled(entry, written, count)
   require drafts.has(rival),
-    review.is_good(rival, conventions),
+    good_entry.is_good(rival, conventions),
     rival.context == entry.context,
     rival.id == entry.id
 
-  claim review.cannot_crash_users_of(rival, entry)
+  claim good_entry.cannot_crash_users_of(rival, entry)
 }
 
 // A draft's fate doesn't depend on any other's faults. If it's accepted, it's kept, unless another
