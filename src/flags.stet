@@ -11,6 +11,9 @@ pub data Flags {
   is_other_format: Bool = false,
 }
 
+// Whether the message never goes to printf. If it has both flags, it may.
+pub fn Flags.rule_out_printf(self) -> Bool { @is_no_c_format and not @is_c_format }
+
 const separators = ascii_set(", \t\r\u{b}\u{c}")
 
 pub fn Flags.add(edit self, list: [u8]) {

@@ -27,9 +27,14 @@ spec fn is_fit_to_show(draft: Draft) -> Bool {
     and cannot_crash(draft)
 }
 
+// If an entry has both flags, it's safer to compare it.
+spec fn is_let_off(draft: Draft) -> Bool {
+  draft.flags.is_no_c_format and not draft.flags.is_c_format
+}
+
 // Only a `no-c-format` flag, or an original that isn't meant for printf, lets an entry off.
 pub spec fn cannot_crash(draft: Draft) -> Bool {
-  if draft.flags.is_no_c_format and not draft.flags.is_c_format { return true }
+  if is_let_off(draft) { return true }
   passed = passed_to(draft) else return is_not_for_printf(draft)
   every form in draft.translations {
     printf.reads(form.text) is some(reads) and arguments.is_safe(passed, reads)
@@ -39,7 +44,7 @@ pub spec fn cannot_crash(draft: Draft) -> Bool {
 // Whether a program that uses this draft's originals can print each form that it may get from the
 // entry. With no plural it calls gettext, which only returns the first.
 pub spec fn cannot_crash_users_of(draft: Draft, entry: Entry) -> Bool {
-  if draft.flags.is_no_c_format and not draft.flags.is_c_format { return true }
+  if is_let_off(draft) { return true }
   passed = passed_to(draft) else return true
   every at, form in entry.translations {
     (at > 0 and draft.plural_id is none)
@@ -56,8 +61,7 @@ spec fn is_not_for_printf(draft: Draft) -> Bool {
 }
 
 pub spec fn hides_no_placeholder(draft: Draft, conventions: Conventions) -> Bool {
-  if draft.flags.is_no_c_format and not draft.flags.is_c_format { return true }
-  passed_to(draft) is none or every form in draft.translations {
+  not is_compared(draft) or every form in draft.translations {
     not wide_percent.is_unsafe(form.text, conventions.charset)
       and not adds_spaced_errno(draft, form.text)
   }
@@ -77,12 +81,11 @@ pub spec fn is_all_utf8(draft: Draft) -> Bool {
 }
 
 pub spec fn originals_agree(draft: Draft) -> Bool {
-  if draft.flags.is_no_c_format and not draft.flags.is_c_format { return true }
-  arguments.is_consistent(passed_to(draft) else [])
+  is_let_off(draft) or arguments.is_consistent(passed_to(draft) else [])
 }
 
 pub spec fn is_compared(draft: Draft) -> Bool {
-  (draft.flags.is_c_format or not draft.flags.is_no_c_format) and passed_to(draft) is not none
+  not is_let_off(draft) and passed_to(draft) is not none
 }
 
 // Whether a draft's translation is also safe for another's originals, if those are compared.
@@ -124,7 +127,7 @@ pub spec fn passed_to(draft: Draft) -> [Read]? {
 
 // Whether the entry's placeholders are compared, and an original or a form has a macro.
 pub spec fn has_macros(draft: Draft) -> Bool {
-  if draft.flags.is_no_c_format and not draft.flags.is_c_format { return false }
+  if is_let_off(draft) { return false }
   passed = passed_to(draft) else return false
   reads_a_macro(passed)
     or any form in draft.translations { reads_a_macro(printf.reads(form.text) else []) }

@@ -119,7 +119,7 @@ fn check_placeholders(draft: Draft, conventions: Conventions) -> Acceptance fail
 
   var warnings = List<Advice>()
   if draft.flags.is_other_format { warnings.push(warning(draft.line, :unchecked)) }
-  if draft.flags.is_no_c_format and not draft.flags.is_c_format { return Acceptance { warnings } }
+  if draft.flags.rule_out_printf() { return Acceptance { warnings } }
 
   original = original_reads(draft) catch fault {
     if is_for_printf(draft) { fail left_out(draft.line, :bad_original(fault)) }
@@ -220,7 +220,7 @@ pub fn originals_of(draft: Draft) -> Originals? {
 
   claim if result is some(originals) { originals.are_of(draft) }
 
-  if draft.flags.is_no_c_format and not draft.flags.is_c_format { return none }
+  if draft.flags.rule_out_printf() { return none }
 
   passed = arguments.passed_for(original_reads(draft)) catch _ { return none }
   Originals { passed, have_spaced_errno: has_spaced_errno(draft) }
