@@ -251,6 +251,10 @@ pub fn Arguments.are_all_shown(self, translation: [Read]) -> Bool {
   @by_number.is_empty() or translation.any(each => each.argument >= @by_number.size)
 }
 
+pub fn Arguments.have_a_macro(self) -> Bool {
+  @by_number.any((_, passed) => passed.as_type is :macro(_))
+}
+
 fn is_within(inner: Extent, outer: Extent) -> Bool {
   match outer {
     :whole => true

@@ -4,6 +4,7 @@
 import ./advice { Problem }
 import ./good_entry
 import ./header { Conventions }
+import ./originals
 import ./po { Draft }
 import ./review
 import ./rivals { Rivals }
@@ -238,7 +239,7 @@ fn clash(
     is_eligible(draft, drafts, conventions)
   }
 
-  expands_macros = review.originals_of(draft) is not none
+  expands_macros = originals.if_compared(draft) is not none
   for index, form in draft.translations {
     invariant every done in 0..index {
       every at, other in drafts {

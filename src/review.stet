@@ -1,10 +1,11 @@
 // Decides whether one entry's translation may go into the catalog.
 
-import ./advice { Advice, Problem, left_out, warning }
-import ./arguments { Arguments }
-import ./format { FormatFault, Read }
+import ./advice { Advice, left_out, warning }
+import ./arguments
+import ./format
 import ./good_entry
 import ./header { Conventions }
+import ./originals { Originals }
 import ./po { Draft }
 import ./printf
 import ./wide_percent
@@ -121,18 +122,15 @@ fn check_placeholders(draft: Draft, conventions: Conventions) -> Acceptance fail
   if draft.flags.is_other_format { warnings.push(warning(draft.line, :unchecked)) }
   if draft.flags.rule_out_printf() { return Acceptance { warnings } }
 
-  original = original_reads(draft) catch fault {
-    if is_for_printf(draft) { fail left_out(draft.line, :bad_original(fault)) }
+  originals = Originals(draft) catch problem {
+    // It may be something like "100%", a format for strftime, or Qt's "%n files".
+    if problem is :bad_original(_) and not is_for_printf(draft) {
+      return Acceptance { warnings: [warning(draft.line, :unchecked)] }
+    }
 
-    // It's something like "100%", a format for strftime, or Qt's "%n files".
-    return Acceptance { warnings: [warning(draft.line, :unchecked)] }
+    fail left_out(draft.line, problem)
   }
 
-  passed = arguments.passed_for(original) catch mismatch {
-    fail left_out(draft.line, :mismatch(mismatch))
-  }
-
-  originals = Originals { passed, have_spaced_errno: has_spaced_errno(draft) }
   var are_all_shown = false
   for form in draft.translations {
     reads = originals.check(form.text, conventions) catch problem {
@@ -146,125 +144,11 @@ fn check_placeholders(draft: Draft, conventions: Conventions) -> Acceptance fail
   if not are_all_shown { warnings.push(warning(draft.line, :unused_argument)) }
 
   // A safe form can only have a macro if an original does.
-  Acceptance { warnings, has_macros: original.any(each => each.as_type is :macro(_)) }
-}
-
-// What the originals of a compared entry allow a form to do.
-pub type Originals { passed: Arguments, have_spaced_errno: Bool }
-
-pub spec fn Originals.accept(
-  self,
-  form: [u8],
-  expands_macros: Bool,
-  conventions: Conventions,
-) -> Bool {
-  opaque
-
-  printf.reads(form) is some(reads)
-    and @passed.accept(reads)
-    and (expands_macros or not good_entry.reads_a_macro(reads))
-    and not wide_percent.is_unsafe(form, conventions.charset)
-    and (@have_spaced_errno or not printf.has_spaced_errno(form))
-}
-
-pub spec fn Originals.are_of(self, draft: Draft) -> Bool {
-  opaque
-
-  good_entry.passed_to(draft) is some(original)
-    and @passed.are_for(original)
-    and @have_spaced_errno
-      == (printf.has_spaced_errno(draft.id) or printf.has_spaced_errno(draft.plural_id else []))
-}
-
-pub proof fn Originals.accept_what_is_safe(
-  self,
-  draft: Draft,
-  form: [u8],
-  expands_macros: Bool,
-  conventions: Conventions,
-) {
-  require @are_of(draft)
-
-  claim @accept(form, expands_macros, conventions)
-    == good_entry.is_safe_form(form, expands_macros, draft, conventions)
-}
-
-pub spec fn Originals.are_shared_by(self, one: Originals, other: Originals) -> Bool {
-  opaque
-
-  @have_spaced_errno == (one.have_spaced_errno and other.have_spaced_errno) and every each: Read {
-    @passed.allow(each) == (one.passed.allow(each) and other.passed.allow(each))
-  }
-}
-
-pub proof fn Originals.accept_what_both_do(
-  self,
-  one: Originals,
-  other: Originals,
-  form: [u8],
-  expands_macros: Bool,
-  conventions: Conventions,
-) {
-  require @are_shared_by(one, other)
-
-  claim @accept(form, expands_macros, conventions)
-    == (one.accept(form, expands_macros, conventions)
-      and other.accept(form, expands_macros, conventions))
-}
-
-// Returns none if a good entry isn't compared.
-pub fn originals_of(draft: Draft) -> Originals? {
-  claim if good_entry.originals_agree(draft) {
-    (result is not none) == good_entry.is_compared(draft)
-  }
-
-  claim if result is some(originals) { originals.are_of(draft) }
-
-  if draft.flags.rule_out_printf() { return none }
-
-  passed = arguments.passed_for(original_reads(draft)) catch _ { return none }
-  Originals { passed, have_spaced_errno: has_spaced_errno(draft) }
-}
-
-// Returns what two entries both allow.
-pub fn Originals.shared_with(self, other: Originals) -> Originals {
-  claim result.are_shared_by(self, other)
-
-  Originals {
-    passed: @passed.shared_with(other.passed),
-    have_spaced_errno: @have_spaced_errno and other.have_spaced_errno,
-  }
-}
-
-// Returns what the form reads, or fails with the reason that it isn't safe.
-fn Originals.check(self, form: [u8], conventions: Conventions) -> List<Read> fails Problem {
-  reads = format.reads(form) catch fault { fail :bad_translation(fault) }
-  if @passed.mismatch(reads) is some(mismatch) { fail :mismatch(mismatch) }
-  if wide_percent.is_unsafe(form, conventions.charset) { fail :wide_percent }
-  if not @have_spaced_errno and format.has_spaced_errno(form) { fail :spaced_errno }
-  reads
-}
-
-// Whether another entry's form is safe. If that entry isn't compared, its macros reach printf as
-// they're written, and printf doesn't understand them.
-pub fn Originals.allow(self, form: [u8], expands_macros: Bool, conventions: Conventions) -> Bool {
-  claim result == @accept(form, expands_macros, conventions)
-
-  reads = @check(form, conventions) catch _ { return false }
-  expands_macros or not reads.any(each => each.as_type is :macro(_))
-}
-
-fn has_spaced_errno(draft: Draft) -> Bool {
-  format.has_spaced_errno(draft.id) or format.has_spaced_errno(draft.plural_id else [])
+  Acceptance { warnings, has_macros: originals.passed.have_a_macro() }
 }
 
 fn is_for_printf(draft: Draft) -> Bool {
   if draft.flags.is_c_format { return true }
   if draft.flags.is_other_format { return false }
   format.is_format(draft.id) and format.is_format(draft.plural_id else [])
-}
-
-// The program passes the same arguments whichever form is chosen, and the singular often has fewer.
-fn original_reads(draft: Draft) -> List<Read> fails FormatFault {
-  format.reads(draft.id) + format.reads(draft.plural_id else [])
 }

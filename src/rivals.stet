@@ -4,8 +4,8 @@
 
 import ./good_entry
 import ./header { Conventions }
+import ./originals { Originals }
 import ./po { Draft }
-import ./review { Originals }
 
 pub type Rivals {
   // Where the entries are among the file's drafts.
@@ -39,7 +39,7 @@ pub fn Rivals.new(drafts: [Draft], candidates: [Size]) -> Rivals {
 
   var positions = List<Size>(), nodes = List<Originals>()
   for at in candidates {
-    nodes.push(review.originals_of(drafts[at]) else continue)
+    nodes.push(originals.if_compared(drafts[at]) else continue)
     positions.push(at)
   }
 
