@@ -156,7 +156,7 @@ pub fn passed_for(original: [Read]) -> Arguments fails Mismatch {
 }
 
 // Whether printf may make this read, so long as no argument before it is skipped.
-pub spec fn Arguments.allow(self, each: Read) -> Bool {
+pub spec fn Arguments.allow_read(self, each: Read) -> Bool {
   @by_number.get(each.argument) is some(passed)
     and passed.as_type == each.as_type
     and @can_reach(each.argument, each.extent)
@@ -166,7 +166,7 @@ pub spec fn Arguments.allow(self, each: Read) -> Bool {
 // Reordering, repeating and leaving off the last arguments are all allowed.
 pub spec fn Arguments.accept(self, translation: [Read]) -> Bool {
   every each in translation {
-    @allow(each)
+    @allow_read(each)
       and (each.argument <= 1 or any before in translation { before.argument == each.argument - 1 })
   }
 }
@@ -178,7 +178,9 @@ fn Arguments.can_reach(self, argument: Int, extent: Extent) -> Bool {
 
 // Returns what two programs both pass.
 pub fn Arguments.shared_with(self, other: Arguments) -> Arguments {
-  claim every each: Read { result.allow(each) == (@allow(each) and other.allow(each)) }
+  claim every each: Read {
+    result.allow_read(each) == (@allow_read(each) and other.allow_read(each))
+  }
 
   var by_number = Map<Int, Read>()
   for number, mine in @by_number {

@@ -2,6 +2,7 @@
 // whose originals differ. A program may use any of them, so the translation has to be safe for all.
 
 import ./advice { Problem }
+import ./form { Form }
 import ./good_entry
 import ./header { Conventions }
 import ./originals
@@ -240,18 +241,22 @@ fn clash(
   }
 
   expands_macros = originals.if_compared(draft) is not none
-  for index, form in draft.translations {
+  for index, translation in draft.translations {
     invariant every done in 0..index {
       every at, other in drafts {
         if all.positions.has(at) and (done == 0 or other.plural_id is not none) {
-          good_entry.is_safe_form(draft.translations[done].text, expands_macros, other, conventions)
+          good_entry.is_safe_form(
+            good_entry.form_of(draft, draft.translations[done], conventions),
+            other,
+          )
         }
       }
     }
 
+    form = Form { text: translation.text, charset: conventions.charset, expands_macros }
     asked = if index == 0 { all } else { plurals }
-    proof asked.judge_as_their_drafts(drafts, form.text, expands_macros, conventions)
-    if asked.objector(form.text, expands_macros, conventions) is some(number) {
+    proof asked.judge_as_their_drafts(drafts, form)
+    if asked.objector(form) is some(number) {
       at = asked.positions[number]
       prove not good_entry.is_safe_for(draft, drafts[at], conventions)
       return drafts[at].line

@@ -2,9 +2,10 @@
 
 import ./arguments
 import ./entry { Entry }
+import ./form { Form }
 import ./format { Read }
 import ./header { Conventions }
-import ./po { Draft }
+import ./po { Draft, Translation }
 import ./printf
 import ./wide_percent
 
@@ -93,25 +94,23 @@ pub spec fn is_safe_for(draft: Draft, other: Draft, conventions: Conventions) ->
   opaque
 
   not is_compared(other) or every at, form in draft.translations {
-    (at > 0 and other.plural_id is none)
-      or is_safe_form(form.text, is_compared(draft), other, conventions)
+    (at > 0 and other.plural_id is none) or is_safe_form(form_of(draft, form, conventions), other)
   }
 }
 
-pub spec fn is_safe_form(
-  form: [u8],
-  expands_macros: Bool,
-  other: Draft,
-  conventions: Conventions,
-) -> Bool {
+pub spec fn form_of(draft: Draft, translation: Translation, conventions: Conventions) -> Form {
+  Form { text: translation.text, charset: conventions.charset, expands_macros: is_compared(draft) }
+}
+
+pub spec fn is_safe_form(form: Form, other: Draft) -> Bool {
   opaque
 
   passed_to(other) is some(passed)
-    and printf.reads(form) is some(reads)
+    and printf.reads(form.text) is some(reads)
     and arguments.is_safe(passed, reads)
-    and (expands_macros or not reads_a_macro(reads))
-    and not wide_percent.is_unsafe(form, conventions.charset)
-    and not adds_spaced_errno(other, form)
+    and (form.expands_macros or not reads_a_macro(reads))
+    and not wide_percent.is_unsafe(form.text, form.charset)
+    and not adds_spaced_errno(other, form.text)
 }
 
 pub proof fn is_safe_for_itself(draft: Draft, conventions: Conventions) {

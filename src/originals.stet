@@ -3,9 +3,9 @@
 
 import ./advice { Problem }
 import ./arguments { Arguments }
+import ./form { Form }
 import ./format { FormatFault, Read }
 import ./good_entry
-import ./header { Conventions }
 import ./po { Draft }
 import ./printf
 import ./wide_percent
@@ -40,22 +40,21 @@ pub fn if_compared(draft: Draft) -> Originals? {
   Originals(draft) catch _ { return none }
 }
 
-// Returns what the form reads, or fails with the reason that it isn't safe.
-pub fn Originals.check(self, form: [u8], conventions: Conventions) -> List<Read> fails Problem {
-  reads = format.reads(form) catch fault { fail :bad_translation(fault) }
+// Returns what a form reads, or fails with the reason that it isn't safe.
+pub fn Originals.check(self, text: [u8], charset: [u8]) -> List<Read> fails Problem {
+  reads = format.reads(text) catch fault { fail :bad_translation(fault) }
   if @passed.mismatch(reads) is some(mismatch) { fail :mismatch(mismatch) }
-  if wide_percent.is_unsafe(form, conventions.charset) { fail :wide_percent }
-  if not @have_spaced_errno and format.has_spaced_errno(form) { fail :spaced_errno }
+  if wide_percent.is_unsafe(text, charset) { fail :wide_percent }
+  if not @have_spaced_errno and format.has_spaced_errno(text) { fail :spaced_errno }
   reads
 }
 
-// Whether another entry's form is safe. If that entry isn't compared, its macros reach printf as
-// they're written, and printf doesn't understand them.
-pub fn Originals.allow(self, form: [u8], expands_macros: Bool, conventions: Conventions) -> Bool {
-  claim result == @accept(form, expands_macros, conventions)
+// Whether another entry's form is safe.
+pub fn Originals.can_take(self, form: Form) -> Bool {
+  claim result == @accept(form)
 
-  reads = @check(form, conventions) catch _ { return false }
-  expands_macros or not reads.any(each => each.as_type is :macro(_))
+  reads = @check(form.text, form.charset) catch _ { return false }
+  form.expands_macros or not reads.any(each => each.as_type is :macro(_))
 }
 
 // Returns what two entries both allow.
@@ -77,53 +76,33 @@ pub spec fn Originals.are_of(self, draft: Draft) -> Bool {
       == (printf.has_spaced_errno(draft.id) or printf.has_spaced_errno(draft.plural_id else []))
 }
 
-pub spec fn Originals.accept(
-  self,
-  form: [u8],
-  expands_macros: Bool,
-  conventions: Conventions,
-) -> Bool {
+// What `can_take` has to answer.
+pub spec fn Originals.accept(self, form: Form) -> Bool {
   opaque
 
-  printf.reads(form) is some(reads)
+  printf.reads(form.text) is some(reads)
     and @passed.accept(reads)
-    and (expands_macros or not good_entry.reads_a_macro(reads))
-    and not wide_percent.is_unsafe(form, conventions.charset)
-    and (@have_spaced_errno or not printf.has_spaced_errno(form))
+    and (form.expands_macros or not good_entry.reads_a_macro(reads))
+    and not wide_percent.is_unsafe(form.text, form.charset)
+    and (@have_spaced_errno or not printf.has_spaced_errno(form.text))
 }
 
 pub spec fn Originals.are_shared_by(self, one: Originals, other: Originals) -> Bool {
   opaque
 
   @have_spaced_errno == (one.have_spaced_errno and other.have_spaced_errno) and every each: Read {
-    @passed.allow(each) == (one.passed.allow(each) and other.passed.allow(each))
+    @passed.allow_read(each) == (one.passed.allow_read(each) and other.passed.allow_read(each))
   }
 }
 
-pub proof fn Originals.accept_what_is_safe(
-  self,
-  draft: Draft,
-  form: [u8],
-  expands_macros: Bool,
-  conventions: Conventions,
-) {
+pub proof fn Originals.accept_what_is_safe(self, draft: Draft, form: Form) {
   require @are_of(draft)
 
-  claim @accept(form, expands_macros, conventions)
-    == good_entry.is_safe_form(form, expands_macros, draft, conventions)
+  claim @accept(form) == good_entry.is_safe_form(form, draft)
 }
 
-pub proof fn Originals.accept_what_both_do(
-  self,
-  one: Originals,
-  other: Originals,
-  form: [u8],
-  expands_macros: Bool,
-  conventions: Conventions,
-) {
+pub proof fn Originals.accept_what_both_do(self, one: Originals, other: Originals, form: Form) {
   require @are_shared_by(one, other)
 
-  claim @accept(form, expands_macros, conventions)
-    == (one.accept(form, expands_macros, conventions)
-      and other.accept(form, expands_macros, conventions))
+  claim @accept(form) == (one.accept(form) and other.accept(form))
 }

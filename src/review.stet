@@ -133,7 +133,7 @@ fn check_placeholders(draft: Draft, conventions: Conventions) -> Acceptance fail
 
   var are_all_shown = false
   for form in draft.translations {
-    reads = originals.check(form.text, conventions) catch problem {
+    reads = originals.check(form.text, conventions.charset) catch problem {
       fail left_out(form.line, problem)
     }
 

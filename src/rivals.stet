@@ -2,8 +2,8 @@
 // message, so they're paired off as in a knockout tournament, and a form is checked against all at
 // once.
 
+import ./form { Form }
 import ./good_entry
-import ./header { Conventions }
 import ./originals { Originals }
 import ./po { Draft }
 
@@ -55,80 +55,55 @@ pub fn Rivals.new(drafts: [Draft], candidates: [Size]) -> Rivals {
   Rivals { positions, nodes }
 }
 
-pub spec fn Rivals.accepts(
-  self,
-  number: Int,
-  form: [u8],
-  expands_macros: Bool,
-  conventions: Conventions,
-) -> Bool {
-  0 <= number < @nodes.size and @nodes[number].accept(form, expands_macros, conventions)
+pub spec fn Rivals.accepts(self, number: Int, form: Form) -> Bool {
+  0 <= number < @nodes.size and @nodes[number].accept(form)
 }
 
-pub proof fn Rivals.judge_as_their_drafts(
-  self,
-  drafts: [Draft],
-  form: [u8],
-  expands_macros: Bool,
-  conventions: Conventions,
-) {
+pub proof fn Rivals.judge_as_their_drafts(self, drafts: [Draft], form: Form) {
   require @are_of(drafts)
 
   claim every number, at in @positions {
-    @accepts(number, form, expands_macros, conventions)
-      == good_entry.is_safe_form(form, expands_macros, drafts[at], conventions)
+    @accepts(number, form) == good_entry.is_safe_form(form, drafts[at])
   } by {
-    @nodes[number].accept_what_is_safe(drafts[at], form, expands_macros, conventions)
+    @nodes[number].accept_what_is_safe(drafts[at], form)
   }
 }
 
 // Returns the number of an entry that the form isn't safe for.
-pub fn Rivals.objector(self, form: [u8], expands_macros: Bool, conventions: Conventions) -> Size? {
+pub fn Rivals.objector(self, form: Form) -> Size? {
   claim if result is some(number) {
-    number < @positions.size and not @accepts(number, form, expands_macros, conventions)
+    number < @positions.size and not @accepts(number, form)
   } else {
-    every number in 0..@positions.size { @accepts(number, form, expands_macros, conventions) }
+    every number in 0..@positions.size { @accepts(number, form) }
   }
 
-  if (try @nodes.last()).allow(form, expands_macros, conventions) {
-    proof @last_speaks_for_all(0, form, expands_macros, conventions)
+  if (try @nodes.last()).can_take(form) {
+    proof @last_speaks_for_all(0, form)
     return none
   }
 
   var at = @nodes.size - 1
   while at >= @positions.size {
     // If a node refuses the form, so does one of the two that it came from.
-    invariant 0 <= at < @nodes.size and not @accepts(at, form, expands_macros, conventions)
+    invariant 0 <= at < @nodes.size and not @accepts(at, form)
     decreases at
 
     first = 2 * (at - @positions.size)
-    proof @nodes[at].accept_what_both_do(
-      @nodes[first],
-      @nodes[first + 1],
-      form,
-      expands_macros,
-      conventions,
-    )
-    at = if @nodes[first].allow(form, expands_macros, conventions) { first + 1 } else { first }
+    proof @nodes[at].accept_what_both_do(@nodes[first], @nodes[first + 1], form)
+    at = if @nodes[first].can_take(form) { first + 1 } else { first }
   }
 
   at
 }
 
-proof fn Rivals.last_speaks_for_all(
-  self,
-  start: Int,
-  form: [u8],
-  expands_macros: Bool,
-  conventions: Conventions,
-) {
-  require 0 <= start < @nodes.size, @accepts(@nodes.size - 1, form, expands_macros, conventions)
+proof fn Rivals.last_speaks_for_all(self, start: Int, form: Form) {
+  require 0 <= start < @nodes.size, @accepts(@nodes.size - 1, form)
   decreases @nodes.size - start
 
-  claim every at in start..@nodes.size { @accepts(at, form, expands_macros, conventions) }
+  claim every at in start..@nodes.size { @accepts(at, form) }
 
   if start == @nodes.size - 1 { return }
-  @last_speaks_for_all(start + 1, form, expands_macros, conventions)
+  @last_speaks_for_all(start + 1, form)
   pair = start / 2
-  prove @accepts(@positions.size + pair, form, expands_macros, conventions)
+  prove @accepts(@positions.size + pair, form)
 }
