@@ -1,7 +1,7 @@
 // What the translator is told.
 
 import ./arguments { Mismatch }
-import ./fields { SyntaxFault }
+import ./faults { SyntaxFault }
 import ./format { FormatFault }
 
 pub type Problem =

@@ -2,7 +2,8 @@
 // only the first side, and those below only the last, so part of an entry could pass for the whole.
 // A side can hold conflicts of its own, and those at its start or its end share its surroundings.
 
-import ./fields { Fault, Field, Marker, are_plain }
+import ./faults { Fault }
+import ./fields { Field, Marker, are_plain }
 import ./flags { Flags }
 
 // Gives a fault or a flag to each field where a conflict parts an entry from the rest of its lines.

@@ -1,42 +1,10 @@
 // Splits a PO file into fields, each of which is a keyword with its strings. A fault never reaches
 // past the end of its line, so the rest of the file is read as usual.
 
-import ./entry { context_end, is_plain }
+import ./entry { is_plain }
+import ./faults { Fault, SyntaxFault }
 import ./flags { Flags }
-
-pub table SyntaxFault | message: Str {
-  unclosed_string     | "a string has no closing quote"
-  unopened_string     | "a string has no opening quote"
-  text_after_string   | `text follows a string's closing quote (write \" for a quote inside it)`
-  bad_escape          | `a string has an unknown escape (write \\ for a backslash)`
-  reserved_byte       | "a string has byte 0 or 4, which catalogs use as separators"
-  missing_string      | "a keyword has no string after it"
-  unknown_keyword     | "a keyword isn't msgctxt, msgid, msgid_plural, msgstr or msgstr[N]"
-  stray_line          | "a line isn't a comment, a keyword or a string"
-  missing_id          | "there's no msgid before this line"
-  missing_translation | "this entry has no msgstr"
-  needs_index         | "a message with a msgid_plural needs msgstr[0], msgstr[1] and so on"
-  needs_plural        | "msgstr[N] is only for a message with a msgid_plural"
-  wrong_index         | "plural forms have to be numbered in order, from 0"
-  repeated_id         | "this entry already has a msgid"
-}
-
-pub data Fault { line: Size, kind: SyntaxFault }
-
-pub type Keyword =
-  | context
-  | id
-  | plural_id
-  | translation
-  | form(Int)
-  | misspelled
-  // Strings with no keyword, which a blank line or a comment parts from the field before them.
-  | continuation
-
-// Whether only an entry's first fields, up to its first translation, have this keyword.
-fn Keyword.opens_entry(self) -> Bool {
-  self is :context | :id | :plural_id | :translation | :form(0)
-}
+import ./tokens { Keyword }
 
 // What lies between a field and the one before it.
 pub data Gap {
@@ -95,8 +63,6 @@ pub data Marker {
 pub data Scan { fields: List<Field> = [], stray_lines: List<Size> = [], markers: List<Marker> = [] }
 
 const byte_order_mark: [u8] = [0xef, 0xbb, 0xbf]
-const keyword_bytes = ascii_set_where(c => c is 'a'..='z' | '0'..='9' | '_' | '[' | ']')
-const string_stops = ascii_set(`"\`)
 
 pub spec fn are_plain(all: [Field]) -> Bool {
   every field in all { is_plain(field.text else []) }
@@ -138,14 +104,14 @@ fn Scanner.read_line(edit self, line: [u8], number: Size) {
     if rest[0] == '#' { return @read_comment(rest) }
 
     if rest[0] == '"' {
-      (text, size) = read_strings(rest) catch kind {
+      (text, size) = tokens.read_strings(rest) catch kind {
         if rest.size == line.size { return @read_faulty_line(line, kind, number) }
         return @add_fault(kind, number)
       }
 
       @add_text(text, number)
       rest = rest[size..]
-    } else if read_keyword(rest) is some((keyword, size)) {
+    } else if tokens.read_keyword(rest) is some((keyword, size)) {
       @begin_field(keyword, number)
       rest = rest[size..].trim_start()
     } else if rest.size < line.size {
@@ -212,7 +178,7 @@ fn Scanner.is_damaged_opening(self, line: [u8]) -> Bool {
   // Straight after a field, "msg" could just as well be the start of a msgstr.
   if "msgctxt".bytes.starts_with(line) { return line.size > "msg".size or not @follows_field }
 
-  (word, rest) = line.cut_in(spaces)
+  (word, rest) = line.cut_in(tokens.spaces)
   quote_count(rest else []) == (if word.has('"') { 2 } else { 0 })
     and (resembles(word, "msgctxt") or resembles(word, "msgid"))
 }
@@ -325,133 +291,4 @@ fn Scanner.note_slip(edit self, line: Size) {
   if @follows_field and edit @found.fields.last() is some(field) {
     if field.line < line and field.slip_line is none { field.slip_line = line }
   }
-}
-
-// Returns the keyword that `text` starts with, and its size.
-fn read_keyword(text: [u8]) -> (Keyword, Size)? {
-  claim if result is some((_, size)) { 0 < size <= text.size }
-
-  if read_form_keyword(text) is some((index, size)) { return (:form(index), size) }
-
-  word = text[..text.skip(0, keyword_bytes)]
-  keyword: Keyword = match word {
-    "msgctxt" => :context
-    "msgid" => :id
-    "msgid_plural" => :plural_id
-    "msgstr" => :translation
-    else => return none
-  }
-
-  (keyword, word.size)
-}
-
-const spaces = ascii_set(" \t")
-const decimal_digits = ascii_set("0123456789")
-
-// Returns the N of the msgstr[N] that `text` starts with, and that keyword's size.
-fn read_form_keyword(text: [u8]) -> (Int, Size)? {
-  claim if result is some((_, size)) { 0 < size <= text.size }
-
-  after_name = try text.strip_prefix("msgstr")
-  inside = try skip_spaces(after_name).strip_prefix("[")
-  number = skip_spaces(inside)
-  digits = number.skip(0, decimal_digits)
-  rest = try skip_spaces(number[digits..]).strip_prefix("]")
-  if rest.skip(0, keyword_bytes) > 0 { return none }
-
-  (try number[..digits].parse_digits(10), text.size - rest.size)
-}
-
-fn skip_spaces(text: [u8]) -> [u8] {
-  claim result.size <= text.size
-
-  text[text.skip(0, spaces)..]
-}
-
-// Joins the strings that `text` starts with, and returns them with their size in `text`. It gives
-// all or nothing, since what comes before a misplaced quote is only part of what was meant.
-fn read_strings(text: [u8]) -> (List<u8>, Size) fails SyntaxFault {
-  require text.size > 0
-
-  claim if succeeds { 0 < result.1 <= text.size and is_plain(result.0) }
-
-  (first, first_size) = read_string(text)
-  var joined = first, rest = text[first_size..].trim_start()
-  while rest.first() == '"' {
-    (next, size) = read_string(rest)
-    joined.extend(next)
-    rest = rest[size..].trim_start()
-  }
-
-  if not rest.is_empty() and rest[0] != '#' and read_keyword(rest) is none {
-    fail :text_after_string
-  }
-
-  // In "a "#b" c", what looks like a comment is the rest of the string.
-  if comment_after_keywords(rest) is some(comment) and comment.has('"') { fail :text_after_string }
-
-  (joined, text.size - rest.size)
-}
-
-// Returns the comment that ends a line, if nothing but keywords comes before it in `text`.
-fn comment_after_keywords(text: [u8]) -> [u8]? {
-  var rest = text
-  while read_keyword(rest) is some((_, size)) { rest = rest[size..].trim_start() }
-  rest.strip_prefix("#")
-}
-
-// Decodes the quoted string that `text` starts with, and returns it with its size in `text`.
-fn read_string(text: [u8]) -> (List<u8>, Size) fails SyntaxFault {
-  require text.size > 0
-
-  claim if succeeds { 0 < result.1 <= text.size and is_plain(result.0) }
-
-  var decoded = List<u8>(), at = 1
-  loop {
-    run = text[at..].find_in(string_stops) else fail :unclosed_string
-    decoded.extend(text[at..at + run])
-    at += run + 1
-    if text[at - 1] == '"' { break }
-
-    (byte, size) = read_escape(text[at..])
-    decoded.push(byte)
-    at += size
-  }
-
-  if decoded.has(0) or decoded.has(context_end) { fail :reserved_byte }
-  (decoded, at)
-}
-
-const octal_digits = ascii_set("01234567")
-const hex_digits = ascii_set("0123456789abcdefABCDEF")
-
-// Returns the byte that an escape stands for, and the escape's size. `text` follows the backslash.
-fn read_escape(text: [u8]) -> (u8, Size) fails SyntaxFault {
-  claim if succeeds { result.1 <= text.size }
-
-  letter = text.first() else fail :unclosed_string
-  match letter {
-    '"' | '\\' | '\'' | '?' => (letter, 1)
-    'a' => (7, 1)
-    'b' => (8, 1)
-    't' => (9, 1)
-    'n' => (10, 1)
-    'v' => (11, 1)
-    'f' => (12, 1)
-    'r' => (13, 1)
-    'x' => {
-      end = text.skip(1, hex_digits)
-      (byte_of(text[1..end], 16), end)
-    }
-    else => {
-      end = text.first_items(3).skip(0, octal_digits)
-      (byte_of(text[..end], 8), end)
-    }
-  }
-}
-
-fn byte_of(digits: [u8], radix: Int) -> u8 fails SyntaxFault {
-  require 2 <= radix <= 36
-
-  u8.of(digits.parse_digits(radix) else fail :bad_escape) else fail :bad_escape
 }

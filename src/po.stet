@@ -3,8 +3,10 @@
 
 import ./conflicts
 import ./entry { Entry, is_plain, key_of }
-import ./fields { Fault, Field, Keyword, SyntaxFault }
+import ./faults { Fault, SyntaxFault }
+import ./fields { Field }
 import ./flags { Flags }
+import ./tokens { Keyword }
 
 // `holes` has the places in the text where a faulty line's words are missing.
 pub data Translation { line: Size, text: List<u8>, holes: List<Int> = [] }
