@@ -3,8 +3,9 @@
 // A side can hold conflicts of its own, and those at its start or its end share its surroundings.
 
 import ./faults { Fault }
-import ./fields { Field, Marker, are_plain }
+import ./fields { Field, are_plain }
 import ./flags { Flags }
+import ./markers { Marker, paired_up }
 
 // Gives a fault or a flag to each field where a conflict parts an entry from the rest of its lines.
 pub fn mark_cuts(edit all: List<Field>, markers: [Marker]) {
@@ -13,45 +14,6 @@ pub fn mark_cuts(edit all: List<Field>, markers: [Marker]) {
   paired = paired_up(markers, all.size)
   mark_lost_starts(edit all, paired)
   mark_lost_ends(edit all, paired)
-}
-
-// Leaves out the markers that are in no conflict, and puts each last marker that was lost as far
-// down as it can have been.
-fn paired_up(markers: [Marker], field_count: Size) -> List<Marker> {
-  // `undivided` has the depth of each open conflict that's still waiting for its divider.
-  var paired = List<Marker>(), undivided = List<Int>(), depth = 0
-  for marker in markers {
-    if marker.kind is :start {
-      depth += 1
-      undivided.push(depth)
-    } else if depth == 0 {
-      continue
-    } else if marker.kind is :end {
-      if undivided.last() == depth { _ = undivided.pop() }
-      depth -= 1
-    } else if undivided.last() is some(owner) {
-      // Any conflict inside that one has had its divider, so it must have ended.
-      while depth > owner {
-        paired.push(Marker { ..marker, kind: :end, is_lost: true })
-        depth -= 1
-      }
-
-      if marker.kind is :divider { _ = undivided.pop() }
-    }
-
-    paired.push(marker)
-  }
-
-  // A first marker with no divider has no last side to be in doubt about.
-  last = markers.last() else return paired
-  while depth > 0 {
-    is_divided = undivided.last() != depth
-    if not is_divided { _ = undivided.pop() }
-    paired.push(Marker { ..last, kind: :end, next_field: field_count, is_lost: is_divided })
-    depth -= 1
-  }
-
-  paired
 }
 
 // A side of a conflict, seen from above.
