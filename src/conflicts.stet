@@ -6,14 +6,15 @@ import ./faults { Fault }
 import ./fields { Field, are_plain }
 import ./flags { Flags }
 import ./markers { Marker, paired_up }
+import ./sequels { Sequel }
 
 // Gives a fault or a flag to each field where a conflict parts an entry from the rest of its lines.
 pub fn mark_cuts(edit all: List<Field>, markers: [Marker]) {
   claim if are_plain(old all) { are_plain(all) }
 
   paired = paired_up(markers, all.size)
-  mark_lost_starts(edit all, paired)
-  mark_lost_ends(edit all, paired)
+  mark_cut_starts(edit all, paired)
+  mark_cut_ends(edit all, paired)
 }
 
 // A side of a conflict, seen from above.
@@ -27,7 +28,7 @@ data Start {
 }
 
 // Each side begins with whatever was just above its conflict.
-fn mark_lost_starts(edit all: List<Field>, markers: [Marker]) {
+fn mark_cut_starts(edit all: List<Field>, markers: [Marker]) {
   claim if are_plain(old all) { are_plain(all) }
 
   var open = List<Start>(), opening: Size = 0
@@ -70,83 +71,37 @@ fn Start.flags_for(self, line: Size, written: Flags) -> Flags {
   flags
 }
 
-// Which translations some lines could be the rest of: any, or one that stops short of a form.
-data Sequel { follows_any: Bool = false, last_form: Int = 0 }
-
-fn Sequel.merge(edit self, other: Sequel) {
-  @follows_any = @follows_any or other.follows_any
-  @last_form = max(@last_form, other.last_form)
-}
-
-// What could follow a last marker that was just above this field, or between its lines.
-fn sequel_in(field: Field) -> Sequel {
-  is_wrapped = field.first_line_size < (field.text else []).size
-  match field.keyword {
-    :continuation => Sequel { follows_any: true }
-    :translation => Sequel { follows_any: is_wrapped }
-    :form(index) => Sequel { follows_any: is_wrapped, last_form: index }
-    :context | :id | :plural_id | :misspelled => Sequel {}
-  }
-}
-
-fn Sequel.follows(self, field: Field) -> Bool {
-  @follows_any or match field.keyword {
-    :form(index) => index < @last_form
-    :continuation => 0 < @last_form
-    :context | :id | :plural_id | :translation | :misspelled => false
-  }
-}
-
 // A side of a conflict, seen from below.
 data End {
   // The marker below the side.
   marker: Marker,
   // What's just below the conflict.
   below: Sequel,
-  // Whether the conflict may have ended anywhere in its last side.
-  is_in_doubt: Bool,
-  // What's in the conflict, from here down.
-  inside: Sequel = Sequel {},
 }
 
 // Each side goes on with whatever is just below its conflict.
-fn mark_lost_ends(edit all: List<Field>, markers: [Marker]) {
+fn mark_cut_ends(edit all: List<Field>, markers: [Marker]) {
   claim if are_plain(old all) { are_plain(all) }
 
-  var open = List<End>(), unread = all.size
-  for marker in reverse markers {
-    if edit open.last() is some(side) {
-      for field in all.slice(marker.next_field, unread) else [] {
-        side.inside.merge(sequel_in(field))
-      }
-    }
-
-    unread = marker.next_field
+  doubtful = sequels.of_doubtful_sides(all, markers)
+  var open = List<End>()
+  for at, marker in reverse markers {
     if marker.kind is :end {
       follows_any = all.get(marker.next_field)?.keyword is some(:continuation | :form(_))
-      var end = End { marker, below: Sequel { follows_any }, is_in_doubt: marker.is_lost }
-      if open.last() is some(outer) {
-        if outer.marker.next_field == marker.next_field { end.below = outer.below }
-
-        // This marker may be the outer conflict's, and the lost one this conflict's.
-        if outer.is_in_doubt and outer.marker.kind is :end { end.is_in_doubt = true }
+      var end = End { marker, below: Sequel { follows_any } }
+      if open.last() is some(outer) and outer.marker.next_field == marker.next_field {
+        end.below = outer.below
       }
 
       open.push(end)
     } else if open.pop() is some(side) {
-      var below = side.below
-      if side.marker.kind is :end {
-        if side.is_in_doubt { below.merge(side.inside) }
-      } else if marker.next_field < side.marker.next_field
-          and edit all.get(side.marker.next_field - 1) is some(field)
-          and below.follows(field) {
-        spoil(edit field, side.marker)
+      is_cut_off = side.marker.kind is not :end and marker.next_field < side.marker.next_field
+      if is_cut_off and edit all.get(side.marker.next_field - 1) is some(field) {
+        if side.below.follows(field) { spoil(edit field, side.marker) }
       }
 
       if marker.kind is not :start {
-        open.push(End { ..side, marker, below })
-      } else if edit open.last() is some(outer) {
-        outer.inside.merge(side.inside)
+        open.push(End { marker, below: side.below.merged(doubtful[at]) })
       }
     }
   }

@@ -14,7 +14,7 @@ pub data Marker {
   // The first blank line below it.
   blank_line: Size? = none,
   // It isn't in the file, and stands for a conflict's last marker.
-  is_lost: Bool = false,
+  is_missing: Bool = false,
 }
 
 pub fn kind_of(line: [u8]) -> MarkerKind? {
@@ -35,7 +35,7 @@ pub fn note_blank_line(edit markers: List<Marker>, line: Size) {
   }
 }
 
-// Leaves out the markers that are in no conflict, and puts each last marker that was lost as far
+// Leaves out the markers that are in no conflict, and puts each missing last marker as far
 // down as it can have been.
 pub fn paired_up(markers: [Marker], field_count: Size) -> List<Marker> {
   // `undivided` has the depth of each open conflict that's still waiting for its divider.
@@ -52,7 +52,7 @@ pub fn paired_up(markers: [Marker], field_count: Size) -> List<Marker> {
     } else if undivided.last() is some(owner) {
       // Any conflict inside that one has had its divider, so it must have ended.
       while depth > owner {
-        paired.push(Marker { ..marker, kind: :end, is_lost: true })
+        paired.push(Marker { ..marker, kind: :end, is_missing: true })
         depth -= 1
       }
 
@@ -67,7 +67,7 @@ pub fn paired_up(markers: [Marker], field_count: Size) -> List<Marker> {
   while depth > 0 {
     is_divided = undivided.last() != depth
     if not is_divided { _ = undivided.pop() }
-    paired.push(Marker { ..last, kind: :end, next_field: field_count, is_lost: is_divided })
+    paired.push(Marker { ..last, kind: :end, next_field: field_count, is_missing: is_divided })
     depth -= 1
   }
 
