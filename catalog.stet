@@ -71,16 +71,16 @@ fn contents_for(source: [u8]) -> Selection {
 
   (written, plural_count) = as_written(source)
   spec before = written.entries()
-  spec usable = plural_forms.usable_count(plural_count else 0)
   var contents = written
-  if plural_count is some(count) { plural_forms.fill(edit contents, count) }
-  proof plural_forms.filling_adds_no_new_text(contents.entries(), before, usable)
+  plural_forms.fill(edit contents.plain, plural_count)
+  plural_forms.fill(edit contents.with_macros, plural_count)
+  proof plural_forms.filling_adds_no_new_text(contents.entries(), before, plural_count)
   spec drafts = po.parse(source).drafts
   spec conventions = header.separate(drafts).0.conventions
   proof selection.eligible_entries_crash_no_program(
     contents.entries()[1..],
     before[1..],
-    usable,
+    plural_count,
     drafts,
     conventions,
   )
@@ -159,7 +159,7 @@ spec fn is_sound_header(source: [u8], entry: Entry) -> Bool {
 // A catalog has the entries that were kept, in their order, and only adds their missing forms.
 spec fn is_filled_in(source: [u8], entries: [Entry]) -> Bool {
   (written, count) = as_written(source)
-  plural_forms.are_filled(entries, written.entries(), plural_forms.usable_count(count else 0))
+  plural_forms.are_filled(entries, written.entries(), count)
 }
 
 // What holds of the entries that follow a catalog's header, as they were written.

@@ -104,7 +104,7 @@ pub spec fn crash_no_program(entries: [Entry], drafts: [Draft], conventions: Con
 pub proof fn eligible_entries_crash_no_program(
   entries: [Entry],
   written: [Entry],
-  count: Int,
+  count: Int?,
   drafts: [Draft],
   conventions: Conventions,
 ) {
@@ -129,7 +129,7 @@ pub proof fn eligible_entries_crash_no_program(
 proof fn crashes_no_rival(
   entry: Entry,
   written: Entry,
-  count: Int,
+  count: Int?,
   rival: Draft,
   drafts: [Draft],
   conventions: Conventions,
