@@ -12,6 +12,15 @@ import ./format
 import ./hash_table
 import ./macros { Piece, Template }
 
+// Where the header has those seven words.
+const magic_at = 0
+pub const revision_at = 4
+pub const count_at = 8
+const originals_at = 12
+const translations_at = 16
+const hash_size_at = 20
+const hash_table_at = 24
+
 const magic: u32 = 0x950412de
 const header_size = 28
 const slot_size = 8
@@ -129,7 +138,10 @@ fn forms_in(translation: [u8]) -> List<List<u8>> {
 fn encode_strings(strings: [List<u8>], tables: Size) -> List<u8> fails TooLarge {
   require strings.size % 2 == 0, header_size <= tables <= system_header_size
 
-  claim if succeeds { holds(result, strings, tables) and result.le32(4) == 0 }
+  claim if succeeds {
+    holds(result, strings, tables) and result.le32(revision_at) == 0
+  }
+
   claim fails == (tables + strings.sum(string => slot_size + string.size + 1) > max_file_size)
 
   count = strings.size / 2
@@ -137,13 +149,13 @@ fn encode_strings(strings: [List<u8>], tables: Size) -> List<u8> fails TooLarge 
   if tables_end > max_file_size { fail TooLarge {} }
 
   var file = List.filled(tables_end, u8(0))
-  file.store_le32(0, magic)
-  file.store_le32(8, u32(count))
-  file.store_le32(12, u32(tables))
-  file.store_le32(16, u32(tables + slot_size * count))
-  file.store_le32(24, u32(tables_end))  // This is where a hash table would be.
+  file.store_le32(magic_at, magic)
+  file.store_le32(count_at, u32(count))
+  file.store_le32(originals_at, u32(tables))
+  file.store_le32(translations_at, u32(tables + slot_size * count))
+  file.store_le32(hash_table_at, u32(tables_end))  // This is where a hash table would be.
   for at, string in strings {
-    invariant has_header(file, count, tables) and file.le32(4) == 0
+    invariant has_header(file, count, tables) and file.le32(revision_at) == 0
     invariant file.size == tables_end + strings[..at].sum(done => done.size + 1)
       and file.size <= max_file_size
     invariant every done in 0..at {
@@ -165,22 +177,23 @@ fn encode_strings(strings: [List<u8>], tables: Size) -> List<u8> fails TooLarge 
 fn decode_strings(file: [u8]) -> List<[u8]> fails Unreadable {
   claim if succeeds { result.sum(string => string.size) <= file.size }
   claim every written: List<List<u8>> {
-    if (file.le32(4) == 0 or file.le32(4) == 1) and holds(file, written, file.le32(12) else 0) {
+    if (file.le32(revision_at) == 0 or file.le32(revision_at) == 1)
+        and holds(file, written, file.le32(originals_at) else 0) {
       succeeds
         and result.size == written.size
         and every at in 0..written.size { result[at] == written[at] }
     }
   }
 
-  if file.le32(0) != magic and file.be32(0) != magic { fail :not_a_catalog }
+  if file.le32(magic_at) != magic and file.be32(magic_at) != magic { fail :not_a_catalog }
   if file.size < header_size { fail :damaged }
 
   // Another revision could keep more strings in other tables, which would be lost without a word.
-  if word_at(file, 4) is not 0 | 1 | 0x1_0001 { fail :unsupported_revision }
+  if word_at(file, revision_at) is not 0 | 1 | 0x1_0001 { fail :unsupported_revision }
 
-  count = word_at(file, 8)
-  originals = word_at(file, 12)
-  translations = word_at(file, 16)
+  count = word_at(file, count_at)
+  originals = word_at(file, originals_at)
+  translations = word_at(file, translations_at)
   var strings = List<[u8]>(), total_size = 0
   for at in 0..2 * count {
     invariant strings.size == at and total_size <= file.size
@@ -221,14 +234,19 @@ fn string_at(file: [u8], slot: Size) -> [u8] fails Unreadable {
 }
 
 fn word_at(file: [u8], at: Int) -> Int fails Unreadable {
-  word = if file.le32(0) == magic { file.le32(at) } else { file.be32(at) }
+  word = if file.le32(magic_at) == magic { file.le32(at) } else { file.be32(at) }
   Int(word else fail :damaged)
 }
+
+// The claims use the same names for the header's words as the code, so this holds them to the
+// format.
+claim [magic_at, revision_at, count_at, originals_at, translations_at, hash_size_at, hash_table_at]
+  == [0, 4, 8, 12, 16, 20, 24]
 
 // The layout that's written, for the proofs.
 spec fn has_layout(file: [u8], strings: [List<u8>], templates: [Template]) -> Bool {
   if templates.size == 0 {
-    return file.le32(4) == 0 and holds(file, strings, header_size)
+    return file.le32(revision_at) == 0 and holds(file, strings, header_size)
   }
 
   holds(file, strings, system_header_size)
@@ -248,10 +266,10 @@ spec fn holds(file: [u8], strings: [List<u8>], tables: Int) -> Bool {
 spec fn has_header(file: [u8], count: Int, tables: Int) -> Bool {
   tables >= header_size
     and file.size >= tables + 2 * slot_size * count
-    and file.le32(0) == magic
-    and (file.le32(8) is some(word) and word == count)
-    and (file.le32(12) is some(start) and start == tables)
-    and (file.le32(16) is some(offset) and offset == tables + slot_size * count)
+    and file.le32(magic_at) == magic
+    and (file.le32(count_at) is some(word) and word == count)
+    and (file.le32(originals_at) is some(start) and start == tables)
+    and (file.le32(translations_at) is some(offset) and offset == tables + slot_size * count)
 }
 
 spec fn has_string(file: [u8], slot: Int, string: [u8], tables_end: Int) -> Bool {

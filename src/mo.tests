@@ -48,21 +48,26 @@ test "a catalog that's cut short anywhere is refused" {
 }
 
 test "a count, size or offset that points outside the file is refused" {
-  expect decode(with_word(each(8, 12, 16, 28, 32, 52, 56), 0xffff_ffff)) fails :damaged
+  // The tables follow the header. These are the first slot's two words, and the last one's.
+  in_slots = [0, 4, 24, 28].map(offset => header_size + offset)
+  at = each([count_at, originals_at, translations_at] + in_slots)
+  expect decode(with_word(at, 0xffff_ffff)) fails :damaged
 }
 
-test "a string has to end in a zero byte" { expect decode(with_word(28, 2)) fails :damaged }
+test "a string has to end in a zero byte" {
+  expect decode(with_word(header_size, 2)) fails :damaged
+}
 
 test "strings that add up to more than the file are refused" {
   long = Entry { id: "a".repeat(500).bytes, translations: ["b".bytes] }
   var file = encode([long])
-  file.copy_items(28, 36, 8)
+  file.copy_items(header_size, header_size + slot_size, slot_size)
   expect decode(file) fails :damaged
 }
 
 test "a revision that may hide strings is refused" {
   expect decode(
-    with_word(4, each(2, 0x1_0000, 0x1_0002, 0x2_0000, 0x2_0001))
+    with_word(revision_at, each(2, 0x1_0000, 0x1_0002, 0x2_0000, 0x2_0001))
   ) fails :unsupported_revision
 }
 
@@ -85,7 +90,7 @@ fn system_sample() -> List<Entry> {
 
 test "system-dependent entries come last, spelled as in a PO file" {
   expect decode(each(system_little, system_big)) == system_sample()
-  expect decode(with_word(4, 1, system_little)) == system_sample()
+  expect decode(with_word(revision_at, 1, system_little)) == system_sample()
 }
 
 test "a catalog with system-dependent strings that's cut short anywhere is refused" {
@@ -95,41 +100,65 @@ test "a catalog with system-dependent strings that's cut short anywhere is refus
 }
 
 test "a system-dependent count, size, offset or part's number that's out of range is refused" {
-  names = word_at(system_little, 32)
-  originals = word_at(system_little, 40)
+  names = word_at(system_little, names_at)
+  originals = word_at(system_little, system_originals_at)
   first = word_at(system_little, originals)
-  at = each(32, 40, 44, names, names + 4, originals, first, first + 4, first + 8, first + 16)
+  at = each(
+    names_at,
+    system_originals_at,
+    system_translations_at,
+    names,
+    names + 4,
+    originals,
+    first,
+    first + 4,
+    first + 8,
+    first + 16,
+  )
   expect decode(with_word(at, 0xffff_fffe, system_little)) fails :damaged
-  expect decode(with_word(each(28, 36), 0xffff_fffe, system_little)) fails :damaged
+  expect decode(
+    with_word(each(name_count_at, system_count_at), 0xffff_fffe, system_little)
+  ) fails :damaged
 }
 
 test "a part's name and a system-dependent string have to end in a zero byte" {
-  expect decode(with_word(word_at(system_little, 32), each(0, 6), system_little)) fails :damaged
+  expect decode(
+    with_word(word_at(system_little, names_at), each(0, 6), system_little)
+  ) fails :damaged
   expect decode(concat([system_little[..system_little.size - 1], "x"])) fails :damaged
 }
 
 test "any other system-dependent part is refused, unless the table of parts is just damaged" {
   file = system_little.replace("PRIu64", each("PRIu63", "PRIs64", "SCNu64", "PRIuma"))
   expect decode(file) fails :unsupported_part
-  expect decode(with_word(28, 0xffff_ffff, file)) fails :damaged
+  expect decode(with_word(name_count_at, 0xffff_ffff, file)) fails :damaged
 }
 
 test "system-dependent strings that add up to more than the file are refused" {
   var file = encode([], [singular(each("a", "%<PRIu8>").repeat(500), "b")])
-  file.copy_items(word_at(file, 40), word_at(file, 44), 4)
+  file.copy_items(word_at(file, system_originals_at), word_at(file, system_translations_at), 4)
   expect decode(file) fails :damaged
 }
 
 test "a reader that knows nothing of system-dependent strings finds the other entries" {
   entries = system_sample()
   file = encode(entries[..2], entries[2..])
-  expect word_at(file, 4) == 1 and decode(file) == entries
-  expect decode(with_word(4, 0, file)) == entries[..2]
+  expect word_at(file, revision_at) == 1 and decode(file) == entries
+  expect decode(with_word(revision_at, 0, file)) == entries[..2]
 }
 
 test "tables and descriptors are aligned" {
   text = "a".repeat(each(0..4))
   file = encode([singular("a", text)], [singular("%<PRIu8>{text}", "b")])
-  offsets_at = [12, 16, 24, 32, 40, 44, word_at(file, 40), word_at(file, 44)]
+  offsets_at = [
+    originals_at,
+    translations_at,
+    hash_table_at,
+    names_at,
+    system_originals_at,
+    system_translations_at,
+    word_at(file, system_originals_at),
+    word_at(file, system_translations_at),
+  ]
   expect offsets_at.all(at => word_at(file, at) % 4 == 0)
 }

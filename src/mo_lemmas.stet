@@ -25,15 +25,15 @@ spec fn words_at(file: [u8], start: Int, count: Int) -> [u32] {
 }
 
 spec fn has_hash_table(file: [u8], hashes: [u32], system_count: Int) -> Bool {
-  file.le32(20) is some(size)
-    and file.le32(24) is some(start)
+  file.le32(hash_size_at) is some(size)
+    and file.le32(hash_table_at) is some(start)
     and system_header_size <= start <= file.size - 4 * size
     and hash_table.suits(size, hashes.size + system_count)
     and hash_table.has_just(words_at(file, start, size), hashes)
 }
 
 spec fn holds_system(file: [u8], templates: [Template], names: [List<u8>]) -> Bool {
-  file.le32(4) == 1
+  file.le32(revision_at) == 1
     and lists_names(file, names)
     and file.le32(system_count_at) is some(count)
     and templates.size == 2 * count
@@ -99,7 +99,7 @@ spec fn can_read(
 ) -> Bool {
   opaque
 
-  file.le32(0) == magic and stored_size(template) <= room and any names: List<List<u8>> {
+  file.le32(magic_at) == magic and stored_size(template) <= room and any names: List<List<u8>> {
     are_spellings(parts, names) and has_template(file, descriptor, template, names)
   }
 }
@@ -115,7 +115,7 @@ spec fn has_next(
   done: Int,
 ) -> Bool {
   text = if template.pieces.get(done) is some(piece) { piece.text } else { template.tail + [0] }
-  file.le32(0) == magic
+  file.le32(magic_at) == magic
     and has_word(file, pair, text.size)
     and file.slice(start, start + text.size) == text
     and text.size + pair_size <= room
@@ -187,14 +187,15 @@ proof fn names_stay(before: [u8], after: [u8], start: Int, names: [List<u8>]) {
 
 proof fn strings_stay(before: [u8], after: [u8], strings: [List<u8>]) {
   require keeps_body(before, after), holds(before, strings, system_header_size)
-  require before[..4] == after[..4], before[8..20] == after[8..20]
+  require before[..revision_at] == after[..revision_at],
+    before[count_at..hash_size_at] == after[count_at..hash_size_at]
 
   claim holds(after, strings, system_header_size)
 }
 
 proof fn hash_table_stays(before: [u8], after: [u8], hashes: [u32], system_count: Int) {
   require keeps_body(before, after), has_hash_table(before, hashes, system_count)
-  require before[8..28] == after[8..28]
+  require before[count_at..header_size] == after[count_at..header_size]
 
   claim has_hash_table(after, hashes, system_count)
 

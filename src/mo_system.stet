@@ -23,7 +23,7 @@ fn add_hash_table(edit file: List<u8>, hashes: [u32], system_count: Size) fails 
   require file.size >= system_header_size, system_count <= 1 << 48
 
   claim if succeeds {
-    (old file)[..20] == file[..20] and keeps_body(old file, file)
+    (old file)[..hash_size_at] == file[..hash_size_at] and keeps_body(old file, file)
   }
 
   claim if succeeds { has_hash_table(file, hashes, system_count) }
@@ -38,8 +38,8 @@ fn add_hash_table(edit file: List<u8>, hashes: [u32], system_count: Size) fails 
   file.grow_to(file.size.round_up(4), 0)
   slots = hash_table.build(hashes, size)
   start = append_words(edit file, slots)
-  file.store_le32(20, u32(size))
-  file.store_le32(24, start)
+  file.store_le32(hash_size_at, u32(size))
+  file.store_le32(hash_table_at, start)
   prove has_words(file, start, slots)
   prove words_at(file, start, size) == slots
 }
@@ -52,7 +52,9 @@ fn add_system_strings(edit file: List<u8>, templates: [Template]) fails TooLarge
 
   claim fails == (old file.size + system_size(templates) > max_file_size)
   claim if succeeds {
-    (old file)[..4] == file[..4] and (old file)[8..28] == file[8..28] and keeps_body(old file, file)
+    (old file)[..revision_at] == file[..revision_at]
+      and (old file)[count_at..header_size] == file[count_at..header_size]
+      and keeps_body(old file, file)
   }
 
   claim if succeeds { holds_system(file, templates, names_in(templates)) }
@@ -82,7 +84,7 @@ fn add_system_strings(edit file: List<u8>, templates: [Template]) fails TooLarge
   spec with_strings = file
   tables = append_words(edit file, descriptors)
   count = u32(templates.size / 2)
-  file.store_le32(4, 1)
+  file.store_le32(revision_at, 1)
   file.store_le32(name_count_at, u32(names.size))
   file.store_le32(names_at, name_table)
   file.store_le32(system_count_at, count)
@@ -227,10 +229,13 @@ spec fn template_size(template: Template) -> Int {
 // Returns all the originals, and then all the translations, spelled as in a PO file. `room` is how
 // much of the file the other strings have left.
 fn decode_system_strings(file: [u8], room: Size) -> List<List<u8>> fails Unreadable {
-  claim if file.le32(0) == magic and file.le32(4) == 0 { succeeds and result.size == 0 }
+  claim if file.le32(magic_at) == magic and file.le32(revision_at) == 0 {
+    succeeds and result.size == 0
+  }
+
   claim every templates: List<Template> {
     every names: List<List<u8>> {
-      if file.le32(0) == magic
+      if file.le32(magic_at) == magic
           and holds_system(file, templates, names)
           and templates.sum(stored_size) <= room {
         succeeds
@@ -240,7 +245,7 @@ fn decode_system_strings(file: [u8], room: Size) -> List<List<u8>> fails Unreada
     }
   }
 
-  count = if word_at(file, 4) == 0 { 0 } else { word_at(file, system_count_at) }
+  count = if word_at(file, revision_at) == 0 { 0 } else { word_at(file, system_count_at) }
   if count == 0 { return [] }
 
   parts = decode_parts(file)
@@ -251,7 +256,7 @@ fn decode_system_strings(file: [u8], room: Size) -> List<List<u8>> fails Unreada
     invariant strings.size == at
     invariant every templates: List<Template> {
       every names: List<List<u8>> {
-        if file.le32(0) == magic
+        if file.le32(magic_at) == magic
             and holds_system(file, templates, names)
             and templates.sum(stored_size) <= room {
           left == room - templates[..at].sum(stored_size)
@@ -270,7 +275,7 @@ fn decode_system_strings(file: [u8], room: Size) -> List<List<u8>> fails Unreada
 // Returns how a PO file spells each part.
 fn decode_parts(file: [u8]) -> List<List<u8>> fails Unreadable {
   claim every names: List<List<u8>> {
-    if file.le32(0) == magic and lists_names(file, names) {
+    if file.le32(magic_at) == magic and lists_names(file, names) {
       succeeds and are_spellings(result, names)
     }
   }
@@ -278,7 +283,7 @@ fn decode_parts(file: [u8]) -> List<List<u8>> fails Unreadable {
   var parts = List<List<u8>>(), are_known = true
   for at in 0..word_at(file, name_count_at) {
     invariant every names: List<List<u8>> {
-      if file.le32(0) == magic and lists_names(file, names) {
+      if file.le32(magic_at) == magic and lists_names(file, names) {
         are_known and are_spellings(parts, names[..at])
       }
     }

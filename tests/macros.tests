@@ -2,6 +2,7 @@
 
 import ../catalog
 import ../src/format { FormatFault }
+import ../src/mo { revision_at }
 import ./helpers { file_with, quit }
 import ./outcomes { Outcome, as_c_format, below_header, layout, only_kept, only_left_out }
 
@@ -84,5 +85,5 @@ test "macros are plain text under no-c-format, in a context, after %% and in the
   expect found.left_out == [] and found.warnings == []
   expect layout(lines) == (1, 2)
   expect layout(`msgctxt "%<PRIu8>" msgid "%%<PRIu8>" msgstr "<PRIu8>"`) == (0, 2)
-  expect catalog.compile(`msgid "" msgstr "Note: %<PRIu8>"`).binary.le32(4) == 0
+  expect catalog.compile(`msgid "" msgstr "Note: %<PRIu8>"`).binary.le32(revision_at) == 0
 }

@@ -3,6 +3,7 @@
 import ../catalog
 import ../src/advice { Advice, Problem, Severity }
 import ../src/arguments { WrongType }
+import ../src/mo { count_at, revision_at }
 import ./helpers { file_with, shown }
 
 // What a PO file compiles to, after a trip through the binary catalog.
@@ -45,7 +46,7 @@ pub fn below_header_lines(lines: [Str], entries: Str) -> Outcome {
 // The catalog's revision, and how many ordinary entries it has, counting the header.
 pub fn layout(lines: Str) -> (u32?, u32?) {
   binary = catalog.compile(file_with(lines)).binary
-  (binary.le32(4), binary.le32(8))
+  (binary.le32(revision_at), binary.le32(count_at))
 }
 
 pub const utf8_line = "Content-Type: text/plain; charset=UTF-8\n"
