@@ -4,10 +4,10 @@ must not panic
 
 import ./src/advice { Advice, left_out }
 import ./src/entry { Entry }
-import ./src/header
+import ./src/header { Header }
 import ./src/mo
 import ./src/plural_forms
-import ./src/po
+import ./src/po { Draft }
 import ./src/selection { Selection }
 
 pub data Compiled {
@@ -20,30 +20,30 @@ pub data Compiled {
 // Compiles the contents of a PO file. A faulty entry is left out with advice, and doesn't fail the
 // call. The catalog always has a header.
 export fn compile(source: [u8]) -> Compiled fails mo.TooLarge {
-  claim terminates
-  claim fails == mo.is_too_large(contents_for(source).plain, contents_for(source).with_macros)
-  claim if succeeds { is_sound_header(source, read_entries(result.binary)[0]) }
-  claim if succeeds { is_filled_in(source, read_entries(result.binary)) }
-  claim if succeeds {
-    is_faithful(source, as_written(source).0.entries()[1..], result.advice)
-  }
+  spec tables = tables_for(source)
+  spec kept = as_written(source).selection.entries()
 
+  claim terminates
+  claim fails == mo.is_too_large(tables.plain, tables.with_macros)
+
+  // The right entries are kept, in the right order, and the others get advice.
+  claim if succeeds { is_faithful(source, kept, result.advice) }
+  claim if succeeds { is_in_order(source, kept) }
+
+  // The catalog reads back as a header and then those entries, which can do no harm.
+  claim if succeeds { is_sound_header(source, read_entries(result.binary)[0]) }
+  claim if succeeds { is_filled_in(source, read_entries(result.binary)[1..]) }
   claim if succeeds {
     has_nothing_garbled(source, read_entries(result.binary)[1..])
   }
 
   claim if succeeds { crashes_no_program(source, read_entries(result.binary)[1..]) }
-  claim if succeeds { is_in_order(source, as_written(source).0.entries()[1..]) }
 
   claim if succeeds {
-    mo.can_be_searched(
-      result.binary,
-      contents_for(source).plain,
-      contents_for(source).with_macros.size,
-    )
+    mo.can_be_searched(result.binary, tables.plain, tables.with_macros.size)
   }
 
-  Selection { plain, with_macros, advice } = contents_for(source)
+  Tables { plain, with_macros, advice } = tables_for(source)
   binary = mo.encode(plain, with_macros)
   spec entries = plain + with_macros
   proof mo.reads_back(plain, with_macros)
@@ -62,39 +62,51 @@ export fn read_entries(binary: [u8]) -> List<Entry> fails mo.Unreadable {
 // Returns a sentence that says why a binary catalog couldn't be read.
 export fn explain(reason: mo.Unreadable) -> Text { reason.text() }
 
-fn contents_for(source: [u8]) -> Selection {
-  claim is_filled_in(source, result.entries()) and result.advice == as_written(source).0.advice
-  claim result.plain.size > 0 and is_sound_header(source, result.entries()[0])
-  claim result.plain.size > 0 and has_nothing_garbled(source, result.entries()[1..])
-  claim result.plain.size > 0 and crashes_no_program(source, result.entries()[1..])
-  claim every entry in result.entries() { entry.is_storable() }
+// What's written to a catalog, whose header is the first of its plain entries.
+data Tables { plain: List<Entry>, with_macros: List<Entry>, advice: List<Advice> }
 
-  (written, plural_count) = as_written(source)
+fn tables_for(source: [u8]) -> Tables {
+  spec entries = result.plain + result.with_macros
+
+  claim result.advice == as_written(source).selection.advice
+  claim result.plain.size > 0 and is_sound_header(source, entries[0])
+  claim is_filled_in(source, entries[1..])
+  claim has_nothing_garbled(source, entries[1..]) and crashes_no_program(source, entries[1..])
+  claim every entry in entries { entry.is_storable() }
+
+  Written { head, selection: written } = as_written(source)
+  count = head.conventions.plural_count
   spec before = written.entries()
-  var contents = written
-  plural_forms.fill(edit contents.plain, plural_count)
-  plural_forms.fill(edit contents.with_macros, plural_count)
-  proof plural_forms.filling_adds_no_new_text(contents.entries(), before, plural_count)
-  spec drafts = po.parse(source).drafts
-  spec conventions = header.separate(drafts).0.conventions
+  var filled = written
+  plural_forms.fill(edit filled.plain, count)
+  plural_forms.fill(edit filled.with_macros, count)
+  spec after = filled.entries()
+  proof plural_forms.filling_adds_no_new_text(after, before, count)
   proof selection.eligible_entries_crash_no_program(
-    contents.entries()[1..],
-    before[1..],
-    plural_count,
-    drafts,
-    conventions,
+    after,
+    before,
+    count,
+    drafts_of(source),
+    head.conventions,
   )
-  contents
+
+  Selection { plain, with_macros, advice } = take filled
+  tables = Tables { plain: [head.entry()] + plain, with_macros, advice }
+  prove (tables.plain + tables.with_macros)[1..] == after
+  tables
 }
 
-// Returns what's kept, before any form is filled in, and the header's number of forms.
-fn as_written(source: [u8]) -> (Selection, Int?) {
-  claim result.0.plain.size > 0 and is_faithful(source, result.0.entries()[1..], result.0.advice)
-  claim result.0.plain.size > 0 and is_sound_header(source, result.0.entries()[0])
-  claim result.0.plain.size > 0 and has_nothing_garbled(source, result.0.entries()[1..])
-  claim result.0.plain.size > 0 and is_in_order(source, result.0.entries()[1..])
-  claim every entry in result.0.entries() { entry.is_storable() }
-  claim result.1 == header.separate(po.parse(source).drafts).0.conventions.plural_count
+// A file's header, and what's kept of its other entries before any form is filled in. The selection
+// has the advice on the whole file.
+data Written { head: Header, selection: Selection }
+
+fn as_written(source: [u8]) -> Written {
+  spec entries = result.selection.entries()
+
+  claim result.head == header_of(source) and is_sound_header(source, result.head.entry())
+  claim is_faithful(source, entries, result.selection.advice) and is_in_order(source, entries)
+  claim has_nothing_garbled(source, entries)
+  claim result.head.entry().is_storable() and every entry in entries { entry.is_storable() }
 
   po.Document { drafts, stray_lines } = po.parse(source)
   spec all = drafts
@@ -136,19 +148,16 @@ fn as_written(source: [u8]) -> (Selection, Int?) {
   prove kept[..count] == selected.plain and kept[count..] == selected.with_macros
   prove is_table(source, kept[..count], false) and is_table(source, kept[count..], true)
   prove is_in_order(source, kept)
-  contents = Selection {
-    plain: [head.entry()] + selected.plain,
-    with_macros: selected.with_macros,
-    advice,
-  }
-
-  prove contents.entries()[1..] == kept
-  (contents, head.conventions.plural_count)
+  Written { head, selection: Selection { ..selected, advice } }
 }
+
+spec fn drafts_of(source: [u8]) -> [Draft] { po.parse(source).drafts }
+
+spec fn header_of(source: [u8]) -> Header { header.separate(po.parse(source).drafts).0 }
 
 // What holds of a catalog's first entry.
 spec fn is_sound_header(source: [u8], entry: Entry) -> Bool {
-  head = header.separate(po.parse(source).drafts).0
+  head = header_of(source)
   head.is_sound()
     and entry.context is none
     and entry.id.size == 0
@@ -156,16 +165,17 @@ spec fn is_sound_header(source: [u8], entry: Entry) -> Bool {
     and entry.translations == [head.text]
 }
 
-// A catalog has the entries that were kept, in their order, and only adds their missing forms.
+// The rest of these are about the entries that follow the header.
+
+// They're the ones that were kept, in their order, and only their missing forms are added.
 spec fn is_filled_in(source: [u8], entries: [Entry]) -> Bool {
-  (written, count) = as_written(source)
-  plural_forms.are_filled(entries, written.entries(), count)
+  kept = as_written(source).selection.entries()
+  plural_forms.are_filled(entries, kept, header_of(source).conventions.plural_count)
 }
 
-// What holds of the entries that follow a catalog's header, as they were written.
+// Each message has its first eligible entry and no other, and the advice accounts for the rest.
 spec fn is_faithful(source: [u8], entries: [Entry], advice: [Advice]) -> Bool {
-  drafts = po.parse(source).drafts
-  conventions = header.separate(drafts).0.conventions
+  (drafts, conventions) = (drafts_of(source), header_of(source).conventions)
   (every entry in entries {
     selection.is_from_an_eligible_draft(entry, drafts, conventions)
   })
@@ -179,9 +189,7 @@ spec fn is_faithful(source: [u8], entries: [Entry], advice: [Advice]) -> Bool {
 }
 
 spec fn crashes_no_program(source: [u8], entries: [Entry]) -> Bool {
-  drafts = po.parse(source).drafts
-  conventions = header.separate(drafts).0.conventions
-  selection.crash_no_program(entries, drafts, conventions)
+  selection.crash_no_program(entries, drafts_of(source), header_of(source).conventions)
 }
 
 // The entries with macros come after the others, and each kind is sorted.
@@ -192,13 +200,12 @@ spec fn is_in_order(source: [u8], entries: [Entry]) -> Bool {
 }
 
 spec fn is_table(source: [u8], entries: [Entry], has_macros: Bool) -> Bool {
-  drafts = po.parse(source).drafts
-  conventions = header.separate(drafts).0.conventions
+  conventions = header_of(source).conventions
   selection.are_sorted(entries)
-    and selection.are_of_one_kind(entries, has_macros, drafts, conventions)
+    and selection.are_of_one_kind(entries, has_macros, drafts_of(source), conventions)
 }
 
 // The catalog for a file in a charset such as GBK names UTF-8, and only ASCII is the same in both.
 spec fn has_nothing_garbled(source: [u8], entries: [Entry]) -> Bool {
-  not header.says_to_convert(po.parse(source).drafts) or every entry in entries { entry.is_ascii() }
+  not header.says_to_convert(drafts_of(source)) or every entry in entries { entry.is_ascii() }
 }
