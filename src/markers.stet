@@ -40,6 +40,7 @@ pub fn note_blank_line(edit markers: List<Marker>, line: Size) {
 pub fn paired_up(markers: [Marker], field_count: Size) -> List<Marker> {
   // `undivided` has the depth of each open conflict that's still waiting for its divider.
   var paired = List<Marker>(), undivided = List<Int>(), depth = 0
+  paired.reserve(markers.size)
   for marker in markers {
     if marker.kind is :start {
       depth += 1
