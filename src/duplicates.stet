@@ -242,17 +242,6 @@ fn clash(
 
   expands_macros = originals.if_compared(draft) is not none
   for index, translation in draft.translations {
-    invariant every done in 0..index {
-      every at, other in drafts {
-        if all.positions.has(at) and (done == 0 or other.plural_id is not none) {
-          good_entry.is_safe_form(
-            good_entry.form_of(draft, draft.translations[done], conventions),
-            other,
-          )
-        }
-      }
-    }
-
     form = Form { text: translation.text, charset: conventions.charset, expands_macros }
     asked = if index == 0 { all } else { plurals }
     proof asked.judge_as_their_drafts(drafts, form)

@@ -100,7 +100,6 @@ pub fn build(hashes: [u32], size: Size) -> List<u32> {
   var slots = List.filled(size, u32(0)), last_attempts = Map<u32, Size>()
   for at, hash in hashes {
     invariant slots.size == size and slots.count(slot => slot != 0) == at
-    invariant every slot in slots { slot <= at }
     invariant every done in 0..at { leads_to(slots, hashes[done], done + 1) }
     invariant every seen, attempts in last_attempts { are_taken(slots, seen, attempts) }
 

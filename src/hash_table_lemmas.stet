@@ -41,9 +41,9 @@ proof fn attempts_differ(hash: u32, earlier: Int, later: Int, size: Int) {
   claim slot_tried(hash, earlier, size) != slot_tried(hash, later, size)
 
   step = 1 + Int(hash) % (size - 2)
-  steps_add_up(hash, earlier, size)
 
   // If both came to one slot, the steps between them would add up to a multiple of the size.
+  steps_add_up(hash, earlier, size)
   steps_add_up(hash, later, size)
   prime_divides_no_product(
     size,

@@ -306,6 +306,4 @@ proof fn entry_reads_back(entry: Entry) {
   require entry.is_storable()
 
   claim entry_of(original_string(entry), translation_string(entry)) == entry
-
-  prove original_string(entry).cut(0).0 == entry.key()
 }

@@ -112,36 +112,6 @@ pub proof fn eligible_entries_crash_no_program(
   require every entry in written { is_from_an_eligible_draft(entry, drafts, conventions) }
 
   claim crash_no_program(entries, drafts, conventions)
-
-  prove every at, entry in entries {
-    every draft in drafts {
-      if good_entry.is_good(draft, conventions)
-          and draft.context == entry.context
-          and draft.id == entry.id {
-        good_entry.cannot_crash_users_of(draft, entry)
-      }
-    }
-  } by {
-    crashes_no_rival(entry, written[at], count, draft, drafts, conventions)
-  }
-}
-
-proof fn crashes_no_rival(
-  entry: Entry,
-  written: Entry,
-  count: Int?,
-  rival: Draft,
-  drafts: [Draft],
-  conventions: Conventions,
-) {
-  require is_from_an_eligible_draft(written, drafts, conventions),
-    plural_forms.is_filled(entry, written, count)
-  require drafts.has(rival),
-    good_entry.is_good(rival, conventions),
-    rival.context == entry.context,
-    rival.id == entry.id
-
-  claim good_entry.cannot_crash_users_of(rival, entry)
 }
 
 // A draft's fate doesn't depend on any other's faults. If it's accepted, it's kept, unless another
