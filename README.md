@@ -1,29 +1,38 @@
 # catalog
 
-A library for C that compiles a translator's PO file into a binary catalog, in the MO format that
-gettext loads. It leaves out any translation that's marked fuzzy, or whose printf placeholders could
-crash the program that shows it, and gives advice by line number. A faulty entry doesn't cost the
-entries around it. The library takes and returns bytes, and never opens a file.
+This is a library for C programs that compiles a translator's PO file into a binary catalog, in the MO
+format that gettext loads. A mistake such as `%s` in place of `%d` can crash the program that shows a
+translation, so the library leaves out any translation with a mistake of that kind, and any that's marked
+fuzzy. It tells the translator why, by line number, and compiles the entries around it. It can also read
+a binary catalog back into entries.
+
+The library takes and returns bytes, and never opens a file. pocat is a small command that calls it.
 
 ## Try it
+
+These commands build the library and pocat, and compile an example.
 
     stet release catalog.stet --lib c -o out
     cc -O2 -iquote out hosts/c/pocat.c out/libcatalog.a -pthread -o out/pocat
     out/pocat compile examples/pl.po out/pl.mo
-    out/pocat list out/pl.mo
 
-The example has three mistakes, and the rest of it is compiled:
+Three of the example's entries are left out, and pocat says why:
 
     examples/pl.po:13: left out: a string has no closing quote
     examples/pl.po:20: left out: the translation is marked fuzzy, so it needs review
     examples/pl.po:37: left out: the translation reads argument 1 as a string (%s), but it's a signed number (%d)
 
+The others are in the catalog, and this prints them as PO text:
+
+    out/pocat list out/pl.mo
+
 pocat exits with 0 if it wrote a catalog, even with advice. It exits with 1 if it couldn't read or
 write a file, and with 2 for bad arguments. It won't replace anything but a catalog or an empty file,
-and changes no file but its output. It writes a new file beside that one and renames it, so only SIGKILL
-or a crash can leave anything behind, as `.pocat-*`.
+and changes no file but its output.
 
 ## Call it from C
+
+This program is examples/advice.c. It compiles one entry, whose translation has the wrong placeholder.
 
 ```c
 #include <stdio.h>
@@ -44,6 +53,21 @@ int main(void) {
 }
 ```
 
+Once the library is built as above, these commands build the program and run it.
+
+    cc -O2 -iquote out examples/advice.c out/libcatalog.a -pthread -o out/advice
+    out/advice
+
+It prints this:
+
+```text
+line 1: no header names a usable charset, so UTF-8 is assumed
+line 2: the translation reads argument 1 as a string (%s), but it's a signed number (%d)
+86 bytes
+```
+
+The library has three functions.
+
 | Function | Returns | Free it with |
 |-|-|-|
 | `catalog_compile(source)` | The binary catalog, and advice in order of line | `catalog_drop_Compiled` |
@@ -51,12 +75,12 @@ int main(void) {
 | `catalog_explain(reason)` | That reason as a sentence | `catalog_drop_Text` |
 
 Each piece of advice has a `line`, a `severity` (`left_out` or `warning`), a `problem` for code to
-test, and a `message`. Strings have a size, and no zero byte after them. Running out of memory aborts
-the process, unless the call is inside `catalog_TRY`. Time and memory grow with the file: 300,000
-entries (22 MB) take under a second and about 260 MB, or 370 MB if they all have macros. If
-they're all duplicates with different placeholders, they take about a second and 600 MB.
+test, and a `message`. Strings have a size, and no zero byte after them.
 
 ## Which translations are kept
+
+A translation's printf placeholders are compared with its original's, unless the entry is flagged
+`no-c-format`. These examples show how, and NOTES.md has the finer rules.
 
 | Original | Translation | Result |
 |-|-|-|
@@ -74,93 +98,43 @@ they're all duplicates with different placeholders, they take about a second and
 | `%u` | `%b` | Left out: older systems lack `%b` and `%B`, so they match only each other |
 | `%d%% more` | `%d% mehr` | Left out: `% m` would show an error message |
 
-Only printf's placeholders are understood, and a message flagged `no-c-format` isn't compared. A date
-such as `%d %B` needs that flag. NOTES.md has the finer rules.
+**A message may have several entries.** A program may use the originals of any of them. So of the entries
+that would each be kept alone, the first is kept whose translation is also safe for the originals of all
+the others that are compared. Against an entry with no plural, only the first form has to be safe. If no
+translation is safe for all, none is kept.
 
-Of several good entries with one context and message, the first is kept whose translation is also safe for
-the originals of all the others that are compared, since a program may use any of them. Against an entry
-with no plural, only the first form has to be safe. If no translation is, none is kept. Each entry that's
-left out gets advice with the line of one that it lost to or clashes with.
+**Missing plural forms are filled in.** An entry with fewer forms than the header's `nplurals` gets a warning,
+and its last form is repeated in place of each missing one. So five files show as "5 pliki", where gettext
+would fall back on "Jeden plik". No entry is filled past 6 forms, since no language needs more. Nothing is
+filled in unless the header has both a usable number and a plural rule.
 
-An entry with a macro such as `%<PRIu64>` goes in as MO's system-dependent strings, which gettext
-expands on loading, so one catalog serves every machine. A reader that knows nothing of those finds
-just the other entries. They read back last, spelled as in a PO file. A catalog has no flags, so
-`pocat list` can't show that a macro was plain text under `no-c-format`.
+**One catalog serves every machine.** An entry with a macro such as `%<PRIu64>` goes in as MO's
+system-dependent strings, which gettext expands as it loads them. A reader that knows nothing of those finds
+just the other entries.
 
-A plural entry with fewer forms than the header's `nplurals` gets a warning, and its last form is
-repeated in place of each missing one. So five files show as "5 pliki", where gettext would fall back on
-"Jeden plik". The copies read back like any other form. Nothing is filled in if the header lacks a usable
-number or a plural rule. No entry is filled past 6 forms, since no language needs more.
+## What's proved, and what's only tested
 
-**The limits.** A bad translation can still reach users in these ways:
+In short, it's proved that no fuzzy or faulty entry gets into a catalog, that no translation in it can make
+printf misread the arguments of a compared entry, and that a catalog reads back as the entries that were
+kept. It's also proved that no input crashes or hangs the library, so long as memory lasts.
 
-- An entry that's fuzzy, faulty, untranslated or unsafe by itself has no say in which duplicate is kept. So a
-  program that uses its originals can get another entry's translation, and crash on it.
-- Messages that are written differently aren't duplicates, even if some machine expands them alike, as
-  with `%<PRIu64>` and `%lu`. Both are kept with no advice, and that machine may show either translation.
-  Each is only checked against its own originals. So it may not be safe for the other if it wasn't
-  compared, or if their plurals read different arguments.
-- A `no-c-format` flag stops at a blank line. Where there's none, the text can't show whose flag it is.
-  So one that's left above an entry commented out by `#` still lets the next one off, with no advice.
-- A file whose header names GBK, BIG5, SHIFT_JIS or another charset in rule 9 of NOTES.md keeps only its
-  ASCII entries. But any other unknown name is read as UTF-8, since a typo in the header mustn't cost
-  a whole file. So is a file whose charset is on a faulty line. If such a file isn't in UTF-8, the few
-  entries that pass for it are shown garbled.
-- A misspelled flag, such as `#, fuzy`, means nothing. So its translation is kept, with no advice.
-- An unflagged original that printf can't read to its end, such as `%d%`, isn't compared, and only gets
-  a warning. The same goes for one that's only partly numbered, or has a length that means nothing, as
-  `%lm` does. If the program does pass it to printf, a translation can crash it.
-- A wide percent sign (`％`) may end a translation in a UTF-8 file. In a locale that lacks the sign,
-  printf reads no argument for it, but returns an error.
+The proofs have two gaps, both of which are only tested:
 
-A comment that follows a string on its line can't contain a quote, since `"Den Kanal "#news" nicht "` looks
-just like one. Such a line is faulty, and gets the advice to write `\"`. This also costs an entry with a real
-comment of that shape, such as `msgstr "Beenden" # not "Ende"`, so put that on a line of its own.
+- They start from the entries that the PO parser found, with the flags, faults and lines that it gave.
+- They use our own account of printf and gettext. src/printf.stet defines what a format reads, and
+  src/plural_grammar.stet defines a plural rule. It isn't proved that glibc agrees, or that gettext finds,
+  expands and shows what's in the catalog.
 
-## Which entry a faulty line belongs to
-A faulty line that comes straight after a line of an entry's translation, with no blank line or
-comment between, belongs to that entry. The entry is left out whole, with advice on its first faulty
-line and no warnings. The header is kept, less its faulty lines. There are two exceptions:
+Nothing is proved about pocat, and no rule rests on a check at run time. These commands run the proofs and
+the tests. The scripts in test/ need a C compiler, and glibc 2.35 or later with its iconv.
 
-- A line that may begin the next entry. Either its keyword is msgctxt or msgid, or a msgctxt, msgid,
-  msgid_plural, unnumbered msgstr or msgstr[0] follows it before any blank line or comment.
-- A merge marker, which begins with seven `<`, `=` or `>`.
+    stet prove --thorough
+    stet test --thorough --scripts
 
-**The rule's limit.** The text can't always show which entry a line was meant for, so the rule can be
-wrong either way. The faulty line gets advice in both cases.
+### What's proved
 
-- A cut-off translation can still be kept, if:
-  - a blank line, a comment or a merge marker comes before the faulty line;
-  - the next entry follows with no blank line or comment, or a later form has also lost its number;
-  - an unescaped quote comes just before a keyword that begins an entry, as in `"Use "msgid" here"`;
-  - the faulty line is a msgid_plural, unnumbered msgstr or msgstr[0] under strings that a blank line
-    or comment parts from their keyword. Those strings are taken for another entry's msgid.
-- A good entry can be left out, if what's left of another comes straight after it, such as a lone
-  msgstr, or a misspelled msgctxt with a comment below it. In that last case, the entry below the
-  comment is read as having no context.
-- An entry can be kept without its context or its fuzzy flag, and may then displace a valid one, if:
-  - a faulty line, even a merge marker, and then a blank one come just above its msgid;
-  - a blank line and a comment part its msgctxt from its msgid;
-  - its msgctxt is damaged past recognition, as when it's cut to `msg` straight after a translation;
-  - a different msgid comes between its msgctxt and its own;
-  - a `#~ msgstr`, or loose strings or a field and then a comment, come between it and its flags.
-- The rules for a merge conflict's sides, which are in NOTES.md, hold at any depth, and if its last marker is
-  lost. But then a side's last entry is left out if any translation further down could be the rest of it.
-- If a conflict has lost any other marker, the text can't show its sides, and it's read from top to bottom.
-  So a later side can be kept without the fuzzy flag or the context above the conflict, and an earlier one
-  can be kept cut off. The remaining markers get advice.
-- A line that's commented out, even by `#~`, is simply missing from its entry, with no advice.
-
-So put a blank line between entries, and none inside them, as gettext's tools do.
-
-## What's proved
-These hold for every input, and describe the catalog as it reads back from the compiled bytes. They
-share two gaps, both of which are only tested:
-
-- **They start from the entries that the PO parser found,** with the flags, faults and lines that it gave.
-- **They use our own account of printf and gettext.** src/printf.stet defines what a format reads, and
-  src/plural_grammar.stet defines a plural rule. That glibc agrees, and that gettext finds, expands and
-  shows what's in the catalog, isn't proved.
+These hold for every input, and describe the catalog as it reads back from the compiled bytes. They use
+three words that src/good_entry.stet defines.
 
 An entry is *good* if it has a context or a message, has no syntax fault, isn't fuzzy, has no empty
 form, is valid UTF-8 or all ASCII where the header calls for that, and is safe. It's *safe* if:
@@ -171,11 +145,10 @@ form, is valid UTF-8 or all ASCII where the header calls for that, and is safe. 
 - no form has a `%m` with a space, unless an original does;
 - each form passes the check for wide percent signs, which is itself only tested.
 
-Two kinds of entry aren't *compared*, and can be good without being safe:
-
-- One that's flagged `no-c-format`, and not `c-format`.
-- One with no `c-format` flag, whose original src/printf.stet doesn't take for a format. That covers `100%`
-  and `%Y`. With another language's flag, it also covers a placeholder that isn't allowed, such as Qt's `%n`.
+Most entries are *compared*, but two kinds aren't, and those can be good without being safe. One is flagged
+`no-c-format`, and not `c-format`. The other has no `c-format` flag, and an original that src/printf.stet
+doesn't take for a format, such as `100%` or `%Y`. With another language's flag, that also covers a
+placeholder that isn't allowed, such as Qt's `%n`.
 
 Entries
 - **Only good entries are in the catalog,** apart from the header. Each reads back as it was written,
@@ -205,48 +178,124 @@ The header
 
 Plural forms
 - **Each form that was written keeps its number, and each that's filled in is exactly the last one.**
-  Which counts show it depends on the header. If its plural rule was left out, gettext uses English's.
 - **Every kept plural entry is filled up to the `nplurals` of the catalog's header, or 6 if that's less,**
-  so long as all of these hold. No other form is ever added.
-  - The header has a plural rule.
-  - Nothing but spaces comes between the number and a `;` or the line's end. So `nplurals=3, plural=…`
-    fills in nothing, though gettext accepts it.
-  - The number is below 2^63.
+  so long as that number is usable and the header has a plural rule. No other form is ever added.
 
 Failure
 - Compiling only fails if the catalog, with its forms filled in, would reach 4 GiB. Compiling and reading
   always end, and never panic, so long as memory lasts.
 
-No rule rests on a check at run time. Nothing is proved about pocat, which reads and replaces the files.
+### What's only tested
 
-## What's only tested
-- **Parsing PO text:** where an entry ends, which entry a faulty line belongs to, recovery after a
-  fault, flags, escapes and line numbers. Tests use tables of cases, jumbles of lines, a plain model of
-  whole files, and every small typo in a translation, a msgctxt, a msgid, a msgid_plural, a line of
-  flags, a `#|` line and the header. Others double lines, paste quotes and `#` into a translation, and try
-  every three flags, comments or blank lines above an entry. Merge conflicts, even nested ones and those
-  with no last marker, are compared with the files that they came from. Once lines are grouped into an
-  entry, it's proved to keep their faults, its fuzzy flag and the fact that it has a context.
-- **That src/printf.stet is glibc's printf.** 200,000 random pairs of formats are checked against its
-  parser. 200,000 random entries, with stars, precisions and plural forms, are run through printf, and
-  have to be kept just if what it reads is safe. So is every spelling of an integer's length, and
-  1,512 spellings of `%m`. Each letter that glibc takes for a conversion has to be one here too.
-- **Where macros are expanded.** Each of the 84 goes through glibc's gettext and printf, on the machine
-  that runs the tests. For other machines, every short format is expanded to each length, and read again.
-- **That a wide percent sign can't become a placeholder.** Characters up to U+1FFFF are tried around
-  one, and converted to ASCII as gettext would.
-- **That the grammar of plural rules is gettext's,** on 4,000 random rules, and that no charset on the
-  list can hide a `%`, by iconv.
-- **Which charsets need converting,** since the claim and the code share one list, and that no other
-  file is held to ASCII.
-- **Warnings,** the details and wording of advice, advice on the header, finding a damaged header, and
-  leaving out a plural rule that has lost one of its strings.
-- **That the bytes are what gettext expects.** Without macros, they're compared with msgfmt's. With
-  them and without, glibc's gettext looks up every short message in every short context, and it looks up
-  kept and missing messages in hash tables of many sizes. Reading other tools' catalogs is only tested too.
-- **Speed,** on large and deliberately slow files, with many duplicates or a huge `nplurals`. The format
-  fixes the hash, so gettext itself slows down on messages that were made to share one.
-- **That pocat changes only its output,** when the names that it picks are taken, when it's stopped or
+- **Parsing PO text is tested,** which covers where an entry ends, which entry a faulty line belongs to,
+  recovery after a fault, flags, escapes and line numbers. The tests use tables of cases, jumbles of lines,
+  a plain model of whole files, and every small typo in each kind of line. They compare merge conflicts,
+  even nested ones and those with no last marker, with the files that they came from. Once lines are grouped
+  into an entry, it's proved to keep their faults, its fuzzy flag and the fact that it has a context.
+- **Our account of printf is compared with glibc's.** 200,000 random pairs of formats are checked against its
+  parser. 200,000 random entries are run through printf, and have to be kept just if what it reads is safe.
+  So is every spelling of an integer's length, and 1,512 spellings of `%m`. Each letter that glibc takes
+  for a conversion has to be one here too.
+- **Each of the 84 macros goes through glibc's gettext and printf,** on the machine that runs the tests.
+  For other machines, every short format is expanded to each length, and read again.
+- **Wide percent signs are converted to ASCII as gettext would,** with each character up to U+1FFFF around
+  them, to see that none that's kept becomes a placeholder.
+- **Our grammar of plural rules is compared with gettext's,** on 4,000 random rules.
+- **The lists of charsets are tested,** since the claims and the code share them. iconv shows that no usable
+  charset can hide a `%`. Other tests show which files need converting, and that no other is held to ASCII.
+- **Warnings and the wording of advice are tested.** So are advice on the header, finding a damaged header,
+  and leaving out a plural rule that has lost one of its strings.
+- **The catalog's bytes are given to gettext,** which looks up every short message in every short context,
+  and kept and missing messages in hash tables of many sizes. Without macros, the bytes are also compared
+  with msgfmt's. Reading other tools' catalogs is only tested too.
+- **Speed is tested** on large and deliberately slow files, with many duplicates or a huge `nplurals`.
+- **pocat is tested to change only its output,** when the names that it picks are taken, when it's stopped or
   can't write, and when several runs share one output.
 
-The scripts in test/ run the tests in hosts/c/, which need a C compiler, and glibc 2.35 or later with its iconv.
+## Limits
+
+A bad translation can still reach users, or a good one be lost, in these ways.
+
+### Placeholders
+- Only printf's placeholders are understood. Text that looks like one, such as the date `%d %B`, needs a
+  `no-c-format` flag.
+- An unflagged original that printf can't read to its end, such as `%d%`, isn't compared, and only gets
+  a warning. The same goes for one that's only partly numbered, or has a length that means nothing, as
+  `%lm` does. If the program does pass it to printf, a translation can crash it.
+- A wide percent sign (`％`) may end a translation in a UTF-8 file. In a locale that lacks the sign,
+  printf reads no argument for it, but returns an error.
+
+### Duplicates
+- An entry that's fuzzy, faulty, untranslated or unsafe by itself has no say in which duplicate is kept. So a
+  program that uses its originals can get another entry's translation, and crash on it.
+- Messages that are written differently aren't duplicates, even if some machine expands them alike, as
+  with `%<PRIu64>` and `%lu`. Both are kept with no advice, and that machine may show either translation.
+  Each is only checked against its own originals. So it may not be safe for the other if it wasn't
+  compared, or if their plurals read different arguments.
+
+### Flags and comments
+- A `no-c-format` flag stops at a blank line. Where there's none, the text can't show whose flag it is.
+  So one that's left above an entry commented out by `#` still lets the next one off, with no advice.
+- A misspelled flag, such as `#, fuzy`, means nothing. So its translation is kept, with no advice.
+- A comment that follows a string on its line can't contain a quote, since `"Den Kanal "#news" nicht "` looks
+  just like one. So `msgstr "Beenden" # not "Ende"` is faulty too, and gets the advice to write `\"`.
+- A line that's commented out, even by `#~`, is simply missing from its entry, with no advice.
+
+### Charsets
+- A file whose header names GBK, BIG5, SHIFT_JIS or another such charset in NOTES.md keeps only its
+  ASCII entries. But any other unknown name is read as UTF-8, since a typo in the header mustn't cost
+  a whole file. So is a file whose charset is on a faulty line. If such a file isn't in UTF-8, the few
+  entries that pass for it are shown garbled.
+
+### Plural forms
+- If the header's plural rule is left out, gettext uses English's, so forms can be shown for the wrong counts.
+- The header's `nplurals` is only usable if it's below 2^63, and nothing but spaces parts it from a `;` or the
+  line's end. So `nplurals=3, plural=…` fills in nothing, though gettext accepts it.
+
+### Faulty lines
+It's best to put a blank line between entries, and none inside them, as gettext's tools do.
+
+A faulty line that comes straight after a line of an entry's translation, with no blank line or
+comment between, belongs to that entry. The entry is left out whole, with advice on its first faulty
+line and no warnings. The header is kept, less its faulty lines. There are two exceptions:
+
+- The line may begin the next entry. Either its keyword is msgctxt or msgid, or a msgctxt, msgid,
+  msgid_plural, unnumbered msgstr or msgstr[0] follows it before any blank line or comment.
+- The line is a merge marker, which begins with seven `<`, `=` or `>`.
+
+The text can't always show which entry a line was meant for, so that rule can be wrong either way. The
+faulty line gets advice in both cases.
+
+- A cut-off translation can still be kept, if:
+  - a blank line, a comment or a merge marker comes before the faulty line;
+  - the next entry follows with no blank line or comment, or a later form has also lost its number;
+  - an unescaped quote comes just before a keyword that begins an entry, as in `"Use "msgid" here"`;
+  - the faulty line is a msgid_plural, unnumbered msgstr or msgstr[0] under strings that a blank line
+    or comment parts from their keyword. Those strings are taken for another entry's msgid.
+- A good entry can be left out, if what's left of another comes straight after it, such as a lone
+  msgstr, or a misspelled msgctxt with a comment below it. In that last case, the entry below the
+  comment is read as having no context.
+- An entry can be kept without its context or its fuzzy flag, and may then displace a valid one, if:
+  - a faulty line, even a merge marker, and then a blank one come just above its msgid;
+  - a blank line and a comment part its msgctxt from its msgid;
+  - its msgctxt is damaged past recognition, as when it's cut to `msg` straight after a translation;
+  - a different msgid comes between its msgctxt and its own;
+  - a `#~ msgstr`, or loose strings or a field and then a comment, come between it and its flags.
+
+### Merge conflicts
+- If a conflict has lost its last marker, the text can't show where it ended. So an earlier side's last entry
+  is left out if any translation further down could be the rest of it. In a long file, that usually costs
+  the entry, and can cost one in each later conflict, until the markers are mended.
+- If a conflict has lost any other marker, the text can't show its sides, and it's read from top to bottom.
+  So a later side can be kept without the fuzzy flag or the context above the conflict, and an earlier one
+  can be kept cut off. The remaining markers get advice.
+
+### Calling the library
+- Time and memory grow with the file. 300,000 entries (22 MB) take about a second and 260 MB, or 370 MB if
+  they all have macros, or 600 MB if they're all duplicates with different placeholders.
+- Running out of memory aborts the process, unless the call is inside `catalog_TRY`.
+- The format fixes the hash, so gettext itself slows down on messages that were made to share one.
+
+### pocat
+- It writes a new file beside its output and renames it, so SIGKILL or a crash can leave a `.pocat-*` behind.
+- A catalog has no flags, so `pocat list` can't show that a macro was plain text under `no-c-format`.

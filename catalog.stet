@@ -30,7 +30,7 @@ export fn compile(source: [u8]) -> Compiled fails mo.TooLarge {
   claim if succeeds { is_faithful(source, kept, result.advice) }
   claim if succeeds { is_in_order(source, kept) }
 
-  // The catalog reads back as a header and then those entries, which can do no harm.
+  // The catalog reads back as a header and then those entries, with none garbled or unsafe.
   claim if succeeds { is_sound_header(source, read_entries(result.binary)[0]) }
   claim if succeeds { is_filled_in(source, read_entries(result.binary)[1..]) }
   claim if succeeds {

@@ -22,3 +22,10 @@ run duplicates "$work"
 run locale
 run printf
 run sizes
+
+# README.md shows the example in C as it is, and what it prints.
+readme_block() { sed -n '/^```'"$1"'$/,/^```$/p' README.md | sed '1d;$d'; }
+readme_block c | diff - examples/advice.c
+build advice examples/advice.c
+"$work/advice" > "$work/output"
+readme_block text | diff - "$work/output"
