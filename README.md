@@ -219,11 +219,14 @@ A bad translation can still reach users, or a good one be lost, in these ways.
 ### Placeholders
 - Only printf's placeholders are understood. Text that looks like one, such as the date `%d %B`, needs a
   `no-c-format` flag.
+- Other languages' messages are held to printf's rules. So a `python-format` entry can be kept with `%2$d`,
+  which Python refuses, and a correct `{0}%` under `python-brace-format` is left out.
 - An unflagged original that printf can't read to its end, such as `%d%`, isn't compared, and only gets
   a warning. The same goes for one that's only partly numbered, or has a length that means nothing, as
   `%lm` does. If the program does pass it to printf, a translation can crash it.
-- A wide percent sign (`％`) may end a translation in a UTF-8 file. In a locale that lacks the sign,
-  printf reads no argument for it, but returns an error.
+- A wide percent sign (`％`) can be kept in a UTF-8 file, and becomes `%` in a locale that lacks it. If it ends
+  the translation, printf reads no argument for it, but returns an error. printf can also misread what follows
+  one. It gives up on `%d％ 13800138000，%s`, and shows the wrong number for the `%Ld` in `%d％ (%Ld)`.
 
 ### Duplicates
 - An entry that's fuzzy, faulty, untranslated or unsafe by itself has no say in which duplicate is kept. So a
@@ -232,11 +235,14 @@ A bad translation can still reach users, or a good one be lost, in these ways.
   with `%<PRIu64>` and `%lu`. Both are kept with no advice, and that machine may show either translation.
   Each is only checked against its own originals. So it may not be safe for the other if it wasn't
   compared, or if their plurals read different arguments.
+- An entry with no plural can displace a later one that has all its forms, so every count shows the singular.
 
 ### Flags and comments
 - A `no-c-format` flag stops at a blank line. Where there's none, the text can't show whose flag it is.
   So one that's left above an entry commented out by `#` still lets the next one off, with no advice.
-- A misspelled flag, such as `#, fuzy`, means nothing. So its translation is kept, with no advice.
+- A fuzzy flag goes to the next entry if its own is commented out by `#`, or if it's at the end of a msgstr's line.
+- A misspelled flag, such as `#, fuzy` or one after a no-break space, means nothing. So its translation is kept,
+  with no advice.
 - A comment that follows a string on its line can't contain a quote, since `"Den Kanal "#news" nicht "` looks
   just like one. So `msgstr "Beenden" # not "Ende"` is faulty too, and gets the advice to write `\"`.
 - A line that's commented out, even by `#~`, is simply missing from its entry, with no advice.
@@ -246,11 +252,17 @@ A bad translation can still reach users, or a good one be lost, in these ways.
   ASCII entries. But any other unknown name is read as UTF-8, since a typo in the header mustn't cost
   a whole file. So is a file whose charset is on a faulty line. If such a file isn't in UTF-8, the few
   entries that pass for it are shown garbled.
+- Text isn't checked against a charset other than UTF-8, and a byte order mark doesn't count against the
+  header's. If the file is really in another, its translations are garbled or never shown, with no advice.
+- Only the first header counts. A later one gets advice, but the entries are read in the first one's charset.
 
 ### Plural forms
 - If the header's plural rule is left out, gettext uses English's, so forms can be shown for the wrong counts.
 - The header's `nplurals` is only usable if it's below 2^63, and nothing but spaces parts it from a `;` or the
-  line's end. So `nplurals=3, plural=…` fills in nothing, though gettext accepts it.
+  line's end. So `nplurals=3, plural=…` fills in nothing, though gettext accepts it, and its entries are
+  expected to have two forms.
+- `nplurals` isn't compared with the rule. If it's too small, some counts show the first form, with no advice.
+- gettext ignores a rule that has spaces around its `=`, as in `plural = n>1`, and there's no advice.
 
 ### Faulty lines
 It's best to put a blank line between entries, and none inside them, as gettext's tools do.
@@ -281,6 +293,16 @@ faulty line gets advice in both cases.
   - its msgctxt is damaged past recognition, as when it's cut to `msg` straight after a translation;
   - a different msgid comes between its msgctxt and its own;
   - a `#~ msgstr`, or loose strings or a field and then a comment, come between it and its flags.
+- A faulty line and then a blank one end the header, so a charset or a plural rule below them is lost.
+- A `domain` line is faulty, and costs an entry that comes straight below it. A DOS end-of-file byte is
+  faulty too, and costs an entry that comes straight above it.
+
+Some damage doesn't look like a faulty line, so it may get no advice.
+
+- Strings that have lost their keyword can join the translation above, even across a blank line.
+- A lone msgctxt goes to the entry below it, which is then only found in that context.
+- A file whose lines end in a bare CR is read as one line, so all that follows its first comment is lost.
+  If there's a quote in that, the entry above the comment is faulty too.
 
 ### Merge conflicts
 - If a conflict has lost its last marker, the text can't show where it ended. So an earlier side's last entry
@@ -293,9 +315,13 @@ faulty line gets advice in both cases.
 ### Calling the library
 - Time and memory grow with the file. 300,000 entries (22 MB) take about a second and 260 MB, or 370 MB if
   they all have macros, or 600 MB if they're all duplicates with different placeholders.
-- Running out of memory aborts the process, unless the call is inside `catalog_TRY`.
+- Running out of memory aborts the process, unless the call is inside `catalog_TRY`. A result that's made
+  with a heap there has to be freed with that heap, as in `catalog_TRY(&heap, catalog_drop_Compiled(&result.ok))`.
+  A plain `catalog_drop_Compiled` would crash.
 - The format fixes the hash, so gettext itself slows down on messages that were made to share one.
 
 ### pocat
 - It writes a new file beside its output and renames it, so SIGKILL or a crash can leave a `.pocat-*` behind.
 - A catalog has no flags, so `pocat list` can't show that a macro was plain text under `no-c-format`.
+- Any bytes compile, so `pocat compile pl.mo pl.mo` empties a catalog, and exits with 0.
+- `pocat list` takes each byte that looks like a backslash for one, so it lists another tool's BIG5 text wrongly.
