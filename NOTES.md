@@ -7,28 +7,25 @@
 2. A translation that's marked as needing review never reaches users.
 3. The program finds a translation for every message that was kept, with macros or without, and never
    gets one from another context. It promptly gets the original for any other message.
-4. One faulty entry never costs me the valid entries around it.
+4. When a faulty line belongs to my entry, none of that entry reaches users. But one faulty entry never
+   costs me the valid entries around it.
 5. If my translation is left out, I'm told why, and on which line.
 6. A binary catalog reads back as exactly the entries that went in.
 7. No file, however damaged, crashes or hangs the build tool.
-8. When a faulty line belongs to my entry, none of that entry reaches users.
-9. If my file is in GBK, GB18030, BIG5, BIG5-HKSCS, SHIFT_JIS, SJIS, CP932, CP936, CP949, CP950 or
+8. If my file is in GBK, GB18030, BIG5, BIG5-HKSCS, SHIFT_JIS, SJIS, CP932, CP936, CP949, CP950 or
    JOHAB, and says so, none of its translations reaches users garbled.
-10. Each form that I wrote is shown for the counts that I wrote it for.
-11. A form that's filled in is exactly my last one.
-12. pocat changes no file but the one that I named as its output.
+9. Each form that I wrote is shown for the counts that I wrote it for, and one that's filled in is exactly
+   my last.
+10. pocat changes no file but the one that I named as its output.
 
 README.md gives their limits.
 
 ## Other rules
+These are the ones that neither SPEC.md nor README.md gives.
+
 Placeholders
-- A message is compared even if it has no `c-format` flag. So "99% of" needs a `no-c-format` flag,
-  since printf would read `% o` in it. An unflagged original that printf can't read to its end, such as
-  `%Y-%m-%d` or `%d%`, isn't compared, and is kept with a warning. So is one that's only partly numbered
-  or otherwise invalid, such as `%s %2$d` or `%hs`, though glibc gets through it.
-- Placeholders are C's printf's, as glibc has them. Other languages' (`{name}`, `%(name)s`, `%1`)
-  aren't compared. An entry that's flagged for one, as with `python-format`, is treated like an
-  unflagged one, and gets a warning if it's kept.
+- Placeholders are C's printf's, as glibc has them, so "99% of" has one. An entry that's flagged for another
+  language's, as with `python-format`, is treated like an unflagged one, and gets a warning if it's kept.
 - A macro is `<PRI`, one of `d i o u x X`, a size and `>`. The size is 8, 16, 32 or 64, one of those
   after `LEAST` or `FAST`, or else `MAX` or `PTR`. It takes the place of an integer's length and
   conversion. Any other name, or a length before a macro, makes no placeholder.
@@ -38,8 +35,7 @@ Placeholders
   header, they're plain text.
 - Signedness and size are part of a type, so `%d`, `%u`, `%hd`, `%ld` and `%c` all differ. A `*` only
   matches a `*`.
-- `%b` and `%B` take what `%u` takes in flags, widths and lengths, and match only each other, at the same
-  size. So a date such as `%d %B`, or "50% better", needs `no-c-format`.
+- `%b` and `%B` take what `%u` takes in flags, widths and lengths, and only match at the same size.
 - If the originals use a `*` argument only as a string's precision, a translation that uses it as a
   width or a number's precision is left out. A pointer counts as a number. A character doesn't, since
   printf ignores its precision.
@@ -50,8 +46,7 @@ Placeholders
 - `%m` may have flags, and a width and a precision in digits. It reads no argument, and only its width
   is limited to 4095. With a `*` or an argument number, it's treated as `%n` is. A space is a flag, so
   "20% more" is a format, and needs `no-c-format`.
-- A form whose `%m` has a space among its flags, as in `%d% mehr`, leaves its entry out, unless either
-  original has such a `%m` too. Any other fault in that form is reported first.
+- If a form has a `%m` with a space, as in `%d% mehr`, any other fault in it is reported first.
 - gettext turns `％` and `﹪` into `%` in a locale that lacks them. So after any spaces or digits, one
   has to be followed by CJK text or common punctuation, or else end the translation. In an EUC or
   GB2312 file, any such sign leaves a translation out.
@@ -63,32 +58,23 @@ Entries
   obsolete one (`#~`).
 - One bad or empty plural form leaves out the whole entry. The wrong number of forms is only a
   warning, since the header may be at fault.
-- A kept plural entry is filled up to the header's `nplurals` or 6, whichever is less, by repeating its
-  last form. It still gets that warning, which gives the header's number. Every written form is kept.
-  Nothing is filled in unless the header, less its faulty lines, has both a number below 2^63 and a
-  plural rule.
-- Of the good entries with one context and message, the first is kept whose translation is also safe for the
-  originals of every other one that's compared. If there's none, none is kept. Those after the one that's
-  kept are told that they're duplicates of it, and each of the others is told of one that it isn't safe for.
-  Messages that are written differently, as with `%<PRIu64>` and `%lu`, aren't duplicates.
-- "Safe" there is as for an entry's own originals, so it covers wide percent signs and a `%m` with a space.
-  Against an entry with no plural, only the first form counts. A macro in an entry that isn't compared would
-  reach printf as plain text, so it's never safe for one that is.
-- Two messages that some machine expands alike are both kept, and each is only checked against its own
-  originals. A program that gives them different arguments is using one message in two ways, which its
-  programmer has to mend.
+- That warning gives the header's number, even if it's over 6, and every written form is kept. A number
+  or a rule on a faulty line of the header doesn't count.
+- Good entries after the one that's kept for a message are told that they're duplicates of it. Each of the
+  others is told of one that it isn't safe for.
+- Among duplicates, wide percent signs and a `%m` with a space count as they do for an entry's own originals.
+  A macro in an entry that isn't compared would reach printf as plain text, so it's never safe for one that is.
 - An empty context is different from none.
 - Spaces and tabs can go before or inside the brackets of `msgstr[N]`.
 - A string can't have byte 0 or 4, and can't go on to the next line by a backslash.
-- A comment that follows a string on its line can't contain a quote, even an escaped one or after a
-  keyword. Such a line is faulty, and nothing in that comment counts as a flag.
+- A quote in a comment that follows a string is a fault even if it's escaped, or comes after a keyword.
+  Nothing in that comment counts as a flag.
 - Blank lines and comments are allowed inside an entry, but a blank line and a comment together end
   it. After a fault, so does a blank line alone. As in gettext, a lone msgctxt or line of flags belongs
   to the entry after it. But in the layouts that README.md lists, the entry below a lone msgctxt or
   fuzzy flag is kept without it.
-- A `no-c-format` flag above an entry counts only if no blank line comes between the two. Other flags
-  pass over blank lines. In a merge conflict, a blank line on another side isn't between them.
-- A misspelled flag, such as `#, fuzy` or `# , fuzzy`, means nothing, and gets no advice.
+- Flags other than `no-c-format` pass over blank lines. That one isn't stopped by a blank line on another
+  side of a merge conflict.
 - Every line that has no quotes, and isn't a comment, is reported. It spoils an entry that it's in the
   middle of, or that it belongs to by README.md's rule for faulty lines.
 - A line that looks like a msgctxt or msgid with one typo in its keyword, or cut short there, counts as
@@ -98,11 +84,11 @@ Entries
 - Each side of a merge conflict is read, and its whole entries can be kept. Flags just above a conflict
   apply to every side. An entry that a conflict parts from its msgctxt, or from the end of its
   translation, is left out, with advice on the marker's line. This holds at any depth.
-- A conflict that has lost its last marker may have ended anywhere below its `=======`, up to the end of the
-  file or of the side that it's in. So if a wrapped translation, a loose string or a later plural form there
-  could be the rest of an earlier side's last entry, that entry is left out. The same goes for each conflict
-  in its last side, since the lost marker may be that one's. Leaving out an entry is better than showing a
-  cut-off one, though in a long file it usually costs that entry, until the markers are mended.
+- Leaving out an entry is better than showing a cut-off one. A conflict that has lost its last marker may have
+  ended anywhere below its `=======`, up to the end of the file or of the side that it's in. So if a wrapped
+  translation, a loose string or a later plural form there could be the rest of an earlier side's last entry,
+  that entry is left out. The same goes for each conflict in its last side, since the lost marker may be
+  that one's.
 - If a fuzzy entry has no msgstr, and another follows with no blank line or comment, that one counts
   as fuzzy too, since the flag may be its own. Comments don't count there if one is a `#|`.
 - If an entry has a msgctxt and no msgstr, and the same msgid follows in that way with no msgctxt, both
@@ -115,26 +101,21 @@ Entries
   wrecked. A fuzzy flag below that line is kept.
 
 The header
-- Every catalog has one, as its first entry. It's kept even if it's fuzzy, and only its faulty lines
-  are left out. Advice on its charset or its plural rule points to its msgstr.
+- It's kept even if it's fuzzy. Advice on its charset or its plural rule points to its msgstr.
 - If a file has no other header, a faulty first entry is taken for it, so long as it has the usual
   `Content-Type: text/plain; charset=`. So a typo in its msgid or msgstr costs only that line.
 - Text has to be valid UTF-8, unless the header names an ISO-8859, KOI8, EUC, Windows-125x or similar
-  charset (src/header.stet lists them), whose bytes are kept as they are. Any other name, or none, is
-  replaced by UTF-8. A charset is kept even if a bad plural rule shares its line. One on a line with a
-  syntax fault doesn't count.
-- If the header names no usable charset, and names one of rule 9's in upper or lower case, an entry
-  with a byte beyond ASCII in its context, originals or forms is left out, with advice to convert the
-  file to UTF-8. It's otherwise treated as invalid UTF-8 is, so a syntax fault or a fuzzy flag is
-  reported first. The header's own lines only have to be valid UTF-8.
-- A plural rule is left out if it's malformed, is over 1000 bytes, or divides by anything but a
-  nonzero number. So is one that runs into a faulty line. gettext then uses English's rule.
+  charset, whose bytes are kept as they are. Any other name, or none, is replaced by UTF-8. A charset is
+  kept even if a bad plural rule shares its line.
+- The charsets of rule 8 count in upper or lower case. In such a file, an entry with a byte beyond ASCII in its
+  context, originals or forms gets advice to convert the file to UTF-8. As with invalid UTF-8, a syntax
+  fault or a fuzzy flag is reported first. The header's own lines only have to be valid UTF-8.
+- A plural rule that runs into a faulty line is left out whole.
 
 Binary catalogs
 - They're in GNU's MO format, written little-endian, and read in either byte order.
 - If no kept entry has a macro, the catalog has revision 0.0 and no hash table. Otherwise it has revision
-  0.1, and each entry with a macro in an original or a form goes in as system-dependent strings. A reader
-  that knows nothing of those still finds all the others.
+  0.1, and each entry with a macro in an original or a form goes in as system-dependent strings.
 - System-dependent entries read back after the others, in the catalog's order, spelled as in a PO file.
   In our catalogs, they're sorted by that spelling.
 - Revisions 0.0, 0.1 and 1.1 are read. Any other is refused, even 1.0.

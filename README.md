@@ -114,9 +114,10 @@ just the other entries.
 
 ## What's proved, and what's only tested
 
-In short, it's proved that no fuzzy or faulty entry gets into a catalog, that no translation in it can make
-printf misread the arguments of a compared entry, and that a catalog reads back as the entries that were
-kept. It's also proved that no input crashes or hangs the library, so long as memory lasts.
+In short, it's proved that no fuzzy or faulty entry gets into a catalog, apart from its header, and that a
+catalog reads back as the entries that were kept. It's proved that if a translation was compared with its
+original, it can't make printf misread that original's arguments. And it's proved that no input crashes or
+hangs the library, so long as memory lasts.
 
 The proofs have two gaps, both of which are only tested:
 
@@ -189,9 +190,10 @@ Failure
 
 - **Parsing PO text is tested,** which covers where an entry ends, which entry a faulty line belongs to,
   recovery after a fault, flags, escapes and line numbers. The tests use tables of cases, jumbles of lines,
-  a plain model of whole files, and every small typo in each kind of line. They compare merge conflicts,
-  even nested ones and those with no last marker, with the files that they came from. Once lines are grouped
-  into an entry, it's proved to keep their faults, its fuzzy flag and the fact that it has a context.
+  a plain model of whole files, and every small typo in an entry's fields, its flags, a `#|` line and the
+  header. They compare merge conflicts, even nested ones and those with no last marker, with the files that
+  they came from. Once lines are grouped into an entry, it's proved to keep their faults, its fuzzy flag and
+  the fact that it has a context.
 - **Our account of printf is compared with glibc's.** 200,000 random pairs of formats are checked against its
   parser. 200,000 random entries are run through printf, and have to be kept just if what it reads is safe.
   So is every spelling of an integer's length, and 1,512 spellings of `%m`. Each letter that glibc takes
@@ -214,7 +216,8 @@ Failure
 
 ## Limits
 
-A bad translation can still reach users, or a good one be lost, in these ways.
+These are the known ways in which a bad translation can still reach users, or a good one can be lost. The
+last two sections are about running the library and pocat.
 
 ### Placeholders
 - Only printf's placeholders are understood. Text that looks like one, such as the date `%d %B`, needs a
@@ -248,7 +251,7 @@ A bad translation can still reach users, or a good one be lost, in these ways.
 - A line that's commented out, even by `#~`, is simply missing from its entry, with no advice.
 
 ### Charsets
-- A file whose header names GBK, BIG5, SHIFT_JIS or another such charset in NOTES.md keeps only its
+- A file whose header names GBK, BIG5, SHIFT_JIS or another charset in rule 8 of NOTES.md keeps only its
   ASCII entries. But any other unknown name is read as UTF-8, since a typo in the header mustn't cost
   a whole file. So is a file whose charset is on a faulty line. If such a file isn't in UTF-8, the few
   entries that pass for it are shown garbled.
